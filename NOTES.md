@@ -1,0 +1,41 @@
+# Notes
+
+## Open questions
+The brief is silent on these. Each says what the app does today.
+
+1. **Which date orders the chasing list?** The first day of the last break, counting a break that's under way from today. Ties go to the course that has to start sooner. Anyone with no break left comes first.
+2. **Do courses run at weekends and on holidays?** A course is taken to be a run of calendar days, which may start on any day from today on. A coordinator who wants slack can enter a longer course.
+3. **Is a crew-change day offshore?** A hitch of two weeks is 14 days, and its first and last days are both offshore.
+4. **What came before a rotation's first day?** Shore leave. So for someone who is offshore now, the coordinator enters the day that they went out.
+5. **Does a date count before it's verified?** It's used for planning, but it never makes a worker ready.
+6. **Is there one crew, or several?** One. Every coordinator looks after every worker.
+
+## Rules that must always hold
+
+### Who may see and do what
+- **A visitor** can only sign in, join or reset a password.
+- **Someone who has joined** sees nothing of the crew until a coordinator enters their rotation.
+- **A worker** sees their own rotation and papers, declares their own expiry dates, and notes their own course bookings.
+- **A coordinator** lists the certificates, enters rotations, sees every worker's papers, verifies dates or sends them back, and sends reminders.
+- **An admin** is a coordinator who also gives out roles.
+
+### Declarations
+- A worker sees only their own declarations.
+- Nobody declares a date for someone else, not even a coordinator.
+- Changing a date removes its verification, and changing it back doesn't restore that.
+- Only a coordinator verifies a date or sends it back. They do it in their own name, and never for their own papers.
+- A coordinator never verifies a date other than the one that they were shown.
+
+### Planning
+- A certificate covers a hitch only if it's valid through the hitch's last day.
+- The hitch that's shown for a certificate is the first that it won't fully cover, leaving out those that are over.
+- The break that's shown is the last before that hitch with enough days left for the course.
+- A suggested course never overlaps a day offshore, and never starts in the past.
+- Nobody is shown as ready unless every certificate that they need is verified and covers their next hitch.
+- The chasing list is in the order of those last breaks.
+
+### The crew
+- Only a coordinator changes a rotation or the list of certificates.
+
+## Other rules that a user would notice
+- Today is the date in Trinidad, wherever the server or the reader is.
