@@ -1,0 +1,118 @@
+// Where a worker is on each day, and the hitches that those days make up.
+import ./days { Day, PlanDate, Span }
+
+pub type Weeks = Int where 1 <= it <= 26, "Enter from 1 to 26 weeks."
+
+// One hitch and the shore leave that follows it.
+pub data Turn { weeks_offshore: Weeks, weeks_ashore: Weeks }
+
+pub const max_turns = 4
+
+pub type Turns = List<Turn> where 1 <= it.size <= max_turns, "A rotation has from 1 to 4 hitches."
+
+// The turns repeat for good, from a first day offshore. Most rotations have just one.
+pub data Rotation { starts_on: PlanDate, turns: Turns }
+
+pub type Place = offshore | ashore
+
+// Days on which a worker departs from their rotation, such as a relief trip or a vacation.
+pub data Change { first: PlanDate, last: PlanDate, place: Place }
+
+pub fn Change.span(self) -> Span {
+  Span { first: @first.day_number(), last: @last.day_number() }
+}
+
+// Every cycle has a week in each place, so the searches below always end.
+pub type Schedule {
+  start: Day,
+  cycle: List<Place>,  // one for each week
+  extra_offshore: List<Span>,
+  extra_ashore: List<Span>,
+}
+  claim @cycle.size > 0
+
+pub fn Schedule.new(rotation: Rotation, changes: [Change]) -> Schedule {
+  var cycle = List<Place>()
+  for turn in rotation.turns {
+    cycle.grow_by(turn.weeks_offshore, :offshore)
+    cycle.grow_by(turn.weeks_ashore, :ashore)
+  }
+
+  Schedule {
+    start: rotation.starts_on.day_number(),
+    cycle,
+    extra_offshore: changes
+      .filter(change => change.place is :offshore)
+      .map(change => change.span()),
+    extra_ashore: changes.filter(change => change.place is :ashore).map(change => change.span()),
+  }
+}
+
+// What the claims mean by a day offshore.
+pub spec fn Schedule.is_at_sea(self, day: Int) -> Bool {
+  is_added = any span in @extra_offshore { span.first <= day <= span.last }
+  is_excused = any span in @extra_ashore { span.first <= day <= span.last }
+  is_usual =
+    day >= @start and @cycle.get((day - @start) / 7 % max(1, @cycle.size)) == some(:offshore)
+  is_added or (is_usual and not is_excused)
+}
+
+pub fn Schedule.is_offshore(self, day: Day) -> Bool {
+  claim result == @is_at_sea(day)
+
+  if @extra_offshore.any(span => span.has(day)) { return true }
+  if day < @start or @extra_ashore.any(span => span.has(day)) { return false }
+  @cycle[(day - @start) / 7 % @cycle.size] is :offshore
+}
+
+pub fn Schedule.is_ashore_for(self, span: Span) -> Bool {
+  claim result == every day in span.first..=span.last { not @is_at_sea(day) }
+
+  for day in span.first..=span.last {
+    if @is_offshore(day) { return false }
+  }
+
+  true
+}
+
+// A hitch is a run of days offshore, with a day ashore at each end.
+pub spec fn Schedule.is_hitch(self, span: Span) -> Bool {
+  span.first <= span.last
+    and (every day in span.first..=span.last { @is_at_sea(day) })
+    and not @is_at_sea(span.first - 1)
+    and not @is_at_sea(span.last + 1)
+}
+
+// Returns the hitch that's under way on `from`, or else the next one.
+pub fn Schedule.hitch_from(self, from: Day) -> Span {
+  claim @is_hitch(result) and result.last >= from
+  claim every day in from..result.first { not @is_at_sea(day) }
+
+  var inside = from
+  while not @is_offshore(inside) { inside += 1 }
+
+  var first = inside, last = inside
+  while @is_offshore(first - 1) { first -= 1 }
+  while @is_offshore(last + 1) { last += 1 }
+  Span { first, last }
+}
+
+// Returns the first hitch that starts today or later.
+pub fn Schedule.next_hitch(self, today: Day) -> Span {
+  claim @is_hitch(result) and result.first >= today
+  claim every day in today..result.first { not @is_at_sea(day) or @is_at_sea(day - 1) }
+
+  hitch = @hitch_from(today)
+  if hitch.first >= today { hitch } else { @hitch_from(hitch.last + 1) }
+}
+
+// Returns each hitch that has a day in `window`, in order.
+pub fn Schedule.hitches_in(self, window: Span) -> List<Span> {
+  var hitches = List<Span>(), hitch = @hitch_from(window.first)
+  while hitch.first <= window.last {
+    hitches.push(hitch)
+    hitch = @hitch_from(hitch.last + 1)
+  }
+
+  hitches
+}
