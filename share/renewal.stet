@@ -1,0 +1,123 @@
+// Which hitch a certificate lets down first, and the last break in which to renew it.
+import ./days { Day, Span, starting }
+import ./schedule { Schedule }
+
+// `leave` is what's left of a break, and `course` is the latest course that fits in it.
+pub data Renewal { leave: Span, course: Span }
+
+// `hitch` is the first that the certificate won't fully cover. There's no `renewal` if no break
+// before it is long enough.
+pub data Plan { hitch: Span, renewal: Renewal? }
+
+// `expiry` is the last day on which the certificate is valid, or none if there's no certificate.
+pub fn covers(expiry: Day?, hitch: Span) -> Bool {
+  claim if hitch.first <= hitch.last {
+    result == every day in hitch.first..=hitch.last { is_valid_on(expiry, day) }
+  }
+
+  expiry is some(last_valid) and hitch.last <= last_valid
+}
+
+pub spec fn is_valid_on(expiry: Day?, day: Int) -> Bool {
+  expiry is some(last_valid) and day <= last_valid
+}
+
+spec fn is_free(schedule: Schedule, first: Int, size: Int) -> Bool {
+  every day in first..first + size { not schedule.is_at_sea(day) }
+}
+
+pub fn plan(schedule: Schedule, today: Day, expiry: Day?, course_days: Int) -> Plan {
+  require course_days >= 1
+
+  // The hitch is a real one that isn't over, and the certificate isn't valid on its last day.
+  claim schedule.is_hitch(result.hitch) and result.hitch.last >= today
+  claim not is_valid_on(expiry, result.hitch.last)
+
+  // Nobody is offshore with a lapsed certificate before the hitch that they're warned of.
+  claim every day in today..result.hitch.first {
+    if schedule.is_at_sea(day) { is_valid_on(expiry, day) }
+  }
+
+  claim is_last_chance(schedule, today, result.hitch.first, course_days, result.renewal)
+
+  // Nobody is sent on a course while they're offshore, in the past, or too late for the hitch.
+  claim if result.renewal is some(Renewal { course, .. }) {
+    every day in course.first..=course.last {
+      not schedule.is_at_sea(day) and today <= day < result.hitch.first
+    }
+  }
+
+  first_lapsed_day = if expiry is some(last_valid) { max(today, last_valid + 1) } else { today }
+  hitch = schedule.hitch_from(first_lapsed_day)
+  Plan { hitch, renewal: last_chance(schedule, today, hitch.first, course_days) }
+}
+
+// Says that no later course would end before `due`, and that the break is all of the shore leave
+// that's left around the course. If there's no renewal, no course from today on would fit.
+spec fn is_last_chance(
+  schedule: Schedule,
+  today: Int,
+  due: Int,
+  course_days: Int,
+  renewal: Renewal?,
+) -> Bool {
+  match renewal {
+    none => every start in today..=due - course_days { not is_free(schedule, start, course_days) }
+    some(Renewal { leave, course }) => today <= leave.first <= course.first
+      and course.first + course_days - 1 == course.last
+      and course.last == leave.last
+      and leave.last < due
+      and (every day in leave.first..=leave.last { not schedule.is_at_sea(day) })
+      and (leave.first == today or schedule.is_at_sea(leave.first - 1))
+      and schedule.is_at_sea(leave.last + 1)
+      and every start in course.first + 1..=due - course_days {
+        not is_free(schedule, start, course_days)
+      }
+  }
+}
+
+// Walks back from `due`, which is a day offshore, one run of shore leave at a time.
+fn last_chance(schedule: Schedule, today: Day, due: Day, course_days: Int) -> Renewal? {
+  require course_days >= 1
+  proved require schedule.is_at_sea(due)
+  claim is_last_chance(schedule, today, due, course_days, result)
+
+  var at_sea = due
+  while at_sea > today {
+    leave = leave_before(schedule, today, at_sea)
+    if leave.size() >= course_days {
+      return Renewal { leave, course: starting(leave.last - course_days + 1, course_days) }
+    }
+
+    at_sea = leave.first - 1
+  }
+
+  none
+}
+
+// Returns the days ashore that lead up to `day`, going back no further than today. There are none
+// if the day before is offshore.
+fn leave_before(schedule: Schedule, today: Day, day: Day) -> Span {
+  var first = day
+  while first > today and not schedule.is_offshore(first - 1) { first -= 1 }
+  Span { first, last: day - 1 }
+}
+
+// No cycle is longer than four years.
+const days_to_search = 4 * 366
+
+// For someone who can't renew in time, this finds the first course that they could take at all.
+pub fn earliest_course(schedule: Schedule, today: Day, course_days: Int) -> Span? {
+  claim if result is some(course) {
+    course.first >= today
+      and course.last == course.first + course_days - 1
+      and is_free(schedule, course.first, course_days)
+  }
+
+  for start in today..today + days_to_search {
+    course = starting(start, course_days)
+    if schedule.is_ashore_for(course) { return course }
+  }
+
+  none
+}

@@ -1,0 +1,100 @@
+import ./days { date, day, span }
+import ./schedule { Change, Place, Rotation, Turn, change, rotation }
+
+// Offshore 10 to 23 March, 7 to 20 April, 5 to 18 May and so on.
+fn two_and_two() -> Schedule { Schedule(rotation("2027-03-10", [(2, 2)]), []) }
+
+fn plan_on(today: Str, schedule: Schedule, expiry: Str, course_days: Int) -> Plan {
+  plan(schedule, day(today), day(expiry), course_days)
+}
+
+test "a certificate that expires on a hitch's last day covers it, and a day sooner doesn't" {
+  april = span("2027-04-07", "2027-04-20")
+  expect covers(day("2027-04-20"), april) and not covers(day("2027-04-19"), april)
+  expect plan_on("2027-03-01", two_and_two(), "2027-04-19", 3).hitch == april
+  expect plan_on("2027-03-01", two_and_two(), "2027-04-20", 3).hitch
+    == span("2027-05-05", "2027-05-18")
+}
+
+test "the course ends on the last day of the break before that hitch" {
+  expect plan_on("2027-03-01", two_and_two(), "2027-04-19", 3).renewal
+    == Renewal { leave: span("2027-03-24", "2027-04-06"), course: span("2027-04-04", "2027-04-06") }
+}
+
+test "a break that's too short is passed over for an earlier one" {
+  // Ashore 10 to 30 March, and then only 14 to 20 April.
+  uneven = Schedule(rotation("2027-03-03", [(1, 3), (2, 1)]), [])
+  expect plan_on("2027-03-01", uneven, "2027-04-25", 7).renewal?.leave
+    == span("2027-04-14", "2027-04-20")
+  expect plan_on("2027-03-01", uneven, "2027-04-25", 8).renewal?.leave
+    == span("2027-03-10", "2027-03-30")
+}
+
+test "only what's left of a break counts" {
+  expect plan_on("2027-04-04", two_and_two(), "2027-04-19", 3).renewal?.leave
+    == span("2027-04-04", "2027-04-06")
+  expect plan_on("2027-04-05", two_and_two(), "2027-04-19", 3).renewal is none
+  expect earliest_course(two_and_two(), day("2027-04-05"), 3) == span("2027-04-21", "2027-04-23")
+}
+
+test "a certificate that lapses during this hitch can't be renewed in time" {
+  expect plan_on("2027-03-15", two_and_two(), each("2027-03-22", "2020-01-01"), 1)
+    == Plan { hitch: span("2027-03-10", "2027-03-23"), renewal: none }
+}
+
+test "a course that's longer than every break is never suggested" {
+  expect plan_on("2027-03-01", two_and_two(), "2099-12-31", 15).renewal is none
+  expect earliest_course(two_and_two(), day("2027-03-01"), 15) is none
+}
+
+type Few = Int where 1 <= it <= 3
+type Offset = Int where 0 <= it <= 120
+type Length = Int where 1 <= it <= 25
+
+// Lists every hitch and break, and picks from them as a coordinator with a wall calendar would.
+fn plan_by_hand(schedule: Schedule, today: Day, expiry: Day?, course_days: Int) -> Plan {
+  var runs = List<Span>()
+  for day in today - 400..today + 900 {
+    if not runs.is_empty() and schedule.is_offshore(day) == schedule.is_offshore(day - 1) {
+      runs[runs.size - 1].last = day
+    } else {
+      runs.push(Span { first: day, last: day })
+    }
+  }
+
+  var renewal: Renewal? = none
+  for run in runs.filter(it => it.last >= today) {
+    if schedule.is_offshore(run.first) {
+      if run.last > (expiry else 0) { return Plan { hitch: run, renewal } }
+    } else if run.last - max(run.first, today) + 1 >= course_days {
+      renewal = Renewal {
+        leave: Span { first: max(run.first, today), last: run.last },
+        course: Span { first: run.last - course_days + 1, last: run.last },
+      }
+    }
+  }
+
+  panic("some hitch isn't covered")
+}
+
+test "plans match those made by hand" (
+  turn: (Few, Few),
+  other_turn: (Few, Few),
+  departures: [(Place, Offset, Length); 3],
+  days_in: Offset,
+  expires_in: Offset?,
+  course_days: Length,
+) {
+  start = day("2027-01-01")
+  changes = departures.map(((place, offset, size)) => Change {
+    first: days.date_of(start + offset),
+    last: days.date_of(start + offset + size - 1),
+    place,
+  })
+
+  weeks: [(Int, Int)] = [(turn.0, turn.1), (other_turn.0, other_turn.1)]
+  schedule = Schedule(rotation("2027-01-20", weeks), changes)
+  (today, expiry) = (start + days_in, expires_in.map(offset => start + 2 * offset))
+  expect plan(schedule, today, expiry, course_days)
+    == plan_by_hand(schedule, today, expiry, course_days)
+}
