@@ -39,3 +39,6 @@ The brief is silent on these. Each says what the app does today.
 
 ## Other rules that a user would notice
 - Today is the date in Trinidad, wherever the server or the reader is.
+- A rotation is a cycle of one to four hitches. Each hitch and each break lasts from 1 to 26 weeks, and a course from 1 to 90 days. Dates lie in the years 2000 to 2099.
+- A certificate is needed by everyone, or by the workers for whom a coordinator ticks it. No two have the same name.
+- Taking someone off the crew, or disabling their account, deletes their rotation and keeps what they've declared.

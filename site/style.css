@@ -17,3 +17,4 @@ fieldset[name=code] { display: contents }
 .hint { display: block; margin-top: 0.3rem; color: var(--muted-foreground) }
 .two-lines { display: grid; line-height: 1.35 }
 .two-lines small { color: var(--muted-foreground); font-weight: 400 }
+.pair { display: grid; grid-template-columns: 1fr 1fr; gap: 1rem }

@@ -3,6 +3,7 @@
 import server/members
 import server/saved_state
 import server/store
+import ../share/schedule { Rotation }
 import ./roles { Role }
 
 // A form shows the message that follows each `where`.
@@ -23,10 +24,19 @@ pub data Certificate {
   advice: Remark = "",
 }
 
+// `extra_certificates` has the ids of those that they need beyond what everyone does.
+pub data Worker {
+  position: Label,
+  installation: Label,
+  rotation: Rotation,
+  extra_certificates: List<Text> = [],
+}
+
 pub type State {
   // By user id. Show these to others, and not email addresses.
   pub names: store.Table<Text, UserName> = store.Table(),
   pub certificates: store.Table<Text, Certificate> = store.Table(),  // by id
+  pub workers: store.Table<Text, Worker> = store.Table(),            // by user id
 }
 
 pub State is store.Tables
@@ -52,7 +62,7 @@ pub State is saved_state.Stored {
   // This runs after every change, whichever mutation, job or sign-up made it. If a rule is broken,
   // nothing is saved.
   fn rules(before: State, after: State, edit tx: saved_state.Tx) {
-    State { names, certificates } = after
+    State { names, certificates, workers } = after
     is_coordinator = tx.role >= Role.coordinator.rank()
 
     only_own_name = names.all_changes(before.names, (member_id, _, _) => member_id == tx.user_id)
@@ -64,5 +74,10 @@ pub State is saved_state.Stored {
       is_coordinator or same_certificates,
     )
     proved require kept_certificates
+
+    same_workers = workers.all_changes(before.workers, (_, _, _) => false)
+    kept_workers =
+      tx.keeps_rule("only a coordinator changes a rotation", is_coordinator or same_workers)
+    proved require kept_workers
   }
 }

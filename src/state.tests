@@ -1,11 +1,18 @@
 // These tests break each rule in `State.rules` on purpose. The mutations never do, so nothing else
 // would notice if a rule were weakened or removed.
 
+import ../share/schedule { rotation }
+
 const bosiet = Certificate { name: "BOSIET", course_days: 3 }
+
+fn rigger(starts_on: Str) -> Worker {
+  Worker { position: "Rigger", installation: "Cassia B", rotation: rotation(starts_on, [(2, 2)]) }
+}
 
 fn sample() -> State {
   var saved = State {}
   saved.certificates.insert("bosiet", bosiet)
+  saved.workers.insert("ann", rigger("2027-03-10"))
   saved
 }
 
@@ -29,4 +36,10 @@ test "only a coordinator changes the list of certificates" {
   expect is_allowed("cora", db => db.certificates.put("other", bosiet))
   expect not is_allowed("ann", db => db.certificates.put("other", bosiet))
   expect not is_allowed("ann", db => db.certificates.remove("bosiet"))
+}
+
+test "only a coordinator changes a rotation" {
+  expect is_allowed("cora", db => db.workers.put("ann", rigger("2027-03-17")))
+  expect not is_allowed("ann", db => db.workers.put(each("ann", "bo"), rigger("2027-03-17")))
+  expect not is_allowed("ann", db => db.workers.remove("ann"))
 }

@@ -7,6 +7,7 @@ import ./account_screen
 import ./certificates_screen
 import ./papers_screen
 import ./people_screen
+import ./posting_screen
 import ./reset_screens
 import ./sign_in { SignInForm }
 

@@ -1,0 +1,34 @@
+// How dates and rotations are written, on the page and in mail. The month is always a word, since
+// crews mix people who read 3/4 as March with people who read it as April.
+import time
+import ./days { Day, Span, date_of }
+import ./schedule { Rotation }
+
+pub fn month(date: time.Date) -> Text { time.month_names[date.month - 1].first_bytes(3) }
+
+pub fn date(value: time.Date) -> Text { "{value.day} {month(value)} {value.year}" }
+
+pub fn day(value: Day) -> Text { date(date_of(value)) }
+
+// Leaves out whatever the first day shares with the last.
+pub fn span(value: Span) -> Text {
+  (first, last) = (date_of(value.first), date_of(value.last))
+  if first == last { return date(last) }
+  if first.year != last.year { return "{date(first)} – {date(last)}" }
+  if first.month != last.month { return "{first.day} {month(first)} – {date(last)}" }
+  "{first.day}–{date(last)}"
+}
+
+pub fn day_count(count: Int) -> Text { count.with_noun("day", "days") }
+
+pub fn from_today(today: Day, later: Day) -> Text {
+  match later - today {
+    0 => "today"
+    1 => "tomorrow"
+    else => "in {day_count(later - today)}"
+  }
+}
+
+pub fn rotation(value: Rotation) -> Text {
+  value.turns.map(turn => "{turn.weeks_offshore} on, {turn.weeks_ashore} off").join(", then ")
+}

@@ -1,0 +1,92 @@
+import test_tabs { css }
+import server/scenarios { TestClient }
+import ../share/schedule { rotation }
+import ./account { signed_in }
+import ./certificates { Certificate }
+import ./main { play }
+import ./people { invited }
+
+with scenarios
+
+// Each pair is the weeks offshore and then ashore.
+pub fn posting(starts_on: Str, weeks: [(Int, Int)]) -> Posting {
+  Posting { position: "Rigger", installation: "Cassia B", rotation: rotation(starts_on, weeks) }
+}
+
+pub fn post(coordinator: TestClient, id: Str, posting: Posting) {
+  was = coordinator.send(Server.crew.one(id)).posting
+  _ = coordinator.send(Server.crew.save(id, Edit.of(was, some(posting))))
+}
+
+test "a coordinator enters an uneven rotation, and sees its hitches first" with test_tabs {
+  play(() => {
+    (admin, (_, id)) = (signed_in("admin"), invited("ann"))
+    crane = Certificate { name: "Crane", course_days: 5, is_for_everyone: false }
+    crane_id = admin.send(Server.certificates.add(crane))
+    tab = admin.open_tab("/crew/{id}/rotation")
+    tab.type("Position", "Rigger")
+    tab.type("Installation", "Cassia B")
+    tab.type("First day offshore", "2027-03-10")
+    tab.click("Add a different hitch to the cycle")
+    tab.type("Weeks offshore, hitch 2", "1")
+    tab.type("Weeks ashore, hitch 2", "3")
+    tab.click("Crane")
+    expect tab.texts(css(".preview span"))[..3]
+      == ["10–23 Mar 2027", "7–13 Apr 2027", "5–18 May 2027"]
+
+    tab.click("Save rotation")
+    expect admin.send(Server.crew.one(id)).posting
+      == Posting { ..posting("2027-03-10", [(2, 2), (1, 3)]), extra_certificates: [crane_id] }
+  })
+}
+
+test "a rotation with no shore leave, or a mistyped year, is explained" with test_tabs {
+  play(() => {
+    (admin, (_, id)) = (signed_in("admin"), invited("ann"))
+    post(admin, id, posting("2027-03-10", [(2, 2)]))
+    tab = admin.open_tab("/crew/{id}/rotation")
+    tab.type("Weeks ashore", "0")
+    tab.type("First day offshore", "0027-03-10")
+    tab.click("Save rotation")
+    expect tab.is_visible("Enter from 1 to 26 weeks.")
+    expect tab.is_visible("Enter the year in full.")
+    tab.type("First day offshore", "2207-03-10")
+    tab.click("Save rotation")
+    expect tab.is_visible("Enter a date between the years 2000 and 2099.")
+  })
+}
+
+test "one coordinator's rotation doesn't overwrite another's unseen" {
+  play(() => {
+    (admin, (cora, _), (_, id)) =
+      (signed_in("admin"), invited("cora", :coordinator), invited("ann"))
+    post(cora, id, posting("2027-03-10", [(2, 2)]))
+    late = Server.crew.save(id, Edit.of(none, some(posting("2027-03-17", [(1, 1)]))))
+    expect admin.send(late) fails e and e.code == "changed_elsewhere"
+  })
+}
+
+test "a worker can't set their own rotation" {
+  play(() => {
+    (ann, id) = invited("ann")
+    saving = Server.crew.save(id, Edit.of(none, some(posting("2027-03-10", [(1, 26)]))))
+    expect ann.send(saving) fails e and e.kind is :forbidden
+  })
+}
+
+test "a worker leaves the crew when they're taken off it, or disabled" with test_tabs {
+  play(() => {
+    (admin, (_, id)) = (signed_in("admin"), invited("ann"))
+    post(admin, id, posting("2027-03-10", [(2, 2)]))
+    tab = admin.open_tab("/crew/{id}/rotation")
+    tab.click("Take off the crew")
+    tab.click("Take off")
+    expect admin.send(Server.crew.one(id)).posting is none
+
+    post(admin, id, posting("2027-03-10", [(2, 2)]))
+    admin.send(Server.people.set_disabled(id, true))
+    expect admin.send(Server.crew.one(id)).posting is none
+    expect post(admin, id, posting("2027-03-10", [(2, 2)])) fails e
+      and e.message.contains("disabled")
+  })
+}
