@@ -2,6 +2,7 @@
 import calls
 import server/backend { Password, Session, User }
 import ../share/joining { anyone_may_join }
+import ./access
 import ./account_mail
 import ./roles { Role }
 import ./state { database, State }
@@ -15,7 +16,7 @@ pub data Me { name: Text, is_coordinator: Bool, is_admin: Bool }
 export query me(user: User, db: State) -> Me {
   Me {
     name: name_of(db, user.id),
-    is_coordinator: user.role >= Role.coordinator.rank(),
+    is_coordinator: access.is_coordinator(user),
     is_admin: user.role >= Role.admin.rank(),
   }
 }

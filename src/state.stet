@@ -1,8 +1,10 @@
 // What the server saves, and the rules that it follows. Rows are held in memory, and each change is
 // synced to a log on disk before the reply is sent.
 import server/members
+import server/private_rows { Private }
 import server/saved_state
 import server/store
+import ../share/days { PlanDate }
 import ../share/schedule { Rotation }
 import ./roles { Role }
 
@@ -14,6 +16,10 @@ pub type Label = Text
   where not it.is_blank() and it.char_count() <= 80, "Fill this in, with up to 80 characters."
 
 pub type Remark = Text where it.char_count() <= 300, "Keep this to 300 characters."
+
+pub type Reason = Text
+  where not it.is_blank() and it.char_count() <= 300, "Say why, in up to 300 characters."
+
 pub type CourseDays = Int where 1 <= it <= 90, "Enter a course length from 1 to 90 days."
 
 // `advice` tells workers where and how to renew it.
@@ -32,11 +38,24 @@ pub data Worker {
   extra_certificates: List<Text> = [],
 }
 
+pub type Verdict = verified | sent_back(reason: Reason)
+
+pub data Review { coordinator_id: Text, at: Moment, verdict: Verdict }
+
+// `expires_on` is the last day on which the certificate is valid.
+pub data Declaration { expires_on: PlanDate, review: Review? = none }
+
+pub fn Declaration.is_verified(self) -> Bool { @review?.verdict is some(:verified) }
+
+// A worker's id and a certificate's. The worker owns each private row that has this key.
+pub type PaperKey = (Text, Text)
+
 pub type State {
   // By user id. Show these to others, and not email addresses.
   pub names: store.Table<Text, UserName> = store.Table(),
   pub certificates: store.Table<Text, Certificate> = store.Table(),  // by id
   pub workers: store.Table<Text, Worker> = store.Table(),            // by user id
+  pub declarations: store.Table<PaperKey, Private<Declaration>> = store.Table(),
 }
 
 pub State is store.Tables
@@ -62,7 +81,7 @@ pub State is saved_state.Stored {
   // This runs after every change, whichever mutation, job or sign-up made it. If a rule is broken,
   // nothing is saved.
   fn rules(before: State, after: State, edit tx: saved_state.Tx) {
-    State { names, certificates, workers } = after
+    State { names, certificates, workers, declarations } = after
     is_coordinator = tx.role >= Role.coordinator.rank()
 
     only_own_name = names.all_changes(before.names, (member_id, _, _) => member_id == tx.user_id)
@@ -79,5 +98,47 @@ pub State is saved_state.Stored {
     kept_workers =
       tx.keeps_rule("only a coordinator changes a rotation", is_coordinator or same_workers)
     proved require kept_workers
+
+    own_dates = declarations.all_changes(before.declarations, (key, was, now) => {
+      key.0 == tx.user_id or inside(now)?.expires_on == inside(was)?.expires_on
+    })
+
+    kept_own_dates = tx.keeps_rule("nobody declares a date for someone else", own_dates)
+    proved require kept_own_dates
+
+    starts_unverified = declarations.all_changes(before.declarations, (_, was, now) => {
+      declared = inside(now) else return true
+      declared.review is none or inside(was)?.expires_on == declared.expires_on
+    })
+
+    kept_unverified = tx.keeps_rule("changing a date removes its verification", starts_unverified)
+    proved require kept_unverified
+
+    fair_reviews = declarations.all_changes(before.declarations, (key, was, now) => {
+      review = inside(now)?.review else return true
+      inside(was)?.review == review
+        or (is_coordinator and review.coordinator_id == tx.user_id and key.0 != tx.user_id)
+    })
+
+    kept_reviews = tx.keeps_rule(
+      "only a coordinator reviews a date, in their own name, and never their own date",
+      fair_reviews,
+    )
+    proved require kept_reviews
   }
+
+  fn invariants(before: State, after: State, edit checks: saved_state.Checks) {
+    right_owners =
+      after.declarations.all_changes(before.declarations, (key, _, now) => is_owned(key, now))
+    kept_owners = checks.keeps_rule("a private row belongs to the worker it's about", right_owners)
+    proved require kept_owners
+  }
+}
+
+fn is_owned<T>(key: PaperKey, row: Private<T>?) -> Bool { row is none or row?.owner == key.0 }
+
+// This reads any worker's row, so it's only for the rules.
+fn inside(row: Private<Declaration>?) -> Declaration? {
+  stored = try row
+  stored.read(private_rows.read_as(stored.owner))
 }

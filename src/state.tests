@@ -1,6 +1,7 @@
 // These tests break each rule in `State.rules` on purpose. The mutations never do, so nothing else
 // would notice if a rule were weakened or removed.
 
+import ../share/days { date }
 import ../share/schedule { rotation }
 
 const bosiet = Certificate { name: "BOSIET", course_days: 3 }
@@ -9,10 +10,21 @@ fn rigger(starts_on: Str) -> Worker {
   Worker { position: "Rigger", installation: "Cassia B", rotation: rotation(starts_on, [(2, 2)]) }
 }
 
+fn verified_by(coordinator_id: Str) -> Review {
+  Review { coordinator_id, at: Moment.epoch(), verdict: :verified }
+}
+
+fn declare(edit db: State, worker_id: Str, expires_on: Str, review: Review?) {
+  declaration = Declaration { expires_on: date(expires_on), review }
+  db.declarations.put((worker_id, "bosiet"), Private(worker_id, declaration))
+}
+
 fn sample() -> State {
   var saved = State {}
   saved.certificates.insert("bosiet", bosiet)
   saved.workers.insert("ann", rigger("2027-03-10"))
+  declare(edit saved, "ann", "2027-06-01", verified_by("cy"))
+  declare(edit saved, "cora", "2027-06-01", none)
   saved
 }
 
@@ -42,4 +54,27 @@ test "only a coordinator changes a rotation" {
   expect is_allowed("cora", db => db.workers.put("ann", rigger("2027-03-17")))
   expect not is_allowed("ann", db => db.workers.put(each("ann", "bo"), rigger("2027-03-17")))
   expect not is_allowed("ann", db => db.workers.remove("ann"))
+}
+
+test "nobody declares a date for someone else" {
+  expect is_allowed("ann", db => declare(edit db, "ann", "2028-01-01", none))
+  expect not is_allowed(each("bo", "cora"), db => declare(edit db, "ann", "2028-01-01", none))
+  expect not is_allowed("cora", db => declare(edit db, "bo", "2028-01-01", none))
+  expect not is_allowed(each("bo", "cora"), db => db.declarations.remove(("ann", "bosiet")))
+}
+
+test "changing a date removes its verification" {
+  expect not is_allowed("ann", db => declare(edit db, "ann", "2028-01-01", verified_by("cy")))
+}
+
+test "only a coordinator reviews a date, in their own name, and never their own date" {
+  expect is_allowed("cora", db => declare(edit db, "ann", "2027-06-01", verified_by("cora")))
+  expect not is_allowed("cora", db => declare(edit db, "ann", "2027-06-01", verified_by("di")))
+  expect not is_allowed("cora", db => declare(edit db, "cora", "2027-06-01", verified_by("cora")))
+  expect not is_allowed("bo", db => declare(edit db, "ann", "2027-06-01", verified_by("bo")))
+}
+
+test "a private row belongs to the worker it's about" {
+  anns = Private("ann", Declaration { expires_on: date("2028-01-01") })
+  expect not is_allowed("bo", db => db.declarations.put(("bo", "bosiet"), anns))
 }

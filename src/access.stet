@@ -1,0 +1,44 @@
+// Who may see and do what. Queries and mutations get a worker's rows from these functions, and
+// don't test the user themselves.
+import calls
+import server/backend { User }
+import server/private_rows { Private }
+import ./roles { Role }
+import ./state { State, Worker }
+
+pub fn is_coordinator(user: User) -> Bool { user.role >= Role.coordinator.rank() }
+
+// This is the only way for an export to look inside a private row.
+pub fn open<T>(user: User, stored: Private<T>) -> read T? {
+  from stored
+
+  // A worker sees only their own rows, and a coordinator sees everyone's.
+  claim (result is not none) == (stored.owner == user.id or user.role >= Role.coordinator.rank())
+
+  stored.read(private_rows.read_as(if is_coordinator(user) { stored.owner } else { user.id }))
+}
+
+// Another worker gets the same answer whether or not there's such a person.
+pub fn worker(db: State, user: User, id: Str) -> Worker? {
+  claim if result is not none { id == user.id or user.role >= Role.coordinator.rank() }
+
+  if id == user.id or is_coordinator(user) { db.workers.get(id) } else { none }
+}
+
+pub fn needs(db: State, saved: Worker, certificate_id: Str) -> Bool {
+  db.certificates.get(certificate_id) is some(certificate)
+    and (certificate.is_for_everyone or saved.extra_certificates.has(certificate_id))
+}
+
+// Returns the user's own row, if they need this certificate.
+pub fn holder(db: State, user: User, certificate_id: Str) -> Worker {
+  saved = db.workers.get(user.id) else fail calls.forbidden("You aren't on the crew list.")
+  if not needs(db, saved, certificate_id) {
+    fail calls.not_found("That certificate is no longer on your list.")
+  }
+
+  saved
+}
+
+// A coordinator who also goes offshore needs a colleague to check their papers.
+pub fn may_review(coordinator_id: Str, worker_id: Str) -> Bool { coordinator_id != worker_id }

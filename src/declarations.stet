@@ -1,0 +1,75 @@
+// Workers declare their expiry dates, and coordinators verify them or send them back.
+import calls { Edit, Seen }
+import server/backend { Staff, Tx, User }
+import server/private_rows { Private }
+import ../share/days { PlanDate }
+import ./access
+import ./state { Declaration, Reason, Review, State, Verdict }
+
+pub type Status = waiting | verified | sent_back
+
+// A declaration as a coordinator saw it when they decided on it.
+pub data Declared { worker_id: Text, certificate_id: Text, expires_on: PlanDate, status: Status }
+
+pub fn find(db: State, user: User, worker_id: Str, certificate_id: Str) -> Declaration? {
+  stored = try db.declarations.get((worker_id, certificate_id))
+  access.open(user, stored)
+}
+
+pub fn shown(worker_id: Str, certificate_id: Str, saved: Declaration) -> Declared {
+  status: Status = match saved.review?.verdict {
+    none => :waiting
+    some(:verified) => :verified
+    some(:sent_back(_)) => :sent_back
+  }
+
+  Declared { worker_id, certificate_id, expires_on: saved.expires_on, status }
+}
+
+// Saving a verified date as it is changes nothing. Saving one that was sent back asks for another
+// look.
+export mutation declare(
+  user: User,
+  edit db: State,
+  certificate_id: Text,
+  change: Edit<PlanDate?>,
+) -> PlanDate? {
+  _ = access.holder(db, user, certificate_id)
+  saved = find(db, user, user.id, certificate_id)
+  expires_on = change.over(saved?.expires_on) else fail calls.invalid("Enter the expiry date.")
+  stays_verified = saved is some(was) and was.expires_on == expires_on and was.is_verified()
+  if not stays_verified {
+    db.declarations.put((user.id, certificate_id), Private(user.id, Declaration { expires_on }))
+  }
+
+  expires_on
+}
+
+export mutation verify(staff: Staff, edit db: State, edit tx: Tx, seen: Seen<Declared>) {
+  decide(edit db, tx, User.of_staff(staff), seen, :verified)
+}
+
+// This also takes back a verification that was given by mistake.
+export mutation send_back(
+  staff: Staff,
+  edit db: State,
+  edit tx: Tx,
+  seen: Seen<Declared>,
+  reason: Reason,
+) {
+  decide(edit db, tx, User.of_staff(staff), seen, :sent_back(reason))
+}
+
+fn decide(edit db: State, tx: Tx, user: User, seen: Seen<Declared>, verdict: Verdict) {
+  Declared { worker_id, certificate_id, .. } = seen.value
+  if not access.may_review(tx.user_id, worker_id) {
+    fail calls.forbidden("Another coordinator has to check your own papers.")
+  }
+
+  saved = find(db, user, worker_id, certificate_id)
+    else fail calls.not_found("That declaration is no longer there.")
+  seen.check_unchanged(shown(worker_id, certificate_id, saved))
+  review = Review { coordinator_id: tx.user_id, at: tx.now, verdict }
+  reviewed = Declaration { expires_on: saved.expires_on, review }
+  db.declarations.put((worker_id, certificate_id), Private(worker_id, reviewed))
+}
