@@ -9,6 +9,14 @@ pub data Renewal { leave: Span, course: Span }
 // before it is long enough.
 pub data Plan { hitch: Span, renewal: Renewal? }
 
+// Sorts plans by their last breaks, after those that have none left.
+pub fn Plan.order(self) -> (Bool, Day, Day) {
+  match @renewal {
+    none => (false, @hitch.first, @hitch.last)
+    some(Renewal { leave, course }) => (true, leave.first, course.first)
+  }
+}
+
 // `expiry` is the last day on which the certificate is valid, or none if there's no certificate.
 pub fn covers(expiry: Day?, hitch: Span) -> Bool {
   claim if hitch.first <= hitch.last {

@@ -1,9 +1,14 @@
+import calls { Edit, Seen }
 import server/access_test { Customer }
-import server/scenarios { anonymous }
+import server/scenarios { TestClient, anonymous }
 import server/two_worlds
 import ./account { joined, signed_in }
+import ./helpers { hired, required, verify }
 import ./main { play }
 import ./people { invited }
+import ./declarations
+import ./certificates { Certificate }
+import ./crew { Posting, post, posting }
 
 // This fails if a user can see or change what's another's, or use what's only for staff. It finds
 // each export by itself. If the app is meant to share
@@ -22,14 +27,39 @@ test "each route keeps users apart" with scenarios {
 test "only staff can tell what a member's email address is" with scenarios {
   set_time_limit(5m)
   two_worlds.run(play, worlds => {
-    (admin, (bo, _)) = (signed_in("admin"), invited("bo"))
+    (admin, (bo, bo_id)) = (signed_in("admin"), invited("bo"))
     _ = worlds.secretly_either(
       owner: admin,
       outsiders: [bo, anonymous()],
       () => admin.post_call(Server.people.invite("Ann", "ann@example.com", :worker)),
       () => admin.post_call(Server.people.invite("Ann", "amy@example.com", :worker)),
     )
+
+    try_coordinators_calls([bo, anonymous()], bo_id)
   })
+}
+
+test "no other worker can tell what date was declared, or whether it's verified" with scenarios {
+  set_time_limit(5m)
+  two_worlds.run(play, worlds => {
+    admin = signed_in("admin")
+    (ann, bo, bosiet) = (hired(admin, "ann"), hired(admin, "bo"), required(admin, "BOSIET", 3))
+    _ = worlds.secretly(owner: ann.client, outsiders: [bo.client, anonymous()], () => {
+      ann.declare(bosiet, "2028-01-01")
+      admin.post_call(Server.declarations.verify(Seen.of(ann.declared(bosiet))))
+    })
+
+    bo.declare(bosiet, "2028-01-01")
+    try_coordinators_calls([bo.client, anonymous()], ann.id)
+  })
+}
+
+// two_worlds can't make up the arguments for these.
+fn try_coordinators_calls(outsiders: [TestClient], worker_id: Str) {
+  entered = Edit.of(none, some(posting("2027-03-10", [(2, 2)])))
+  for outsider in outsiders {
+    expect outsider.send(Server.crew.save(worker_id, entered)) fails _
+  }
 }
 
 // List what a lower role may use after `except`, so that a route that's added later is refused too.
@@ -41,16 +71,25 @@ const only_for_admins = """
 // This is called for each of two users, on one server. If the test can't make an export work, it
 // prints a line to add here, and a release waits for that.
 fn set_up_users(name: Str) -> Customer {
-  (user, signed_out, admin) = (joined(name), joined("old-{name}"), signed_in("admin"))
+  (signed_out, admin) = (joined("old-{name}"), signed_in("admin"))
   expect signed_out.post("/_calls/sign_out", "").status() == 204
   ((clerk, _), (leaver, leaver_id)) =
     (invited("clerk-{name}", :coordinator), invited("left-{name}", :coordinator))
+  ticket = Certificate { name: "Ticket of {name}", course_days: 3, is_for_everyone: false }
+  (hand, ticket_id) = (hired(admin, name), admin.send(Server.certificates.add(ticket)))
+  post(admin, hand.id, Posting {
+    ..posting("2027-03-10", [(2, 2)]),
+    extra_certificates: [ticket_id],
+  })
+
+  hand.declare(ticket_id, "2028-01-01")
+  verify(admin, hand, ticket_id)
   Customer {
-    people: [user],
+    people: [hand.client],
     staff: [copy admin, copy clerk],  // They may see every user's data.
     staff_only: [
-      "/_calls/people/*", "/_calls/certificates/*", "/_calls/crew/*", "/_calls/declarations/verify",
-      "/_calls/declarations/send_back",
+      "/_calls/people/*", "/_calls/certificates/*", "/_calls/crew/*", "/_calls/papers/of_worker",
+      "/_calls/declarations/verify", "/_calls/declarations/send_back",
     ],
     refused: [(signed_out, "/_calls/account/me"), (clerk, only_for_admins)],
     leavers: [(leaver, admin.new_call(Server.people.set_disabled(leaver_id, true)))],

@@ -5,7 +5,7 @@ import server/private_rows { Private }
 import server/saved_state
 import server/store
 import ../share/days { PlanDate }
-import ../share/schedule { Rotation }
+import ../share/schedule { Rotation, Schedule }
 import ./roles { Role }
 
 // A form shows the message that follows each `where`.
@@ -37,6 +37,8 @@ pub data Worker {
   rotation: Rotation,
   extra_certificates: List<Text> = [],
 }
+
+pub fn Worker.schedule(self) -> Schedule { Schedule(@rotation, []) }
 
 pub type Verdict = verified | sent_back(reason: Reason)
 

@@ -1,0 +1,48 @@
+// What the scenes share. They start on Monday 1 March 2027.
+import calls { Edit, Seen }
+import server/scenarios { TestClient }
+import ../share/days { date }
+import ./certificates { Certificate }
+import ./crew { post, posting }
+import ./declarations { Declared }
+import ./papers { Paper, Papers }
+import ./people { invited }
+
+pub data Hand { client: TestClient, id: Text }
+
+// By default they're offshore 10 to 23 March, 7 to 20 April, 5 to 18 May and so on.
+pub fn hired(
+  coordinator: TestClient,
+  name: Str,
+  starts_on: Str = "2027-03-10",
+  weeks: [(Int, Int)] = [(2, 2)],
+) -> Hand {
+  (client, id) = invited(name)
+  post(coordinator, id, posting(starts_on, weeks))
+  Hand { client, id }
+}
+
+pub fn required(coordinator: TestClient, name: Str, course_days: Int) -> Text {
+  coordinator.send(Server.certificates.add(Certificate { name, course_days }))
+}
+
+pub fn Hand.papers(self) -> Papers {
+  @client.send(Server.papers.mine()) else panic("they're on the crew")
+}
+
+pub fn Hand.paper(self, certificate_id: Str) -> Paper {
+  @papers().papers.first_where(it => it.certificate_id == certificate_id) else panic("it's needed")
+}
+
+pub fn Hand.declared(self, certificate_id: Str) -> Declared {
+  @paper(certificate_id).declared else panic("they've declared it")
+}
+
+pub fn Hand.declare(self, certificate_id: Str, expires_on: Str) {
+  change = Edit.of(@paper(certificate_id).declared?.expires_on, some(date(expires_on)))
+  _ = @client.send(Server.declarations.declare(certificate_id, change))
+}
+
+pub fn verify(coordinator: TestClient, hand: Hand, certificate_id: Str) {
+  coordinator.send(Server.declarations.verify(Seen.of(hand.declared(certificate_id))))
+}

@@ -1,0 +1,106 @@
+// A worker's papers: each certificate that they need, checked against their hitches.
+import calls
+import server/backend { Now, Staff, User }
+import ../share/days { Day, Span, starting }
+import ../share/renewal { Plan }
+import ../share/schedule { Schedule }
+import ./access
+import ./account
+import ./certificates { Certificate, Listed }
+import ./crew { Posting }
+import ./declarations { Declared }
+import ./readiness { Readiness }
+import ./state { Review, State, Worker }
+
+// Who verified a date or sent it back. Only one that was sent back has a reason.
+pub data Checked { by: Text, on: Day, reason: Text }
+
+pub data Paper {
+  key certificate_id: Text,
+  certificate: Certificate,
+  declared: Declared?,
+  checked: Checked?,
+  covers_next_hitch: Bool,
+  plan: Plan,
+  late_course: Span?,  // the first that would fit, if none fits in time
+}
+
+pub data Papers {
+  key worker_id: Text,
+  name: Text,
+  posting: Posting,
+  is_own: Bool,
+  today: Day,
+  hitches: List<Span>,  // over the next year
+  next_hitch: Span,
+  readiness: Readiness,
+  papers: List<Paper>,  // with the most pressing first
+}
+
+// It's none for someone who isn't on the crew list.
+export query mine(user: User, db: State, now: Now) -> Papers? {
+  worker = try access.worker(db, user, user.id)
+  assess(db, user, user.id, worker, days.today(now))
+}
+
+export query of_worker(staff: Staff, db: State, now: Now, id: Text) -> Papers {
+  user = User.of_staff(staff)
+  worker = access.worker(db, user, id) else fail calls.not_found("They aren't on the crew list.")
+  assess(db, user, id, worker, days.today(now))
+}
+
+fn assess(db: State, user: User, worker_id: Str, worker: Worker, today: Day) -> Papers {
+  schedule = worker.schedule()
+  next_hitch = schedule.next_hitch(today)
+  papers = certificates.all(db)
+    .filter(listed => access.needs(db, worker, listed.id))
+    .map(listed => paper(db, user, worker_id, listed, schedule, today))
+    .sorted_by(it => it.plan.order())
+
+  Papers {
+    worker_id,
+    name: account.name_of(db, worker_id),
+    posting: crew.posting_of(worker),
+    is_own: worker_id == user.id,
+    today,
+    hitches: schedule.hitches_in(starting(today, 366)),
+    next_hitch,
+    readiness: readiness.judge(papers.map(it => it.declared), next_hitch),
+    papers,
+  }
+}
+
+fn paper(
+  db: State,
+  user: User,
+  worker_id: Str,
+  listed: Listed,
+  schedule: Schedule,
+  today: Day,
+) -> Paper {
+  saved = declarations.find(db, user, worker_id, listed.id)
+  declared = saved.map(it => declarations.shown(worker_id, listed.id, it))
+  (expiry, course_days) = (readiness.expiry(declared), listed.certificate.course_days)
+  plan = renewal.plan(schedule, today, expiry, course_days)
+  Paper {
+    certificate_id: listed.id,
+    certificate: listed.certificate,
+    declared,
+    checked: saved?.review.map(review => checked(db, review)),
+    covers_next_hitch: renewal.covers(expiry, schedule.next_hitch(today)),
+    plan,
+    late_course: if plan.renewal is none {
+      renewal.earliest_course(schedule, today, course_days)
+    } else {
+      none
+    },
+  }
+}
+
+fn checked(db: State, review: Review) -> Checked {
+  Checked {
+    by: account.name_of(db, review.coordinator_id),
+    on: days.today(review.at),
+    reason: if review.verdict is :sent_back(reason) { reason } else { "" },
+  }
+}
