@@ -1,7 +1,8 @@
 import calls { Seen }
-import server/scenarios { wait }
+import test_tabs { css }
+import server/scenarios { becomes_true, wait }
 import ../share/days { span }
-import ./account { signed_in }
+import ./account { joined, signed_in }
 import ./crew { post, posting }
 import ./helpers { hired, required, verify }
 import ./main { play }
@@ -53,5 +54,80 @@ test "the last chance to start a course ends at midnight in Trinidad" {
     wait(1h)
     expect ann.paper(bosiet).plan.renewal is none
     expect ann.paper(bosiet).late_course == span("2027-03-18", "2027-03-20")
+  })
+}
+
+// ## Through the page
+
+test "a worker declares a date, and is shown the hitch and the last break" with test_tabs {
+  play(() => {
+    admin = signed_in("admin")
+    (ann, _) = (hired(admin, "ann"), required(admin, "BOSIET", 3))
+    tab = ann.client.open_tab("/")
+    expect tab.texts(css(".reasons > *")) == ["Not ready for the next hitch", "No date yet: BOSIET"]
+    expect tab.texts(css(".next-hitch > *")) == ["Next hitch, in 9 days", "10–23 Mar 2027"]
+
+    tab.type("Expiry date of BOSIET", "2027-04-19")
+    tab.click("Save the date of BOSIET")
+    expect tab.texts(css(".reasons p")) == ["Not verified yet: BOSIET"]
+    expect tab.texts(css(".expiry .figure")) == ["19 Apr 2027"]
+    expect tab.texts(css(".uncovered dd"))
+      == ["7–20 Apr 2027", "It runs out 1 day before the last day."]
+    expect tab.texts(css(".renewal dd"))
+      == ["24 Mar – 6 Apr 2027", "Start the 3-day course by 4 Apr 2027."]
+  })
+}
+
+test "a worker sees a verification arrive, and go when they change the date" with test_tabs {
+  play(() => {
+    admin = signed_in("admin")
+    (ann, bosiet) = (hired(admin, "ann"), required(admin, "BOSIET", 3))
+    ann.declare(bosiet, "2027-04-30")
+    tab = ann.client.open_tab("/")
+    verify(admin, ann, bosiet)
+    expect becomes_true(10s, () => tab.is_visible("Ready for the next hitch"))
+    expect tab.is_visible("Verified by Admin on 1 Mar 2027.")
+    expect tab.is_visible("It runs out before that hitch starts.")
+
+    tab.click("Change the date of BOSIET")
+    tab.type("Expiry date of BOSIET", "2031-04-30")
+    tab.set_network(each(:ok, :lost_reply(1)))
+    tab.click("Save the date of BOSIET")
+    wait(45s)
+    expect tab.texts(css(".paper .badge")) == ["Not verified"]
+    expect tab.is_visible("Covered for the next hitch, once the dates are verified")
+  })
+}
+
+test "a worker who is offshore is told which renewals come too late" with test_tabs {
+  play(() => {
+    admin = signed_in("admin")
+    ann = hired(admin, "ann", "2027-02-24")
+    ann.declare(required(admin, "A fine one", 1), "2030-01-01")
+    ann.declare(required(admin, "Expired", 2), "2027-02-28")
+    ann.declare(required(admin, "Long", 15), "2027-03-30")
+    tab = ann.client.open_tab("/")
+    expect tab.texts(css(".next-hitch > *"))
+      == ["Next hitch, in 23 days", "24 Mar – 6 Apr 2027", "Offshore now, through 9 Mar 2027"]
+    expect tab.texts(css(".reasons p"))
+      == ["Not valid to its last day: Expired, Long", "Not verified yet: A fine one"]
+    expect tab.texts(css(".paper h3")) == ["Expired", "Long", "A fine one"]
+    expect tab.count(css(".expiry .badge")) == 1
+    expect tab.texts(css(".tone-danger .renewal dd")) == [
+      "None left in time",
+      "The first 2-day course that fits is 10–11 Mar 2027, after that hitch.",
+      "None left in time",
+      "No break is long enough for the 15-day course.",
+    ]
+  })
+}
+
+test "a newcomer has no papers, and a worker can't open another's" with test_tabs {
+  play(() => {
+    admin = signed_in("admin")
+    (ann, bo) = (hired(admin, "ann"), hired(admin, "bo"))
+    expect joined("cy").open_tab("/").is_visible("You aren't on the crew list yet")
+    expect bo.client.open_tab("/crew/{ann.id}").texts(css("h1"))
+      == ["You don't have permission to do that."]
   })
 }

@@ -1,10 +1,51 @@
-// A worker's own papers.
+// A worker's papers, as they see them and as a coordinator does.
+import icons { Icon }
+import ../../share/wording
+import ../../src/papers { Papers }
 import ./layout { Empty, Shell }
+import ./paper_card { PaperCard }
+import ./verdict { Verdict }
 
-view PapersScreen() at "/" in Shell {
+view MyPapers() at "/" in Shell {
+  live mine = await Server.papers.mine()
+
   <title>"My papers"</title>
-  <h1>"My papers"</h1>
-  <Empty title="You aren't on the crew list yet">
-    "Your papers will be here once your coordinator has entered your rotation."
-  </Empty>
+  if @mine is some(papers) {
+    <hgroup><h1>"My papers"</h1><Job papers={papers}/></hgroup>
+    <PapersBody papers={papers}/>
+  } else {
+    <h1>"My papers"</h1>
+    <Empty title="You aren't on the crew list yet">
+      "Your papers will be here once your coordinator has entered your rotation."
+    </Empty>
+  }
+}
+
+view WorkerPapers(id: Text) at "/crew/{id}" in Shell {
+  live papers = await Server.papers.of_worker(id)
+
+  <title>{@papers.name}</title>
+  <header>
+    <hgroup><h1>{@papers.name}</h1><Job papers={@papers}/></hgroup>
+    <a class="button" href="/crew/{id}/rotation"><Icon name={icons.pencil}/>"Edit rotation"</a>
+  </header>
+  <PapersBody papers={@papers}/>
+}
+
+view Job(papers: Papers) {
+  live posting = papers.posting
+
+  <p>"{@posting.position} · {@posting.installation} · {wording.rotation(@posting.rotation)}"</p>
+}
+
+view PapersBody(papers: Papers) {
+  <Verdict papers={papers}/>
+  if not papers.papers.is_empty() {
+    <section class="stack">
+      <h2>"Certificates"</h2>
+      for paper in papers.papers {
+        <PaperCard paper={paper} today={papers.today} is_own={papers.is_own}/>
+      }
+    </section>
+  }
 }

@@ -1,0 +1,138 @@
+// One certificate of one worker: its date, the hitch that it lets down, and when to renew it.
+import editing { Draft }
+import ../../share/days { Day }
+import ../../share/wording
+import ../../src/declarations { Status }
+import ../../src/papers { Paper }
+
+// A last break is pressing once it's this close, since courses fill up.
+const notice_days = 60
+
+pub fn urgency(paper: Paper, today: Day) -> Literal {
+  renewal = paper.plan.renewal else return "danger"
+  if renewal.leave.first - today <= notice_days { "warning" } else { "neutral" }
+}
+
+pub view PaperCard(paper: Paper, today: Day, is_own: Bool) {
+  live name = paper.certificate.name
+
+  <article class="card paper tone-{urgency(paper, today)}" aria-label={@name}>
+    <header class="row">
+      <h3>{@name}</h3>
+      <StatusBadge status={paper.declared?.status}/>
+    </header>
+    <dl class="facts">
+      <div class="expiry">
+        <dt>"Valid through"</dt>
+        <Expiry paper={paper} today={today} is_own={is_own}/>
+      </div>
+      <div class="uncovered">
+        <dt>"First hitch that it won't cover"</dt>
+        <dd class="figure">{wording.span(paper.plan.hitch)}</dd>
+        <dd>{shortfall(paper)}</dd>
+      </div>
+      <div class="renewal">
+        <dt>"Last break to renew"</dt>
+        <LastBreak paper={paper}/>
+      </div>
+    </dl>
+    if paper.checked is some(checked) and not checked.reason.is_empty() {
+      <p class="alert danger">"{checked.by} sent this date back: {checked.reason}"</p>
+    }
+    if not paper.certificate.advice.is_empty() {
+      <small class="muted">"Where to renew: {paper.certificate.advice}"</small>
+    }
+  </article>
+}
+
+pub view StatusBadge(status: Status?) {
+  match status {
+    none => <span class="badge">"No date yet"</span>
+    some(:waiting) => <span class="badge warning">"Not verified"</span>
+    some(:verified) => <span class="badge success">"Verified"</span>
+    some(:sent_back) => <span class="badge danger">"Sent back"</span>
+  }
+}
+
+fn shortfall(paper: Paper) -> Text {
+  declared = paper.declared else return "Without a date, it covers nothing."
+  if declared.status is :sent_back { return "A date that's sent back covers nothing." }
+  (expiry, hitch) = (declared.expires_on.day_number(), paper.plan.hitch)
+  if expiry < hitch.first { return "It runs out before that hitch starts." }
+  "It runs out {wording.day_count(hitch.last - expiry)} before the last day."
+}
+
+view LastBreak(paper: Paper) {
+  live course = "{paper.certificate.course_days}-day course"
+
+  if paper.plan.renewal is some(renewal) {
+    <dd class="figure">{wording.span(renewal.leave)}</dd>
+    <dd>"Start the {@course} by {wording.day(renewal.course.first)}."</dd>
+  } else {
+    <dd class="figure">"None left in time"</dd>
+    if paper.late_course is some(late) {
+      <dd>"The first {@course} that fits is {wording.span(late)}, after that hitch."</dd>
+    } else {
+      <dd>"No break is long enough for the {@course}."</dd>
+    }
+  }
+}
+
+view Expiry(paper: Paper, today: Day, is_own: Bool) {
+  var is_editing = false
+
+  if is_own and (@is_editing or paper.declared is none) {
+    <dd><ExpiryForm paper={paper} on.close={@is_editing = false}/></dd>
+  } else if paper.declared is some(declared) {
+    <dd class="row">
+      <span class="figure">{wording.date(declared.expires_on)}</span>
+      if declared.expires_on.day_number() < today { <span class="badge danger">"Expired"</span> }
+      if is_own {
+        <button
+          class="small"
+          aria-label="Change the date of {paper.certificate.name}"
+          on.click={@is_editing = true}
+        >
+          "Change"
+        </button>
+      }
+    </dd>
+    if declared.status is :verified and paper.checked is some(checked) {
+      <dd>"Verified by {checked.by} on {wording.day(checked.on)}."</dd>
+    }
+  } else {
+    <dd class="figure">"Not declared"</dd>
+  }
+}
+
+view ExpiryForm(paper: Paper, on.close) {
+  live name = paper.certificate.name
+  var draft = Draft.of(paper.declared?.expires_on)
+
+  <form
+    class="date-form"
+    edits={edit @draft}
+    key={paper.certificate_id}
+    on.submit={
+      await Server.declarations.declare(paper.certificate_id, form)
+      on.close()
+    }
+  >
+    <div>
+      <input
+        type="date"
+        aria-label="Expiry date of {@name}"
+        value={edit @draft}
+        required
+        autofocus={paper.declared is not none}
+      />
+    </div>
+    <button class="primary" aria-label="Save the date of {@name}">"Save"</button>
+    if paper.declared is not none {
+      <button type="button" class="ghost" on.click={on.close()}>"Cancel"</button>
+    }
+    if paper.declared?.status is some(:verified) {
+      <small class="muted">"A new date will have to be verified again."</small>
+    }
+  </form>
+}
