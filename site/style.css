@@ -28,7 +28,7 @@ fieldset[name=code] { display: contents }
 .verdict {
   display: flex; flex-wrap: wrap; gap: 1rem; align-items: center; padding: 1.25rem 1.5rem;
   border: 1px solid color-mix(in srgb, var(--tone) 35%, transparent); border-radius: var(--radius);
-  background: color-mix(in srgb, var(--tone) 8%, var(--background));
+  background: color-mix(in srgb, var(--tone) 7%, var(--card));
 }
 .verdict > svg { width: 2.5rem; height: 2.5rem; flex: none; color: var(--tone) }
 .verdict h2 { font-size: 1.3rem; color: var(--tone) }
@@ -36,7 +36,8 @@ fieldset[name=code] { display: contents }
 .next-hitch { display: grid; text-align: end }
 .next-hitch strong { font-size: 1.3rem }
 
-.paper { display: grid; gap: 0.9rem }
+.paper { display: grid; gap: 0.75rem }
+.paper > *, .reasons > * { margin: 0 }
 .paper:not(.tone-neutral) { border-inline-start: 4px solid var(--tone) }
 .paper:not(.tone-neutral) .renewal .figure { color: var(--tone) }
 .paper h3 { font-size: 1.1rem }
@@ -49,4 +50,37 @@ fieldset[name=code] { display: contents }
 @media (max-width: 40rem) {
   .verdict { padding: 1rem; align-items: start }
   .next-hitch { flex-basis: 100%; text-align: start }
+}
+
+/* Each lane of a timeline has its bars placed by their `left` and `width`. */
+:root {
+  --sea: light-dark(#0b5c8a, #58a9dc);
+  --valid: light-dark(#23874f, #4cc182);
+  --renew: light-dark(#f6c453, #9a7017);
+  --lapse: light-dark(#d43c43, #f07178);
+}
+.timeline { display: grid; grid-template-columns: fit-content(16rem) 1fr; column-gap: 1rem; align-items: center }
+.lane-name { font-size: 0.9rem; overflow: hidden; text-overflow: ellipsis; white-space: nowrap }
+.lane, .months { position: relative; height: 2.1rem; print-color-adjust: exact }
+.lane > div, .month { position: absolute; inset-block: 0 }
+.months { grid-column: 2; height: 1.5rem; font-size: 0.8rem; color: var(--muted-foreground) }
+.month { container-type: inline-size; border-left: 1px solid var(--border) }
+.month span { padding-left: 0.25rem }
+@container (max-width: 1.75rem) { .month span { display: none } }
+.lane > :is(.hitch, .last-break, .missed) { inset-block: 0.25rem; border-radius: 3px }
+.lane > .cover { inset-block: 0.8rem; border-radius: 0 4px 4px 0 }
+.hitch { background: var(--sea) }
+.shadow { background: color-mix(in srgb, var(--sea) 10%, transparent) }
+.last-break { background: var(--renew) }
+.missed { border: 2px solid var(--lapse); background: color-mix(in srgb, var(--lapse) 18%, transparent) }
+.cover { background: var(--valid) }
+.cover.unverified { background: repeating-linear-gradient(120deg, var(--valid) 0 3px, transparent 3px 6px) }
+.legend { display: flex; flex-wrap: wrap; gap: 0.3rem 1.25rem; margin: 0; padding: 0; font-size: 0.85rem; color: var(--muted-foreground) }
+.legend li { display: flex; align-items: center; gap: 0.4rem; margin: 0 }
+.legend i { width: 1.25rem; height: 0.75rem; border-radius: 2px; print-color-adjust: exact }
+
+@media (max-width: 40rem) {
+  .timeline { grid-template-columns: 1fr }
+  .months { grid-column: 1 }
+  .lane-name { margin-top: 0.35rem; font-size: 0.8rem }
 }

@@ -20,6 +20,7 @@ pub data Paper {
   certificate: Certificate,
   declared: Declared?,
   checked: Checked?,
+  expiry: Day?,  // the date that the plan goes by
   covers_next_hitch: Bool,
   plan: Plan,
   late_course: Span?,  // the first that would fit, if none fits in time
@@ -87,6 +88,7 @@ fn paper(
     certificate: listed.certificate,
     declared,
     checked: saved?.review.map(review => checked(db, review)),
+    expiry,
     covers_next_hitch: renewal.covers(expiry, schedule.next_hitch(today)),
     plan,
     late_course: if plan.renewal is none {

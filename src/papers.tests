@@ -1,5 +1,5 @@
 import calls { Seen }
-import test_tabs { css }
+import test_tabs { css, role }
 import server/scenarios { becomes_true, wait }
 import ../share/days { span }
 import ./account { joined, signed_in }
@@ -129,5 +129,30 @@ test "a newcomer has no papers, and a worker can't open another's" with test_tab
     expect joined("cy").open_tab("/").is_visible("You aren't on the crew list yet")
     expect bo.client.open_tab("/crew/{ann.id}").texts(css("h1"))
       == ["You don't have permission to do that."]
+  })
+}
+
+test "the timeline draws each bar over the right days" with test_tabs {
+  play(() => {
+    admin = signed_in("admin")
+    ann = hired(admin, "ann", "2027-02-24", [(2, 3)])
+    ann.declare(required(admin, "BOSIET", 3), "2027-04-10")
+    tab = ann.client.open_tab("/")
+    expect tab.count(css(".lane .hitch")) == 6
+    tab.click("3 months")
+    expect tab.count(css(".lane .hitch")) == 3
+    expect tab.texts(css(".month")) == ["Mar", "Apr", "May"]
+    expect tab.count(css(".lane .cover.unverified")) == 1
+
+    // The window is the 92 days from 1 March, so each day is about 1.087% of it.
+    for (label, left, width) in [
+      ("Offshore 24 Feb – 9 Mar 2027", "0", "9.78"),
+      ("Offshore 5–18 May 2027", "70.65", "15.22"),
+      ("Last break 10–30 Mar 2027", "9.78", "22.83"),
+      ("Not covered 31 Mar – 13 Apr 2027", "32.61", "15.22"),
+      ("Valid through 10 Apr 2027", "0", "44.57"),
+    ] {
+      expect tab.attribute(role(:img, label), "style") == "left: {left}%; width: {width}%;"
+    }
   })
 }

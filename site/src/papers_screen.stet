@@ -4,6 +4,7 @@ import ../../share/wording
 import ../../src/papers { Papers }
 import ./layout { Empty, Shell }
 import ./paper_card { PaperCard }
+import ./timeline { Timeline }
 import ./verdict { Verdict }
 
 view MyPapers() at "/" in Shell {
@@ -40,6 +41,7 @@ view Job(papers: Papers) {
 
 view PapersBody(papers: Papers) {
   <Verdict papers={papers}/>
+  <Timeline papers={papers}/>
   if not papers.papers.is_empty() {
     <section class="stack">
       <h2>"Certificates"</h2>
