@@ -16,7 +16,9 @@ fieldset[name=code] { display: contents }
 .account-link { display: flex; align-items: center; gap: 0.5rem; color: inherit; text-decoration: none }
 .hint { display: block; margin-top: 0.3rem; color: var(--muted-foreground) }
 .two-lines { display: grid; line-height: 1.35 }
-.two-lines small { color: var(--muted-foreground); font-weight: 400 }
+.two-lines small:not(.danger, .warning, .success) { color: var(--muted-foreground); font-weight: 400 }
+.actions { display: flex; gap: 0.35rem; align-items: center }
+.name { font-weight: 600 }
 .pair { display: grid; grid-template-columns: 1fr 1fr; gap: 1rem }
 
 /* A tone gives a verdict or a card its color. */

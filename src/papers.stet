@@ -1,5 +1,6 @@
 // A worker's papers: each certificate that they need, checked against their hitches.
 import calls
+import unicode
 import server/backend { Now, Staff, User }
 import ../share/days { Day, Span, starting }
 import ../share/renewal { Plan }
@@ -31,6 +32,7 @@ pub data Papers {
   name: Text,
   posting: Posting,
   is_own: Bool,
+  may_review: Bool,
   today: Day,
   hitches: List<Span>,  // over the next year
   next_hitch: Span,
@@ -50,6 +52,16 @@ export query of_worker(staff: Staff, db: State, now: Now, id: Text) -> Papers {
   assess(db, user, id, worker, days.today(now))
 }
 
+// Returns the papers of each worker whom the user may see, in the order of their names.
+pub fn of_everyone(db: State, user: User, today: Day) -> List<Papers> {
+  db.workers.all()
+    .keys()
+    .filter_map(
+      id => access.worker(db, user, id).map(worker => assess(db, user, id, worker, today))
+    )
+    .sorted_by(it => unicode.name_key(it.name))
+}
+
 fn assess(db: State, user: User, worker_id: Str, worker: Worker, today: Day) -> Papers {
   schedule = worker.schedule()
   next_hitch = schedule.next_hitch(today)
@@ -63,6 +75,7 @@ fn assess(db: State, user: User, worker_id: Str, worker: Worker, today: Day) -> 
     name: account.name_of(db, worker_id),
     posting: crew.posting_of(worker),
     is_own: worker_id == user.id,
+    may_review: access.is_coordinator(user) and access.may_review(user.id, worker_id),
     today,
     hitches: schedule.hitches_in(starting(today, 366)),
     next_hitch,

@@ -6,6 +6,7 @@ import ./account_mail
 import ./certificates
 import ./crew
 import ./declarations
+import ./overview
 import ./papers
 import ./people
 import ./reset
@@ -24,6 +25,7 @@ pub fn add(edit router: backend.Router) {
   certificates.add_routes(edit router)
   crew.add_routes(edit router)
   declarations.add_routes(edit router)
+  overview.add_routes(edit router)
   papers.add_routes(edit router)
   people.add_routes(edit router)
   reset.add_routes(edit router)

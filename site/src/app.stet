@@ -10,6 +10,7 @@ import ./people_screen
 import ./posting_screen
 import ./reset_screens
 import ./sign_in { SignInForm }
+import ./verify_screen
 
 const config = site.Config {}
 

@@ -6,6 +6,7 @@ import widgets/dialog
 import widgets/toasts
 import widgets/tooltips
 import ../../src/account
+import ../../src/overview
 import ./sign_in { SignInAgain }
 
 // Goes around every screen, including the sign-in form.
@@ -34,6 +35,9 @@ pub view Shell(children: view()) in Layout {
       <a class="brand" href="/"><Icon name={icons.life_buoy}/>"Next Hitch"</a>
       if @me.is_coordinator {
         <nav>
+          <NavLink section="verify">
+            <Icon name={icons.badge_check}/>"To verify" <WaitingCount/>
+          </NavLink>
           <NavLink section="certificates"><Icon name={icons.file_badge}/>"Certificates"</NavLink>
           <NavLink section="people"><Icon name={icons.key_round}/>"People"</NavLink>
         </nav>
@@ -57,6 +61,14 @@ view NavLink(section: Str, children: view()) {
   <a href="/{section}" aria-current={if router.segments().first() == section { "page" }}>
     children()
   </a>
+}
+
+view WaitingCount() {
+  live waiting = Server.overview.to_verify()
+
+  if @waiting is some(dates) and not dates.is_empty() {
+    <span class="badge warning">"{dates.size}"</span>
+  }
 }
 
 // An input and its label. If what's typed is refused, Stet puts the reason after the label, inside

@@ -3,7 +3,8 @@ import editing { Draft }
 import ../../share/days { Day }
 import ../../share/wording
 import ../../src/declarations { Status }
-import ../../src/papers { Paper }
+import ../../src/papers { Paper, Papers }
+import ./review_buttons { ReviewButtons }
 
 // A last break is pressing once it's this close, since courses fill up.
 const notice_days = 60
@@ -13,18 +14,23 @@ pub fn urgency(paper: Paper, today: Day) -> Literal {
   if renewal.leave.first - today <= notice_days { "warning" } else { "neutral" }
 }
 
-pub view PaperCard(paper: Paper, today: Day, is_own: Bool) {
+pub view PaperCard(paper: Paper, worker: Papers) {
   live name = paper.certificate.name
 
-  <article class="card paper tone-{urgency(paper, today)}" aria-label={@name}>
+  <article class="card paper tone-{urgency(paper, worker.today)}" aria-label={@name}>
     <header class="row">
       <h3>{@name}</h3>
       <StatusBadge status={paper.declared?.status}/>
+      if worker.may_review and paper.declared is some(declared) {
+        <div class="actions">
+          <ReviewButtons declared={declared} subject="{worker.name}'s {@name}"/>
+        </div>
+      }
     </header>
     <dl class="facts">
       <div class="expiry">
         <dt>"Valid through"</dt>
-        <Expiry paper={paper} today={today} is_own={is_own}/>
+        <Expiry paper={paper} today={worker.today} is_own={worker.is_own}/>
       </div>
       <div class="uncovered">
         <dt>"First hitch that it won't cover"</dt>

@@ -46,7 +46,7 @@ view PapersBody(papers: Papers) {
     <section class="stack">
       <h2>"Certificates"</h2>
       for paper in papers.papers {
-        <PaperCard paper={paper} today={papers.today} is_own={papers.is_own}/>
+        <PaperCard paper={paper} worker={papers}/>
       }
     </section>
   }

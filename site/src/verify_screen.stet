@@ -1,0 +1,75 @@
+// The dates that are waiting for a coordinator to check them.
+import fields
+import extra/data_table
+import ../../share/days { Day }
+import ../../share/wording
+import ../../src/overview { Waiting }
+import ./layout { Empty, Shell }
+import ./review_buttons { ReviewButtons }
+
+view VerifyScreen() at "/verify" in Shell {
+  live waiting = await Server.overview.to_verify()
+
+  <title>"To verify"</title>
+  <hgroup>
+    <h1>"To verify"</h1>
+    <p>"Check each date against the certificate itself. Those who go out soonest come first."</p>
+  </hgroup>
+  if @waiting.is_empty() {
+    <Empty title="Nothing to verify">"Dates appear here as workers declare or change them."</Empty>
+  } else {
+    <WaitingTable waiting={@waiting}/>
+  }
+}
+
+data Row { worker: Text, certificate: Text, expiry: Day, next_hitch: Day, waiting: Waiting }
+Row is fields.Fields
+
+fn Row.new(waiting: Waiting) -> Row {
+  Waiting { worker, certificate, declared, next_hitch, .. } = waiting
+  expiry = declared.expires_on.day_number()
+  Row { worker, certificate, expiry, next_hitch: next_hitch.first, waiting }
+}
+
+fn Row.id(self) -> Text {
+  "{@waiting.declared.worker_id}/{@waiting.declared.certificate_id}"
+}
+
+view WaitingTable(waiting: List<Waiting>) {
+  live columns = [
+    data_table.column("worker", "Worker", cell_class: "wrap"),
+    data_table.column("certificate", "Certificate", filter: true, cell_class: "wrap"),
+    data_table.column("expiry", "Valid through", cell_class: "date", searchable: false),
+    data_table.column("next_hitch", "Next hitch", cell_class: "date", searchable: false),
+    data_table.column("review", "Decision", has_data: false),
+  ]
+  live table = data_table.table(waiting.map(it => Row(it)), row => row.id(), @columns)
+
+  <data_table.DataTable table={@table} label="Dates to verify">
+    view cell(row, field) { <Cell waiting={row.waiting} field={field}/> }
+  </data_table.DataTable>
+}
+
+view Cell(waiting: Waiting, field: Str) {
+  match field {
+    "worker" => <a class="name" href="/crew/{waiting.declared.worker_id}">{waiting.worker}</a>
+    "certificate" => "{waiting.certificate}"
+    "expiry" => <strong>{wording.date(waiting.declared.expires_on)}</strong>
+    "next_hitch" => <div class="two-lines">
+      <span>{wording.span(waiting.next_hitch)}</span>
+      if not waiting.covers_next_hitch {
+        <small class="danger">"This date doesn't cover it"</small>
+      }
+    </div>
+    else => if waiting.may_review {
+      <div class="actions">
+        <ReviewButtons
+          declared={waiting.declared}
+          subject="{waiting.worker}'s {waiting.certificate}"
+        />
+      </div>
+    } else {
+      <span class="muted">"For another coordinator"</span>
+    }
+  }
+}

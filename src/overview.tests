@@ -1,0 +1,63 @@
+import test_tabs { css }
+import server/scenarios { becomes_true }
+import ./account { signed_in }
+import ./crew { post, posting }
+import ./helpers { Hand, hired, required, verify }
+import ./main { play }
+import ./people { invited }
+
+with scenarios
+
+test "waiting dates are listed by next hitch, and go once they're decided" with test_tabs {
+  play(() => {
+    admin = signed_in("admin")
+    (ann, bo) = (hired(admin, "ann"), hired(admin, "bo", "2027-03-05"))
+    (bosiet, medical) = (required(admin, "BOSIET", 3), required(admin, "Medical", 1))
+    ann.declare(bosiet, "2027-03-22")
+    bo.declare(bosiet, "2029-01-01")
+    bo.declare(medical, "2028-01-01")
+    verify(admin, bo, medical)
+    tab = admin.open_tab("/verify")
+    expect tab.texts(css("tbody .name")) == ["bo", "ann"]
+    expect tab.texts(css("tbody strong")) == ["1 Jan 2029", "22 Mar 2027"]
+    expect tab.texts(css("tbody .two-lines > *"))
+      == ["5–18 Mar 2027", "10–23 Mar 2027", "This date doesn't cover it"]
+    expect tab.texts(css("nav .badge")) == ["2"]
+
+    tab.click("Verify bo's BOSIET")
+    expect bo.declared(bosiet).status is :verified
+    tab.click("Send back ann's BOSIET")
+    tab.type("What's wrong with it?", "The card says 2026.")
+    tab.click("Send it back")
+    expect tab.is_visible("Nothing to verify") and tab.count(css("nav .badge")) == 0
+    expect ann.client.open_tab("/").is_visible("Admin sent this date back: The card says 2026.")
+  })
+}
+
+test "Verify is stopped once if the date has changed on the screen" with test_tabs {
+  play(() => {
+    admin = signed_in("admin")
+    (ann, bosiet) = (hired(admin, "ann"), required(admin, "BOSIET", 3))
+    ann.declare(bosiet, "2028-01-01")
+    tab = admin.open_tab(if each(true, false) { "/verify" } else { "/crew/{ann.id}" })
+    ann.declare(bosiet, "2031-01-01")
+    expect becomes_true(10s, () => tab.is_visible("1 Jan 2031"))
+    tab.click("Verify ann's BOSIET")
+    expect tab.has_text(css("body"), "has changed since")
+    expect ann.declared(bosiet).status is :waiting
+    tab.click("Verify ann's BOSIET")
+    expect ann.declared(bosiet).status is :verified
+  })
+}
+
+test "a coordinator isn't offered their own date to verify" with test_tabs {
+  play(() => {
+    (client, id) = invited("cora", :coordinator)
+    post(client, id, posting("2027-03-10", [(2, 2)]))
+    Hand { client, id }.declare(required(client, "BOSIET", 3), "2028-01-01")
+    tab = client.open_tab("/verify")
+    expect tab.is_visible("For another coordinator")
+    tab.click("cora")
+    expect tab.is_visible("Not verified") and not tab.is_visible("Verify")
+  })
+}
