@@ -86,3 +86,6 @@ fieldset[name=code] { display: contents }
   .months { grid-column: 1 }
   .lane-name { margin-top: 0.35rem; font-size: 0.8rem }
 }
+
+.strip { min-width: 12rem }
+.strip .lane { height: 1.4rem; background: linear-gradient(var(--border), var(--border)) center / 100% 2px no-repeat }

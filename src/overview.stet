@@ -1,9 +1,37 @@
 // What a coordinator sees of the whole crew.
 import server/backend { Now, Staff, User }
-import ../share/days { Span }
+import ../share/days { Day, Span }
 import ./declarations { Declared }
 import ./papers
+import ./readiness { Readiness }
 import ./state { State }
+
+pub data Member {
+  key id: Text,
+  name: Text,
+  position: Text,
+  installation: Text,
+  hitches: List<Span>,
+  next_hitch: Span,
+  readiness: Readiness,
+}
+
+pub data Crew { today: Day, members: List<Member> }
+
+export query crew(staff: Staff, db: State, now: Now) -> Crew {
+  today = days.today(now)
+  members = papers.of_everyone(db, User.of_staff(staff), today).map(worker => Member {
+    id: worker.worker_id,
+    name: worker.name,
+    position: worker.posting.position,
+    installation: worker.posting.installation,
+    hitches: worker.hitches,
+    next_hitch: worker.next_hitch,
+    readiness: worker.readiness,
+  })
+
+  Crew { today, members }
+}
 
 pub data Waiting {
   worker: Text,

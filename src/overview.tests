@@ -1,6 +1,6 @@
 import test_tabs { css }
 import server/scenarios { becomes_true }
-import ./account { signed_in }
+import ./account { joined, signed_in }
 import ./crew { post, posting }
 import ./helpers { Hand, hired, required, verify }
 import ./main { play }
@@ -59,5 +59,50 @@ test "a coordinator isn't offered their own date to verify" with test_tabs {
     expect tab.is_visible("For another coordinator")
     tab.click("cora")
     expect tab.is_visible("Not verified") and not tab.is_visible("Verify")
+  })
+}
+
+test "the crew list shows where each worker is, and whether they're ready" with test_tabs {
+  play(() => {
+    admin = signed_in("admin")
+    (ann, bo) = (hired(admin, "ann"), hired(admin, "bo", "2027-02-24"))
+    (_, bosiet) = (hired(admin, "cy", "2027-03-01", [(4, 4)]), required(admin, "BOSIET", 3))
+    ann.declare(bosiet, "2027-03-23")
+    verify(admin, ann, bosiet)
+    bo.declare(bosiet, "2029-01-01")
+    tab = admin.open_tab("/crew")
+    expect tab.texts(css("tbody .name")) == ["cy", "ann", "bo"]
+    expect tab.texts(css("tbody .place")) == ["Offshore now", "Ashore now", "Offshore now"]
+    expect tab.texts(css("tbody .next > *")) == [
+      "1–28 Mar 2027",
+      "today",
+      "10–23 Mar 2027",
+      "in 9 days",
+      "24 Mar – 6 Apr 2027",
+      "in 23 days",
+    ]
+    expect tab.texts(css("tbody .badge")) == ["Not ready", "Ready", "To verify"]
+    expect tab.count(css("tbody .hitch")) == 2 + 3 + 4
+  })
+}
+
+test "whoever joins or is invited waits on the crew screen for a rotation" with test_tabs {
+  play(() => {
+    (_, (cora, _)) = (joined("ann"), invited("cora", :coordinator))
+    tab = cora.open_tab("/crew")
+    expect tab.is_visible("Nobody is on the crew list yet")
+    tab.click("Invite a worker")
+    tab.type("Their name", "bo")
+    tab.type("Their email", "bo@example.com")
+    tab.click("Invite")
+    expect tab.texts(css(".newcomers strong")).sorted() == ["ann", "bo"]
+
+    tab.click("Enter a rotation for bo")
+    tab.type("Position", "Medic")
+    tab.type("Installation", "Juniper")
+    tab.type("First day offshore", "2027-03-10")
+    tab.click("Save rotation")
+    expect tab.texts(css(".newcomers strong")) == ["ann"]
+    expect tab.texts(css("tbody .name")) == ["bo"]
   })
 }

@@ -38,6 +38,7 @@ pub view Shell(children: view()) in Layout {
           <NavLink section="verify">
             <Icon name={icons.badge_check}/>"To verify" <WaitingCount/>
           </NavLink>
+          <NavLink section="crew"><Icon name={icons.hard_hat}/>"Crew"</NavLink>
           <NavLink section="certificates"><Icon name={icons.file_badge}/>"Certificates"</NavLink>
           <NavLink section="people"><Icon name={icons.key_round}/>"People"</NavLink>
         </nav>

@@ -1,76 +1,99 @@
-// The staff's list of accounts. For anyone else the query is refused, and they get the error page.
+// The coordinators' list of accounts.
+import fields
+import icons { Icon }
+import extra/data_table
+import widgets/dialog
+import widgets/menus
 import ../../src/account
 import ../../src/people { Person }
 import ../../src/roles { Role }
-import ./layout { Field, Shell }
+import ./invite { InviteButton }
+import ./layout { Shell }
+
+data Row { name: Text, email: Text, role: Text, status: Text, person: Person }
+Row is fields.Fields
+
+fn Row.new(person: Person) -> Row {
+  status = if person.is_disabled {
+    "Disabled"
+  } else if person.is_invited {
+    "Invited"
+  } else {
+    "Active"
+  }
+
+  Row { name: person.name, email: person.email, role: person.role.name, status, person }
+}
 
 view PeopleScreen() at "/people" in Shell {
   live everyone = await Server.people.list()
   live me = await Server.account.me()
+  live columns = [
+    data_table.column("name", "Name", cell_class: "wrap"),
+    data_table.column("email", "Email"),
+    data_table.column("role", "Role", filter: true),
+    data_table.column("status", "Account", filter: true),
+    data_table.actions_column("Actions"),
+  ]
+  live table = data_table.table(
+    @everyone.map(it => Row(it)),
+    row => row.person.id,
+    @columns,
+    default_sort: "name",
+  )
 
   <title>"People"</title>
-  <h1>"People"</h1>
-  <ul class="list">
-    for person in @everyone { <PersonRow person={person} is_admin={@me.is_admin}/> }
-  </ul>
-  <h2>"Invite someone"</h2>
-  <form
-    class="card short-form"
-    on.submit={
-      await Server.people.invite(form)
-      form.reset()
+  <header>
+    <hgroup><h1>"People"</h1><p>"Everyone who has an account, and what they may do."</p></hgroup>
+    <InviteButton label="Invite someone" offers_roles={@me.is_admin}/>
+  </header>
+  <data_table.DataTable table={@table} label="People">
+    view cell(row, field) {
+      match field {
+        "actions" => <PersonMenu person={row.person} is_admin={@me.is_admin}/>
+        else => "{@table.cell_text(row, field)}"
+      }
     }
-  >
-    <Field label="Their name" name="name" required autocomplete="off"/>
-    <Field label="Their email" name="email" type="email" required autocomplete="off"/>
-    <label>
-      "Their role"
-      <select name="role">
-        for role in Role.all.filter(it => @me.is_admin or it is :worker) key role {
-          <option value={role}>{role.name}</option>
-        }
-      </select>
-    </label>
-    if @me.is_admin {
-      <p class="muted">"An admin can demote or disable any other admin, including you."</p>
-    }
-    <button class="primary">"Invite"</button>
-  </form>
+  </data_table.DataTable>
 }
 
-view PersonRow(person: Person, is_admin: Bool) {
-  <li tabindex="-1">
-    <div>
-      "{person.name} ({person.email})"
-      <small>
-        {person.role.name}
-        if person.is_invited { ", invited" }
-      </small>
-    </div>
+view PersonMenu(person: Person, is_admin: Bool) {
+  <menus.Menu class="ghost icon" aria-label="Actions for {person.email}">
+    view label() { <Icon name={icons.ellipsis}/> }
+    if not person.is_disabled {
+      <menus.MenuLink href="/crew/{person.id}/rotation">"Set rotation"</menus.MenuLink>
+    }
     if person.may_change {
       for role in Role.all.filter(it => is_admin and it != person.role) key role {
-        <button
-          aria-label="Make {person.email} {role.name}"
-          on.click={await Server.people.set_role(person.id, role)}
-        >
+        <menus.MenuItem on.click={await Server.people.set_role(person.id, role)}>
           "Make {role.name}"
-        </button>
+        </menus.MenuItem>
       }
-      verb = if person.is_disabled { "Enable" } else { "Disable" }
-      <button
-        aria-label="{verb} {person.email}"
-        on.click={await Server.people.set_disabled(person.id, not person.is_disabled)}
-      >
-        {verb}
-      </button>
+      if person.is_disabled {
+        <menus.MenuItem on.click={await Server.people.set_disabled(person.id, false)}>
+          "Enable"
+        </menus.MenuItem>
+      } else {
+        <menus.MenuItem on.click={await disable(person)}>"Disable"</menus.MenuItem>
+      }
       if person.is_invited {
-        <button
-          aria-label="Delete {person.email}"
-          on.click={await Server.people.withdraw(person.id)}
-        >
-          "Delete"
-        </button>
+        <menus.MenuItem on.click={await Server.people.withdraw(person.id)}>
+          "Withdraw invitation"
+        </menus.MenuItem>
       }
     }
-  </li>
+  </menus.Menu>
+}
+
+fn disable(person: Person) {
+  detail =
+    "They'll be signed out and taken off the crew list. The dates that they've declared are kept."
+  if await dialog.confirm(
+    "Disable {person.name}?",
+    detail: detail,
+    accept: "Disable account",
+    is_destructive: true,
+  ) {
+    await Server.people.set_disabled(person.id, true)
+  }
 }
