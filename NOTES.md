@@ -44,3 +44,6 @@ The brief is silent on these. Each says what the app does today.
 - Taking someone off the crew, or disabling their account, deletes their rotation and keeps what they've declared.
 - A coordinator can send a date back with a reason, even one that's verified. It then counts as no date, until the worker saves it again or corrects it.
 - Saving a verified date unchanged keeps its verification.
+- A worker's next hitch is the first that starts today or later.
+- A certificate with no date covers nothing, so it's on the chasing list from the start.
+- The chasing list looks 90 days ahead unless the coordinator chooses otherwise. A last break that starts within 60 days is shown in amber.

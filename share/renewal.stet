@@ -9,6 +9,9 @@ pub data Renewal { leave: Span, course: Span }
 // before it is long enough.
 pub data Plan { hitch: Span, renewal: Renewal? }
 
+// The day from which to chase it: the last break's first, or else the hitch's.
+pub fn Plan.due(self) -> Day { @renewal?.leave.first else @hitch.first }
+
 // Sorts plans by their last breaks, after those that have none left.
 pub fn Plan.order(self) -> (Bool, Day, Day) {
   match @renewal {

@@ -21,11 +21,13 @@ pub fn span(value: Span) -> Text {
 
 pub fn day_count(count: Int) -> Text { count.with_noun("day", "days") }
 
-pub fn from_today(today: Day, later: Day) -> Text {
-  match later - today {
+// Says when something starts that isn't over yet.
+pub fn from_today(today: Day, start: Day) -> Text {
+  if start < today { return "under way" }
+  match start - today {
     0 => "today"
     1 => "tomorrow"
-    else => "in {day_count(later - today)}"
+    else => "in {day_count(start - today)}"
   }
 }
 

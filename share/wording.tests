@@ -7,4 +7,5 @@ test "a span names its month and year as few times as it can" {
   expect span(days.span("2027-12-29", "2028-12-30")) == "29 Dec 2027 – 30 Dec 2028"
 }
 
-expect [5, 6, 7].map(later => from_today(5, later)) == ["today", "tomorrow", "in 2 days"]
+expect [4, 5, 6, 7].map(start => from_today(5, start))
+  == ["under way", "today", "tomorrow", "in 2 days"]

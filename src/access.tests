@@ -88,8 +88,9 @@ fn set_up_users(name: Str) -> Customer {
     people: [hand.client],
     staff: [copy admin, copy clerk],  // They may see every user's data.
     staff_only: [
-      "/_calls/people/*", "/_calls/certificates/*", "/_calls/crew/*", "/_calls/overview/*",
-      "/_calls/papers/of_worker", "/_calls/declarations/verify", "/_calls/declarations/send_back",
+      "/_calls/people/*", "/_calls/certificates/*", "/_calls/chasing/*", "/_calls/crew/*",
+      "/_calls/overview/*", "/_calls/papers/of_worker", "/_calls/declarations/verify",
+      "/_calls/declarations/send_back",
     ],
     refused: [(signed_out, "/_calls/account/me"), (clerk, only_for_admins)],
     leavers: [(leaver, admin.new_call(Server.people.set_disabled(leaver_id, true)))],

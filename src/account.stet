@@ -11,13 +11,14 @@ pub type UserName = state.UserName
 
 pub fn name_of(db: State, user_id: Str) -> Text { db.names.get(user_id) else "" }
 
-pub data Me { name: Text, is_coordinator: Bool, is_admin: Bool }
+pub data Me { name: Text, is_coordinator: Bool, is_admin: Bool, is_on_crew: Bool }
 
 export query me(user: User, db: State) -> Me {
   Me {
     name: name_of(db, user.id),
     is_coordinator: access.is_coordinator(user),
     is_admin: user.role >= Role.admin.rank(),
+    is_on_crew: db.workers.has(user.id),
   }
 }
 

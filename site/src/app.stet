@@ -5,6 +5,7 @@ import site
 import ./layout { Layout }
 import ./account_screen
 import ./certificates_screen
+import ./chasing_screen
 import ./crew_screen
 import ./papers_screen
 import ./people_screen

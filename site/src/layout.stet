@@ -35,12 +35,16 @@ pub view Shell(children: view()) in Layout {
       <a class="brand" href="/"><Icon name={icons.life_buoy}/>"Next Hitch"</a>
       if @me.is_coordinator {
         <nav>
+          <NavLink section="chasing"><Icon name={icons.list_ordered}/>"Chasing"</NavLink>
           <NavLink section="verify">
             <Icon name={icons.badge_check}/>"To verify" <WaitingCount/>
           </NavLink>
           <NavLink section="crew"><Icon name={icons.hard_hat}/>"Crew"</NavLink>
           <NavLink section="certificates"><Icon name={icons.file_badge}/>"Certificates"</NavLink>
           <NavLink section="people"><Icon name={icons.key_round}/>"People"</NavLink>
+          if @me.is_on_crew {
+            <NavLink section=""><Icon name={icons.id_card}/>"My papers"</NavLink>
+          }
         </nav>
       }
       <div class="row end">
@@ -59,7 +63,7 @@ pub view Shell(children: view()) in Layout {
 }
 
 view NavLink(section: Str, children: view()) {
-  <a href="/{section}" aria-current={if router.segments().first() == section { "page" }}>
+  <a href="/{section}" aria-current={if (router.segments().first() else "") == section { "page" }}>
     children()
   </a>
 }

@@ -1,6 +1,8 @@
 // A worker's papers, as they see them and as a coordinator does.
 import icons { Icon }
+import router
 import ../../share/wording
+import ../../src/account
 import ../../src/papers { Papers }
 import ./layout { Empty, Shell }
 import ./paper_card { PaperCard }
@@ -9,12 +11,21 @@ import ./verdict { Verdict }
 
 view MyPapers() at "/" in Shell {
   live mine = await Server.papers.mine()
+  live me = await Server.account.me()
+  live has_no_papers = @me.is_coordinator and @mine is none
+
+  // A coordinator who doesn't go offshore starts at the chasing list.
+  task go_to_chasing_list {
+    run while @has_no_papers
+
+    router.replace("/chasing")
+  }
 
   <title>"My papers"</title>
   if @mine is some(papers) {
     <hgroup><h1>"My papers"</h1><Job papers={papers}/></hgroup>
     <PapersBody papers={papers}/>
-  } else {
+  } else if not @me.is_coordinator {
     <h1>"My papers"</h1>
     <Empty title="You aren't on the crew list yet">
       "Your papers will be here once your coordinator has entered your rotation."

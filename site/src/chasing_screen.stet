@@ -1,0 +1,150 @@
+// The coordinator's first screen: whom to chase, in the order of their last breaks.
+import fields
+import extra/data_table
+import ../../share/days { Day }
+import ../../share/wording
+import ../../src/chasing { Chase, ChasingList, Horizon }
+import ../../src/papers { Paper }
+import ./layout { Empty, Shell }
+import ./paper_card { urgency }
+
+table label(horizon: Horizon) -> Str {
+  :month     => "30 days"
+  :quarter   => "90 days"
+  :year      => "1 year"
+  :unlimited => "All"
+}
+
+view ChasingScreen(edit within: Horizon = :quarter) at "/chasing" in Shell {
+  live list = await Server.chasing.list(@within)
+
+  <title>"Chasing list"</title>
+  <header>
+    <hgroup>
+      <h1>"Chasing list"</h1>
+      <p>"In the order of each last break to renew, as of {wording.day(@list.today)}."</p>
+    </hgroup>
+    <div class="segmented" role="group" aria-label="How far ahead">
+      for horizon in Horizon.all {
+        <button aria-pressed={horizon == @within} on.click={@within = horizon}>
+          {label(horizon)}
+        </button>
+      }
+    </div>
+  </header>
+  if @list.crew_size == 0 {
+    <Empty title="Two steps to set up">
+      <a href="/certificates">"List the certificates"</a>
+      " that the crew needs, and "
+      <a href="/crew">"enter each worker's rotation"</a>
+      ". Workers then declare their own dates."
+    </Empty>
+  } else {
+    <Totals list={@list}/>
+    if @list.chases.is_empty() {
+      <Empty title="Nobody to chase">"No last break starts in that time."</Empty>
+    } else {
+      <ChasingTable chases={@list.chases} today={@list.today}/>
+    }
+  }
+}
+
+view Totals(list: ChasingList) {
+  live leaves = list.chases.map(chase => chase.paper.plan.renewal?.leave)
+  live too_late = @leaves.count(leave => leave is none)
+  live under_way = @leaves.count(leave => leave?.first == list.today)
+
+  <dl class="stats">
+    <div>
+      <dt>"Workers ready for their next hitch"</dt><dd>"{list.ready} of {list.crew_size}"</dd>
+    </div>
+    <div>
+      <dt>"Renewals with no break left"</dt><dd class.danger={@too_late > 0}>"{@too_late}"</dd>
+    </div>
+    <div>
+      <dt>"In their last break now"</dt><dd class.warning={@under_way > 0}>"{@under_way}"</dd>
+    </div>
+    <div><dt>"Last break still to come"</dt><dd>"{@leaves.size - @too_late - @under_way}"</dd></div>
+  </dl>
+}
+
+// `place` is the row's position in the server's order.
+data Row {
+  place: Int,
+  worker: Text,
+  installation: Text,
+  certificate: Text,
+  hitch: Day,
+  chase: Chase,
+}
+
+Row is fields.Fields
+
+fn Row.new(place: Int, chase: Chase) -> Row {
+  Chase { worker, installation, paper, .. } = chase
+  certificate = paper.certificate.name
+  Row { place, worker, installation, certificate, hitch: paper.plan.hitch.first, chase }
+}
+
+fn Row.id(self) -> Text { "{@chase.worker_id}/{@chase.paper.certificate_id}" }
+
+view ChasingTable(chases: List<Chase>, today: Day) {
+  live rows = List.filled_by(chases.size, i => Row(i, chases[i]))
+  live columns = [
+    data_table.column("worker", "Worker", cell_class: "wrap", also_shows: ["installation"]),
+    data_table.column("certificate", "Certificate", filter: true, cell_class: "wrap"),
+    data_table.column("place", "Last break", cell_class: "date", searchable: false),
+    data_table.column("hitch", "Hitch at risk", cell_class: "date", searchable: false),
+  ]
+  live table = data_table.table(@rows, row => row.id(), @columns, default_sort: "place")
+
+  <data_table.DataTable table={@table} label="Chasing list">
+    view cell(row, field) { <Cell chase={row.chase} field={field} today={today}/> }
+  </data_table.DataTable>
+}
+
+view Cell(chase: Chase, field: Str, today: Day) {
+  live paper = chase.paper
+
+  match field {
+    "worker" => <div class="two-lines">
+      <a class="name" href="/crew/{chase.worker_id}">{chase.worker}</a>
+      <small>{chase.installation}</small>
+    </div>
+    "certificate" => <div class="two-lines held">
+      <span>{@paper.certificate.name}</span>
+      <small>{standing(@paper, today)}</small>
+    </div>
+    "place" => <LastBreak paper={@paper} today={today}/>
+    else => <div class="two-lines at-risk">
+      <span>{wording.span(@paper.plan.hitch)}</span>
+      <small>{wording.from_today(today, @paper.plan.hitch.first)}</small>
+    </div>
+  }
+}
+
+view LastBreak(paper: Paper, today: Day) {
+  <div class="two-lines due tone-{urgency(paper, today)}">
+    if paper.plan.renewal is some(renewal) {
+      <strong>{wording.span(renewal.leave)}</strong>
+      <small>"Start by {wording.day(renewal.course.first)}"</small>
+    } else {
+      <strong>"None left"</strong>
+      if paper.late_course is some(late) {
+        <small>"Free from {wording.day(late.first)}"</small>
+      } else {
+        <small>"No break is long enough"</small>
+      }
+    }
+  </div>
+}
+
+fn standing(paper: Paper, today: Day) -> Text {
+  declared = paper.declared else return "No date yet"
+  verb = if declared.expires_on.day_number() < today { "Expired" } else { "Expires" }
+  match declared.status {
+    :sent_back => "Date sent back"
+    :waiting => "{verb} {wording.date(declared.expires_on)}, not verified"
+    :verified => "{verb} {wording.date(declared.expires_on)}"
+  }
+}

@@ -1,0 +1,88 @@
+import test_tabs { css }
+import server/scenarios { TestClient }
+import ./account { signed_in }
+import ./helpers { hired, required, verify }
+import ./main { play }
+
+with scenarios
+
+// The order of these last breaks isn't that of the names, the expiry dates or the hitches.
+fn hire_crew(admin: TestClient) {
+  bosiet = required(admin, "BOSIET", 3)
+  for (name, starts_on, weeks, expires_on) in [
+    ("ann", "2027-03-10", 2, "2027-04-19"),
+    ("bo", "2027-02-17", 4, "2027-05-05"),
+    ("cy", "2027-02-24", 2, "2027-02-28"),
+    ("di", "2027-03-10", 2, "2027-06-30"),
+  ] {
+    hand = hired(admin, name, starts_on, [(weeks, weeks)])
+    hand.declare(bosiet, expires_on)
+    if name != "bo" { verify(admin, hand, bosiet) }
+  }
+
+  _ = hired(admin, "ed", "2027-03-08")
+}
+
+test "the list is in the order of last breaks, after those who have none" with test_tabs {
+  play(() => {
+    admin = signed_in("admin")
+    hire_crew(admin)
+    tab = admin.open_tab("/")
+    expect tab.address() == "/chasing"
+    expect tab.texts(css("tbody .name")) == ["cy", "ed", "bo", "ann"]
+    expect tab.texts(css(".due strong"))
+      == ["None left", "1–7 Mar 2027", "17 Mar – 13 Apr 2027", "24 Mar – 6 Apr 2027"]
+    expect tab.texts(css(".due small")) == [
+      "Free from 10 Mar 2027",
+      "Start by 5 Mar 2027",
+      "Start by 11 Apr 2027",
+      "Start by 4 Apr 2027",
+    ]
+    expect tab.texts(css(".held small")) == [
+      "Expired 28 Feb 2027",
+      "No date yet",
+      "Expires 5 May 2027, not verified",
+      "Expires 19 Apr 2027",
+    ]
+    expect tab.texts(css(".at-risk span"))
+      == ["24 Feb – 9 Mar 2027", "8–21 Mar 2027", "14 Apr – 11 May 2027", "7–20 Apr 2027"]
+    expect tab.texts(css(".at-risk small"))
+      == ["under way", "in 7 days", "in 44 days", "in 37 days"]
+    expect tab.texts(css(".stats dd")) == ["2 of 5", "1", "1", "2"]
+
+    tab.click("1 year")
+    expect tab.texts(css("tbody .name")) == ["cy", "ed", "bo", "ann", "di"]
+  })
+}
+
+test "a break on the horizon's last day is listed, and one a day later isn't" {
+  play(() => {
+    admin = signed_in("admin")
+    bosiet = required(admin, "BOSIET", 3)
+    hired(admin, "ann", "2027-03-17").declare(bosiet, "2027-04-15")
+    hired(admin, "bo", "2027-03-18").declare(bosiet, "2027-04-15")
+    expect admin.send(Server.chasing.list(:month)).chases.map(it => it.worker) == ["ann"]
+    expect admin.send(Server.chasing.list(:unlimited)).chases.map(it => it.worker) == ["ann", "bo"]
+  })
+}
+
+test "of two in the same break, the one whose course has to start sooner comes first" {
+  play(() => {
+    admin = signed_in("admin")
+    _ = (hired(admin, "ann"), required(admin, "Medical", 1), required(admin, "Rigging", 5))
+    expect admin.send(Server.chasing.list(:unlimited)).chases.map(it => it.paper.certificate.name)
+      == ["Rigging", "Medical"]
+  })
+}
+
+test "a new coordinator is told how to begin, and a worker is kept out" with test_tabs {
+  play(() => {
+    admin = signed_in("admin")
+    tab = admin.open_tab("/")
+    expect tab.is_visible("Two steps to set up")
+    ann = hired(admin, "ann")
+    tab.reload()
+    expect tab.is_visible("Nobody to chase")
+    expect ann.client.send(Server.chasing.list(:unlimited)) fails e and e.kind is :forbidden
+  })
+}
