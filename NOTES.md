@@ -47,3 +47,4 @@ The brief is silent on these. Each says what the app does today.
 - A worker's next hitch is the first that starts today or later.
 - A certificate with no date covers nothing, so it's on the chasing list from the start.
 - The chasing list looks 90 days ahead unless the coordinator chooses otherwise. A last break that starts within 60 days is shown in amber.
+- A one-off change puts a worker offshore or ashore for up to a year, whatever their rotation says. It can't overlap another or lie wholly in the past, and it outlasts an edit of the rotation. Days offshore that touch make one hitch.

@@ -25,6 +25,10 @@ pub fn worker(db: State, user: User, id: Str) -> Worker? {
   if id == user.id or is_coordinator(user) { db.workers.get(id) } else { none }
 }
 
+pub fn crew_member(db: State, user: User, id: Str) -> Worker {
+  worker(db, user, id) else fail calls.not_found("They aren't on the crew list.")
+}
+
 pub fn needs(db: State, saved: Worker, certificate_id: Str) -> Bool {
   db.certificates.get(certificate_id) is some(certificate)
     and (certificate.is_for_everyone or saved.extra_certificates.has(certificate_id))

@@ -2,6 +2,7 @@ import calls { Edit, Seen }
 import server/access_test { Customer }
 import server/scenarios { TestClient, anonymous }
 import server/two_worlds
+import ../share/schedule { change }
 import ./account { joined, signed_in }
 import ./helpers { hired, required, verify }
 import ./main { play }
@@ -9,6 +10,7 @@ import ./people { invited }
 import ./declarations
 import ./certificates { Certificate }
 import ./crew { Posting, post, posting }
+import ./changes
 
 // This fails if a user can see or change what's another's, or use what's only for staff. It finds
 // each export by itself. If the app is meant to share
@@ -82,15 +84,16 @@ fn set_up_users(name: Str) -> Customer {
     extra_certificates: [ticket_id],
   })
 
+  admin.send(Server.changes.add(hand.id, change(:ashore, "2027-04-07", "2027-04-20")))
   hand.declare(ticket_id, "2028-01-01")
   verify(admin, hand, ticket_id)
   Customer {
     people: [hand.client],
     staff: [copy admin, copy clerk],  // They may see every user's data.
     staff_only: [
-      "/_calls/people/*", "/_calls/certificates/*", "/_calls/chasing/*", "/_calls/crew/*",
-      "/_calls/overview/*", "/_calls/papers/of_worker", "/_calls/declarations/verify",
-      "/_calls/declarations/send_back",
+      "/_calls/people/*", "/_calls/certificates/*", "/_calls/changes/*", "/_calls/chasing/*",
+      "/_calls/crew/*", "/_calls/overview/*", "/_calls/papers/of_worker",
+      "/_calls/declarations/verify", "/_calls/declarations/send_back",
     ],
     refused: [(signed_out, "/_calls/account/me"), (clerk, only_for_admins)],
     leavers: [(leaver, admin.new_call(Server.people.set_disabled(leaver_id, true)))],

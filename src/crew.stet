@@ -43,7 +43,8 @@ export mutation save(
 
   Posting { position, installation, rotation, .. } = posting
   extra_certificates = posting.extra_certificates.filter(it => db.certificates.has(it))
-  worker = Worker { position, installation, rotation, extra_certificates }
+  changes = db.workers.get(id)?.changes else []
+  worker = Worker { position, installation, rotation, extra_certificates, changes }
   db.workers.put(id, worker)
   posting_of(worker)
 }

@@ -90,3 +90,14 @@ test "a worker leaves the crew when they're taken off it, or disabled" with test
       and e.message.contains("disabled")
   })
 }
+
+test "a coordinator is warned if a new rotation drops the hitch that's under way" with test_tabs {
+  play(() => {
+    (admin, (_, id)) = (signed_in("admin"), invited("ann"))
+    post(admin, id, posting("2027-02-24", [(2, 2)]))
+    tab = admin.open_tab("/crew/{id}/rotation")
+    expect tab.count(css("aside .alert")) == 0
+    tab.type("First day offshore", "2027-03-24")
+    expect tab.has_text(css("aside .alert"), "offshore today, and this one doesn't")
+  })
+}

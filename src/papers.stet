@@ -1,10 +1,9 @@
 // A worker's papers: each certificate that they need, checked against their hitches.
-import calls
 import unicode
 import server/backend { Now, Staff, User }
 import ../share/days { Day, Span, starting }
 import ../share/renewal { Plan }
-import ../share/schedule { Schedule }
+import ../share/schedule { Change, Schedule }
 import ./access
 import ./account
 import ./certificates { Certificate, Listed }
@@ -31,6 +30,7 @@ pub data Papers {
   key worker_id: Text,
   name: Text,
   posting: Posting,
+  changes: List<Change>,  // that aren't over
   is_own: Bool,
   may_review: Bool,
   today: Day,
@@ -48,8 +48,7 @@ export query mine(user: User, db: State, now: Now) -> Papers? {
 
 export query of_worker(staff: Staff, db: State, now: Now, id: Text) -> Papers {
   user = User.of_staff(staff)
-  worker = access.worker(db, user, id) else fail calls.not_found("They aren't on the crew list.")
-  assess(db, user, id, worker, days.today(now))
+  assess(db, user, id, access.crew_member(db, user, id), days.today(now))
 }
 
 // Returns the papers of each worker whom the user may see, in the order of their names.
@@ -74,6 +73,7 @@ fn assess(db: State, user: User, worker_id: Str, worker: Worker, today: Day) -> 
     worker_id,
     name: account.name_of(db, worker_id),
     posting: crew.posting_of(worker),
+    changes: worker.changes.filter(change => change.span().last >= today),
     is_own: worker_id == user.id,
     may_review: access.is_coordinator(user) and access.may_review(user.id, worker_id),
     today,

@@ -4,6 +4,7 @@ import server/http
 import ./account
 import ./account_mail
 import ./certificates
+import ./changes
 import ./chasing
 import ./crew
 import ./declarations
@@ -24,6 +25,7 @@ pub fn config() -> http.Config {
 pub fn add(edit router: backend.Router) {
   account.add_routes(edit router)
   certificates.add_routes(edit router)
+  changes.add_routes(edit router)
   chasing.add_routes(edit router)
   crew.add_routes(edit router)
   declarations.add_routes(edit router)

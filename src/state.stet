@@ -5,7 +5,7 @@ import server/private_rows { Private }
 import server/saved_state
 import server/store
 import ../share/days { PlanDate }
-import ../share/schedule { Rotation, Schedule }
+import ../share/schedule { Change, Rotation, Schedule }
 import ./roles { Role }
 
 // A form shows the message that follows each `where`.
@@ -36,9 +36,10 @@ pub data Worker {
   installation: Label,
   rotation: Rotation,
   extra_certificates: List<Text> = [],
+  changes: List<Change> = [],
 }
 
-pub fn Worker.schedule(self) -> Schedule { Schedule(@rotation, []) }
+pub fn Worker.schedule(self) -> Schedule { Schedule(@rotation, @changes) }
 
 pub type Verdict = verified | sent_back(reason: Reason)
 

@@ -4,6 +4,7 @@ import router
 import ../../share/wording
 import ../../src/account
 import ../../src/papers { Papers }
+import ./change_list { ChangeList }
 import ./layout { Empty, Shell }
 import ./paper_card { PaperCard }
 import ./timeline { Timeline }
@@ -25,6 +26,7 @@ view MyPapers() at "/" in Shell {
   if @mine is some(papers) {
     <hgroup><h1>"My papers"</h1><Job papers={papers}/></hgroup>
     <PapersBody papers={papers}/>
+    if not papers.changes.is_empty() { <ChangeList papers={papers} may_edit={false}/> }
   } else if not @me.is_coordinator {
     <h1>"My papers"</h1>
     <Empty title="You aren't on the crew list yet">
@@ -42,6 +44,7 @@ view WorkerPapers(id: Text) at "/crew/{id}" in Shell {
     <a class="button" href="/crew/{id}/rotation"><Icon name={icons.pencil}/>"Edit rotation"</a>
   </header>
   <PapersBody papers={@papers}/>
+  <ChangeList papers={@papers} may_edit={true}/>
 }
 
 view Job(papers: Papers) {

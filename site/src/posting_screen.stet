@@ -54,7 +54,7 @@ view PostingScreen(id: Text) at "/crew/{id}/rotation" in Shell {
         if @hand.posting is not none { <RemoveButton hand={@hand}/> }
       </footer>
     </form>
-    <Preview rotation={@draft.rotation.value()}/>
+    <Preview rotation={@draft.rotation.value()} saved={@hand.posting?.rotation}/>
   </div>
 }
 
@@ -98,12 +98,21 @@ view RotationFields(edit draft: Draft<Rotation>) {
 }
 
 // Shows what the form's numbers come to, so that a slip is seen before it's saved.
-view Preview(rotation: Rotation?) {
+view Preview(rotation: Rotation?, saved: Rotation?) {
+  var today = days.today(Clock.now())
+
   <aside class="stack">
     <h2>"The first hitches"</h2>
     if rotation is some(entered) {
       year = starting(entered.starts_on.day_number(), 366)
       hitches = Schedule(entered, []).hitches_in(year)
+      if saved is some(was)
+          and Schedule(was, []).is_offshore(@today)
+          and not Schedule(entered, []).is_offshore(@today) {
+        <p class="alert warning">
+          "Their saved rotation has them offshore today, and this one doesn't. If they're still out, add the rest of this hitch as a one-off change."
+        </p>
+      }
       <ul class="list preview">
         for hitch in hitches[..min(6, hitches.size)] key hitch.first {
           <li>
