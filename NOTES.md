@@ -34,6 +34,10 @@ The brief is silent on these. Each says what the app does today.
 - Nobody is shown as ready unless every certificate that they need is verified and covers their next hitch.
 - The chasing list is in the order of those last breaks.
 
+### Bookings
+- Only a worker notes or removes their own course, and no other worker can see it.
+- A booking is never shown as in time if it overlaps a day offshore or ends too late, even after the rotation changes.
+
 ### The crew
 - Only a coordinator changes a rotation or the list of certificates.
 
@@ -48,3 +52,4 @@ The brief is silent on these. Each says what the app does today.
 - A certificate with no date covers nothing, so it's on the chasing list from the start.
 - The chasing list looks 90 days ahead unless the coordinator chooses otherwise. A last break that starts within 60 days is shown in amber.
 - A one-off change puts a worker offshore or ashore for up to a year, whatever their rotation says. It can't overlap another or lie wholly in the past, and it outlasts an edit of the rotation. Days offshore that touch make one hitch.
+- A booking is refused if it starts in the past, or overlaps a day offshore or another of the worker's courses. It goes when they declare a new date after the course has begun. It doesn't change their readiness or their place on the chasing list.

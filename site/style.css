@@ -42,6 +42,7 @@ fieldset[name=code] { display: contents }
 .paper > *, .reasons > * { margin: 0 }
 .paper:not(.tone-neutral) { border-inline-start: 4px solid var(--tone) }
 .paper:not(.tone-neutral) .renewal .figure { color: var(--tone) }
+.card-footer:empty { display: none }
 .paper h3 { font-size: 1.1rem }
 .facts { display: grid; grid-template-columns: repeat(auto-fit, minmax(15rem, 1fr)); gap: 1rem 1.5rem }
 .facts > div { display: grid; gap: 0.15rem; align-content: start }

@@ -4,6 +4,7 @@ import server/scenarios { TestClient, anonymous }
 import server/two_worlds
 import ../share/schedule { change }
 import ./account { joined, signed_in }
+import ./bookings { book_for }
 import ./helpers { hired, required, verify }
 import ./main { play }
 import ./people { invited }
@@ -41,16 +42,18 @@ test "only staff can tell what a member's email address is" with scenarios {
   })
 }
 
-test "no other worker can tell what date was declared, or whether it's verified" with scenarios {
+test "no other worker can tell what was declared, verified or booked" with scenarios {
   set_time_limit(5m)
   two_worlds.run(play, worlds => {
     admin = signed_in("admin")
     (ann, bo, bosiet) = (hired(admin, "ann"), hired(admin, "bo"), required(admin, "BOSIET", 3))
     _ = worlds.secretly(owner: ann.client, outsiders: [bo.client, anonymous()], () => {
+      book_for(ann, bosiet, "2027-03-02")
       ann.declare(bosiet, "2028-01-01")
       admin.post_call(Server.declarations.verify(Seen.of(ann.declared(bosiet))))
     })
 
+    book_for(bo, bosiet, "2027-03-02")
     bo.declare(bosiet, "2028-01-01")
     try_coordinators_calls([bo.client, anonymous()], ann.id)
   })
@@ -85,6 +88,7 @@ fn set_up_users(name: Str) -> Customer {
   })
 
   admin.send(Server.changes.add(hand.id, change(:ashore, "2027-04-07", "2027-04-20")))
+  book_for(hand, ticket_id, "2027-03-02")
   hand.declare(ticket_id, "2028-01-01")
   verify(admin, hand, ticket_id)
   Customer {

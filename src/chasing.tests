@@ -48,7 +48,7 @@ test "the list is in the order of last breaks, after those who have none" with t
       == ["24 Feb – 9 Mar 2027", "8–21 Mar 2027", "14 Apr – 11 May 2027", "7–20 Apr 2027"]
     expect tab.texts(css(".at-risk small"))
       == ["under way", "in 7 days", "in 44 days", "in 37 days"]
-    expect tab.texts(css(".stats dd")) == ["2 of 5", "1", "1", "2"]
+    expect tab.texts(css(".stats dd")) == ["2 of 5", "1", "1", "0"]
 
     tab.click("1 year")
     expect tab.texts(css("tbody .name")) == ["cy", "ed", "bo", "ann", "di"]

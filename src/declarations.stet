@@ -1,9 +1,10 @@
 // Workers declare their expiry dates, and coordinators verify them or send them back.
 import calls { Edit, Seen }
-import server/backend { Staff, Tx, User }
+import server/backend { Now, Staff, Tx, User }
 import server/private_rows { Private }
 import ../share/days { PlanDate }
 import ./access
+import ./bookings
 import ./state { Declaration, Reason, Review, State, Verdict }
 
 pub type Status = waiting | verified | sent_back
@@ -31,12 +32,17 @@ pub fn shown(worker_id: Str, certificate_id: Str, saved: Declaration) -> Declare
 export mutation declare(
   user: User,
   edit db: State,
+  now: Now,
   certificate_id: Text,
   change: Edit<PlanDate?>,
 ) -> PlanDate? {
   _ = access.holder(db, user, certificate_id)
   saved = find(db, user, user.id, certificate_id)
   expires_on = change.over(saved?.expires_on) else fail calls.invalid("Enter the expiry date.")
+  if saved?.expires_on != expires_on {
+    bookings.clear_if_begun(edit db, user, certificate_id, days.today(now))
+  }
+
   stays_verified = saved is some(was) and was.expires_on == expires_on and was.is_verified()
   if not stays_verified {
     db.declarations.put((user.id, certificate_id), Private(user.id, Declaration { expires_on }))

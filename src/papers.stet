@@ -6,6 +6,7 @@ import ../share/renewal { Plan }
 import ../share/schedule { Change, Schedule }
 import ./access
 import ./account
+import ./bookings { Booked }
 import ./certificates { Certificate, Listed }
 import ./crew { Posting }
 import ./declarations { Declared }
@@ -24,6 +25,7 @@ pub data Paper {
   covers_next_hitch: Bool,
   plan: Plan,
   late_course: Span?,  // the first that would fit, if none fits in time
+  booked: Booked?,
 }
 
 pub data Papers {
@@ -109,6 +111,10 @@ fn paper(
     } else {
       none
     },
+    booked: bookings.course(db, user, worker_id, listed.id).map(course => Booked {
+      course,
+      outlook: bookings.outlook(schedule, today, course, plan.hitch),
+    }),
   }
 }
 

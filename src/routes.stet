@@ -3,6 +3,7 @@ import server/backend
 import server/http
 import ./account
 import ./account_mail
+import ./bookings
 import ./certificates
 import ./changes
 import ./chasing
@@ -24,6 +25,7 @@ pub fn config() -> http.Config {
 // A file's add_routes serves its queries and mutations.
 pub fn add(edit router: backend.Router) {
   account.add_routes(edit router)
+  bookings.add_routes(edit router)
   certificates.add_routes(edit router)
   changes.add_routes(edit router)
   chasing.add_routes(edit router)

@@ -50,6 +50,8 @@ pub data Declaration { expires_on: PlanDate, review: Review? = none }
 
 pub fn Declaration.is_verified(self) -> Bool { @review?.verdict is some(:verified) }
 
+pub data Booking { starts_on: PlanDate }
+
 // A worker's id and a certificate's. The worker owns each private row that has this key.
 pub type PaperKey = (Text, Text)
 
@@ -59,6 +61,7 @@ pub type State {
   pub certificates: store.Table<Text, Certificate> = store.Table(),  // by id
   pub workers: store.Table<Text, Worker> = store.Table(),            // by user id
   pub declarations: store.Table<PaperKey, Private<Declaration>> = store.Table(),
+  pub bookings: store.Table<PaperKey, Private<Booking>> = store.Table(),
 }
 
 pub State is store.Tables
@@ -84,7 +87,7 @@ pub State is saved_state.Stored {
   // This runs after every change, whichever mutation, job or sign-up made it. If a rule is broken,
   // nothing is saved.
   fn rules(before: State, after: State, edit tx: saved_state.Tx) {
-    State { names, certificates, workers, declarations } = after
+    State { names, certificates, workers, declarations, bookings } = after
     is_coordinator = tx.role >= Role.coordinator.rank()
 
     only_own_name = names.all_changes(before.names, (member_id, _, _) => member_id == tx.user_id)
@@ -128,11 +131,17 @@ pub State is saved_state.Stored {
       fair_reviews,
     )
     proved require kept_reviews
+
+    own_bookings = bookings.all_changes(before.bookings, (key, _, _) => key.0 == tx.user_id)
+    kept_bookings = tx.keeps_rule("only a worker notes their own courses", own_bookings)
+    proved require kept_bookings
   }
 
   fn invariants(before: State, after: State, edit checks: saved_state.Checks) {
-    right_owners =
-      after.declarations.all_changes(before.declarations, (key, _, now) => is_owned(key, now))
+    right_owners = after.declarations.all_changes(
+      before.declarations,
+      (key, _, now) => is_owned(key, now),
+    ) and after.bookings.all_changes(before.bookings, (key, _, now) => is_owned(key, now))
     kept_owners = checks.keeps_rule("a private row belongs to the worker it's about", right_owners)
     proved require kept_owners
   }

@@ -78,3 +78,10 @@ test "a private row belongs to the worker it's about" {
   anns = Private("ann", Declaration { expires_on: date("2028-01-01") })
   expect not is_allowed("bo", db => db.declarations.put(("bo", "bosiet"), anns))
 }
+
+test "only a worker notes their own courses" {
+  anns = Private("ann", Booking { starts_on: date("2027-03-02") })
+  expect is_allowed("ann", db => db.bookings.put(("ann", "bosiet"), anns))
+  expect not is_allowed(each("bo", "cora"), db => db.bookings.put(("ann", "bosiet"), anns))
+  expect not is_allowed("bo", db => db.bookings.put(("bo", "bosiet"), anns))
+}

@@ -5,6 +5,7 @@ import ../../share/days { Day }
 import ../../share/wording
 import ../../src/chasing { Chase, ChasingList, Horizon }
 import ../../src/papers { Paper }
+import ./booking { BookedCourse, is_booked_in_time }
 import ./layout { Empty, Shell }
 import ./paper_card { urgency }
 
@@ -50,7 +51,9 @@ view ChasingScreen(edit within: Horizon = :quarter) at "/chasing" in Shell {
 }
 
 view Totals(list: ChasingList) {
-  live leaves = list.chases.map(chase => chase.paper.plan.renewal?.leave)
+  live leaves = list.chases
+    .filter(chase => not is_booked_in_time(chase.paper))
+    .map(chase => chase.paper.plan.renewal?.leave)
   live too_late = @leaves.count(leave => leave is none)
   live under_way = @leaves.count(leave => leave?.first == list.today)
 
@@ -62,9 +65,9 @@ view Totals(list: ChasingList) {
       <dt>"Renewals with no break left"</dt><dd class.danger={@too_late > 0}>"{@too_late}"</dd>
     </div>
     <div>
-      <dt>"In their last break now"</dt><dd class.warning={@under_way > 0}>"{@under_way}"</dd>
+      <dt>"Last break is now, not booked"</dt><dd class.warning={@under_way > 0}>"{@under_way}"</dd>
     </div>
-    <div><dt>"Last break still to come"</dt><dd>"{@leaves.size - @too_late - @under_way}"</dd></div>
+    <div><dt>"Booked in time"</dt><dd>"{list.chases.size - @leaves.size}"</dd></div>
   </dl>
 }
 
@@ -95,6 +98,7 @@ view ChasingTable(chases: List<Chase>, today: Day) {
     data_table.column("certificate", "Certificate", filter: true, cell_class: "wrap"),
     data_table.column("place", "Last break", cell_class: "date", searchable: false),
     data_table.column("hitch", "Hitch at risk", cell_class: "date", searchable: false),
+    data_table.column("follow_up", "Follow-up", has_data: false),
   ]
   live table = data_table.table(@rows, row => row.id(), @columns, default_sort: "place")
 
@@ -116,11 +120,18 @@ view Cell(chase: Chase, field: Str, today: Day) {
       <small>{standing(@paper, today)}</small>
     </div>
     "place" => <LastBreak paper={@paper} today={today}/>
-    else => <div class="two-lines at-risk">
+    "hitch" => <div class="two-lines at-risk">
       <span>{wording.span(@paper.plan.hitch)}</span>
       <small>{wording.from_today(today, @paper.plan.hitch.first)}</small>
     </div>
+    else => <FollowUp chase={chase}/>
   }
+}
+
+view FollowUp(chase: Chase) {
+  <div class="two-lines follow-up">
+    if chase.paper.booked is some(booked) { <BookedCourse booked={booked}/> }
+  </div>
 }
 
 view LastBreak(paper: Paper, today: Day) {
@@ -128,6 +139,8 @@ view LastBreak(paper: Paper, today: Day) {
     if paper.plan.renewal is some(renewal) {
       <strong>{wording.span(renewal.leave)}</strong>
       <small>"Start by {wording.day(renewal.course.first)}"</small>
+    } else if is_booked_in_time(paper) {
+      <strong>"On the course now"</strong>
     } else {
       <strong>"None left"</strong>
       if paper.late_course is some(late) {

@@ -4,12 +4,14 @@ import ../../share/days { Day }
 import ../../share/wording
 import ../../src/declarations { Status }
 import ../../src/papers { Paper, Papers }
+import ./booking { BookButton, BookedCourse, CancelBooking, is_booked_in_time }
 import ./review_buttons { ReviewButtons }
 
 // A last break is pressing once it's this close, since courses fill up.
 const notice_days = 60
 
 pub fn urgency(paper: Paper, today: Day) -> Literal {
+  if is_booked_in_time(paper) { return "neutral" }
   renewal = paper.plan.renewal else return "danger"
   if renewal.leave.first - today <= notice_days { "warning" } else { "neutral" }
 }
@@ -45,10 +47,22 @@ pub view PaperCard(paper: Paper, worker: Papers) {
     if paper.checked is some(checked) and not checked.reason.is_empty() {
       <p class="alert danger">"{checked.by} sent this date back: {checked.reason}"</p>
     }
+    <CardFooter paper={paper} is_own={worker.is_own}/>
+  </article>
+}
+
+view CardFooter(paper: Paper, is_own: Bool) {
+  <div class="row card-footer">
+    if paper.booked is some(booked) {
+      <BookedCourse booked={booked}/>
+      if is_own { <CancelBooking paper={paper} booked={booked}/> }
+    } else if is_own {
+      <BookButton paper={paper}/>
+    }
     if not paper.certificate.advice.is_empty() {
       <small class="muted">"Where to renew: {paper.certificate.advice}"</small>
     }
-  </article>
+  </div>
 }
 
 pub view StatusBadge(status: Status?) {
@@ -74,6 +88,8 @@ view LastBreak(paper: Paper) {
   if paper.plan.renewal is some(renewal) {
     <dd class="figure">{wording.span(renewal.leave)}</dd>
     <dd>"Start the {@course} by {wording.day(renewal.course.first)}."</dd>
+  } else if is_booked_in_time(paper) {
+    <dd class="figure">"On the course now"</dd>
   } else {
     <dd class="figure">"None left in time"</dd>
     if paper.late_course is some(late) {

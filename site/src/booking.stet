@@ -1,0 +1,75 @@
+// The course that a worker has booked, and the form for noting one.
+import calls
+import icons { Icon }
+import widgets/dialog
+import ../../share/wording
+import ../../src/bookings { Booked, Outlook }
+import ../../src/papers { Paper }
+import ./layout { Field }
+
+pub fn is_booked_in_time(paper: Paper) -> Bool { paper.booked?.outlook is some(:in_time) }
+
+table describe(outlook: Outlook) -> Str {
+  :in_time  => "Booked in time"
+  :too_late => "Booked, but after the hitch"
+  :clashes  => "Booked on days offshore"
+  :over     => "Course over, new date needed"
+}
+
+table tone(outlook: Outlook) -> Literal {
+  :in_time              => "success"
+  :over                 => "warning"
+  :too_late or :clashes => "danger"
+}
+
+pub view BookedCourse(booked: Booked) {
+  <span class="status {tone(booked.outlook)}">{describe(booked.outlook)}</span>
+  <small class="muted">{wording.span(booked.course)}</small>
+}
+
+pub view CancelBooking(paper: Paper, booked: Booked) {
+  live decision = calls.deciding_on(booked.course)
+
+  <button
+    class="small ghost"
+    aria-label="Remove the booking for {paper.certificate.name}"
+    on.click={await Server.bookings.cancel(paper.certificate_id, @decision.seen)}
+  >
+    "Remove"
+  </button>
+}
+
+pub view BookButton(paper: Paper) {
+  live name = paper.certificate.name
+  var is_open = false
+
+  <button class="small" aria-label="I've booked a course for {@name}" on.click={@is_open = true}>
+    <Icon name={icons.calendar_check}/>
+    "I've booked a course"
+  </button>
+  if @is_open {
+    <dialog.Dialog aria-label="Course booking" on.close={@is_open = false}>
+      <h2>"Your {@name} course"</h2>
+      <p>
+        "It takes {wording.day_count(paper.certificate.course_days)}. "
+        if paper.plan.renewal is some(renewal) {
+          "Your last break for it is {wording.span(renewal.leave)}, and an earlier one will do too. "
+        }
+        "This tells your coordinator, and doesn't reserve a place."
+      </p>
+      <form
+        key={paper.certificate_id}
+        on.submit={
+          await Server.bookings.book(paper.certificate_id, form)
+          @is_open = false
+        }
+      >
+        <Field label="First day of the course" name="starts_on" type="date" required autofocus/>
+        <footer>
+          <button class="primary">"Save booking"</button>
+          <button type="button" on.click={@is_open = false}>"Cancel"</button>
+        </footer>
+      </form>
+    </dialog.Dialog>
+  }
+}

@@ -1,0 +1,75 @@
+// A worker notes the course that they've booked, so that their coordinator can stop chasing it.
+import calls { Seen }
+import server/backend { Now, User }
+import server/private_rows { Private }
+import ../share/days { Day, PlanDate, Span, starting }
+import ../share/schedule { Schedule }
+import ../share/wording
+import ./access
+import ./state { Booking, State }
+
+// A booking is judged afresh each time it's shown, since the rotation or the course may change.
+pub type Outlook = in_time | too_late | clashes | over
+
+pub data Booked { course: Span, outlook: Outlook }
+
+pub fn course(db: State, user: User, worker_id: Str, certificate_id: Str) -> Span? {
+  stored = try db.bookings.get((worker_id, certificate_id))
+  booking = try access.open(user, stored)
+  starting(booking.starts_on.day_number(), (try db.certificates.get(certificate_id)).course_days)
+}
+
+// `hitch` is the first that the certificate won't cover.
+pub fn outlook(schedule: Schedule, today: Day, booked: Span, hitch: Span) -> Outlook {
+  // Nobody is reassured by a course that they can't attend, or that ends too late.
+  claim (result is :in_time)
+    == (today <= booked.last < hitch.first
+      and every day in booked.first..=booked.last { not schedule.is_at_sea(day) })
+
+  if booked.last < today { return :over }
+  if not schedule.is_ashore_for(booked) { return :clashes }
+  if booked.last < hitch.first { :in_time } else { :too_late }
+}
+
+export mutation book(
+  user: User,
+  edit db: State,
+  now: Now,
+  certificate_id: Text,
+  starts_on: PlanDate,
+) {
+  worker = access.holder(db, user, certificate_id)
+  if db.bookings.has((user.id, certificate_id)) {
+    fail calls.invalid("You've already noted a course for this. Remove that one first.")
+  }
+
+  certificate = db.certificates.get(certificate_id) else panic("they need it, so it exists")
+  wanted = starting(starts_on.day_number(), certificate.course_days)
+  if wanted.first < days.today(now) { refuse("That day has passed.") }
+  if not worker.schedule().is_ashore_for(wanted) {
+    refuse("You're offshore for some or all of {wording.span(wanted)}.")
+  }
+
+  for (_, other_id) in db.bookings.all().under(user.id).keys() {
+    other = course(db, user, user.id, other_id) else continue
+    if other.overlaps(wanted) and access.needs(db, worker, other_id) {
+      refuse("You have another course on {wording.span(other)}.")
+    }
+  }
+
+  db.bookings.put((user.id, certificate_id), Private(user.id, Booking { starts_on }))
+}
+
+fn refuse(reason: Str) { fail calls.invalid(reason, field: "starts_on") }
+
+export mutation cancel(user: User, edit db: State, certificate_id: Text, seen: Seen<Span>) {
+  seen.check_unchanged(course(db, user, user.id, certificate_id) else return)
+  db.bookings.remove((user.id, certificate_id))
+}
+
+// A new expiry date is taken to come from a course that has begun. One that's still ahead stays.
+pub fn clear_if_begun(edit db: State, user: User, certificate_id: Str, today: Day) {
+  if course(db, user, user.id, certificate_id) is some(booked) and booked.first <= today {
+    db.bookings.remove((user.id, certificate_id))
+  }
+}

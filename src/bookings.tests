@@ -1,0 +1,77 @@
+import test_tabs { css }
+import server/scenarios { wait }
+import ../share/days { date, span }
+import ../share/schedule { change }
+import ./account { joined, signed_in }
+import ./helpers { Hand, hired, required }
+import ./main { play }
+import ./changes
+
+with scenarios
+
+pub fn book_for(hand: Hand, certificate_id: Str, starts_on: Str) {
+  hand.client.send(Server.bookings.book(certificate_id, date(starts_on)))
+}
+
+test "a worker notes a course, and the chasing list follows it" with test_tabs {
+  play(() => {
+    admin = signed_in("admin")
+    ann = hired(admin, "ann")
+    ann.declare(required(admin, "BOSIET", 3), "2027-04-19")
+    (own, office) = (ann.client.open_tab("/"), admin.open_tab("/chasing"))
+    own.click("I've booked a course for BOSIET")
+    own.type("First day of the course", "2027-04-05")
+    own.click("Save booking")
+    expect own.is_visible("You're offshore for some or all of 5–7 Apr 2027.")
+    own.type("First day of the course", "2027-04-04")
+    own.click("Save booking")
+    wait(5s)
+    expect office.texts(css(".follow-up > *")) == ["Booked in time", "4–6 Apr 2027"]
+    expect office.texts(css(".stats dd")) == ["0 of 1", "0", "0", "1"]
+
+    admin.send(Server.changes.add(ann.id, change(:offshore, "2027-04-06", "2027-04-06")))
+    wait(5s)
+    expect own.is_visible("Booked on days offshore")
+      and office.is_visible("Booked on days offshore")
+    expect office.texts(css(".stats dd")) == ["0 of 1", "0", "0", "0"]
+    own.click("Remove the booking for BOSIET")
+    expect own.is_visible("I've booked a course")
+  })
+}
+
+test "a booking is refused in the past, on another course's days, twice, or off the crew" {
+  play(() => {
+    admin = signed_in("admin")
+    (ann, bosiet, medical) =
+      (hired(admin, "ann"), required(admin, "BOSIET", 3), required(admin, "Medical", 1))
+    expect book_for(ann, bosiet, "2027-02-28") fails e and e.message == "That day has passed."
+    book_for(ann, bosiet, "2027-03-01")
+    expect book_for(ann, bosiet, "2027-03-05") fails e and e.message.contains("already noted")
+    expect book_for(ann, medical, "2027-03-03") fails e
+      and e.message == "You have another course on 1–3 Mar 2027."
+    expect book_for(Hand { client: joined("mal"), id: "" }, medical, "2027-03-04") fails e
+      and e.kind is :forbidden
+
+    book_for(ann, medical, "2027-03-24")
+    expect ann.paper(medical).booked?.outlook is some(:too_late)
+    out_of_date = Seen.of(span("2027-03-04", "2027-03-04"))
+    expect ann.client.send(Server.bookings.cancel(medical, out_of_date)) fails e
+      and e.code == "changed_elsewhere"
+  })
+}
+
+test "a booking lasts until a new date is declared after the course has begun" {
+  play(() => {
+    admin = signed_in("admin")
+    (ann, bosiet) = (hired(admin, "ann"), required(admin, "BOSIET", 3))
+    book_for(ann, bosiet, "2027-03-02")
+    ann.declare(bosiet, "2027-03-15")
+    wait(72h)
+    expect ann.paper(bosiet).booked?.outlook is some(:in_time)
+    wait(24h)
+    ann.declare(bosiet, "2027-03-15")
+    expect ann.paper(bosiet).booked?.outlook is some(:over)
+    ann.declare(bosiet, "2031-03-04")
+    expect ann.paper(bosiet).booked is none
+  })
+}
