@@ -39,7 +39,7 @@ The brief is silent on these. Each says what the app does today.
 - A booking is never shown as in time if it overlaps a day offshore or ends too late, even after the rotation changes.
 
 ### The crew
-- Only a coordinator changes a rotation or the list of certificates.
+- Only a coordinator changes a rotation or the list of certificates, or sends a reminder.
 
 ## Other rules that a user would notice
 - Today is the date in Trinidad, wherever the server or the reader is.
@@ -53,3 +53,4 @@ The brief is silent on these. Each says what the app does today.
 - The chasing list looks 90 days ahead unless the coordinator chooses otherwise. A last break that starts within 60 days is shown in amber.
 - A one-off change puts a worker offshore or ashore for up to a year, whatever their rotation says. It can't overlap another or lie wholly in the past, and it outlasts an edit of the rotation. Days offshore that touch make one hitch.
 - A booking is refused if it starts in the past, or overlaps a day offshore or another of the worker's courses. It goes when they declare a new date after the course has begun. It doesn't change their readiness or their place on the chasing list.
+- A reminder is an email with the worker's own dates. One can be sent each day for each certificate, or another if the date has changed.

@@ -91,3 +91,4 @@ fieldset[name=code] { display: contents }
 .strip { min-width: 12rem }
 .strip .lane { height: 1.4rem; background: linear-gradient(var(--border), var(--border)) center / 100% 2px no-repeat }
 .due:not(.tone-neutral) strong { color: var(--tone) }
+.follow-up { justify-items: start }

@@ -96,7 +96,7 @@ fn set_up_users(name: Str) -> Customer {
     staff: [copy admin, copy clerk],  // They may see every user's data.
     staff_only: [
       "/_calls/people/*", "/_calls/certificates/*", "/_calls/changes/*", "/_calls/chasing/*",
-      "/_calls/crew/*", "/_calls/overview/*", "/_calls/papers/of_worker",
+      "/_calls/reminders/*", "/_calls/crew/*", "/_calls/overview/*", "/_calls/papers/of_worker",
       "/_calls/declarations/verify", "/_calls/declarations/send_back",
     ],
     refused: [(signed_out, "/_calls/account/me"), (clerk, only_for_admins)],

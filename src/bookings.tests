@@ -34,6 +34,7 @@ test "a worker notes a course, and the chasing list follows it" with test_tabs {
     expect own.is_visible("Booked on days offshore")
       and office.is_visible("Booked on days offshore")
     expect office.texts(css(".stats dd")) == ["0 of 1", "0", "0", "0"]
+      and office.is_visible("Remind")
     own.click("Remove the booking for BOSIET")
     expect own.is_visible("I've booked a course")
   })

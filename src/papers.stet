@@ -11,6 +11,7 @@ import ./certificates { Certificate, Listed }
 import ./crew { Posting }
 import ./declarations { Declared }
 import ./readiness { Readiness }
+import ./reminders
 import ./state { Review, State, Worker }
 
 // Who verified a date or sent it back. Only one that was sent back has a reason.
@@ -26,6 +27,7 @@ pub data Paper {
   plan: Plan,
   late_course: Span?,  // the first that would fit, if none fits in time
   booked: Booked?,
+  reminded_on: Day?,
 }
 
 pub data Papers {
@@ -49,8 +51,11 @@ export query mine(user: User, db: State, now: Now) -> Papers? {
 }
 
 export query of_worker(staff: Staff, db: State, now: Now, id: Text) -> Papers {
-  user = User.of_staff(staff)
-  assess(db, user, id, access.crew_member(db, user, id), days.today(now))
+  of_member(db, User.of_staff(staff), id, days.today(now))
+}
+
+pub fn of_member(db: State, user: User, id: Str, today: Day) -> Papers {
+  assess(db, user, id, access.crew_member(db, user, id), today)
 }
 
 // Returns the papers of each worker whom the user may see, in the order of their names.
@@ -115,6 +120,7 @@ fn paper(
       course,
       outlook: bookings.outlook(schedule, today, course, plan.hitch),
     }),
+    reminded_on: reminders.last_sent(db, user, worker_id, listed.id, expiry),
   }
 }
 

@@ -12,6 +12,8 @@ import ./declarations
 import ./overview
 import ./papers
 import ./people
+import ./reminder_mail
+import ./reminders
 import ./reset
 import ./state { database }
 
@@ -34,10 +36,12 @@ pub fn add(edit router: backend.Router) {
   overview.add_routes(edit router)
   papers.add_routes(edit router)
   people.add_routes(edit router)
+  reminders.add_routes(edit router)
   reset.add_routes(edit router)
   backend.add_sign_out(edit router, database)
   router.background(() => account_mail.send_codes(database))
   router.background(() => account_mail.send_links(database))
+  router.background(() => reminder_mail.send_all())
 }
 
 // Says who sent each request.

@@ -4,7 +4,7 @@ import server/members
 import server/private_rows { Private }
 import server/saved_state
 import server/store
-import ../share/days { PlanDate }
+import ../share/days { Day, PlanDate }
 import ../share/schedule { Change, Rotation, Schedule }
 import ./roles { Role }
 
@@ -52,6 +52,9 @@ pub fn Declaration.is_verified(self) -> Bool { @review?.verdict is some(:verifie
 
 pub data Booking { starts_on: PlanDate }
 
+// `expiry` is the date that the worker was reminded of, if they had one.
+pub data Reminder { at: Moment, expiry: Day? }
+
 // A worker's id and a certificate's. The worker owns each private row that has this key.
 pub type PaperKey = (Text, Text)
 
@@ -62,6 +65,7 @@ pub type State {
   pub workers: store.Table<Text, Worker> = store.Table(),            // by user id
   pub declarations: store.Table<PaperKey, Private<Declaration>> = store.Table(),
   pub bookings: store.Table<PaperKey, Private<Booking>> = store.Table(),
+  pub reminders: store.Table<PaperKey, Private<Reminder>> = store.Table(),
 }
 
 pub State is store.Tables
@@ -87,7 +91,7 @@ pub State is saved_state.Stored {
   // This runs after every change, whichever mutation, job or sign-up made it. If a rule is broken,
   // nothing is saved.
   fn rules(before: State, after: State, edit tx: saved_state.Tx) {
-    State { names, certificates, workers, declarations, bookings } = after
+    State { names, certificates, workers, declarations, bookings, reminders } = after
     is_coordinator = tx.role >= Role.coordinator.rank()
 
     only_own_name = names.all_changes(before.names, (member_id, _, _) => member_id == tx.user_id)
@@ -135,13 +139,20 @@ pub State is saved_state.Stored {
     own_bookings = bookings.all_changes(before.bookings, (key, _, _) => key.0 == tx.user_id)
     kept_bookings = tx.keeps_rule("only a worker notes their own courses", own_bookings)
     proved require kept_bookings
+
+    same_reminders = reminders.all_changes(before.reminders, (_, _, _) => false)
+    kept_reminders =
+      tx.keeps_rule("only a coordinator sends a reminder", is_coordinator or same_reminders)
+    proved require kept_reminders
   }
 
   fn invariants(before: State, after: State, edit checks: saved_state.Checks) {
     right_owners = after.declarations.all_changes(
       before.declarations,
       (key, _, now) => is_owned(key, now),
-    ) and after.bookings.all_changes(before.bookings, (key, _, now) => is_owned(key, now))
+    )
+      and after.bookings.all_changes(before.bookings, (key, _, now) => is_owned(key, now))
+      and after.reminders.all_changes(before.reminders, (key, _, now) => is_owned(key, now))
     kept_owners = checks.keeps_rule("a private row belongs to the worker it's about", right_owners)
     proved require kept_owners
   }

@@ -85,3 +85,10 @@ test "only a worker notes their own courses" {
   expect not is_allowed(each("bo", "cora"), db => db.bookings.put(("ann", "bosiet"), anns))
   expect not is_allowed("bo", db => db.bookings.put(("bo", "bosiet"), anns))
 }
+
+test "only a coordinator sends a reminder" {
+  anns = Private("ann", Reminder { at: Moment.epoch(), expiry: none })
+  expect is_allowed("cora", db => db.reminders.put(("ann", "bosiet"), anns))
+  expect not is_allowed("ann", db => db.reminders.put(("ann", "bosiet"), anns))
+  expect not is_allowed("cora", db => db.reminders.put(("bo", "bosiet"), anns))
+}

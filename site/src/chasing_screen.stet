@@ -1,10 +1,12 @@
 // The coordinator's first screen: whom to chase, in the order of their last breaks.
 import fields
+import icons { Icon }
 import extra/data_table
 import ../../share/days { Day }
 import ../../share/wording
 import ../../src/chasing { Chase, ChasingList, Horizon }
 import ../../src/papers { Paper }
+import ../../src/reminders
 import ./booking { BookedCourse, is_booked_in_time }
 import ./layout { Empty, Shell }
 import ./paper_card { urgency }
@@ -124,13 +126,29 @@ view Cell(chase: Chase, field: Str, today: Day) {
       <span>{wording.span(@paper.plan.hitch)}</span>
       <small>{wording.from_today(today, @paper.plan.hitch.first)}</small>
     </div>
-    else => <FollowUp chase={chase}/>
+    else => <FollowUp chase={chase} today={today}/>
   }
 }
 
-view FollowUp(chase: Chase) {
+view FollowUp(chase: Chase, today: Day) {
+  live paper = chase.paper
+
   <div class="two-lines follow-up">
-    if chase.paper.booked is some(booked) { <BookedCourse booked={booked}/> }
+    if @paper.booked is some(booked) { <BookedCourse booked={booked}/> }
+    if is_booked_in_time(@paper) { return }
+    if @paper.reminded_on == today {
+      <span class="muted">"Reminded today"</span>
+    } else {
+      <button
+        class="small"
+        aria-label="Remind {chase.worker} about {@paper.certificate.name}"
+        on.click={await Server.reminders.send(chase.worker_id, @paper.certificate_id)}
+      >
+        <Icon name={icons.mail}/>
+        "Remind"
+      </button>
+      if @paper.reminded_on is some(day) { <small>"Reminded {wording.day(day)}"</small> }
+    }
   </div>
 }
 

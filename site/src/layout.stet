@@ -30,6 +30,14 @@ pub view Shell(children: view()) in Layout {
 
   task live { await Server.follow_changes() }
 
+  // Plans change at midnight, though nothing has been saved.
+  task follow_the_date {
+    loop {
+      await sleep(5m)
+      Server.refresh()
+    }
+  }
+
   <div class="shell">
     <header>
       <a class="brand" href="/"><Icon name={icons.life_buoy}/>"Next Hitch"</a>

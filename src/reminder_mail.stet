@@ -1,0 +1,68 @@
+// The email that carries a reminder.
+import error
+import json { Json }
+import smtp
+import server/backend { Tx }
+import server/jobs
+import server/mail
+import ../share/wording
+import ./mail_settings { Mailer }
+import ./papers { Paper, Papers }
+import ./state { database }
+
+data Letter { worker_id: Text, text: Text }
+Letter is Json { is_saved = true }
+
+data Letters {}
+
+Letters is jobs.Queue {
+  name = "reminders"
+  Value = Letter
+}
+
+// The dates are in the mail itself, since a worker who is offshore may not get to open the link.
+pub fn queue(edit tx: Tx, worker: Papers, paper: Paper, sender: Str) {
+  name = paper.certificate.name
+  text = "{sender} is reminding you about your {name}. As of {wording.day(worker.today)}:\n\n"
+    + "{problem(paper)}\n\n{remedy(paper)}"
+  letter = Letter { worker_id: worker.worker_id, text }
+  Letters {}.add(edit tx, worker.worker_id, letter)
+}
+
+fn problem(paper: Paper) -> Text {
+  hitch = wording.span(paper.plan.hitch)
+  match paper.expiry {
+    some(expiry) =>
+      "Its expiry date is {wording.day(expiry)}, so it doesn't cover your hitch of {hitch}."
+    none => "We need its expiry date from you. Until then it doesn't cover your hitch of {hitch}."
+  }
+}
+
+fn remedy(paper: Paper) -> Text {
+  renewal = paper.plan.renewal
+    else return "No break before then is long enough to renew it, so please get in touch."
+  "Your last break to renew it is {wording.span(renewal.leave)}. "
+    + "Start the {paper.certificate.course_days}-day course by {wording.day(renewal.course.first)}."
+}
+
+// Sends reminders until the server stops. `account_mail.send_links` logs any bad settings.
+pub fn send_all() {
+  (mailer, site_url) = (mail_settings.mailer(), mail_settings.site_url()) catch _ { return }
+  Letters {}.run_calls(database, :one_peer, job => send(mailer, site_url, job))
+}
+
+// If this fails, it's called again later.
+fn send(mailer: Mailer, site_url: Href, job: jobs.Job<Letter>) {
+  member = database.members().get(job.value.worker_id) else return
+  if member.disabled { return }
+  address = smtp.Address.parse_international(member.name)
+    else fail jobs.give_up(error.other("the address isn't valid"))
+  message = smtp.Mail {
+    sender: smtp.Mailbox { name: "", address: mailer.sender },
+    to: [smtp.Mailbox { name: "", address }],
+    subject: "A reminder about your papers",
+    text: "{job.value.text}\n\nSee your papers at {site_url}\n",
+  }
+
+  jobs.require_sent(mail.try_send_smtp(mailer.relay, job.idempotency_key, message))
+}

@@ -1,0 +1,42 @@
+// A coordinator's reminder to a worker, which goes by email and is noted on the chasing list.
+import calls
+import server/backend { After, Staff, Tx, User }
+import server/private_rows { Private }
+import ../share/days { Day }
+import ./access
+import ./account
+import ./account_mail
+import ./papers
+import ./reminder_mail
+import ./state { Reminder, State }
+
+// A reminder about an earlier expiry date is left out, since that renewal is done with.
+pub fn last_sent(db: State, user: User, worker_id: Str, certificate_id: Str, expiry: Day?) -> Day? {
+  stored = try db.reminders.get((worker_id, certificate_id))
+  reminder = try access.open(user, stored)
+  if reminder.expiry == expiry { days.today(reminder.at) } else { none }
+}
+
+// Checking the mail settings needs a port, so Chaser's `save` is the transaction.
+export mutation send(_: Staff, worker_id: Text, certificate_id: Text) -> After<Chaser, ()> {
+  account_mail.check_can_send()
+  After(Chaser { worker_id, certificate_id })
+}
+
+data Chaser { worker_id: Text, certificate_id: Text }
+
+Chaser is backend.Change {
+  fn save(self, staff: Staff, edit db: State, edit tx: Tx) {
+    today = days.today(tx.now)
+    worker = papers.of_member(db, User.of_staff(staff), @worker_id, today)
+    paper = worker.papers.first_where(it => it.certificate_id == @certificate_id)
+      else fail calls.not_found("They no longer need that certificate.")
+    if paper.reminded_on == today {
+      fail calls.invalid("{worker.name} has already been reminded of that today.")
+    }
+
+    reminder = Reminder { at: tx.now, expiry: paper.expiry }
+    db.reminders.put((@worker_id, @certificate_id), Private(@worker_id, reminder))
+    reminder_mail.queue(edit tx, worker, paper, account.name_of(db, staff.id))
+  }
+}

@@ -1,0 +1,60 @@
+import tasks
+import test_tabs { css }
+import server/scenarios { checkpoint, last_as_reply, wait }
+import ./account { signed_in }
+import ./helpers { hired, required }
+import ./main { play }
+import ./people { invited }
+
+with scenarios
+
+test "a reminder mails the worker their dates, and is noted on the list" with test_tabs {
+  play(() => {
+    admin = signed_in("admin")
+    (ann, bosiet) = (hired(admin, "ann"), required(admin, "BOSIET", 3))
+    ann.declare(bosiet, "2027-04-19")
+    (tab, since) = (admin.open_tab("/chasing"), checkpoint())
+    tab.set_network(each(:ok, :lost_reply(1)))
+    tab.click("Remind ann about BOSIET")
+    wait(45s)
+    expect tab.texts(css(".follow-up > *")) == ["Reminded today"]
+    mails = since.outgoing_calls("MAIL ann@example.com")
+    expect mails.size == 1
+    text = last_as_reply(mails).body
+    expect text.contains(
+      "Its expiry date is 19 Apr 2027, so it doesn't cover your hitch of 7–20 Apr 2027."
+    )
+    expect text.contains("is 24 Mar – 6 Apr 2027. Start the 3-day course by 4 Apr 2027.")
+
+    ann.declare(bosiet, "2031-04-19")
+    expect ann.paper(bosiet).reminded_on is none
+  })
+}
+
+test "two coordinators who remind at once send one mail, and another can go the next day" {
+  play(() => {
+    coordinators = [signed_in("admin"), invited("cora", :coordinator).0]
+    (ann, bosiet) = (hired(coordinators[0], "ann"), required(coordinators[0], "BOSIET", 3))
+    (reminding, since) = (Server.reminders.send(ann.id, bosiet), checkpoint())
+    replies = tasks.map_index(2, i => coordinators[i].post_call(reminding))
+    expect replies.count(reply => reply.contains("already been reminded")) == 1
+    wait(24h)
+    expect since.outgoing_calls("MAIL ann@example.com").size == 1
+    coordinators[1].send(reminding)
+    expect ann.client.send(reminding) fails e and e.kind is :forbidden
+  })
+}
+
+test "a page that's left open overnight moves on to the next day" with test_tabs {
+  play(() => {
+    admin = signed_in("admin")
+    (ann, bosiet) = (hired(admin, "ann", "2027-03-04"), required(admin, "BOSIET", 3))
+    admin.send(Server.reminders.send(ann.id, bosiet))
+    wait(18h + 55m)
+    tab = admin.open_tab("/chasing")
+    expect tab.texts(css(".due strong")) == ["1–3 Mar 2027"]
+    wait(11m)
+    expect tab.texts(css(".due strong")) == ["None left"]
+    expect tab.texts(css(".follow-up > *")) == ["Remind", "Reminded 1 Mar 2027"]
+  })
+}
