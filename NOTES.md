@@ -44,7 +44,7 @@ The brief is silent on these. Each says what the app does today.
 ## Other rules that a user would notice
 - Today is the date in Trinidad, wherever the server or the reader is.
 - A rotation is a cycle of one to four hitches. Each hitch and each break lasts from 1 to 26 weeks, and a course from 1 to 90 days. Dates lie in the years 2000 to 2099.
-- A certificate is needed by everyone, or by the workers for whom a coordinator ticks it. No two have the same name.
+- A certificate is needed by everyone, or by the workers for whom a coordinator ticks it. No two have the same name. Removing one deletes every date and booking for it, and editing one keeps them.
 - Taking someone off the crew, or disabling their account, deletes their rotation and keeps what they've declared.
 - A coordinator can send a date back with a reason, even one that's verified. It then counts as no date, until the worker saves it again or corrects it.
 - Saving a verified date unchanged keeps its verification.

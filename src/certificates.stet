@@ -1,5 +1,5 @@
 // The certificates that the crew needs, which coordinators list.
-import calls
+import calls { Edit, Seen }
 import unicode
 import server/backend { Staff, Tx }
 import ./state { CourseDays, Label, Remark, State }
@@ -31,6 +31,32 @@ export mutation add(_: Staff, edit db: State, edit tx: Tx, certificate: Certific
   id = tx.new_id()
   save(edit db, id, certificate)
   id
+}
+
+export mutation update(
+  _: Staff,
+  edit db: State,
+  id: Text,
+  change: Edit<Certificate>,
+) -> Certificate {
+  saved = db.certificates.get(id) else fail calls.not_found("That certificate has been removed.")
+  certificate = change.over(shown(saved))
+  save(edit db, id, certificate)
+  certificate
+}
+
+// Everything that was saved about it goes too, including for those who have left the crew.
+export mutation remove(_: Staff, edit db: State, seen: Seen<Listed>) {
+  id = seen.value.id
+  saved = db.certificates.get(id) else return
+  seen.check_unchanged(Listed { id, certificate: shown(saved) })
+  db.certificates.remove(id)
+  for user_id in db.names.all().keys() {
+    db.declarations.remove((user_id, id))
+    db.bookings.remove((user_id, id))
+    db.reminders.remove((user_id, id))
+    _ = db.workers.update(user_id, worker => worker.extra_certificates.retain(it => it != id))
+  }
 }
 
 fn save(edit db: State, id: Str, certificate: Certificate) {

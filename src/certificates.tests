@@ -1,6 +1,10 @@
 import test_tabs { css }
 import server/scenarios
+import ../share/days { span }
 import ./account { joined, signed_in }
+import ./bookings { book_for }
+import ./crew { Posting, post, posting }
+import ./helpers { hired, required, verify }
 import ./main { play }
 
 with scenarios
@@ -42,5 +46,41 @@ test "a worker can't add a certificate" {
   play(() => {
     adding = Server.certificates.add(Certificate { name: "BOSIET", course_days: 3 })
     expect joined("ann").send(adding) fails e and e.kind is :forbidden
+  })
+}
+
+test "a longer course moves the last day to start, and keeps verifications" with test_tabs {
+  play(() => {
+    admin = signed_in("admin")
+    (ann, bosiet) = (hired(admin, "ann"), required(admin, "BOSIET", 3))
+    ann.declare(bosiet, "2027-04-19")
+    verify(admin, ann, bosiet)
+    tab = admin.open_tab("/certificates")
+    tab.click("Edit BOSIET")
+    tab.type("Course length in days", "14")
+    tab.click("Save")
+    expect ann.paper(bosiet).plan.renewal?.course == span("2027-03-24", "2027-04-06")
+    expect ann.declared(bosiet).status is :verified
+  })
+}
+
+test "a certificate for chosen workers is theirs alone, until it's removed" with test_tabs {
+  play(() => {
+    admin = signed_in("admin")
+    (ann, bo) = (hired(admin, "ann"), hired(admin, "bo"))
+    crane = Certificate { name: "Crane", course_days: 5, is_for_everyone: false }
+    id = admin.send(Server.certificates.add(crane))
+    post(admin, ann.id, Posting { ..posting("2027-03-10", [(2, 2)]), extra_certificates: [id] })
+    ann.declare(id, "2027-04-19")
+    book_for(ann, id, "2027-03-02")
+    expect ann.papers().papers.size == 1 and bo.papers().papers.is_empty()
+
+    tab = admin.open_tab("/certificates")
+    expect tab.is_visible("Chosen workers")
+    tab.click("Remove Crane")
+    tab.click("Remove it")
+    expect ann.papers().papers.is_empty() and ann.papers().posting.extra_certificates.is_empty()
+    expect admin.send(Server.certificates.update(id, Edit.of(crane, crane))) fails e
+      and e.message == "That certificate has been removed."
   })
 }

@@ -109,8 +109,11 @@ pub State is saved_state.Stored {
       tx.keeps_rule("only a coordinator changes a rotation", is_coordinator or same_workers)
     proved require kept_workers
 
+    // Here and for bookings, the last case lets a row go when its certificate does.
     own_dates = declarations.all_changes(before.declarations, (key, was, now) => {
-      key.0 == tx.user_id or inside(now)?.expires_on == inside(was)?.expires_on
+      key.0 == tx.user_id
+        or inside(now)?.expires_on == inside(was)?.expires_on
+        or (now is none and not certificates.has(key.1))
     })
 
     kept_own_dates = tx.keeps_rule("nobody declares a date for someone else", own_dates)
@@ -136,7 +139,10 @@ pub State is saved_state.Stored {
     )
     proved require kept_reviews
 
-    own_bookings = bookings.all_changes(before.bookings, (key, _, _) => key.0 == tx.user_id)
+    own_bookings = bookings.all_changes(before.bookings, (key, _, now) => {
+      key.0 == tx.user_id or (now is none and not certificates.has(key.1))
+    })
+
     kept_bookings = tx.keeps_rule("only a worker notes their own courses", own_bookings)
     proved require kept_bookings
 

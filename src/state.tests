@@ -92,3 +92,10 @@ test "only a coordinator sends a reminder" {
   expect not is_allowed("ann", db => db.reminders.put(("ann", "bosiet"), anns))
   expect not is_allowed("cora", db => db.reminders.put(("bo", "bosiet"), anns))
 }
+
+test "a date can go along with its certificate" {
+  expect is_allowed("cora", db => {
+    db.certificates.remove("bosiet")
+    db.declarations.remove(("ann", "bosiet"))
+  })
+}

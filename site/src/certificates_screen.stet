@@ -1,11 +1,12 @@
 // The list of required certificates, which coordinators keep.
-import editing { Draft }
+import calls
 import fields
 import icons { Icon }
 import extra/data_table
 import widgets/dialog
 import ../../src/certificates { Certificate, Listed }
-import ./layout { Empty, Field, Shell }
+import ./certificate_forms { CertificateEditor, NewCertificate }
+import ./layout { Empty, Shell }
 
 view CertificatesScreen() at "/certificates" in Shell {
   live listed = await Server.certificates.list()
@@ -46,6 +47,7 @@ view CertificateTable(listed: List<Listed>) {
     data_table.column("name", "Certificate", cell_class: "wrap"),
     data_table.column("needed_by", "Needed by"),
     data_table.column("course_days", "Course"),
+    data_table.actions_column("Actions", width: 104),
   ]
   live table =
     data_table.table(listed.map(it => Row(it)), row => row.listed.id, @columns, is_paged: false)
@@ -58,47 +60,47 @@ view CertificateTable(listed: List<Listed>) {
           <small>{row.listed.certificate.advice}</small>
         </div>
         "course_days" => <span class="course">{row.course_days.with_noun("day", "days")}</span>
-        else => "{row.needed_by}"
+        "needed_by" => "{row.needed_by}"
+        else => <Actions listed={row.listed}/>
       }
     }
   </data_table.Table>
 }
 
-view NewCertificate(on.close) {
-  var draft = Draft<Certificate>.blank()
+view Actions(listed: Listed) {
+  live name = listed.certificate.name
+  live decision = calls.deciding_on(listed)
+  var is_editing = false
 
-  <dialog.Dialog aria-label="New certificate" on.close={on.close()}>
-    <h2>"New certificate"</h2>
-    <form
-      edits={edit @draft}
-      key={1}
-      on.submit={
-        _ = await Server.certificates.add(form)
-        await on.close()
+  <div class="actions">
+    <button
+      class="ghost icon"
+      aria-label="Edit {@name}"
+      data-tip="Edit"
+      on.click={@is_editing = true}
+    >
+      <Icon name={icons.pencil}/>
+    </button>
+    <button
+      class="ghost icon"
+      aria-label="Remove {@name}"
+      data-tip="Remove"
+      on.click={
+        detail = "Every date and booking for it is deleted too, and that can't be undone."
+        if await dialog.confirm(
+          "Remove {@name}?",
+          detail: detail,
+          accept: "Remove it",
+          is_destructive: true,
+        ) {
+          await Server.certificates.remove(@decision.seen)
+        }
       }
     >
-      <CertificateFields draft={edit @draft} on.cancel={on.close()}/>
-    </form>
-  </dialog.Dialog>
-}
-
-view CertificateFields(edit draft: Draft<Certificate>, on.cancel) {
-  <Field label="Name" value={edit @draft.name} required autofocus/>
-  <Field
-    label="Course length in days"
-    hint="Days in a row, including any that are needed for travel."
-    inputmode="numeric"
-    value={edit @draft.course_days}
-    required
-  />
-  <Field
-    label="Where to renew it"
-    hint="Optional. Workers see this beside their renewal dates."
-    value={edit @draft.advice}
-  />
-  <label><input type="checkbox" checked={edit @draft.is_for_everyone}/> "Everyone needs it"</label>
-  <footer>
-    <button class="primary">"Save"</button>
-    <button type="button" on.click={on.cancel()}>"Cancel"</button>
-  </footer>
+      <Icon name={icons.trash_2}/>
+    </button>
+  </div>
+  if @is_editing {
+    <CertificateEditor listed={listed} on.close={@is_editing = false}/>
+  }
 }
