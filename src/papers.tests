@@ -3,6 +3,7 @@ import test_tabs { css, role }
 import server/scenarios { becomes_true, wait }
 import ../share/days { span }
 import ./account { joined, signed_in }
+import ./bookings { book_for }
 import ./crew { post, posting }
 import ./helpers { hired, required, verify }
 import ./main { play }
@@ -69,7 +70,8 @@ test "a worker declares a date, and is shown the hitch and the last break" with 
 
     tab.type("Expiry date of BOSIET", "2027-04-19")
     tab.click("Save the date of BOSIET")
-    expect tab.texts(css(".reasons p")) == ["Not verified yet: BOSIET"]
+    expect tab.texts(css(".reasons p"))
+      == ["Not verified yet: BOSIET", "Next to renew: BOSIET, by the break of 24 Mar – 6 Apr 2027"]
     expect tab.texts(css(".expiry .figure")) == ["19 Apr 2027"]
     expect tab.texts(css(".uncovered dd"))
       == ["7–20 Apr 2027", "It runs out 1 day before the last day."]
@@ -154,5 +156,28 @@ test "the timeline draws each bar over the right days" with test_tabs {
     ] {
       expect tab.attribute(role(:img, label), "style") == "left: {left}%; width: {width}%;"
     }
+  })
+}
+
+test "a worker is told when courses share a break, and whether they fit" with test_tabs {
+  play(() => {
+    admin = signed_in("admin")
+    ann = hired(admin, "ann")
+    (crane, bosiet, h2s) =
+      (required(admin, "Crane", 11), required(admin, "BOSIET", 3), required(admin, "H2S", 1))
+    for id in [copy crane, bosiet, copy h2s] { ann.declare(id, "2027-04-10") }
+    tab = ann.client.open_tab("/")
+    expect tab.texts(css(".shared-break")) == [
+      "3 courses share the break of 24 Mar – 6 Apr 2027: Crane, BOSIET, H2S. They take 15 days of its 14, so they won't all fit.",
+    ]
+
+    // The first of these is in an earlier break, and the second still takes days from this one.
+    book_for(ann, h2s, "2027-03-02")
+    book_for(ann, crane, "2027-03-24")
+    tab.reload()
+    expect tab.texts(css(".shared-break")) == [
+      "2 courses share the break of 24 Mar – 6 Apr 2027: Crane, BOSIET. They take 14 days of its 14, so book them on different days.",
+    ]
+    expect tab.is_visible("Next to renew: BOSIET, by the break of 24 Mar – 6 Apr 2027")
   })
 }

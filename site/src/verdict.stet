@@ -3,6 +3,7 @@ import icons { Icon }
 import ../../share/wording
 import ../../src/papers { Paper, Papers }
 import ../../src/readiness { Readiness }
+import ./booking { is_booked_in_time }
 
 pub table tone(readiness: Readiness) -> Literal {
   :ready            => "success"
@@ -36,6 +37,7 @@ pub view Verdict(papers: Papers) {
       if papers.readiness is :ready {
         <p>"Every certificate is verified, and valid through its last day."</p>
       }
+      if papers.readiness is not :not_ready { <NextRenewal papers={papers.papers}/> }
     </div>
     <div class="next-hitch">
       <small>"Next hitch, {wording.from_today(papers.today, @hitch.first)}"</small>
@@ -45,6 +47,20 @@ pub view Verdict(papers: Papers) {
       }
     </div>
   </div>
+}
+
+// Being ready for one hitch mustn't hide a renewal that's needed for the one after.
+view NextRenewal(papers: List<Paper>) {
+  paper = papers.first_where(it => not is_booked_in_time(it)) else return
+
+  <p>
+    <strong>"Next to renew: "</strong>
+    if paper.plan.renewal is some(renewal) {
+      "{paper.certificate.name}, by the break of {wording.span(renewal.leave)}"
+    } else {
+      "{paper.certificate.name}, which no break is long enough for"
+    }
+  </p>
 }
 
 view Reason(label: Str, papers: List<Paper>) {
