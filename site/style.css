@@ -3,9 +3,10 @@
 /* The blue of deep water. Amber and red are kept for what needs attention. */
 @palette { color: #0b5c8a; gray: cool }
 
+.error-page { max-width: 40rem; margin: 2rem auto; padding-inline: 1rem }
 .short-form { max-width: 32rem }
 
-.sign-in { width: 100%; max-width: 24rem; margin-inline: auto }
+.sign-in { width: min(24rem, 100% - 2rem); margin-inline: auto }
 .signed-out { visibility: hidden }
 .sign-in-again { width: 26rem; border: 0; background: none; box-shadow: none }
 .sign-in-again[open] { display: grid; gap: 1rem }
@@ -18,7 +19,14 @@ fieldset[name=code] { display: contents }
 .two-lines { display: grid; line-height: 1.35 }
 .two-lines small:not(.danger, .warning, .success) { color: var(--muted-foreground); font-weight: 400 }
 .actions { display: flex; gap: 0.35rem; align-items: center }
-.name { font-weight: 600 }
+.name { font-weight: 600; text-decoration: none }
+.name:hover { text-decoration: underline }
+.stats { margin-bottom: 1rem }
+.newcomers .list { margin-bottom: 0 }
+
+/* A dialog that a row opens would otherwise be laid out as its cell is. */
+td dialog { text-align: start; white-space: normal }
+
 .pair { display: grid; grid-template-columns: 1fr 1fr; gap: 1rem }
 
 /* A tone gives a verdict or a card its color. */
@@ -42,7 +50,10 @@ fieldset[name=code] { display: contents }
 .paper > *, .reasons > * { margin: 0 }
 .paper:not(.tone-neutral) { border-inline-start: 4px solid var(--tone) }
 .paper:not(.tone-neutral) .renewal .figure { color: var(--tone) }
+.paper > header h3 { flex: 1 1 9rem }
+.shared-break { display: block; max-width: none }
 .card-footer:empty { display: none }
+@media (width > 40rem) { .advice { margin-inline-start: auto } }
 .paper h3 { font-size: 1.1rem }
 .facts { display: grid; grid-template-columns: repeat(auto-fit, minmax(15rem, 1fr)); gap: 1rem 1.5rem }
 .facts > div { display: grid; gap: 0.15rem; align-content: start }

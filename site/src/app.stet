@@ -11,8 +11,8 @@ import ./papers_screen
 import ./people_screen
 import ./posting_screen
 import ./reset_screens
-import ./sign_in { SignInForm }
 import ./verify_screen
+import ./welcome { Welcome }
 
 const config = site.Config {}
 
@@ -21,11 +21,11 @@ const config = site.Config {}
 view ErrorPage(error: CallError) at else in Layout {
   // If a session has just ended, the layout is already offering a sign-in.
   if error.kind is :signed_out and not Server.session_ended {
-    <main class="flow narrow"><SignInForm/></main>
+    <Welcome/>
   } else {
-    <main class="flow narrow">
+    <div class="error-page stack">
       <h1>{error.message}</h1>
       <a href="/">"Back to the start"</a>
-    </main>
+    </div>
   }
 }

@@ -1,6 +1,7 @@
 // The coordinator's first screen: whom to chase, in the order of their last breaks.
 import fields
 import icons { Icon }
+import time
 import extra/data_table
 import ../../share/days { Day }
 import ../../share/wording
@@ -73,13 +74,14 @@ view Totals(list: ChasingList) {
   </dl>
 }
 
-// `place` is the row's position in the server's order.
+// `place` is the row's position in the server's order. As a number, its column would be set to the
+// right.
 data Row {
-  place: Int,
+  place: Text,
   worker: Text,
   installation: Text,
   certificate: Text,
-  hitch: Day,
+  hitch: time.Date,
   chase: Chase,
 }
 
@@ -88,7 +90,14 @@ Row is fields.Fields
 fn Row.new(place: Int, chase: Chase) -> Row {
   Chase { worker, installation, paper, .. } = chase
   certificate = paper.certificate.name
-  Row { place, worker, installation, certificate, hitch: paper.plan.hitch.first, chase }
+  Row {
+    place: place.zero_pad(6),
+    worker,
+    installation,
+    certificate,
+    hitch: days.date_of(paper.plan.hitch.first),
+    chase,
+  }
 }
 
 fn Row.id(self) -> Text { "{@chase.worker_id}/{@chase.paper.certificate_id}" }
@@ -98,8 +107,8 @@ view ChasingTable(chases: List<Chase>, today: Day) {
   live columns = [
     data_table.column("worker", "Worker", cell_class: "wrap", also_shows: ["installation"]),
     data_table.column("certificate", "Certificate", filter: true, cell_class: "wrap"),
-    data_table.column("place", "Last break", cell_class: "date", searchable: false),
-    data_table.column("hitch", "Hitch at risk", cell_class: "date", searchable: false),
+    data_table.column("place", "Last break", searchable: false),
+    data_table.column("hitch", "Hitch at risk", searchable: false),
     data_table.column("follow_up", "Follow-up", has_data: false),
   ]
   live table = data_table.table(@rows, row => row.id(), @columns, default_sort: "place")

@@ -1,5 +1,6 @@
 // The crew list, with where each worker is and whether they're ready.
 import fields
+import time
 import extra/data_table
 import ../../share/days { Day, starting }
 import ../../share/wording
@@ -66,7 +67,7 @@ data Row {
   name: Text,
   position: Text,
   installation: Text,
-  next_hitch: Day,
+  next_hitch: time.Date,
   papers: Text,
   member: Member,
 }
@@ -79,7 +80,7 @@ fn Row.new(member: Member) -> Row {
     name,
     position,
     installation,
-    next_hitch: next_hitch.first,
+    next_hitch: days.date_of(next_hitch.first),
     papers: label(readiness),
     member,
   }
@@ -90,7 +91,7 @@ view CrewTable(members: List<Member>, today: Day) {
     data_table.column("name", "Worker", cell_class: "wrap", also_shows: ["position"]),
     data_table.column("installation", "Installation", filter: true, cell_class: "wrap"),
     data_table.column("weeks", "Next 12 weeks", cell_class: "wide-only", has_data: false),
-    data_table.column("next_hitch", "Next hitch", cell_class: "date", searchable: false),
+    data_table.column("next_hitch", "Next hitch", searchable: false),
     data_table.column("papers", "Papers", filter: true),
   ]
   live table = data_table.table(

@@ -60,7 +60,7 @@ view CardFooter(paper: Paper, is_own: Bool) {
       <BookButton paper={paper}/>
     }
     if not paper.certificate.advice.is_empty() {
-      <small class="muted">"Where to renew: {paper.certificate.advice}"</small>
+      <small class="muted advice">"Where to renew: {paper.certificate.advice}"</small>
     }
   </div>
 }

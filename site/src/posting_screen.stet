@@ -135,7 +135,7 @@ view RemoveButton(hand: Hand) {
     type="button"
     class="ghost danger end"
     on.click={
-      detail = "Their rotation is deleted. The dates that they've declared are kept."
+      detail = "Their rotation and its one-off changes are deleted. The dates that they've declared are kept."
       question = "Take {hand.name} off the crew?"
       if await dialog.confirm(question, detail: detail, accept: "Take off", is_destructive: true) {
         await Server.crew.remove(@decision.seen)

@@ -1,7 +1,8 @@
 // The dates that are waiting for a coordinator to check them.
 import fields
+import time
 import extra/data_table
-import ../../share/days { Day }
+import ../../share/days
 import ../../share/wording
 import ../../src/overview { Waiting }
 import ./layout { Empty, Shell }
@@ -22,13 +23,20 @@ view VerifyScreen() at "/verify" in Shell {
   }
 }
 
-data Row { worker: Text, certificate: Text, expiry: Day, next_hitch: Day, waiting: Waiting }
+data Row {
+  worker: Text,
+  certificate: Text,
+  expiry: time.Date,
+  next_hitch: time.Date,
+  waiting: Waiting,
+}
+
 Row is fields.Fields
 
 fn Row.new(waiting: Waiting) -> Row {
   Waiting { worker, certificate, declared, next_hitch, .. } = waiting
-  expiry = declared.expires_on.day_number()
-  Row { worker, certificate, expiry, next_hitch: next_hitch.first, waiting }
+  expiry = declared.expires_on
+  Row { worker, certificate, expiry, next_hitch: days.date_of(next_hitch.first), waiting }
 }
 
 fn Row.id(self) -> Text {
@@ -39,8 +47,8 @@ view WaitingTable(waiting: List<Waiting>) {
   live columns = [
     data_table.column("worker", "Worker", cell_class: "wrap"),
     data_table.column("certificate", "Certificate", filter: true, cell_class: "wrap"),
-    data_table.column("expiry", "Valid through", cell_class: "date", searchable: false),
-    data_table.column("next_hitch", "Next hitch", cell_class: "date", searchable: false),
+    data_table.column("expiry", "Valid through", searchable: false),
+    data_table.column("next_hitch", "Next hitch", searchable: false),
     data_table.column("review", "Decision", has_data: false),
   ]
   live table = data_table.table(waiting.map(it => Row(it)), row => row.id(), @columns)
