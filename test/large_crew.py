@@ -1,0 +1,97 @@
+#!/usr/bin/env python3
+"""Loads the built server with a large crew, and checks the chasing list against plain arithmetic."""
+import http.cookiejar
+import json
+import os
+import subprocess
+import time
+import urllib.error
+import urllib.request
+from datetime import date, timedelta
+
+URL = os.environ["URL"]
+WORKERS = 400
+COURSES = [1, 1, 1, 2, 2, 3, 3, 5, 7, 10, 15, 90]
+browser = urllib.request.build_opener(
+    urllib.request.ProxyHandler({}), urllib.request.HTTPCookieProcessor(http.cookiejar.CookieJar())
+)
+
+
+def call(export, **arguments):
+    headers = {"content-type": "application/json", "origin": URL}
+    request = urllib.request.Request(f"{URL}/_calls/{export}", json.dumps(arguments).encode(), headers)
+    try:
+        return json.load(browser.open(request, timeout=30))
+    except urllib.error.HTTPError as refusal:
+        raise SystemExit(f"{export}: {refusal.code} {refusal.read().decode()}")
+
+
+def wait_for_server():
+    for _ in range(300):
+        try:
+            return browser.open(f"{URL}/healthz", timeout=5)
+        except OSError:
+            time.sleep(0.1)
+    raise SystemExit("The server didn't start.")
+
+
+def enter_rotation(person_id, start, weeks):
+    turns = [{"weeks_offshore": weeks, "weeks_ashore": weeks}]
+    rotation = {"starts_on": str(start), "turns": turns}
+    posting = {"position": "Rigger", "installation": "Juniper", "rotation": rotation}
+    call("crew/save", id=person_id, change={"was": None, "now": posting})
+
+
+def hire_crew():
+    """Returns each worker's first day and weeks, by id. The admin is on the crew too."""
+    for number in range(WORKERS - 1):
+        call("people/invite", name=f"Worker {number}", email=f"w{number}@example.com", role="worker")
+    crew = {}
+    for number, person in enumerate(call("people/list")):
+        crew[person["id"]] = (date.today() - timedelta(60 + number), 1 + number % 4)
+        enter_rotation(person["id"], *crew[person["id"]])
+    return crew
+
+
+def check(chases, crew):
+    assert len(chases) == WORKERS * len(COURSES), len(chases)
+    order = []
+    for chase in chases:
+        renewal = chase["paper"]["plan"].get("renewal")
+        order.append(renewal["leave"]["first"] if renewal else 0)
+        if renewal:
+            start, weeks = crew[chase["worker_id"]]
+            for day in range(renewal["course"]["first"], renewal["course"]["last"] + 1):
+                days_in = day - (start - date(1970, 1, 1)).days
+                assert days_in % (14 * weeks) >= 7 * weeks, f"a course overlaps a hitch: {chase}"
+    assert order == sorted(order) and order[-1] > 0
+
+
+def main():
+    wait_for_server()
+    call("account/sign_in", email="admin@example.com", password="a-long-password")
+    crew = hire_crew()
+    for number, course_days in enumerate(COURSES):
+        added = call("certificates/add", certificate={"name": f"C{number}", "course_days": course_days})
+        # The furthest date makes the longest search.
+        call("declarations/declare", certificate_id=added, change={"was": None, "now": "2099-12-31"})
+
+    began = time.monotonic()
+    chases = call("chasing/list", horizon="unlimited")["chases"]
+    print(f"{len(chases)} lines in {time.monotonic() - began:.2f} s")
+    check(chases, crew)
+
+
+settings = {
+    "ADMIN_EMAIL": "admin@example.com",
+    "ADMIN_PASSWORD": "a-long-password",
+    "DATA": "data",
+    "SMTP": "log",
+}
+with open("server.log", "w") as log:
+    server = subprocess.Popen([os.environ["PROGRAM"]], env=os.environ | settings, stdout=log, stderr=log)
+    try:
+        main()
+    finally:
+        server.terminate()
+        server.wait()
