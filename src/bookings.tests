@@ -76,3 +76,16 @@ test "a booking lasts until a new date is declared after the course has begun" {
     expect ann.paper(bosiet).booked is none
   })
 }
+
+test "someone on the last course that fits isn't told that they're too late" with test_tabs {
+  play(() => {
+    admin = signed_in("admin")
+    (ann, bosiet) = (hired(admin, "ann", "2027-03-04"), required(admin, "BOSIET", 3))
+    book_for(ann, bosiet, "2027-03-01")
+    wait(24h)
+    expect ann.client.open_tab("/").texts(css(".renewal dd")) == ["On the course now"]
+    office = admin.open_tab("/chasing")
+    expect office.texts(css(".due > *")) == ["On the course now"]
+    expect office.texts(css(".stats dd")) == ["0 of 1", "0", "0", "1"]
+  })
+}

@@ -1,6 +1,6 @@
 import tasks
 import test_tabs { css }
-import server/scenarios
+import server/scenarios { wait }
 import ../share/days { span }
 import ../share/schedule { change }
 import ./account { signed_in }
@@ -78,5 +78,16 @@ test "of two overlapping changes that are sent at once, one is saved" {
     })
 
     expect ann.papers().changes.size == 1
+  })
+}
+
+test "a change is listed until its last day is over" {
+  play(() => {
+    admin = signed_in("admin")
+    ann = hired(admin, "ann")
+    admin.send(Server.changes.add(ann.id, change(:offshore, "2027-02-27", "2027-03-01")))
+    expect ann.papers().changes.size == 1
+    wait(24h)
+    expect ann.papers().changes.is_empty()
   })
 }

@@ -5,6 +5,7 @@ import ./account { signed_in }
 import ./certificates { Certificate }
 import ./main { play }
 import ./people { invited }
+import ./overview
 
 with scenarios
 
@@ -99,5 +100,19 @@ test "a coordinator is warned if a new rotation drops the hitch that's under way
     expect tab.count(css("aside .alert")) == 0
     tab.type("First day offshore", "2027-03-24")
     expect tab.has_text(css("aside .alert"), "offshore today, and this one doesn't")
+  })
+}
+
+test "withdrawing an invitation takes that person off the crew" with test_tabs {
+  play(() => {
+    admin = signed_in("admin")
+    admin.send(Server.people.invite("ann", "ann@example.com", :worker))
+    id = copy (admin.send(Server.people.list()).first_where(it => it.is_invited) else never).id
+    post(admin, id, posting("2027-03-10", [(2, 2)]))
+    tab = admin.open_tab("/people")
+    expect tab.is_visible("Invited")
+    tab.click("Actions for ann@example.com")
+    tab.click("Withdraw invitation")
+    expect admin.send(Server.overview.crew()).members.is_empty()
   })
 }

@@ -181,3 +181,20 @@ test "a worker is told when courses share a break, and whether they fit" with te
     expect tab.is_visible("Next to renew: BOSIET, by the break of 24 Mar – 6 Apr 2027")
   })
 }
+
+test "a certificate on its last day isn't expired, and only a near break is amber" with test_tabs {
+  play(() => {
+    admin = signed_in("admin")
+    (ann, medical) = (hired(admin, "ann", "2027-04-16", [(2, 3)]), required(admin, "Medical", 1))
+    ann.declare(medical, "2027-03-01")
+    verify(admin, ann, medical)
+
+    // These last breaks start on 30 April, which is 60 days away, and on 4 June.
+    ann.declare(required(admin, "Near", 1), "2027-05-25")
+    ann.declare(required(admin, "Far", 1), "2027-06-30")
+    tab = ann.client.open_tab("/")
+    expect tab.is_visible("Rigger · Cassia B · 2 on, 3 off") and not tab.is_visible("Expired")
+    expect tab.texts(css(".paper.tone-warning h3")) == ["Medical", "Near"]
+    expect tab.count(css(".lane .cover")) == 3 and tab.count(css(".lane .unverified")) == 2
+  })
+}
