@@ -20,7 +20,7 @@ Anyone can create an account, but has no papers until a coordinator enters their
 
 ## What's proved
 These hold for every change that the server can save (src/state.stet):
-- Nobody declares a date or notes a course for someone else. Those only go otherwise when their certificate is removed.
+- Nobody declares a date or notes a course for someone else. Nor can anyone else delete one, unless its certificate is removed.
 - A date that's new or changed is saved unverified.
 - Only a coordinator verifies a date or sends it back, in their own name, and never their own date.
 - Only a coordinator changes a rotation, the list of certificates or the record of reminders.

@@ -30,7 +30,12 @@ test "waiting dates are listed by next hitch, and go once they're decided" with 
     tab.type("What's wrong with it?", "The card says 2026.")
     tab.click("Send it back")
     expect tab.is_visible("Nothing to verify") and tab.count(css("nav .badge")) == 0
-    expect ann.client.open_tab("/").is_visible("Admin sent this date back: The card says 2026.")
+
+    own = ann.client.open_tab("/")
+    expect own.is_visible("Admin sent this date back: The card says 2026.")
+    own.click("Change the date of BOSIET")
+    own.click("Save the date of BOSIET")
+    expect becomes_true(10s, () => tab.texts(css("tbody .name")) == ["ann"])
   })
 }
 
