@@ -24,6 +24,7 @@ The brief is silent on these. Each says what the app does today.
 - Nobody declares a date for someone else, not even a coordinator.
 - Changing a date removes its verification, and changing it back doesn't restore that.
 - Only a coordinator verifies a date or sends it back. They do it in their own name, and never for their own papers.
+- While a date stays the same, nobody can make it unreviewed again, except its worker after it was sent back.
 - A coordinator never verifies a date other than the one that they were shown.
 
 ### Planning

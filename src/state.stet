@@ -139,6 +139,21 @@ pub State is saved_state.Stored {
     )
     proved require kept_reviews
 
+    // The rules above cover a date that changes, and a review that's given or replaced.
+    reviews_stay = declarations.all_changes(before.declarations, (key, was, now) => {
+      (some(earlier), some(declared)) = (inside(was), inside(now)) else return true
+      is_stripped = earlier.review is not none
+        and declared.review is none
+        and declared.expires_on == earlier.expires_on
+      not is_stripped or (key.0 == tx.user_id and earlier.review?.verdict is some(:sent_back(_)))
+    })
+
+    kept_reviews_stay = tx.keeps_rule(
+      "a date keeps its review, unless its worker saves it again after it was sent back",
+      reviews_stay,
+    )
+    proved require kept_reviews_stay
+
     own_bookings = bookings.all_changes(before.bookings, (key, _, now) => {
       key.0 == tx.user_id or (now is none and not certificates.has(key.1))
     })

@@ -25,6 +25,7 @@ fn sample() -> State {
   saved.workers.insert("ann", rigger("2027-03-10"))
   declare(edit saved, "ann", "2027-06-01", verified_by("cy"))
   declare(edit saved, "cora", "2027-06-01", none)
+  declare(edit saved, "ed", "2027-06-01", Review { ..verified_by("cy"), verdict: :sent_back("No") })
   saved
 }
 
@@ -72,6 +73,18 @@ test "only a coordinator reviews a date, in their own name, and never their own 
   expect not is_allowed("cora", db => declare(edit db, "ann", "2027-06-01", verified_by("di")))
   expect not is_allowed("cora", db => declare(edit db, "cora", "2027-06-01", verified_by("cora")))
   expect not is_allowed("bo", db => declare(edit db, "ann", "2027-06-01", verified_by("bo")))
+}
+
+test "nobody strips the verification from a date that stays" {
+  expect not is_allowed(
+    each("ann", "bo", "cora"),
+    db => declare(edit db, "ann", "2027-06-01", none),
+  )
+}
+
+test "only its worker asks for another look at a date that was sent back" {
+  expect is_allowed("ed", db => declare(edit db, "ed", "2027-06-01", none))
+  expect not is_allowed(each("bo", "cora"), db => declare(edit db, "ed", "2027-06-01", none))
 }
 
 test "a private row belongs to the worker it's about" {
