@@ -41,6 +41,7 @@ The brief is silent on these. Each says what the app does today.
 
 ### The crew
 - Only a coordinator changes a rotation or the list of certificates, or sends a reminder.
+- No date, booking or reminder is kept for a certificate that isn't on the list.
 
 ## Other rules that a user would notice
 - Today is the date in Trinidad, wherever the server or the reader is.

@@ -2,7 +2,8 @@
 import calls { Edit, Seen }
 import unicode
 import server/backend { Staff, Tx }
-import ./state { CourseDays, Label, Remark, State }
+import server/store
+import ./state { CourseDays, Label, PaperKey, Remark, State }
 
 pub data Certificate {
   name: Label,
@@ -51,11 +52,22 @@ export mutation remove(_: Staff, edit db: State, seen: Seen<Listed>) {
   saved = db.certificates.get(id) else return
   seen.check_unchanged(Listed { id, certificate: shown(saved) })
   db.certificates.remove(id)
-  for user_id in db.names.all().keys() {
-    db.declarations.remove((user_id, id))
-    db.bookings.remove((user_id, id))
-    db.reminders.remove((user_id, id))
+  remove_rows_about(edit db.declarations, id)
+  remove_rows_about(edit db.bookings, id)
+  remove_rows_about(edit db.reminders, id)
+  for user_id in db.workers.all().keys() {
     _ = db.workers.update(user_id, worker => worker.extra_certificates.retain(it => it != id))
+  }
+}
+
+fn remove_rows_about<T: store.Row + Copy + Owned>(edit rows: store.Table<PaperKey, T>, id: Str) {
+  // It removes all of that certificate's rows, and leaves every other's as it was.
+  claim every key: PaperKey {
+    if key.1 == id { rows.row(key) is none } else { identical(rows.row(key), (old rows).row(key)) }
+  }
+
+  for key in rows.all().keys() {
+    if key.1 == id { rows.remove(key) }
   }
 }
 

@@ -1,11 +1,13 @@
 import test_tabs { css }
-import server/scenarios
+import server/scenarios { stored_rows }
 import ../share/days { span }
 import ./account { joined, signed_in }
 import ./bookings { book_for }
 import ./crew { Posting, post, posting }
 import ./helpers { hired, required, verify }
 import ./main { play }
+import ./reminders
+import ./people
 
 with scenarios
 
@@ -82,5 +84,27 @@ test "a certificate for chosen workers is theirs alone, until it's removed" with
     expect ann.papers().papers.is_empty() and ann.papers().posting.extra_certificates.is_empty()
     expect admin.send(Server.certificates.update(id, Edit.of(crane, crane))) fails e
       and e.message == "That certificate has been removed."
+  })
+}
+
+test "removing a certificate deletes its dates, bookings and reminders, and no other's" {
+  play(() => {
+    admin = signed_in("admin")
+    (ann, leaver) = (hired(admin, "ann"), hired(admin, "bo"))
+    (bosiet, medical) = (required(admin, "BOSIET", 3), required(admin, "Medical", 1))
+    for hand in [copy ann, copy leaver] {
+      for (id, starts_on) in [(copy bosiet, "2027-03-02"), (copy medical, "2027-03-08")] {
+        hand.declare(id, "2027-04-19")
+        book_for(hand, id, starts_on)
+        admin.send(Server.reminders.send(hand.id, id))
+      }
+    }
+
+    admin.send(Server.people.set_disabled(leaver.id, true))
+    admin.send(Server.certificates.remove(Seen.of(admin.send(Server.certificates.list())[0])))
+    for name in ["declarations", "bookings", "reminders"] {
+      rows = stored_rows(name)
+      expect rows.size == 2 and rows.all(row => row.key.contains(medical))
+    }
   })
 }

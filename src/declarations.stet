@@ -14,7 +14,10 @@ pub data Declared { worker_id: Text, certificate_id: Text, expires_on: PlanDate,
 
 pub fn find(db: State, user: User, worker_id: Str, certificate_id: Str) -> Declaration? {
   stored = try db.declarations.get((worker_id, certificate_id))
-  if stored.owner != worker_id { panic("`State.invariants` keeps each row under its owner's id") }
+  if stored.owner != worker_id {
+    panic("`State.invariants` keeps each row under its owner's id")
+  }
+
   access.open(user, stored)
 }
 

@@ -176,7 +176,37 @@ pub State is saved_state.Stored {
       and after.reminders.all_changes(before.reminders, (key, _, now) => is_owned(key, now))
     kept_owners = checks.keeps_rule("a private row belongs to the worker it's about", right_owners)
     proved require kept_owners
+
+    // No row is about a certificate that isn't listed. That takes two rules, since adding a row
+    // could break it, and so could removing a certificate.
+    are_listed = after.declarations.all_changes(
+      before.declarations,
+      (key, was, _) => was is not none or after.certificates.has(key.1),
+    )
+      and after.bookings.all_changes(
+        before.bookings,
+        (key, was, _) => was is not none or after.certificates.has(key.1),
+      )
+      and after.reminders.all_changes(
+        before.reminders,
+        (key, was, _) => was is not none or after.certificates.has(key.1),
+      )
+    kept_listed = checks.keeps_rule("a new private row is about a listed certificate", are_listed)
+    proved require kept_listed
+
+    nothing_left = after.certificates.all_changes(before.certificates, (id, _, now) => {
+      now is not none or not after.has_rows_about(id)
+    })
+
+    kept_tidy = checks.keeps_rule("a certificate's rows are removed with it", nothing_left)
+    proved require kept_tidy
   }
+}
+
+fn State.has_rows_about(self, certificate_id: Str) -> Bool {
+  @declarations.all().keys().any(key => key.1 == certificate_id)
+    or @bookings.all().keys().any(key => key.1 == certificate_id)
+    or @reminders.all().keys().any(key => key.1 == certificate_id)
 }
 
 fn is_owned<T>(key: PaperKey, row: Private<T>?) -> Bool { row is none or row?.owner == key.0 }

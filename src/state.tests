@@ -32,8 +32,11 @@ fn sample() -> State {
 // Returns whether the rules let someone make this edit to the sample. Cora is a coordinator, and
 // everyone else is a worker.
 fn is_allowed(user_id: Str, make_edit: fn(edit State)) -> Bool {
+  is_allowed_from(sample(), user_id, make_edit)
+}
+
+fn is_allowed_from(before: State, user_id: Str, make_edit: fn(edit State)) -> Bool {
   role = if user_id == "cora" { Role.coordinator } else { Role.worker }
-  before = sample()
   var after = copy before, tx = saved_state.fake_tx(user_id, Moment.epoch(), role.rank())
   make_edit(edit after)
   saved_state.run_rules(before, after, edit tx)
@@ -107,8 +110,39 @@ test "only a coordinator sends a reminder" {
 }
 
 test "a date can go along with its certificate" {
-  expect is_allowed("cora", db => {
-    db.certificates.remove("bosiet")
-    db.declarations.remove(("ann", "bosiet"))
+  expect is_allowed("cora", db => remove_bosiet(edit db))
+}
+
+fn remove_bosiet(edit db: State) {
+  db.certificates.remove("bosiet")
+  for key in db.declarations.all().keys() { db.declarations.remove(key) }
+}
+
+type Leftover = declaration | booking | reminder
+
+fn leave(edit db: State, leftover: Leftover, certificate_id: Str) {
+  key: PaperKey = ("cora", certificate_id)
+  match leftover {
+    :declaration =>
+      db.declarations.put(key, Private("cora", Declaration { expires_on: date("2027-06-01") }))
+    :booking => db.bookings.put(key, Private("cora", Booking { starts_on: date("2027-03-02") }))
+    :reminder =>
+      db.reminders.put(key, Private("cora", Reminder { at: Moment.epoch(), expiry: none }))
+  }
+}
+
+test "no row is added for a certificate that isn't listed" {
+  leftover = each(Leftover.declaration, :booking, :reminder)
+  expect is_allowed("cora", db => leave(edit db, leftover, "bosiet"))
+  expect not is_allowed("cora", db => leave(edit db, leftover, "other"))
+}
+
+test "no row outlasts its certificate" {
+  leftover = each(Leftover.declaration, :booking, :reminder)
+  var before = sample()
+  leave(edit before, leftover, "bosiet")
+  expect not is_allowed_from(before, "cora", db => {
+    remove_bosiet(edit db)
+    leave(edit db, leftover, "bosiet")
   })
 }
