@@ -19,7 +19,15 @@ pub fn Span.overlaps(self, other: Span) -> Bool { @first <= other.last and other
 
 pub fn starting(first: Day, size: Int) -> Span { Span { first, last: first + size - 1 } }
 
+const ms_per_hour = 3_600_000
+
 // Trinidad is four hours behind UTC all year.
-pub fn today(now: Moment) -> Day { time.date(now - 4h).day_number() }
+pub fn today(now: Moment) -> Day {
+  claim if 1970 <= time.date(now).year < 9999 {
+    0 <= now.ms() - (24 * result + 4) * ms_per_hour < 24 * ms_per_hour
+  }
+
+  time.date(now - 4h).day_number()
+}
 
 pub fn date_of(day: Day) -> time.Date { time.Date.from_day_number(day) }

@@ -22,6 +22,29 @@ pub fn Change.span(self) -> Span {
   Span { first: @first.day_number(), last: @last.day_number() }
 }
 
+spec fn weeks_in(turns: [Turn]) -> Int {
+  turns.sum(turn => turn.weeks_offshore + turn.weeks_ashore)
+}
+
+// Each turn begins when those before it have ended, and begins with its weeks offshore.
+spec fn is_week_offshore(turns: [Turn], week: Int) -> Bool {
+  any i in 0..turns.size { 0 <= week - weeks_in(turns[..i]) < turns[i].weeks_offshore }
+}
+
+spec fn is_moved(changes: [Change], place: Place, day: Int) -> Bool {
+  any change in changes {
+    change.place == place and change.first.day_number() <= day <= change.last.day_number()
+  }
+}
+
+// Whether what the coordinator entered puts the worker offshore on this day.
+pub spec fn is_rostered(rotation: Rotation, changes: [Change], day: Int) -> Bool {
+  days_in = day - rotation.starts_on.day_number()
+  is_usual = days_in >= 0
+    and is_week_offshore(rotation.turns, days_in / 7 % max(1, weeks_in(rotation.turns)))
+  is_moved(changes, :offshore, day) or (is_usual and not is_moved(changes, :ashore, day))
+}
+
 // Every cycle has a week in each place, so the searches below always end.
 pub type Schedule {
   start: Day,
@@ -32,20 +55,42 @@ pub type Schedule {
   claim @cycle.size > 0
 
 pub fn Schedule.new(rotation: Rotation, changes: [Change]) -> Schedule {
-  var cycle = List<Place>()
-  for turn in rotation.turns {
-    cycle.grow_by(turn.weeks_offshore, :offshore)
-    cycle.grow_by(turn.weeks_ashore, :ashore)
-  }
+  claim result.follows(rotation, changes)
 
   Schedule {
     start: rotation.starts_on.day_number(),
-    cycle,
+    cycle: cycle_of(rotation.turns),
     extra_offshore: changes
       .filter(change => change.place is :offshore)
       .map(change => change.span()),
     extra_ashore: changes.filter(change => change.place is :ashore).map(change => change.span()),
   }
+}
+
+fn cycle_of(turns: Turns) -> List<Place> {
+  claim result.size == weeks_in(turns) and result.size > 0
+  claim every week in 0..result.size {
+    (result[week] is :offshore) == is_week_offshore(turns, week)
+  }
+
+  var cycle = List<Place>()
+  for done, turn in turns {
+    invariant cycle.size == weeks_in(turns[..done])
+    invariant every i in 0..done { weeks_in(turns[..i]) + turns[i].weeks_offshore <= cycle.size }
+    invariant every week in 0..cycle.size {
+      (cycle[week] is :offshore)
+        == any i in 0..done { 0 <= week - weeks_in(turns[..i]) < turns[i].weeks_offshore }
+    }
+
+    cycle.grow_by(turn.weeks_offshore, :offshore)
+    cycle.grow_by(turn.weeks_ashore, :ashore)
+  }
+
+  cycle
+}
+
+pub spec fn Schedule.follows(self, rotation: Rotation, changes: [Change]) -> Bool {
+  every day: Int { @is_at_sea(day) == is_rostered(rotation, changes, day) }
 }
 
 // What the claims mean by a day offshore.

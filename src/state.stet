@@ -39,7 +39,11 @@ pub data Worker {
   changes: List<Change> = [],
 }
 
-pub fn Worker.schedule(self) -> Schedule { Schedule(@rotation, @changes) }
+pub fn Worker.schedule(self) -> Schedule {
+  claim result.follows(@rotation, @changes)
+
+  Schedule(@rotation, @changes)
+}
 
 pub type Verdict = verified | sent_back(reason: Reason)
 
