@@ -32,6 +32,7 @@ The brief is silent on these. Each says what the app does today.
 - The hitch that's shown for a certificate is the first that it won't fully cover, leaving out those that are over.
 - The break that's shown is the last before that hitch with enough days left for the course.
 - A suggested course never overlaps a day offshore, and never starts in the past.
+- If no break is left in time, the course that's shown is the first that fits. Nobody is told that no break is long enough while one is, however far ahead.
 - Nobody is shown as ready unless every certificate that they need is verified and covers their next hitch.
 - The chasing list is in the order of those last breaks.
 

@@ -114,21 +114,55 @@ fn leave_before(schedule: Schedule, today: Day, day: Day) -> Span {
   Span { first, last: day - 1 }
 }
 
-// No cycle is longer than four years.
-const days_to_search = 4 * 366
-
 // For someone who can't renew in time, this finds the first course that they could take at all.
 pub fn earliest_course(schedule: Schedule, today: Day, course_days: Int) -> Span? {
-  claim if result is some(course) {
-    course.first >= today
-      and course.last == course.first + course_days - 1
-      and is_free(schedule, course.first, course_days)
+  require course_days >= 1
+  claim is_first_chance(schedule, today, course_days, result)
+
+  // Any course that starts later than this could have been taken a cycle sooner.
+  repeat = schedule.repeating_cycle(today)
+  var first = today
+  for day in today..repeat.last + course_days {
+    invariant today <= first <= day and day - first < course_days
+    invariant every ashore in first..day { not schedule.is_at_sea(ashore) }
+    invariant every start in today..first { not is_free(schedule, start, course_days) }
+
+    if schedule.is_offshore(day) {
+      first = day + 1
+    } else if day - first + 1 == course_days {
+      return Span { first, last: day }
+    }
   }
 
-  for start in today..today + days_to_search {
-    course = starting(start, course_days)
-    if schedule.is_ashore_for(course) { return course }
+  prove every start: Int {
+    if start >= today { not is_free(schedule, start, course_days) }
+  } by {
+    never_free(schedule, today, repeat, course_days, start)
   }
 
   none
+}
+
+// Says that the course fits and no earlier one would. If there's none, none would ever fit.
+spec fn is_first_chance(schedule: Schedule, today: Int, course_days: Int, found: Span?) -> Bool {
+  match found {
+    none => every start: Int {
+      if start >= today { not is_free(schedule, start, course_days) }
+    }
+    some(course) => course.first >= today
+      and course.last == course.first + course_days - 1
+      and is_free(schedule, course.first, course_days)
+      and every start in today..course.first { not is_free(schedule, start, course_days) }
+  }
+}
+
+proof fn never_free(schedule: Schedule, today: Int, repeat: Span, course_days: Int, start: Int) {
+  require today <= repeat.first <= repeat.last and schedule.repeats(repeat) and start >= today
+  require every sooner in today..=repeat.last { not is_free(schedule, sooner, course_days) }
+  claim not is_free(schedule, start, course_days)
+  decreases start - today
+
+  if start > repeat.last {
+    never_free(schedule, today, repeat, course_days, start - (repeat.last - repeat.first + 1))
+  }
 }

@@ -47,6 +47,17 @@ test "a course that's longer than every break is never suggested" {
   expect earliest_course(two_and_two(), day("2027-03-01"), 15) is none
 }
 
+test "a long course is found in a vacation that's more than four years away" {
+  schedule =
+    Schedule(rotation("2027-03-10", [(2, 2)]), [change(:ashore, "2032-01-01", "2032-01-31")])
+  expect earliest_course(schedule, day("2027-03-01"), 31) == span("2031-12-24", "2032-01-23")
+}
+
+test "the first course that fits can be in the last break of the longest cycle" {
+  schedule = Schedule(rotation("2027-03-01", [(26, 12), (26, 12), (26, 12), (26, 13)]), [])
+  expect earliest_course(schedule, day("2027-03-01"), 90) == span("2029-11-05", "2030-02-02")
+}
+
 type Few = Int where 1 <= it <= 3
 type Offset = Int where 0 <= it <= 120
 type Length = Int where 1 <= it <= 25

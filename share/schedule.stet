@@ -120,6 +120,25 @@ pub fn Schedule.is_ashore_for(self, span: Span) -> Bool {
   true
 }
 
+// Says that the days of `span` repeat for good.
+pub spec fn Schedule.repeats(self, span: Span) -> Bool {
+  every day: Int {
+    if day >= span.first {
+      @is_at_sea(day + span.last - span.first + 1) == @is_at_sea(day)
+    }
+  }
+}
+
+// Returns a whole cycle that starts no sooner than `from`, and after every one-off change.
+pub fn Schedule.repeating_cycle(self, from: Day) -> Span {
+  claim from <= result.first <= result.last and @repeats(result)
+
+  var first = max(from, @start)
+  for span in @extra_offshore { first = max(first, span.last + 1) }
+  for span in @extra_ashore { first = max(first, span.last + 1) }
+  days.starting(first, 7 * @cycle.size)
+}
+
 // A hitch is a run of days offshore, with a day ashore at each end.
 pub spec fn Schedule.is_hitch(self, span: Span) -> Bool {
   span.first <= span.last
