@@ -3,8 +3,9 @@
 import calls
 import server/backend { User }
 import server/private_rows { Private }
+import server/store
 import ./roles { Role }
-import ./state { State, Worker }
+import ./state { PaperKey, State, Worker }
 
 pub fn is_coordinator(user: User) -> Bool { user.role >= Role.coordinator.rank() }
 
@@ -18,9 +19,28 @@ pub fn open<T>(user: User, stored: Private<T>) -> read T? {
   stored.read(private_rows.read_as(if is_coordinator(user) { stored.owner } else { user.id }))
 }
 
+// Returns a worker's row about a certificate, if the user may see it.
+pub fn row<T: store.Row + Copy + Owned>(
+  rows: store.Table<PaperKey, Private<T>>,
+  user: User,
+  worker_id: Str,
+  certificate_id: Str,
+) -> T? {
+  stored = try rows.get((worker_id, certificate_id))
+  if stored.owner != worker_id {
+    panic("`State.invariants` keeps each row under its owner's id")
+  }
+
+  open(user, stored)
+}
+
+pub spec fn may_see(user: User, worker_id: Str) -> Bool {
+  worker_id == user.id or user.role >= Role.coordinator.rank()
+}
+
 // Another worker gets the same answer whether or not there's such a person.
 pub fn worker(db: State, user: User, id: Str) -> Worker? {
-  claim if result is not none { id == user.id or user.role >= Role.coordinator.rank() }
+  claim if result is not none { may_see(user, id) }
 
   if id == user.id or is_coordinator(user) { db.workers.get(id) } else { none }
 }

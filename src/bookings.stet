@@ -14,8 +14,7 @@ pub type Outlook = in_time | too_late | clashes | over
 pub data Booked { course: Span, outlook: Outlook }
 
 pub fn course(db: State, user: User, worker_id: Str, certificate_id: Str) -> Span? {
-  stored = try db.bookings.get((worker_id, certificate_id))
-  booking = try access.open(user, stored)
+  booking = try access.row(db.bookings, user, worker_id, certificate_id)
   starting(booking.starts_on.day_number(), (try db.certificates.get(certificate_id)).course_days)
 }
 

@@ -77,6 +77,19 @@ test "a booking lasts until a new date is declared after the course has begun" {
   })
 }
 
+test "a new date clears a booking on the course's first day, and not on the day before" {
+  play(() => {
+    admin = signed_in("admin")
+    (ann, bosiet) = (hired(admin, "ann"), required(admin, "BOSIET", 3))
+    book_for(ann, bosiet, "2027-03-02")
+    ann.declare(bosiet, "2027-03-15")
+    expect ann.paper(bosiet).booked is not none
+    wait(24h)
+    ann.declare(bosiet, "2031-03-02")
+    expect ann.paper(bosiet).booked is none
+  })
+}
+
 test "someone on the last course that fits isn't told that they're too late" with test_tabs {
   play(() => {
     admin = signed_in("admin")

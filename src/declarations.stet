@@ -13,12 +13,7 @@ pub type Status = waiting | verified | sent_back
 pub data Declared { worker_id: Text, certificate_id: Text, expires_on: PlanDate, status: Status }
 
 pub fn find(db: State, user: User, worker_id: Str, certificate_id: Str) -> Declaration? {
-  stored = try db.declarations.get((worker_id, certificate_id))
-  if stored.owner != worker_id {
-    panic("`State.invariants` keeps each row under its owner's id")
-  }
-
-  access.open(user, stored)
+  access.row(db.declarations, user, worker_id, certificate_id)
 }
 
 pub fn shown(worker_id: Str, certificate_id: Str, saved: Declaration) -> Declared {
@@ -40,6 +35,26 @@ export mutation declare(
   certificate_id: Text,
   change: Edit<PlanDate?>,
 ) -> PlanDate? {
+  spec was = (old db).declaration(user.id, certificate_id)
+
+  // The date that's saved is the one in the reply. It's verified only if it was, and is the same.
+  claim if succeeds {
+    db.declaration(user.id, certificate_id) is some(saved)
+      and result == saved.expires_on
+      and saved.review
+        == if was?.expires_on == result and was?.review?.verdict is some(:verified) {
+          was?.review
+        } else {
+          none
+        }
+  }
+
+  // A booking goes exactly when a new date is declared on or after the course's first day.
+  claim if succeeds and (old db).booking(user.id, certificate_id) is some(booking) {
+    is_used = was?.expires_on != result and booking.starts_on.day_number() <= days.today(now)
+    db.booking(user.id, certificate_id) == if is_used { none } else { some(booking) }
+  }
+
   _ = access.holder(db, user, certificate_id)
   saved = find(db, user, user.id, certificate_id)
   expires_on = change.over(saved?.expires_on) else fail calls.invalid("Enter the expiry date.")
@@ -47,7 +62,7 @@ export mutation declare(
     bookings.clear_if_begun(edit db, user, certificate_id, days.today(now))
   }
 
-  stays_verified = saved is some(was) and was.expires_on == expires_on and was.is_verified()
+  stays_verified = saved is some(it) and it.expires_on == expires_on and it.is_verified()
   if not stays_verified {
     db.declarations.put((user.id, certificate_id), Private(user.id, Declaration { expires_on }))
   }

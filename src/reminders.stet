@@ -12,8 +12,7 @@ import ./state { Reminder, State }
 
 // A reminder about an earlier expiry date is left out, since that renewal is done with.
 pub fn last_sent(db: State, user: User, worker_id: Str, certificate_id: Str, expiry: Day?) -> Day? {
-  stored = try db.reminders.get((worker_id, certificate_id))
-  reminder = try access.open(user, stored)
+  reminder = try access.row(db.reminders, user, worker_id, certificate_id)
   if reminder.expiry == expiry { days.today(reminder.at) } else { none }
 }
 

@@ -215,8 +215,17 @@ fn State.has_rows_about(self, certificate_id: Str) -> Bool {
 
 fn is_owned<T>(key: PaperKey, row: Private<T>?) -> Bool { row is none or row?.owner == key.0 }
 
-// This reads any worker's row, so it's only for the rules.
-fn inside(row: Private<Declaration>?) -> Declaration? {
+// What claims mean by a worker's saved date, and by their booking.
+pub spec fn State.declaration(self, worker_id: Str, certificate_id: Str) -> Declaration? {
+  inside(@declarations.row((worker_id, certificate_id)))
+}
+
+pub spec fn State.booking(self, worker_id: Str, certificate_id: Str) -> Booking? {
+  inside(@bookings.row((worker_id, certificate_id)))
+}
+
+// This reads any worker's row, so it's only for the rules and the claims.
+fn inside<T: Copy + Owned>(row: Private<T>?) -> T? {
   stored = try row
   stored.read(private_rows.read_as(stored.owner))
 }
