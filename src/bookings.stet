@@ -3,7 +3,7 @@ import calls { Seen }
 import server/backend { Now, User }
 import server/private_rows { Private }
 import ../share/days { Day, PlanDate, Span, starting }
-import ../share/schedule { Schedule }
+import ../share/schedule { Schedule, is_rostered }
 import ../share/wording
 import ./access
 import ./state { Booking, State }
@@ -37,6 +37,18 @@ export mutation book(
   certificate_id: Text,
   starts_on: PlanDate,
 ) {
+  // What's saved is what was asked for, and the worker is free to attend all of it.
+  claim if succeeds {
+    db.booking(user.id, certificate_id) == Booking { starts_on }
+      and starts_on.day_number() >= days.today(now)
+      and db.workers.row(user.id) is some(saved)
+      and every day: Int {
+        if is_on_course(db, user.id, certificate_id, day) {
+          not is_rostered(saved.rotation, saved.changes, day)
+        }
+      }
+  }
+
   worker = access.holder(db, user, certificate_id)
   if db.bookings.has((user.id, certificate_id)) {
     fail calls.invalid("You've already noted a course for this. Remove that one first.")
@@ -57,6 +69,12 @@ export mutation book(
   }
 
   db.bookings.put((user.id, certificate_id), Private(user.id, Booking { starts_on }))
+}
+
+spec fn is_on_course(db: State, worker_id: Str, certificate_id: Str, day: Int) -> Bool {
+  db.booking(worker_id, certificate_id) is some(booking)
+    and db.certificates.row(certificate_id) is some(certificate)
+    and 0 <= day - booking.starts_on.day_number() < certificate.course_days
 }
 
 fn refuse(reason: Str) { fail calls.invalid(reason, field: "starts_on") }

@@ -71,6 +71,8 @@ export mutation declare(
 }
 
 export mutation verify(staff: Staff, edit db: State, edit tx: Tx, seen: Seen<Declared>) {
+  claim if succeeds { is_decided(old db, db, seen.value, :verified) }
+
   decide(edit db, tx, User.of_staff(staff), seen, :verified)
 }
 
@@ -82,7 +84,19 @@ export mutation send_back(
   seen: Seen<Declared>,
   reason: Reason,
 ) {
+  claim if succeeds { is_decided(old db, db, seen.value, :sent_back(reason)) }
+
   decide(edit db, tx, User.of_staff(staff), seen, :sent_back(reason))
+}
+
+// Says that the verdict went on the very date that the coordinator was shown, and on no other.
+spec fn is_decided(before: State, after: State, seen: Declared, verdict: Verdict) -> Bool {
+  Declared { worker_id, certificate_id, expires_on, .. } = seen
+  before.declaration(worker_id, certificate_id)?.expires_on == expires_on
+    and after.declaration(worker_id, certificate_id) is some(saved)
+    and saved.expires_on == expires_on
+    and saved.review?.verdict == verdict
+    and after.declarations.differs_only_at(before.declarations, (worker_id, certificate_id))
 }
 
 fn decide(edit db: State, tx: Tx, user: User, seen: Seen<Declared>, verdict: Verdict) {
