@@ -39,17 +39,7 @@ spec fn is_free(schedule: Schedule, first: Int, size: Int) -> Bool {
 
 pub fn plan(schedule: Schedule, today: Day, expiry: Day?, course_days: Int) -> Plan {
   require course_days >= 1
-
-  // The hitch is a real one that isn't over, and the certificate isn't valid on its last day.
-  claim schedule.is_hitch(result.hitch) and result.hitch.last >= today
-  claim not is_valid_on(expiry, result.hitch.last)
-
-  // Nobody is offshore with a lapsed certificate before the hitch that they're warned of.
-  claim every day in today..result.hitch.first {
-    if schedule.is_at_sea(day) { is_valid_on(expiry, day) }
-  }
-
-  claim is_last_chance(schedule, today, result.hitch.first, course_days, result.renewal)
+  claim is_plan(schedule, today, expiry, course_days, result)
 
   // Nobody is sent on a course while they're offshore, in the past, or too late for the hitch.
   claim if result.renewal is some(Renewal { course, .. }) {
@@ -61,6 +51,24 @@ pub fn plan(schedule: Schedule, today: Day, expiry: Day?, course_days: Int) -> P
   first_lapsed_day = if expiry is some(last_valid) { max(today, last_valid + 1) } else { today }
   hitch = schedule.hitch_from(first_lapsed_day)
   Plan { hitch, renewal: last_chance(schedule, today, hitch.first, course_days) }
+}
+
+// Says that the hitch is a real one that isn't over, and that the certificate isn't valid on its
+// last day. Nobody is offshore with a lapsed certificate before the hitch that they're warned of.
+pub spec fn is_plan(
+  schedule: Schedule,
+  today: Int,
+  expiry: Day?,
+  course_days: Int,
+  found: Plan,
+) -> Bool {
+  schedule.is_hitch(found.hitch)
+    and found.hitch.last >= today
+    and not is_valid_on(expiry, found.hitch.last)
+    and (every day in today..found.hitch.first {
+      if schedule.is_at_sea(day) { is_valid_on(expiry, day) }
+    })
+    and is_last_chance(schedule, today, found.hitch.first, course_days, found.renewal)
 }
 
 // Says that no later course would end before `due`, and that the break is all of the shore leave
@@ -144,7 +152,12 @@ pub fn earliest_course(schedule: Schedule, today: Day, course_days: Int) -> Span
 }
 
 // Says that the course fits and no earlier one would. If there's none, none would ever fit.
-spec fn is_first_chance(schedule: Schedule, today: Int, course_days: Int, found: Span?) -> Bool {
+pub spec fn is_first_chance(
+  schedule: Schedule,
+  today: Int,
+  course_days: Int,
+  found: Span?,
+) -> Bool {
   match found {
     none => every start: Int {
       if start >= today { not is_free(schedule, start, course_days) }

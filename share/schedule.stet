@@ -161,10 +161,15 @@ pub fn Schedule.hitch_from(self, from: Day) -> Span {
   Span { first, last }
 }
 
-// Returns the first hitch that starts today or later.
+// The next hitch is the first that starts today or later.
+pub spec fn Schedule.is_next_hitch(self, today: Int, span: Span) -> Bool {
+  @is_hitch(span)
+    and span.first >= today
+    and every day in today..span.first { not @is_at_sea(day) or @is_at_sea(day - 1) }
+}
+
 pub fn Schedule.next_hitch(self, today: Day) -> Span {
-  claim @is_hitch(result) and result.first >= today
-  claim every day in today..result.first { not @is_at_sea(day) or @is_at_sea(day - 1) }
+  claim @is_next_hitch(today, result)
 
   hitch = @hitch_from(today)
   if hitch.first >= today { hitch } else { @hitch_from(hitch.last + 1) }

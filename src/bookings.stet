@@ -18,12 +18,15 @@ pub fn course(db: State, user: User, worker_id: Str, certificate_id: Str) -> Spa
   starting(booking.starts_on.day_number(), (try db.certificates.get(certificate_id)).course_days)
 }
 
+pub spec fn is_in_time(schedule: Schedule, today: Int, booked: Span, hitch: Span) -> Bool {
+  today <= booked.last < hitch.first
+    and every day in booked.first..=booked.last { not schedule.is_at_sea(day) }
+}
+
 // `hitch` is the first that the certificate won't cover.
 pub fn outlook(schedule: Schedule, today: Day, booked: Span, hitch: Span) -> Outlook {
   // Nobody is reassured by a course that they can't attend, or that ends too late.
-  claim (result is :in_time)
-    == (today <= booked.last < hitch.first
-      and every day in booked.first..=booked.last { not schedule.is_at_sea(day) })
+  claim (result is :in_time) == is_in_time(schedule, today, booked, hitch)
 
   if booked.last < today { return :over }
   if not schedule.is_ashore_for(booked) { return :clashes }

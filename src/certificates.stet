@@ -19,8 +19,21 @@ fn shown(saved: state.Certificate) -> Certificate {
   Certificate { name, course_days, is_for_everyone, advice }
 }
 
+pub spec fn is_listed(db: State, listed: Listed) -> Bool {
+  db.certificates.row(listed.id) is some(saved)
+    and listed.certificate.name == saved.name
+    and listed.certificate.course_days == saved.course_days
+}
+
 // Returns them in the order of their names.
 pub fn all(db: State) -> List<Listed> {
+  claim every listed in result { is_listed(db, listed) }
+  claim every id: Text {
+    if db.certificates.row(id) is not none {
+      any listed in result { listed.id == id }
+    }
+  }
+
   db.certificates.all()
     .map(row => Listed { id: row.key(), certificate: shown(row.value()) })
     .sorted_by(listed => unicode.name_key(listed.certificate.name))

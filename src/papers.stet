@@ -1,9 +1,11 @@
 // A worker's papers: each certificate that they need, checked against their hitches.
+part papers_spec
+
 import unicode
 import server/backend { Now, Staff, User }
 import ../share/days { Day, Span, starting }
 import ../share/renewal { Plan }
-import ../share/schedule { Change, Schedule }
+import ../share/schedule { Change, Schedule, is_rostered }
 import ./access
 import ./account
 import ./bookings { Booked }
@@ -46,11 +48,20 @@ pub data Papers {
 
 // It's none for someone who isn't on the crew list.
 export query mine(user: User, db: State, now: Now) -> Papers? {
+  claim succeeds and (result is none) == (db.workers.row(user.id) is none)
+  claim if succeeds and result is some(own) {
+    own.worker_id == user.id and are_true(db, days.today(now), own)
+  }
+
   worker = try access.worker(db, user, user.id)
   assess(db, user, user.id, worker, days.today(now))
 }
 
 export query of_worker(staff: Staff, db: State, now: Now, id: Text) -> Papers {
+  claim if succeeds {
+    result.worker_id == id and are_true(db, days.today(now), result)
+  }
+
   of_member(db, User.of_staff(staff), id, days.today(now))
 }
 
@@ -69,13 +80,14 @@ pub fn of_everyone(db: State, user: User, today: Day) -> List<Papers> {
 }
 
 fn assess(db: State, user: User, worker_id: Str, worker: Worker, today: Day) -> Papers {
+  proved require access.may_see(user, worker_id)
+  proved require db.workers.row(worker_id) == worker
+  claim result.worker_id == worker_id and are_true(db, today, result)
+
   schedule = worker.schedule()
   next_hitch = schedule.next_hitch(today)
-  papers = certificates.all(db)
-    .filter(listed => access.needs(db, worker, listed.id))
-    .map(listed => paper(db, user, worker_id, listed, schedule, today))
-    .sorted_by(it => it.plan.order())
-
+  papers = needed_papers(db, user, worker_id, worker, schedule, today, next_hitch)
+  proof judged_by_rows(db, worker_id, worker, schedule, today, papers, next_hitch)
   Papers {
     worker_id,
     name: account.name_of(db, worker_id),
@@ -91,6 +103,36 @@ fn assess(db: State, user: User, worker_id: Str, worker: Worker, today: Day) -> 
   }
 }
 
+// Returns a paper for each certificate that the worker needs, with the most pressing first.
+fn needed_papers(
+  db: State,
+  user: User,
+  worker_id: Str,
+  worker: Worker,
+  schedule: Schedule,
+  today: Day,
+  next_hitch: Span,
+) -> List<Paper> {
+  proved require access.may_see(user, worker_id)
+  claim are_needed(db, worker, result)
+  claim every it in result { is_true(db, worker_id, schedule, today, it) }
+  claim every it in result {
+    it.covers_next_hitch == renewal.is_valid_on(it.expiry, next_hitch.last)
+  }
+
+  needed = certificates.all(db).filter(listed => access.needs(db, worker, listed.id))
+  prove every id: Text {
+    if is_needed(db, worker, id) {
+      any listed in needed { listed.id == id }
+    }
+  }
+
+  papers = needed.map(listed => paper(db, user, worker_id, listed, schedule, today, next_hitch))
+  prove every i in 0..needed.size { papers[i].certificate_id == needed[i].id }
+  prove are_needed(db, worker, papers)
+  papers.sorted_by(it => it.plan.order())
+}
+
 fn paper(
   db: State,
   user: User,
@@ -98,7 +140,13 @@ fn paper(
   listed: Listed,
   schedule: Schedule,
   today: Day,
+  next_hitch: Span,
 ) -> Paper {
+  proved require access.may_see(user, worker_id)
+  proved require certificates.is_listed(db, listed)
+  claim result.certificate_id == listed.id and is_true(db, worker_id, schedule, today, result)
+  claim result.covers_next_hitch == renewal.is_valid_on(result.expiry, next_hitch.last)
+
   saved = declarations.find(db, user, worker_id, listed.id)
   declared = saved.map(it => declarations.shown(worker_id, listed.id, it))
   (expiry, course_days) = (readiness.expiry(declared), listed.certificate.course_days)
@@ -109,7 +157,7 @@ fn paper(
     declared,
     checked: saved?.review.map(review => checked(db, review)),
     expiry,
-    covers_next_hitch: renewal.covers(expiry, schedule.next_hitch(today)),
+    covers_next_hitch: renewal.covers(expiry, next_hitch),
     plan,
     late_course: if plan.renewal is none {
       renewal.earliest_course(schedule, today, course_days)

@@ -32,6 +32,24 @@ test "a worker is ready once every date is verified and covers the next hitch" {
   })
 }
 
+test "a worker who is offshore is judged by the hitch after this one" {
+  play(() => {
+    admin = signed_in("admin")
+
+    // She's offshore through 9 March, and again from 24 March through 6 April.
+    (ann, bosiet) = (hired(admin, "ann", "2027-02-24"), required(admin, "BOSIET", 3))
+    for (expires_on, readiness) in [
+      ("2027-03-15", Readiness.not_ready),
+      ("2027-04-05", :not_ready),
+      ("2027-04-06", :ready),
+    ] {
+      ann.declare(bosiet, expires_on)
+      verify(admin, ann, bosiet)
+      expect ann.papers().readiness == readiness
+    }
+  })
+}
+
 test "a date that's sent back counts as none until it's saved again" {
   play(() => {
     admin = signed_in("admin")

@@ -1,0 +1,130 @@
+// What it means for a worker's papers to be true to the saved rows. None of this is ever run.
+part of papers
+
+// Says that the papers are those of someone on the crew, as of today.
+pub spec fn are_true(db: State, today: Day, shown: Papers) -> Bool {
+  worker = db.workers.row(shown.worker_id) else return false
+  schedule = worker.schedule()
+  shown.today == today
+    and schedule.is_next_hitch(today, shown.next_hitch)
+    and (shown.readiness is :ready) == is_ready(db, shown.worker_id, worker, shown.next_hitch)
+    and (shown.readiness is :not_ready) == shown.papers.any(it => not it.covers_next_hitch)
+    and (every it in shown.papers {
+      it.covers_next_hitch == renewal.is_valid_on(it.expiry, shown.next_hitch.last)
+    })
+    and are_needed(db, worker, shown.papers)
+    and every it in shown.papers { is_true(db, shown.worker_id, schedule, today, it) }
+}
+
+spec fn is_needed(db: State, worker: Worker, certificate_id: Str) -> Bool {
+  db.certificates.row(certificate_id) is some(certificate)
+    and (certificate.is_for_everyone or worker.extra_certificates.has(certificate_id))
+}
+
+spec fn are_needed(db: State, worker: Worker, papers: [Paper]) -> Bool {
+  (every it in papers { is_needed(db, worker, it.certificate_id) }) and every id: Text {
+    if is_needed(db, worker, id) {
+      any it in papers { it.certificate_id == id }
+    }
+  }
+}
+
+spec fn is_ready(db: State, worker_id: Str, worker: Worker, hitch: Span) -> Bool {
+  (any id: Text { is_needed(db, worker, id) }) and every id: Text {
+    if is_needed(db, worker, id) {
+      db.declaration(worker_id, id) is some(saved)
+        and saved.review?.verdict is some(:verified)
+        and saved.expires_on.day_number() >= hitch.last
+    }
+  }
+}
+
+// Says that the paper is planned from this worker's own date and booking, and from this
+// certificate's course.
+spec fn is_true(db: State, worker_id: Str, schedule: Schedule, today: Day, shown: Paper) -> Bool {
+  certificate = db.certificates.row(shown.certificate_id) else return false
+  saved = db.declaration(worker_id, shown.certificate_id)
+  is_sent_back = saved?.review?.verdict is some(:sent_back(_))
+  shown.certificate.name == certificate.name
+    and shown.certificate.course_days == certificate.course_days
+    and shown.declared?.expires_on == saved?.expires_on
+    and (shown.declared?.status is some(:verified)) == (saved?.review?.verdict is some(:verified))
+    and (shown.declared?.status is some(:sent_back)) == is_sent_back
+    and shown.expiry
+      == (if saved is some(it) and not is_sent_back {
+        some(Int(it.expires_on.day_number()))
+      } else {
+        none
+      })
+    and renewal.is_plan(schedule, today, shown.expiry, certificate.course_days, shown.plan)
+    and (if shown.plan.renewal is none {
+      renewal.is_first_chance(schedule, today, certificate.course_days, shown.late_course)
+    } else {
+      shown.late_course is none
+    })
+    and match (db.booking(worker_id, shown.certificate_id), shown.booked) {
+      (none, none) => true
+      (some(booking), some(Booked { course, outlook })) => course.first
+          == booking.starts_on.day_number()
+        and course.last == course.first + certificate.course_days - 1
+        and (outlook is :in_time) == bookings.is_in_time(schedule, today, course, shown.plan.hitch)
+      else => false
+    }
+}
+
+// The harms, in terms of what the coordinator entered and with none of the planning's own words.
+pub proof fn true_papers_do_no_harm(db: State, today: Day, worker: Worker, shown: Papers) {
+  require db.workers.row(shown.worker_id) == worker and are_true(db, today, shown)
+
+  // Nobody is sent on a course in the past, or on a day offshore.
+  claim every it in shown.papers {
+    every day: Int {
+      if is_suggested(it, day) {
+        day >= today and not is_rostered(worker.rotation, worker.changes, day)
+      }
+    }
+  }
+
+  // Someone who is called ready has a trip that's yet to start, and is ashore again the day after
+  // it. Nothing that they need lapses before then, so being offshore now doesn't hide the coming
+  // break.
+  claim if shown.readiness is :ready {
+    Span { first, last } = shown.next_hitch
+    today <= first <= last
+      and is_rostered(worker.rotation, worker.changes, first)
+      and not is_rostered(worker.rotation, worker.changes, first - 1)
+      and not is_rostered(worker.rotation, worker.changes, last + 1)
+      and every id: Text {
+        if is_needed(db, worker, id) {
+          db.declaration(shown.worker_id, id) is some(saved)
+            and saved.expires_on.day_number() >= last
+        }
+      }
+  }
+}
+
+spec fn is_suggested(shown: Paper, day: Int) -> Bool {
+  (shown.plan.renewal is some(last) and last.course.first <= day <= last.course.last)
+    or (shown.late_course is some(late) and late.first <= day <= late.last)
+}
+
+proof fn judged_by_rows(
+  db: State,
+  worker_id: Str,
+  worker: Worker,
+  schedule: Schedule,
+  today: Day,
+  papers: [Paper],
+  hitch: Span,
+) {
+  require are_needed(db, worker, papers)
+  require every it in papers { is_true(db, worker_id, schedule, today, it) }
+  claim is_ready(db, worker_id, worker, hitch)
+    == (not papers.is_empty() and every it in papers {
+      it.declared is some(declared)
+        and declared.status is :verified
+        and declared.expires_on.day_number() >= hitch.last
+    })
+
+  if not papers.is_empty() { prove is_needed(db, worker, papers[0].certificate_id) }
+}
