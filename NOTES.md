@@ -3,12 +3,13 @@
 ## Open questions
 The brief is silent on these. Each says what the app does today.
 
-1. **Which date orders the chasing list?** The first day of the last break, counting a break that's under way from today. Ties go to the course that has to start sooner. Anyone with no break left comes first.
+1. **Which date orders the chasing list?** The first day of the last break, counting a break that's under way from today. Ties go to the course that has to start sooner. Anyone with no break left comes first, in the order of their hitches.
 2. **Do courses run at weekends and on holidays?** A course is taken to be a run of calendar days, which may start on any day from today on. A coordinator who wants slack can enter a longer course.
 3. **Is a crew-change day offshore?** A hitch of two weeks is 14 days, and its first and last days are both offshore.
 4. **What came before a rotation's first day?** Shore leave. So for someone who is offshore now, the coordinator enters the day that they went out.
 5. **Does a date count before it's verified?** It's used for planning, but it never makes a worker ready.
 6. **Is there one crew, or several?** One. Every coordinator looks after every worker.
+7. **When is a renewal with no break left chased?** Once its hitch is within the time that the list looks ahead. So if its last break passes unused while that hitch is still further off, it leaves the list for a while, and is only under All.
 
 ## Rules that must always hold
 
@@ -34,7 +35,7 @@ The brief is silent on these. Each says what the app does today.
 - A suggested course never overlaps a day offshore, and never starts in the past.
 - If no break is left in time, the course that's shown is the first that fits. Nobody is told that no break is long enough while one is, however far ahead.
 - Nobody is shown as ready unless every certificate that they need is verified and covers their next hitch.
-- The chasing list is in the order of those last breaks.
+- The chasing list has every renewal whose last break starts in the time that it looks ahead, in the order of those breaks.
 
 ### Bookings
 - Only a worker notes or removes their own course, and no other worker can see it.
@@ -52,7 +53,7 @@ The brief is silent on these. Each says what the app does today.
 - A coordinator can send a date back with a reason, even one that's verified. It then counts as no date, until the worker saves it again or corrects it.
 - Saving a verified date unchanged keeps its verification.
 - A worker's next hitch is the first that starts today or later.
-- A certificate with no date covers nothing, so it's on the chasing list from the start.
+- A certificate with no date covers nothing, so it's on the chasing list from the start, however short a time that looks ahead.
 - The chasing list looks 90 days ahead unless the coordinator chooses otherwise. A last break that starts within 60 days is shown in amber.
 - A one-off change puts a worker offshore or ashore for up to a year, whatever their rotation says. It can't overlap another or lie wholly in the past, and it outlasts an edit of the rotation. Days offshore that touch make one hitch.
 - A booking is refused if it starts in the past, or overlaps a day offshore or another of the worker's courses. It goes when they declare a new date after the course has begun. It doesn't change their readiness or their place on the chasing list.

@@ -1,7 +1,8 @@
 // The coordinator's chasing list, which has a line for each renewal that's coming up.
 import server/backend { Now, Staff, User }
 import ../share/days { Day }
-import ./papers { Paper }
+import ./papers { Paper, Papers }
+import ./roles { Role }
 import ./state { State }
 
 pub data Chase { worker_id: Text, worker: Text, installation: Text, paper: Paper }
@@ -18,23 +19,90 @@ table Horizon.days(self) -> Int? {
 }
 
 export query list(staff: Staff, db: State, now: Now, horizon: Horizon) -> ChasingList {
+  // The server only lets a coordinator in, but a proof doesn't know that.
+  claim succeeds
+    and if staff.role >= Role.coordinator.rank() {
+      any whole: List<Papers> {
+        papers.is_whole_crew(db, days.today(now), whole)
+          and lists_what_is_due(whole, horizon, result.chases)
+          and result.ready == whole.count(worker => worker.readiness is :ready)
+      }
+    }
+
+  claim succeeds and is_in_order(result.chases)
+
   today = days.today(now)
   crew = papers.of_everyone(db, User.of_staff(staff), today)
+  ready = crew.count(worker => worker.readiness is :ready)
+  ChasingList { today, crew_size: crew.size, ready, chases: in_order(due_within(crew, horizon)) }
+}
+
+fn due_within(crew: [Papers], horizon: Horizon) -> List<Chase> {
+  claim lists_what_is_due(crew, horizon, result)
+
   var chases = List<Chase>()
   for worker in crew {
     for paper in worker.papers {
-      if horizon.days() is some(limit) and paper.plan.due() - today > limit { continue }
+      is_far_off = horizon.days() is some(limit) and paper.plan.due() - worker.today > limit
+      if is_far_off and paper.expiry is not none { continue }
       installation = worker.posting.installation
       chases.push(Chase { worker_id: worker.worker_id, worker: worker.name, installation, paper })
     }
   }
 
-  ready = crew.count(worker => worker.readiness is :ready)
-  ChasingList { today, crew_size: crew.size, ready, chases: in_order(chases) }
+  chases
+}
+
+// Says that each paper that's due has a line under its own worker, and that there are no others.
+spec fn lists_what_is_due(crew: [Papers], horizon: Horizon, chases: [Chase]) -> Bool {
+  (every worker in crew {
+    every paper in worker.papers {
+      if is_due(paper, worker.today, horizon) {
+        any chase in chases { is_line_for(chase, worker, paper) }
+      }
+    }
+  })
+    and every chase in chases {
+      any worker in crew {
+        any paper in worker.papers {
+          is_line_for(chase, worker, paper) and is_due(paper, worker.today, horizon)
+        }
+      }
+    }
+}
+
+spec fn is_line_for(chase: Chase, worker: Papers, paper: Paper) -> Bool {
+  chase.worker_id == worker.worker_id and identical(chase.paper, paper)
+}
+
+// With no break left, it goes by the hitch. With no date, it's always due.
+spec fn is_due(paper: Paper, today: Day, horizon: Horizon) -> Bool {
+  starts = if paper.plan.renewal is some(last) { last.leave.first } else { paper.plan.hitch.first }
+  paper.expiry is none or match horizon {
+    :month => starts <= today + 30
+    :quarter => starts <= today + 90
+    :year => starts <= today + 365
+    :unlimited => true
+  }
+}
+
+// Those with no break left come first, by their hitches. The rest go by their last breaks, and a
+// tie goes to the course that has to start sooner.
+spec fn is_in_order(chases: [Chase]) -> Bool {
+  every i in 1..chases.size {
+    (above, below) = (chases[i - 1].paper.plan, chases[i].paper.plan)
+    match (above.renewal, below.renewal) {
+      (none, none) => above.hitch.first <= below.hitch.first
+      (none, some(_)) => true
+      (some(_), none) => false
+      (some(a), some(b)) => a.leave.first < b.leave.first
+        or (a.leave.first == b.leave.first and a.course.first <= b.course.first)
+    }
+  }
 }
 
 fn in_order(chases: [Chase]) -> List<Chase> {
-  claim is_permutation(result, chases)
+  claim is_permutation(result, chases) and is_in_order(result)
 
   // Once the list reaches someone who has a break left, each later line's break is no earlier.
   claim every i in 1..result.size {

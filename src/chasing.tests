@@ -75,6 +75,23 @@ test "of two in the same break, the one whose course has to start sooner comes f
   })
 }
 
+test "of two with no break left, the one whose hitch is sooner comes first" {
+  play(() => {
+    admin = signed_in("admin")
+    _ = (hired(admin, "ann", "2027-03-03"), hired(admin, "bo", "2027-03-02"))
+    _ = required(admin, "BOSIET", 3)
+    expect admin.send(Server.chasing.list(:month)).chases.map(it => it.worker) == ["bo", "ann"]
+  })
+}
+
+test "a certificate with no date is listed, even if no break is left and the hitch is far off" {
+  play(() => {
+    admin = signed_in("admin")
+    _ = (hired(admin, "ann", "2027-04-05"), required(admin, "Diving", 40))
+    expect admin.send(Server.chasing.list(:month)).chases.map(it => it.worker) == ["ann"]
+  })
+}
+
 test "a new coordinator is told how to begin, and a worker is kept out" with test_tabs {
   play(() => {
     admin = signed_in("admin")

@@ -2,7 +2,7 @@
 import server/backend { Now, Staff, User }
 import ../share/days { Day, Span }
 import ./declarations { Declared }
-import ./papers
+import ./papers { Papers }
 import ./readiness { Readiness }
 import ./state { State }
 
@@ -19,6 +19,15 @@ pub data Member {
 pub data Crew { today: Day, members: List<Member> }
 
 export query crew(staff: Staff, db: State, now: Now) -> Crew {
+  claim succeeds and every member in result.members {
+    any shown: Papers {
+      papers.are_true(db, days.today(now), shown)
+        and shown.worker_id == member.id
+        and shown.next_hitch == member.next_hitch
+        and shown.readiness == member.readiness
+    }
+  }
+
   today = days.today(now)
   members = papers.of_everyone(db, User.of_staff(staff), today).map(worker => Member {
     id: worker.worker_id,

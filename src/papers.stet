@@ -71,12 +71,15 @@ pub fn of_member(db: State, user: User, id: Str, today: Day) -> Papers {
 
 // Returns the papers of each worker whom the user may see, in the order of their names.
 pub fn of_everyone(db: State, user: User, today: Day) -> List<Papers> {
-  db.workers.all()
-    .keys()
-    .filter_map(
-      id => access.worker(db, user, id).map(worker => assess(db, user, id, worker, today))
-    )
-    .sorted_by(it => unicode.name_key(it.name))
+  claim every it in result { are_true(db, today, it) }
+  claim if access.is_coordinator(user) { is_whole_crew(db, today, result) }
+
+  ids = db.workers.all().keys().filter(id => access.worker(db, user, id) is not none)
+  whole =
+    ids.map(id => assess(db, user, id, db.workers.get(id) else panic("it's their key"), today))
+  prove every i in 0..ids.size { whole[i].worker_id == ids[i] }
+  prove if access.is_coordinator(user) { is_whole_crew(db, today, whole) }
+  whole.sorted_by(it => unicode.name_key(it.name))
 }
 
 fn assess(db: State, user: User, worker_id: Str, worker: Worker, today: Day) -> Papers {

@@ -1,6 +1,14 @@
 // What it means for a worker's papers to be true to the saved rows. None of this is ever run.
 part of papers
 
+pub spec fn is_whole_crew(db: State, today: Day, whole: [Papers]) -> Bool {
+  (every it in whole { are_true(db, today, it) }) and every id: Text {
+    if db.workers.row(id) is not none {
+      any it in whole { it.worker_id == id }
+    }
+  }
+}
+
 // Says that the papers are those of someone on the crew, as of today.
 pub spec fn are_true(db: State, today: Day, shown: Papers) -> Bool {
   worker = db.workers.row(shown.worker_id) else return false
