@@ -5,7 +5,7 @@ import server/backend { User }
 import server/private_rows { Private }
 import server/store
 import ./roles { Role }
-import ./state { PaperKey, State, Worker }
+import ./state { Certificates, PaperKey, State, Worker }
 
 pub fn is_coordinator(user: User) -> Bool { user.role >= Role.coordinator.rank() }
 
@@ -49,15 +49,15 @@ pub fn crew_member(db: State, user: User, id: Str) -> Worker {
   worker(db, user, id) else fail calls.not_found("They aren't on the crew list.")
 }
 
-pub fn needs(db: State, saved: Worker, certificate_id: Str) -> Bool {
-  db.certificates.get(certificate_id) is some(certificate)
+pub fn needs(certificates: Certificates, saved: Worker, certificate_id: Str) -> Bool {
+  certificates.get(certificate_id) is some(certificate)
     and (certificate.is_for_everyone or saved.extra_certificates.has(certificate_id))
 }
 
 // Returns the user's own row, if they need this certificate.
 pub fn holder(db: State, user: User, certificate_id: Str) -> Worker {
   saved = db.workers.get(user.id) else fail calls.forbidden("You aren't on the crew list.")
-  if not needs(db, saved, certificate_id) {
+  if not needs(db.certificates, saved, certificate_id) {
     fail calls.not_found("That certificate is no longer on your list.")
   }
 

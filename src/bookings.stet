@@ -6,6 +6,7 @@ import ../share/days { Day, PlanDate, Span, starting }
 import ../share/schedule { Schedule, is_rostered }
 import ../share/wording
 import ./access
+import ./certificates
 import ./state { Booking, State }
 
 // A booking is judged afresh each time it's shown, since the rotation or the course may change.
@@ -64,14 +65,18 @@ export mutation book(
     refuse("You're offshore for some or all of {wording.span(wanted)}.")
   }
 
-  for (_, other_id) in db.bookings.all().under(user.id).keys() {
-    other = course(db, user, user.id, other_id) else continue
-    if other.overlaps(wanted) and access.needs(db, worker, other_id) {
-      refuse("You have another course on {wording.span(other)}.")
+  others = certificates.needed_by(db.certificates, worker)
+    .map(listed => course(db, user, user.id, listed.id))
+  check_no_overlap(others, wanted)
+  db.bookings.put((user.id, certificate_id), Private(user.id, Booking { starts_on }))
+}
+
+fn check_no_overlap(others: [Span?], wanted: Span) {
+  for other in others {
+    if other is some(taken) and taken.overlaps(wanted) {
+      refuse("You have another course on {wording.span(taken)}.")
     }
   }
-
-  db.bookings.put((user.id, certificate_id), Private(user.id, Booking { starts_on }))
 }
 
 spec fn is_on_course(db: State, worker_id: Str, certificate_id: Str, day: Int) -> Bool {

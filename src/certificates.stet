@@ -3,7 +3,8 @@ import calls { Edit, Seen }
 import unicode
 import server/backend { Staff, Tx }
 import server/store
-import ./state { CourseDays, Label, PaperKey, Remark, State }
+import ./access
+import ./state { Certificates, CourseDays, Label, PaperKey, Remark, State, Worker }
 
 pub data Certificate {
   name: Label,
@@ -19,27 +20,32 @@ fn shown(saved: state.Certificate) -> Certificate {
   Certificate { name, course_days, is_for_everyone, advice }
 }
 
-pub spec fn is_listed(db: State, listed: Listed) -> Bool {
-  db.certificates.row(listed.id) is some(saved)
+pub spec fn is_listed(certificates: Certificates, listed: Listed) -> Bool {
+  certificates.row(listed.id) is some(saved)
     and listed.certificate.name == saved.name
     and listed.certificate.course_days == saved.course_days
 }
 
 // Returns them in the order of their names.
-pub fn all(db: State) -> List<Listed> {
-  claim every listed in result { is_listed(db, listed) }
+fn all(certificates: Certificates) -> List<Listed> {
+  claim every listed in result { is_listed(certificates, listed) }
   claim every id: Text {
-    if db.certificates.row(id) is not none {
+    if certificates.row(id) is not none {
       any listed in result { listed.id == id }
     }
   }
 
-  db.certificates.all()
+  certificates.all()
     .map(row => Listed { id: row.key(), certificate: shown(row.value()) })
     .sorted_by(listed => unicode.name_key(listed.certificate.name))
 }
 
-export query list(_: Staff, db: State) -> List<Listed> { all(db) }
+// This takes just the one table, so that src/privacy.stet can tell that it reads no other.
+pub fn needed_by(certificates: Certificates, worker: Worker) -> List<Listed> {
+  all(certificates).filter(listed => access.needs(certificates, worker, listed.id))
+}
+
+export query list(_: Staff, db: State) -> List<Listed> { all(db.certificates) }
 
 export mutation add(_: Staff, edit db: State, edit tx: Tx, certificate: Certificate) -> Text {
   id = tx.new_id()
@@ -92,7 +98,8 @@ fn save(edit db: State, id: Str, certificate: Certificate) {
 
 fn check_name_is_free(db: State, id: Str, name: Str) {
   wanted = unicode.name_key(name)
-  if all(db).any(other => other.id != id and unicode.name_key(other.certificate.name) == wanted) {
+  if all(db.certificates)
+      .any(other => other.id != id and unicode.name_key(other.certificate.name) == wanted) {
     fail calls.invalid("That certificate is already on the list.", field: "name")
   }
 }

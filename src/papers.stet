@@ -14,7 +14,7 @@ import ./crew { Posting }
 import ./declarations { Declared }
 import ./readiness { Readiness }
 import ./reminders
-import ./state { Review, State, Worker }
+import ./state { Declaration, Reminder, Review, State, Worker }
 
 // Who verified a date or sent it back. Only one that was sent back has a reason.
 pub data Checked { by: Text, on: Day, reason: Text }
@@ -123,42 +123,69 @@ fn needed_papers(
     it.covers_next_hitch == renewal.is_valid_on(it.expiry, next_hitch.last)
   }
 
-  needed = certificates.all(db).filter(listed => access.needs(db, worker, listed.id))
+  saved = fetch_all(db, user, worker_id, worker)
+  papers = papers_from(worker_id, saved, schedule, today, next_hitch)
+  spec needed = certificates.needed_by(db.certificates, worker)
   prove every id: Text {
     if is_needed(db, worker, id) {
       any listed in needed { listed.id == id }
     }
   }
 
-  papers = needed.map(listed => paper(db, user, worker_id, listed, schedule, today, next_hitch))
+  prove every i in 0..needed.size { is_true(db, worker_id, schedule, today, papers[i]) }
   prove every i in 0..needed.size { papers[i].certificate_id == needed[i].id }
   prove are_needed(db, worker, papers)
-  papers.sorted_by(it => it.plan.order())
+  most_pressing_first(papers)
 }
 
-fn paper(
-  db: State,
-  user: User,
-  worker_id: Str,
+fn most_pressing_first(papers: [Paper]) -> List<Paper> { papers.sorted_by(it => it.plan.order()) }
+
+// All that's saved about one worker and one certificate.
+pub type Saved {
   listed: Listed,
+  declaration: Declaration?,
+  checked: Checked?,
+  course: Span?,
+  reminder: Reminder?,
+}
+
+// Rows are fetched first, and the planning gets no `db`. That's how src/privacy.stet can prove that
+// it doesn't depend on anyone else's.
+pub fn fetch_all(db: State, user: User, worker_id: Str, worker: Worker) -> List<Saved> {
+  certificates.needed_by(db.certificates, worker).map(listed => fetch(db, user, worker_id, listed))
+}
+
+fn fetch(db: State, user: User, worker_id: Str, listed: Listed) -> Saved {
+  declaration = declarations.find(db, user, worker_id, listed.id)
+  Saved {
+    listed,
+    declaration,
+    checked: declaration?.review.map(review => checked(db, review)),
+    course: bookings.course(db, user, worker_id, listed.id),
+    reminder: access.row(db.reminders, user, worker_id, listed.id),
+  }
+}
+
+fn papers_from(
+  worker_id: Str,
+  saved: [Saved],
   schedule: Schedule,
   today: Day,
   next_hitch: Span,
-) -> Paper {
-  proved require access.may_see(user, worker_id)
-  proved require certificates.is_listed(db, listed)
-  claim result.certificate_id == listed.id and is_true(db, worker_id, schedule, today, result)
-  claim result.covers_next_hitch == renewal.is_valid_on(result.expiry, next_hitch.last)
+) -> List<Paper> {
+  saved.map(it => paper(worker_id, it, schedule, today, next_hitch))
+}
 
-  saved = declarations.find(db, user, worker_id, listed.id)
-  declared = saved.map(it => declarations.shown(worker_id, listed.id, it))
+fn paper(worker_id: Str, saved: Saved, schedule: Schedule, today: Day, next_hitch: Span) -> Paper {
+  listed = saved.listed
+  declared = saved.declaration.map(it => declarations.shown(worker_id, listed.id, it))
   (expiry, course_days) = (readiness.expiry(declared), listed.certificate.course_days)
   plan = renewal.plan(schedule, today, expiry, course_days)
   Paper {
     certificate_id: listed.id,
     certificate: listed.certificate,
     declared,
-    checked: saved?.review.map(review => checked(db, review)),
+    checked: saved.checked,
     expiry,
     covers_next_hitch: renewal.covers(expiry, next_hitch),
     plan,
@@ -167,11 +194,11 @@ fn paper(
     } else {
       none
     },
-    booked: bookings.course(db, user, worker_id, listed.id).map(course => Booked {
+    booked: saved.course.map(course => Booked {
       course,
       outlook: bookings.outlook(schedule, today, course, plan.hitch),
     }),
-    reminded_on: reminders.last_sent(db, user, worker_id, listed.id, expiry),
+    reminded_on: reminders.last_sent(saved.reminder, expiry),
   }
 }
 

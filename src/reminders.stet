@@ -3,7 +3,6 @@ import calls
 import server/backend { After, Staff, Tx, User }
 import server/private_rows { Private }
 import ../share/days { Day }
-import ./access
 import ./account
 import ./account_mail
 import ./papers
@@ -11,8 +10,8 @@ import ./reminder_mail
 import ./state { Reminder, State }
 
 // A reminder about an earlier expiry date is left out, since that renewal is done with.
-pub fn last_sent(db: State, user: User, worker_id: Str, certificate_id: Str, expiry: Day?) -> Day? {
-  reminder = try access.row(db.reminders, user, worker_id, certificate_id)
+pub fn last_sent(saved: Reminder?, expiry: Day?) -> Day? {
+  reminder = try saved
   if reminder.expiry == expiry { days.today(reminder.at) } else { none }
 }
 

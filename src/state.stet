@@ -62,6 +62,8 @@ pub data Reminder { at: Moment, expiry: Day? }
 // A worker's id and a certificate's. The worker owns each private row that has this key.
 pub type PaperKey = (Text, Text)
 
+pub type Certificates = store.Table<Text, Certificate>
+
 pub type State {
   // By user id. Show these to others, and not email addresses.
   pub names: store.Table<Text, UserName> = store.Table(),
