@@ -9,15 +9,16 @@ import ./certificates { Certificate }
 import ./changes
 import ./crew { Posting, post, posting }
 import ./declarations
-import ./helpers { hired, required, verify }
+import ./helpers { Hand, hired, required, verify }
 import ./main { play }
+import ./papers
 import ./people { invited }
 
 // This fails if a user can see or change what's another's, or use what's only for staff. It finds
 // each export by itself.
 test "each route keeps users apart" with scenarios {
   set_time_limit(5m)
-  access_test.run(play, set_up_users, [
+  access_test.run(play_with_crew, set_up_users, [
     :shared("/_calls/account/join"),
     :shared("/_calls/reset/*"),
   ])
@@ -71,6 +72,24 @@ const only_for_admins = """
   /_calls/people/set_disabled
   """
 
+// Both users are hired before their set-ups. Otherwise the test would take that early crew/save as
+// its example, and couldn't have anyone else try it.
+fn play_with_crew(scene: fn()) {
+  play(() => {
+    admin = signed_in("admin")
+    for name in access_test.names {
+      ticket = Certificate { name: "Ticket of {name}", course_days: 3, is_for_everyone: false }
+      extra_certificates: List<Text> = [admin.send(Server.certificates.add(ticket))]
+      post(admin, invited(name).1, Posting {
+        ..posting("2027-03-10", [(2, 2)]),
+        extra_certificates,
+      })
+    }
+
+    scene()
+  })
+}
+
 // This is called for each of two users, on one server. If the test can't make an export work, it
 // prints a line to add here, and a release waits for that.
 fn set_up_users(name: Str) -> Customer {
@@ -78,17 +97,24 @@ fn set_up_users(name: Str) -> Customer {
   expect signed_out.post("/_calls/sign_out", "").status() == 204
   ((clerk, _), (leaver, leaver_id)) =
     (invited("clerk-{name}", :coordinator), invited("left-{name}", :coordinator))
-  ticket = Certificate { name: "Ticket of {name}", course_days: 3, is_for_everyone: false }
-  (hand, ticket_id) = (hired(admin, name), admin.send(Server.certificates.add(ticket)))
-  post(admin, hand.id, Posting {
-    ..posting("2027-03-10", [(2, 2)]),
-    extra_certificates: [ticket_id],
-  })
+  spare = Certificate {
+    name: "Spare of {name}",
+    course_days: 3,
+    is_for_everyone: false,
+    advice: "Ask",
+  }
 
-  admin.send(Server.changes.add(hand.id, change(:ashore, "2027-04-07", "2027-04-20")))
+  _ = admin.send(Server.certificates.add(spare))
+  client = signed_in(name)
+  own = client.send(Server.papers.mine()) else panic("`play_with_crew` hired them")
+  (hand, ticket_id) = (Hand { client, id: own.worker_id }, own.posting.extra_certificates[0])
   book_for(hand, ticket_id, "2027-03-02")
   hand.declare(ticket_id, "2028-01-01")
   verify(admin, hand, ticket_id)
+
+  // These only work once, so they come last, and the others try them first.
+  post(admin, hand.id, Posting { ..own.posting, position: "Job of {name}" })
+  admin.send(Server.changes.add(hand.id, change(:ashore, "2027-04-07", "2027-04-20")))
   Customer {
     people: [hand.client],
     staff: [copy admin, copy clerk],  // They may see every user's data.
