@@ -101,7 +101,11 @@ pub State is saved_state.Stored {
     is_coordinator = tx.role >= Role.coordinator.rank()
 
     only_own_name = names.all_changes(before.names, (member_id, _, _) => member_id == tx.user_id)
-    tx.guard_rule("only a coordinator can set someone else's name", only_own_name or is_coordinator)
+    kept_names = tx.keeps_rule(
+      "only a coordinator can set someone else's name",
+      only_own_name or is_coordinator,
+    )
+    proved require kept_names
 
     same_certificates = certificates.all_changes(before.certificates, (_, _, _) => false)
     kept_certificates = tx.keeps_rule(
