@@ -53,6 +53,8 @@ export mutation book(
       }
   }
 
+  claim db.bookings.differs_only_at((old db).bookings, (user.id, certificate_id))
+
   worker = access.holder(db, user, certificate_id)
   if db.bookings.has((user.id, certificate_id)) {
     fail calls.invalid("You've already noted a course for this. Remove that one first.")
@@ -88,6 +90,8 @@ spec fn is_on_course(db: State, worker_id: Str, certificate_id: Str, day: Int) -
 fn refuse(reason: Str) { fail calls.invalid(reason, field: "starts_on") }
 
 export mutation cancel(user: User, edit db: State, certificate_id: Text, seen: Seen<Span>) {
+  claim db.bookings.differs_only_at((old db).bookings, (user.id, certificate_id))
+
   seen.check_unchanged(course(db, user, user.id, certificate_id) else return)
   db.bookings.remove((user.id, certificate_id))
 }

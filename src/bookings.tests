@@ -1,3 +1,4 @@
+import tasks
 import test_tabs { css }
 import server/scenarios { wait }
 import ../share/days { date, span }
@@ -58,6 +59,32 @@ test "a booking is refused in the past, on another course's days, twice, or off 
     out_of_date = Seen.of(span("2027-03-04", "2027-03-04"))
     expect ann.client.send(Server.bookings.cancel(medical, out_of_date)) fails e
       and e.code == "changed_elsewhere"
+  })
+}
+
+test "a course can't run into a later one, but can end the day before" {
+  play(() => {
+    admin = signed_in("admin")
+    (ann, bosiet, medical) =
+      (hired(admin, "ann"), required(admin, "BOSIET", 3), required(admin, "Medical", 1))
+    book_for(ann, medical, "2027-03-05")
+    expect book_for(ann, bosiet, each("2027-03-03", "2027-03-04")) fails e
+      and e.message == "You have another course on 5 Mar 2027."
+    book_for(ann, bosiet, "2027-03-02")
+  })
+}
+
+test "of two overlapping courses that are noted at once, one is saved" {
+  play(() => {
+    admin = signed_in("admin")
+    ann = hired(admin, "ann")
+    ids = [required(admin, "BOSIET", 3), required(admin, "Medical", 1)]
+    replies = tasks.map_index(
+      2,
+      i => ann.client.post_call(Server.bookings.book(ids[i], date("2027-03-02"))),
+    )
+    expect replies.count(reply => reply.contains("You have another course")) == 1
+    expect ann.papers().papers.count(paper => paper.booked is not none) == 1
   })
 }
 

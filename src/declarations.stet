@@ -55,6 +55,10 @@ export mutation declare(
     db.booking(user.id, certificate_id) == if is_used { none } else { some(booking) }
   }
 
+  // Their other papers are left alone.
+  claim db.declarations.differs_only_at((old db).declarations, (user.id, certificate_id))
+  claim db.bookings.differs_only_at((old db).bookings, (user.id, certificate_id))
+
   _ = access.holder(db, user, certificate_id)
   saved = find(db, user, user.id, certificate_id)
   expires_on = change.over(saved?.expires_on) else fail calls.invalid("Enter the expiry date.")
