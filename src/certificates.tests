@@ -108,3 +108,37 @@ test "removing a certificate deletes its dates, bookings and reminders, and no o
     }
   })
 }
+
+test "removing one of a worker's extra certificates leaves the other" {
+  play(() => {
+    admin = signed_in("admin")
+    ann = hired(admin, "ann")
+    extra_certificates = ["Crane", "Diving"].map(name => {
+      admin.send(Server.certificates.add(Certificate {
+        name,
+        course_days: 5,
+        is_for_everyone: false,
+      }))
+    })
+
+    post(admin, ann.id, Posting { ..posting("2027-03-10", [(2, 2)]), extra_certificates })
+    admin.send(Server.certificates.remove(Seen.of(admin.send(Server.certificates.list())[0])))
+    expect ann.papers().papers.map(it => it.certificate.name) == ["Diving"]
+  })
+}
+
+test "a certificate can't take another's name, or be removed once it has changed unseen" {
+  play(() => {
+    admin = signed_in("admin")
+    _ = (required(admin, "BOSIET", 3), required(admin, "Medical", 1))
+    seen = admin.send(Server.certificates.list())[1]
+    taken = Edit.of(seen.certificate, Certificate { name: "bosiet", course_days: 1 })
+    expect admin.send(Server.certificates.update(seen.id, taken)) fails e
+      and e.message == "That certificate is already on the list."
+
+    free = Edit.of(seen.certificate, Certificate { name: "H2S", course_days: 1 })
+    _ = admin.send(Server.certificates.update(seen.id, free))
+    expect admin.send(Server.certificates.remove(Seen.of(seen))) fails e
+      and e.code == "changed_elsewhere"
+  })
+}

@@ -91,3 +91,17 @@ test "a change is listed until its last day is over" {
     expect ann.papers().changes.is_empty()
   })
 }
+
+test "a change may last a whole leap year, and removing it leaves the others" {
+  play(() => {
+    admin = signed_in("admin")
+    ann = hired(admin, "ann")
+    (year, week) =
+      (change(:ashore, "2028-01-01", "2028-12-31"), change(:ashore, "2027-04-07", "2027-04-13"))
+    admin.send(Server.changes.add(ann.id, year))
+    admin.send(Server.changes.add(ann.id, week))
+    expect ann.papers().changes == [week, year]
+    admin.send(Server.changes.remove(ann.id, year))
+    expect ann.papers().changes == [week]
+  })
+}

@@ -30,6 +30,7 @@ test "the list is in the order of last breaks, after those who have none" with t
     tab = admin.open_tab("/")
     expect tab.address() == "/chasing"
     expect tab.texts(css("tbody .name")) == ["cy", "ed", "bo", "ann"]
+    expect tab.texts(css("tbody .name + small")) == List.filled(4, Text("Cassia B"))
     expect tab.texts(css(".due strong"))
       == ["None left", "1–7 Mar 2027", "17 Mar – 13 Apr 2027", "24 Mar – 6 Apr 2027"]
     expect tab.texts(css(".due small")) == [

@@ -2,10 +2,15 @@ import test_tabs { css }
 import server/scenarios { TestClient }
 import ../share/schedule { rotation }
 import ./account { signed_in }
+import ./bookings { book_for }
 import ./certificates { Certificate }
+import ./helpers { hired, required, verify }
 import ./main { play }
 import ./people { invited }
 import ./overview
+import ./reminders
+import ./papers
+import ./chasing
 
 with scenarios
 
@@ -114,5 +119,38 @@ test "withdrawing an invitation takes that person off the crew" with test_tabs {
     tab.click("Actions for ann@example.com")
     tab.click("Withdraw invitation")
     expect admin.send(Server.overview.crew()).members.is_empty()
+  })
+}
+
+test "a worker who leaves isn't chased, and finds their papers as they were if they come back" {
+  play(() => {
+    admin = signed_in("admin")
+    (ann, bosiet) = (hired(admin, "ann"), required(admin, "BOSIET", 3))
+    ann.declare(bosiet, "2027-04-19")
+    verify(admin, ann, bosiet)
+    book_for(ann, bosiet, "2027-03-02")
+    admin.send(Server.reminders.send(ann.id, bosiet))
+    before = admin.send(Server.papers.of_worker(ann.id))
+    is_disabled = each(true, false)
+    if is_disabled {
+      admin.send(Server.people.set_disabled(ann.id, true))
+    } else {
+      admin.send(Server.crew.remove(Seen.of(admin.send(Server.crew.one(ann.id)))))
+    }
+
+    expect admin.send(Server.chasing.list(:unlimited)).chases.is_empty()
+    if is_disabled { admin.send(Server.people.set_disabled(ann.id, false)) }
+    post(admin, ann.id, posting("2027-03-10", [(2, 2)]))
+    expect admin.send(Server.papers.of_worker(ann.id)) == before
+  })
+}
+
+test "nobody is taken off the crew by a coordinator who hasn't seen their new rotation" {
+  play(() => {
+    admin = signed_in("admin")
+    ann = hired(admin, "ann")
+    seen = Seen.of(admin.send(Server.crew.one(ann.id)))
+    post(admin, ann.id, posting("2027-03-17", [(2, 2)]))
+    expect admin.send(Server.crew.remove(seen)) fails e and e.code == "changed_elsewhere"
   })
 }

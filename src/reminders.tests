@@ -1,10 +1,12 @@
+import calls { Seen }
 import tasks
 import test_tabs { css }
-import server/scenarios { checkpoint, last_as_reply, wait }
+import server/scenarios { checkpoint, last_as_reply, set_peer, wait }
 import ./account { signed_in }
 import ./helpers { hired, required }
 import ./main { play }
 import ./people { invited }
+import ./declarations
 
 with scenarios
 
@@ -56,5 +58,42 @@ test "a page that's left open overnight moves on to the next day" with test_tabs
     wait(11m)
     expect tab.texts(css(".due strong")) == ["None left"]
     expect tab.texts(css(".follow-up > *")) == ["Remind", "Reminded 1 Mar 2027"]
+  })
+}
+
+test "a reminder goes to one worker about one certificate, once a day even if it was sent back" {
+  play(() => {
+    admin = signed_in("admin")
+    (ann, bo) = (hired(admin, "ann"), hired(admin, "bo"))
+    (bosiet, medical) = (required(admin, "BOSIET", 3), required(admin, "Medical", 1))
+    bo.declare(medical, "2028-01-01")
+    admin.send(Server.declarations.send_back(Seen.of(bo.declared(medical)), "Wrong year"))
+    since = checkpoint()
+    admin.send(Server.reminders.send(bo.id, medical))
+    expect admin.send(Server.reminders.send(bo.id, medical)) fails e
+      and e.message == "bo has already been reminded of that today."
+
+    wait(1m)
+    mails = since.outgoing_calls("MAIL bo@example.com")
+    expect mails.size == 1 and since.outgoing_calls("MAIL ann@example.com").is_empty()
+    expect last_as_reply(mails).body.contains("reminding you about your Medical")
+    expect last_as_reply(mails).body.contains("We need its expiry date from you.")
+    expect bo.paper(bosiet).reminded_on is none and ann.paper(medical).reminded_on is none
+  })
+}
+
+test "a reminder waits for the mail relay, unless its worker is disabled meanwhile" {
+  play(() => {
+    admin = signed_in("admin")
+    (ann, bo, bosiet) = (hired(admin, "ann"), hired(admin, "bo"), required(admin, "BOSIET", 3))
+    set_peer("smtp", :down)
+    for id in [copy ann.id, copy bo.id] { admin.send(Server.reminders.send(id, bosiet)) }
+    wait(5s)
+    admin.send(Server.people.set_disabled(bo.id, true))
+    since = checkpoint()
+    set_peer("smtp", :ok)
+    wait(1h)
+    expect since.outgoing_calls("MAIL ann@example.com").size == 1
+    expect since.outgoing_calls("MAIL bo@example.com").is_empty()
   })
 }
