@@ -40,6 +40,7 @@ spec fn is_free(schedule: Schedule, first: Int, size: Int) -> Bool {
 pub fn plan(schedule: Schedule, today: Day, expiry: Day?, course_days: Int) -> Plan {
   require course_days >= 1
   claim is_plan(schedule, today, expiry, course_days, result)
+  claim terminates
 
   // Nobody is sent on a course while they're offshore, in the past, or too late for the hitch.
   claim if result.renewal is some(Renewal { course, .. }) {

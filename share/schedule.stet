@@ -1,4 +1,6 @@
 // Where a worker is on each day, and the hitches that those days make up.
+part schedule_bounds
+
 import ./days { Day, PlanDate, Span }
 
 pub type Weeks = Int where 1 <= it <= 26, "Enter from 1 to 26 weeks."
@@ -45,14 +47,14 @@ pub spec fn is_rostered(rotation: Rotation, changes: [Change], day: Int) -> Bool
   is_moved(changes, :offshore, day) or (is_usual and not is_moved(changes, :ashore, day))
 }
 
-// Every cycle has a week in each place, so the searches below always end.
+// Every cycle begins offshore and ends ashore, so the searches below always end.
 pub type Schedule {
   start: Day,
   cycle: List<Place>,  // one for each week
   extra_offshore: List<Span>,
   extra_ashore: List<Span>,
 }
-  claim @cycle.size > 0
+  claim @cycle.size > 0 and @cycle[0] is :offshore and @cycle[@cycle.size - 1] is :ashore
 
 pub fn Schedule.new(rotation: Rotation, changes: [Change]) -> Schedule {
   claim result.follows(rotation, changes)
@@ -69,6 +71,7 @@ pub fn Schedule.new(rotation: Rotation, changes: [Change]) -> Schedule {
 
 fn cycle_of(turns: Turns) -> List<Place> {
   claim result.size == weeks_in(turns) and result.size > 0
+  claim result[0] is :offshore and result[result.size - 1] is :ashore
   claim every week in 0..result.size {
     (result[week] is :offshore) == is_week_offshore(turns, week)
   }
@@ -76,6 +79,10 @@ fn cycle_of(turns: Turns) -> List<Place> {
   var cycle = List<Place>()
   for done, turn in turns {
     invariant cycle.size == weeks_in(turns[..done])
+    invariant if done > 0 {
+      cycle.size > 0 and cycle[0] is :offshore and cycle[cycle.size - 1] is :ashore
+    }
+
     invariant every i in 0..done { weeks_in(turns[..i]) + turns[i].weeks_offshore <= cycle.size }
     invariant every week in 0..cycle.size {
       (cycle[week] is :offshore)
@@ -151,13 +158,31 @@ pub spec fn Schedule.is_hitch(self, span: Span) -> Bool {
 pub fn Schedule.hitch_from(self, from: Day) -> Span {
   claim @is_hitch(result) and result.last >= from
   claim every day in from..result.first { not @is_at_sea(day) }
+  claim terminates
 
+  // Each loop names a day that stops it, so it doesn't just end by overflowing.
   var inside = from
-  while not @is_offshore(inside) { inside += 1 }
+  while not @is_offshore(inside) {
+    invariant inside <= @later_crew_change(from)
+    decreases @later_crew_change(from) - inside
+
+    inside += 1
+  }
 
   var first = inside, last = inside
-  while @is_offshore(first - 1) { first -= 1 }
-  while @is_offshore(last + 1) { last += 1 }
+  while @is_offshore(first - 1) {
+    decreases first - @before_all_hitches()
+
+    first -= 1
+  }
+
+  while @is_offshore(last + 1) {
+    invariant last < @later_crew_change(inside) - 1
+    decreases @later_crew_change(inside) - last
+
+    last += 1
+  }
+
   Span { first, last }
 }
 
@@ -177,6 +202,8 @@ pub fn Schedule.next_hitch(self, today: Day) -> Span {
 
 // Returns each hitch that has a day in `window`, in order.
 pub fn Schedule.hitches_in(self, window: Span) -> List<Span> {
+  claim terminates
+
   var hitches = List<Span>(), hitch = @hitch_from(window.first)
   while hitch.first <= window.last {
     hitches.push(hitch)
