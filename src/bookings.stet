@@ -90,6 +90,10 @@ spec fn is_on_course(db: State, worker_id: Str, certificate_id: Str, day: Int) -
 fn refuse(reason: Str) { fail calls.invalid(reason, field: "starts_on") }
 
 export mutation cancel(user: User, edit db: State, certificate_id: Text, seen: Seen<Span>) {
+  claim if succeeds and db.certificates.row(certificate_id) is not none {
+    db.booking(user.id, certificate_id) is none
+  }
+
   claim db.bookings.differs_only_at((old db).bookings, (user.id, certificate_id))
 
   seen.check_unchanged(course(db, user, user.id, certificate_id) else return)

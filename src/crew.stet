@@ -36,6 +36,14 @@ export mutation save(
   id: Text,
   change: Edit<Posting?>,
 ) -> Posting? {
+  // The plans go by the rotation that was sent, and the one-off changes outlast it.
+  claim if succeeds {
+    db.workers.row(id) is some(saved)
+      and change.over((old db).workers.row(id).map(it => posting_of(it)))?.rotation
+        == saved.rotation
+      and saved.changes == ((old db).workers.row(id)?.changes else [])
+  }
+
   posting = change.over(hand(db, id).posting) else fail calls.invalid("Enter a rotation.")
   if tx.members.get(id)?.disabled == true {
     fail calls.invalid("Their account is disabled. Enable it under People first.")

@@ -37,10 +37,11 @@ export mutation declare(
 ) -> PlanDate? {
   spec was = (old db).declaration(user.id, certificate_id)
 
-  // The date that's saved is the one in the reply. It's verified only if it was, and is the same.
+  // The date that's saved is the one that was sent. It's verified only if it was, and is the same.
   claim if succeeds {
     db.declaration(user.id, certificate_id) is some(saved)
       and result == saved.expires_on
+      and result == change.over(was?.expires_on)
       and saved.review
         == if was?.expires_on == result and was?.review?.verdict is some(:verified) {
           was?.review

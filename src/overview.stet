@@ -4,6 +4,7 @@ import ../share/days { Day, Span }
 import ./declarations { Declared }
 import ./papers { Papers }
 import ./readiness { Readiness }
+import ./roles { Role }
 import ./state { State }
 
 pub data Member {
@@ -27,6 +28,16 @@ export query crew(staff: Staff, db: State, now: Now) -> Crew {
         and shown.readiness == member.readiness
     }
   }
+
+  // The server only lets a coordinator in, but a proof doesn't know that.
+  claim succeeds
+    and if staff.role >= Role.coordinator.rank() {
+      every id: Text {
+        if db.workers.row(id) is not none {
+          any member in result.members { member.id == id }
+        }
+      }
+    }
 
   today = days.today(now)
   members = papers.of_everyone(db, User.of_staff(staff), today).map(worker => Member {
