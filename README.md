@@ -19,29 +19,54 @@ Anyone can create an account, but has no papers until a coordinator enters their
     stet test --scripts     # runs the tests, which also need Chromium and Python 3
 
 ## What's proved
-These hold for every change that the server can save (src/state.stet):
+These hold for every change that the server can save, and are also checked as it's saved (src/state.stet):
 - Nobody declares a date or notes a course for someone else. Nor can anyone else delete one, unless its certificate is removed.
 - A date that's new or changed is saved unverified.
 - Only a coordinator verifies a date or sends it back, in their own name, and never their own date.
-- Only a coordinator changes a rotation, the list of certificates or the record of reminders.
+- While a date stays the same, nobody makes it unreviewed again, except its worker after it was sent back.
+- Only a coordinator changes a rotation, the list of certificates, the record of reminders or someone else's name.
+- Each date, booking and reminder belongs to the worker that it's about, and none outlasts its certificate.
 
-These hold for the functions that decide, whatever they're given:
-- A certificate covers a hitch exactly when it's valid on all of its days (share/renewal.stet).
-- The hitch in a plan is the first, from today on, that the certificate won't fully cover.
-- The break in a plan is the last before that hitch that has room for the course, and there's none only if no course would fit.
+These hold for a worker's papers and the chasing list as the server works them out, from the saved rotation, one-off changes, dates and bookings, on today's date in Trinidad (src/papers_spec.stet, share/renewal.stet):
+- A worker's papers are those for the certificates that they need, and go by their own dates. A date that was sent back counts as none.
+- A certificate covers a hitch exactly when it's valid through the last day.
+- The hitch that's shown is the first, from today on, that the certificate won't fully cover.
+- The break that's shown is the last before that hitch that has room for the course, and there's none only if no course would fit.
+- With no break left, the course that's shown is the first that fits, and there's none only if none ever would.
 - A suggested course never overlaps a day offshore, and never starts in the past.
-- A worker is ready exactly when they need some certificates, and each is verified and lasts through the hitch (src/readiness.stet).
-- A booking is in time exactly when it's all ashore, isn't over, and ends before the hitch (src/bookings.stet).
-- Sorting the chasing list loses no line, and puts the last breaks in order, after those who have none (src/chasing.stet).
+- A worker is ready exactly when they need some certificates, and each is verified and lasts through their next hitch. The crew list has every worker, and says the same.
+- A booking is in time exactly when it's all ashore, isn't over, and ends before the hitch.
+- The chasing list has a line for each renewal whose last break starts in the time that's chosen, or whose hitch does if no break is left, and for each certificate with no date. It has no others (src/chasing.stet).
+- Those with no break left come first, by their hitches. The rest go by their last breaks, and then by when the course has to start.
+- Each search for a hitch or a break comes to an end.
+
+These hold whenever the request is accepted:
+- Declaring saves the date that was sent. It keeps a verification only if the date is the same, and clears a booking exactly when the date is new and the course has begun.
+- Verifying or sending back is done to the date that the coordinator was shown, and to no other.
+- A course that's noted is all ashore, and doesn't start in the past.
+- Declaring, or noting or removing a course, leaves the dates and bookings for other certificates alone.
+- Saving a rotation saves the one that was sent, and keeps the one-off changes.
+
+These keep each worker's papers private:
+- Another worker's rotation, dates, bookings and reminders make no difference to what a worker is sent, even as a refusal, when they load their account or papers, declare a date, or note or remove a course (src/privacy.stet).
 - A saved declaration, booking or reminder opens only for its worker or a coordinator (src/access.stet), and the compiler checks that no query or mutation opens one any other way.
 
+### Where the proofs stop
+- They end at what an export returns. They trust Stet's libraries to store the rows, to say who is calling, and to keep workers out of an export that takes `Staff`. They take the ranks in src/roles.stet as given.
+- They say nothing of a call that panics, or of how long one takes.
+- The rules about changes don't cover rows that an upgrade converts, or that another release saved. A start checks those for their owners and their certificates.
+- The privacy proof covers the five exports that it names, so a new one has to be added to it.
+
 ## What's only tested
-- Turning a rotation and its changes into days offshore, and knowing today's date in Trinidad. The proofs above take those as given.
-- Gathering the right certificates and dates for each worker and for the chasing list, and that each search comes to an end. Plans are also compared with a slow, plain model.
-- That no reply tells one worker anything of another's papers.
-- That a coordinator never verifies a date that has changed since they saw it, and what happens with lost replies, restarts and people acting at once.
-- Mail, and everything that the page shows.
+- That a valid request is accepted, and the other refusals, such as for courses or one-off changes that overlap, and a certificate's name that's taken.
+- Adding and removing one-off changes, editing certificates, leaving the crew, accounts and roles.
+- The queue of dates to verify, the timeline's hitches, the order of a worker's own papers, the names on each list, and that no line comes twice.
+- That every other route keeps users apart, and that a worker is refused by those for coordinators.
+- What happens with lost replies, restarts and people acting at once.
+- Reminders and other mail, and everything that the page shows.
 - A crew of 400 with 12 certificates each, on the built server.
+
+Plans are also compared with a slow, plain model.
 
 ## The code
 - share/ has the calendar and the planning, as pure functions. Start at share/schedule.stet and share/renewal.stet.
