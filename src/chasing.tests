@@ -1,5 +1,5 @@
 import test_tabs { css }
-import server/scenarios { TestClient }
+import server/scenarios { TestClient, wait }
 import ./account { signed_in }
 import ./helpers { hired, required, verify }
 import ./main { play }
@@ -91,6 +91,25 @@ test "a certificate with no date is listed, even if no break is left and the hit
     _ = (hired(admin, "ann", "2027-04-05"), required(admin, "Diving", 40))
     expect admin.send(Server.chasing.list(:month)).chases.map(it => it.worker) == ["ann"]
   })
+}
+
+test "a renewal stays listed once its last break has passed, below those that are due" {
+  play(() => {
+    admin = signed_in("admin")
+
+    // Her only break of 20 days is this one, and the hitch that's at risk isn't until September.
+    ann = hired(admin, "ann", "2027-03-21")
+    ann.declare(required(admin, "Diving", 20), "2027-09-01")
+    ann.declare(required(admin, "Medical", 1), "2027-04-20")
+    expect chased(admin, :quarter) == ["Diving", "Medical"]
+    wait(24h)
+    expect chased(admin, :quarter) == ["Medical", "Diving"]
+    expect chased(admin, :year) == ["Diving", "Medical"]
+  })
+}
+
+fn chased(admin: TestClient, horizon: Horizon) -> List<Text> {
+  admin.send(Server.chasing.list(horizon)).chases.map(it => Text(it.paper.certificate.name))
 }
 
 test "a new coordinator is told how to begin, and a worker is kept out" with test_tabs {
