@@ -25,6 +25,7 @@ export query list(staff: Staff, db: State, now: Now, horizon: Horizon) -> Chasin
       any whole: List<Papers> {
         papers.is_whole_crew(db, days.today(now), whole)
           and lists_what_is_due(whole, horizon, result.chases)
+          and leaves_off_only_what_can_wait(whole, result.chases)
           and result.ready == whole.count(worker => worker.readiness is :ready)
       }
     }
@@ -39,6 +40,7 @@ export query list(staff: Staff, db: State, now: Now, horizon: Horizon) -> Chasin
 
 fn due_within(crew: [Papers], horizon: Horizon) -> List<Chase> {
   claim lists_what_is_due(crew, horizon, result)
+  claim leaves_off_only_what_can_wait(crew, result)
 
   var chases = List<Chase>()
   for worker in crew {
@@ -69,6 +71,16 @@ spec fn lists_what_is_due(crew: [Papers], horizon: Horizon, chases: [Chase]) -> 
         }
       }
     }
+}
+
+// The harm, whatever the horizon: a renewal that nobody is chasing still has a whole break to come.
+spec fn leaves_off_only_what_can_wait(crew: [Papers], chases: [Chase]) -> Bool {
+  every worker in crew {
+    every paper in worker.papers {
+      (paper.plan.renewal is some(last) and last.leave.first > worker.today)
+        or any chase in chases { is_line_for(chase, worker, paper) }
+    }
+  }
 }
 
 spec fn is_line_for(chase: Chase, worker: Papers, paper: Paper) -> Bool {
