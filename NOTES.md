@@ -3,13 +3,13 @@
 ## Open questions
 The brief is silent on these. Each says what the app does today.
 
-1. **Which date orders the chasing list?** The first day of the last break, counting a break that's under way from today. Ties go to the course that has to start sooner. Anyone with no break left comes first, in the order of their hitches.
+1. **Which date orders the chasing list?** The first day of the last break, counting a break that's under way from today. Ties go to the course that has to start sooner. Anyone with no break left comes first, in the order of their hitches, unless the hitch is far off (question 7).
 2. **Do courses run at weekends and on holidays?** A course is taken to be a run of calendar days, which may start on any day from today on. A coordinator who wants slack can enter a longer course.
 3. **Is a crew-change day offshore?** A hitch of two weeks is 14 days, and its first and last days are both offshore.
 4. **What came before a rotation's first day?** Shore leave. So for someone who is offshore now, the coordinator enters the day that they went out.
 5. **Does a date count before it's verified?** It's used for planning, but it never makes a worker ready.
 6. **Is there one crew, or several?** One. Every coordinator looks after every worker.
-7. **When is a renewal with no break left chased?** Once its hitch is within the time that the list looks ahead. So if its last break passes unused while that hitch is still further off, it leaves the list for a while, and is only under All.
+7. **When is a renewal with no break left chased?** Always, since only a coordinator can make room for it. While its hitch is beyond the time that the list looks ahead, it's at the bottom. So a course that's longer than any of a worker's breaks is listed years ahead. The alternative is to hide it until the hitch is near, which also hides a last break that was missed.
 
 ## Rules that must always hold
 
@@ -36,6 +36,7 @@ The brief is silent on these. Each says what the app does today.
 - If no break is left in time, the course that's shown is the first that fits. Nobody is told that no break is long enough while one is, however far ahead.
 - Nobody is shown as ready unless every certificate that they need is verified and covers their next hitch.
 - The chasing list has every renewal whose last break starts in the time that it looks ahead, in the order of those breaks.
+- A renewal is left off the chasing list only while its last break is still to come.
 
 ### Bookings
 - Only a worker notes or removes their own course, and no other worker can see it.

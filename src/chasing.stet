@@ -1,6 +1,7 @@
 // The coordinator's chasing list, which has a line for each renewal that's coming up.
 import server/backend { Now, Staff, User }
 import ../share/days { Day }
+import ../share/renewal { Plan }
 import ./papers { Paper, Papers }
 import ./roles { Role }
 import ./state { State }
@@ -30,12 +31,17 @@ export query list(staff: Staff, db: State, now: Now, horizon: Horizon) -> Chasin
       }
     }
 
-  claim succeeds and is_in_order(result.chases)
+  claim succeeds and is_in_order(result.chases, days.today(now), horizon)
 
   today = days.today(now)
   crew = papers.of_everyone(db, User.of_staff(staff), today)
   ready = crew.count(worker => worker.readiness is :ready)
-  ChasingList { today, crew_size: crew.size, ready, chases: in_order(due_within(crew, horizon)) }
+  chases = in_order(due_within(crew, horizon), today, horizon)
+  ChasingList { today, crew_size: crew.size, ready, chases }
+}
+
+fn is_far_off(paper: Paper, today: Day, horizon: Horizon) -> Bool {
+  paper.expiry is not none and horizon.days() is some(limit) and paper.plan.due() - today > limit
 }
 
 fn due_within(crew: [Papers], horizon: Horizon) -> List<Chase> {
@@ -45,8 +51,7 @@ fn due_within(crew: [Papers], horizon: Horizon) -> List<Chase> {
   var chases = List<Chase>()
   for worker in crew {
     for paper in worker.papers {
-      is_far_off = horizon.days() is some(limit) and paper.plan.due() - worker.today > limit
-      if is_far_off and paper.expiry is not none { continue }
+      if is_far_off(paper, worker.today, horizon) and paper.plan.renewal is not none { continue }
       installation = worker.posting.installation
       chases.push(Chase { worker_id: worker.worker_id, worker: worker.name, installation, paper })
     }
@@ -55,11 +60,12 @@ fn due_within(crew: [Papers], horizon: Horizon) -> List<Chase> {
   chases
 }
 
-// Says that each paper that's due has a line under its own worker, and that there are no others.
+// Says that each paper that's due, or has no break left, has a line under its own worker, and that
+// there are no others.
 spec fn lists_what_is_due(crew: [Papers], horizon: Horizon, chases: [Chase]) -> Bool {
   (every worker in crew {
     every paper in worker.papers {
-      if is_due(paper, worker.today, horizon) {
+      if is_due(paper, worker.today, horizon) or paper.plan.renewal is none {
         any chase in chases { is_line_for(chase, worker, paper) }
       }
     }
@@ -67,7 +73,8 @@ spec fn lists_what_is_due(crew: [Papers], horizon: Horizon, chases: [Chase]) -> 
     and every chase in chases {
       any worker in crew {
         any paper in worker.papers {
-          is_line_for(chase, worker, paper) and is_due(paper, worker.today, horizon)
+          is_line_for(chase, worker, paper)
+            and (is_due(paper, worker.today, horizon) or paper.plan.renewal is none)
         }
       }
     }
@@ -98,30 +105,40 @@ spec fn is_due(paper: Paper, today: Day, horizon: Horizon) -> Bool {
   }
 }
 
-// Those with no break left come first, by their hitches. The rest go by their last breaks, and a
-// tie goes to the course that has to start sooner.
-spec fn is_in_order(chases: [Chase]) -> Bool {
+// Lines that aren't due yet come last, so that they can't bury those that are.
+spec fn is_in_order(chases: [Chase], today: Day, horizon: Horizon) -> Bool {
   every i in 1..chases.size {
-    (above, below) = (chases[i - 1].paper.plan, chases[i].paper.plan)
-    match (above.renewal, below.renewal) {
-      (none, none) => above.hitch.first <= below.hitch.first
-      (none, some(_)) => true
-      (some(_), none) => false
-      (some(a), some(b)) => a.leave.first < b.leave.first
-        or (a.leave.first == b.leave.first and a.course.first <= b.course.first)
+    (above, below) = (chases[i - 1].paper, chases[i].paper)
+    match (is_due(above, today, horizon), is_due(below, today, horizon)) {
+      (true, false) => true
+      (false, true) => false
+      else => may_precede(above.plan, below.plan)
     }
   }
 }
 
-fn in_order(chases: [Chase]) -> List<Chase> {
-  claim is_permutation(result, chases) and is_in_order(result)
+// Those with no break left come first, by their hitches. The rest go by their last breaks, and a
+// tie goes to the course that has to start sooner.
+spec fn may_precede(above: Plan, below: Plan) -> Bool {
+  match (above.renewal, below.renewal) {
+    (none, none) => above.hitch.first <= below.hitch.first
+    (none, some(_)) => true
+    (some(_), none) => false
+    (some(a), some(b)) => a.leave.first < b.leave.first
+      or (a.leave.first == b.leave.first and a.course.first <= b.course.first)
+  }
+}
 
-  // Once the list reaches someone who has a break left, each later line's break is no earlier.
+fn in_order(chases: [Chase], today: Day, horizon: Horizon) -> List<Chase> {
+  claim is_permutation(result, chases) and is_in_order(result, today, horizon)
+
+  // Once the list reaches someone who has a break left, no line that's due has an earlier one.
   claim every i in 1..result.size {
-    if result[i - 1].paper.plan.renewal is some(earlier) {
+    if is_due(result[i].paper, today, horizon)
+        and result[i - 1].paper.plan.renewal is some(earlier) {
       result[i].paper.plan.renewal is some(later) and earlier.leave.first <= later.leave.first
     }
   }
 
-  chases.sorted_by(chase => chase.paper.plan.order())
+  chases.sorted_by(chase => (is_far_off(chase.paper, today, horizon), chase.paper.plan.order()))
 }
