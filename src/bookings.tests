@@ -1,9 +1,12 @@
+import calls { Edit }
 import tasks
 import test_tabs { css }
 import server/scenarios { wait }
 import ../share/days { date, span }
 import ../share/schedule { change }
 import ./account { joined, signed_in }
+import ./certificates { Certificate }
+import ./crew { Posting, post, posting }
 import ./helpers { Hand, hired, required }
 import ./main { play }
 import ./changes
@@ -71,6 +74,41 @@ test "a course can't run into a later one, but can end the day before" {
     expect book_for(ann, bosiet, each("2027-03-03", "2027-03-04")) fails e
       and e.message == "You have another course on 5 Mar 2027."
     book_for(ann, bosiet, "2027-03-02")
+  })
+}
+
+test "courses that overlap once one is lengthened aren't in time" with test_tabs {
+  play(() => {
+    admin = signed_in("admin")
+    (ann, bosiet, medical) =
+      (hired(admin, "ann"), required(admin, "BOSIET", 3), required(admin, "Medical", 1))
+    book_for(ann, bosiet, "2027-03-02")
+    book_for(ann, medical, "2027-03-05")
+    was = ann.paper(bosiet).certificate
+    longer = Edit.of(was, Certificate { ..was, course_days: 4 })
+    _ = admin.send(Server.certificates.update(bosiet, longer))
+    tab = ann.client.open_tab("/")
+    expect tab.texts(css(".status")) == List.filled(2, Text("Overlaps another course"))
+    tab.click("Remove the booking for Medical")
+    expect tab.texts(css(".status")) == ["Booked in time"]
+  })
+}
+
+test "a course isn't in time if its days were taken while it wasn't needed" {
+  play(() => {
+    admin = signed_in("admin")
+    (ann, medical) = (hired(admin, "ann"), required(admin, "Medical", 1))
+    extra = Certificate { name: "Crane", course_days: 3, is_for_everyone: false }
+    crane = admin.send(Server.certificates.add(extra))
+    rigger = posting("2027-03-10", [(2, 2)])
+    operator = Posting { ..rigger, extra_certificates: [copy crane] }
+    post(admin, ann.id, operator)
+    book_for(ann, crane, "2027-03-02")
+    post(admin, ann.id, rigger)
+    book_for(ann, medical, "2027-03-02")
+    expect ann.paper(medical).booked?.outlook is some(:in_time)
+    post(admin, ann.id, operator)
+    expect not ann.papers().papers.any(it => it.booked?.outlook is some(:in_time))
   })
 }
 
