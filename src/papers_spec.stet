@@ -93,6 +93,17 @@ pub proof fn true_papers_do_no_harm(db: State, today: Day, worker: Worker, shown
     }
   }
 
+  // Nobody is told that a course is in time if they'd have to be on another at once.
+  claim every it in shown.papers {
+    every other in shown.papers {
+      if it.booked is some(Booked { course, outlook: :in_time })
+          and other.booked is some(rival)
+          and other.certificate_id != it.certificate_id {
+        course.last < rival.course.first or rival.course.last < course.first
+      }
+    }
+  }
+
   // Someone who is called ready has a trip that's yet to start, and is ashore again the day after
   // it. Nothing that they need lapses before then, so being offshore now doesn't hide the coming
   // break.
