@@ -40,7 +40,7 @@ The brief is silent on these. Each says what the app does today.
 
 ### Bookings
 - Only a worker notes or removes their own course, and no other worker can see it.
-- A booking is never shown as in time if it overlaps a day offshore or ends too late, even after the rotation changes.
+- A booking is never shown as in time if it overlaps a day offshore or another of the worker's courses, or ends too late, even after a rotation or a certificate changes.
 
 ### The crew
 - Only a coordinator changes a rotation or the list of certificates, or sends a reminder.

@@ -35,7 +35,7 @@ These hold for a worker's papers and the chasing list as the server works them o
 - With no break left, the course that's shown is the first that fits, and there's none only if none ever would.
 - A suggested course never overlaps a day offshore, and never starts in the past.
 - A worker is ready exactly when they need some certificates, and each is verified and lasts through their next hitch. The crew list has every worker, and says the same.
-- A booking is in time exactly when it's all ashore, isn't over, and ends before the hitch.
+- A booking is in time exactly when it's all ashore, isn't over, ends before the hitch, and shares no day with their course for another certificate that they need.
 - The chasing list has a line for each renewal whose last break starts in the time that's chosen, for each with no break left, and for each certificate with no date. It has no others, and whatever it leaves off has a whole break to come (src/chasing.stet).
 - Those with no break left come first, by their hitches. The rest go by their last breaks, and then by when the course has to start. But a dated certificate with no break left comes last while its hitch is beyond the time that's chosen.
 - Each search for a hitch or a break comes to an end.

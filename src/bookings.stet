@@ -10,7 +10,7 @@ import ./certificates
 import ./state { Booking, State }
 
 // A booking is judged afresh each time it's shown, since the rotation or the course may change.
-pub type Outlook = in_time | too_late | clashes | over
+pub type Outlook = in_time | too_late | clashes | double_booked | over
 
 pub data Booked { course: Span, outlook: Outlook }
 
@@ -24,13 +24,22 @@ pub spec fn is_in_time(schedule: Schedule, today: Int, booked: Span, hitch: Span
     and every day in booked.first..=booked.last { not schedule.is_at_sea(day) }
 }
 
-// `hitch` is the first that the certificate won't cover.
-pub fn outlook(schedule: Schedule, today: Day, booked: Span, hitch: Span) -> Outlook {
+// `hitch` is the first that the certificate won't cover, and `others` are their other courses.
+pub fn outlook(
+  schedule: Schedule,
+  today: Day,
+  booked: Span,
+  hitch: Span,
+  others: [Span],
+) -> Outlook {
   // Nobody is reassured by a course that they can't attend, or that ends too late.
-  claim (result is :in_time) == is_in_time(schedule, today, booked, hitch)
+  claim (result is :in_time)
+    == (is_in_time(schedule, today, booked, hitch)
+      and every other in others { other.last < booked.first or booked.last < other.first })
 
   if booked.last < today { return :over }
   if not schedule.is_ashore_for(booked) { return :clashes }
+  if others.any(other => other.overlaps(booked)) { return :double_booked }
   if booked.last < hitch.first { :in_time } else { :too_late }
 }
 

@@ -117,6 +117,7 @@ fn needed_papers(
   next_hitch: Span,
 ) -> List<Paper> {
   proved require access.may_see(user, worker_id)
+  proved require db.workers.row(worker_id) == worker
   claim are_needed(db, worker, result)
   claim every it in result { is_true(db, worker_id, schedule, today, it) }
   claim every it in result {
@@ -132,7 +133,13 @@ fn needed_papers(
     }
   }
 
-  prove every i in 0..needed.size { is_true(db, worker_id, schedule, today, papers[i]) }
+  prove every i in 0..needed.size { saved[i].listed.id == needed[i].id }
+  prove every i in 0..needed.size { is_true(db, worker_id, schedule, today, papers[i]) } by {
+    if saved[i].course is some(course) {
+      finds_other_courses(db, worker_id, worker, saved, saved[i].listed.id, course)
+    }
+  }
+
   prove every i in 0..needed.size { papers[i].certificate_id == needed[i].id }
   prove are_needed(db, worker, papers)
   most_pressing_first(papers)
@@ -173,10 +180,33 @@ fn papers_from(
   today: Day,
   next_hitch: Span,
 ) -> List<Paper> {
-  saved.map(it => paper(worker_id, it, schedule, today, next_hitch))
+  saved.map(
+    it => paper(worker_id, it, other_courses(saved, it.listed.id), schedule, today, next_hitch)
+  )
 }
 
-fn paper(worker_id: Str, saved: Saved, schedule: Schedule, today: Day, next_hitch: Span) -> Paper {
+fn other_courses(saved: [Saved], certificate_id: Str) -> List<Span> {
+  claim every other in result {
+    any it in saved { it.listed.id != certificate_id and it.course == other }
+  }
+
+  claim every it in saved {
+    if it.listed.id != certificate_id and it.course is some(course) {
+      any other in result { other == course }
+    }
+  }
+
+  saved.filter_map(it => if it.listed.id == certificate_id { none } else { it.course })
+}
+
+fn paper(
+  worker_id: Str,
+  saved: Saved,
+  others: [Span],
+  schedule: Schedule,
+  today: Day,
+  next_hitch: Span,
+) -> Paper {
   listed = saved.listed
   declared = saved.declaration.map(it => declarations.shown(worker_id, listed.id, it))
   (expiry, course_days) = (readiness.expiry(declared), listed.certificate.course_days)
@@ -196,7 +226,7 @@ fn paper(worker_id: Str, saved: Saved, schedule: Schedule, today: Day, next_hitc
     },
     booked: saved.course.map(course => Booked {
       course,
-      outlook: bookings.outlook(schedule, today, course, plan.hitch),
+      outlook: bookings.outlook(schedule, today, course, plan.hitch, others),
     }),
     reminded_on: reminders.last_sent(saved.reminder, expiry),
   }

@@ -75,9 +75,23 @@ spec fn is_true(db: State, worker_id: Str, schedule: Schedule, today: Day, shown
       (some(booking), some(Booked { course, outlook })) => course.first
           == booking.starts_on.day_number()
         and course.last == course.first + certificate.course_days - 1
-        and (outlook is :in_time) == bookings.is_in_time(schedule, today, course, shown.plan.hitch)
+        and (outlook is :in_time)
+          == (bookings.is_in_time(schedule, today, course, shown.plan.hitch)
+            and not is_double_booked(db, worker_id, shown.certificate_id, course))
       else => false
     }
+}
+
+// A booking for a certificate that they no longer need isn't shown, and doesn't count.
+spec fn is_double_booked(db: State, worker_id: Str, certificate_id: Str, course: Span) -> Bool {
+  worker = db.workers.row(worker_id) else return false
+  any id: Text {
+    id != certificate_id
+      and is_needed(db, worker, id)
+      and db.certificates.row(id) is some(certificate)
+      and db.booking(worker_id, id) is some(other)
+      and course.first - certificate.course_days < other.starts_on.day_number() <= course.last
+  }
 }
 
 // The harms, in terms of what the coordinator entered and with none of the planning's own words.
@@ -146,4 +160,35 @@ proof fn judged_by_rows(
     })
 
   if not papers.is_empty() { prove is_needed(db, worker, papers[0].certificate_id) }
+}
+
+proof fn finds_other_courses(
+  db: State,
+  worker_id: Str,
+  worker: Worker,
+  saved: [Saved],
+  certificate_id: Str,
+  course: Span,
+) {
+  require db.workers.row(worker_id) == worker
+  require every id: Text {
+    if is_needed(db, worker, id) {
+      any it in saved { it.listed.id == id }
+    }
+  }
+
+  require every it in saved {
+    is_needed(db, worker, it.listed.id) and match (db.booking(worker_id, it.listed.id), it.course) {
+      (none, none) => true
+      (some(booking), some(other)) => other.first == booking.starts_on.day_number()
+        and db.certificates.row(it.listed.id) is some(certificate)
+        and other.last == other.first + certificate.course_days - 1
+      else => false
+    }
+  }
+
+  claim is_double_booked(db, worker_id, certificate_id, course)
+    == any other in other_courses(saved, certificate_id) {
+      other.first <= course.last and course.first <= other.last
+    }
 }

@@ -10,16 +10,17 @@ import ./layout { Field }
 pub fn is_booked_in_time(paper: Paper) -> Bool { paper.booked?.outlook is some(:in_time) }
 
 table describe(outlook: Outlook) -> Str {
-  :in_time  => "Booked in time"
-  :too_late => "Booked, but after the hitch"
-  :clashes  => "Booked on days offshore"
-  :over     => "Course over, new date needed"
+  :in_time       => "Booked in time"
+  :too_late      => "Booked, but after the hitch"
+  :clashes       => "Booked on days offshore"
+  :double_booked => "Overlaps another course"
+  :over          => "Course over, new date needed"
 }
 
 table tone(outlook: Outlook) -> Literal {
-  :in_time              => "success"
-  :over                 => "warning"
-  :too_late or :clashes => "danger"
+  :in_time                                => "success"
+  :over                                   => "warning"
+  :too_late or :clashes or :double_booked => "danger"
 }
 
 pub view BookedCourse(booked: Booked) {
