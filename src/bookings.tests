@@ -155,6 +155,21 @@ test "a new date clears a booking on the course's first day, and not on the day 
   })
 }
 
+test "entering the date that's running out doesn't cost a worker the course that they're on" {
+  play(() => {
+    admin = signed_in("admin")
+
+    // She's offshore from 4 to 17 March.
+    (ann, bosiet) = (hired(admin, "ann", "2027-03-04"), required(admin, "BOSIET", 3))
+    book_for(ann, bosiet, "2027-03-01")
+    wait(24h)
+    ann.declare(bosiet, each("2027-02-20", "2027-03-16"))
+    expect ann.paper(bosiet).booked?.outlook is some(:in_time)
+    ann.declare(bosiet, "2027-03-17")
+    expect ann.paper(bosiet).booked is none
+  })
+}
+
 test "someone on the last course that fits isn't told that they're too late" with test_tabs {
   play(() => {
     admin = signed_in("admin")
