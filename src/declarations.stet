@@ -3,6 +3,7 @@ import calls { Edit, Seen }
 import server/backend { Now, Staff, Tx, User }
 import server/private_rows { Private }
 import ../share/days { PlanDate }
+import ../share/schedule { is_rostered }
 import ./access
 import ./bookings
 import ./state { Declaration, Reason, Review, State, Verdict }
@@ -54,6 +55,17 @@ export mutation declare(
   claim if succeeds and (old db).booking(user.id, certificate_id) is some(booking) {
     is_used = was?.expires_on != result and booking.starts_on.day_number() <= days.today(now)
     db.booking(user.id, certificate_id) == if is_used { none } else { some(booking) }
+  }
+
+  // Nobody loses a course while their date would still run out before they're next back ashore.
+  claim if succeeds
+      and (old db).booking(user.id, certificate_id) is some(booking)
+      and db.booking(user.id, certificate_id) is none {
+    db.workers.row(user.id) is some(saved) and result is some(date) and any day: Int {
+      booking.starts_on.day_number() <= day <= date.day_number()
+        and is_rostered(saved.rotation, saved.changes, day)
+        and not is_rostered(saved.rotation, saved.changes, day + 1)
+    }
   }
 
   // Their other papers are left alone.
