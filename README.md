@@ -41,7 +41,7 @@ These hold for a worker's papers and the chasing list as the server works them o
 - Each search for a hitch or a break comes to an end.
 
 These hold whenever the request is accepted:
-- Declaring saves the date that was sent. It keeps a verification only if the date is the same, and clears a booking exactly when the date is new and the course has begun.
+- Declaring saves the date that was sent. It keeps a verification only if the date is the same, and clears a booking exactly when the course has begun, and the date is new and covers the hitch after it.
 - Verifying or sending back is done to the date that the coordinator was shown, and to no other.
 - A course that's noted is all ashore, and doesn't start in the past.
 - Declaring, or noting or removing a course, leaves the dates and bookings for other certificates alone.

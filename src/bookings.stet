@@ -3,6 +3,7 @@ import calls { Seen }
 import server/backend { Now, User }
 import server/private_rows { Private }
 import ../share/days { Day, PlanDate, Span, starting }
+import ../share/renewal
 import ../share/schedule { Schedule, is_rostered }
 import ../share/wording
 import ./access
@@ -109,9 +110,18 @@ export mutation cancel(user: User, edit db: State, certificate_id: Text, seen: S
   db.bookings.remove((user.id, certificate_id))
 }
 
-// A new expiry date is taken to come from a course that has begun. One that's still ahead stays.
-pub fn clear_if_begun(edit db: State, user: User, certificate_id: Str, today: Day) {
-  if course(db, user, user.id, certificate_id) is some(booked) and booked.first <= today {
+// A new expiry date is taken to come from a course that has begun, unless it doesn't even cover the
+// hitch that follows. Then it's most likely the old certificate's, entered late.
+pub fn clear_if_renewed(
+  edit db: State,
+  user: User,
+  certificate_id: Str,
+  schedule: Schedule,
+  today: Day,
+  expiry: Day,
+) {
+  booked = course(db, user, user.id, certificate_id) else return
+  if booked.first <= today and renewal.covers(expiry, schedule.hitch_from(booked.first)) {
     db.bookings.remove((user.id, certificate_id))
   }
 }

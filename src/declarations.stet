@@ -51,9 +51,15 @@ export mutation declare(
         }
   }
 
-  // A booking goes exactly when a new date is declared on or after the course's first day.
+  // A booking goes exactly when a new date is declared on or after the course's first day, and
+  // covers the hitch that follows.
   claim if succeeds and (old db).booking(user.id, certificate_id) is some(booking) {
-    is_used = was?.expires_on != result and booking.starts_on.day_number() <= days.today(now)
+    first = booking.starts_on.day_number()
+    is_used = was?.expires_on != result
+      and first <= days.today(now)
+      and db.workers.row(user.id) is some(saved)
+      and result is some(date)
+      and saved.schedule().hitch_from(first).last <= date.day_number()
     db.booking(user.id, certificate_id) == if is_used { none } else { some(booking) }
   }
 
@@ -72,11 +78,18 @@ export mutation declare(
   claim db.declarations.differs_only_at((old db).declarations, (user.id, certificate_id))
   claim db.bookings.differs_only_at((old db).bookings, (user.id, certificate_id))
 
-  _ = access.holder(db, user, certificate_id)
+  worker = access.holder(db, user, certificate_id)
   saved = find(db, user, user.id, certificate_id)
   expires_on = change.over(saved?.expires_on) else fail calls.invalid("Enter the expiry date.")
   if saved?.expires_on != expires_on {
-    bookings.clear_if_begun(edit db, user, certificate_id, days.today(now))
+    bookings.clear_if_renewed(
+      edit db,
+      user,
+      certificate_id,
+      worker.schedule(),
+      days.today(now),
+      expires_on.day_number(),
+    )
   }
 
   stays_verified = saved is some(it) and it.expires_on == expires_on and it.is_verified()
