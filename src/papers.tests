@@ -142,6 +142,23 @@ test "a worker who is offshore is told which renewals come too late" with test_t
   })
 }
 
+test "a renewal with no break left isn't called hopeless, and doesn't hide the next"
+    with test_tabs {
+  play(() => {
+    admin = signed_in("admin")
+
+    // She's ashore from 17 to 23 March, and then for four weeks from 7 April.
+    ann = hired(admin, "ann", "2027-03-03", [(2, 1), (2, 4)])
+    ann.declare(required(admin, "Crane", 10), "2027-03-20")
+    ann.declare(required(admin, "Medical", 1), "2027-03-20")
+    expect ann.client.open_tab("/").texts(css(".reasons p")) == [
+      "Not verified yet: Crane, Medical",
+      "No break left in time to renew: Crane",
+      "Next to renew: Medical, by the break of 17–23 Mar 2027",
+    ]
+  })
+}
+
 test "a newcomer has no papers, and a worker can't open another's" with test_tabs {
   play(() => {
     admin = signed_in("admin")
