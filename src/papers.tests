@@ -2,6 +2,7 @@ import calls { Seen }
 import test_tabs { css, role }
 import server/scenarios { becomes_true, wait }
 import ../share/days { span }
+import ../share/wording
 import ./account { joined, signed_in }
 import ./bookings { book_for }
 import ./crew { post, posting }
@@ -156,6 +157,35 @@ test "a renewal with no break left isn't called hopeless, and doesn't hide the n
       "No break left in time to renew: Crane",
       "Next to renew: Medical, by the break of 17–23 Mar 2027",
     ]
+  })
+}
+
+type FewWeeks = Int where 1 <= it <= 3
+type CourseLength = Int where 1 <= it <= 25
+type DaysToSpare = Int where 0 <= it <= 60
+
+test "the verdict agrees with the plans, whatever they are" (
+  weeks_ashore: (FewWeeks, FewWeeks),
+  held: [(CourseLength, DaysToSpare); 3],
+) with test_tabs {
+  set_time_limit(2m)
+  play(() => {
+    admin = signed_in("admin")
+    ann = hired(admin, "ann", "2027-03-03", [(2, weeks_ashore.0), (2, weeks_ashore.1)])
+    for i, (course_days, to_spare) in held {
+      expiry = days.date_of(ann.papers().next_hitch.last + to_spare)
+      ann.declare(required(admin, "Ticket {i}", course_days), "{expiry}")
+    }
+
+    (papers, tab) = (ann.papers().papers, ann.client.open_tab("/"))
+    advice = tab.texts(css(".reasons p")).filter(line => line.contains("to renew")).join("\n")
+    soonest = papers.filter_map(it => it.plan.renewal?.leave).min_by(leave => leave.first)
+    if soonest is some(leave) { expect advice.contains(wording.span(leave)) }
+    stranded = papers.filter(it => it.plan.renewal is none)
+    expect stranded.all(it => advice.contains(it.certificate.name))
+    said = tab.texts(css(".reasons p, .renewal dd")).join("\n")
+    expect said.lower_ascii().contains("no break is long enough")
+      == stranded.any(it => it.late_course is none)
   })
 }
 
