@@ -51,16 +51,17 @@ pub view Verdict(papers: Papers) {
 
 // Being ready for one hitch mustn't hide a renewal that's needed for the one after.
 view NextRenewal(papers: List<Paper>) {
-  paper = papers.first_where(it => not is_booked_in_time(it)) else return
+  unbooked = papers.filter(it => not is_booked_in_time(it))
+  stranded = unbooked.filter(it => it.plan.renewal is none)
 
-  <p>
-    <strong>"Next to renew: "</strong>
-    if paper.plan.renewal is some(renewal) {
+  <Reason label="No break left in time to renew" papers={stranded}/>
+  if unbooked.first_where(it => it.plan.renewal is not none) is some(paper)
+      and paper.plan.renewal is some(renewal) {
+    <p>
+      <strong>"Next to renew: "</strong>
       "{paper.certificate.name}, by the break of {wording.span(renewal.leave)}"
-    } else {
-      "{paper.certificate.name}, which no break is long enough for"
-    }
-  </p>
+    </p>
+  }
 }
 
 view Reason(label: Str, papers: List<Paper>) {
