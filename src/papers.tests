@@ -247,6 +247,42 @@ test "a worker is told when courses share a break, and whether they fit" with te
   })
 }
 
+test "courses fit a shared break only in the days that bookings leave free" with test_tabs {
+  play(() => {
+    admin = signed_in("admin")
+    ann = hired(admin, "ann")
+    (bosiet, crane) = (required(admin, "BOSIET", 3), required(admin, "Crane", 5))
+    for id in [copy bosiet, copy crane] { ann.declare(id, "2027-03-15") }
+    book_for(ann, bosiet, "2027-03-04")
+    tab = ann.client.open_tab("/")
+    expect tab.texts(css(".shared-break")) == [
+      "2 courses share the break of 1–9 Mar 2027: Crane, BOSIET. They take 8 days of its 9, but a booked course may have to move to make room.",
+    ]
+    tab.close()
+
+    // Only the last day of this one is left.
+    ann.client.send(Server.bookings.cancel(bosiet, Seen.of(span("2027-03-04", "2027-03-06"))))
+    book_for(ann, crane, "2027-03-01")
+    wait(96h)
+    expect ann.client.open_tab("/").texts(css(".shared-break")) == [
+      "2 courses share the break of 5–9 Mar 2027: Crane, BOSIET. They take 4 days of its 5, so book them on different days.",
+    ]
+  })
+}
+
+test "a course that's too late for its own hitch still takes days from a break" with test_tabs {
+  play(() => {
+    admin = signed_in("admin")
+    (ann, crane) = (hired(admin, "ann", "2027-02-24"), required(admin, "Crane", 12))
+    ann.declare(crane, "2027-03-05")
+    ann.declare(required(admin, "BOSIET", 3), "2027-03-30")
+    book_for(ann, crane, "2027-03-10")
+    expect ann.client.open_tab("/").texts(css(".shared-break")) == [
+      "2 courses share the break of 10–23 Mar 2027: Crane, BOSIET. They take 15 days of its 14, so they won't all fit.",
+    ]
+  })
+}
+
 test "a certificate on its last day isn't expired, and only a near break is amber" with test_tabs {
   play(() => {
     admin = signed_in("admin")
