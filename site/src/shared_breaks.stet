@@ -1,5 +1,6 @@
 // Each certificate is planned by itself, so several may count on the same break. This says so.
 import ../../share/days { Day, Span }
+import ../../share/packing
 import ../../share/wording
 import ../../src/papers { Paper }
 import ./booking { is_booked_in_time }
@@ -9,12 +10,18 @@ pub view SharedBreaks(papers: List<Paper>, today: Day) {
     sharing = papers.filter(paper => counts_on(paper, leave))
     if sharing.size < 2 { continue }
     names = sharing.map(paper => paper.certificate.name).join(", ")
-    needed = sharing.sum(paper => Int(paper.certificate.course_days))
-    fits = needed <= leave.size()
+    lengths = sharing
+      .filter(paper => unbooked_break(paper) == leave)
+      .map(paper => Int(paper.certificate.course_days))
+    booked = sharing
+      .filter(paper => unbooked_break(paper) != leave)
+      .filter_map(paper => paper.booked?.course)
+    load = packing.load(leave, booked, lengths)
+    fits = load.fit is :fits
 
     <p class="alert shared-break" class.warning={fits} class.danger={not fits}>
       <strong>"{sharing.size} courses share the break of {wording.span(leave)}: "</strong>
-      "{names}. They take {needed} days of its {leave.size()}, "
+      "{names}. They take {load.days} days of its {leave.size()}, "
       if fits { "so book them on different days." } else { "so they won't all fit." }
     </p>
   }
