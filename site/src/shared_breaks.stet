@@ -22,9 +22,15 @@ pub view SharedBreaks(papers: List<Paper>, today: Day) {
     <p class="alert shared-break" class.warning={fits} class.danger={not fits}>
       <strong>"{sharing.size} courses share the break of {wording.span(leave)}: "</strong>
       "{names}. They take {load.days} days of its {leave.size()}, "
-      if fits { "so book them on different days." } else { "so they won't all fit." }
+      {advice(load.fit)}
     </p>
   }
+}
+
+table advice(fit: packing.Fit) -> Str {
+  :fits     => "so book them on different days."
+  :split_up => "but a booked course may have to move to make room."
+  :too_many => "so they won't all fit."
 }
 
 // Returns the last breaks of the coming year that have a course still to book.
@@ -44,6 +50,5 @@ fn unbooked_break(paper: Paper) -> Span? {
 }
 
 fn counts_on(paper: Paper, leave: Span) -> Bool {
-  unbooked_break(paper) == leave
-    or (is_booked_in_time(paper) and paper.booked is some(booked) and booked.course.overlaps(leave))
+  unbooked_break(paper) == leave or (paper.booked is some(booked) and booked.course.overlaps(leave))
 }
