@@ -82,6 +82,18 @@ test "a reminder goes to one worker about one certificate, once a day even if it
   })
 }
 
+test "asking for a date doesn't count as a reminder once that date is sent back" {
+  play(() => {
+    admin = signed_in("admin")
+    (ann, bosiet) = (hired(admin, "ann"), required(admin, "BOSIET", 3))
+    admin.send(Server.reminders.send(ann.id, bosiet))
+    ann.declare(bosiet, "2030-03-15")
+    admin.send(Server.declarations.send_back(Seen.of(ann.declared(bosiet)), "Wrong year"))
+    expect ann.paper(bosiet).reminded_on is none
+    admin.send(Server.reminders.send(ann.id, bosiet))
+  })
+}
+
 test "a reminder waits for the mail relay, unless its worker is disabled meanwhile" {
   play(() => {
     admin = signed_in("admin")
