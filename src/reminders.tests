@@ -3,7 +3,7 @@ import tasks
 import test_tabs { css }
 import server/scenarios { checkpoint, last_as_reply, set_peer, wait }
 import ./account { signed_in }
-import ./helpers { hired, required }
+import ./helpers { hired, required, verify }
 import ./main { play }
 import ./people { invited }
 import ./declarations
@@ -91,6 +91,39 @@ test "asking for a date doesn't count as a reminder once that date is sent back"
     admin.send(Server.declarations.send_back(Seen.of(ann.declared(bosiet)), "Wrong year"))
     expect ann.paper(bosiet).reminded_on is none
     admin.send(Server.reminders.send(ann.id, bosiet))
+  })
+}
+
+type Step = remind | declare(is_later: Bool) | verify | send_back
+
+test "a worker is shown as reminded only of what they have to do now" (steps: [Step; 12]) {
+  set_time_limit(2m)
+  play(() => {
+    admin = signed_in("admin")
+    (ann, bosiet) = (hired(admin, "ann"), required(admin, "BOSIET", 3))
+    var to_do = "give a date", last_mailed = ""
+    for i, step in steps {
+      declared = ann.paper(bosiet).declared
+      match step {
+        :remind => {
+          reply = admin.post_call(Server.reminders.send(ann.id, bosiet))
+          expect reply.contains("already been reminded") == (last_mailed == to_do)
+          last_mailed = copy to_do
+        }
+        :declare(is_later) => {
+          expires_on = if is_later { "2031-01-01" } else { "2028-01-01" }
+          ann.declare(bosiet, expires_on)
+          to_do = "renew by {expires_on}"
+        }
+        :verify => if declared is not none { verify(admin, ann, bosiet) }
+        :send_back => if declared is some(shown) {
+          admin.send(Server.declarations.send_back(Seen.of(shown), "Mistake {i}"))
+          to_do = "mend mistake {i}"
+        }
+      }
+
+      expect (ann.paper(bosiet).reminded_on is not none) == (last_mailed == to_do)
+    }
   })
 }
 
