@@ -58,5 +58,5 @@ The brief is silent on these. Each says what the app does today.
 - The chasing list looks 90 days ahead unless the coordinator chooses otherwise. A last break that starts within 60 days is shown in amber.
 - A one-off change puts a worker offshore or ashore for up to a year, whatever their rotation says. It can't overlap another or lie wholly in the past, and it outlasts an edit of the rotation. Days offshore that touch make one hitch.
 - A booking is refused if it starts in the past, or overlaps a day offshore or another of the worker's courses. It goes when they declare a new date after the course has begun, if that date covers the hitch after the course. It doesn't change their readiness or their place on the chasing list.
-- A reminder is an email with the worker's own dates. One can be sent each day for each certificate, or another if the date has changed.
+- A reminder is an email with the worker's own dates. One can be sent each day for each certificate, or another if the date has since changed or been sent back.
 - Each certificate is planned by itself. If several courses count on one break in the coming year, the worker is told how many of its days they take together, and whether they fit around those that are booked.

@@ -228,7 +228,7 @@ fn paper(
       course,
       outlook: bookings.outlook(schedule, today, course, plan.hitch, others),
     }),
-    reminded_on: reminders.last_sent(saved.reminder, expiry),
+    reminded_on: reminders.last_sent(saved.reminder, expiry, saved.declaration?.review),
   }
 }
 

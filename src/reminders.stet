@@ -7,11 +7,13 @@ import ./account
 import ./account_mail
 import ./papers
 import ./reminder_mail
-import ./state { Reminder, State }
+import ./state { Reminder, Review, State }
 
-// A reminder about an earlier expiry date is left out, since that renewal is done with.
-pub fn last_sent(saved: Reminder?, expiry: Day?) -> Day? {
+// A reminder about an earlier expiry date is left out, since that renewal is done with. So is one
+// from before the date was sent back, since the worker has something new to mend.
+pub fn last_sent(saved: Reminder?, expiry: Day?, review: Review?) -> Day? {
   reminder = try saved
+  if review is some(it) and it.verdict is :sent_back(_) and reminder.at < it.at { return none }
   if reminder.expiry == expiry { days.today(reminder.at) } else { none }
 }
 

@@ -115,7 +115,10 @@ test "a worker is shown as reminded only of what they have to do now" (steps: [S
           ann.declare(bosiet, expires_on)
           to_do = "renew by {expires_on}"
         }
-        :verify => if declared is not none { verify(admin, ann, bosiet) }
+        :verify => if declared is some(shown) {
+          verify(admin, ann, bosiet)
+          to_do = "renew by {shown.expires_on}"
+        }
         :send_back => if declared is some(shown) {
           admin.send(Server.declarations.send_back(Seen.of(shown), "Mistake {i}"))
           to_do = "mend mistake {i}"
