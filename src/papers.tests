@@ -224,6 +224,18 @@ test "the timeline draws each bar over the right days" with test_tabs {
   })
 }
 
+test "the keyboard reaches the dates of each hitch on the timeline" with test_tabs {
+  play(() => {
+    tab = hired(signed_in("admin"), "ann").client.open_tab("/")
+    tab.focus("1 year")
+    for hitch in ["10–23 Mar 2027", "7–20 Apr 2027"] {
+      tab.press("tab")
+      wait(1s)
+      expect tab.texts(css("[role=tooltip]")) == ["Offshore {hitch}"]
+    }
+  })
+}
+
 test "a worker is told when courses share a break, and whether they fit" with test_tabs {
   play(() => {
     admin = signed_in("admin")
