@@ -236,6 +236,22 @@ test "the keyboard reaches the dates of each hitch on the timeline" with test_ta
   })
 }
 
+test "nothing about a worker's papers is told only to a mouse" with test_tabs {
+  play(() => {
+    admin = signed_in("admin")
+    (ann, bosiet) = (hired(admin, "ann"), required(admin, "BOSIET", 3))
+    ann.declare(bosiet, "2027-04-19")
+    book_for(ann, bosiet, "2027-03-02")
+
+    // The cards write out what these bars stand for.
+    repeated = ".last-break, .missed, .cover"
+    for tab in [ann.client.open_tab("/"), admin.open_tab("/crew/{ann.id}")] {
+      expect tab.count(css("main :is([data-tip], [title]):not(button, [tabindex='0'], {repeated})"))
+        == 0
+    }
+  })
+}
+
 test "a worker is told when courses share a break, and whether they fit" with test_tabs {
   play(() => {
     admin = signed_in("admin")
