@@ -121,7 +121,7 @@ view Cell(member: Member, field: Str, today: Day) {
       </small>
     </div>
     "weeks" => <div class="strip">
-      <HitchLane hitches={member.hitches} window={starting(today, 84)}/>
+      <HitchLane hitches={member.hitches} window={starting(today, 84)} takes_focus={false}/>
     </div>
     "next_hitch" => <div class="two-lines next">
       <span>{wording.span(member.next_hitch)}</span>

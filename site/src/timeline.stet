@@ -54,10 +54,17 @@ view Months(window: Span) {
   </div>
 }
 
-pub view HitchLane(hitches: List<Span>, window: Span) {
+// A list of workers leaves its bars out of the tab order, since each row links to a whole timeline.
+pub view HitchLane(hitches: List<Span>, window: Span, takes_focus: Bool = true) {
   <div class="lane">
     for hitch in hitches key hitch.first {
-      <Mark class="hitch" label="Offshore {wording.span(hitch)}" span={hitch} window={window}/>
+      <Mark
+        class="hitch"
+        label="Offshore {wording.span(hitch)}"
+        span={hitch}
+        window={window}
+        tabindex={if takes_focus { 0 }}
+      />
     }
   </div>
 }
