@@ -45,7 +45,7 @@ These hold whenever the request is accepted:
 - Verifying or sending back is done to the date that the coordinator was shown, and to no other.
 - A course that's noted is all ashore, and doesn't start in the past.
 - Declaring, or noting or removing a course, leaves the dates and bookings for other certificates alone.
-- Saving a rotation saves the one that was sent, and keeps the one-off changes.
+- Saving a rotation saves the one that was sent, with just the listed certificates that were ticked, and keeps the one-off changes.
 
 These keep each worker's papers private:
 - Another worker's rotation, dates, bookings and reminders make no difference to what a worker is sent, even as a refusal, when they load their account or papers, declare a date, or note or remove a course (src/privacy.stet).

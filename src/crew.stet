@@ -44,6 +44,16 @@ export mutation save(
       and saved.changes == ((old db).workers.row(id)?.changes else [])
   }
 
+  // They need just the listed certificates that were ticked, so nobody is called ready without one.
+  claim if succeeds {
+    db.workers.row(id) is some(saved)
+      and change.over((old db).workers.row(id).map(it => posting_of(it))) is some(sent)
+      and every ticked: Text {
+        saved.extra_certificates.has(ticked)
+          == (sent.extra_certificates.has(ticked) and db.certificates.row(ticked) is not none)
+      }
+  }
+
   posting = change.over(hand(db, id).posting) else fail calls.invalid("Enter a rotation.")
   if tx.members.get(id)?.disabled == true {
     fail calls.invalid("Their account is disabled. Enable it under People first.")

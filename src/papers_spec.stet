@@ -55,6 +55,9 @@ spec fn is_true(db: State, worker_id: Str, schedule: Schedule, today: Day, shown
   is_sent_back = saved?.review?.verdict is some(:sent_back(_))
   shown.certificate.name == certificate.name
     and shown.certificate.course_days == certificate.course_days
+    and (if shown.declared is some(it) {
+      it.worker_id == worker_id and it.certificate_id == shown.certificate_id
+    })
     and shown.declared?.expires_on == saved?.expires_on
     and (shown.declared?.status is some(:verified)) == (saved?.review?.verdict is some(:verified))
     and (shown.declared?.status is some(:sent_back)) == is_sent_back
