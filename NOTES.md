@@ -6,10 +6,12 @@ The brief is silent on these. Each says what the app does today.
 1. **Which date orders the chasing list?** The first day of the last break, counting a break that's under way from today. Ties go to the course that has to start sooner. Anyone with no break left comes first, in the order of their hitches, unless the hitch is far off (question 7).
 2. **Do courses run at weekends and on holidays?** A course is taken to be a run of calendar days, which may start on any day from today on. A coordinator who wants slack can enter a longer course.
 3. **Is a crew-change day offshore?** A hitch of two weeks is 14 days, and its first and last days are both offshore.
-4. **What came before a rotation's first day?** Shore leave. So for someone who is offshore now, the coordinator enters the day that they went out.
-5. **Does a date count before it's verified?** It's used for planning, but it never makes a worker ready.
+4. **What came before a rotation's first day?** Shore leave. So for someone who is offshore now, the coordinator enters the day that they went out. An edit replaces the whole rotation, so entering next season's early drops every hitch before it, and a course can be suggested on those days. The form warns only if they're offshore today. The alternative is to keep the old rotation until the new one starts.
+5. **Does a date count before it's verified?** It's used for planning, but it never makes a worker ready. So a worker who enters a distant date leaves the chasing list, and is only under To verify. That also goes for saving a date again after it was sent back, and the coordinator isn't shown that it was refused before. The alternative is to chase until a date is verified.
 6. **Is there one crew, or several?** One. Every coordinator looks after every worker.
 7. **When is a renewal with no break left chased?** Always, since only a coordinator can make room for it. While its hitch is beyond the time that the list looks ahead, it's at the bottom. So a course that's longer than any of a worker's breaks is listed years ahead. The alternative is to hide it until the hitch is near, which also hides a last break that was missed.
+8. **May a coordinator who goes offshore edit their own rotation?** Yes, and which certificates they need. So they can make themselves ready, though they can't verify their own dates. The alternative is to have a colleague do it.
+9. **Does a verification outlast renaming its certificate?** Yes, so that mending a typo costs nothing. But renaming H2S to BOSIET shows its holders as verified for BOSIET. The alternative is to verify them all again.
 
 ## Rules that must always hold
 

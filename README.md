@@ -63,10 +63,10 @@ These keep each worker's papers private:
 - The queue of dates to verify, the timeline's hitches, the order of a worker's own papers, the names on each list, and that no line comes twice.
 - That every other route keeps users apart, and that a worker is refused by those for coordinators.
 - What happens with lost replies, restarts and people acting at once.
-- Reminders and other mail, and everything that the page shows.
+- Reminders and other mail, including whom they go to, and everything that the page shows.
 - A crew of 400 with 12 certificates each, on the built server.
 
-Plans are also compared with a slow, plain model.
+Plans, and whether courses fit in one break, are also compared with slow, plain models.
 
 ## The code
 - share/ has the calendar and the planning, as pure functions. Start at share/schedule.stet and share/renewal.stet.
