@@ -83,6 +83,7 @@ fn cycle_of(turns: Turns) -> List<Place> {
       cycle.size > 0 and cycle[0] is :offshore and cycle[cycle.size - 1] is :ashore
     }
 
+    // The turns so far are laid out in full, so adding the next can't change their weeks.
     invariant every i in 0..done { weeks_in(turns[..i]) + turns[i].weeks_offshore <= cycle.size }
     invariant every week in 0..cycle.size {
       (cycle[week] is :offshore)

@@ -161,10 +161,9 @@ proof fn judged_by_rows(
         and declared.status is :verified
         and declared.expires_on.day_number() >= hitch.last
     })
-
-  if not papers.is_empty() { prove is_needed(db, worker, papers[0].certificate_id) }
 }
 
+// Looking for an overlap among the fetched courses gives the same answer as among the saved rows.
 proof fn finds_other_courses(
   db: State,
   worker_id: Str,

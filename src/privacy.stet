@@ -94,7 +94,6 @@ pub fn mine_tells_nothing(db: State, secret: Secret, user: User, now: Now) -> Pr
   if db.workers.get(user.id) is some(worker) {
     saved = papers.fetch_all(db, user, user.id, worker)
     other_saved = papers.fetch_all(other, user, user.id, worker)
-    prove every i in 0..saved.size { identical(saved[i], other_saved[i]) }
     prove identical(saved, other_saved)
   }
 
