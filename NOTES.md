@@ -3,15 +3,8 @@
 ## Open questions
 The brief is silent on these. Each says what the app does today.
 
-1. **Which date orders the chasing list?** The first day of the last break, counting a break that's under way from today. Ties go to the course that has to start sooner. Anyone with no break left comes first, in the order of their hitches, unless the hitch is far off (question 7).
-2. **Do courses run at weekends and on holidays?** A course is taken to be a run of calendar days, which may start on any day from today on. A coordinator who wants slack can enter a longer course.
-3. **Is a crew-change day offshore?** A hitch of two weeks is 14 days, and its first and last days are both offshore.
 4. **What came before a rotation's first day?** Shore leave. So for someone who is offshore now, the coordinator enters the day that they went out. An edit replaces the whole rotation, so entering next season's early drops every hitch before it, and a course can be suggested on those days. The form warns only if they're offshore today. The alternative is to keep the old rotation until the new one starts.
 5. **Does a date count before it's verified?** It's used for planning, but it never makes a worker ready. So a worker who enters a distant date leaves the chasing list, and is only under To verify. That also goes for saving a date again after it was sent back, and the coordinator isn't shown that it was refused before. The alternative is to chase until a date is verified.
-6. **Is there one crew, or several?** One. Every coordinator looks after every worker.
-7. **When is a renewal with no break left chased?** Always, since only a coordinator can make room for it. While its hitch is beyond the time that the list looks ahead, it's at the bottom. So a course that's longer than any of a worker's breaks is listed years ahead. The alternative is to hide it until the hitch is near, which also hides a last break that was missed.
-8. **May a coordinator who goes offshore edit their own rotation?** Yes, and which certificates they need. So they can make themselves ready, though they can't verify their own dates. The alternative is to have a colleague do it.
-9. **Does a verification outlast renaming its certificate?** Yes, so that mending a typo costs nothing. But renaming H2S to BOSIET shows its holders as verified for BOSIET. The alternative is to verify them all again.
 
 ## Rules that must always hold
 
@@ -50,13 +43,20 @@ The brief is silent on these. Each says what the app does today.
 
 ## Other rules that a user would notice
 - Today is the date in Trinidad, wherever the server or the reader is.
+- There's one crew, and every coordinator looks after every worker.
+- A coordinator who goes offshore may edit their own rotation, and which certificates they need. So they can make themselves ready, though they can't verify their own dates.
+- A crew-change day is offshore. A hitch of two weeks is 14 days, including its first and its last.
+- A course is a run of calendar days, weekends and holidays included, and may start on any day from today on.
 - A rotation is a cycle of one to four hitches. Each hitch and each break lasts from 1 to 26 weeks, and a course from 1 to 90 days. Dates lie in the years 2000 to 2099.
-- A certificate is needed by everyone, or by the workers for whom a coordinator ticks it. No two have the same name. Removing one deletes every date and booking for it, and editing one keeps them.
+- A certificate is needed by everyone, or by the workers for whom a coordinator ticks it. No two have the same name. Removing one deletes every date and booking for it, and editing one keeps them, with their verifications, even if it's renamed. The form that edits one says so, and that a different certificate should be added separately.
 - Taking someone off the crew, or disabling their account, deletes their rotation and keeps what they've declared.
 - A coordinator can send a date back with a reason, even one that's verified. It then counts as no date, until the worker saves it again or corrects it.
 - Saving a verified date unchanged keeps its verification.
 - A worker's next hitch is the first that starts today or later.
 - A certificate with no date covers nothing, so it's on the chasing list from the start, however short a time that looks ahead.
+- The chasing list goes by the first day of each last break, counting one that's under way from today. Ties go to the course that has to start sooner.
+- A renewal with no break left is always chased. Those come first, in the order of their hitches, but one is at the bottom while its hitch is beyond the time that the list looks ahead.
+- To verify lists every waiting date for a certificate that a worker needs, with those who go out soonest first.
 - The chasing list looks 90 days ahead unless the coordinator chooses otherwise. A last break that starts within 60 days is shown in amber.
 - A one-off change puts a worker offshore or ashore for up to a year, whatever their rotation says. It can't overlap another or lie wholly in the past, and it outlasts an edit of the rotation. Days offshore that touch make one hitch.
 - A booking is refused if it starts in the past, or overlaps a day offshore or another of the worker's courses. It goes when they declare a new date after the course has begun, if that date covers the hitch after the course. It doesn't change their readiness or their place on the chasing list.
