@@ -51,6 +51,23 @@ test "a worker can't add a certificate" {
   })
 }
 
+test "a renamed certificate keeps its verifications, as its form says" with test_tabs {
+  play(() => {
+    admin = signed_in("admin")
+    (ann, h2s) = (hired(admin, "ann"), required(admin, "H2S", 3))
+    ann.declare(h2s, "2027-04-19")
+    verify(admin, ann, h2s)
+    (before, tab) = (ann.declared(h2s), admin.open_tab("/certificates"))
+    tab.click("Edit H2S")
+    expect tab.texts(css("dialog p")) == [
+      "Its dates and verifications stay, even if you rename it. For a different certificate, add that one separately.",
+    ]
+    tab.type("Name", "H2S Alive")
+    tab.click("Save")
+    expect ann.paper(h2s).certificate.name == "H2S Alive" and ann.declared(h2s) == before
+  })
+}
+
 test "a longer course moves the last day to start, and keeps verifications" with test_tabs {
   play(() => {
     admin = signed_in("admin")

@@ -27,6 +27,9 @@ pub view CertificateEditor(listed: Listed, on.close) {
 
   <dialog.Dialog aria-label="Edit certificate" on.close={on.close()}>
     <h2>"Edit certificate"</h2>
+    <p class="muted">
+      "Its dates and verifications stay, even if you rename it. For a different certificate, add that one separately."
+    </p>
     <form
       edits={edit @draft}
       key={listed.id}
