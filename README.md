@@ -38,6 +38,7 @@ These hold for a worker's papers and the chasing list as the server works them o
 - A booking is in time exactly when it's all ashore, isn't over, ends before the hitch, and shares no day with their course for another certificate that they need.
 - The chasing list has a line for each renewal whose last break starts in the time that's chosen, for each with no break left, and for each certificate with no date. It has no others, and whatever it leaves off has a whole break to come (src/chasing.stet).
 - Those with no break left come first, by their hitches. The rest go by their last breaks, and then by when the course has to start. But a dated certificate with no break left comes last while its hitch is beyond the time that's chosen.
+- To verify has every waiting date for a certificate that a worker needs, and no others, in the order of the days on which those workers next go out (src/overview.stet).
 - Each search for a hitch or a break comes to an end.
 
 These hold whenever the request is accepted:
@@ -60,7 +61,7 @@ These keep each worker's papers private:
 ## What's only tested
 - That a valid request is accepted, and the other refusals, such as for courses or one-off changes that overlap, and a certificate's name that's taken.
 - Adding and removing one-off changes, editing certificates, leaving the crew, accounts and roles.
-- The queue of dates to verify, the timeline's hitches, the order of a worker's own papers, the names on each list, and that no line comes twice.
+- The timeline's hitches, the order of a worker's own papers, the names on each list, and that no line comes twice.
 - That every other route keeps users apart, and that a worker is refused by those for coordinators.
 - What happens with lost replies, restarts and people acting at once.
 - Reminders and other mail, including whom they go to, and everything that the page shows.

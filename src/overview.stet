@@ -62,10 +62,47 @@ pub data Waiting {
   may_review: Bool,
 }
 
-// Those who go offshore soonest come first.
 export query to_verify(staff: Staff, db: State, now: Now) -> List<Waiting> {
+  // Every date that waits has a line.
+  claim succeeds
+    and if staff.role >= Role.coordinator.rank() {
+      every worker_id: Text, certificate_id: Text {
+        if is_waiting(db, worker_id, certificate_id) {
+          any it in result {
+            it.declared.worker_id == worker_id and it.declared.certificate_id == certificate_id
+          }
+        }
+      }
+    }
+
+  // There are no other lines, and those who go offshore soonest come first.
+  claim succeeds and every it in result { is_true(db, days.today(now), it) }
+  claim succeeds
+    and every i in 1..result.size { result[i - 1].next_hitch.first <= result[i].next_hitch.first }
+
+  lines = waiting_in(papers.of_everyone(db, User.of_staff(staff), days.today(now)))
+  prove every it in lines { is_true(db, days.today(now), it) }
+  lines.sorted_by(waiting => waiting.next_hitch.first)
+}
+
+fn waiting_in(whole: [Papers]) -> List<Waiting> {
+  claim every worker in whole {
+    every paper in worker.papers {
+      if paper.declared?.status is some(:waiting) {
+        any it in result { paper.declared == it.declared }
+      }
+    }
+  }
+
+  claim every it in result {
+    it.declared.status is :waiting and any worker in whole {
+      it.next_hitch == worker.next_hitch
+        and any paper in worker.papers { paper.declared == it.declared }
+    }
+  }
+
   var found = List<Waiting>()
-  for worker in papers.of_everyone(db, User.of_staff(staff), days.today(now)) {
+  for worker in whole {
     for paper in worker.papers {
       if paper.declared is some(declared) and declared.status is :waiting {
         found.push(Waiting {
@@ -80,5 +117,21 @@ export query to_verify(staff: Staff, db: State, now: Now) -> List<Waiting> {
     }
   }
 
-  found.sorted_by(waiting => waiting.next_hitch.first)
+  found
+}
+
+spec fn is_waiting(db: State, worker_id: Str, certificate_id: Str) -> Bool {
+  db.workers.row(worker_id) is some(worker)
+    and papers.is_needed(db, worker, certificate_id)
+    and db.declaration(worker_id, certificate_id) is some(saved)
+    and saved.review is none
+}
+
+// Says that the line has a date that waits, and that worker's own next hitch.
+spec fn is_true(db: State, today: Day, line: Waiting) -> Bool {
+  Declared { worker_id, certificate_id, expires_on, .. } = line.declared
+  is_waiting(db, worker_id, certificate_id)
+    and db.declaration(worker_id, certificate_id)?.expires_on == expires_on
+    and db.workers.row(worker_id) is some(worker)
+    and worker.schedule().is_next_hitch(today, line.next_hitch)
 }

@@ -1,6 +1,7 @@
 import test_tabs { css }
 import server/scenarios { becomes_true }
 import ./account { joined, signed_in }
+import ./bookings { book_for }
 import ./crew { post, posting }
 import ./helpers { Hand, hired, required, verify }
 import ./main { play }
@@ -36,6 +37,29 @@ test "waiting dates are listed by next hitch, and go once they're decided" with 
     own.click("Change the date of BOSIET")
     own.click("Save the date of BOSIET")
     expect becomes_true(10s, () => tab.texts(css("tbody .name")) == ["ann"])
+  })
+}
+
+test "a date waits to be verified even if its course is booked" with test_tabs {
+  play(() => {
+    admin = signed_in("admin")
+    (anil, h2s) = (hired(admin, "anil"), required(admin, "H2S", 3))
+    anil.declare(h2s, "2027-04-15")
+    book_for(anil, h2s, "2027-04-04")
+    expect admin.open_tab("/verify").texts(css("tbody :is(.name, strong)"))
+      == ["anil", "15 Apr 2027"]
+  })
+}
+
+test "whoever goes out first is verified first, even if they come back last" with test_tabs {
+  play(() => {
+    admin = signed_in("admin")
+    h2s = required(admin, "H2S", 3)
+    hired(admin, "anil").declare(h2s, "2027-04-15")
+    hired(admin, "keston", "2027-03-05", [(4, 4)]).declare(h2s, "2028-04-15")
+    tab = admin.open_tab("/verify")
+    expect tab.texts(css("tbody .name")) == ["keston", "anil"]
+    expect tab.texts(css("tbody .two-lines > span")) == ["5 Mar – 1 Apr 2027", "10–23 Mar 2027"]
   })
 }
 

@@ -24,7 +24,7 @@ pub spec fn are_true(db: State, today: Day, shown: Papers) -> Bool {
     and every it in shown.papers { is_true(db, shown.worker_id, schedule, today, it) }
 }
 
-spec fn is_needed(db: State, worker: Worker, certificate_id: Str) -> Bool {
+pub spec fn is_needed(db: State, worker: Worker, certificate_id: Str) -> Bool {
   db.certificates.row(certificate_id) is some(certificate)
     and (certificate.is_for_everyone or worker.extra_certificates.has(certificate_id))
 }
