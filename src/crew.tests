@@ -1,5 +1,6 @@
 import test_tabs { css }
 import server/scenarios { TestClient }
+import ../share/days { span }
 import ../share/schedule { rotation }
 import ./account { signed_in }
 import ./bookings { book_for }
@@ -152,5 +153,19 @@ test "nobody is taken off the crew by a coordinator who hasn't seen their new ro
     seen = Seen.of(admin.send(Server.crew.one(ann.id)))
     post(admin, ann.id, posting("2027-03-17", [(2, 2)]))
     expect admin.send(Server.crew.remove(seen)) fails e and e.code == "changed_elsewhere"
+  })
+}
+
+// ## Changing a rotation
+
+test "next season's rotation leaves this season's hitches, and the course before them" {
+  play(() => {
+    admin = signed_in("admin")
+    (anil, h2s) = (hired(admin, "anil"), required(admin, "H2S", 3))
+    anil.declare(h2s, "2027-04-15")
+    verify(admin, anil, h2s)
+    post(admin, anil.id, posting("2027-05-19", [(3, 3)]))
+    expect anil.paper(h2s).plan.renewal?.course == span("2027-04-04", "2027-04-06")
+    expect anil.paper(h2s).plan.hitch == span("2027-04-07", "2027-04-20")
   })
 }
