@@ -1,7 +1,7 @@
 // The crew list: each worker's job and rotation, which coordinators enter.
 import calls { Edit, Seen }
 import server/backend { Staff, Tx }
-import ../share/schedule { Rotation }
+import ../share/schedule { Rotation, is_rostered }
 import ./account
 import ./state { Label, State, Worker }
 
@@ -42,6 +42,16 @@ export mutation save(
       and change.over((old db).workers.row(id).map(it => posting_of(it)))?.rotation
         == saved.rotation
       and saved.changes == ((old db).workers.row(id)?.changes else [])
+  }
+
+  // Entering a rotation changes no day before its first.
+  claim if succeeds and (old db).workers.row(id) is some(was) {
+    db.workers.row(id) is some(saved) and every day: Int {
+      if day < saved.rotation.starts_on.day_number() {
+        is_rostered(saved.rotation, saved.changes, day)
+          == is_rostered(was.rotation, was.changes, day)
+      }
+    }
   }
 
   // They need just the listed certificates that were ticked, so nobody is called ready without one.
