@@ -2,7 +2,7 @@ import ./days { date, day, span }
 import ./schedule { Change, Place, Rotation, Turn, change, rotation }
 
 // Offshore 10 to 23 March, 7 to 20 April, 5 to 18 May and so on.
-fn two_and_two() -> Schedule { Schedule(rotation("2027-03-10", [(2, 2)]), []) }
+fn two_and_two() -> Schedule { Schedule([rotation("2027-03-10", [(2, 2)])], []) }
 
 fn plan_on(today: Str, schedule: Schedule, expiry: Str, course_days: Int) -> Plan {
   plan(schedule, day(today), day(expiry), course_days)
@@ -23,7 +23,7 @@ test "the course ends on the last day of the break before that hitch" {
 
 test "a break that's too short is passed over for an earlier one" {
   // Ashore 10 to 30 March, and then only 14 to 20 April.
-  uneven = Schedule(rotation("2027-03-03", [(1, 3), (2, 1)]), [])
+  uneven = Schedule([rotation("2027-03-03", [(1, 3), (2, 1)])], [])
   expect plan_on("2027-03-01", uneven, "2027-04-25", 7).renewal?.leave
     == span("2027-04-14", "2027-04-20")
   expect plan_on("2027-03-01", uneven, "2027-04-25", 8).renewal?.leave
@@ -49,13 +49,18 @@ test "a course that's longer than every break is never suggested" {
 
 test "a long course is found in a vacation that's more than four years away" {
   schedule =
-    Schedule(rotation("2027-03-10", [(2, 2)]), [change(:ashore, "2032-01-01", "2032-01-31")])
+    Schedule([rotation("2027-03-10", [(2, 2)])], [change(:ashore, "2032-01-01", "2032-01-31")])
   expect earliest_course(schedule, day("2027-03-01"), 31) == span("2031-12-24", "2032-01-23")
 }
 
 test "the first course that fits can be in the last break of the longest cycle" {
-  schedule = Schedule(rotation("2027-03-01", [(26, 12), (26, 12), (26, 12), (26, 13)]), [])
+  schedule = Schedule([rotation("2027-03-01", [(26, 12), (26, 12), (26, 12), (26, 13)])], [])
   expect earliest_course(schedule, day("2027-03-01"), 90) == span("2029-11-05", "2030-02-02")
+}
+
+test "a long course is found in a rotation that starts years from now" {
+  schedule = Schedule([rotation("2027-03-01", [(2, 2)]), rotation("2031-01-01", [(1, 5)])], [])
+  expect earliest_course(schedule, day("2027-03-01"), 31) == span("2031-01-08", "2031-02-07")
 }
 
 type Few = Int where 1 <= it <= 3
@@ -91,6 +96,7 @@ fn plan_by_hand(schedule: Schedule, today: Day, expiry: Day?, course_days: Int) 
 test "plans match those made by hand" (
   turn: (Few, Few),
   other_turn: (Few, Few),
+  changeover: (Offset, Few, Few)?,
   departures: [(Place, Offset, Length); 3],
   days_in: Offset,
   expires_in: Offset?,
@@ -104,7 +110,12 @@ test "plans match those made by hand" (
   })
 
   weeks: [(Int, Int)] = [(turn.0, turn.1), (other_turn.0, other_turn.1)]
-  schedule = Schedule(rotation("2027-01-20", weeks), changes)
+  var rotations: List<Rotation> = [rotation("2027-01-20", weeks)]
+  if changeover is some((offset, on, off)) {
+    rotations.push(rotation("{days.date_of(day("2027-01-21") + offset)}", [(on, off)]))
+  }
+
+  schedule = Schedule(rotations, changes)
   (today, expiry) = (start + days_in, expires_in.map(offset => start + 2 * offset))
   expect plan(schedule, today, expiry, course_days)
     == plan_by_hand(schedule, today, expiry, course_days)

@@ -12,7 +12,8 @@ pub const max_turns = 4
 
 pub type Turns = List<Turn> where 1 <= it.size <= max_turns, "A rotation has from 1 to 4 hitches."
 
-// The turns repeat for good, from a first day offshore. Most rotations have just one.
+// The turns repeat from a first day offshore, until another rotation takes over. Most have just
+// one.
 pub data Rotation { starts_on: PlanDate, turns: Turns }
 
 pub type Place = offshore | ashore
@@ -39,29 +40,51 @@ spec fn is_moved(changes: [Change], place: Place, day: Int) -> Bool {
   }
 }
 
-// Whether what the coordinator entered puts the worker offshore on this day.
-pub spec fn is_rostered(rotation: Rotation, changes: [Change], day: Int) -> Bool {
-  days_in = day - rotation.starts_on.day_number()
-  is_usual = days_in >= 0
-    and is_week_offshore(rotation.turns, days_in / 7 % max(1, weeks_in(rotation.turns)))
+spec fn Rotation.is_offshore(self, day: Int) -> Bool {
+  days_in = day - @starts_on.day_number()
+  days_in >= 0 and is_week_offshore(@turns, days_in / 7 % max(1, weeks_in(@turns)))
+}
+
+// Whether what the coordinator entered puts the worker offshore on this day. A rotation counts
+// until a later one starts.
+pub spec fn is_rostered(rotations: [Rotation], changes: [Change], day: Int) -> Bool {
+  is_usual = any i in 0..rotations.size {
+    rotations[i].is_offshore(day)
+      and every later in i + 1..rotations.size { day < rotations[later].starts_on.day_number() }
+  }
+
   is_moved(changes, :offshore, day) or (is_usual and not is_moved(changes, :ashore, day))
 }
 
-// Every cycle begins offshore and ends ashore, so the searches below always end.
+// A rotation, laid out week by week. It begins offshore and ends ashore.
+type Cycle { start: Day, weeks: List<Place> }
+  claim @weeks.size > 0 and @weeks[0] is :offshore and @weeks[@weeks.size - 1] is :ashore
+
+fn Cycle.new(rotation: Rotation) -> Cycle {
+  claim result.start == rotation.starts_on.day_number()
+  claim every day: Int { result.is_at_sea(day) == rotation.is_offshore(day) }
+
+  Cycle { start: rotation.starts_on.day_number(), weeks: cycle_of(rotation.turns) }
+}
+
+spec fn Cycle.is_at_sea(self, day: Int) -> Bool {
+  day >= @start and @weeks.get((day - @start) / 7 % max(1, @weeks.size)) == some(:offshore)
+}
+
+// The last cycle repeats for good, so the searches below always end.
 pub type Schedule {
-  start: Day,
-  cycle: List<Place>,  // one for each week
+  cycles: List<Cycle>,  // one for each rotation
   extra_offshore: List<Span>,
   extra_ashore: List<Span>,
 }
-  claim @cycle.size > 0 and @cycle[0] is :offshore and @cycle[@cycle.size - 1] is :ashore
+  claim @cycles.size > 0
 
-pub fn Schedule.new(rotation: Rotation, changes: [Change]) -> Schedule {
-  claim result.follows(rotation, changes)
+pub fn Schedule.new(rotations: [Rotation], changes: [Change]) -> Schedule {
+  require rotations.size > 0
+  claim result.follows(rotations, changes)
 
   Schedule {
-    start: rotation.starts_on.day_number(),
-    cycle: cycle_of(rotation.turns),
+    cycles: rotations.map(rotation => Cycle(rotation)),
     extra_offshore: changes
       .filter(change => change.place is :offshore)
       .map(change => change.span()),
@@ -97,16 +120,18 @@ fn cycle_of(turns: Turns) -> List<Place> {
   cycle
 }
 
-pub spec fn Schedule.follows(self, rotation: Rotation, changes: [Change]) -> Bool {
-  every day: Int { @is_at_sea(day) == is_rostered(rotation, changes, day) }
+pub spec fn Schedule.follows(self, rotations: [Rotation], changes: [Change]) -> Bool {
+  every day: Int { @is_at_sea(day) == is_rostered(rotations, changes, day) }
 }
 
 // What the claims mean by a day offshore.
 pub spec fn Schedule.is_at_sea(self, day: Int) -> Bool {
   is_added = any span in @extra_offshore { span.first <= day <= span.last }
   is_excused = any span in @extra_ashore { span.first <= day <= span.last }
-  is_usual =
-    day >= @start and @cycle.get((day - @start) / 7 % max(1, @cycle.size)) == some(:offshore)
+  is_usual = any i in 0..@cycles.size {
+    @cycles[i].is_at_sea(day) and every later in i + 1..@cycles.size { day < @cycles[later].start }
+  }
+
   is_added or (is_usual and not is_excused)
 }
 
@@ -114,8 +139,14 @@ pub fn Schedule.is_offshore(self, day: Day) -> Bool {
   claim result == @is_at_sea(day)
 
   if @extra_offshore.any(span => span.has(day)) { return true }
-  if day < @start or @extra_ashore.any(span => span.has(day)) { return false }
-  @cycle[(day - @start) / 7 % @cycle.size] is :offshore
+  if @extra_ashore.any(span => span.has(day)) { return false }
+  for cycle in reverse @cycles {
+    if day >= cycle.start {
+      return cycle.weeks[(day - cycle.start) / 7 % cycle.weeks.size] is :offshore
+    }
+  }
+
+  false
 }
 
 pub fn Schedule.is_ashore_for(self, span: Span) -> Bool {
@@ -137,14 +168,15 @@ pub spec fn Schedule.repeats(self, span: Span) -> Bool {
   }
 }
 
-// Returns a whole cycle that starts no sooner than `from`, and after every one-off change.
+// Returns a whole cycle of the last rotation, no sooner than `from` and after every one-off change.
 pub fn Schedule.repeating_cycle(self, from: Day) -> Span {
   claim from <= result.first <= result.last and @repeats(result)
 
-  var first = max(from, @start)
+  latest = @cycles[@cycles.size - 1]
+  var first = max(from, latest.start)
   for span in @extra_offshore { first = max(first, span.last + 1) }
   for span in @extra_ashore { first = max(first, span.last + 1) }
-  days.starting(first, 7 * @cycle.size)
+  days.starting(first, 7 * latest.weeks.size)
 }
 
 // A hitch is a run of days offshore, with a day ashore at each end.

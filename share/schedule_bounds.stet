@@ -13,14 +13,15 @@ spec fn Schedule.before_all_hitches(self) -> Int {
     if @is_at_sea(day) { day >= result }
   }
 
-  min(@start, -reach(@extra_offshore))
+  -reach(@extra_offshore + @cycles.map(cycle => Span { first: cycle.start, last: cycle.start }))
 }
 
 // The first day of a cycle that starts well after `day`, and after every one-off change.
 spec fn Schedule.later_crew_change(self, day: Int) -> Int {
   claim result > day + 1 and @is_at_sea(result) and not @is_at_sea(result - 1)
 
-  settled = max(max(day, @start), max(reach(@extra_offshore), reach(@extra_ashore)))
-  cycles = settled - @start + 1
-  @start + 7 * @cycle.size * cycles
+  latest = @cycles[@cycles.size - 1]
+  settled = max(max(day, latest.start), max(reach(@extra_offshore), reach(@extra_ashore)))
+  cycles = settled - latest.start + 1
+  latest.start + 7 * latest.weeks.size * cycles
 }

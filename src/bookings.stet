@@ -4,7 +4,7 @@ import server/backend { Now, User }
 import server/private_rows { Private }
 import ../share/days { Day, PlanDate, Span, starting }
 import ../share/renewal
-import ../share/schedule { Schedule, is_rostered }
+import ../share/schedule { Schedule }
 import ../share/wording
 import ./access
 import ./certificates
@@ -57,9 +57,7 @@ export mutation book(
       and starts_on.day_number() >= days.today(now)
       and db.workers.row(user.id) is some(saved)
       and every day: Int {
-        if is_on_course(db, user.id, certificate_id, day) {
-          not is_rostered(saved.rotation, saved.changes, day)
-        }
+        if is_on_course(db, user.id, certificate_id, day) { not saved.is_rostered(day) }
       }
   }
 

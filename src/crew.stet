@@ -1,7 +1,7 @@
 // The crew list: each worker's job and rotation, which coordinators enter.
 import calls { Edit, Seen }
 import server/backend { Staff, Tx }
-import ../share/schedule { Rotation, is_rostered }
+import ../share/schedule { Rotation }
 import ./account
 import ./state { Label, State, Worker }
 
@@ -48,8 +48,7 @@ export mutation save(
   claim if succeeds and (old db).workers.row(id) is some(was) {
     db.workers.row(id) is some(saved) and every day: Int {
       if day < saved.rotation.starts_on.day_number() {
-        is_rostered(saved.rotation, saved.changes, day)
-          == is_rostered(was.rotation, was.changes, day)
+        saved.is_rostered(day) == was.is_rostered(day)
       }
     }
   }

@@ -3,7 +3,6 @@ import calls { Edit, Seen }
 import server/backend { Now, Staff, Tx, User }
 import server/private_rows { Private }
 import ../share/days { PlanDate }
-import ../share/schedule { is_rostered }
 import ./access
 import ./bookings
 import ./state { Declaration, Reason, Review, State, Verdict }
@@ -69,8 +68,8 @@ export mutation declare(
       and db.booking(user.id, certificate_id) is none {
     db.workers.row(user.id) is some(saved) and result is some(date) and any day: Int {
       booking.starts_on.day_number() <= day <= date.day_number()
-        and is_rostered(saved.rotation, saved.changes, day)
-        and not is_rostered(saved.rotation, saved.changes, day + 1)
+        and saved.is_rostered(day)
+        and not saved.is_rostered(day + 1)
     }
   }
 

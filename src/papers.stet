@@ -5,7 +5,7 @@ import unicode
 import server/backend { Now, Staff, User }
 import ../share/days { Day, Span, starting }
 import ../share/renewal { Plan }
-import ../share/schedule { Change, Schedule, is_rostered }
+import ../share/schedule { Change, Schedule }
 import ./access
 import ./account
 import ./bookings { Booked }

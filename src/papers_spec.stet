@@ -104,9 +104,7 @@ pub proof fn true_papers_do_no_harm(db: State, today: Day, worker: Worker, shown
   // Nobody is sent on a course in the past, or on a day offshore.
   claim every it in shown.papers {
     every day: Int {
-      if is_suggested(it, day) {
-        day >= today and not is_rostered(worker.rotation, worker.changes, day)
-      }
+      if is_suggested(it, day) { day >= today and not worker.is_rostered(day) }
     }
   }
 
@@ -127,9 +125,9 @@ pub proof fn true_papers_do_no_harm(db: State, today: Day, worker: Worker, shown
   claim if shown.readiness is :ready {
     Span { first, last } = shown.next_hitch
     today <= first <= last
-      and is_rostered(worker.rotation, worker.changes, first)
-      and not is_rostered(worker.rotation, worker.changes, first - 1)
-      and not is_rostered(worker.rotation, worker.changes, last + 1)
+      and worker.is_rostered(first)
+      and not worker.is_rostered(first - 1)
+      and not worker.is_rostered(last + 1)
       and every id: Text {
         if is_needed(db, worker, id) {
           db.declaration(shown.worker_id, id) is some(saved)

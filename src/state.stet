@@ -5,7 +5,7 @@ import server/private_rows { Private }
 import server/saved_state
 import server/store
 import ../share/days { Day, PlanDate }
-import ../share/schedule { Change, Rotation, Schedule }
+import ../share/schedule { Change, Rotation, Schedule, is_rostered }
 import ./roles { Role }
 
 // A form shows the message that follows each `where`.
@@ -39,10 +39,13 @@ pub data Worker {
   changes: List<Change> = [],
 }
 
-pub fn Worker.schedule(self) -> Schedule {
-  claim result.follows(@rotation, @changes)
+// Whether what the coordinator entered puts them offshore on this day.
+pub spec fn Worker.is_rostered(self, day: Int) -> Bool { is_rostered([@rotation], @changes, day) }
 
-  Schedule(@rotation, @changes)
+pub fn Worker.schedule(self) -> Schedule {
+  claim every day: Int { result.is_at_sea(day) == @is_rostered(day) }
+
+  Schedule([@rotation], @changes)
 }
 
 pub type Verdict = verified | sent_back(reason: Reason)

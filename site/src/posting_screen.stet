@@ -105,10 +105,10 @@ view Preview(rotation: Rotation?, saved: Rotation?) {
     <h2>"The first hitches"</h2>
     if rotation is some(entered) {
       year = starting(entered.starts_on.day_number(), 366)
-      hitches = Schedule(entered, []).hitches_in(year)
+      hitches = Schedule([entered], []).hitches_in(year)
       if saved is some(was)
-          and Schedule(was, []).is_offshore(@today)
-          and not Schedule(entered, []).is_offshore(@today) {
+          and Schedule([was], []).is_offshore(@today)
+          and not Schedule([entered], []).is_offshore(@today) {
         <p class="alert warning">
           "Their saved rotation has them offshore today, and this one doesn't. If they're still out, add the rest of this hitch as a one-off change."
         </p>
