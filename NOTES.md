@@ -3,7 +3,6 @@
 ## Open questions
 The brief is silent on these. Each says what the app does today.
 
-4. **What came before a rotation's first day?** Shore leave. So for someone who is offshore now, the coordinator enters the day that they went out. An edit replaces the whole rotation, so entering next season's early drops every hitch before it, and a course can be suggested on those days. The form warns only if they're offshore today. The alternative is to keep the old rotation until the new one starts.
 5. **Does a date count before it's verified?** It's used for planning, but it never makes a worker ready. So a worker who enters a distant date leaves the chasing list, and is only under To verify. That also goes for saving a date again after it was sent back, and the coordinator isn't shown that it was refused before. The alternative is to chase until a date is verified.
 
 ## Rules that must always hold
@@ -27,7 +26,8 @@ The brief is silent on these. Each says what the app does today.
 - A certificate covers a hitch only if it's valid through the hitch's last day.
 - The hitch that's shown for a certificate is the first that it won't fully cover, leaving out those that are over.
 - The break that's shown is the last before that hitch with enough days left for the course.
-- A suggested course never overlaps a day offshore, and never starts in the past.
+- Entering a new rotation changes no day before its first.
+- A suggested course never overlaps a day offshore under the rotation in force that day, and never starts in the past.
 - If no break is left in time, the course that's shown is the first that fits. Nobody is told that no break is long enough while one is, however far ahead.
 - Nobody is shown as ready unless every certificate that they need is verified and covers their next hitch.
 - The chasing list has every renewal whose last break starts in the time that it looks ahead, in the order of those breaks.
@@ -48,8 +48,12 @@ The brief is silent on these. Each says what the app does today.
 - A crew-change day is offshore. A hitch of two weeks is 14 days, including its first and its last.
 - A course is a run of calendar days, weekends and holidays included, and may start on any day from today on.
 - A rotation is a cycle of one to four hitches. Each hitch and each break lasts from 1 to 26 weeks, and a course from 1 to 90 days. Dates lie in the years 2000 to 2099.
+- The days before a worker's first rotation are shore leave. So for someone who is offshore now, the coordinator enters the day that they went out.
+- A coordinator who changes a saved rotation's first day or weeks has to say whether it's a new rotation or a correction. Changing only the position, installation or certificates asks nothing.
+- A new rotation takes over on its first day, and saved rotations that start on or after that day go. A correction does the same in place of the latest rotation, so an only one is replaced whole.
+- Before it's saved, the form shows the coming hitches as they would be, and any rotation that would go.
 - A certificate is needed by everyone, or by the workers for whom a coordinator ticks it. No two have the same name. Removing one deletes every date and booking for it, and editing one keeps them, with their verifications, even if it's renamed. The form that edits one says so, and that a different certificate should be added separately.
-- Taking someone off the crew, or disabling their account, deletes their rotation and keeps what they've declared.
+- Taking someone off the crew, or disabling their account, deletes their rotations and keeps what they've declared.
 - A coordinator can send a date back with a reason, even one that's verified. It then counts as no date, until the worker saves it again or corrects it.
 - Saving a verified date unchanged keeps its verification.
 - A worker's next hitch is the first that starts today or later.
@@ -58,7 +62,8 @@ The brief is silent on these. Each says what the app does today.
 - A renewal with no break left is always chased. Those come first, in the order of their hitches, but one is at the bottom while its hitch is beyond the time that the list looks ahead.
 - To verify lists every waiting date for a certificate that a worker needs, with those who go out soonest first.
 - The chasing list looks 90 days ahead unless the coordinator chooses otherwise. A last break that starts within 60 days is shown in amber.
-- A one-off change puts a worker offshore or ashore for up to a year, whatever their rotation says. It can't overlap another or lie wholly in the past, and it outlasts an edit of the rotation. Days offshore that touch make one hitch.
+- A one-off change puts a worker offshore or ashore for up to a year, whatever any rotation says. It can't overlap another or lie wholly in the past, and it outlasts every edit of the rotations.
+- Days offshore that touch make one hitch, even across a changeover.
 - A booking is refused if it starts in the past, or overlaps a day offshore or another of the worker's courses. It goes when they declare a new date after the course has begun, if that date covers the hitch after the course. It doesn't change their readiness or their place on the chasing list.
 - A reminder is an email with the worker's own dates. One can be sent each day for each certificate, or another if the date has since changed or been sent back.
 - Each certificate is planned by itself. If several courses count on one break in the coming year, the worker is told how many of its days they take together, and whether they fit around those that are booked.

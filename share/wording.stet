@@ -34,3 +34,5 @@ pub fn from_today(today: Day, start: Day) -> Text {
 pub fn rotation(value: Rotation) -> Text {
   value.turns.map(turn => "{turn.weeks_offshore} on, {turn.weeks_ashore} off").join(", then ")
 }
+
+pub fn dated_rotation(value: Rotation) -> Text { "{rotation(value)}, from {date(value.starts_on)}" }

@@ -39,7 +39,7 @@ test "being held over a day uncovers a hitch, even after the rotation is edited"
     (ann, bosiet) = (hired(admin, "ann"), required(admin, "BOSIET", 3))
     ann.declare(bosiet, "2027-03-23")
     admin.send(Server.changes.add(ann.id, change(:offshore, "2027-03-24", "2027-03-24")))
-    post(admin, ann.id, posting("2027-03-10", [(2, 3)]))
+    post(admin, ann.id, posting("2027-03-10", [(2, 3)]), revision: :correction)
     expect ann.paper(bosiet).plan.hitch == span("2027-03-10", "2027-03-24")
     expect ann.papers().readiness is :not_ready
   })

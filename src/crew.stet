@@ -1,40 +1,51 @@
 // The crew list: each worker's job and rotation, which coordinators enter.
 import calls { Edit, Seen }
 import server/backend { Staff, Tx }
-import ../share/schedule { Rotation }
+import ../share/revision { Revision }
+import ../share/schedule { Change, Rotation }
 import ./account
 import ./state { Label, State, Worker }
 
-// `extra_certificates` has the ids of those that they need beyond what everyone does.
+// `extra_certificates` has the ids of those that they need beyond what everyone does. A form can't
+// edit `earlier_rotations`, but having them here stops a save that would drop one unseen.
 pub data Posting {
   position: Label,
   installation: Label,
-  rotation: Rotation,
+  rotation: Rotation,  // the latest
   extra_certificates: List<Text> = [],
+  earlier_rotations: List<Rotation> = [],
 }
 
 // There's no posting for someone who isn't on the crew.
-pub data Hand { key id: Text, name: Text, posting: Posting? }
+pub data Hand { key id: Text, name: Text, posting: Posting?, changes: List<Change> }
 
 pub fn posting_of(worker: Worker) -> Posting {
-  Worker { position, installation, rotation, extra_certificates, .. } = worker
-  Posting { position, installation, rotation, extra_certificates }
+  Worker { position, installation, rotation, extra_certificates, earlier_rotations, .. } = worker
+  Posting { position, installation, rotation, extra_certificates, earlier_rotations }
 }
 
 fn hand(db: State, id: Str) -> Hand {
   if not db.names.has(id) { fail calls.not_found("There's no such person.") }
-  Hand { id, name: account.name_of(db, id), posting: db.workers.get(id).map(it => posting_of(it)) }
+  worker = db.workers.get(id)
+  Hand {
+    id,
+    name: account.name_of(db, id),
+    posting: worker.map(it => posting_of(it)),
+    changes: worker?.changes else [],
+  }
 }
 
 export query one(_: Staff, db: State, id: Text) -> Hand { hand(db, id) }
 
-// Puts someone on the crew, or changes their posting.
+// Puts someone on the crew, or changes their posting. Only changing a saved rotation takes a
+// `revision`.
 export mutation save(
   _: Staff,
   edit db: State,
   edit tx: Tx,
   id: Text,
   change: Edit<Posting?>,
+  revision: Revision? = none,
 ) -> Posting? {
   // The plans go by the rotation that was sent, and the one-off changes outlast it.
   claim if succeeds {
@@ -44,8 +55,10 @@ export mutation save(
       and saved.changes == ((old db).workers.row(id)?.changes else [])
   }
 
-  // Entering a rotation changes no day before its first.
-  claim if succeeds and (old db).workers.row(id) is some(was) {
+  // Entering a new rotation changes no day before its first. Only a correction can.
+  claim if succeeds
+      and revision is not some(:correction)
+      and (old db).workers.row(id) is some(was) {
     db.workers.row(id) is some(saved) and every day: Int {
       if day < saved.rotation.starts_on.day_number() {
         saved.is_rostered(day) == was.is_rostered(day)
@@ -70,10 +83,29 @@ export mutation save(
 
   Posting { position, installation, rotation, .. } = posting
   extra_certificates = posting.extra_certificates.filter(it => db.certificates.has(it))
-  changes = db.workers.get(id)?.changes else []
-  worker = Worker { position, installation, rotation, extra_certificates, changes }
+  was = db.workers.get(id)
+  changes = was?.changes else []
+  earlier_rotations = if was is some(it) { rotations_before(it, rotation, revision) } else { [] }
+  worker = Worker {
+    position,
+    installation,
+    rotation,
+    extra_certificates,
+    changes,
+    earlier_rotations,
+  }
+
   db.workers.put(id, worker)
   posting_of(worker)
+}
+
+fn rotations_before(was: Worker, entered: Rotation, revision: Revision?) -> List<Rotation> {
+  if entered == was.rotation { return was.earlier_rotations }
+  chosen = revision else fail calls.invalid(
+    "Say whether this is a new rotation or a correction.",
+    field: "revision",
+  )
+  chosen.kept(was.rotations(), entered)
 }
 
 // What they've declared is kept, in case they come back.

@@ -1,10 +1,11 @@
 import test_tabs { css }
-import server/scenarios { TestClient }
-import ../share/days { span }
-import ../share/schedule { rotation }
+import server/scenarios { TestClient, kill, start }
+import ../share/schedule { change, rotation }
+import ../share/wording
 import ./account { signed_in }
 import ./bookings { book_for }
 import ./certificates { Certificate }
+import ./changes
 import ./helpers { hired, required, verify }
 import ./main { play }
 import ./people { invited }
@@ -20,9 +21,9 @@ pub fn posting(starts_on: Str, weeks: [(Int, Int)]) -> Posting {
   Posting { position: "Rigger", installation: "Cassia B", rotation: rotation(starts_on, weeks) }
 }
 
-pub fn post(coordinator: TestClient, id: Str, posting: Posting) {
+pub fn post(coordinator: TestClient, id: Str, posting: Posting, revision: Revision? = none) {
   was = coordinator.send(Server.crew.one(id)).posting
-  _ = coordinator.send(Server.crew.save(id, Edit.of(was, some(posting))))
+  _ = coordinator.send(Server.crew.save(id, Edit.of(was, some(posting)), revision))
 }
 
 test "a coordinator enters an uneven rotation, and sees its hitches first" with test_tabs {
@@ -98,14 +99,17 @@ test "a worker leaves the crew when they're taken off it, or disabled" with test
   })
 }
 
-test "a coordinator is warned if a new rotation drops the hitch that's under way" with test_tabs {
+test "a coordinator is warned if a correction drops the hitch that's under way" with test_tabs {
   play(() => {
     (admin, (_, id)) = (signed_in("admin"), invited("ann"))
     post(admin, id, posting("2027-02-24", [(2, 2)]))
     tab = admin.open_tab("/crew/{id}/rotation")
     expect tab.count(css("aside .alert")) == 0
     tab.type("First day offshore", "2027-03-24")
-    expect tab.has_text(css("aside .alert"), "offshore today, and this one doesn't")
+    tab.click("A correction")
+    expect tab.has_text(css("aside .ashore-today"), "offshore today, and this one doesn't")
+    tab.click("A new rotation")
+    expect tab.count(css("aside .alert")) == 0
   })
 }
 
@@ -151,12 +155,23 @@ test "nobody is taken off the crew by a coordinator who hasn't seen their new ro
     admin = signed_in("admin")
     ann = hired(admin, "ann")
     seen = Seen.of(admin.send(Server.crew.one(ann.id)))
-    post(admin, ann.id, posting("2027-03-17", [(2, 2)]))
+    post(admin, ann.id, posting("2027-03-17", [(2, 2)]), revision: :correction)
     expect admin.send(Server.crew.remove(seen)) fails e and e.code == "changed_elsewhere"
   })
 }
 
 // ## Changing a rotation
+
+fn first_hitches(hand: helpers.Hand) -> List<Text> {
+  hand.papers().hitches[..4].map(it => wording.span(it))
+}
+
+// Returns the hitch at risk, the last break and the course.
+fn advice(hand: helpers.Hand, certificate_id: Str) -> List<Text> {
+  plan = hand.paper(certificate_id).plan
+  renewal = plan.renewal else panic("there's a break left")
+  [plan.hitch, renewal.leave, renewal.course].map(it => wording.span(it))
+}
 
 test "next season's rotation leaves this season's hitches, and the course before them" {
   play(() => {
@@ -164,8 +179,82 @@ test "next season's rotation leaves this season's hitches, and the course before
     (anil, h2s) = (hired(admin, "anil"), required(admin, "H2S", 3))
     anil.declare(h2s, "2027-04-15")
     verify(admin, anil, h2s)
-    post(admin, anil.id, posting("2027-05-19", [(3, 3)]))
-    expect anil.paper(h2s).plan.renewal?.course == span("2027-04-04", "2027-04-06")
-    expect anil.paper(h2s).plan.hitch == span("2027-04-07", "2027-04-20")
+    post(admin, anil.id, posting("2027-05-19", [(3, 3)]), revision: :new_rotation)
+    if each(false, true) {
+      kill()
+      start([])
+    }
+
+    expect first_hitches(anil)
+      == ["10–23 Mar 2027", "7–20 Apr 2027", "5 May – 8 Jun 2027", "30 Jun – 20 Jul 2027"]
+    expect anil.papers().readiness is :ready
+    expect advice(anil, h2s) == ["7–20 Apr 2027", "24 Mar – 6 Apr 2027", "4–6 Apr 2027"]
+    expect book_for(anil, h2s, "2027-05-16") fails e
+      and e.message == "You're offshore for some or all of 16–18 May 2027."
+  })
+}
+
+test "the form shows the hitches as they would be, and a rotation that would go" with test_tabs {
+  play(() => {
+    admin = signed_in("admin")
+    (anil, h2s) = (hired(admin, "anil"), required(admin, "H2S", 3))
+    anil.declare(h2s, "2027-04-18")
+    post(admin, anil.id, posting("2027-05-19", [(3, 3)]), revision: :new_rotation)
+    tab = admin.open_tab("/crew/{anil.id}/rotation")
+    tab.type("First day offshore", "2027-04-12")
+    tab.type("Weeks offshore", "1")
+    tab.click("A new rotation")
+    hitches: List<Text> = ["10–23 Mar 2027", "7–18 Apr 2027", "10–16 May 2027", "7–13 Jun 2027"]
+    expect tab.texts(css(".preview span"))[..4] == hitches
+    expect tab.texts(css("aside .alert"))
+      == ["This rotation would go: 3 on, 3 off, from 19 May 2027."]
+
+    tab.click("Save rotation")
+    expect first_hitches(anil) == hitches
+    expect advice(anil, h2s) == ["10–16 May 2027", "19 Apr – 9 May 2027", "7–9 May 2027"]
+  })
+}
+
+test "a one-off change outranks both rotations, in the preview too" with test_tabs {
+  play(() => {
+    admin = signed_in("admin")
+    (anil, h2s) = (hired(admin, "anil"), required(admin, "H2S", 3))
+    anil.declare(h2s, "2027-05-31")
+    admin.send(Server.changes.add(anil.id, change(:ashore, "2027-05-17", "2027-05-20")))
+    tab = admin.open_tab("/crew/{anil.id}/rotation")
+    tab.type("First day offshore", "2027-05-19")
+    tab.type("Weeks offshore", "3")
+    tab.type("Weeks ashore", "3")
+    tab.click("A new rotation")
+    expect tab.texts(css(".preview span"))[2..4] == ["5–16 May 2027", "21 May – 8 Jun 2027"]
+    expect tab.count(css(".preview li")) == 3 + 6
+
+    tab.click("Save rotation")
+    expect first_hitches(anil)[2..] == ["5–16 May 2027", "21 May – 8 Jun 2027"]
+    expect advice(anil, h2s) == ["21 May – 8 Jun 2027", "17–20 May 2027", "18–20 May 2027"]
+  })
+}
+
+test "the form asks what a changed rotation is, and asks nothing about the rest" with test_tabs {
+  play(() => {
+    admin = signed_in("admin")
+    anil = hired(admin, "anil")
+    post(admin, anil.id, posting("2027-05-19", [(3, 3)]), revision: :new_rotation)
+    (before, tab) = (anil.papers().hitches, admin.open_tab("/crew/{anil.id}/rotation"))
+    tab.type("Position", "Medic")
+    tab.type("Installation", "Juniper")
+    expect not tab.is_visible("A correction")
+    (field, saved, other) =
+      each(("First day offshore", "2027-05-19", "2027-05-26"), ("Weeks ashore", "3", "4"))
+    tab.type(field, other)
+    expect tab.is_visible("A correction") and tab.count(css(".preview")) == 0
+    tab.click("Save rotation")
+    expect tab.is_visible("Say whether this is a new rotation or a correction.")
+    expect anil.papers().posting.position == "Rigger"
+
+    tab.click("A correction")
+    tab.type(field, saved)
+    tab.click("Save rotation")
+    expect anil.papers().posting.position == "Medic" and anil.papers().hitches == before
   })
 }

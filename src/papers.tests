@@ -28,7 +28,7 @@ test "a worker is ready once every date is verified and covers the next hitch" {
     verify(admin, ann, medical)
     expect ann.papers().readiness is :ready
 
-    post(admin, ann.id, posting("2027-03-11", [(2, 2)]))
+    post(admin, ann.id, posting("2027-03-11", [(2, 2)]), revision: :correction)
     expect ann.papers().readiness is :not_ready
   })
 }

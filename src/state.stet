@@ -34,18 +34,21 @@ pub data Certificate {
 pub data Worker {
   position: Label,
   installation: Label,
-  rotation: Rotation,
+  rotation: Rotation,  // the latest
   extra_certificates: List<Text> = [],
   changes: List<Change> = [],
+  earlier_rotations: List<Rotation> = [],  // in the order of their first days
 }
 
+pub fn Worker.rotations(self) -> List<Rotation> { @earlier_rotations + [@rotation] }
+
 // Whether what the coordinator entered puts them offshore on this day.
-pub spec fn Worker.is_rostered(self, day: Int) -> Bool { is_rostered([@rotation], @changes, day) }
+pub spec fn Worker.is_rostered(self, day: Int) -> Bool { is_rostered(@rotations(), @changes, day) }
 
 pub fn Worker.schedule(self) -> Schedule {
   claim every day: Int { result.is_at_sea(day) == @is_rostered(day) }
 
-  Schedule([@rotation], @changes)
+  Schedule(@rotations(), @changes)
 }
 
 pub type Verdict = verified | sent_back(reason: Reason)

@@ -3,12 +3,13 @@ import calls
 import editing { Draft }
 import router
 import widgets/dialog
-import ../../share/days { starting }
-import ../../share/schedule { Rotation, Schedule, Turn, max_turns }
+import ../../share/revision { Revision }
+import ../../share/schedule { Rotation, Turn, max_turns }
 import ../../share/wording
 import ../../src/certificates
 import ../../src/crew { Hand }
 import ./layout { Field, Shell }
+import ./rotation_preview { Preview }
 
 const usual_turn = Turn { weeks_offshore: 2, weeks_ashore: 2 }
 
@@ -19,6 +20,9 @@ view PostingScreen(id: Text) at "/crew/{id}/rotation" in Shell {
   var draft = Draft.of(@hand.posting).preset((edit new) => {
     if @hand.posting is none { new.rotation.turns.set([usual_turn]) }
   })
+
+  live entered = @draft.rotation.value()
+  var revision: Revision? = none
 
   <title>"{@hand.name}'s rotation"</title>
   <h1>"{@hand.name}'s rotation"</h1>
@@ -36,7 +40,10 @@ view PostingScreen(id: Text) at "/crew/{id}/rotation" in Shell {
         <Field label="Position" placeholder="Crane operator" value={edit @draft.position} required/>
         <Field label="Installation" value={edit @draft.installation} required/>
       </div>
-      <RotationFields draft={edit @draft.rotation}/>
+      <RotationFields draft={edit @draft.rotation} is_first={@hand.posting is none}/>
+      if @hand.posting is some(saved) and @entered != saved.rotation {
+        <RevisionChoice revision={edit @revision} latest={saved.rotation}/>
+      }
       if not @optional.is_empty() {
         <fieldset>
           <legend>"Certificates beyond what everyone needs"</legend>
@@ -54,14 +61,20 @@ view PostingScreen(id: Text) at "/crew/{id}/rotation" in Shell {
         if @hand.posting is not none { <RemoveButton hand={@hand}/> }
       </footer>
     </form>
-    <Preview rotation={@draft.rotation.value()} saved={@hand.posting?.rotation}/>
+    <Preview hand={@hand} entered={@entered} revision={@revision}/>
   </div>
 }
 
-view RotationFields(edit draft: Draft<Rotation>) {
+view RotationFields(edit draft: Draft<Rotation>, is_first: Bool) {
   <Field
     label="First day offshore"
-    hint="The start of this hitch if they're offshore now, or else of the next. Earlier days count as shore leave."
+    hint={
+      if is_first {
+        "The start of this hitch if they're offshore now, or else of the next. Earlier days count as shore leave."
+      } else {
+        "This is their latest rotation. Change it to enter the next one, or to correct it."
+      }
+    }
     type="date"
     value={edit @draft.starts_on}
     required
@@ -97,35 +110,31 @@ view RotationFields(edit draft: Draft<Rotation>) {
   </div>
 }
 
-// Shows what the form's numbers come to, so that a slip is seen before it's saved.
-view Preview(rotation: Rotation?, saved: Rotation?) {
-  var today = days.today(Clock.now())
-
-  <aside class="stack">
-    <h2>"The first hitches"</h2>
-    if rotation is some(entered) {
-      year = starting(entered.starts_on.day_number(), 366)
-      hitches = Schedule([entered], []).hitches_in(year)
-      if saved is some(was)
-          and Schedule([was], []).is_offshore(@today)
-          and not Schedule([entered], []).is_offshore(@today) {
-        <p class="alert warning">
-          "Their saved rotation has them offshore today, and this one doesn't. If they're still out, add the rest of this hitch as a one-off change."
-        </p>
-      }
-      <ul class="list preview">
-        for hitch in hitches[..min(6, hitches.size)] key hitch.first {
-          <li>
-            <span>{wording.span(hitch)}</span>
-            <small class="end muted">{wording.day_count(hitch.size())}</small>
-          </li>
-        }
-      </ul>
-      <small class="muted">"Both the first and the last day count as offshore."</small>
-    } else {
-      <p class="muted">"Enter a first day and the weeks to see them."</p>
+view RevisionChoice(edit revision: Revision?, latest: Rotation) {
+  <fieldset name="revision">
+    <legend>"Is this a new rotation, or a correction?"</legend>
+    for choice in Revision.all {
+      <label>
+        <input
+          type="radio"
+          name="revision"
+          value={choice.name}
+          checked={@revision == choice}
+          on.change={@revision = choice}
+        />
+        {label(choice)}
+      </label>
     }
-  </aside>
+    <small class="hint">
+      "A new rotation takes over on its first day, and earlier days stay as they are. "
+      "A correction replaces {wording.dated_rotation(latest)}."
+    </small>
+  </fieldset>
+}
+
+table label(revision: Revision) -> Str {
+  :new_rotation => "A new rotation"
+  :correction   => "A correction"
 }
 
 view RemoveButton(hand: Hand) {
@@ -135,7 +144,8 @@ view RemoveButton(hand: Hand) {
     type="button"
     class="ghost danger end"
     on.click={
-      detail = "Their rotation and its one-off changes are deleted. The dates that they've declared are kept."
+      detail =
+        "Their rotations and one-off changes are deleted. The dates that they've declared are kept."
       question = "Take {hand.name} off the crew?"
       if await dialog.confirm(question, detail: detail, accept: "Take off", is_destructive: true) {
         await Server.crew.remove(@decision.seen)
