@@ -108,6 +108,26 @@ fn rotations_before(was: Worker, entered: Rotation, revision: Revision?) -> List
   chosen.kept(was.rotations(), entered)
 }
 
+// The rotation before the latest then runs on.
+export mutation withdraw_rotation(_: Staff, edit db: State, seen: Seen<Hand>) {
+  // Just the rotation that was shown as the latest goes.
+  claim if succeeds {
+    (old db).workers.row(seen.value.id) is some(was)
+      and db.workers.row(seen.value.id) is some(saved)
+      and seen.value.posting?.rotation == was.rotation
+      and saved.rotations() == was.earlier_rotations
+      and saved.changes == was.changes
+      and saved.extra_certificates == was.extra_certificates
+  }
+
+  id = seen.value.id
+  seen.check_unchanged(hand(db, id))
+  var worker = db.workers.get(id) else fail calls.not_found("They aren't on the crew list.")
+  worker.rotation = worker.earlier_rotations.pop()
+    else fail calls.invalid("Their only rotation can't be withdrawn. Correct it instead.")
+  db.workers.put(id, worker)
+}
+
 // What they've declared is kept, in case they come back.
 export mutation remove(_: Staff, edit db: State, seen: Seen<Hand>) {
   id = seen.value.id

@@ -1,5 +1,7 @@
+import tasks
 import test_tabs { css }
-import server/scenarios { TestClient, kill, start }
+import server/scenarios { TestClient, kill, start, wait }
+import ../share/days
 import ../share/schedule { change, rotation }
 import ../share/wording
 import ./account { signed_in }
@@ -256,5 +258,124 @@ test "the form asks what a changed rotation is, and asks nothing about the rest"
     tab.type(field, saved)
     tab.click("Save rotation")
     expect anil.papers().posting.position == "Medic" and anil.papers().hitches == before
+  })
+}
+
+test "the latest rotation can be corrected or withdrawn, and an only one just corrected"
+    with test_tabs {
+  play(() => {
+    admin = signed_in("admin")
+    (anil, h2s) = (hired(admin, "anil"), required(admin, "H2S", 3))
+    anil.declare(h2s, "2027-05-31")
+    post(admin, anil.id, posting("2027-05-19", [(3, 3)]), revision: :new_rotation)
+    expect advice(anil, h2s) == ["5 May – 8 Jun 2027", "21 Apr – 4 May 2027", "2–4 May 2027"]
+
+    tab = admin.open_tab("/crew/{anil.id}/rotation")
+    tab.type("First day offshore", "2027-05-26")
+    tab.click("A correction")
+    expect tab.texts(css(".going")) == ["This rotation would go: 3 on, 3 off, from 19 May 2027."]
+    tab.click("Save rotation")
+    expect first_hitches(anil)[2] == "5–18 May 2027"
+    expect advice(anil, h2s) == ["26 May – 15 Jun 2027", "19–25 May 2027", "23–25 May 2027"]
+
+    tab.visit("/crew/{anil.id}/rotation")
+    tab.click("Withdraw the latest rotation")
+    tab.set_network(each(:ok, :lost_reply(1)))
+    tab.click("Withdraw it")
+    wait(45s)
+    expect advice(anil, h2s) == ["2–15 Jun 2027", "19 May – 1 Jun 2027", "30 May – 1 Jun 2027"]
+
+    tab.visit("/crew/{anil.id}/rotation")
+    expect not tab.is_visible("Withdraw the latest rotation")
+    expect admin.send(withdrawal(admin, anil.id)) fails e
+      and e.message == "Their only rotation can't be withdrawn. Correct it instead."
+    tab.type("First day offshore", "2027-03-17")
+    tab.click("A correction")
+    tab.click("Save rotation")
+    expect wording.span(anil.papers().next_hitch) == "17–30 Mar 2027"
+    expect first_hitches(anil)[0] == "17–30 Mar 2027"
+  })
+}
+
+fn withdrawal(coordinator: TestClient, id: Str) -> calls.ExportCall<()> {
+  Server.crew.withdraw_rotation(Seen.of(coordinator.send(Server.crew.one(id))))
+}
+
+test "two coordinators who withdraw a rotation at once withdraw only that one" {
+  play(() => {
+    coordinators = [signed_in("admin"), invited("cora", :coordinator).0]
+    anil = hired(coordinators[0], "anil")
+    for starts_on in ["2027-05-19", "2027-09-01"] {
+      post(coordinators[0], anil.id, posting(starts_on, [(3, 3)]), revision: :new_rotation)
+    }
+
+    withdrawing = withdrawal(coordinators[0], anil.id)
+    replies = tasks.map_index(2, i => coordinators[i].post_call(withdrawing))
+    expect replies.count(reply => reply.contains("changed_elsewhere")) == 1
+    expect anil.papers().posting.rotation == rotation("2027-05-19", [(3, 3)])
+  })
+}
+
+test "a save doesn't drop an earlier rotation that its coordinator hasn't seen" {
+  play(() => {
+    admin = signed_in("admin")
+    (anil, september) = (hired(admin, "anil"), posting("2027-09-01", [(3, 3)]))
+    post(admin, anil.id, september, revision: :new_rotation)
+    seen = admin.send(Server.crew.one(anil.id)).posting
+    post(admin, anil.id, posting("2027-05-19", [(1, 1)]), revision: :new_rotation)
+    post(admin, anil.id, september, revision: :new_rotation)
+    late = Edit.of(seen, some(posting("2027-04-12", [(1, 3)])))
+    expect admin.send(Server.crew.save(anil.id, late, :new_rotation)) fails e
+      and e.code == "changed_elsewhere"
+  })
+}
+
+type Slot = Int where 0 <= it <= 12
+type FewWeeks = Int where 1 <= it <= 3
+type Step = enter(Revision, Slot, FewWeeks, FewWeeks) | withdraw
+
+// A wall calendar has a square for each day from 1 March 2027, which is true if it's offshore.
+fn drawn_over(calendar: [Bool], first: Int, on: Int, off: Int) -> List<Bool> {
+  List.filled_by(366, day => if day < first {
+    calendar[day]
+  } else {
+    (day - first) % (7 * (on + off)) < 7 * on
+  })
+}
+
+test "the hitches match a wall calendar that each rotation is drawn over" (steps: [Step; 8]) {
+  set_time_limit(2m)
+  play(() => {
+    admin = signed_in("admin")
+    anil = hired(admin, "anil")
+    (today, blank) = (anil.papers().today, List.filled(366, false))
+
+    // Each sheet has a rotation's first day, and the calendar once that was drawn.
+    var sheets: List<(Int, List<Bool>)> = [(9, drawn_over(blank, 9, 2, 2))]
+    for step in steps {
+      match step {
+        :enter(revision, slot, on, off) => {
+          first = 9 + 5 * slot
+          post(
+            admin,
+            anil.id,
+            posting("{days.date_of(today + first)}", [(on, off)]),
+            revision: revision,
+          )
+          if revision is :correction { _ = sheets.pop() }
+          calendar = drawn_over(sheets.last()?.1 else blank, first, on, off)
+          sheets.retain(sheet => sheet.0 < first)
+          sheets.push((first, calendar))
+        }
+        :withdraw => {
+          reply = admin.post_call(withdrawal(admin, anil.id))
+          expect reply.contains("can't be withdrawn") == (sheets.size == 1)
+          if sheets.size > 1 { _ = sheets.pop() }
+        }
+      }
+
+      hitches = anil.papers().hitches
+      expect sheets.last()?.1 == List.filled_by(366, day => hitches.any(it => it.has(today + day)))
+    }
   })
 }

@@ -26,6 +26,9 @@ view PostingScreen(id: Text) at "/crew/{id}/rotation" in Shell {
 
   <title>"{@hand.name}'s rotation"</title>
   <h1>"{@hand.name}'s rotation"</h1>
+  if @hand.posting is some(saved) and saved.earlier_rotations.last() is some(previous) {
+    <Withdrawal hand={@hand} latest={saved.rotation} previous={previous}/>
+  }
   <div class="columns">
     <form
       class="card wide"
@@ -135,6 +138,29 @@ view RevisionChoice(edit revision: Revision?, latest: Rotation) {
 table label(revision: Revision) -> Str {
   :new_rotation => "A new rotation"
   :correction   => "A correction"
+}
+
+view Withdrawal(hand: Hand, latest: Rotation, previous: Rotation) {
+  live decision = calls.deciding_on(hand)
+
+  <div class="row">
+    <span class="muted">
+      "The latest is {wording.dated_rotation(latest)}. It follows {wording.dated_rotation(previous)}."
+    </span>
+    <button
+      class="small"
+      on.click={
+        question = "Withdraw {wording.dated_rotation(latest)}?"
+        detail = "The rotation before it then runs on: {wording.dated_rotation(previous)}."
+        if await dialog.confirm(question, detail: detail, accept: "Withdraw it", is_destructive: true) {
+          await Server.crew.withdraw_rotation(@decision.seen)
+          router.push("/crew")
+        }
+      }
+    >
+      "Withdraw the latest rotation"
+    </button>
+  </div>
 }
 
 view RemoveButton(hand: Hand) {
