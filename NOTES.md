@@ -52,6 +52,7 @@ The brief is silent on these. Each says what the app does today.
 - A coordinator who changes a saved rotation's first day or weeks has to say whether it's a new rotation or a correction. Changing only the position, installation or certificates asks nothing.
 - A new rotation takes over on its first day, and saved rotations that start on or after that day go. A correction does the same in place of the latest rotation, so an only one is replaced whole.
 - The latest rotation can be withdrawn if there's one before it, which then runs on.
+- A worker's papers show the rotation in force and those to come, with their first days.
 - Before it's saved, the form shows the coming hitches as they would be, and any rotation that would go.
 - A certificate is needed by everyone, or by the workers for whom a coordinator ticks it. No two have the same name. Removing one deletes every date and booking for it, and editing one keeps them, with their verifications, even if it's renamed. The form that edits one says so, and that a different certificate should be added separately.
 - Taking someone off the crew, or disabling their account, deletes their rotations and keeps what they've declared.

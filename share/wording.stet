@@ -31,7 +31,7 @@ pub fn from_today(today: Day, start: Day) -> Text {
   }
 }
 
-pub fn rotation(value: Rotation) -> Text {
+fn rotation(value: Rotation) -> Text {
   value.turns.map(turn => "{turn.weeks_offshore} on, {turn.weeks_ashore} off").join(", then ")
 }
 

@@ -199,6 +199,28 @@ test "a newcomer has no papers, and a worker can't open another's" with test_tab
   })
 }
 
+test "papers show the rotation in force and those to come, and the timeline follows"
+    with test_tabs {
+  play(() => {
+    admin = signed_in("admin")
+    ann = hired(admin, "ann", "2026-11-04")
+    for (starts_on, weeks) in [("2027-03-01", 1), ("2027-03-02", 3), ("2027-09-01", 4)] {
+      post(admin, ann.id, posting(starts_on, [(weeks, weeks)]), revision: :new_rotation)
+    }
+
+    for tab in [ann.client.open_tab("/"), admin.open_tab("/crew/{ann.id}")] {
+      expect tab.texts(css(".rotation")) == [
+        "In force: 1 on, 1 off, from 1 Mar 2027",
+        "To come: 3 on, 3 off, from 2 Mar 2027",
+        "To come: 4 on, 4 off, from 1 Sep 2027",
+      ]
+
+      // This hitch has days of three rotations.
+      expect tab.count(role(:img, "Offshore 24 Feb – 22 Mar 2027")) == 1
+    }
+  })
+}
+
 test "the timeline draws each bar over the right days" with test_tabs {
   play(() => {
     admin = signed_in("admin")
@@ -322,7 +344,8 @@ test "a certificate on its last day isn't expired, and only a near break is ambe
     ann.declare(required(admin, "Near", 1), "2027-05-25")
     ann.declare(required(admin, "Far", 1), "2027-06-30")
     tab = ann.client.open_tab("/")
-    expect tab.is_visible("Rigger · Cassia B · 2 on, 3 off") and not tab.is_visible("Expired")
+    expect tab.is_visible("Rigger · Cassia B") and not tab.is_visible("Expired")
+    expect tab.texts(css(".rotation")) == ["To come: 2 on, 3 off, from 16 Apr 2027"]
     expect tab.texts(css(".paper.tone-warning h3")) == ["Medical", "Near"]
     expect tab.count(css(".lane .cover")) == 3 and tab.count(css(".lane .unverified")) == 2
   })

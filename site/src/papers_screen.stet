@@ -50,8 +50,16 @@ view WorkerPapers(id: Text) at "/crew/{id}" in Shell {
 
 view Job(papers: Papers) {
   live posting = papers.posting
+  live rotations = @posting.earlier_rotations + [@posting.rotation]
+  live started = @rotations.count(it => it.starts_on.day_number() <= papers.today)
 
-  <p>"{@posting.position} · {@posting.installation} · {wording.rotation(@posting.rotation)}"</p>
+  <p>"{@posting.position} · {@posting.installation}"</p>
+  for i, rotation in @rotations if i >= @started - 1 key i {
+    <p class="rotation">
+      <strong>if i < @started { "In force: " } else { "To come: " }</strong>
+      {wording.dated_rotation(rotation)}
+    </p>
+  }
 }
 
 view PapersBody(papers: Papers) {
