@@ -2,7 +2,7 @@
 
 A readiness form for offshore crews in Trinidad. It checks each certificate against whole hitches, and finds the last shore leave in which to renew it.
 
-- **A coordinator** lists the certificates, enters each worker's rotation and any one-off changes to it, and verifies their dates. The chasing list says whom to remind first.
+- **A coordinator** lists the certificates, enters each worker's rotations, season by season, and any one-off changes to them, and verifies their dates. The chasing list says whom to remind first.
 - **A worker** declares their expiry dates and notes the courses that they've booked. For each certificate they see the first hitch that it won't cover, and the last break that's long enough for its course.
 
 NOTES.md has the rules, and the questions that the brief left open.
@@ -27,13 +27,13 @@ These hold for every change that the server can save, and are also checked as it
 - Only a coordinator changes a rotation, the list of certificates, the record of reminders or someone else's name.
 - Each date, booking and reminder belongs to the worker that it's about, and none outlasts its certificate.
 
-These hold for a worker's papers and the chasing list as the server works them out, from the saved rotation, one-off changes, dates and bookings, on today's date in Trinidad (src/papers_spec.stet, share/renewal.stet):
+These hold for a worker's papers and the chasing list as the server works them out, from the saved rotations, one-off changes, dates and bookings, on today's date in Trinidad (src/papers_spec.stet, share/renewal.stet):
 - A worker's papers are those for the certificates that they need, and go by their own dates. A date that was sent back counts as none.
 - A certificate covers a hitch exactly when it's valid through the last day.
 - The hitch that's shown is the first, from today on, that the certificate won't fully cover.
 - The break that's shown is the last before that hitch that has room for the course, and there's none only if no course would fit.
 - With no break left, the course that's shown is the first that fits, and there's none only if none ever would.
-- A suggested course never overlaps a day offshore, and never starts in the past.
+- A suggested course never overlaps a day offshore under the rotation in force that day, and never starts in the past.
 - A worker is ready exactly when they need some certificates, and each is verified and lasts through their next hitch. The crew list has every worker, and says the same.
 - A booking is in time exactly when it's all ashore, isn't over, ends before the hitch, and shares no day with their course for another certificate that they need.
 - The chasing list has a line for each renewal whose last break starts in the time that's chosen, for each with no break left, and for each certificate with no date. It has no others, and whatever it leaves off has a whole break to come (src/chasing.stet).
@@ -46,7 +46,9 @@ These hold whenever the request is accepted:
 - Verifying or sending back is done to the date that the coordinator was shown, and to no other.
 - A course that's noted is all ashore, and doesn't start in the past.
 - Declaring, or noting or removing a course, leaves the dates and bookings for other certificates alone.
-- Saving a rotation saves the one that was sent, with just the listed certificates that were ticked, and keeps the one-off changes.
+- Saving a rotation saves the one that was sent, with just the listed certificates that were ticked, and keeps the one-off changes. From its first day on, no other rotation counts.
+- A new rotation changes no day before its first. A correction leaves those days as they'd be with the latest rotation withdrawn.
+- Withdrawing removes the rotation that was shown as the latest, and keeps the other rotations and the one-off changes.
 
 These keep each worker's papers private:
 - Another worker's rotation, dates, bookings and reminders make no difference to what a worker is sent, even as a refusal, when they load their account or papers, declare a date, or note or remove a course (src/privacy.stet).
@@ -60,6 +62,7 @@ These keep each worker's papers private:
 
 ## What's only tested
 - That a valid request is accepted, and the other refusals, such as for courses or one-off changes that overlap, and a certificate's name that's taken.
+- That a changed rotation has to be called new or a correction, and that those which it overtakes are deleted.
 - Adding and removing one-off changes, editing certificates, leaving the crew, accounts and roles.
 - The timeline's hitches, the order of a worker's own papers, the names on each list, and that no line comes twice.
 - That every other route keeps users apart, and that a worker is refused by those for coordinators.
@@ -67,7 +70,7 @@ These keep each worker's papers private:
 - Reminders and other mail, including whom they go to, and everything that the page shows.
 - A crew of 400 with 12 certificates each, on the built server.
 
-Plans, and whether courses fit in one break, are also compared with slow, plain models.
+Plans, the hitches after a run of rotations, and whether courses fit in one break, are also compared with slow, plain models.
 
 ## The code
 - share/ has the calendar and the planning, as pure functions. Start at share/schedule.stet and share/renewal.stet.

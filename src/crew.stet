@@ -2,7 +2,7 @@
 import calls { Edit, Seen }
 import server/backend { Staff, Tx }
 import ../share/revision { Revision }
-import ../share/schedule { Change, Rotation }
+import ../share/schedule { Change, Rotation, is_rostered }
 import ./account
 import ./state { Label, State, Worker }
 
@@ -62,6 +62,24 @@ export mutation save(
     db.workers.row(id) is some(saved) and every day: Int {
       if day < saved.rotation.starts_on.day_number() {
         saved.is_rostered(day) == was.is_rostered(day)
+      }
+    }
+  }
+
+  // From its first day on, the rotation that was sent is the only one that counts.
+  claim if succeeds {
+    db.workers.row(id) is some(saved) and every day: Int {
+      if day >= saved.rotation.starts_on.day_number() {
+        saved.is_rostered(day) == is_rostered([saved.rotation], saved.changes, day)
+      }
+    }
+  }
+
+  // A correction leaves the earlier days as they'd be with the latest rotation withdrawn.
+  claim if succeeds and revision is some(:correction) and (old db).workers.row(id) is some(was) {
+    db.workers.row(id) is some(saved) and every day: Int {
+      if day < saved.rotation.starts_on.day_number() {
+        saved.is_rostered(day) == is_rostered(was.earlier_rotations, was.changes, day)
       }
     }
   }

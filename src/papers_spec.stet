@@ -14,6 +14,7 @@ pub spec fn are_true(db: State, today: Day, shown: Papers) -> Bool {
   worker = db.workers.row(shown.worker_id) else return false
   schedule = worker.schedule()
   shown.today == today
+    and (every day: Int { schedule.is_at_sea(day) == worker.is_rostered(day) })
     and schedule.is_next_hitch(today, shown.next_hitch)
     and (shown.readiness is :ready) == is_ready(db, shown.worker_id, worker, shown.next_hitch)
     and (shown.readiness is :not_ready) == shown.papers.any(it => not it.covers_next_hitch)

@@ -43,7 +43,9 @@ pub data Worker {
 pub fn Worker.rotations(self) -> List<Rotation> { @earlier_rotations + [@rotation] }
 
 // Whether what the coordinator entered puts them offshore on this day.
-pub spec fn Worker.is_rostered(self, day: Int) -> Bool { is_rostered(@rotations(), @changes, day) }
+pub spec fn Worker.is_rostered(self, day: Int) -> Bool {
+  is_rostered(@earlier_rotations + [@rotation], @changes, day)
+}
 
 pub fn Worker.schedule(self) -> Schedule {
   claim every day: Int { result.is_at_sea(day) == @is_rostered(day) }

@@ -56,7 +56,9 @@ view Job(papers: Papers) {
   <p>"{@posting.position} · {@posting.installation}"</p>
   for i, rotation in @rotations if i >= @started - 1 key i {
     <p class="rotation">
-      <strong>if i < @started { "In force: " } else { "To come: " }</strong>
+      <strong>
+        if i < @started { "In force: " } else { "To come: " }
+      </strong>
       {wording.dated_rotation(rotation)}
     </p>
   }

@@ -152,7 +152,12 @@ view Withdrawal(hand: Hand, latest: Rotation, previous: Rotation) {
       on.click={
         question = "Withdraw {wording.dated_rotation(latest)}?"
         detail = "The rotation before it then runs on: {wording.dated_rotation(previous)}."
-        if await dialog.confirm(question, detail: detail, accept: "Withdraw it", is_destructive: true) {
+        if await dialog.confirm(
+          question,
+          detail: detail,
+          accept: "Withdraw it",
+          is_destructive: true,
+        ) {
           await Server.crew.withdraw_rotation(@decision.seen)
           router.push("/crew")
         }
