@@ -1,7 +1,8 @@
 import test_tabs { css }
-import server/scenarios { TestClient, wait }
+import server/scenarios { TestClient, kill, start, wait }
+import ../share/wording
 import ./account { signed_in }
-import ./helpers { hired, required, verify }
+import ./helpers { hired, required, send_back, verify }
 import ./main { play }
 
 with scenarios
@@ -121,5 +122,50 @@ test "a new coordinator is told how to begin, and a worker is kept out" with tes
     tab.reload()
     expect tab.is_visible("Nobody to chase")
     expect ann.client.send(Server.chasing.list(:unlimited)) fails e and e.kind is :forbidden
+  })
+}
+
+// ## While a date waits to be verified
+
+fn last_breaks(admin: TestClient) -> List<Text> {
+  admin.send(Server.chasing.list(:month)).chases
+    .map(it => it.paper.plan.renewal.map(last => wording.span(last.leave)) else "None left")
+}
+
+test "a later date doesn't take a worker off the list until it's verified" {
+  play(() => {
+    admin = signed_in("admin")
+    (anil, h2s) = (hired(admin, "anil"), required(admin, "H2S", 3))
+    anil.declare(h2s, "2027-04-15")
+    verify(admin, anil, h2s)
+    anil.declare(h2s, "2032-04-15")
+    anil.declare(h2s, "2031-04-15")
+    expect last_breaks(admin) == ["24 Mar – 6 Apr 2027"]
+    expect anil.papers().readiness is :unverified
+    expect wording.span(anil.paper(h2s).plan.hitch) == "30 Apr – 13 May 2031"
+
+    anil.declare(h2s, "2027-03-20")
+    expect last_breaks(admin) == ["1–9 Mar 2027"]
+    anil.declare(h2s, "2031-04-15")
+    expect last_breaks(admin) == ["24 Mar – 6 Apr 2027"]
+    verify(admin, anil, h2s)
+    expect last_breaks(admin).is_empty()
+  })
+}
+
+test "saving a date that was sent back doesn't take a worker off the list" {
+  play(() => {
+    admin = signed_in("admin")
+    (anil, h2s) = (hired(admin, "anil"), required(admin, "H2S", 3))
+    anil.declare(h2s, "2031-04-15")
+    expect last_breaks(admin).is_empty()
+    send_back(admin, anil, h2s, "The card says 2027")
+    anil.declare(h2s, "2031-04-15")
+    kill()
+    start([])
+    expect last_breaks(admin) == ["1–9 Mar 2027"]
+    expect admin.send(Server.chasing.list(:month)).chases
+        .map(it => wording.span(it.paper.plan.hitch))
+      == ["10–23 Mar 2027"]
   })
 }

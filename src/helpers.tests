@@ -46,3 +46,7 @@ pub fn Hand.declare(self, certificate_id: Str, expires_on: Str) {
 pub fn verify(coordinator: TestClient, hand: Hand, certificate_id: Str) {
   coordinator.send(Server.declarations.verify(Seen.of(hand.declared(certificate_id))))
 }
+
+pub fn send_back(coordinator: TestClient, hand: Hand, certificate_id: Str, reason: Str) {
+  coordinator.send(Server.declarations.send_back(Seen.of(hand.declared(certificate_id)), reason))
+}
