@@ -1,5 +1,6 @@
 import test_tabs { css }
 import server/scenarios { TestClient, kill, start, wait }
+import ../share/days
 import ../share/wording
 import ./account { signed_in }
 import ./helpers { hired, required, send_back, verify }
@@ -167,5 +168,42 @@ test "saving a date that was sent back doesn't take a worker off the list" {
     expect admin.send(Server.chasing.list(:month)).chases
         .map(it => wording.span(it.paper.plan.hitch))
       == ["10–23 Mar 2027"]
+  })
+}
+
+type Fortnights = Int where 0 <= it <= 30
+type CourseLength = Int where 1 <= it <= 25
+type Verdict = verified | sent_back
+
+// In each round the worker declares a date, which a coordinator may then decide on.
+test "what a decision puts on the list stays there, whatever the worker declares" (
+  course_days: CourseLength,
+  rounds: [(Fortnights, Verdict?); 6],
+) {
+  set_time_limit(2m)
+  play(() => {
+    admin = signed_in("admin")
+    (anil, h2s) =
+      (hired(admin, "anil", "2027-03-10", [(2, 1), (2, 3)]), required(admin, "H2S", course_days))
+    var promised = List<(Horizon, Day)>()
+    for (fortnights, verdict) in rounds {
+      anil.declare(h2s, "{days.date_of(anil.papers().today + 14 * fortnights)}")
+      for (horizon, by) in promised {
+        line = admin.send(Server.chasing.list(horizon)).chases.first()
+        expect line is some(it) and (it.paper.plan.renewal is none or it.paper.plan.due() <= by)
+      }
+
+      match verdict {
+        none => continue
+        some(:verified) => verify(admin, anil, h2s)
+        some(:sent_back) => send_back(admin, anil, h2s, "Wrong year")
+      }
+
+      promised = Horizon.all.filter_map(horizon => {
+        admin.send(Server.chasing.list(horizon)).chases
+          .first()
+          .map(it => (horizon, it.paper.plan.due()))
+      })
+    }
   })
 }
