@@ -20,6 +20,7 @@ The brief is silent on these. Each says what the app does today.
 - Changing a date removes its verification, and changing it back doesn't restore that.
 - Only a coordinator verifies a date or sends it back. They do it in their own name, and never for their own papers.
 - While a date stays the same, nobody can make it unreviewed again, except its worker after it was sent back.
+- The last decision on a worker's certificate is replaced only by a coordinator's next one.
 - A coordinator never verifies a date other than the one that they were shown.
 
 ### Planning
@@ -62,7 +63,7 @@ The brief is silent on these. Each says what the app does today.
 - A certificate with no date covers nothing, so it's on the chasing list from the start, however short a time that looks ahead.
 - The chasing list goes by the first day of each last break, counting one that's under way from today. Ties go to the course that has to start sooner.
 - A renewal with no break left is always chased. Those come first, in the order of their hitches, but one is at the bottom while its hitch is beyond the time that the list looks ahead.
-- To verify lists every waiting date for a certificate that a worker needs, with those who go out soonest first.
+- To verify lists every waiting date for a certificate that a worker needs, with those who go out soonest first. It shows the last decision, the expiry that it was about, and any reason.
 - The chasing list looks 90 days ahead unless the coordinator chooses otherwise. A last break that starts within 60 days is shown in amber.
 - A one-off change puts a worker offshore or ashore for up to a year, whatever any rotation says. It can't overlap another or lie wholly in the past, and it outlasts every edit of the rotations.
 - Days offshore that touch make one hitch, even across a changeover.

@@ -2,6 +2,7 @@ import calls { Edit, Seen }
 import server/access_test { Customer }
 import server/scenarios { TestClient, anonymous }
 import server/two_worlds
+import ../share/days { date }
 import ../share/schedule { change }
 import ./account { joined, signed_in }
 import ./bookings { book_for }
@@ -9,7 +10,7 @@ import ./certificates { Certificate }
 import ./changes
 import ./crew { Posting, post, posting }
 import ./declarations
-import ./helpers { Hand, hired, required, verify }
+import ./helpers { Hand, hired, required, send_back, verify }
 import ./main { play }
 import ./papers
 import ./people { invited }
@@ -54,6 +55,28 @@ test "no other worker can tell what was declared, verified or booked" with scena
 
     book_for(bo, bosiet, "2027-03-02")
     bo.declare(bosiet, "2028-01-01")
+    try_coordinators_calls([bo.client, anonymous()], ann.id)
+  })
+}
+
+test "no other worker can tell that a waiting date was sent back, or why" with scenarios {
+  set_time_limit(5m)
+  two_worlds.run(play, worlds => {
+    admin = signed_in("admin")
+    (ann, bo, h2s) = (hired(admin, "ann"), hired(admin, "bo"), required(admin, "H2S", 3))
+    ann.declare(h2s, "2031-04-15")
+    _ = worlds.secretly(owner: ann.client, outsiders: [bo.client, anonymous()], () => {
+      send_back(admin, ann, h2s, "The card says 2027")
+      ann.client.post_call(
+        Server.declarations.declare(
+          h2s,
+          Edit.of(some(date("2031-04-15")), some(date("2031-04-15"))),
+        )
+      )
+    })
+
+    book_for(bo, h2s, "2027-03-02")
+    bo.declare(h2s, "2028-01-01")
     try_coordinators_calls([bo.client, anonymous()], ann.id)
   })
 }

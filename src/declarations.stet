@@ -9,8 +9,16 @@ import ./state { Declaration, Reason, Review, State, Verdict }
 
 pub type Status = waiting | verified | sent_back
 
+pub data Decided { expires_on: PlanDate, verdict: Verdict }
+
 // A declaration as a coordinator saw it when they decided on it.
-pub data Declared { worker_id: Text, certificate_id: Text, expires_on: PlanDate, status: Status }
+pub data Declared {
+  worker_id: Text,
+  certificate_id: Text,
+  expires_on: PlanDate,
+  status: Status,
+  earlier: Decided?,  // the last decision, if this date is waiting
+}
 
 pub fn find(db: State, user: User, worker_id: Str, certificate_id: Str) -> Declaration? {
   access.row(db.declarations, user, worker_id, certificate_id)
@@ -23,7 +31,9 @@ pub fn shown(worker_id: Str, certificate_id: Str, saved: Declaration) -> Declare
     some(:sent_back(_)) => :sent_back
   }
 
-  Declared { worker_id, certificate_id, expires_on: saved.expires_on, status }
+  earlier =
+    saved.earlier.map(it => Decided { expires_on: it.expires_on, verdict: it.review.verdict })
+  Declared { worker_id, certificate_id, expires_on: saved.expires_on, status, earlier }
 }
 
 // Saving a verified date as it is changes nothing. Saving one that was sent back asks for another
@@ -48,6 +58,11 @@ export mutation declare(
         } else {
           none
         }
+  }
+
+  // The last decision stands, whatever is declared.
+  claim if succeeds {
+    db.declaration(user.id, certificate_id)?.last_decision() == was?.last_decision()
   }
 
   // A booking goes exactly when a new date is declared on or after the course's first day, and
@@ -93,7 +108,8 @@ export mutation declare(
 
   stays_verified = saved is some(it) and it.expires_on == expires_on and it.is_verified()
   if not stays_verified {
-    db.declarations.put((user.id, certificate_id), Private(user.id, Declaration { expires_on }))
+    waiting = Declaration { expires_on, earlier: saved?.last_decision() }
+    db.declarations.put((user.id, certificate_id), Private(user.id, waiting))
   }
 
   expires_on
@@ -138,6 +154,6 @@ fn decide(edit db: State, tx: Tx, user: User, seen: Seen<Declared>, verdict: Ver
     else fail calls.not_found("That declaration is no longer there.")
   seen.check_unchanged(shown(worker_id, certificate_id, saved))
   review = Review { coordinator_id: tx.user_id, at: tx.now, verdict }
-  reviewed = Declaration { expires_on: saved.expires_on, review }
+  reviewed = Declaration { expires_on: saved.expires_on, review, earlier: none }
   db.declarations.put((worker_id, certificate_id), Private(worker_id, reviewed))
 }

@@ -1,9 +1,11 @@
+import calls { Seen }
 import test_tabs { css }
-import server/scenarios { becomes_true }
+import server/scenarios { TestClient, becomes_true, kill, start }
 import ./account { joined, signed_in }
 import ./bookings { book_for }
 import ./crew { post, posting }
-import ./helpers { Hand, hired, required, verify }
+import ./declarations
+import ./helpers { Hand, hired, required, send_back, verify }
 import ./main { play }
 import ./people { invited }
 
@@ -21,7 +23,7 @@ test "waiting dates are listed by next hitch, and go once they're decided" with 
     tab = admin.open_tab("/verify")
     expect tab.texts(css("tbody .name")) == ["bo", "ann"]
     expect tab.texts(css("tbody strong")) == ["1 Jan 2029", "22 Mar 2027"]
-    expect tab.texts(css("tbody .two-lines > *"))
+    expect tab.texts(css("tbody .next > *"))
       == ["5–18 Mar 2027", "10–23 Mar 2027", "This date doesn't cover it"]
     expect tab.texts(css("nav .badge")) == ["2"]
 
@@ -59,7 +61,47 @@ test "whoever goes out first is verified first, even if they come back last" wit
     hired(admin, "keston", "2027-03-05", [(4, 4)]).declare(h2s, "2028-04-15")
     tab = admin.open_tab("/verify")
     expect tab.texts(css("tbody .name")) == ["keston", "anil"]
-    expect tab.texts(css("tbody .two-lines > span")) == ["5 Mar – 1 Apr 2027", "10–23 Mar 2027"]
+    expect tab.texts(css("tbody .next > span")) == ["5 Mar – 1 Apr 2027", "10–23 Mar 2027"]
+  })
+}
+
+test "a waiting date is shown with the last decision, and what that was about" with test_tabs {
+  play(() => {
+    admin = signed_in("admin")
+    (anil, h2s) = (hired(admin, "anil"), required(admin, "H2S", 3))
+    anil.declare(h2s, "2031-04-15")
+    expect last_decisions(admin).is_empty()
+    send_back(admin, anil, h2s, "The card says 2027")
+    anil.declare(h2s, "2031-04-15")
+    kill()
+    start([])
+    expect last_decisions(admin) == ["15 Apr 2031 was sent back: The card says 2027"]
+    anil.declare(h2s, "2027-04-15")
+    expect last_decisions(admin) == ["15 Apr 2031 was sent back: The card says 2027"]
+
+    verify(admin, anil, h2s)
+    anil.declare(h2s, "2032-04-15")
+    anil.declare(h2s, "2033-04-15")
+    expect last_decisions(admin) == ["15 Apr 2027 was verified"]
+  })
+}
+
+fn last_decisions(coordinator: TestClient) -> List<Text> {
+  tab = coordinator.open_tab("/verify")
+  shown = tab.texts(css("tbody .decided"))
+  tab.close()
+  shown
+}
+
+test "a date isn't verified by someone who hasn't seen that it was sent back meanwhile" {
+  play(() => {
+    admin = signed_in("admin")
+    (anil, h2s) = (hired(admin, "anil"), required(admin, "H2S", 3))
+    anil.declare(h2s, "2031-04-15")
+    seen = Seen.of(anil.declared(h2s))
+    send_back(invited("cora", :coordinator).0, anil, h2s, "The card says 2027")
+    anil.declare(h2s, "2031-04-15")
+    expect admin.send(Server.declarations.verify(seen)) fails e and e.code == "changed_elsewhere"
   })
 }
 

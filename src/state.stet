@@ -57,8 +57,18 @@ pub type Verdict = verified | sent_back(reason: Reason)
 
 pub data Review { coordinator_id: Text, at: Moment, verdict: Verdict }
 
-// `expires_on` is the last day on which the certificate is valid.
-pub data Declaration { expires_on: PlanDate, review: Review? = none }
+// A review, with the date that it was about.
+pub data Decision { expires_on: PlanDate, review: Review }
+
+pub data Declaration {
+  expires_on: PlanDate,  // the last day on which the certificate is valid
+  review: Review? = none,
+  earlier: Decision? = none,  // the last decision, while this date waits for its own
+}
+
+pub fn Declaration.last_decision(self) -> Decision? {
+  if @review is some(review) { Decision { expires_on: @expires_on, review } } else { @earlier }
+}
 
 pub fn Declaration.is_verified(self) -> Bool { @review?.verdict is some(:verified) }
 
@@ -171,6 +181,16 @@ pub State is saved_state.Stored {
       reviews_stay,
     )
     proved require kept_reviews_stay
+
+    decisions_stay = declarations.all_changes(before.declarations, (key, was, now) => {
+      inside(now)?.last_decision() == inside(was)?.last_decision()
+        or (is_coordinator and inside(now)?.review is not none)
+        or (now is none and not certificates.has(key.1))
+    })
+
+    kept_decisions =
+      tx.keeps_rule("only a coordinator's next decision replaces the last", decisions_stay)
+    proved require kept_decisions
 
     own_bookings = bookings.all_changes(before.bookings, (key, _, now) => {
       key.0 == tx.user_id or (now is none and not certificates.has(key.1))

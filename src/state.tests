@@ -15,7 +15,9 @@ fn verified_by(coordinator_id: Str) -> Review {
 }
 
 fn declare(edit db: State, worker_id: Str, expires_on: Str, review: Review?) {
-  declaration = Declaration { expires_on: date(expires_on), review }
+  was = inside(db.declarations.get((worker_id, "bosiet")))
+  earlier = if review is none { was?.last_decision() } else { none }
+  declaration = Declaration { expires_on: date(expires_on), review, earlier }
   db.declarations.put((worker_id, "bosiet"), Private(worker_id, declaration))
 }
 
@@ -65,6 +67,7 @@ test "nobody declares a date for someone else" {
   expect not is_allowed(each("bo", "cora"), db => declare(edit db, "ann", "2028-01-01", none))
   expect not is_allowed("cora", db => declare(edit db, "bo", "2028-01-01", none))
   expect not is_allowed(each("bo", "cora"), db => db.declarations.remove(("ann", "bosiet")))
+  expect not is_allowed("bo", db => db.declarations.remove(("cora", "bosiet")))
 }
 
 test "changing a date removes its verification" {
@@ -88,6 +91,18 @@ test "nobody strips the verification from a date that stays" {
 test "only its worker asks for another look at a date that was sent back" {
   expect is_allowed("ed", db => declare(edit db, "ed", "2027-06-01", none))
   expect not is_allowed(each("bo", "cora"), db => declare(edit db, "ed", "2027-06-01", none))
+}
+
+test "only a coordinator's next decision replaces the last" {
+  worker_id = each("ann", "ed")
+  made_up = Decision { expires_on: date("2031-06-01"), review: verified_by("cy") }
+  waiting = Declaration { expires_on: date("2031-06-01"), earlier: each(none, some(made_up)) }
+  expect is_allowed(worker_id, db => declare(edit db, worker_id, "2031-06-01", none))
+  expect not is_allowed(
+    worker_id,
+    db => db.declarations.put((worker_id, "bosiet"), Private(worker_id, waiting)),
+  )
+  expect not is_allowed(worker_id, db => db.declarations.remove((worker_id, "bosiet")))
 }
 
 test "a private row belongs to the worker it's about" {

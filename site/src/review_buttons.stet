@@ -5,8 +5,17 @@ import icons { Icon }
 import widgets/dialog
 import widgets/toasts
 import ../../share/wording
-import ../../src/declarations { Declared }
+import ../../src/declarations { Decided, Declared }
 import ./layout { Field }
+
+pub view LastDecision(decided: Decided) {
+  live date = wording.date(decided.expires_on)
+
+  match decided.verdict {
+    :verified => <small class="decided">"{@date} was verified"</small>
+    :sent_back(reason) => <small class="decided danger">"{@date} was sent back: {reason}"</small>
+  }
+}
 
 // `subject` says whose certificate it is, and which.
 pub view ReviewButtons(declared: Declared, subject: Str) {

@@ -6,7 +6,7 @@ import ../../share/days
 import ../../share/wording
 import ../../src/overview { Waiting }
 import ./layout { Empty, Shell }
-import ./review_buttons { ReviewButtons }
+import ./review_buttons { LastDecision, ReviewButtons }
 
 view VerifyScreen() at "/verify" in Shell {
   live waiting = await Server.overview.to_verify()
@@ -47,7 +47,7 @@ view WaitingTable(waiting: List<Waiting>) {
   live columns = [
     data_table.column("worker", "Worker", cell_class: "wrap"),
     data_table.column("certificate", "Certificate", filter: true, cell_class: "wrap"),
-    data_table.column("expiry", "Valid through", searchable: false),
+    data_table.column("expiry", "Valid through", cell_class: "wrap", searchable: false),
     data_table.column("next_hitch", "Next hitch", searchable: false),
     data_table.column("review", "Decision", has_data: false),
   ]
@@ -62,8 +62,11 @@ view Cell(waiting: Waiting, field: Str) {
   match field {
     "worker" => <a class="name" href="/crew/{waiting.declared.worker_id}">{waiting.worker}</a>
     "certificate" => "{waiting.certificate}"
-    "expiry" => <strong>{wording.date(waiting.declared.expires_on)}</strong>
-    "next_hitch" => <div class="two-lines">
+    "expiry" => <div class="two-lines">
+      <strong>{wording.date(waiting.declared.expires_on)}</strong>
+      if waiting.declared.earlier is some(decided) { <LastDecision decided={decided}/> }
+    </div>
+    "next_hitch" => <div class="two-lines next">
       <span>{wording.span(waiting.next_hitch)}</span>
       if not waiting.covers_next_hitch {
         <small class="danger">"This date doesn't cover it"</small>
