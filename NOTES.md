@@ -1,9 +1,7 @@
 # Notes
 
 ## Open questions
-The brief is silent on these. Each says what the app does today.
-
-5. **Does a date count before it's verified?** It's used for planning, but it never makes a worker ready. So a worker who enters a distant date leaves the chasing list, and is only under To verify. That also goes for saving a date again after it was sent back, and the coordinator isn't shown that it was refused before. The alternative is to chase until a date is verified.
+None.
 
 ## Rules that must always hold
 
@@ -33,6 +31,7 @@ The brief is silent on these. Each says what the app does today.
 - Nobody is shown as ready unless every certificate that they need is verified and covers their next hitch.
 - The chasing list has every renewal whose last break starts in the time that it looks ahead, in the order of those breaks.
 - A renewal is left off the chasing list only while its last break is still to come.
+- A renewal that a coordinator's last decision puts on the chasing list stays there, whatever the worker declares.
 
 ### Bookings
 - Only a worker notes or removes their own course, and no other worker can see it.
@@ -58,6 +57,9 @@ The brief is silent on these. Each says what the app does today.
 - A certificate is needed by everyone, or by the workers for whom a coordinator ticks it. No two have the same name. Removing one deletes every date and booking for it, and editing one keeps them, with their verifications, even if it's renamed. The form that edits one says so, and that a different certificate should be added separately.
 - Taking someone off the crew, or disabling their account, deletes their rotations and keeps what they've declared.
 - A coordinator can send a date back with a reason, even one that's verified. It then counts as no date, until the worker saves it again or corrects it.
+- A worker's own papers go by what they declared, though a waiting date never makes them ready.
+- While a date waits, the chasing list goes by the last decision on that certificate. After a verification it uses the earlier of the two dates, and after a send-back it uses no date. With no decision, it uses the waiting date.
+- A line that's held by a decision shows it and the waiting date, with Verify and Send back in place of Remind. Its booking is judged by that line's hitch. A line whose waiting date is no later than the verified one isn't held.
 - Saving a verified date unchanged keeps its verification.
 - A worker's next hitch is the first that starts today or later.
 - A certificate with no date covers nothing, so it's on the chasing list from the start, however short a time that looks ahead.

@@ -3,10 +3,18 @@ import server/backend { Now, Staff, User }
 import ../share/days { Day }
 import ../share/renewal { Plan }
 import ./papers { Paper, Papers }
+import ./readiness
 import ./roles { Role }
 import ./state { State }
 
-pub data Chase { worker_id: Text, worker: Text, installation: Text, paper: Paper }
+pub data Chase {
+  worker_id: Text,
+  worker: Text,
+  installation: Text,
+  paper: Paper,
+  is_held: Bool,  // by the last decision, while another date waits
+  may_review: Bool,
+}
 
 pub data ChasingList { today: Day, crew_size: Int, ready: Int, chases: List<Chase> }
 
@@ -24,7 +32,7 @@ export query list(staff: Staff, db: State, now: Now, horizon: Horizon) -> Chasin
   claim succeeds
     and if staff.role >= Role.coordinator.rank() {
       any whole: List<Papers> {
-        papers.is_whole_crew(db, days.today(now), whole)
+        papers.is_whole_crew(db, days.today(now), :last_decision, whole)
           and lists_what_is_due(whole, horizon, result.chases)
           and leaves_off_only_what_can_wait(whole, result.chases)
           and result.ready == whole.count(worker => worker.readiness is :ready)
@@ -34,7 +42,7 @@ export query list(staff: Staff, db: State, now: Now, horizon: Horizon) -> Chasin
   claim succeeds and is_in_order(result.chases, days.today(now), horizon)
 
   today = days.today(now)
-  crew = papers.of_everyone(db, User.of_staff(staff), today)
+  crew = papers.of_everyone(db, User.of_staff(staff), today, :last_decision)
   ready = crew.count(worker => worker.readiness is :ready)
   chases = in_order(due_within(crew, horizon), today, horizon)
   ChasingList { today, crew_size: crew.size, ready, chases }
@@ -52,8 +60,14 @@ fn due_within(crew: [Papers], horizon: Horizon) -> List<Chase> {
   for worker in crew {
     for paper in worker.papers {
       if is_far_off(paper, worker.today, horizon) and paper.plan.renewal is not none { continue }
-      installation = worker.posting.installation
-      chases.push(Chase { worker_id: worker.worker_id, worker: worker.name, installation, paper })
+      chases.push(Chase {
+        worker_id: worker.worker_id,
+        worker: worker.name,
+        installation: worker.posting.installation,
+        paper,
+        is_held: readiness.is_held(paper.declared),
+        may_review: worker.may_review,
+      })
     }
   }
 

@@ -1,10 +1,13 @@
 import test_tabs { css }
-import server/scenarios { TestClient, kill, start, wait }
+import server/scenarios { TestClient, becomes_true, kill, start, wait }
 import ../share/days
 import ../share/wording
 import ./account { signed_in }
-import ./helpers { hired, required, send_back, verify }
+import ./bookings { book_for }
+import ./crew { post, posting }
+import ./helpers { Hand, hired, required, send_back, verify }
 import ./main { play }
+import ./people { invited }
 
 with scenarios
 
@@ -168,6 +171,75 @@ test "saving a date that was sent back doesn't take a worker off the list" {
     expect admin.send(Server.chasing.list(:month)).chases
         .map(it => wording.span(it.paper.plan.hitch))
       == ["10–23 Mar 2027"]
+  })
+}
+
+test "a held line shows the waiting date, and offers a decision in place of Remind" with test_tabs {
+  play(() => {
+    admin = signed_in("admin")
+    (anil, h2s) = (hired(admin, "anil"), required(admin, "H2S", 3))
+    anil.declare(h2s, "2027-04-15")
+    verify(admin, anil, h2s)
+    anil.declare(h2s, "2031-04-15")
+    tab = admin.open_tab("/chasing?within=month")
+    expect tab.texts(css(".held small")) == ["15 Apr 2027 was verified", "15 Apr 2031 is waiting"]
+    expect tab.texts(css(".due strong, .at-risk span")) == ["24 Mar – 6 Apr 2027", "7–20 Apr 2027"]
+    expect tab.texts(css(".follow-up button")) == ["Verify", "Send back"]
+    expect tab.texts(css(".stats dd"))[0] == "0 of 1"
+
+    // Neither of these is later than the verified date, so the line goes by what's declared.
+    for (expires_on, shown) in [("2027-04-15", "15 Apr 2027"), ("2027-03-20", "20 Mar 2027")] {
+      anil.declare(h2s, expires_on)
+      expect becomes_true(
+        10s,
+        () => tab.texts(css(".held small")) == ["Expires {shown}, not verified"],
+      )
+      expect tab.texts(css(".follow-up button")) == ["Remind"]
+    }
+
+    anil.declare(h2s, "2031-04-15")
+    tab.reload()
+    tab.click("Send back anil's H2S")
+    tab.type("What's wrong with it?", "The card says 2027")
+    tab.click("Send it back")
+    expect tab.texts(css(".held small, .follow-up button")) == ["Date sent back", "Remind"]
+    anil.declare(h2s, "2031-04-15")
+    tab.reload()
+    expect tab.texts(css(".held small"))
+      == ["15 Apr 2031 was sent back: The card says 2027", "15 Apr 2031 is waiting"]
+    tab.click("Verify anil's H2S")
+    expect tab.is_visible("Nobody to chase")
+  })
+}
+
+test "a held line judges a booking by the hitch that's really at risk" with test_tabs {
+  play(() => {
+    admin = signed_in("admin")
+    (anil, h2s) = (hired(admin, "anil"), required(admin, "H2S", 3))
+    anil.declare(h2s, "2027-04-15")
+    verify(admin, anil, h2s)
+    anil.declare(h2s, "2031-04-15")
+    (starts_on, outlook, in_time) = each(
+      ("2027-04-04", "Booked in time", "1"),
+      ("2027-04-21", "Booked, but after the hitch", "0"),
+    )
+    book_for(anil, h2s, starts_on)
+    tab = admin.open_tab("/chasing")
+    expect tab.texts(css(".follow-up :is(.status, button)")) == [outlook, "Verify", "Send back"]
+    expect tab.texts(css(".stats dd"))[3] == in_time
+  })
+}
+
+test "a coordinator's own held line is left for another to decide" with test_tabs {
+  play(() => {
+    (admin, (client, id)) = (signed_in("admin"), invited("cora", :coordinator))
+    post(admin, id, posting("2027-03-10", [(2, 2)]))
+    (cora, h2s) = (Hand { client, id }, required(admin, "H2S", 3))
+    cora.declare(h2s, "2031-04-15")
+    send_back(admin, cora, h2s, "The card says 2027")
+    cora.declare(h2s, "2031-04-15")
+    expect cora.client.open_tab("/chasing").texts(css(".follow-up > *"))
+      == ["For another coordinator"]
   })
 }
 

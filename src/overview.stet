@@ -22,7 +22,7 @@ pub data Crew { today: Day, members: List<Member> }
 export query crew(staff: Staff, db: State, now: Now) -> Crew {
   claim succeeds and every member in result.members {
     any shown: Papers {
-      papers.are_true(db, days.today(now), shown)
+      papers.are_true(db, days.today(now), :declared, shown)
         and shown.worker_id == member.id
         and shown.next_hitch == member.next_hitch
         and shown.readiness == member.readiness
@@ -40,7 +40,7 @@ export query crew(staff: Staff, db: State, now: Now) -> Crew {
     }
 
   today = days.today(now)
-  members = papers.of_everyone(db, User.of_staff(staff), today).map(worker => Member {
+  members = papers.of_everyone(db, User.of_staff(staff), today, :declared).map(worker => Member {
     id: worker.worker_id,
     name: worker.name,
     position: worker.posting.position,
@@ -80,7 +80,7 @@ export query to_verify(staff: Staff, db: State, now: Now) -> List<Waiting> {
   claim succeeds
     and every i in 1..result.size { result[i - 1].next_hitch.first <= result[i].next_hitch.first }
 
-  lines = waiting_in(papers.of_everyone(db, User.of_staff(staff), days.today(now)))
+  lines = waiting_in(papers.of_everyone(db, User.of_staff(staff), days.today(now), :declared))
   prove every it in lines { is_true(db, days.today(now), it) }
   lines.sorted_by(waiting => waiting.next_hitch.first)
 }

@@ -19,13 +19,16 @@ import ./state { Declaration, Reminder, Review, State, Worker }
 // Who verified a date or sent it back. Only one that was sent back has a reason.
 pub data Checked { by: Text, on: Day, reason: Text }
 
+// The chasing list plans by the last decision while a date waits. All else goes by what's declared.
+pub type Basis = declared | last_decision
+
 pub data Paper {
   key certificate_id: Text,
   certificate: Certificate,
   declared: Declared?,
   checked: Checked?,
-  expiry: Day?,  // the date that the plan goes by
-  covers_next_hitch: Bool,
+  expiry: Day?,             // the date that the plan goes by
+  covers_next_hitch: Bool,  // as it's declared
   plan: Plan,
   late_course: Span?,  // the first that would fit, if none fits in time
   booked: Booked?,
@@ -50,47 +53,55 @@ pub data Papers {
 export query mine(user: User, db: State, now: Now) -> Papers? {
   claim succeeds and (result is none) == (db.workers.row(user.id) is none)
   claim if succeeds and result is some(own) {
-    own.worker_id == user.id and are_true(db, days.today(now), own)
+    own.worker_id == user.id and are_true(db, days.today(now), :declared, own)
   }
 
   worker = try access.worker(db, user, user.id)
-  assess(db, user, user.id, worker, days.today(now))
+  assess(db, user, user.id, worker, days.today(now), :declared)
 }
 
 export query of_worker(staff: Staff, db: State, now: Now, id: Text) -> Papers {
   claim if succeeds {
-    result.worker_id == id and are_true(db, days.today(now), result)
+    result.worker_id == id and are_true(db, days.today(now), :declared, result)
   }
 
   of_member(db, User.of_staff(staff), id, days.today(now))
 }
 
 pub fn of_member(db: State, user: User, id: Str, today: Day) -> Papers {
-  assess(db, user, id, access.crew_member(db, user, id), today)
+  assess(db, user, id, access.crew_member(db, user, id), today, :declared)
 }
 
 // Returns the papers of each worker whom the user may see, in the order of their names.
-pub fn of_everyone(db: State, user: User, today: Day) -> List<Papers> {
-  claim every it in result { are_true(db, today, it) }
-  claim if access.is_coordinator(user) { is_whole_crew(db, today, result) }
+pub fn of_everyone(db: State, user: User, today: Day, basis: Basis) -> List<Papers> {
+  claim every it in result { are_true(db, today, basis, it) }
+  claim if access.is_coordinator(user) { is_whole_crew(db, today, basis, result) }
 
   ids = db.workers.all().keys().filter(id => access.worker(db, user, id) is not none)
-  whole =
-    ids.map(id => assess(db, user, id, db.workers.get(id) else panic("it's their key"), today))
+  whole = ids.map(
+    id => assess(db, user, id, db.workers.get(id) else panic("it's their key"), today, basis)
+  )
   prove every i in 0..ids.size { whole[i].worker_id == ids[i] }
-  prove if access.is_coordinator(user) { is_whole_crew(db, today, whole) }
+  prove if access.is_coordinator(user) { is_whole_crew(db, today, basis, whole) }
   whole.sorted_by(it => unicode.name_key(it.name))
 }
 
-fn assess(db: State, user: User, worker_id: Str, worker: Worker, today: Day) -> Papers {
+fn assess(
+  db: State,
+  user: User,
+  worker_id: Str,
+  worker: Worker,
+  today: Day,
+  basis: Basis,
+) -> Papers {
   proved require access.may_see(user, worker_id)
   proved require db.workers.row(worker_id) == worker
-  claim result.worker_id == worker_id and are_true(db, today, result)
+  claim result.worker_id == worker_id and are_true(db, today, basis, result)
 
   schedule = worker.schedule()
   next_hitch = schedule.next_hitch(today)
-  papers = needed_papers(db, user, worker_id, worker, schedule, today, next_hitch)
-  proof judged_by_rows(db, worker_id, worker, schedule, today, papers, next_hitch)
+  papers = needed_papers(db, user, worker_id, worker, schedule, today, basis, next_hitch)
+  proof judged_by_rows(db, worker_id, worker, schedule, today, basis, papers, next_hitch)
   Papers {
     worker_id,
     name: account.name_of(db, worker_id),
@@ -114,18 +125,22 @@ fn needed_papers(
   worker: Worker,
   schedule: Schedule,
   today: Day,
+  basis: Basis,
   next_hitch: Span,
 ) -> List<Paper> {
   proved require access.may_see(user, worker_id)
   proved require db.workers.row(worker_id) == worker
   claim are_needed(db, worker, result)
-  claim every it in result { is_true(db, worker_id, schedule, today, it) }
+  claim every it in result { is_true(db, worker_id, schedule, today, basis, it) }
   claim every it in result {
-    it.covers_next_hitch == renewal.is_valid_on(it.expiry, next_hitch.last)
+    it.covers_next_hitch == renewal.is_valid_on(
+      declared_expiry(db.declaration(worker_id, it.certificate_id)),
+      next_hitch.last,
+    )
   }
 
   saved = fetch_all(db, user, worker_id, worker)
-  papers = papers_from(worker_id, saved, schedule, today, next_hitch)
+  papers = papers_from(worker_id, saved, schedule, today, basis, next_hitch)
   spec needed = certificates.needed_by(db.certificates, worker)
   prove every id: Text {
     if is_needed(db, worker, id) {
@@ -134,7 +149,7 @@ fn needed_papers(
   }
 
   prove every i in 0..needed.size { saved[i].listed.id == needed[i].id }
-  prove every i in 0..needed.size { is_true(db, worker_id, schedule, today, papers[i]) } by {
+  prove every i in 0..needed.size { is_true(db, worker_id, schedule, today, basis, papers[i]) } by {
     if saved[i].course is some(course) {
       finds_other_courses(db, worker_id, worker, saved, saved[i].listed.id, course)
     }
@@ -178,10 +193,19 @@ fn papers_from(
   saved: [Saved],
   schedule: Schedule,
   today: Day,
+  basis: Basis,
   next_hitch: Span,
 ) -> List<Paper> {
   saved.map(
-    it => paper(worker_id, it, other_courses(saved, it.listed.id), schedule, today, next_hitch)
+    it => paper(
+      worker_id,
+      it,
+      other_courses(saved, it.listed.id),
+      schedule,
+      today,
+      basis,
+      next_hitch,
+    )
   )
 }
 
@@ -205,11 +229,17 @@ fn paper(
   others: [Span],
   schedule: Schedule,
   today: Day,
+  basis: Basis,
   next_hitch: Span,
 ) -> Paper {
   listed = saved.listed
   declared = saved.declaration.map(it => declarations.shown(worker_id, listed.id, it))
-  (expiry, course_days) = (readiness.expiry(declared), listed.certificate.course_days)
+  expiry = match basis {
+    :declared => readiness.expiry(declared)
+    :last_decision => readiness.chased_expiry(declared)
+  }
+
+  course_days = listed.certificate.course_days
   plan = renewal.plan(schedule, today, expiry, course_days)
   Paper {
     certificate_id: listed.id,
@@ -217,7 +247,7 @@ fn paper(
     declared,
     checked: saved.checked,
     expiry,
-    covers_next_hitch: renewal.covers(expiry, next_hitch),
+    covers_next_hitch: renewal.covers(readiness.expiry(declared), next_hitch),
     plan,
     late_course: if plan.renewal is none {
       renewal.earliest_course(schedule, today, course_days)

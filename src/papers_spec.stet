@@ -1,8 +1,8 @@
 // What it means for a worker's papers to be true to the saved rows. None of this is ever run.
 part of papers
 
-pub spec fn is_whole_crew(db: State, today: Day, whole: [Papers]) -> Bool {
-  (every it in whole { are_true(db, today, it) }) and every id: Text {
+pub spec fn is_whole_crew(db: State, today: Day, basis: Basis, whole: [Papers]) -> Bool {
+  (every it in whole { are_true(db, today, basis, it) }) and every id: Text {
     if db.workers.row(id) is not none {
       any it in whole { it.worker_id == id }
     }
@@ -10,7 +10,7 @@ pub spec fn is_whole_crew(db: State, today: Day, whole: [Papers]) -> Bool {
 }
 
 // Says that the papers are those of someone on the crew, as of today.
-pub spec fn are_true(db: State, today: Day, shown: Papers) -> Bool {
+pub spec fn are_true(db: State, today: Day, basis: Basis, shown: Papers) -> Bool {
   worker = db.workers.row(shown.worker_id) else return false
   schedule = worker.schedule()
   shown.today == today
@@ -19,10 +19,13 @@ pub spec fn are_true(db: State, today: Day, shown: Papers) -> Bool {
     and (shown.readiness is :ready) == is_ready(db, shown.worker_id, worker, shown.next_hitch)
     and (shown.readiness is :not_ready) == shown.papers.any(it => not it.covers_next_hitch)
     and (every it in shown.papers {
-      it.covers_next_hitch == renewal.is_valid_on(it.expiry, shown.next_hitch.last)
+      it.covers_next_hitch == renewal.is_valid_on(
+        declared_expiry(db.declaration(shown.worker_id, it.certificate_id)),
+        shown.next_hitch.last,
+      )
     })
     and are_needed(db, worker, shown.papers)
-    and every it in shown.papers { is_true(db, shown.worker_id, schedule, today, it) }
+    and every it in shown.papers { is_true(db, shown.worker_id, schedule, today, basis, it) }
 }
 
 pub spec fn is_needed(db: State, worker: Worker, certificate_id: Str) -> Bool {
@@ -50,7 +53,14 @@ spec fn is_ready(db: State, worker_id: Str, worker: Worker, hitch: Span) -> Bool
 
 // Says that the paper is planned from this worker's own date and booking, and from this
 // certificate's course.
-spec fn is_true(db: State, worker_id: Str, schedule: Schedule, today: Day, shown: Paper) -> Bool {
+spec fn is_true(
+  db: State,
+  worker_id: Str,
+  schedule: Schedule,
+  today: Day,
+  basis: Basis,
+  shown: Paper,
+) -> Bool {
   certificate = db.certificates.row(shown.certificate_id) else return false
   saved = db.declaration(worker_id, shown.certificate_id)
   is_sent_back = saved?.review?.verdict is some(:sent_back(_))
@@ -62,12 +72,10 @@ spec fn is_true(db: State, worker_id: Str, schedule: Schedule, today: Day, shown
     and shown.declared?.expires_on == saved?.expires_on
     and (shown.declared?.status is some(:verified)) == (saved?.review?.verdict is some(:verified))
     and (shown.declared?.status is some(:sent_back)) == is_sent_back
+    and shown.declared?.earlier?.expires_on == saved?.earlier?.expires_on
+    and shown.declared?.earlier?.verdict == saved?.earlier?.review.verdict
     and shown.expiry
-      == (if saved is some(it) and not is_sent_back {
-        some(Int(it.expires_on.day_number()))
-      } else {
-        none
-      })
+      == (if basis is :declared { declared_expiry(saved) } else { held_expiry(saved) })
     and renewal.is_plan(schedule, today, shown.expiry, certificate.course_days, shown.plan)
     and (if shown.plan.renewal is none {
       renewal.is_first_chance(schedule, today, certificate.course_days, shown.late_course)
@@ -86,6 +94,23 @@ spec fn is_true(db: State, worker_id: Str, schedule: Schedule, today: Day, shown
     }
 }
 
+spec fn declared_expiry(saved: Declaration?) -> Day? {
+  if saved is some(it) and it.review?.verdict is not some(:sent_back(_)) {
+    some(Int(it.expires_on.day_number()))
+  } else {
+    none
+  }
+}
+
+// After a verification it's the earlier of the two dates, and after a send-back there's none.
+spec fn held_expiry(saved: Declaration?) -> Day? {
+  declaration = saved else return none
+  (declared, last) = (declaration.expires_on.day_number(), declaration.last_decision())
+  decision = last else return some(Int(declared))
+  if decision.review.verdict is :sent_back(_) { return none }
+  some(Int(min(decision.expires_on.day_number(), declared)))
+}
+
 // A booking for a certificate that they no longer need isn't shown, and doesn't count.
 spec fn is_double_booked(db: State, worker_id: Str, certificate_id: Str, course: Span) -> Bool {
   worker = db.workers.row(worker_id) else return false
@@ -99,8 +124,14 @@ spec fn is_double_booked(db: State, worker_id: Str, certificate_id: Str, course:
 }
 
 // The harms, in terms of what the coordinator entered and with none of the planning's own words.
-pub proof fn true_papers_do_no_harm(db: State, today: Day, worker: Worker, shown: Papers) {
-  require db.workers.row(shown.worker_id) == worker and are_true(db, today, shown)
+pub proof fn true_papers_do_no_harm(
+  db: State,
+  today: Day,
+  basis: Basis,
+  worker: Worker,
+  shown: Papers,
+) {
+  require db.workers.row(shown.worker_id) == worker and are_true(db, today, basis, shown)
 
   // Nobody is sent on a course in the past, or on a day offshore.
   claim every it in shown.papers {
@@ -149,11 +180,12 @@ proof fn judged_by_rows(
   worker: Worker,
   schedule: Schedule,
   today: Day,
+  basis: Basis,
   papers: [Paper],
   hitch: Span,
 ) {
   require are_needed(db, worker, papers)
-  require every it in papers { is_true(db, worker_id, schedule, today, it) }
+  require every it in papers { is_true(db, worker_id, schedule, today, basis, it) }
   claim is_ready(db, worker_id, worker, hitch)
     == (not papers.is_empty() and every it in papers {
       it.declared is some(declared)

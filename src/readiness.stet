@@ -14,6 +14,21 @@ pub fn expiry(declared: Declared?) -> Day? {
   }
 }
 
+// Whether a waiting date is passed over on the chasing list, in favor of the last decision.
+pub fn is_held(declared: Declared?) -> Bool { chased_expiry(declared) != expiry(declared) }
+
+// Returns the date to chase by. A waiting date can bring a renewal forward, but can't put it off.
+pub fn chased_expiry(declared: Declared?) -> Day? {
+  if declared is some(it) and it.status is :waiting and it.earlier is some(decided) {
+    match decided.verdict {
+      :verified => min(decided.expires_on.day_number(), it.expires_on.day_number())
+      :sent_back(_) => none
+    }
+  } else {
+    expiry(declared)
+  }
+}
+
 // `needed` has an item for each certificate that the worker needs, which is none if they haven't
 // declared it.
 pub fn judge(needed: [Declared?], hitch: Span) -> Readiness {

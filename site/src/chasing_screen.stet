@@ -11,6 +11,7 @@ import ../../src/reminders
 import ./booking { BookedCourse, is_booked_in_time }
 import ./layout { Empty, Shell }
 import ./paper_card { urgency }
+import ./review_buttons { LastDecision, ReviewCell }
 
 table label(horizon: Horizon) -> Str {
   :month     => "30 days"
@@ -128,7 +129,12 @@ view Cell(chase: Chase, field: Str, today: Day) {
     </div>
     "certificate" => <div class="two-lines held">
       <span>{@paper.certificate.name}</span>
-      <small>{standing(@paper, today)}</small>
+      if chase.is_held and @paper.declared is some(declared) and declared.earlier is some(decided) {
+        <LastDecision decided={decided}/>
+        <small class="warning">"{wording.date(declared.expires_on)} is waiting"</small>
+      } else {
+        <small>{standing(@paper, today)}</small>
+      }
     </div>
     "place" => <LastBreak paper={@paper} today={today}/>
     "hitch" => <div class="two-lines at-risk">
@@ -144,6 +150,14 @@ view FollowUp(chase: Chase, today: Day) {
 
   <div class="two-lines follow-up">
     if @paper.booked is some(booked) { <BookedCourse booked={booked}/> }
+    if chase.is_held and @paper.declared is some(declared) {
+      <ReviewCell
+        declared={declared}
+        subject="{chase.worker}'s {@paper.certificate.name}"
+        may_review={chase.may_review}
+      />
+      return
+    }
     if is_booked_in_time(@paper) { return }
     if @paper.reminded_on == today {
       <span class="muted">"Reminded today"</span>

@@ -17,6 +17,14 @@ pub view LastDecision(decided: Decided) {
   }
 }
 
+pub view ReviewCell(declared: Declared, subject: Str, may_review: Bool) {
+  if may_review {
+    <div class="actions"><ReviewButtons declared={declared} subject={subject}/></div>
+  } else {
+    <span class="muted">"For another coordinator"</span>
+  }
+}
+
 // `subject` says whose certificate it is, and which.
 pub view ReviewButtons(declared: Declared, subject: Str) {
   live decision = calls.deciding_on(declared)

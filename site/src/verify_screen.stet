@@ -6,7 +6,7 @@ import ../../share/days
 import ../../share/wording
 import ../../src/overview { Waiting }
 import ./layout { Empty, Shell }
-import ./review_buttons { LastDecision, ReviewButtons }
+import ./review_buttons { LastDecision, ReviewCell }
 
 view VerifyScreen() at "/verify" in Shell {
   live waiting = await Server.overview.to_verify()
@@ -72,15 +72,10 @@ view Cell(waiting: Waiting, field: Str) {
         <small class="danger">"This date doesn't cover it"</small>
       }
     </div>
-    else => if waiting.may_review {
-      <div class="actions">
-        <ReviewButtons
-          declared={waiting.declared}
-          subject="{waiting.worker}'s {waiting.certificate}"
-        />
-      </div>
-    } else {
-      <span class="muted">"For another coordinator"</span>
-    }
+    else => <ReviewCell
+      declared={waiting.declared}
+      subject="{waiting.worker}'s {waiting.certificate}"
+      may_review={waiting.may_review}
+    />
   }
 }
