@@ -70,5 +70,5 @@ None.
 - A one-off change puts a worker offshore or ashore for up to a year, whatever any rotation says. It can't overlap another or lie wholly in the past, and it outlasts every edit of the rotations.
 - Days offshore that touch make one hitch, even across a changeover.
 - A booking is refused if it starts in the past, or overlaps a day offshore or another of the worker's courses. It goes when they declare a new date after the course has begun, if that date covers the hitch after the course. It doesn't change their readiness or their place on the chasing list.
-- A reminder is an email with the worker's own dates. One can be sent each day for each certificate, or another if the date has since changed or been sent back.
+- A reminder is an email with the worker's own dates. One can be sent each day for each certificate, or another if the date has since changed or been sent back. One is refused for a line that's held.
 - Each certificate is planned by itself. If several courses count on one break in the coming year, the worker is told how many of its days they take together, and whether they fit around those that are booked.

@@ -6,6 +6,7 @@ import ../share/days { Day }
 import ./account
 import ./account_mail
 import ./papers
+import ./readiness
 import ./reminder_mail
 import ./state { Reminder, Review, State }
 
@@ -31,6 +32,12 @@ Chaser is backend.Change {
     worker = papers.of_member(db, User.of_staff(staff), @worker_id, today)
     paper = worker.papers.first_where(it => it.certificate_id == @certificate_id)
       else fail calls.not_found("They no longer need that certificate.")
+
+    // A page that's out of date may still offer this. The mail would quote a date that's in doubt.
+    if readiness.is_held(paper.declared) {
+      fail calls.invalid("{worker.name} has a date waiting. Verify it or send it back first.")
+    }
+
     if paper.reminded_on == today {
       fail calls.invalid("{worker.name} has already been reminded of that today.")
     }

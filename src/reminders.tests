@@ -3,6 +3,7 @@ import tasks
 import test_tabs { css }
 import server/scenarios { checkpoint, last_as_reply, set_peer, wait }
 import ./account { signed_in }
+import ./crew { post, posting }
 import ./helpers { hired, required, verify }
 import ./main { play }
 import ./people { invited }
@@ -94,6 +95,35 @@ test "asking for a date doesn't count as a reminder once that date is sent back"
   })
 }
 
+test "nobody is mailed a waiting date that the chasing list doesn't go by" {
+  play(() => {
+    admin = signed_in("admin")
+    (ann, bosiet) = (hired(admin, "ann"), required(admin, "BOSIET", 3))
+    ann.declare(bosiet, "2027-04-15")
+    verify(admin, ann, bosiet)
+    ann.declare(bosiet, "2031-04-15")
+    since = checkpoint()
+    expect admin.send(Server.reminders.send(ann.id, bosiet)) fails e
+      and e.message == "ann has a date waiting. Verify it or send it back first."
+    wait(1m)
+    expect since.outgoing_calls("MAIL ann@example.com").is_empty()
+  })
+}
+
+test "a reminder goes by the rotation that's in force on each day" {
+  play(() => {
+    admin = signed_in("admin")
+    (ann, bosiet) = (hired(admin, "ann"), required(admin, "BOSIET", 3))
+    ann.declare(bosiet, "2027-05-31")
+    post(admin, ann.id, posting("2027-05-19", [(3, 3)]), revision: :new_rotation)
+    since = checkpoint()
+    admin.send(Server.reminders.send(ann.id, bosiet))
+    wait(1m)
+    text = last_as_reply(since.outgoing_calls("MAIL ann@example.com")).body
+    expect text.contains("hitch of 5 May – 8 Jun 2027.") and text.contains("by 2 May 2027.")
+  })
+}
+
 type Step = remind | declare(is_later: Bool) | verify | send_back
 
 test "a worker is shown as reminded only of what they have to do now" (steps: [Step; 12]) {
@@ -102,26 +132,33 @@ test "a worker is shown as reminded only of what they have to do now" (steps: [S
     admin = signed_in("admin")
     (ann, bosiet) = (hired(admin, "ann"), required(admin, "BOSIET", 3))
     var to_do = "give a date", last_mailed = ""
+
+    // A date is held if it's later than this, which is empty after a send-back.
+    var accepted = "2099-12-31", is_held = false
     for i, step in steps {
       declared = ann.paper(bosiet).declared
       match step {
         :remind => {
           reply = admin.post_call(Server.reminders.send(ann.id, bosiet))
-          expect reply.contains("already been reminded") == (last_mailed == to_do)
-          last_mailed = copy to_do
+          expect reply.contains("has a date waiting") == is_held
+          expect reply.contains("already been reminded") == (not is_held and last_mailed == to_do)
+          if not is_held { last_mailed = copy to_do }
         }
         :declare(is_later) => {
           expires_on = if is_later { "2031-01-01" } else { "2028-01-01" }
           ann.declare(bosiet, expires_on)
           to_do = "renew by {expires_on}"
+          is_held = expires_on > accepted
         }
         :verify => if declared is some(shown) {
           verify(admin, ann, bosiet)
           to_do = "renew by {shown.expires_on}"
+          (accepted, is_held) = ("{shown.expires_on}", false)
         }
         :send_back => if declared is some(shown) {
           admin.send(Server.declarations.send_back(Seen.of(shown), "Mistake {i}"))
           to_do = "mend mistake {i}"
+          (accepted, is_held) = ("", false)
         }
       }
 
