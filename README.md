@@ -2,10 +2,10 @@
 
 A readiness form for offshore crews in Trinidad. It checks each certificate against whole hitches, and finds the last shore leave in which to renew it.
 
-- **A coordinator** lists the certificates, enters each worker's rotations, season by season, and any one-off changes to them, and verifies their dates. The chasing list says whom to remind first.
+- **A coordinator** lists the certificates, enters each worker's rotations, season by season, and any one-off changes to them, and verifies their dates. The chasing list says whom to remind first, and keeps them until a later date has been checked.
 - **A worker** declares their expiry dates and notes the courses that they've booked. For each certificate they see the first hitch that it won't cover, and the last break that's long enough for its course.
 
-NOTES.md has the rules, and the questions that the brief left open.
+NOTES.md has the rules.
 
 ## Starting it
 
@@ -24,11 +24,13 @@ These hold for every change that the server can save, and are also checked as it
 - A date that's new or changed is saved unverified.
 - Only a coordinator verifies a date or sends it back, in their own name, and never their own date.
 - While a date stays the same, nobody makes it unreviewed again, except its worker after it was sent back.
+- The last decision on a worker's certificate stays until a coordinator makes another, or the certificate is removed.
 - Only a coordinator changes a rotation, the list of certificates, the record of reminders or someone else's name.
 - Each date, booking and reminder belongs to the worker that it's about, and none outlasts its certificate.
 
 These hold for a worker's papers and the chasing list as the server works them out, from the saved rotations, one-off changes, dates and bookings, on today's date in Trinidad (src/papers_spec.stet, share/renewal.stet):
 - A worker's papers are those for the certificates that they need, and go by their own dates. A date that was sent back counts as none.
+- While a date waits, the chasing list goes by the earlier of it and the last decision's verified date, or by no date if that decision was a send-back.
 - A certificate covers a hitch exactly when it's valid through the last day.
 - The hitch that's shown is the first, from today on, that the certificate won't fully cover.
 - The break that's shown is the last before that hitch that has room for the course, and there's none only if no course would fit.
@@ -37,12 +39,13 @@ These hold for a worker's papers and the chasing list as the server works them o
 - A worker is ready exactly when they need some certificates, and each is verified and lasts through their next hitch. The crew list has every worker, and says the same.
 - A booking is in time exactly when it's all ashore, isn't over, ends before the hitch, and shares no day with their course for another certificate that they need.
 - The chasing list has a line for each renewal whose last break starts in the time that's chosen, for each with no break left, and for each certificate with no date. It has no others, and whatever it leaves off has a whole break to come (src/chasing.stet).
+- A renewal that the last decision alone would put on the list has a line, whatever has been declared since.
 - Those with no break left come first, by their hitches. The rest go by their last breaks, and then by when the course has to start. But a dated certificate with no break left comes last while its hitch is beyond the time that's chosen.
 - To verify has every waiting date for a certificate that a worker needs, and no others, in the order of the days on which those workers next go out (src/overview.stet).
 - Each search for a hitch or a break comes to an end.
 
 These hold whenever the request is accepted:
-- Declaring saves the date that was sent. It keeps a verification only if the date is the same, and clears a booking exactly when the course has begun, and the date is new and covers the hitch after it.
+- Declaring saves the date that was sent. It keeps the last decision, stays verified only if the date is the same, and clears a booking exactly when the course has begun, and the date is new and covers the hitch after it.
 - Verifying or sending back is done to the date that the coordinator was shown, and to no other.
 - A course that's noted is all ashore, and doesn't start in the past.
 - Declaring, or noting or removing a course, leaves the dates and bookings for other certificates alone.
@@ -64,6 +67,7 @@ These keep each worker's papers private:
 - That a valid request is accepted, and the other refusals, such as for courses or one-off changes that overlap, and a certificate's name that's taken.
 - That a changed rotation has to be called new or a correction, and that those which it overtakes are deleted.
 - Adding and removing one-off changes, editing certificates, leaving the crew, accounts and roles.
+- Which lines are marked as held, and that those refuse a reminder.
 - The timeline's hitches, the order of a worker's own papers, the names on each list, and that no line comes twice.
 - That every other route keeps users apart, and that a worker is refused by those for coordinators.
 - What happens with lost replies, restarts and people acting at once.

@@ -180,3 +180,28 @@ proof fn never_free(schedule: Schedule, today: Int, repeat: Span, course_days: I
     never_free(schedule, today, repeat, course_days, start - (repeat.last - repeat.first + 1))
   }
 }
+
+// A sooner expiry never has a later last break, and never has one where a later expiry has none.
+pub proof fn sooner_is_no_later(
+  schedule: Schedule,
+  today: Int,
+  course_days: Int,
+  sooner: Day?,
+  early: Plan,
+  later: Day?,
+  late: Plan,
+) {
+  require course_days >= 1 and (sooner is none or (sooner is some(day) and is_valid_on(later, day)))
+  require is_plan(schedule, today, sooner, course_days, early)
+  require is_plan(schedule, today, later, course_days, late)
+  claim if early.renewal is some(first) {
+    late.renewal is some(second) and first.leave.first <= second.leave.first
+  }
+
+  prove early.hitch.first <= late.hitch.first
+
+  if early.renewal is some(first) {
+    prove is_free(schedule, first.course.first, course_days)
+    prove late.renewal is some(second) and first.course.first <= second.course.first
+  }
+}

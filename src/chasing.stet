@@ -1,11 +1,11 @@
 // The coordinator's chasing list, which has a line for each renewal that's coming up.
 import server/backend { Now, Staff, User }
 import ../share/days { Day }
-import ../share/renewal { Plan }
+import ../share/renewal { Plan, is_plan, sooner_is_no_later }
 import ./papers { Paper, Papers }
 import ./readiness
 import ./roles { Role }
-import ./state { State }
+import ./state { Decision, State, Worker }
 
 pub data Chase {
   worker_id: Text,
@@ -104,14 +104,84 @@ spec fn leaves_off_only_what_can_wait(crew: [Papers], chases: [Chase]) -> Bool {
   }
 }
 
+// Nobody types their way off the list. This starts from what `list` claims, and takes the `plan`
+// that the last decision alone comes to, whatever has been declared since.
+pub proof fn decisions_stay_listed(
+  db: State,
+  today: Day,
+  horizon: Horizon,
+  crew: [Papers],
+  chases: [Chase],
+  worker_id: Str,
+  certificate_id: Str,
+  worker: Worker,
+  decision: Decision,
+  course_days: Int,
+  plan: Plan,
+) {
+  expiry = decided_expiry(decision)
+
+  require papers.is_whole_crew(db, today, :last_decision, crew)
+  require lists_what_is_due(crew, horizon, chases)
+  require db.workers.row(worker_id) == worker and papers.is_needed(db, worker, certificate_id)
+  require db.certificates.row(certificate_id) is some(it) and it.course_days == course_days
+  require db.declaration(worker_id, certificate_id)?.last_decision() == decision
+  require is_plan(worker.schedule(), today, expiry, course_days, plan)
+
+  claim if falls_due(expiry, plan, today, horizon) or plan.renewal is none {
+    any chase in chases {
+      chase.worker_id == worker_id and chase.paper.certificate_id == certificate_id
+    }
+  }
+
+  prove every shown in crew {
+    every paper in shown.papers {
+      if shown.worker_id == worker_id
+          and paper.certificate_id == certificate_id
+          and (falls_due(expiry, plan, today, horizon) or plan.renewal is none) {
+        is_due(paper, shown.today, horizon) or paper.plan.renewal is none
+      }
+    }
+  } by {
+    if shown.worker_id == worker_id and paper.certificate_id == certificate_id {
+      sooner_is_no_later(
+        worker.schedule(),
+        today,
+        course_days,
+        paper.expiry,
+        paper.plan,
+        expiry,
+        plan,
+      )
+    }
+  }
+
+  prove any shown in crew {
+    shown.worker_id == worker_id
+      and any paper in shown.papers { paper.certificate_id == certificate_id }
+  }
+}
+
+spec fn decided_expiry(decision: Decision) -> Day? {
+  if decision.review.verdict is :verified {
+    some(Int(decision.expires_on.day_number()))
+  } else {
+    none
+  }
+}
+
 spec fn is_line_for(chase: Chase, worker: Papers, paper: Paper) -> Bool {
   chase.worker_id == worker.worker_id and identical(chase.paper, paper)
 }
 
 // With no break left, it goes by the hitch. With no date, it's always due.
 spec fn is_due(paper: Paper, today: Day, horizon: Horizon) -> Bool {
-  starts = if paper.plan.renewal is some(last) { last.leave.first } else { paper.plan.hitch.first }
-  paper.expiry is none or match horizon {
+  falls_due(paper.expiry, paper.plan, today, horizon)
+}
+
+spec fn falls_due(expiry: Day?, plan: Plan, today: Day, horizon: Horizon) -> Bool {
+  starts = if plan.renewal is some(last) { last.leave.first } else { plan.hitch.first }
+  expiry is none or match horizon {
     :month => starts <= today + 30
     :quarter => starts <= today + 90
     :year => starts <= today + 365
