@@ -1,7 +1,8 @@
 # Notes
 
 ## Open questions
-None.
+- Should published days stop counting once they've all passed? For now they count until a coordinator removes them, so that certificate keeps its early turn, and its suggestions say that their dates aren't published yet.
+- Should a booking that's too late, or on days offshore, keep other suggestions off its days? For now every booking does, so such a certificate takes up both its booking and its suggestion until the booking is removed.
 
 ## Rules that must always hold
 
@@ -24,18 +25,20 @@ None.
 ### Planning
 - A certificate covers a hitch only if it's valid through the hitch's last day.
 - The hitch that's shown for a certificate is the first that it won't fully cover, leaving out those that are over.
-- The break that's shown is the last before that hitch with enough days left for the course.
+- A worker can take all the courses that they're suggested. Each starts on a day when that course does, and shares no day with another, with their booking for another certificate that they need, or with a hitch.
+- No course is called in time unless its paperwork days end before the hitch.
+- A certificate's suggestion is its latest course that's in time and fits around the worker's others. Its last break is what's left of the whole break that holds that course.
 - Entering a new rotation changes no day before its first.
 - A suggested course never overlaps a day offshore under the rotation in force that day, and never starts in the past.
-- If no break is left in time, the course that's shown is the first that fits. Nobody is told that no break is long enough while one is, however far ahead.
+- If no course is left in time, the one that's shown is the first that fits around the rest. Nobody is told that no course fits any break while one does, however far ahead.
 - Nobody is shown as ready unless every certificate that they need is verified and covers their next hitch.
 - The chasing list has every renewal whose last break starts in the time that it looks ahead, in the order of those breaks.
 - A renewal is left off the chasing list only while its last break is still to come.
-- A renewal that a coordinator's last decision puts on the chasing list stays there, whatever the worker declares.
+- A renewal that a coordinator's last decision would put on the chasing list if planned alone stays there, whatever the worker declares or books.
 
 ### Bookings
 - Only a worker notes or removes their own course, and no other worker can see it.
-- A booking is never shown as in time if it overlaps a day offshore or another of the worker's courses, or ends too late, even after a rotation or a certificate changes.
+- A booking is never shown as in time if it overlaps a day offshore or another of the worker's courses, or its paperwork days end too late, even after a rotation or a certificate changes.
 
 ### The crew
 - Only a coordinator changes a rotation or the list of certificates, or sends a reminder.
@@ -46,14 +49,17 @@ None.
 - There's one crew, and every coordinator looks after every worker.
 - A coordinator who goes offshore may edit their own rotation, and which certificates they need. So they can make themselves ready, though they can't verify their own dates.
 - A crew-change day is offshore. A hitch of two weeks is 14 days, including its first and its last.
-- A course is a run of calendar days, weekends and holidays included, and may start on any day from today on.
+- A course is a run of calendar days, weekends and holidays included. It starts on the weekdays that are ticked for it, of which there's at least one.
+- A certificate can have up to 100 published first days. Through the last of them, its course starts only on those, whatever the weekday. After that the weekdays apply, and a suggestion says that its date isn't published yet. They're saved in order, each once, and may lie in the past.
+- From 0 to 30 paperwork days follow a course. They may be spent offshore or on another course.
+- A certificate begins with every weekday, nothing published and no paperwork days, as do those that were saved before it had these. The list of certificates shows all three.
 - A rotation is a cycle of one to four hitches. Each hitch and each break lasts from 1 to 26 weeks, and a course from 1 to 90 days. Dates lie in the years 2000 to 2099.
 - The days before a worker's first rotation are shore leave. So for someone who is offshore now, the coordinator enters the day that they went out.
 - A coordinator who changes a saved rotation's first day or weeks has to say whether it's a new rotation or a correction. Changing only the position, installation or certificates asks nothing.
 - A new rotation takes over on its first day, and saved rotations that start on or after that day go. A correction does the same in place of the latest rotation, so an only one is replaced whole.
 - The latest rotation can be withdrawn if there's one before it, which then runs on.
 - A worker's papers show the rotation in force and those to come, with their first days.
-- Before it's saved, the form shows the coming hitches as they would be, and any rotation that would go.
+- Before it's saved, the form shows the coming hitches as they would be, and any rotation that would go. On a phone they're above Save.
 - A certificate is needed by everyone, or by the workers for whom a coordinator ticks it. No two have the same name. Removing one deletes every date and booking for it, and editing one keeps them, with their verifications, even if it's renamed. The form that edits one says so, and that a different certificate should be added separately.
 - Taking someone off the crew, or disabling their account, deletes their rotations and keeps what they've declared.
 - A coordinator can send a date back with a reason, even one that's verified. It then counts as no date, until the worker saves it again or corrects it.
@@ -65,10 +71,14 @@ None.
 - A certificate with no date covers nothing, so it's on the chasing list from the start, however short a time that looks ahead.
 - The chasing list goes by the first day of each last break, counting one that's under way from today. Ties go to the course that has to start sooner.
 - A renewal with no break left is always chased. Those come first, in the order of their hitches, but one is at the bottom while its hitch is beyond the time that the list looks ahead.
-- To verify lists every waiting date for a certificate that a worker needs, with those who go out soonest first. It shows the last decision, the expiry that it was about, and any reason.
+- To verify lists every waiting date for a certificate that a worker needs, with those who go out soonest first. It shows the last decision, the expiry that it was about, and any reason. So does a coordinator's view of a worker's papers, beside Verify.
 - The chasing list looks 90 days ahead unless the coordinator chooses otherwise. A last break that starts within 60 days is shown in amber.
 - A one-off change puts a worker offshore or ashore for up to a year, whatever any rotation says. It can't overlap another or lie wholly in the past, and it outlasts every edit of the rotations.
 - Days offshore that touch make one hitch, even across a changeover.
-- A booking is refused if it starts in the past, or overlaps a day offshore or another of the worker's courses. It goes when they declare a new date after the course has begun, if that date covers the hitch after the course. It doesn't change their readiness or their place on the chasing list.
-- A reminder is an email with the worker's own dates. One can be sent each day for each certificate, or another if the date has since changed or been sent back. One is refused for a line that's held.
-- Each certificate is planned by itself. If several courses count on one break in the coming year, the worker is told how many of its days they take together, and whether they fit around those that are booked.
+- A booking is refused if it starts in the past, or overlaps a day offshore or another of the worker's courses. It goes when they declare a new date after the course has begun, if that date covers the hitch after the course. It doesn't change their readiness, and needn't start on a day when the listed course does.
+- A booking isn't over until its paperwork days are. If it has any, and can be attended, it shows the day by which the certificate is expected. One that's too late says which hitch it is in time for.
+- A certificate that's booked in time gets no suggestion and no warning. It keeps the last break, and the place on the chasing list, that it would have if planned alone.
+- A reminder is an email that follows the worker's own papers, so its course can differ from the chasing list's while another of their dates is held. If the course is booked in time, it gives the booking. One can be sent each day for each certificate, or another if the date has since changed or been sent back. One is refused for a line that's held.
+- A worker's certificates take turns to choose a course. Those with a date go first, then within that those with published days, then the longer course, then by name. Those left with none in time then take the first that fits, in the same order.
+- The chasing list plans a worker's courses from the dates that it goes by, held ones included.
+- Cards, chasing lines and reminders give a course's first and last days. The card and the line say if other courses pushed it into an earlier break, or left it none in time or none at all.
