@@ -27,6 +27,8 @@ fieldset[name=code] { display: contents }
 /* A dialog that a row opens would otherwise be laid out as its cell is. */
 td dialog { text-align: start; white-space: normal }
 
+.weekdays { display: grid; grid-template-columns: repeat(auto-fill, minmax(7.5rem, 1fr)) }
+.published-days input { width: auto }
 .pair { display: grid; grid-template-columns: 1fr 1fr; gap: 1rem }
 
 /* A tone gives a verdict or a card its color. */

@@ -3,6 +3,7 @@ import calls { Edit, Seen }
 import unicode
 import server/backend { Staff, Tx }
 import server/store
+import ../share/timetable { PaperworkDays, PublishedDays, Weekday, Weekdays, every_weekday }
 import ./access
 import ./state { Certificates, CourseDays, Label, PaperKey, Remark, State, Worker }
 
@@ -11,13 +12,25 @@ pub data Certificate {
   course_days: CourseDays,
   is_for_everyone: Bool = true,
   advice: Remark = "",
+  weekdays: Weekdays = every_weekday,
+  published: PublishedDays = [],
+  paperwork_days: PaperworkDays = 0,
 }
 
 pub data Listed { key id: Text, certificate: Certificate }
 
 fn shown(saved: state.Certificate) -> Certificate {
-  state.Certificate { name, course_days, is_for_everyone, advice } = saved
-  Certificate { name, course_days, is_for_everyone, advice }
+  state.Certificate {
+    name,
+    course_days,
+    is_for_everyone,
+    advice,
+    weekdays,
+    published,
+    paperwork_days,
+  } = saved
+
+  Certificate { name, course_days, is_for_everyone, advice, weekdays, published, paperwork_days }
 }
 
 pub spec fn is_listed(certificates: Certificates, listed: Listed) -> Bool {
@@ -49,7 +62,7 @@ export query list(_: Staff, db: State) -> List<Listed> { all(db.certificates) }
 
 export mutation add(_: Staff, edit db: State, edit tx: Tx, certificate: Certificate) -> Text {
   id = tx.new_id()
-  save(edit db, id, certificate)
+  save(edit db, id, tidied(certificate))
   id
 }
 
@@ -60,7 +73,7 @@ export mutation update(
   change: Edit<Certificate>,
 ) -> Certificate {
   saved = db.certificates.get(id) else fail calls.not_found("That certificate has been removed.")
-  certificate = change.over(shown(saved))
+  certificate = tidied(change.over(shown(saved)))
   save(edit db, id, certificate)
   certificate
 }
@@ -90,10 +103,27 @@ fn remove_rows_about<T: store.Row + Copy + Owned>(edit rows: store.Table<PaperKe
   }
 }
 
+// A form sends its days in the order that they were entered, and may repeat one.
+fn tidied(certificate: Certificate) -> Certificate {
+  var published = certificate.published.sorted()
+  published.dedup()
+  weekdays = Weekday.all.filter(it => certificate.weekdays.has(it))
+  Certificate { ..certificate, weekdays, published }
+}
+
 fn save(edit db: State, id: Str, certificate: Certificate) {
-  Certificate { name, course_days, is_for_everyone, advice } = certificate
+  Certificate { name, course_days, is_for_everyone, advice, weekdays, published, paperwork_days } =
+    certificate
   check_name_is_free(db, id, name)
-  db.certificates.put(id, state.Certificate { name, course_days, is_for_everyone, advice })
+  db.certificates.put(id, state.Certificate {
+    name,
+    course_days,
+    is_for_everyone,
+    advice,
+    weekdays,
+    published,
+    paperwork_days,
+  })
 }
 
 fn check_name_is_free(db: State, id: Str, name: Str) {

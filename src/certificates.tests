@@ -1,6 +1,6 @@
 import test_tabs { css }
-import server/scenarios { stored_rows }
-import ../share/days { span }
+import server/scenarios { kill, start, stored_rows }
+import ../share/days { date, span }
 import ./account { joined, signed_in }
 import ./bookings { book_for }
 import ./crew { Posting, post, posting }
@@ -157,5 +157,77 @@ test "a certificate can't take another's name, or be removed once it has changed
     _ = admin.send(Server.certificates.update(seen.id, free))
     expect admin.send(Server.certificates.remove(Seen.of(seen))) fails e
       and e.code == "changed_elsewhere"
+  })
+}
+
+// ## When a course runs
+
+test "a coordinator says when a course runs, and the list shows it after a restart" with test_tabs {
+  play(() => {
+    admin = signed_in("admin")
+    tab = admin.open_tab("/certificates")
+    tab.click("Add a certificate")
+    tab.type("Name", "H2S")
+    tab.type("Course length in days", "3")
+    tab.click("Save")
+    expect tab.texts(css(".starts > *, .paperwork")) == ["Any day", "0 days"]
+
+    tab.click("Edit H2S")
+    for weekday in ["Monday", "Tuesday", "Thursday", "Friday", "Saturday", "Sunday", "Monday"] {
+      tab.click(weekday)
+    }
+
+    for i, day in ["2027-04-22", "2027-03-09", "2027-03-03", "2027-04-22"] {
+      tab.click("Add a published day")
+      tab.type("Published day {i + 1}", day)
+    }
+
+    tab.click("Remove published day 2")
+    tab.type("Paperwork days", "30")
+    tab.click("Save")
+    kill()
+    start([])
+    tab.reload()
+    expect tab.texts(css(".starts > *, .paperwork"))
+      == ["Mondays, Wednesdays", "Published: 3 Mar 2027, 22 Apr 2027", "30 days"]
+  })
+}
+
+test "the form explains a course with no weekday, or with 31 paperwork days" with test_tabs {
+  play(() => {
+    admin = signed_in("admin")
+    _ = required(admin, "H2S", 3)
+    (before, tab) = (admin.send(Server.certificates.list()), admin.open_tab("/certificates"))
+    tab.click("Edit H2S")
+    tab.type("Paperwork days", "31")
+    tab.click("Save")
+    expect tab.is_visible("Enter from 0 to 30 paperwork days.")
+    tab.type("Paperwork days", "0")
+    for weekday in Weekday.all { tab.click(weekday.label) }
+    tab.click("Save")
+    expect tab.is_visible("Tick at least one weekday.")
+    expect admin.send(Server.certificates.list()) == before
+  })
+}
+
+test "the server keeps a course's limits, and a worker can't change when it runs" {
+  play(() => {
+    admin = signed_in("admin")
+    (anil, h2s) = (hired(admin, "anil"), required(admin, "H2S", 3))
+    was = `{"name":"H2S","course_days":3}`
+    dates = List.filled_by(101, i => "\"{days.date_of(days.day("2027-03-01") + i)}\"")
+    for (client, field, status) in [
+      (copy admin, Text(`"weekdays":[]`), 400),
+      (copy admin, `"paperwork_days":31`, 400),
+      (copy admin, `"paperwork_days":-1`, 400),
+      (copy admin, "\"published\":[{dates.join(",")}]", 400),
+      (copy anil.client, `"weekdays":["monday"]`, 403),
+      (copy anil.client, `"paperwork_days":7`, 403),
+      (copy admin, "\"published\":[{dates[1..].join(",")}]", 200),
+    ] {
+      now = was.replace("}", ",{field}}")
+      body = "\{\"id\":\"{h2s}\",\"change\":\{\"was\":{was},\"now\":{now}}}"
+      expect client.post("/_calls/certificates/update", body).status() == status
+    }
   })
 }

@@ -6,6 +6,7 @@ import server/saved_state
 import server/store
 import ../share/days { Day, PlanDate }
 import ../share/schedule { Change, Rotation, Schedule, is_rostered }
+import ../share/timetable { PaperworkDays, PublishedDays, Weekdays, every_weekday }
 import ./roles { Role }
 
 // A form shows the message that follows each `where`.
@@ -22,12 +23,16 @@ pub type Reason = Text
 
 pub type CourseDays = Int where 1 <= it <= 90, "Enter a course length from 1 to 90 days."
 
-// `advice` tells workers where and how to renew it.
+// `advice` tells workers where and how to renew it. Its course starts on the `published` days,
+// and after the last of those on the `weekdays`.
 pub data Certificate {
   name: Label,
   course_days: CourseDays,
   is_for_everyone: Bool = true,
   advice: Remark = "",
+  weekdays: Weekdays = every_weekday,
+  published: PublishedDays = [],
+  paperwork_days: PaperworkDays = 0,
 }
 
 // `extra_certificates` has the ids of those that they need beyond what everyone does.

@@ -1,6 +1,8 @@
 // The dialogs that add a certificate and edit one.
 import editing { Draft }
+import icons { Icon }
 import widgets/dialog
+import ../../share/timetable { Weekday, max_published }
 import ../../src/certificates { Certificate, Listed }
 import ./layout { Field }
 
@@ -52,6 +54,14 @@ view CertificateFields(edit draft: Draft<Certificate>, on.cancel) {
     value={edit @draft.course_days}
     required
   />
+  <StartDays draft={edit @draft}/>
+  <Field
+    label="Paperwork days"
+    hint="Days after the course until the certificate comes. They may be spent offshore."
+    inputmode="numeric"
+    value={edit @draft.paperwork_days}
+    required
+  />
   <Field
     label="Where to renew it"
     hint="Optional. Workers see this beside their renewal dates."
@@ -67,4 +77,47 @@ view CertificateFields(edit draft: Draft<Certificate>, on.cancel) {
     <button class="primary">"Save"</button>
     <button type="button" on.click={on.cancel()}>"Cancel"</button>
   </footer>
+}
+
+view StartDays(edit draft: Draft<Certificate>) {
+  <fieldset class="weekdays">
+    <legend>"The course starts on"</legend>
+    for weekday in Weekday.all {
+      <label>
+        <input type="checkbox" value={weekday.name} checked={edit @draft.weekdays}/>
+        {weekday.label}
+      </label>
+    }
+  </fieldset>
+  <fieldset class="published-days">
+    <legend>"Published first days"</legend>
+    <small class="muted">
+      "Optional. Through the last of them, the course starts only on these, whatever the weekday."
+    </small>
+    for i, _ in @draft.published key i {
+      <div class="row">
+        <input
+          type="date"
+          aria-label="Published day {i + 1}"
+          value={edit @draft.published[i]}
+          required
+        />
+        <button
+          type="button"
+          class="ghost icon"
+          aria-label="Remove published day {i + 1}"
+          on.click={_ = @draft.published.remove(i)}
+        >
+          <Icon name={icons.x}/>
+        </button>
+      </div>
+    }
+    if @draft.published.size < max_published {
+      <div>
+        <button type="button" class="small" on.click={_ = @draft.published.add()}>
+          "Add a published day"
+        </button>
+      </div>
+    }
+  </fieldset>
 }

@@ -4,6 +4,8 @@ import fields
 import icons { Icon }
 import extra/data_table
 import widgets/dialog
+import ../../share/timetable { Weekday }
+import ../../share/wording
 import ../../src/certificates { Certificate, Listed }
 import ./certificate_forms { CertificateEditor, NewCertificate }
 import ./layout { Empty, Shell }
@@ -33,20 +35,22 @@ view CertificatesScreen() at "/certificates" in Shell {
   if @is_adding { <NewCertificate on.close={@is_adding = false}/> }
 }
 
-data Row { name: Text, course_days: Int, needed_by: Text, listed: Listed }
+data Row { name: Text, course_days: Int, paperwork_days: Int, needed_by: Text, listed: Listed }
 Row is fields.Fields
 
 fn Row.new(listed: Listed) -> Row {
-  Certificate { name, course_days, is_for_everyone, .. } = listed.certificate
+  Certificate { name, course_days, paperwork_days, is_for_everyone, .. } = listed.certificate
   needed_by = if is_for_everyone { "Everyone" } else { "Chosen workers" }
-  Row { name, course_days, needed_by, listed }
+  Row { name, course_days, paperwork_days, needed_by, listed }
 }
 
 view CertificateTable(listed: List<Listed>) {
   live columns = [
     data_table.column("name", "Certificate", cell_class: "wrap"),
     data_table.column("needed_by", "Needed by"),
+    data_table.column("starts", "Starts", cell_class: "wrap", has_data: false),
     data_table.column("course_days", "Course"),
+    data_table.column("paperwork_days", "Paperwork"),
     data_table.actions_column("Actions", width: 104),
   ]
   live table =
@@ -60,11 +64,28 @@ view CertificateTable(listed: List<Listed>) {
           <small>{row.listed.certificate.advice}</small>
         </div>
         "course_days" => <span class="course">{row.course_days.with_noun("day", "days")}</span>
+        "starts" => <Starts certificate={row.listed.certificate}/>
+        "paperwork_days" => <span class="paperwork">{wording.day_count(row.paperwork_days)}</span>
         "needed_by" => "{row.needed_by}"
         else => <Actions listed={row.listed}/>
       }
     }
   </data_table.Table>
+}
+
+view Starts(certificate: Certificate) {
+  <div class="two-lines starts">
+    <span>
+      if Weekday.all.all(it => certificate.weekdays.has(it)) {
+        "Any day"
+      } else {
+        {certificate.weekdays.map(it => "{it.label}s").join(", ")}
+      }
+    </span>
+    if not certificate.published.is_empty() {
+      <small>"Published: {certificate.published.map(it => wording.date(it)).join(", ")}"</small>
+    }
+  </div>
 }
 
 view Actions(listed: Listed) {
