@@ -1,12 +1,13 @@
 // Which hitch a certificate lets down first, and the last break in which to renew it.
-import ./days { Day, Span, starting }
+import ./days { Day, Span }
 import ./schedule { Schedule }
+import ./timetable { Timetable }
 
-// `leave` is what's left of a break, and `course` is the latest course that fits in it.
+// `leave` is what's left of the whole break that holds the `course`.
 pub data Renewal { leave: Span, course: Span }
 
-// `hitch` is the first that the certificate won't fully cover. There's no `renewal` if no break
-// before it is long enough.
+// `hitch` is the first that the certificate won't fully cover. There's no `renewal` if no course
+// is in time for it.
 pub data Plan { hitch: Span, renewal: Renewal? }
 
 // The day from which to chase it: the last break's first, or else the hitch's.
@@ -33,34 +34,71 @@ pub spec fn is_valid_on(expiry: Day?, day: Int) -> Bool {
   expiry is some(last_valid) and day <= last_valid
 }
 
-spec fn is_free(schedule: Schedule, first: Int, size: Int) -> Bool {
-  every day in first..first + size { not schedule.is_at_sea(day) }
+// Says that the course starts on this day, and is all ashore.
+pub spec fn is_open(schedule: Schedule, timetable: Timetable, start: Int) -> Bool {
+  timetable.starts_on(start)
+    and every day in start..start + timetable.course_days { not schedule.is_at_sea(day) }
 }
 
-pub fn plan(schedule: Schedule, today: Day, expiry: Day?, course_days: Int) -> Plan {
-  require course_days >= 1
-  claim is_plan(schedule, today, expiry, course_days, result)
+// Says that a course which starts on this day has its paperwork done before the hitch.
+pub spec fn is_in_time(timetable: Timetable, start: Int, hitch: Span) -> Bool {
+  start + timetable.course_days + timetable.paperwork_days <= hitch.first
+}
+
+// Says that the worker could go on this course.
+pub spec fn can_take(schedule: Schedule, today: Int, timetable: Timetable, course: Span) -> Bool {
+  today <= course.first
+    and course.last == course.first + timetable.course_days - 1
+    and is_open(schedule, timetable, course.first)
+}
+
+// Plans a certificate as if the worker needed no other.
+pub fn plan(schedule: Schedule, today: Day, expiry: Day?, timetable: Timetable) -> Plan {
+  claim is_plan(schedule, today, expiry, timetable, result)
   claim terminates
 
   // Nobody is sent on a course while they're offshore, in the past, or too late for the hitch.
   claim if result.renewal is some(Renewal { course, .. }) {
     every day in course.first..=course.last {
-      not schedule.is_at_sea(day) and today <= day < result.hitch.first
+      not schedule.is_at_sea(day)
+        and today <= day
+        and day + timetable.paperwork_days < result.hitch.first
     }
   }
 
   first_lapsed_day = if expiry is some(last_valid) { max(today, last_valid + 1) } else { today }
   hitch = schedule.hitch_from(first_lapsed_day)
-  Plan { hitch, renewal: last_chance(schedule, today, hitch.first, course_days) }
+  last_in_time = hitch.first - timetable.paperwork_days - timetable.course_days
+  course = latest_course(schedule, timetable, Span { first: today, last: last_in_time })
+  Plan { hitch, renewal: course.map(it => Renewal(schedule, today, it)) }
 }
 
-// Says that the hitch is a real one that isn't over, and that the certificate isn't valid on its
-// last day. Nobody is offshore with a lapsed certificate before the hitch that they're warned of.
+// Says that the plan is sound, and that no later course would be in time. If there's no renewal,
+// none would.
 pub spec fn is_plan(
   schedule: Schedule,
   today: Int,
   expiry: Day?,
-  course_days: Int,
+  timetable: Timetable,
+  found: Plan,
+) -> Bool {
+  is_sound(schedule, today, expiry, timetable, found) and every start: Int {
+    if start >= today
+        and is_open(schedule, timetable, start)
+        and is_in_time(timetable, start, found.hitch) {
+      found.renewal is some(last) and start <= last.course.first
+    }
+  }
+}
+
+// Says that the hitch is a real one that isn't over, and that the certificate isn't valid on its
+// last day. Nobody is offshore with a lapsed certificate before the hitch that they're warned of.
+// Any renewal is in time for it.
+pub spec fn is_sound(
+  schedule: Schedule,
+  today: Int,
+  expiry: Day?,
+  timetable: Timetable,
   found: Plan,
 ) -> Bool {
   schedule.is_hitch(found.hitch)
@@ -69,131 +107,124 @@ pub spec fn is_plan(
     and (every day in today..found.hitch.first {
       if schedule.is_at_sea(day) { is_valid_on(expiry, day) }
     })
-    and is_last_chance(schedule, today, found.hitch.first, course_days, found.renewal)
-}
-
-// Says that no later course would end before `due`, and that the break is all of the shore leave
-// that's left around the course. If there's no renewal, no course from today on would fit.
-spec fn is_last_chance(
-  schedule: Schedule,
-  today: Int,
-  due: Int,
-  course_days: Int,
-  renewal: Renewal?,
-) -> Bool {
-  match renewal {
-    none => every start in today..=due - course_days { not is_free(schedule, start, course_days) }
-    some(Renewal { leave, course }) => today <= leave.first <= course.first
-      and course.first + course_days - 1 == course.last
-      and course.last == leave.last
-      and leave.last < due
-      and (every day in leave.first..=leave.last { not schedule.is_at_sea(day) })
-      and (leave.first == today or schedule.is_at_sea(leave.first - 1))
-      and schedule.is_at_sea(leave.last + 1)
-      and every start in course.first + 1..=due - course_days {
-        not is_free(schedule, start, course_days)
-      }
-  }
-}
-
-// Walks back from `due`, which is a day offshore, one run of shore leave at a time.
-fn last_chance(schedule: Schedule, today: Day, due: Day, course_days: Int) -> Renewal? {
-  require course_days >= 1
-  proved require schedule.is_at_sea(due)
-  claim is_last_chance(schedule, today, due, course_days, result)
-
-  var at_sea = due
-  while at_sea > today {
-    leave = leave_before(schedule, today, at_sea)
-    if leave.size() >= course_days {
-      return Renewal { leave, course: starting(leave.last - course_days + 1, course_days) }
+    and if found.renewal is some(Renewal { leave, course }) {
+      can_take(schedule, today, timetable, course)
+        and is_in_time(timetable, course.first, found.hitch)
+        and is_whole_break(schedule, today, leave, course)
     }
+}
 
-    at_sea = leave.first - 1
+// Says that the break is all of the shore leave that's left around the course.
+spec fn is_whole_break(schedule: Schedule, today: Int, leave: Span, course: Span) -> Bool {
+  today <= leave.first <= course.first
+    and course.last <= leave.last
+    and (every day in leave.first..=leave.last { not schedule.is_at_sea(day) })
+    and (leave.first == today or schedule.is_at_sea(leave.first - 1))
+    and schedule.is_at_sea(leave.last + 1)
+}
+
+pub fn Renewal.new(schedule: Schedule, today: Day, course: Span) -> Renewal {
+  proved require today <= course.first <= course.last
+  proved require every day in course.first..=course.last { not schedule.is_at_sea(day) }
+  claim result.course == course and is_whole_break(schedule, today, result.leave, course)
+
+  var first = course.first
+  while first > today and not schedule.is_offshore(first - 1) { first -= 1 }
+  Renewal { leave: Span { first, last: schedule.hitch_from(course.last).first - 1 }, course }
+}
+
+// Returns the latest course that starts in `window`. It walks back past each day that's in the way.
+fn latest_course(schedule: Schedule, timetable: Timetable, window: Span) -> Span? {
+  claim if result is some(course) {
+    can_take(schedule, window.first, timetable, course) and course.first <= window.last
+  }
+
+  claim every start in window.first..=window.last {
+    if is_open(schedule, timetable, start) { result is some(course) and start <= course.first }
+  }
+
+  var last = window.last
+  while last >= window.first {
+    invariant last <= window.last
+    invariant every start in last + 1..=window.last { not is_open(schedule, timetable, start) }
+
+    course = timetable.course(try timetable.last_start(Span { first: window.first, last }))
+    in_the_way = schedule.first_day_offshore(course) else return course
+    last = in_the_way - timetable.course_days
   }
 
   none
-}
-
-// Returns the days ashore that lead up to `day`, going back no further than today. There are none
-// if the day before is offshore.
-fn leave_before(schedule: Schedule, today: Day, day: Day) -> Span {
-  var first = day
-  while first > today and not schedule.is_offshore(first - 1) { first -= 1 }
-  Span { first, last: day - 1 }
 }
 
 // For someone who can't renew in time, this finds the first course that they could take at all.
-pub fn earliest_course(schedule: Schedule, today: Day, course_days: Int) -> Span? {
-  require course_days >= 1
-  claim is_first_chance(schedule, today, course_days, result)
-
-  // Any course that starts later than this could have been taken a cycle sooner.
-  repeat = schedule.repeating_cycle(today)
-  var first = today
-  for day in today..repeat.last + course_days {
-    invariant today <= first <= day and day - first < course_days
-    invariant every ashore in first..day { not schedule.is_at_sea(ashore) }
-    invariant every start in today..first { not is_free(schedule, start, course_days) }
-
-    if schedule.is_offshore(day) {
-      first = day + 1
-    } else if day - first + 1 == course_days {
-      return Span { first, last: day }
+pub fn earliest_course(schedule: Schedule, today: Day, timetable: Timetable) -> Span? {
+  claim if result is some(course) { can_take(schedule, today, timetable, course) }
+  claim every start: Int {
+    if start >= today and is_open(schedule, timetable, start) {
+      result is some(course) and course.first <= start
     }
   }
 
+  claim terminates
+
+  // Any course that starts later than this could have been taken a cycle sooner.
+  repeat = schedule.repeating_cycle(timetable.weekly_from(today))
+  var first = today
+  while first <= repeat.last {
+    invariant first >= today
+    invariant every start in today..first { not is_open(schedule, timetable, start) }
+
+    course = timetable.course(timetable.first_start(Span { first, last: repeat.last }) else break)
+    in_the_way = schedule.last_day_offshore(course) else return course
+    first = in_the_way + 1
+  }
+
   prove every start: Int {
-    if start >= today { not is_free(schedule, start, course_days) }
+    if start >= today { not is_open(schedule, timetable, start) }
   } by {
-    never_free(schedule, today, repeat, course_days, start)
+    if start >= today { never_open(schedule, today, repeat, timetable, start) }
   }
 
   none
 }
 
-// Says that the course fits and no earlier one would. If there's none, none would ever fit.
-pub spec fn is_first_chance(
+proof fn never_open(
   schedule: Schedule,
   today: Int,
-  course_days: Int,
-  found: Span?,
-) -> Bool {
-  match found {
-    none => every start: Int {
-      if start >= today { not is_free(schedule, start, course_days) }
-    }
-    some(course) => course.first >= today
-      and course.last == course.first + course_days - 1
-      and is_free(schedule, course.first, course_days)
-      and every start in today..course.first { not is_free(schedule, start, course_days) }
-  }
-}
+  repeat: Span,
+  timetable: Timetable,
+  start: Int,
+) {
+  size = repeat.last - repeat.first + 1
 
-proof fn never_free(schedule: Schedule, today: Int, repeat: Span, course_days: Int, start: Int) {
   require today <= repeat.first <= repeat.last and schedule.repeats(repeat) and start >= today
-  require every sooner in today..=repeat.last { not is_free(schedule, sooner, course_days) }
-  claim not is_free(schedule, start, course_days)
+  require every day: Int {
+    if day >= repeat.first { timetable.starts_on(day + size) == timetable.starts_on(day) }
+  }
+
+  require every sooner in today..=repeat.last { not is_open(schedule, timetable, sooner) }
+
+  claim not is_open(schedule, timetable, start)
+
   decreases start - today
 
-  if start > repeat.last {
-    never_free(schedule, today, repeat, course_days, start - (repeat.last - repeat.first + 1))
-  }
+  if start > repeat.last { never_open(schedule, today, repeat, timetable, start - size) }
 }
 
-// A sooner expiry never has a later last break, and never has one where a later expiry has none.
+// No course for a sooner expiry is in a later break than the last for a later expiry, and there's
+// none where a later expiry has none.
 pub proof fn sooner_is_no_later(
   schedule: Schedule,
   today: Int,
-  course_days: Int,
+  timetable: Timetable,
   sooner: Day?,
   early: Plan,
   later: Day?,
   late: Plan,
 ) {
-  require course_days >= 1 and (sooner is none or (sooner is some(day) and is_valid_on(later, day)))
-  require is_plan(schedule, today, sooner, course_days, early)
-  require is_plan(schedule, today, later, course_days, late)
+  require sooner is none or (sooner is some(day) and is_valid_on(later, day))
+  require is_sound(schedule, today, sooner, timetable, early)
+  require is_plan(schedule, today, later, timetable, late)
   claim if early.renewal is some(first) {
     late.renewal is some(second) and first.leave.first <= second.leave.first
   }
@@ -201,7 +232,6 @@ pub proof fn sooner_is_no_later(
   prove early.hitch.first <= late.hitch.first
 
   if early.renewal is some(first) {
-    prove is_free(schedule, first.course.first, course_days)
     prove late.renewal is some(second) and first.course.first <= second.course.first
   }
 }

@@ -1,11 +1,12 @@
-import ./days { date, day, span }
+import ./days { PlanDate, date, day, span }
 import ./schedule { Change, Place, Rotation, Turn, change, rotation }
+import ./timetable { PaperworkDays, Weekday }
 
 // Offshore 10 to 23 March, 7 to 20 April, 5 to 18 May and so on.
 fn two_and_two() -> Schedule { Schedule([rotation("2027-03-10", [(2, 2)])], []) }
 
 fn plan_on(today: Str, schedule: Schedule, expiry: Str, course_days: Int) -> Plan {
-  plan(schedule, day(today), day(expiry), course_days)
+  plan(schedule, day(today), day(expiry), Timetable(course_days))
 }
 
 test "a certificate that expires on a hitch's last day covers it, and a day sooner doesn't" {
@@ -34,7 +35,8 @@ test "only what's left of a break counts" {
   expect plan_on("2027-04-04", two_and_two(), "2027-04-19", 3).renewal?.leave
     == span("2027-04-04", "2027-04-06")
   expect plan_on("2027-04-05", two_and_two(), "2027-04-19", 3).renewal is none
-  expect earliest_course(two_and_two(), day("2027-04-05"), 3) == span("2027-04-21", "2027-04-23")
+  expect earliest_course(two_and_two(), day("2027-04-05"), Timetable(3))
+    == span("2027-04-21", "2027-04-23")
 }
 
 test "a certificate that lapses during this hitch can't be renewed in time" {
@@ -44,31 +46,51 @@ test "a certificate that lapses during this hitch can't be renewed in time" {
 
 test "a course that's longer than every break is never suggested" {
   expect plan_on("2027-03-01", two_and_two(), "2099-12-31", 15).renewal is none
-  expect earliest_course(two_and_two(), day("2027-03-01"), 15) is none
+  expect earliest_course(two_and_two(), day("2027-03-01"), Timetable(15)) is none
 }
 
 test "a long course is found in a vacation that's more than four years away" {
   schedule =
     Schedule([rotation("2027-03-10", [(2, 2)])], [change(:ashore, "2032-01-01", "2032-01-31")])
-  expect earliest_course(schedule, day("2027-03-01"), 31) == span("2031-12-24", "2032-01-23")
+  expect earliest_course(schedule, day("2027-03-01"), Timetable(31))
+    == span("2031-12-24", "2032-01-23")
 }
 
 test "the first course that fits can be in the last break of the longest cycle" {
   schedule = Schedule([rotation("2027-03-01", [(26, 12), (26, 12), (26, 12), (26, 13)])], [])
-  expect earliest_course(schedule, day("2027-03-01"), 90) == span("2029-11-05", "2030-02-02")
+  expect earliest_course(schedule, day("2027-03-01"), Timetable(90))
+    == span("2029-11-05", "2030-02-02")
 }
 
 test "a long course is found in a rotation that starts years from now" {
   schedule = Schedule([rotation("2027-03-01", [(2, 2)]), rotation("2031-01-01", [(1, 5)])], [])
-  expect earliest_course(schedule, day("2027-03-01"), 31) == span("2031-01-08", "2031-02-07")
+  expect earliest_course(schedule, day("2027-03-01"), Timetable(31))
+    == span("2031-01-08", "2031-02-07")
+}
+
+test "the first course that fits can come after published days that are years away" {
+  mondays = Timetable(3, [:monday], [date("2027-03-22"), date("2099-12-16")])
+  expect not two_and_two().is_ashore_for(span("2099-12-16", "2099-12-18"))
+  expect earliest_course(two_and_two(), day("2027-03-01"), mondays)
+    == span("2099-12-28", "2099-12-30")
 }
 
 type Few = Int where 1 <= it <= 3
 type Offset = Int where 0 <= it <= 120
 type Length = Int where 1 <= it <= 25
 
+type Ticked = List<Weekday> where 1 <= it.size <= 7
+type Offsets = List<Offset> where it.size <= 4
+
 // Lists every hitch and break, and picks from them as a coordinator with a wall calendar would.
-fn plan_by_hand(schedule: Schedule, today: Day, expiry: Day?, course_days: Int) -> Plan {
+fn plan_by_hand(
+  schedule: Schedule,
+  today: Day,
+  expiry: Day?,
+  course_days: Int,
+  paperwork_days: Int,
+  starts_on: fn(Day) -> Bool,
+) -> Plan {
   var runs = List<Span>()
   for day in today - 400..today + 900 {
     if not runs.is_empty() and schedule.is_offshore(day) == schedule.is_offshore(day - 1) {
@@ -78,15 +100,17 @@ fn plan_by_hand(schedule: Schedule, today: Day, expiry: Day?, course_days: Int) 
     }
   }
 
-  var renewal: Renewal? = none
+  var renewals = List<Renewal>()
   for run in runs.filter(it => it.last >= today) {
-    if schedule.is_offshore(run.first) {
-      if run.last > (expiry else 0) { return Plan { hitch: run, renewal } }
-    } else if run.last - max(run.first, today) + 1 >= course_days {
-      renewal = Renewal {
-        leave: Span { first: max(run.first, today), last: run.last },
-        course: Span { first: run.last - course_days + 1, last: run.last },
+    if not schedule.is_offshore(run.first) {
+      leave = Span { first: max(run.first, today), last: run.last }
+      for first in leave.first..=leave.last - course_days + 1 {
+        course = Span { first, last: first + course_days - 1 }
+        if starts_on(first) { renewals.push(Renewal { leave, course }) }
       }
+    } else if run.last > (expiry else 0) {
+      renewal = renewals.last_where(it => it.course.last + paperwork_days < run.first)
+      return Plan { hitch: run, renewal }
     }
   }
 
@@ -101,6 +125,9 @@ test "plans match those made by hand" (
   days_in: Offset,
   expires_in: Offset?,
   course_days: Length,
+  ticked: Ticked?,
+  published_in: Offsets,
+  paperwork_days: PaperworkDays,
 ) {
   start = day("2027-01-01")
   changes = departures.map(((place, offset, size)) => Change {
@@ -117,6 +144,10 @@ test "plans match those made by hand" (
 
   schedule = Schedule(rotations, changes)
   (today, expiry) = (start + days_in, expires_in.map(offset => start + 2 * offset))
-  expect plan(schedule, today, expiry, course_days)
-    == plan_by_hand(schedule, today, expiry, course_days)
+  weekdays: List<Weekday> = ticked else timetable.every_weekday
+  published = published_in.map(offset => PlanDate.of(days.date_of(start + 2 * offset)) else never)
+  expect plan(schedule, today, expiry, Timetable(course_days, weekdays, published, paperwork_days))
+    == plan_by_hand(schedule, today, expiry, course_days, paperwork_days, first => {
+      timetable.starts_by_hand(weekdays, published, first)
+    })
 }

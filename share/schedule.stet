@@ -152,11 +152,23 @@ pub fn Schedule.is_offshore(self, day: Day) -> Bool {
 pub fn Schedule.is_ashore_for(self, span: Span) -> Bool {
   claim result == every day in span.first..=span.last { not @is_at_sea(day) }
 
+  @first_day_offshore(span) is none
+}
+
+pub fn Schedule.first_day_offshore(self, span: Span) -> Day? {
   for day in span.first..=span.last {
-    if @is_offshore(day) { return false }
+    if @is_offshore(day) { return day }
   }
 
-  true
+  none
+}
+
+pub fn Schedule.last_day_offshore(self, span: Span) -> Day? {
+  for day in reverse span.first..=span.last {
+    if @is_offshore(day) { return day }
+  }
+
+  none
 }
 
 // Says that the days of `span` repeat for good.
@@ -171,6 +183,7 @@ pub spec fn Schedule.repeats(self, span: Span) -> Bool {
 // Returns a whole cycle of the last rotation, no sooner than `from` and after every one-off change.
 pub fn Schedule.repeating_cycle(self, from: Day) -> Span {
   claim from <= result.first <= result.last and @repeats(result)
+  claim (result.last - result.first + 1) % 7 == 0
 
   latest = @cycles[@cycles.size - 1]
   var first = max(from, latest.start)

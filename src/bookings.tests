@@ -1,4 +1,3 @@
-import calls { Edit }
 import tasks
 import test_tabs { css }
 import server/scenarios { wait }
@@ -7,7 +6,7 @@ import ../share/schedule { change }
 import ./account { joined, signed_in }
 import ./certificates { Certificate }
 import ./crew { Posting, post, posting }
-import ./helpers { Hand, hired, required }
+import ./helpers { Hand, amend, hired, required }
 import ./main { play }
 import ./changes
 
@@ -84,9 +83,7 @@ test "courses that overlap once one is lengthened aren't in time" with test_tabs
       (hired(admin, "ann"), required(admin, "BOSIET", 3), required(admin, "Medical", 1))
     book_for(ann, bosiet, "2027-03-02")
     book_for(ann, medical, "2027-03-05")
-    was = ann.paper(bosiet).certificate
-    longer = Edit.of(was, Certificate { ..was, course_days: 4 })
-    _ = admin.send(Server.certificates.update(bosiet, longer))
+    amend(admin, bosiet, (edit it) => { it.course_days = 4 })
     tab = ann.client.open_tab("/")
     expect tab.texts(css(".status")) == List.filled(2, Text("Overlaps another course"))
     tab.click("Remove the booking for Medical")

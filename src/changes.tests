@@ -21,7 +21,7 @@ test "a relief trip splits a break, and the renewal moves to the part that fits"
     tab.type("Last day", "2027-04-04")
     tab.click("Add it")
     expect tab.texts(css(".renewal dd"))
-      == ["24–31 Mar 2027", "Start the 3-day course by 29 Mar 2027."]
+      == ["24–31 Mar 2027", "Take the 3-day course on 29–31 Mar 2027."]
 
     own = ann.client.open_tab("/")
     expect own.texts(css(".changes li div > *")) == ["1–4 Apr 2027", "4 days offshore"]

@@ -5,7 +5,7 @@ import ../share/renewal { Plan, is_plan, sooner_is_no_later }
 import ./papers { Paper, Papers }
 import ./readiness
 import ./roles { Role }
-import ./state { Decision, State, Worker }
+import ./state { Certificate, Decision, State, Worker }
 
 pub data Chase {
   worker_id: Text,
@@ -116,7 +116,7 @@ pub proof fn decisions_stay_listed(
   certificate_id: Str,
   worker: Worker,
   decision: Decision,
-  course_days: Int,
+  certificate: Certificate,
   plan: Plan,
 ) {
   expiry = decided_expiry(decision)
@@ -124,9 +124,9 @@ pub proof fn decisions_stay_listed(
   require papers.is_whole_crew(db, today, :last_decision, crew)
   require lists_what_is_due(crew, horizon, chases)
   require db.workers.row(worker_id) == worker and papers.is_needed(db, worker, certificate_id)
-  require db.certificates.row(certificate_id) is some(it) and it.course_days == course_days
+  require db.certificates.row(certificate_id) is some(it) and identical(it, certificate)
   require db.declaration(worker_id, certificate_id)?.last_decision() == decision
-  require is_plan(worker.schedule(), today, expiry, course_days, plan)
+  require is_plan(worker.schedule(), today, expiry, certificate.timetable(), plan)
 
   claim if falls_due(expiry, plan, today, horizon) or plan.renewal is none {
     any chase in chases {
@@ -147,7 +147,7 @@ pub proof fn decisions_stay_listed(
       sooner_is_no_later(
         worker.schedule(),
         today,
-        course_days,
+        certificate.timetable(),
         paper.expiry,
         paper.plan,
         expiry,

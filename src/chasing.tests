@@ -39,10 +39,10 @@ test "the list is in the order of last breaks, after those who have none" with t
     expect tab.texts(css(".due strong"))
       == ["None left", "1–7 Mar 2027", "17 Mar – 13 Apr 2027", "24 Mar – 6 Apr 2027"]
     expect tab.texts(css(".due small")) == [
-      "Free from 10 Mar 2027",
-      "Start by 5 Mar 2027",
-      "Start by 11 Apr 2027",
-      "Start by 4 Apr 2027",
+      "First that fits: 10–12 Mar 2027",
+      "Course 5–7 Mar 2027",
+      "Course 11–13 Apr 2027",
+      "Course 4–6 Apr 2027",
     ]
     expect tab.texts(css(".held small")) == [
       "Expired 28 Feb 2027",

@@ -26,6 +26,28 @@ pub fn required(coordinator: TestClient, name: Str, course_days: Int) -> Text {
   coordinator.send(Server.certificates.add(Certificate { name, course_days }))
 }
 
+pub fn amend(coordinator: TestClient, certificate_id: Str, change: fn(edit Certificate)) {
+  listed = coordinator.send(Server.certificates.list()).first_where(it => it.id == certificate_id)
+  was = listed?.certificate else panic("it's listed")
+  var now = copy was
+  change(edit now)
+  _ = coordinator.send(Server.certificates.update(certificate_id, Edit.of(was, now)))
+}
+
+// Lists a certificate, for which the worker then has this date verified.
+pub fn held(
+  coordinator: TestClient,
+  hand: Hand,
+  name: Str,
+  course_days: Int,
+  expires_on: Str,
+) -> Text {
+  id = required(coordinator, name, course_days)
+  hand.declare(id, expires_on)
+  verify(coordinator, hand, id)
+  id
+}
+
 pub fn Hand.papers(self) -> Papers {
   @client.send(Server.papers.mine()) else panic("they're on the crew")
 }

@@ -6,10 +6,11 @@ import server/backend { Now, Staff, User }
 import ../share/days { Day, Span, starting }
 import ../share/renewal { Plan }
 import ../share/schedule { Change, Schedule }
+import ../share/timetable { Timetable }
 import ./access
 import ./account
 import ./bookings { Booked }
-import ./certificates { Certificate, Listed }
+import ./certificates { Listed }
 import ./crew { Posting }
 import ./declarations { Declared }
 import ./readiness { Readiness }
@@ -22,15 +23,21 @@ pub data Checked { by: Text, on: Day, reason: Text }
 // The chasing list plans by the last decision while a date waits. All else goes by what's declared.
 pub type Basis = declared | last_decision
 
+// This leaves out the published days, which would be sent again on every line of the chasing list.
+pub data Summary { name: Text, course_days: Int, paperwork_days: Int, advice: Text }
+
+// It's unpublished if it comes after the last of the certificate's published days.
+pub data Suggestion { course: Span, is_unpublished: Bool }
+
 pub data Paper {
   key certificate_id: Text,
-  certificate: Certificate,
+  certificate: Summary,
   declared: Declared?,
   checked: Checked?,
   expiry: Day?,             // the date that the plan goes by
   covers_next_hitch: Bool,  // as it's declared
   plan: Plan,
-  late_course: Span?,  // the first that would fit, if none fits in time
+  suggestion: Suggestion?,  // the plan's course, or else the first that fits
   booked: Booked?,
   reminded_on: Day?,
 }
@@ -165,6 +172,7 @@ fn most_pressing_first(papers: [Paper]) -> List<Paper> { papers.sorted_by(it => 
 // All that's saved about one worker and one certificate.
 pub type Saved {
   listed: Listed,
+  timetable: Timetable,
   declaration: Declaration?,
   checked: Checked?,
   course: Span?,
@@ -181,6 +189,7 @@ fn fetch(db: State, user: User, worker_id: Str, listed: Listed) -> Saved {
   declaration = declarations.find(db, user, worker_id, listed.id)
   Saved {
     listed,
+    timetable: (db.certificates.get(listed.id) else panic("it's listed")).timetable(),
     declaration,
     checked: declaration?.review.map(review => checked(db, review)),
     course: bookings.course(db, user, worker_id, listed.id),
@@ -232,28 +241,33 @@ fn paper(
   basis: Basis,
   next_hitch: Span,
 ) -> Paper {
-  listed = saved.listed
+  (listed, timetable) = (saved.listed, saved.timetable)
   declared = saved.declaration.map(it => declarations.shown(worker_id, listed.id, it))
   expiry = match basis {
     :declared => readiness.expiry(declared)
     :last_decision => readiness.chased_expiry(declared)
   }
 
-  course_days = listed.certificate.course_days
-  plan = renewal.plan(schedule, today, expiry, course_days)
+  certificates.Certificate { name, course_days, paperwork_days, advice, .. } = listed.certificate
+  plan = renewal.plan(schedule, today, expiry, timetable)
+  suggested = if plan.renewal is some(last) {
+    some(last.course)
+  } else {
+    renewal.earliest_course(schedule, today, timetable)
+  }
+
   Paper {
     certificate_id: listed.id,
-    certificate: listed.certificate,
+    certificate: Summary { name, course_days, paperwork_days, advice },
     declared,
     checked: saved.checked,
     expiry,
     covers_next_hitch: renewal.covers(readiness.expiry(declared), next_hitch),
     plan,
-    late_course: if plan.renewal is none {
-      renewal.earliest_course(schedule, today, course_days)
-    } else {
-      none
-    },
+    suggestion: suggested.map(course => Suggestion {
+      course,
+      is_unpublished: timetable.is_unpublished(course.first),
+    }),
     booked: saved.course.map(course => Booked {
       course,
       outlook: bookings.outlook(schedule, today, course, plan.hitch, others),

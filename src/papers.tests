@@ -73,7 +73,7 @@ test "the last chance to start a course ends at midnight in Trinidad" {
     expect ann.paper(bosiet).plan.renewal?.course == span("2027-03-01", "2027-03-03")
     wait(1h)
     expect ann.paper(bosiet).plan.renewal is none
-    expect ann.paper(bosiet).late_course == span("2027-03-18", "2027-03-20")
+    expect ann.paper(bosiet).suggestion?.course == span("2027-03-18", "2027-03-20")
   })
 }
 
@@ -95,7 +95,7 @@ test "a worker declares a date, and is shown the hitch and the last break" with 
     expect tab.texts(css(".uncovered dd"))
       == ["7–20 Apr 2027", "It runs out 1 day before the last day."]
     expect tab.texts(css(".renewal dd"))
-      == ["24 Mar – 6 Apr 2027", "Start the 3-day course by 4 Apr 2027."]
+      == ["24 Mar – 6 Apr 2027", "Take the 3-day course on 4–6 Apr 2027."]
   })
 }
 
@@ -138,7 +138,7 @@ test "a worker who is offshore is told which renewals come too late" with test_t
       "None left in time",
       "The first 2-day course that fits is 10–11 Mar 2027, after that hitch.",
       "None left in time",
-      "No break is long enough for the 15-day course.",
+      "No course fits any break.",
     ]
   })
 }
@@ -184,8 +184,8 @@ test "the verdict agrees with the plans, whatever they are" (
     stranded = papers.filter(it => it.plan.renewal is none)
     expect stranded.all(it => advice.contains(it.certificate.name))
     said = tab.texts(css(".reasons p, .renewal dd")).join("\n")
-    expect said.lower_ascii().contains("no break is long enough")
-      == stranded.any(it => it.late_course is none)
+    expect said.lower_ascii().contains("no course fits")
+      == stranded.any(it => it.suggestion is none)
   })
 }
 

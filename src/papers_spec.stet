@@ -63,9 +63,11 @@ spec fn is_true(
 ) -> Bool {
   certificate = db.certificates.row(shown.certificate_id) else return false
   saved = db.declaration(worker_id, shown.certificate_id)
+  timetable = certificate.timetable()
   is_sent_back = saved?.review?.verdict is some(:sent_back(_))
   shown.certificate.name == certificate.name
     and shown.certificate.course_days == certificate.course_days
+    and shown.certificate.paperwork_days == certificate.paperwork_days
     and (if shown.declared is some(it) {
       it.worker_id == worker_id and it.certificate_id == shown.certificate_id
     })
@@ -76,11 +78,19 @@ spec fn is_true(
     and shown.declared?.earlier?.verdict == saved?.earlier?.review.verdict
     and shown.expiry
       == (if basis is :declared { declared_expiry(saved) } else { held_expiry(saved) })
-    and renewal.is_plan(schedule, today, shown.expiry, certificate.course_days, shown.plan)
-    and (if shown.plan.renewal is none {
-      renewal.is_first_chance(schedule, today, certificate.course_days, shown.late_course)
+    and renewal.is_plan(schedule, today, shown.expiry, timetable, shown.plan)
+    and (if shown.suggestion is some(Suggestion { course, is_unpublished }) {
+      renewal.can_take(schedule, today, timetable, course)
+        and is_unpublished == timetable.is_unpublished(course.first)
+    })
+    and (if shown.plan.renewal is some(last) {
+      shown.suggestion?.course == last.course
     } else {
-      shown.late_course is none
+      every start: Int {
+        if start >= today and renewal.is_open(schedule, timetable, start) {
+          shown.suggestion is some(it) and it.course.first <= start
+        }
+      }
     })
     and match (db.booking(worker_id, shown.certificate_id), shown.booked) {
       (none, none) => true
@@ -171,7 +181,7 @@ pub proof fn true_papers_do_no_harm(
 
 spec fn is_suggested(shown: Paper, day: Int) -> Bool {
   (shown.plan.renewal is some(last) and last.course.first <= day <= last.course.last)
-    or (shown.late_course is some(late) and late.first <= day <= late.last)
+    or (shown.suggestion is some(it) and it.course.first <= day <= it.course.last)
 }
 
 proof fn judged_by_rows(

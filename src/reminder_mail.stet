@@ -39,10 +39,17 @@ fn problem(paper: Paper) -> Text {
 }
 
 fn remedy(paper: Paper) -> Text {
-  renewal = paper.plan.renewal
-    else return "No break before then is long enough to renew it, so please get in touch."
-  "Your last break to renew it is {wording.span(renewal.leave)}. "
-    + "Start the {paper.certificate.course_days}-day course by {wording.day(renewal.course.first)}."
+  suggestion = paper.suggestion else return "No course fits any break, so please get in touch."
+  course = "{paper.certificate.course_days}-day course"
+  dates = wording.span(suggestion.course)
+  caveat = if suggestion.is_unpublished { " This date isn't published yet." } else { "" }
+  if paper.plan.renewal is some(renewal) {
+    "Your last break to renew it is {wording.span(renewal.leave)}. "
+      + "Take the {course} on {dates}.{caveat}"
+  } else {
+    "No course is left in time, so please get in touch. "
+      + "The first {course} that fits is {dates}.{caveat}"
+  }
 }
 
 // Sends reminders until the server stops. `account_mail.send_links` logs any bad settings.

@@ -27,7 +27,7 @@ test "a reminder mails the worker their dates, and is noted on the list" with te
     expect text.contains(
       "Its expiry date is 19 Apr 2027, so it doesn't cover your hitch of 7–20 Apr 2027."
     )
-    expect text.contains("is 24 Mar – 6 Apr 2027. Start the 3-day course by 4 Apr 2027.")
+    expect text.contains("is 24 Mar – 6 Apr 2027. Take the 3-day course on 4–6 Apr 2027.")
 
     ann.declare(bosiet, "2031-04-19")
     expect ann.paper(bosiet).reminded_on is none
@@ -120,7 +120,7 @@ test "a reminder goes by the rotation that's in force on each day" {
     admin.send(Server.reminders.send(ann.id, bosiet))
     wait(1m)
     text = last_as_reply(since.outgoing_calls("MAIL ann@example.com")).body
-    expect text.contains("hitch of 5 May – 8 Jun 2027.") and text.contains("by 2 May 2027.")
+    expect text.contains("hitch of 5 May – 8 Jun 2027.") and text.contains("on 2–4 May 2027.")
   })
 }
 

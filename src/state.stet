@@ -6,7 +6,7 @@ import server/saved_state
 import server/store
 import ../share/days { Day, PlanDate }
 import ../share/schedule { Change, Rotation, Schedule, is_rostered }
-import ../share/timetable { PaperworkDays, PublishedDays, Weekdays, every_weekday }
+import ../share/timetable { PaperworkDays, PublishedDays, Timetable, Weekdays, every_weekday }
 import ./roles { Role }
 
 // A form shows the message that follows each `where`.
@@ -33,6 +33,10 @@ pub data Certificate {
   weekdays: Weekdays = every_weekday,
   published: PublishedDays = [],
   paperwork_days: PaperworkDays = 0,
+}
+
+pub fn Certificate.timetable(self) -> Timetable {
+  Timetable(@course_days, @weekdays, @published, @paperwork_days)
 }
 
 // `extra_certificates` has the ids of those that they need beyond what everyone does.

@@ -53,6 +53,9 @@ pub view BookButton(paper: Paper) {
       <h2>"Your {@name} course"</h2>
       <p>
         "It takes {wording.day_count(paper.certificate.course_days)}. "
+        if paper.certificate.paperwork_days > 0 {
+          "Leave {wording.day_count(paper.certificate.paperwork_days)} after it for the paperwork. "
+        }
         if paper.plan.renewal is some(renewal) {
           "Your last break for it is {wording.span(renewal.leave)}, and an earlier one will do too. "
         }

@@ -179,17 +179,18 @@ view LastBreak(paper: Paper, today: Day) {
   <div class="two-lines due tone-{urgency(paper, today)}">
     if paper.plan.renewal is some(renewal) {
       <strong>{wording.span(renewal.leave)}</strong>
-      <small>"Start by {wording.day(renewal.course.first)}"</small>
+      <small>"Course {wording.span(renewal.course)}"</small>
     } else if is_booked_in_time(paper) {
       <strong>"On the course now"</strong>
     } else {
       <strong>"None left"</strong>
-      if paper.late_course is some(late) {
-        <small>"Free from {wording.day(late.first)}"</small>
+      if paper.suggestion?.course is some(late) {
+        <small>"First that fits: {wording.span(late)}"</small>
       } else {
-        <small>"No break is long enough"</small>
+        <small>"No course fits any break"</small>
       }
     }
+    if paper.suggestion?.is_unpublished == true { <small>"This date isn't published yet"</small> }
   </div>
 }
 

@@ -87,17 +87,25 @@ view LastBreak(paper: Paper) {
 
   if paper.plan.renewal is some(renewal) {
     <dd class="figure">{wording.span(renewal.leave)}</dd>
-    <dd>"Start the {@course} by {wording.day(renewal.course.first)}."</dd>
+    <dd>"Take the {@course} on {wording.span(renewal.course)}."</dd>
   } else if is_booked_in_time(paper) {
     <dd class="figure">"On the course now"</dd>
   } else {
     <dd class="figure">"None left in time"</dd>
-    if paper.late_course is some(late) {
-      <dd>"The first {@course} that fits is {wording.span(late)}, after that hitch."</dd>
+    if paper.suggestion?.course is some(late) {
+      <dd>
+        "The first {@course} that fits is {wording.span(late)}, "
+        if late.first > paper.plan.hitch.last {
+          "after that hitch."
+        } else {
+          "but its paperwork days end too late."
+        }
+      </dd>
     } else {
-      <dd>"No break is long enough for the {@course}."</dd>
+      <dd>"No course fits any break."</dd>
     }
   }
+  if paper.suggestion?.is_unpublished == true { <dd>"This date isn't published yet."</dd> }
 }
 
 view Expiry(paper: Paper, today: Day, is_own: Bool) {
