@@ -5,6 +5,7 @@ import server/private_rows { Private }
 import ../share/days { Day, PlanDate, Span, starting }
 import ../share/renewal
 import ../share/schedule { Schedule }
+import ../share/timetable { Timetable }
 import ../share/wording
 import ./access
 import ./certificates
@@ -13,35 +14,70 @@ import ./state { Booking, State }
 // A booking is judged afresh each time it's shown, since the rotation or the course may change.
 pub type Outlook = in_time | too_late | clashes | double_booked | over
 
-pub data Booked { course: Span, outlook: Outlook }
+pub data Booked {
+  course: Span,
+  expected_by: Day,  // the last of its paperwork days, or else its own last day
+  outlook: Outlook,
+  in_time_for: Span?,  // a later hitch, if it's too late
+}
 
 pub fn course(db: State, user: User, worker_id: Str, certificate_id: Str) -> Span? {
   booking = try access.row(db.bookings, user, worker_id, certificate_id)
   starting(booking.starts_on.day_number(), (try db.certificates.get(certificate_id)).course_days)
 }
 
-pub spec fn is_in_time(schedule: Schedule, today: Int, booked: Span, hitch: Span) -> Bool {
-  today <= booked.last < hitch.first
+pub spec fn is_in_time(
+  schedule: Schedule,
+  today: Int,
+  booked: Span,
+  paperwork_days: Int,
+  hitch: Span,
+) -> Bool {
+  today <= booked.last + paperwork_days < hitch.first
     and every day in booked.first..=booked.last { not schedule.is_at_sea(day) }
 }
 
 // `hitch` is the first that the certificate won't cover, and `others` are their other courses.
-pub fn outlook(
+pub fn judge(
   schedule: Schedule,
   today: Day,
+  timetable: Timetable,
   booked: Span,
   hitch: Span,
   others: [Span],
-) -> Outlook {
-  // Nobody is reassured by a course that they can't attend, or that ends too late.
-  claim (result is :in_time)
-    == (is_in_time(schedule, today, booked, hitch)
+) -> Booked {
+  // Nobody is reassured by a course that they can't attend, or whose certificate comes too late.
+  claim (result.outlook is :in_time)
+    == (is_in_time(schedule, today, booked, timetable.paperwork_days, hitch)
       and every other in others { other.last < booked.first or booked.last < other.first })
+  claim result.course == booked and is_dated(schedule, today, timetable.paperwork_days, result)
 
-  if booked.last < today { return :over }
-  if not schedule.is_ashore_for(booked) { return :clashes }
-  if others.any(other => other.overlaps(booked)) { return :double_booked }
-  if booked.last < hitch.first { :in_time } else { :too_late }
+  expected_by = timetable.expected_by(booked)
+  outlook: Outlook = if expected_by < today {
+    :over
+  } else if not schedule.is_ashore_for(booked) {
+    :clashes
+  } else if others.any(other => other.overlaps(booked)) {
+    :double_booked
+  } else if expected_by < hitch.first {
+    :in_time
+  } else {
+    :too_late
+  }
+
+  in_time_for = if outlook is :too_late { some(schedule.next_hitch(expected_by + 1)) } else { none }
+  Booked { course: booked, expected_by, outlook, in_time_for }
+}
+
+// Says that it's over once its paperwork days are, and that one which is too late names the first
+// hitch that starts after those.
+pub spec fn is_dated(schedule: Schedule, today: Int, paperwork_days: Int, booked: Booked) -> Bool {
+  booked.expected_by == booked.course.last + paperwork_days
+    and (booked.outlook is :over) == (booked.expected_by < today)
+    and (booked.outlook is :too_late) == (booked.in_time_for is not none)
+    and if booked.in_time_for is some(hitch) {
+      schedule.is_next_hitch(booked.expected_by + 1, hitch)
+    }
 }
 
 export mutation book(

@@ -219,10 +219,8 @@ test "a held line judges a booking by the hitch that's really at risk" with test
     anil.declare(h2s, "2027-04-15")
     verify(admin, anil, h2s)
     anil.declare(h2s, "2031-04-15")
-    (starts_on, outlook, in_time) = each(
-      ("2027-04-04", "Booked in time", "1"),
-      ("2027-04-21", "Booked, but after the hitch", "0"),
-    )
+    (starts_on, outlook, in_time) =
+      each(("2027-04-04", "Booked in time", "1"), ("2027-04-21", "Booked, but too late", "0"))
     book_for(anil, h2s, starts_on)
     tab = admin.open_tab("/chasing")
     expect tab.texts(css(".follow-up :is(.status, button)")) == [outlook, "Verify", "Send back"]

@@ -37,7 +37,8 @@ pub data Paper {
   expiry: Day?,             // the date that the plan goes by
   covers_next_hitch: Bool,  // as it's declared
   plan: Plan,
-  suggestion: Suggestion?,  // the plan's course, or else the first that fits
+  // the plan's course or else the first that fits, unless one is booked in time
+  suggestion: Suggestion?,
   booked: Booked?,
   reminded_on: Day?,
 }
@@ -250,7 +251,11 @@ fn paper(
 
   certificates.Certificate { name, course_days, paperwork_days, advice, .. } = listed.certificate
   plan = renewal.plan(schedule, today, expiry, timetable)
-  suggested = if plan.renewal is some(last) {
+  booked =
+    saved.course.map(it => bookings.judge(schedule, today, timetable, it, plan.hitch, others))
+  suggested = if booked?.outlook is some(:in_time) {
+    none
+  } else if plan.renewal is some(last) {
     some(last.course)
   } else {
     renewal.earliest_course(schedule, today, timetable)
@@ -268,10 +273,7 @@ fn paper(
       course,
       is_unpublished: timetable.is_unpublished(course.first),
     }),
-    booked: saved.course.map(course => Booked {
-      course,
-      outlook: bookings.outlook(schedule, today, course, plan.hitch, others),
-    }),
+    booked,
     reminded_on: reminders.last_sent(saved.reminder, expiry, saved.declaration?.review),
   }
 }

@@ -83,7 +83,9 @@ spec fn is_true(
       renewal.can_take(schedule, today, timetable, course)
         and is_unpublished == timetable.is_unpublished(course.first)
     })
-    and (if shown.plan.renewal is some(last) {
+    and (if shown.booked?.outlook is some(:in_time) {
+      shown.suggestion is none
+    } else if shown.plan.renewal is some(last) {
       shown.suggestion?.course == last.course
     } else {
       every start: Int {
@@ -94,12 +96,13 @@ spec fn is_true(
     })
     and match (db.booking(worker_id, shown.certificate_id), shown.booked) {
       (none, none) => true
-      (some(booking), some(Booked { course, outlook })) => course.first
-          == booking.starts_on.day_number()
-        and course.last == course.first + certificate.course_days - 1
-        and (outlook is :in_time)
-          == (bookings.is_in_time(schedule, today, course, shown.plan.hitch)
-            and not is_double_booked(db, worker_id, shown.certificate_id, course))
+      (some(booking), some(booked)) => booked.course.first == booking.starts_on.day_number()
+        and booked.course.last == booked.course.first + certificate.course_days - 1
+        and bookings.is_dated(schedule, today, certificate.paperwork_days, booked)
+        and (booked.outlook is :in_time)
+          == (bookings.is_in_time(
+            schedule, today, booked.course, certificate.paperwork_days, shown.plan.hitch,
+          ) and not is_double_booked(db, worker_id, shown.certificate_id, booked.course))
       else => false
     }
 }
@@ -153,7 +156,7 @@ pub proof fn true_papers_do_no_harm(
   // Nobody is told that a course is in time if they'd have to be on another at once.
   claim every it in shown.papers {
     every other in shown.papers {
-      if it.booked is some(Booked { course, outlook: :in_time })
+      if it.booked is some(Booked { course, outlook: :in_time, .. })
           and other.booked is some(rival)
           and other.certificate_id != it.certificate_id {
         course.last < rival.course.first or rival.course.last < course.first

@@ -39,6 +39,10 @@ fn problem(paper: Paper) -> Text {
 }
 
 fn remedy(paper: Paper) -> Text {
+  if paper.booked is some(booked) and booked.outlook is :in_time {
+    return "The course that you've booked for {wording.span(booked.course)} is in time."
+  }
+
   suggestion = paper.suggestion else return "No course fits any break, so please get in touch."
   course = "{paper.certificate.course_days}-day course"
   dates = wording.span(suggestion.course)

@@ -2,6 +2,7 @@
 import calls
 import icons { Icon }
 import widgets/dialog
+import ../../share/days { Day, Span }
 import ../../share/wording
 import ../../src/bookings { Booked, Outlook }
 import ../../src/papers { Paper }
@@ -11,7 +12,7 @@ pub fn is_booked_in_time(paper: Paper) -> Bool { paper.booked?.outlook is some(:
 
 table describe(outlook: Outlook) -> Str {
   :in_time       => "Booked in time"
-  :too_late      => "Booked, but after the hitch"
+  :too_late      => "Booked, but too late"
   :clashes       => "Booked on days offshore"
   :double_booked => "Overlaps another course"
   :over          => "Course over, new date needed"
@@ -26,6 +27,18 @@ table tone(outlook: Outlook) -> Literal {
 pub view BookedCourse(booked: Booked) {
   <span class="status {tone(booked.outlook)}">{describe(booked.outlook)}</span>
   <small class="muted">{wording.span(booked.course)}</small>
+  if booked.outlook is :in_time | :too_late and booked.expected_by > booked.course.last {
+    <small class="muted">"Certificate expected by {wording.day(booked.expected_by)}"</small>
+  }
+  if booked.in_time_for is some(hitch) {
+    <small class="muted">"In time for the hitch of {wording.span(hitch)}"</small>
+  }
+}
+
+// What's shown for a course that's booked in time, where there's no last break to show.
+pub fn progress(course: Span, today: Day) -> Str {
+  if today < course.first { return "Course booked" }
+  if today <= course.last { "On the course now" } else { "Certificate to come" }
 }
 
 pub view CancelBooking(paper: Paper, booked: Booked) {

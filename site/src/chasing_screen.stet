@@ -8,7 +8,7 @@ import ../../share/wording
 import ../../src/chasing { Chase, ChasingList, Horizon }
 import ../../src/papers { Paper }
 import ../../src/reminders
-import ./booking { BookedCourse, is_booked_in_time }
+import ./booking { BookedCourse, is_booked_in_time, progress }
 import ./layout { Empty, Shell }
 import ./paper_card { urgency }
 import ./review_buttons { LastDecision, ReviewCell }
@@ -179,9 +179,11 @@ view LastBreak(paper: Paper, today: Day) {
   <div class="two-lines due tone-{urgency(paper, today)}">
     if paper.plan.renewal is some(renewal) {
       <strong>{wording.span(renewal.leave)}</strong>
-      <small>"Course {wording.span(renewal.course)}"</small>
-    } else if is_booked_in_time(paper) {
-      <strong>"On the course now"</strong>
+      if paper.suggestion is some(suggestion) {
+        <small>"Course {wording.span(suggestion.course)}"</small>
+      }
+    } else if paper.booked is some(booked) and booked.outlook is :in_time {
+      <strong>{progress(booked.course, today)}</strong>
     } else {
       <strong>"None left"</strong>
       if paper.suggestion?.course is some(late) {

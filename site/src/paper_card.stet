@@ -4,7 +4,7 @@ import ../../share/days { Day }
 import ../../share/wording
 import ../../src/declarations { Status }
 import ../../src/papers { Paper, Papers }
-import ./booking { BookButton, BookedCourse, CancelBooking, is_booked_in_time }
+import ./booking { BookButton, BookedCourse, CancelBooking, is_booked_in_time, progress }
 import ./review_buttons { ReviewButtons }
 
 // A last break is pressing once it's this close, since courses fill up.
@@ -41,7 +41,7 @@ pub view PaperCard(paper: Paper, worker: Papers) {
       </div>
       <div class="renewal">
         <dt>"Last break to renew"</dt>
-        <LastBreak paper={paper}/>
+        <LastBreak paper={paper} today={worker.today}/>
       </div>
     </dl>
     if paper.checked is some(checked) and not checked.reason.is_empty() {
@@ -82,14 +82,16 @@ fn shortfall(paper: Paper) -> Text {
   "It runs out {wording.day_count(hitch.last - expiry)} before the last day."
 }
 
-view LastBreak(paper: Paper) {
+view LastBreak(paper: Paper, today: Day) {
   live course = "{paper.certificate.course_days}-day course"
 
   if paper.plan.renewal is some(renewal) {
     <dd class="figure">{wording.span(renewal.leave)}</dd>
-    <dd>"Take the {@course} on {wording.span(renewal.course)}."</dd>
-  } else if is_booked_in_time(paper) {
-    <dd class="figure">"On the course now"</dd>
+    if paper.suggestion is some(suggestion) {
+      <dd>"Take the {@course} on {wording.span(suggestion.course)}."</dd>
+    }
+  } else if paper.booked is some(booked) and booked.outlook is :in_time {
+    <dd class="figure">{progress(booked.course, today)}</dd>
   } else {
     <dd class="figure">"None left in time"</dd>
     if paper.suggestion?.course is some(late) {
