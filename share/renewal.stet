@@ -134,7 +134,7 @@ pub fn Renewal.new(schedule: Schedule, today: Day, course: Span) -> Renewal {
 }
 
 // Returns the latest course that starts in `window`. It walks back past each day that's in the way.
-fn latest_course(schedule: Schedule, timetable: Timetable, window: Span) -> Span? {
+pub fn latest_course(schedule: Schedule, timetable: Timetable, window: Span) -> Span? {
   claim if result is some(course) {
     can_take(schedule, window.first, timetable, course) and course.first <= window.last
   }
@@ -156,7 +156,7 @@ fn latest_course(schedule: Schedule, timetable: Timetable, window: Span) -> Span
   none
 }
 
-// For someone who can't renew in time, this finds the first course that they could take at all.
+// Returns the first course that a worker could take at all, even if it's too late.
 pub fn earliest_course(schedule: Schedule, today: Day, timetable: Timetable) -> Span? {
   claim if result is some(course) { can_take(schedule, today, timetable, course) }
   claim every start: Int {

@@ -1,7 +1,8 @@
-// How dates and rotations are written, on the page and in mail. The month is always a word, since
-// crews mix people who read 3/4 as March with people who read it as April.
+// How dates, rotations and plans are written, on the page and in mail. The month is always a word,
+// since crews mix people who read 3/4 as March with people who read it as April.
 import time
 import ./days { Day, Span, date_of }
+import ./itinerary { Crowding }
 import ./schedule { Rotation }
 
 pub fn month(date: time.Date) -> Text { time.month_names[date.month - 1].first_bytes(3) }
@@ -36,3 +37,9 @@ fn rotation(value: Rotation) -> Text {
 }
 
 pub fn dated_rotation(value: Rotation) -> Text { "{rotation(value)}, from {date(value.starts_on)}" }
+
+pub table crowding(cost: Crowding) -> Str {
+  :earlier_break => "Other courses pushed it into an earlier break"
+  :none_in_time  => "Other courses leave it none in time"
+  :none_at_all   => "Other courses leave it no room in any break"
+}

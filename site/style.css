@@ -53,7 +53,6 @@ td dialog { text-align: start; white-space: normal }
 .paper:not(.tone-neutral) { border-inline-start: 4px solid var(--tone) }
 .paper:not(.tone-neutral) .renewal .figure { color: var(--tone) }
 .paper > header h3 { flex: 1 1 9rem }
-.shared-break { display: block; max-width: none }
 .card-footer:empty { display: none }
 @media (width > 40rem) { .advice { margin-inline-start: auto } }
 .paper h3 { font-size: 1.1rem }

@@ -75,9 +75,9 @@ test "a break on the horizon's last day is listed, and one a day later isn't" {
 test "of two in the same break, the one whose course has to start sooner comes first" {
   play(() => {
     admin = signed_in("admin")
-    _ = (hired(admin, "ann"), required(admin, "Medical", 1), required(admin, "Rigging", 5))
+    _ = (hired(admin, "ann"), required(admin, "Medical", 1), required(admin, "BOSIET", 5))
     expect admin.send(Server.chasing.list(:unlimited)).chases.map(it => it.paper.certificate.name)
-      == ["Rigging", "Medical"]
+      == ["Medical", "BOSIET"]
   })
 }
 

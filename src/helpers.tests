@@ -2,6 +2,7 @@
 import calls { Edit, Seen }
 import server/scenarios { TestClient }
 import ../share/days { date }
+import ../share/wording
 import ./certificates { Certificate }
 import ./crew { post, posting }
 import ./declarations { Declared }
@@ -54,6 +55,15 @@ pub fn Hand.papers(self) -> Papers {
 
 pub fn Hand.paper(self, certificate_id: Str) -> Paper {
   @papers().papers.first_where(it => it.certificate_id == certificate_id) else panic("it's needed")
+}
+
+// The courses on their own papers, with the most pressing first.
+pub fn suggested(hand: Hand) -> List<Text> { courses_in(hand.papers().papers) }
+
+pub fn courses_in(papers: [Paper]) -> List<Text> {
+  papers.filter_map(paper => {
+    paper.suggestion.map(it => "{paper.certificate.name} {wording.span(it.course)}")
+  })
 }
 
 pub fn Hand.declared(self, certificate_id: Str) -> Declared {

@@ -4,6 +4,7 @@ part papers_spec
 import unicode
 import server/backend { Now, Staff, User }
 import ../share/days { Day, Span, starting }
+import ../share/itinerary { Crowding, Need, Suggestion }
 import ../share/renewal { Plan }
 import ../share/schedule { Change, Schedule }
 import ../share/timetable { Timetable }
@@ -26,9 +27,6 @@ pub type Basis = declared | last_decision
 // This leaves out the published days, which would be sent again on every line of the chasing list.
 pub data Summary { name: Text, course_days: Int, paperwork_days: Int, advice: Text }
 
-// It's unpublished if it comes after the last of the certificate's published days.
-pub data Suggestion { course: Span, is_unpublished: Bool }
-
 pub data Paper {
   key certificate_id: Text,
   certificate: Summary,
@@ -37,8 +35,8 @@ pub data Paper {
   expiry: Day?,             // the date that the plan goes by
   covers_next_hitch: Bool,  // as it's declared
   plan: Plan,
-  // the plan's course or else the first that fits, unless one is booked in time
   suggestion: Suggestion?,
+  crowding: Crowding?,
   booked: Booked?,
   reminded_on: Day?,
 }
@@ -206,8 +204,8 @@ fn papers_from(
   basis: Basis,
   next_hitch: Span,
 ) -> List<Paper> {
-  saved.map(
-    it => paper(
+  alone = saved.map(
+    it => planned_alone(
       worker_id,
       it,
       other_courses(saved, it.listed.id),
@@ -217,6 +215,26 @@ fn papers_from(
       next_hitch,
     )
   )
+
+  needs = List.filled_by(saved.size, i => need(alone[i], saved[i].timetable))
+  advice = itinerary.advise(schedule, today, needs)
+  List.filled_by(saved.size, i => Paper {
+    ..alone[i],
+    plan: advice[i].plan,
+    suggestion: advice[i].suggestion,
+    crowding: advice[i].crowding,
+  })
+}
+
+fn need(alone: Paper, timetable: Timetable) -> Need {
+  Need {
+    id: alone.certificate_id,
+    timetable,
+    expiry: alone.expiry,
+    alone: alone.plan,
+    booking: alone.booked?.course,
+    is_booked_in_time: alone.booked?.outlook is some(:in_time),
+  }
 }
 
 fn other_courses(saved: [Saved], certificate_id: Str) -> List<Span> {
@@ -233,7 +251,7 @@ fn other_courses(saved: [Saved], certificate_id: Str) -> List<Span> {
   saved.filter_map(it => if it.listed.id == certificate_id { none } else { it.course })
 }
 
-fn paper(
+fn planned_alone(
   worker_id: Str,
   saved: Saved,
   others: [Span],
@@ -253,14 +271,6 @@ fn paper(
   plan = renewal.plan(schedule, today, expiry, timetable)
   booked =
     saved.course.map(it => bookings.judge(schedule, today, timetable, it, plan.hitch, others))
-  suggested = if booked?.outlook is some(:in_time) {
-    none
-  } else if plan.renewal is some(last) {
-    some(last.course)
-  } else {
-    renewal.earliest_course(schedule, today, timetable)
-  }
-
   Paper {
     certificate_id: listed.id,
     certificate: Summary { name, course_days, paperwork_days, advice },
@@ -269,10 +279,8 @@ fn paper(
     expiry,
     covers_next_hitch: renewal.covers(readiness.expiry(declared), next_hitch),
     plan,
-    suggestion: suggested.map(course => Suggestion {
-      course,
-      is_unpublished: timetable.is_unpublished(course.first),
-    }),
+    suggestion: none,
+    crowding: none,
     booked,
     reminded_on: reminders.last_sent(saved.reminder, expiry, saved.declaration?.review),
   }

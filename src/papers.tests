@@ -6,7 +6,7 @@ import ../share/wording
 import ./account { joined, signed_in }
 import ./bookings { book_for }
 import ./crew { post, posting }
-import ./helpers { hired, required, verify }
+import ./helpers { hired, required, suggested, verify }
 import ./main { play }
 
 with scenarios
@@ -274,62 +274,50 @@ test "nothing about a worker's papers is told only to a mouse" with test_tabs {
   })
 }
 
-test "a worker is told when courses share a break, and whether they fit" with test_tabs {
+test "courses share a break while they fit, and a booking elsewhere makes room" with test_tabs {
   play(() => {
     admin = signed_in("admin")
     ann = hired(admin, "ann")
     (crane, bosiet, h2s) =
       (required(admin, "Crane", 11), required(admin, "BOSIET", 3), required(admin, "H2S", 1))
-    for id in [copy crane, bosiet, copy h2s] { ann.declare(id, "2027-04-10") }
-    tab = ann.client.open_tab("/")
-    expect tab.texts(css(".shared-break")) == [
-      "3 courses share the break of 24 Mar – 6 Apr 2027: Crane, BOSIET, H2S. They take 15 days of its 14, so they won't all fit.",
-    ]
+    for id in [copy crane, copy bosiet, copy h2s] { ann.declare(id, "2027-04-10") }
+    expect suggested(ann)
+      == ["H2S 9 Mar 2027", "BOSIET 24–26 Mar 2027", "Crane 27 Mar – 6 Apr 2027"]
 
     // The first of these is in an earlier break, and the second still takes days from this one.
     book_for(ann, h2s, "2027-03-02")
     book_for(ann, crane, "2027-03-24")
-    tab.reload()
-    expect tab.texts(css(".shared-break")) == [
-      "2 courses share the break of 24 Mar – 6 Apr 2027: Crane, BOSIET. They take 14 days of its 14, so book them on different days.",
-    ]
-    expect tab.is_visible("Next to renew: BOSIET, by the break of 24 Mar – 6 Apr 2027")
+    expect suggested(ann) == ["BOSIET 4–6 Apr 2027"]
+    expect ann.client.open_tab("/")
+      .is_visible("Next to renew: BOSIET, by the break of 24 Mar – 6 Apr 2027")
   })
 }
 
-test "courses fit a shared break only in the days that bookings leave free" with test_tabs {
+test "a course fits a break only in the days that bookings leave free" {
   play(() => {
     admin = signed_in("admin")
     ann = hired(admin, "ann")
     (bosiet, crane) = (required(admin, "BOSIET", 3), required(admin, "Crane", 5))
     for id in [copy bosiet, copy crane] { ann.declare(id, "2027-03-15") }
     book_for(ann, bosiet, "2027-03-04")
-    tab = ann.client.open_tab("/")
-    expect tab.texts(css(".shared-break")) == [
-      "2 courses share the break of 1–9 Mar 2027: Crane, BOSIET. They take 8 days of its 9, but a booked course may have to move to make room.",
-    ]
-    tab.close()
+    expect suggested(ann) == ["Crane 24–28 Mar 2027"]
 
     // Only the last day of this one is left.
     ann.client.send(Server.bookings.cancel(bosiet, Seen.of(span("2027-03-04", "2027-03-06"))))
     book_for(ann, crane, "2027-03-01")
     wait(96h)
-    expect ann.client.open_tab("/").texts(css(".shared-break")) == [
-      "2 courses share the break of 5–9 Mar 2027: Crane, BOSIET. They take 4 days of its 5, so book them on different days.",
-    ]
+    expect suggested(ann) == ["BOSIET 7–9 Mar 2027"]
   })
 }
 
-test "a course that's too late for its own hitch still takes days from a break" with test_tabs {
+test "a course that's too late for its own hitch still takes days from a break" {
   play(() => {
     admin = signed_in("admin")
     (ann, crane) = (hired(admin, "ann", "2027-02-24"), required(admin, "Crane", 12))
     ann.declare(crane, "2027-03-05")
     ann.declare(required(admin, "BOSIET", 3), "2027-03-30")
     book_for(ann, crane, "2027-03-10")
-    expect ann.client.open_tab("/").texts(css(".shared-break")) == [
-      "2 courses share the break of 10–23 Mar 2027: Crane, BOSIET. They take 15 days of its 14, so they won't all fit.",
-    ]
+    expect suggested(ann) == ["Crane 10–21 Mar 2027", "BOSIET 7–9 Apr 2027"]
   })
 }
 

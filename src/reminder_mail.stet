@@ -43,7 +43,16 @@ fn remedy(paper: Paper) -> Text {
     return "The course that you've booked for {wording.span(booked.course)} is in time."
   }
 
-  suggestion = paper.suggestion else return "No course fits any break, so please get in touch."
+  suggestion = paper.suggestion else {
+    reason = if paper.crowding is some(it) {
+      wording.crowding(it)
+    } else {
+      "No course fits any break"
+    }
+
+    return "{reason}, so please get in touch."
+  }
+
   course = "{paper.certificate.course_days}-day course"
   dates = wording.span(suggestion.course)
   caveat = if suggestion.is_unpublished { " This date isn't published yet." } else { "" }

@@ -1,12 +1,13 @@
 // The courses that are suggested. Anil is offshore 10 to 23 March, 7 to 20 April and so on.
 import calls { Seen }
-import test_tabs { css }
+import test_tabs { css, role }
 import server/scenarios { TestClient, checkpoint, kill, last_as_reply, start, wait }
-import ../share/days { date }
+import ../share/days { date, span }
 import ./account { signed_in }
 import ./bookings { book_for }
-import ./helpers { Hand, amend, held, hired, verify }
+import ./helpers { Hand, amend, courses_in, held, hired, required, suggested, verify }
 import ./main { play }
+import ./chasing
 import ./reminders
 
 with scenarios
@@ -14,8 +15,8 @@ with scenarios
 // What the cards say under "Last break to renew".
 fn cards(hand: Hand) -> List<Text> { read(hand.client, "/", ".renewal dd") }
 
-// What the 30-day chasing list says under "Last break".
-fn lines(admin: TestClient) -> List<Text> { read(admin, "/chasing?within=month", ".due > *") }
+// What the 90-day chasing list says under "Last break".
+fn lines(admin: TestClient) -> List<Text> { read(admin, "/chasing", ".due > *") }
 
 fn booking(hand: Hand) -> List<Text> { read(hand.client, "/", ".card-footer > :is(span, small)") }
 
@@ -89,7 +90,8 @@ test "a worker whose breaks all miss the course is told so, and is chased" with 
     well_control = held(admin, keston, "Well Control", 5, "2027-04-30")
     amend(admin, well_control, (edit it) => { it.weekdays = [:monday] })
     expect cards(keston) == ["None left in time", "No course fits any break."]
-    expect lines(admin) == ["None left", "No course fits any break"]
+    expect read(admin, "/chasing?within=month", ".due > *")
+      == ["None left", "No course fits any break"]
     amend(admin, well_control, (edit it) => { it.weekdays = [:monday, :wednesday] })
     expect cards(keston) == ["21–27 Apr 2027", "Take the 5-day course on 21–25 Apr 2027."]
   })
@@ -161,5 +163,124 @@ test "a course that's booked with another provider isn't said to have begun" wit
     expect booking(anil) == ["Booked in time", "2–4 Mar 2027"]
     wait(72h)
     expect cards(anil) == ["On the course now"]
+  })
+}
+
+// ## One plan for each worker
+
+fn chased(admin: TestClient) -> List<Text> {
+  courses_in(admin.send(Server.chasing.list(:quarter)).chases.map(it => it.paper))
+}
+
+test "certificates take turns for one break, and a booking moves the others" with test_tabs {
+  play(() => {
+    admin = signed_in("admin")
+    anil = hired(admin, "anil")
+    _ = (held(admin, anil, "Rigging", 10, "2027-04-15"), held(admin, anil, "H2S", 3, "2027-04-15"))
+    first_aid = held(admin, anil, "First Aid", 2, "2027-04-15")
+    medical = held(admin, anil, "Medical", 1, "2027-04-15")
+    unbooked: List<Text> = [
+      "First Aid 8–9 Mar 2027",
+      "Medical 24 Mar 2027",
+      "H2S 25–27 Mar 2027",
+      "Rigging 28 Mar – 6 Apr 2027",
+    ]
+    expect suggested(anil) == unbooked and chased(admin) == unbooked
+    expect cards(anil)[..5] == [
+      "1–9 Mar 2027",
+      "Take the 2-day course on 8–9 Mar 2027.",
+      "Other courses pushed it into an earlier break.",
+      "24 Mar – 6 Apr 2027",
+      "Take the 1-day course on 24 Mar 2027.",
+    ]
+    expect read(admin, "/chasing", ".due small") == [
+      "Course 8–9 Mar 2027",
+      "Other courses pushed it into an earlier break",
+      "Course 24 Mar 2027",
+      "Course 25–27 Mar 2027",
+      "Course 28 Mar – 6 Apr 2027",
+    ]
+    expect anil.client.open_tab("/").count(role(:img, "Last break 1–9 Mar 2027")) == 1
+    expect reminder(admin, anil, first_aid).contains("Take the 2-day course on 8–9 Mar 2027.")
+
+    book_for(anil, medical, "2027-04-01")
+    expect booking(anil) == ["Booked in time", "1 Apr 2027"]
+    expect cards(anil) == [
+      "None left in time",
+      "The first 10-day course that fits is 21–30 Apr 2027, after that hitch.",
+      "Other courses leave it none in time.",
+      "24 Mar – 6 Apr 2027",
+      "Take the 2-day course on 2–3 Apr 2027.",
+      "24 Mar – 6 Apr 2027",
+      "Take the 3-day course on 4–6 Apr 2027.",
+      "24 Mar – 6 Apr 2027",
+    ]
+    expect read(admin, "/chasing", ".held > span") == ["Rigging", "First Aid", "H2S", "Medical"]
+    expect lines(admin)[..3]
+      == ["None left", "First that fits: 21–30 Apr 2027", "Other courses leave it none in time"]
+
+    cancel(anil, medical)
+    expect suggested(anil) == unbooked and chased(admin) == unbooked
+  })
+}
+
+test "a date goes first, then published days, and then the longer course" {
+  play(() => {
+    admin = signed_in("admin")
+    anil = hired(admin, "anil")
+    amend(admin, held(admin, anil, "H2S", 3, "2027-04-15"), (edit it) => {
+      it.weekdays = [:monday]
+      it.published = [date("2027-04-02"), date("2027-05-20")]
+    })
+
+    _ = held(admin, anil, "Well Control", 5, "2027-04-15")
+    _ = (held(admin, anil, "Medical", 1, "2027-03-15"), required(admin, "First Aid", 2))
+    expect suggested(anil) == [
+      "First Aid 7–8 Mar 2027",
+      "Medical 9 Mar 2027",
+      "Well Control 28 Mar – 1 Apr 2027",
+      "H2S 2–4 Apr 2027",
+    ]
+  })
+}
+
+test "courses that tie take their turns by name, whatever its case" {
+  play(() => {
+    admin = signed_in("admin")
+    anil = hired(admin, "anil")
+    for name in ["Crane", "bosiet", "Diving"] { _ = required(admin, name, 2) }
+    expect suggested(anil) == ["Diving 4–5 Mar 2027", "Crane 6–7 Mar 2027", "bosiet 8–9 Mar 2027"]
+  })
+}
+
+test "a held date keeps its days on the chasing list, but not in a reminder" {
+  play(() => {
+    admin = signed_in("admin")
+    anil = hired(admin, "anil")
+    rigging = held(admin, anil, "Rigging", 10, "2027-04-15")
+    well_control = held(admin, anil, "Well Control", 5, "2027-04-15")
+    both: List<Text> = ["Well Control 5–9 Mar 2027", "Rigging 28 Mar – 6 Apr 2027"]
+    expect suggested(anil) == both
+
+    anil.declare(rigging, "2031-04-15")
+    expect anil.paper(well_control).suggestion?.course == span("2027-04-02", "2027-04-06")
+    expect reminder(admin, anil, well_control).contains("Take the 5-day course on 2–6 Apr 2027.")
+    expect chased(admin) == both
+    verify(admin, anil, rigging)
+    expect chased(admin) == ["Well Control 2–6 Apr 2027"]
+  })
+}
+
+test "a course that only the others keep out isn't said to fit no break" with test_tabs {
+  play(() => {
+    admin = signed_in("admin")
+
+    // Only this first break has more than seven days.
+    anil = hired(admin, "anil", "2027-03-10", [(3, 1)])
+    _ = held(admin, anil, "Crane", 9, "2027-04-15")
+    diving = held(admin, anil, "Diving", 8, "2027-04-15")
+    expect cards(anil)[..2] == ["None left in time", "Other courses leave it no room in any break."]
+    expect lines(admin)[..2] == ["None left", "Other courses leave it no room in any break"]
+    expect reminder(admin, anil, diving).contains("Other courses leave it no room in any break, so")
   })
 }

@@ -188,11 +188,12 @@ view LastBreak(paper: Paper, today: Day) {
       <strong>"None left"</strong>
       if paper.suggestion?.course is some(late) {
         <small>"First that fits: {wording.span(late)}"</small>
-      } else {
+      } else if paper.crowding is none {
         <small>"No course fits any break"</small>
       }
     }
     if paper.suggestion?.is_unpublished == true { <small>"This date isn't published yet"</small> }
+    if paper.crowding is some(crowding) { <small>{wording.crowding(crowding)}</small> }
   </div>
 }
 

@@ -103,11 +103,12 @@ view LastBreak(paper: Paper, today: Day) {
           "but its paperwork days end too late."
         }
       </dd>
-    } else {
+    } else if paper.crowding is none {
       <dd>"No course fits any break."</dd>
     }
   }
   if paper.suggestion?.is_unpublished == true { <dd>"This date isn't published yet."</dd> }
+  if paper.crowding is some(crowding) { <dd>"{wording.crowding(crowding)}."</dd> }
 }
 
 view Expiry(paper: Paper, today: Day, is_own: Bool) {

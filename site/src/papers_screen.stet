@@ -7,7 +7,6 @@ import ../../src/papers { Papers }
 import ./change_list { ChangeList }
 import ./layout { Empty, Shell }
 import ./paper_card { PaperCard }
-import ./shared_breaks { SharedBreaks }
 import ./timeline { Timeline }
 import ./verdict { Verdict }
 
@@ -66,7 +65,6 @@ view Job(papers: Papers) {
 
 view PapersBody(papers: Papers) {
   <Verdict papers={papers}/>
-  <SharedBreaks papers={papers.papers} today={papers.today}/>
   <Timeline papers={papers}/>
   if not papers.papers.is_empty() {
     <section class="stack">
