@@ -31,6 +31,14 @@ td dialog { text-align: start; white-space: normal }
 .published-days input { width: auto }
 .pair { display: grid; grid-template-columns: 1fr 1fr; gap: 1rem }
 
+/* The rotation's preview comes before Save, and moves beside the fields where there's room. */
+form.posting { max-width: none }
+@media (width > 56rem) {
+  form.posting { display: grid; grid-template: auto auto 1fr / 1fr 17rem; column-gap: 2rem; align-items: start }
+  .posting > * { grid-column: 1 }
+  .posting > aside { grid-area: 1 / 2 / -1 }
+}
+
 /* A tone gives a verdict or a card its color. */
 .tone-neutral { --tone: var(--muted-foreground) }
 .tone-success { --tone: light-dark(#17703f, #5fd08f) }

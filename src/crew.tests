@@ -379,3 +379,16 @@ test "the hitches match a wall calendar that each rotation is drawn over" (steps
     }
   })
 }
+
+test "the preview is above Save on a phone, and beside the fields on a desk" with test_tabs {
+  play(() => {
+    admin = signed_in("admin")
+    tab = admin.open_tab("/crew/{hired(admin, "anil").id}/rotation")
+    tab.resize(390, 800)
+    preview = tab.bounding_box(css("aside"))
+    expect preview.y + preview.height <= tab.bounding_box("Save rotation").y
+    tab.resize(1280, 800)
+    field = tab.bounding_box("First day offshore")
+    expect field.x + field.width <= tab.bounding_box(css("aside")).x
+  })
+}

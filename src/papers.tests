@@ -6,7 +6,7 @@ import ../share/wording
 import ./account { joined, signed_in }
 import ./bookings { book_for }
 import ./crew { post, posting }
-import ./helpers { hired, required, suggested, verify }
+import ./helpers { held, hired, required, send_back, suggested, verify }
 import ./main { play }
 
 with scenarios
@@ -120,6 +120,25 @@ test "a worker sees a verification arrive, and go when they change the date" wit
   })
 }
 
+test "a coordinator sees the last decision beside Verify on a worker's papers" with test_tabs {
+  play(() => {
+    admin = signed_in("admin")
+    anil = hired(admin, "anil")
+    rigging = held(admin, anil, "Rigging", 10, "2027-04-15")
+    anil.declare(rigging, "2031-04-15")
+    (tab, beside) = (admin.open_tab("/crew/{anil.id}"), css(".paper header :is(.decided, button)"))
+    expect tab.texts(beside) == ["15 Apr 2027 was verified", "Verify", "Send back"]
+
+    send_back(admin, anil, rigging, "The card says 2027")
+    anil.declare(rigging, "2030-04-15")
+    tab.reload()
+    expect tab.texts(beside)
+      == ["15 Apr 2031 was sent back: The card says 2027", "Verify", "Send back"]
+    tab.click("Verify anil's Rigging")
+    expect tab.texts(beside) == ["Send back"]
+  })
+}
+
 test "a worker who is offshore is told which renewals come too late" with test_tabs {
   play(() => {
     admin = signed_in("admin")
@@ -166,13 +185,13 @@ type DaysToSpare = Int where 0 <= it <= 60
 
 test "the verdict agrees with the plans, whatever they are" (
   weeks_ashore: (FewWeeks, FewWeeks),
-  held: [(CourseLength, DaysToSpare); 3],
+  tickets: [(CourseLength, DaysToSpare); 3],
 ) with test_tabs {
   set_time_limit(2m)
   play(() => {
     admin = signed_in("admin")
     ann = hired(admin, "ann", "2027-03-03", [(2, weeks_ashore.0), (2, weeks_ashore.1)])
-    for i, (course_days, to_spare) in held {
+    for i, (course_days, to_spare) in tickets {
       expiry = days.date_of(ann.papers().next_hitch.last + to_spare)
       ann.declare(required(admin, "Ticket {i}", course_days), "{expiry}")
     }

@@ -5,7 +5,7 @@ import ../../share/wording
 import ../../src/declarations { Status }
 import ../../src/papers { Paper, Papers }
 import ./booking { BookButton, BookedCourse, CancelBooking, is_booked_in_time, progress }
-import ./review_buttons { ReviewButtons }
+import ./review_buttons { LastDecision, ReviewButtons }
 
 // A last break is pressing once it's this close, since courses fill up.
 const notice_days = 60
@@ -24,6 +24,7 @@ pub view PaperCard(paper: Paper, worker: Papers) {
       <h3>{@name}</h3>
       <StatusBadge status={paper.declared?.status}/>
       if worker.may_review and paper.declared is some(declared) {
+        if declared.earlier is some(decided) { <LastDecision decided={decided}/> }
         <div class="actions">
           <ReviewButtons declared={declared} subject="{worker.name}'s {@name}"/>
         </div>

@@ -29,16 +29,16 @@ view PostingScreen(id: Text) at "/crew/{id}/rotation" in Shell {
   if @hand.posting is some(saved) and saved.earlier_rotations.last() is some(previous) {
     <Withdrawal hand={@hand} latest={saved.rotation} previous={previous}/>
   }
-  <div class="columns">
-    <form
-      class="card wide"
-      edits={edit @draft}
-      key={id}
-      on.submit={
-        await Server.crew.save(id, form)
-        router.push("/crew")
-      }
-    >
+  <form
+    class="card posting"
+    edits={edit @draft}
+    key={id}
+    on.submit={
+      await Server.crew.save(id, form)
+      router.push("/crew")
+    }
+  >
+    <div class="stack">
       <div class="pair">
         <Field label="Position" placeholder="Crane operator" value={edit @draft.position} required/>
         <Field label="Installation" value={edit @draft.installation} required/>
@@ -58,14 +58,14 @@ view PostingScreen(id: Text) at "/crew/{id}/rotation" in Shell {
           }
         </fieldset>
       }
-      <footer>
-        <button class="primary">"Save rotation"</button>
-        <button type="button" on.click={router.push("/crew")}>"Cancel"</button>
-        if @hand.posting is not none { <RemoveButton hand={@hand}/> }
-      </footer>
-    </form>
+    </div>
     <Preview hand={@hand} entered={@entered} revision={@revision}/>
-  </div>
+    <footer>
+      <button class="primary">"Save rotation"</button>
+      <button type="button" on.click={router.push("/crew")}>"Cancel"</button>
+      if @hand.posting is not none { <RemoveButton hand={@hand}/> }
+    </footer>
+  </form>
 }
 
 view RotationFields(edit draft: Draft<Rotation>, is_first: Bool) {
