@@ -112,3 +112,5 @@ form.posting { max-width: none }
 .strip .lane { height: 1.4rem; background: linear-gradient(var(--border), var(--border)) center / 100% 2px no-repeat }
 .due:not(.tone-neutral) strong { color: var(--tone) }
 .follow-up { justify-items: start }
+.due small, .follow-up small { white-space: normal }
+.starts details { border: 0 }

@@ -170,7 +170,7 @@ test "a coordinator says when a course runs, and the list shows it after a resta
     tab.type("Name", "H2S")
     tab.type("Course length in days", "3")
     tab.click("Save")
-    expect tab.texts(css(".starts > *, .paperwork")) == ["Any day", "0 days"]
+    expect tab.texts(css(".starts :is(span, summary, small), .paperwork")) == ["Any day", "0 days"]
 
     tab.click("Edit H2S")
     for weekday in ["Monday", "Tuesday", "Thursday", "Friday", "Saturday", "Sunday", "Monday"] {
@@ -188,8 +188,8 @@ test "a coordinator says when a course runs, and the list shows it after a resta
     kill()
     start([])
     tab.reload()
-    expect tab.texts(css(".starts > *, .paperwork"))
-      == ["Mondays, Wednesdays", "Published: 3 Mar 2027, 22 Apr 2027", "30 days"]
+    expect tab.texts(css(".starts :is(span, summary, small), .paperwork"))
+      == ["Mondays, Wednesdays", "2 published days", "3 Mar 2027, 22 Apr 2027", "30 days"]
   })
 }
 

@@ -73,6 +73,9 @@ view CertificateTable(listed: List<Listed>) {
   </data_table.Table>
 }
 
+// A longer list of published days begins folded away.
+const published_shown = 6
+
 view Starts(certificate: Certificate) {
   <div class="two-lines starts">
     <span>
@@ -83,7 +86,11 @@ view Starts(certificate: Certificate) {
       }
     </span>
     if not certificate.published.is_empty() {
-      <small>"Published: {certificate.published.map(it => wording.date(it)).join(", ")}"</small>
+      count = certificate.published.size
+      <details open={count <= published_shown}>
+        <summary>{count.with_noun("published day", "published days")}</summary>
+        <small>{certificate.published.map(it => wording.date(it)).join(", ")}</small>
+      </details>
     }
   </div>
 }
