@@ -10,6 +10,7 @@ pub data Need {
   timetable: Timetable,
   expiry: Day?,
   alone: Plan,
+  fits_alone: Bool,  // in some break, however late
   booking: Span?,
   is_booked_in_time: Bool,
 }
@@ -37,7 +38,7 @@ fn Need.turn(self) -> (Bool, Bool, Int) {
 fn take_turns(schedule: Schedule, today: Day, needs: [Need]) -> List<Span?> {
   turns = List
     .filled_by(needs.size, i => i)
-    .filter(i => not needs[i].is_booked_in_time)
+    .filter(i => needs[i].fits_alone and not needs[i].is_booked_in_time)
     .sorted_by(i => needs[i].turn())
   var courses: List<Span?> = List.filled(needs.size, none)
   for i in turns {
@@ -95,8 +96,7 @@ fn advice(schedule: Schedule, today: Day, need: Need, chosen: Span?) -> Advice {
 
   stranded = Plan { hitch: alone.hitch, renewal: none }
   course = chosen else {
-    fits_alone = renewal.earliest_course(schedule, today, timetable) is not none
-    crowding: Crowding? = if fits_alone { some(:none_at_all) } else { none }
+    crowding: Crowding? = if need.fits_alone { some(:none_at_all) } else { none }
     return Advice { plan: stranded, suggestion: none, crowding }
   }
 

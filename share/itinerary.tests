@@ -116,8 +116,9 @@ test "a worker's plan matches one made by hand" (
     (expiry, booking) = (it.expires_in.map(offset => today + offset), it.booking())
     runs = Timetable(it.course_days, it.weekdays(), it.published(), it.paperwork_days)
     alone = renewal.plan(schedule, today, expiry, runs)
+    fits_alone = renewal.earliest_course(schedule, today, runs) is not none
     is_booked_in_time = booking is some(course) and course.last < alone.hitch.first
-    Need { id: "{i}", timetable: runs, expiry, alone, booking, is_booked_in_time }
+    Need { id: "{i}", timetable: runs, expiry, alone, fits_alone, booking, is_booked_in_time }
   })
 
   expect advise(schedule, today, needs) == advise_by_hand(schedule, entered, needs)

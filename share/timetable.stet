@@ -110,8 +110,10 @@ pub fn Timetable.first_start(self, window: Span) -> Day? {
   }
 
   var first: Day? = none
-  for day in @published {
-    if window.has(day) { first = min(day, first else day) }
+  if not @is_unpublished(window.first) {
+    for day in @published {
+      if window.has(day) { first = min(day, first else day) }
+    }
   }
 
   if first is not none { return first }

@@ -216,7 +216,7 @@ fn papers_from(
     )
   )
 
-  needs = List.filled_by(saved.size, i => need(alone[i], saved[i].timetable))
+  needs = List.filled_by(saved.size, i => need(schedule, today, alone[i], saved[i].timetable))
   advice = itinerary.advise(schedule, today, needs)
   List.filled_by(saved.size, i => Paper {
     ..alone[i],
@@ -226,12 +226,14 @@ fn papers_from(
   })
 }
 
-fn need(alone: Paper, timetable: Timetable) -> Need {
+fn need(schedule: Schedule, today: Day, alone: Paper, timetable: Timetable) -> Need {
   Need {
     id: alone.certificate_id,
     timetable,
     expiry: alone.expiry,
     alone: alone.plan,
+    fits_alone: alone.plan.renewal is not none
+      or renewal.earliest_course(schedule, today, timetable) is not none,
     booking: alone.booked?.course,
     is_booked_in_time: alone.booked?.outlook is some(:in_time),
   }

@@ -12,6 +12,8 @@ from datetime import date, timedelta
 URL = os.environ["URL"]
 WORKERS = 400
 COURSES = [1, 1, 1, 2, 2, 3, 3, 5, 7, 10, 15, 90]
+WEEKDAYS = ["monday", "tuesday", "wednesday", "thursday", "friday", "saturday", "sunday"]
+EPOCH = date(1970, 1, 1)
 browser = urllib.request.build_opener(
     urllib.request.ProxyHandler({}), urllib.request.HTTPCookieProcessor(http.cookiejar.CookieJar())
 )
@@ -53,33 +55,65 @@ def hire_crew():
     return crew
 
 
-def check(chases, crew):
+def certificate(number):
+    """Every other one has all the published days that it may."""
+    published = [date.today() + timedelta(number + 3 * i) for i in range(100 * (number % 2))]
+    return {
+        "name": f"C{number}",
+        "course_days": COURSES[number],
+        "weekdays": WEEKDAYS[number % 7 :],
+        "published": [str(day) for day in published],
+        "paperwork_days": [0, 2, 30][number % 3],
+    }
+
+
+def starts_on(listed, day):
+    if listed["published"] and str(day) <= listed["published"][-1]:
+        return str(day) in listed["published"]
+    return WEEKDAYS[day.weekday()] in listed["weekdays"]
+
+
+def check(chases, crew, certificates):
     assert len(chases) == WORKERS * len(COURSES), len(chases)
-    order = []
+    order, taken = [], set()
     for chase in chases:
-        renewal = chase["paper"]["plan"].get("renewal")
+        paper, (start, weeks) = chase["paper"], crew[chase["worker_id"]]
+        listed, renewal = certificates[paper["certificate_id"]], paper["plan"].get("renewal")
         order.append(renewal["leave"]["first"] if renewal else 0)
-        if renewal:
-            start, weeks = crew[chase["worker_id"]]
-            for day in range(renewal["course"]["first"], renewal["course"]["last"] + 1):
-                days_in = day - (start - date(1970, 1, 1)).days
-                assert days_in % (14 * weeks) >= 7 * weeks, f"a course overlaps a hitch: {chase}"
+        if not paper.get("suggestion"):
+            assert not renewal, chase
+            continue
+        course = paper["suggestion"]["course"]
+        assert starts_on(listed, EPOCH + timedelta(course["first"])), f"no course starts then: {chase}"
+        is_in_time = course["last"] + listed["paperwork_days"] < paper["plan"]["hitch"]["first"]
+        assert is_in_time == bool(renewal), chase
+        for day in range(course["first"], course["last"] + 1):
+            days_in = day - (start - EPOCH).days
+            assert days_in % (14 * weeks) >= 7 * weeks, f"a course overlaps a hitch: {chase}"
+            assert (chase["worker_id"], day) not in taken, f"a course overlaps another: {chase}"
+            taken.add((chase["worker_id"], day))
     assert order == sorted(order) and order[-1] > 0
 
 
 def main():
     wait_for_server()
     call("account/sign_in", email="admin@example.com", password="a-long-password")
-    crew = hire_crew()
-    for number, course_days in enumerate(COURSES):
-        added = call("certificates/add", certificate={"name": f"C{number}", "course_days": course_days})
+    crew, certificates = hire_crew(), {}
+    for number in range(len(COURSES)):
+        added = call("certificates/add", certificate=certificate(number))
+        certificates[added] = certificate(number)
         # The furthest date makes the longest search.
         call("declarations/declare", certificate_id=added, change={"was": None, "now": "2099-12-31"})
 
-    began = time.monotonic()
-    chases = call("chasing/list", horizon="unlimited")["chases"]
-    print(f"{len(chases)} lines in {time.monotonic() - began:.2f} s")
-    check(chases, crew)
+    # The best of three, since other scripts run beside this one.
+    seconds = []
+    for _ in range(3):
+        began = time.monotonic()
+        chases = call("chasing/list", horizon="unlimited")["chases"]
+        seconds.append(time.monotonic() - began)
+    print(f"{len(chases)} lines in {min(seconds):.2f} s")
+    assert min(seconds) < 1
+    check(chases, crew, certificates)
 
 
 settings = {
