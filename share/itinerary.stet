@@ -1,6 +1,8 @@
 // One plan for all of a worker's certificates, which take turns to choose their courses.
+part itinerary_spec
+
 import ./days { Day, Span }
-import ./renewal { Plan, Renewal }
+import ./renewal { Plan, Renewal, can_take, is_in_time, is_open }
 import ./schedule { Schedule }
 import ./timetable { Timetable }
 
@@ -27,38 +29,108 @@ pub data Advice { plan: Plan, suggestion: Suggestion?, crowding: Crowding? }
 
 // Returns the advice for each need. Of two that tie for a turn, the one that's listed first has it.
 pub fn advise(schedule: Schedule, today: Day, needs: [Need]) -> List<Advice> {
+  proved require every need in needs { is_need(schedule, today, need) }
+  claim result.size == needs.size and every i in 0..needs.size {
+    Need { expiry, timetable, is_booked_in_time, .. } = needs[i]
+    Advice { plan, suggestion, crowding } = result[i]
+    plan.hitch == needs[i].alone.hitch
+      and is_advised(
+        schedule, today, expiry, timetable, is_booked_in_time, plan, suggestion, crowding,
+      )
+  }
+
+  claim is_one_plan(schedule, today, needs, result.map(it => it.suggestion?.course))
+
   courses = take_turns(schedule, today, needs)
-  List.filled_by(needs.size, i => advice(schedule, today, needs[i], courses[i]))
+  advised = List.filled_by(needs.size, i => advice(schedule, today, needs[i], courses[i]))
+  prove advised.map(it => it.suggestion?.course) == courses
+  advised
 }
 
 fn Need.turn(self) -> (Bool, Bool, Int) {
   (@expiry is none, not @timetable.has_published(), -@timetable.course_days)
 }
 
+type Round = latest_in_time | first_that_fits
+
 fn take_turns(schedule: Schedule, today: Day, needs: [Need]) -> List<Span?> {
+  proved require every need in needs { is_need(schedule, today, need) }
+  claim is_one_plan(schedule, today, needs, result)
+
   turns = List
     .filled_by(needs.size, i => i)
     .filter(i => needs[i].fits_alone and not needs[i].is_booked_in_time)
     .sorted_by(i => needs[i].turn())
   var courses: List<Span?> = List.filled(needs.size, none)
-  for i in turns {
-    last = needs[i].alone.renewal else continue
-    window = Span { first: today, last: last.course.first }
-    courses[i] =
-      latest_around(schedule, needs[i].timetable, window, taken(needs, courses, needs[i].id))
-  }
-
-  for i in turns {
-    if courses[i] is not none { continue }
-    courses[i] =
-      earliest_around(schedule, today, needs[i].timetable, taken(needs, courses, needs[i].id))
-  }
-
+  take_round(schedule, today, needs, turns, :latest_in_time, edit courses)
+  take_round(schedule, today, needs, turns, :first_that_fits, edit courses)
   courses
+}
+
+// Gives a turn to each need that has no course yet.
+fn take_round(
+  schedule: Schedule,
+  today: Day,
+  needs: [Need],
+  turns: [Int],
+  round: Round,
+  edit courses: List<Span?>,
+) {
+  proved require every need in needs { is_need(schedule, today, need) }
+  proved require every i in turns { 0 <= i < needs.size and not needs[i].is_booked_in_time }
+  proved require can_take_all(schedule, today, needs, courses)
+  claim can_take_all(schedule, today, needs, courses) and extends(old courses, courses)
+  claim every i in turns {
+    if (old courses)[i] is none { has_chosen(schedule, today, needs, courses, round, i) }
+  }
+
+  spec at_first = courses
+  for done, i in turns {
+    invariant can_take_all(schedule, today, needs, courses) and extends(at_first, courses)
+    invariant every j in 0..needs.size {
+      if at_first[j] is none and (courses[j] is not none or any k in 0..done { turns[k] == j }) {
+        has_chosen(schedule, today, needs, courses, round, j)
+      }
+    }
+
+    if courses[i] is not none { continue }
+    courses[i] = choose(schedule, today, needs[i], round, taken(needs, courses, needs[i].id))
+  }
+}
+
+fn choose(schedule: Schedule, today: Day, need: Need, round: Round, taken: [Span]) -> Span? {
+  proved require is_need(schedule, today, need)
+  claim if result is some(course) {
+    can_take(schedule, today, need.timetable, course)
+      and misses_all(taken, course.first, need.timetable.course_days)
+      and is_offered(need, round, course.first)
+  }
+
+  claim every start: Int {
+    if start >= today
+        and is_open(schedule, need.timetable, start)
+        and misses_all(taken, start, need.timetable.course_days)
+        and is_offered(need, round, start) {
+      is_preferred(round, result, start)
+    }
+  }
+
+  match round {
+    :latest_in_time => {
+      window = Span { first: today, last: (try need.alone.renewal).course.first }
+      latest_around(schedule, need.timetable, window, taken)
+    }
+    :first_that_fits => earliest_around(schedule, today, need.timetable, taken)
+  }
 }
 
 // Returns the bookings of the other certificates, and the courses that they've chosen so far.
 fn taken(needs: [Need], courses: [Span?], id: Str) -> List<Span> {
+  proved require courses.size == needs.size
+  claim every start: Int, size: Int {
+    misses_all(result, start, size) == is_clear(needs, courses, id, start, size)
+  }
+
   var spans = List<Span>()
   for i, need in needs {
     if need.id == id { continue }
@@ -71,8 +143,29 @@ fn taken(needs: [Need], courses: [Span?], id: Str) -> List<Span> {
 
 // Returns the latest course that starts in `window`, and has none of the days that are `taken`.
 fn latest_around(schedule: Schedule, timetable: Timetable, window: Span, taken: [Span]) -> Span? {
+  claim if result is some(course) {
+    can_take(schedule, window.first, timetable, course)
+      and course.first <= window.last
+      and misses_all(taken, course.first, timetable.course_days)
+  }
+
+  claim every start in window.first..=window.last {
+    if is_open(schedule, timetable, start) and misses_all(taken, start, timetable.course_days) {
+      result is some(course) and start <= course.first
+    }
+  }
+
+  claim terminates
+
   var last = window.last
   loop {
+    invariant last <= window.last
+    invariant every start in last + 1..=window.last {
+      not (is_open(schedule, timetable, start) and misses_all(taken, start, timetable.course_days))
+    }
+
+    decreases last - window.first
+
     course = try renewal.latest_course(schedule, timetable, Span { first: window.first, last })
     in_the_way = taken.first_where(other => other.overlaps(course)) else return course
     last = in_the_way.first - timetable.course_days
@@ -80,8 +173,30 @@ fn latest_around(schedule: Schedule, timetable: Timetable, window: Span, taken: 
 }
 
 fn earliest_around(schedule: Schedule, today: Day, timetable: Timetable, taken: [Span]) -> Span? {
+  claim if result is some(course) {
+    can_take(schedule, today, timetable, course)
+      and misses_all(taken, course.first, timetable.course_days)
+  }
+
+  claim every start: Int {
+    if start >= today
+        and is_open(schedule, timetable, start)
+        and misses_all(taken, start, timetable.course_days) {
+      result is some(course) and course.first <= start
+    }
+  }
+
+  claim terminates
+
   var first = today
   loop {
+    invariant first >= today
+    invariant every start in today..first {
+      not (is_open(schedule, timetable, start) and misses_all(taken, start, timetable.course_days))
+    }
+
+    decreases last_day(taken) - first
+
     course = try renewal.earliest_course(schedule, first, timetable)
     in_the_way = taken.first_where(other => other.overlaps(course)) else return course
     first = in_the_way.last + 1
@@ -89,6 +204,17 @@ fn earliest_around(schedule: Schedule, today: Day, timetable: Timetable, taken: 
 }
 
 fn advice(schedule: Schedule, today: Day, need: Need, chosen: Span?) -> Advice {
+  proved require is_need(schedule, today, need)
+  proved require if chosen is some(course) {
+    not need.is_booked_in_time and can_take(schedule, today, need.timetable, course)
+  }
+
+  claim result.suggestion?.course == chosen and result.plan.hitch == need.alone.hitch
+  claim is_advised(
+    schedule, today, need.expiry, need.timetable, need.is_booked_in_time, result.plan,
+    result.suggestion, result.crowding,
+  )
+
   Need { timetable, alone, .. } = need
   if need.is_booked_in_time {
     return Advice { plan: alone, suggestion: none, crowding: none }

@@ -78,17 +78,16 @@ spec fn is_true(
     and shown.declared?.earlier?.verdict == saved?.earlier?.review.verdict
     and shown.expiry
       == (if basis is :declared { declared_expiry(saved) } else { held_expiry(saved) })
-    and renewal.is_sound(schedule, today, shown.expiry, timetable, shown.plan)
-    and (if shown.suggestion is some(Suggestion { course, is_unpublished }) {
-      renewal.can_take(schedule, today, timetable, course)
-        and is_unpublished == timetable.is_unpublished(course.first)
-    })
-    and (if shown.booked?.outlook is some(:in_time) {
-      shown.suggestion is none
-        and renewal.is_plan(schedule, today, shown.expiry, timetable, shown.plan)
-    } else if shown.plan.renewal is some(last) {
-      shown.suggestion?.course == last.course
-    })
+    and itinerary.is_advised(
+      schedule,
+      today,
+      shown.expiry,
+      timetable,
+      shown.booked?.outlook is some(:in_time),
+      shown.plan,
+      shown.suggestion,
+      shown.crowding,
+    )
     and match (db.booking(worker_id, shown.certificate_id), shown.booked) {
       (none, none) => true
       (some(booking), some(booked)) => booked.course.first == booking.starts_on.day_number()
