@@ -125,7 +125,7 @@ fn check_no_overlap(others: [Span?], wanted: Span) {
   }
 }
 
-spec fn is_on_course(db: State, worker_id: Str, certificate_id: Str, day: Int) -> Bool {
+pub spec fn is_on_course(db: State, worker_id: Str, certificate_id: Str, day: Int) -> Bool {
   db.booking(worker_id, certificate_id) is some(booking)
     and db.certificates.row(certificate_id) is some(certificate)
     and 0 <= day - booking.starts_on.day_number() < certificate.course_days

@@ -37,7 +37,6 @@ pub spec fn is_listed(certificates: Certificates, listed: Listed) -> Bool {
   certificates.row(listed.id) is some(saved)
     and listed.certificate.name == saved.name
     and listed.certificate.course_days == saved.course_days
-    and listed.certificate.paperwork_days == saved.paperwork_days
 }
 
 // Returns them in the order of their names.

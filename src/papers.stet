@@ -7,7 +7,7 @@ import ../share/days { Day, Span, starting }
 import ../share/itinerary { Crowding, Need, Suggestion }
 import ../share/renewal { Plan }
 import ../share/schedule { Change, Schedule }
-import ../share/timetable { Timetable }
+import ../share/timetable { Timetable, is_start_day }
 import ./access
 import ./account
 import ./bookings { Booked }
@@ -16,7 +16,7 @@ import ./crew { Posting }
 import ./declarations { Declared }
 import ./readiness { Readiness }
 import ./reminders
-import ./state { Declaration, Reminder, Review, State, Worker }
+import ./state { Certificate, Declaration, Reminder, Review, State, Worker }
 
 // Who verified a date or sent it back. Only one that was sent back has a reason.
 pub data Checked { by: Text, on: Day, reason: Text }
@@ -136,7 +136,7 @@ fn needed_papers(
 ) -> List<Paper> {
   proved require access.may_see(user, worker_id)
   proved require db.workers.row(worker_id) == worker
-  claim are_needed(db, worker, result)
+  claim are_needed(db, worker, result) and are_one_plan(db, schedule, today, result)
   claim every it in result { is_true(db, worker_id, schedule, today, basis, it) }
   claim every it in result {
     it.covers_next_hitch == renewal.is_valid_on(
@@ -146,7 +146,7 @@ fn needed_papers(
   }
 
   saved = fetch_all(db, user, worker_id, worker)
-  papers = papers_from(worker_id, saved, schedule, today, basis, next_hitch)
+  alone = papers_from(worker_id, saved, schedule, today, basis, next_hitch)
   spec needed = certificates.needed_by(db.certificates, worker)
   prove every id: Text {
     if is_needed(db, worker, id) {
@@ -154,24 +154,41 @@ fn needed_papers(
     }
   }
 
-  prove every i in 0..needed.size { saved[i].listed.id == needed[i].id }
-  prove every i in 0..needed.size { is_true(db, worker_id, schedule, today, basis, papers[i]) } by {
+  prove every i in 0..needed.size { saved[i].id == needed[i].id }
+  prove every i in 0..needed.size { alone[i].certificate_id == needed[i].id }
+  prove every it in saved { is_needed(db, worker, it.id) }
+  prove every it in saved { is_fetched(db, worker_id, it) }
+  prove every i in 0..needed.size {
+    follows_rows(db, worker_id, schedule, today, basis, alone[i])
+  } by {
     if saved[i].course is some(course) {
-      finds_other_courses(db, worker_id, worker, saved, saved[i].listed.id, course)
+      finds_other_courses(db, worker_id, worker, saved, saved[i].id, course)
     }
   }
 
+  prove every it in alone {
+    it.covers_next_hitch == renewal.is_valid_on(
+      declared_expiry(db.declaration(worker_id, it.certificate_id)),
+      next_hitch.last,
+    )
+  }
+
+  papers = planned_together(schedule, today, saved, alone)
   prove every i in 0..needed.size { papers[i].certificate_id == needed[i].id }
   prove are_needed(db, worker, papers)
-  most_pressing_first(papers)
+  prove every it in papers { is_true(db, worker_id, schedule, today, basis, it) }
+  prove are_one_plan(db, schedule, today, papers)
+  sorted = most_pressing_first(papers)
+  proof order_keeps_plan(db, schedule, today, papers, sorted)
+  sorted
 }
 
 fn most_pressing_first(papers: [Paper]) -> List<Paper> { papers.sorted_by(it => it.plan.order()) }
 
 // All that's saved about one worker and one certificate.
 pub type Saved {
-  listed: Listed,
-  timetable: Timetable,
+  id: Text,
+  certificate: Certificate,
   declaration: Declaration?,
   checked: Checked?,
   course: Span?,
@@ -187,8 +204,8 @@ pub fn fetch_all(db: State, user: User, worker_id: Str, worker: Worker) -> List<
 fn fetch(db: State, user: User, worker_id: Str, listed: Listed) -> Saved {
   declaration = declarations.find(db, user, worker_id, listed.id)
   Saved {
-    listed,
-    timetable: (db.certificates.get(listed.id) else panic("it's listed")).timetable(),
+    id: listed.id,
+    certificate: db.certificates.get(listed.id) else panic("it's listed"),
     declaration,
     checked: declaration?.review.map(review => checked(db, review)),
     course: bookings.course(db, user, worker_id, listed.id),
@@ -204,26 +221,60 @@ fn papers_from(
   basis: Basis,
   next_hitch: Span,
 ) -> List<Paper> {
-  alone = saved.map(
+  saved.map(
     it => planned_alone(
       worker_id,
       it,
-      other_courses(saved, it.listed.id),
+      other_courses(saved, it.id),
       schedule,
       today,
       basis,
       next_hitch,
     )
   )
+}
 
-  needs = List.filled_by(saved.size, i => need(schedule, today, alone[i], saved[i].timetable))
+// Takes the paper that each certificate would have `alone`, and gives it its turn.
+fn planned_together(schedule: Schedule, today: Day, saved: [Saved], alone: [Paper]) -> List<Paper> {
+  proved require alone.size == saved.size and every i in 0..saved.size {
+    renewal.is_plan(
+      schedule,
+      today,
+      alone[i].expiry,
+      saved[i].certificate.timetable(),
+      alone[i].plan,
+    )
+  }
+
+  claim result.size == saved.size and every i in 0..saved.size {
+    Paper { plan, suggestion, crowding, .. } = result[i]
+    identical(result[i], Paper { ..alone[i], plan, suggestion, crowding })
+      and plan.hitch == alone[i].plan.hitch
+      and is_advised(schedule, today, saved[i].certificate.timetable(), result[i])
+  }
+
+  claim every i in 0..saved.size {
+    fits_in(schedule, today, saved[i].certificate.timetable(), result, result[i])
+  }
+
+  needs = List.filled_by(
+    saved.size,
+    i => need(schedule, today, alone[i], saved[i].certificate.timetable()),
+  )
   advice = itinerary.advise(schedule, today, needs)
-  List.filled_by(saved.size, i => Paper {
+  papers = List.filled_by(saved.size, i => Paper {
     ..alone[i],
     plan: advice[i].plan,
     suggestion: advice[i].suggestion,
     crowding: advice[i].crowding,
   })
+
+  spec courses = advice.map(it => it.suggestion?.course)
+  prove every id: Text, start: Int, size: Int {
+    is_clear(papers, id, start, size) == itinerary.is_clear(needs, courses, id, start, size)
+  }
+
+  papers
 }
 
 fn need(schedule: Schedule, today: Day, alone: Paper, timetable: Timetable) -> Need {
@@ -241,16 +292,16 @@ fn need(schedule: Schedule, today: Day, alone: Paper, timetable: Timetable) -> N
 
 fn other_courses(saved: [Saved], certificate_id: Str) -> List<Span> {
   claim every other in result {
-    any it in saved { it.listed.id != certificate_id and it.course == other }
+    any it in saved { it.id != certificate_id and it.course == other }
   }
 
   claim every it in saved {
-    if it.listed.id != certificate_id and it.course is some(course) {
+    if it.id != certificate_id and it.course is some(course) {
       any other in result { other == course }
     }
   }
 
-  saved.filter_map(it => if it.listed.id == certificate_id { none } else { it.course })
+  saved.filter_map(it => if it.id == certificate_id { none } else { it.course })
 }
 
 fn planned_alone(
@@ -262,19 +313,19 @@ fn planned_alone(
   basis: Basis,
   next_hitch: Span,
 ) -> Paper {
-  (listed, timetable) = (saved.listed, saved.timetable)
-  declared = saved.declaration.map(it => declarations.shown(worker_id, listed.id, it))
+  timetable = saved.certificate.timetable()
+  declared = saved.declaration.map(it => declarations.shown(worker_id, saved.id, it))
   expiry = match basis {
     :declared => readiness.expiry(declared)
     :last_decision => readiness.chased_expiry(declared)
   }
 
-  certificates.Certificate { name, course_days, paperwork_days, advice, .. } = listed.certificate
+  Certificate { name, course_days, paperwork_days, advice, .. } = saved.certificate
   plan = renewal.plan(schedule, today, expiry, timetable)
   booked =
     saved.course.map(it => bookings.judge(schedule, today, timetable, it, plan.hitch, others))
   Paper {
-    certificate_id: listed.id,
+    certificate_id: saved.id,
     certificate: Summary { name, course_days, paperwork_days, advice },
     declared,
     checked: saved.checked,

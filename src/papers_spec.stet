@@ -25,6 +25,7 @@ pub spec fn are_true(db: State, today: Day, basis: Basis, shown: Papers) -> Bool
       )
     })
     and are_needed(db, worker, shown.papers)
+    and are_one_plan(db, schedule, today, shown.papers)
     and every it in shown.papers { is_true(db, shown.worker_id, schedule, today, basis, it) }
 }
 
@@ -62,8 +63,27 @@ spec fn is_true(
   shown: Paper,
 ) -> Bool {
   certificate = db.certificates.row(shown.certificate_id) else return false
+  follows_rows(db, worker_id, schedule, today, basis, shown)
+    and is_advised(schedule, today, certificate.timetable(), shown)
+}
+
+spec fn is_advised(schedule: Schedule, today: Day, timetable: Timetable, shown: Paper) -> Bool {
+  Paper { expiry, plan, suggestion, crowding, .. } = shown
+  is_booked = shown.booked?.outlook is some(:in_time)
+  itinerary.is_advised(schedule, today, expiry, timetable, is_booked, plan, suggestion, crowding)
+}
+
+// The part of a paper that taking turns doesn't change.
+spec fn follows_rows(
+  db: State,
+  worker_id: Str,
+  schedule: Schedule,
+  today: Day,
+  basis: Basis,
+  shown: Paper,
+) -> Bool {
+  certificate = db.certificates.row(shown.certificate_id) else return false
   saved = db.declaration(worker_id, shown.certificate_id)
-  timetable = certificate.timetable()
   is_sent_back = saved?.review?.verdict is some(:sent_back(_))
   shown.certificate.name == certificate.name
     and shown.certificate.course_days == certificate.course_days
@@ -78,16 +98,6 @@ spec fn is_true(
     and shown.declared?.earlier?.verdict == saved?.earlier?.review.verdict
     and shown.expiry
       == (if basis is :declared { declared_expiry(saved) } else { held_expiry(saved) })
-    and itinerary.is_advised(
-      schedule,
-      today,
-      shown.expiry,
-      timetable,
-      shown.booked?.outlook is some(:in_time),
-      shown.plan,
-      shown.suggestion,
-      shown.crowding,
-    )
     and match (db.booking(worker_id, shown.certificate_id), shown.booked) {
       (none, none) => true
       (some(booking), some(booked)) => booked.course.first == booking.starts_on.day_number()
@@ -99,6 +109,43 @@ spec fn is_true(
           ) and not is_double_booked(db, worker_id, shown.certificate_id, booked.course))
       else => false
     }
+}
+
+// Says that each suggestion keeps clear of the worker's other courses, and that no better one
+// would.
+spec fn are_one_plan(db: State, schedule: Schedule, today: Day, papers: [Paper]) -> Bool {
+  every it in papers {
+    db.certificates.row(it.certificate_id) is some(certificate)
+      and fits_in(schedule, today, certificate.timetable(), papers, it)
+  }
+}
+
+spec fn fits_in(
+  schedule: Schedule,
+  today: Day,
+  timetable: Timetable,
+  papers: [Paper],
+  shown: Paper,
+) -> Bool {
+  (id, chosen) = (shown.certificate_id, shown.suggestion?.course)
+  (if chosen is some(course) { is_clear(papers, id, course.first, timetable.course_days) })
+    and every start: Int {
+      if shown.booked?.outlook is not some(:in_time)
+          and start >= today
+          and renewal.is_open(schedule, timetable, start)
+          and is_clear(papers, id, start, timetable.course_days) {
+        itinerary.is_no_worse(timetable, shown.plan.hitch, chosen, start)
+      }
+    }
+}
+
+// Says that no other certificate has a booking or a suggestion on any of these days.
+spec fn is_clear(papers: [Paper], certificate_id: Str, start: Int, size: Int) -> Bool {
+  every other in papers {
+    other.certificate_id == certificate_id
+      or (itinerary.misses(other.booked?.course, start, size)
+        and itinerary.misses(other.suggestion?.course, start, size))
+  }
 }
 
 spec fn declared_expiry(saved: Declaration?) -> Day? {
@@ -143,8 +190,48 @@ pub proof fn true_papers_do_no_harm(
   // Nobody is sent on a course in the past, or on a day offshore.
   claim every it in shown.papers {
     every day: Int {
-      if is_suggested(it, day) { day >= today and not worker.is_rostered(day) }
+      if is_suggested(it, day)
+          or (it.plan.renewal is some(last) and last.course.first <= day <= last.course.last) {
+        day >= today and not worker.is_rostered(day)
+      }
     }
+  }
+
+  // Nobody is sent on a course that doesn't start that day, or for the wrong number of days.
+  claim every it in shown.papers {
+    if it.suggestion?.course is some(course) {
+      db.certificates.row(it.certificate_id) is some(saved)
+        and is_start_day(saved.weekdays, saved.published, course.first)
+        and course.last - course.first + 1 == saved.course_days
+    }
+  }
+
+  // Nobody is sent on two courses at once, or on one while they've booked another that they need.
+  claim every it in shown.papers {
+    every day: Int {
+      if is_suggested(it, day) {
+        (every other in shown.papers {
+          other.certificate_id == it.certificate_id or not is_suggested(other, day)
+        })
+          and every id: Text {
+            if id != it.certificate_id and is_needed(db, worker, id) {
+              not bookings.is_on_course(db, shown.worker_id, id, day)
+            }
+          }
+      }
+    }
+  }
+
+  // Nobody is given a last break, or told that a booking is in time, and then has to go out while
+  // they're still waiting for the certificate.
+  claim every it in shown.papers {
+    db.certificates.row(it.certificate_id) is some(saved)
+      and (if it.plan.renewal is some(last) {
+        last.course.last + saved.paperwork_days < it.plan.hitch.first
+      })
+      and (if it.booked is some(Booked { course, outlook: :in_time, .. }) {
+        course.last + saved.paperwork_days < it.plan.hitch.first
+      })
   }
 
   // Nobody is told that a course is in time if they'd have to be on another at once.
@@ -177,8 +264,7 @@ pub proof fn true_papers_do_no_harm(
 }
 
 spec fn is_suggested(shown: Paper, day: Int) -> Bool {
-  (shown.plan.renewal is some(last) and last.course.first <= day <= last.course.last)
-    or (shown.suggestion is some(it) and it.course.first <= day <= it.course.last)
+  shown.suggestion is some(it) and it.course.first <= day <= it.course.last
 }
 
 proof fn judged_by_rows(
@@ -201,6 +287,33 @@ proof fn judged_by_rows(
     })
 }
 
+proof fn order_keeps_plan(
+  db: State,
+  schedule: Schedule,
+  today: Day,
+  papers: [Paper],
+  sorted: [Paper],
+) {
+  require is_permutation(sorted, papers) and are_one_plan(db, schedule, today, papers)
+  claim are_one_plan(db, schedule, today, sorted)
+
+  prove every id: Text, start: Int, size: Int {
+    is_clear(sorted, id, start, size) == is_clear(papers, id, start, size)
+  }
+}
+
+// Says that the course and the booking that were fetched are those that are saved.
+spec fn is_fetched(db: State, worker_id: Str, saved: Saved) -> Bool {
+  certificate = db.certificates.row(saved.id) else return false
+  identical(saved.certificate, certificate)
+    and match (db.booking(worker_id, saved.id), saved.course) {
+      (none, none) => true
+      (some(booking), some(course)) => course.first == booking.starts_on.day_number()
+        and course.last == course.first + certificate.course_days - 1
+      else => false
+    }
+}
+
 // Looking for an overlap among the fetched courses gives the same answer as among the saved rows.
 proof fn finds_other_courses(
   db: State,
@@ -213,18 +326,12 @@ proof fn finds_other_courses(
   require db.workers.row(worker_id) == worker
   require every id: Text {
     if is_needed(db, worker, id) {
-      any it in saved { it.listed.id == id }
+      any it in saved { it.id == id }
     }
   }
 
   require every it in saved {
-    is_needed(db, worker, it.listed.id) and match (db.booking(worker_id, it.listed.id), it.course) {
-      (none, none) => true
-      (some(booking), some(other)) => other.first == booking.starts_on.day_number()
-        and db.certificates.row(it.listed.id) is some(certificate)
-        and other.last == other.first + certificate.course_days - 1
-      else => false
-    }
+    is_needed(db, worker, it.id) and is_fetched(db, worker_id, it)
   }
 
   claim is_double_booked(db, worker_id, certificate_id, course)
