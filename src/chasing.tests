@@ -5,7 +5,7 @@ import ../share/wording
 import ./account { signed_in }
 import ./bookings { book_for }
 import ./crew { post, posting }
-import ./helpers { Hand, hired, required, send_back, verify }
+import ./helpers { Hand, amend, held, hired, required, send_back, verify }
 import ./main { play }
 import ./people { invited }
 
@@ -274,6 +274,45 @@ test "what a decision puts on the list stays there, whatever the worker declares
           .first()
           .map(it => (horizon, it.paper.plan.due()))
       })
+    }
+  })
+}
+
+type DaysAhead = Int where 0 <= it <= 70
+
+type Move =
+  | declare(is_h2s: Bool, fortnights: Fortnights)
+  | book(is_h2s: Bool, days_ahead: DaysAhead)
+
+// Alone, the last course for H2S would be 29 to 31 March, in a break that starts within 30 days.
+test "a renewal that's due alone stays listed, whatever else is declared or booked" (
+  rigging_days: CourseLength,
+  moves: [Move; 6],
+) {
+  set_time_limit(2m)
+  play(() => {
+    admin = signed_in("admin")
+    anil = hired(admin, "anil")
+    (h2s, rigging) =
+      (held(admin, anil, "H2S", 3, "2027-04-15"), required(admin, "Rigging", rigging_days))
+    amend(admin, h2s, (edit it) => { (it.weekdays, it.paperwork_days) = ([:monday], 6) })
+    for move in moves {
+      match move {
+        :declare(is_h2s, fortnights) => {
+          expires_on = days.date_of(days.day("2027-03-01") + 14 * fortnights)
+          anil.declare(if is_h2s { h2s } else { rigging }, "{expires_on}")
+        }
+        :book(is_h2s, days_ahead) => {
+          starts_on = days.date("{days.date_of(days.day("2027-03-01") + days_ahead)}")
+
+          // One that's offshore, or is a second for that certificate, is refused.
+          _ = anil.client.post_call(
+            Server.bookings.book(if is_h2s { h2s } else { rigging }, starts_on)
+          )
+        }
+      }
+
+      expect chased(admin, :month).has("H2S")
     }
   })
 }
