@@ -2,10 +2,12 @@
 
 A readiness form for offshore crews in Trinidad. It checks each certificate against whole hitches, and finds the last shore leave in which to renew it.
 
-- **A coordinator** lists the certificates, enters each worker's rotations, season by season, and any one-off changes to them, and verifies their dates. The chasing list says whom to remind first, and keeps them until a later date has been checked.
-- **A worker** declares their expiry dates and notes the courses that they've booked. For each certificate they see the first hitch that it won't cover, and the last break that's long enough for its course.
+- **A coordinator** lists the certificates and when their courses run, enters each worker's rotations, season by season, and any one-off changes to them, and verifies their dates. The chasing list says whom to remind first, and keeps them until a later date has been checked.
+- **A worker** declares their expiry dates and notes the courses that they've booked. For each certificate they see the first hitch that it won't cover, and a course that renews it in time. Their courses are planned together, so that they can take them all.
 
 NOTES.md has the rules.
+
+**Taking turns can miss an arrangement that would fit.** A worker's certificates choose their courses one at a time, and none gives its days back. So one may be pushed into an earlier break, or left with none in time, where moving another would have made room. Its card and its line then say that other courses are the cause. Booking one of those on other days plans the rest around it.
 
 ## Starting it
 
@@ -28,21 +30,24 @@ These hold for every change that the server can save, and are also checked as it
 - Only a coordinator changes a rotation, the list of certificates, the record of reminders or someone else's name.
 - Each date, booking and reminder belongs to the worker that it's about, and none outlasts its certificate.
 
-These hold for a worker's papers and the chasing list as the server works them out, from the saved rotations, one-off changes, dates and bookings, on today's date in Trinidad (src/papers_spec.stet, share/renewal.stet):
+These hold for a worker's papers and the chasing list as the server works them out, from the saved rotations, one-off changes, certificates, dates and bookings, on today's date in Trinidad (src/papers_spec.stet, share/itinerary_spec.stet, share/renewal.stet):
 - A worker's papers are those for the certificates that they need, and go by their own dates. A date that was sent back counts as none.
 - While a date waits, the chasing list goes by the earlier of it and the last decision's verified date, or by no date if that decision was a send-back.
 - A certificate covers a hitch exactly when it's valid through the last day.
 - The hitch that's shown is the first, from today on, that the certificate won't fully cover.
-- The break that's shown is the last before that hitch that has room for the course, and there's none only if no course would fit.
-- With no break left, the course that's shown is the first that fits, and there's none only if none ever would.
-- A suggested course never overlaps a day offshore under the rotation in force that day, and never starts in the past.
+- A worker can take all the courses that they're suggested. Each starts on a day when that course does, never in the past, and shares no day with another, with their booking for another certificate that they need, or with a hitch.
+- A suggested course has a last break exactly when its paperwork days end before the hitch. That break is what's left of the whole break that holds it.
+- No later course that's in time would fit around the worker's other bookings and suggestions. With none in time, the one that's shown is the first that fits around them, and there's none only if none ever would. Which certificate gives way to which is only tested.
+- Other courses are named as the cause exactly when, alone, the certificate would have had a later break, a course in time where it has none, or a course where it has none at all.
+- A suggestion is marked as unpublished exactly when it starts after the last of its certificate's published days.
 - A worker is ready exactly when they need some certificates, and each is verified and lasts through their next hitch. The crew list has every worker, and says the same.
-- A booking is in time exactly when it's all ashore, isn't over, ends before the hitch, and shares no day with their course for another certificate that they need.
+- A booking is in time exactly when it's all ashore, isn't over, has its paperwork days end before the hitch, and shares no day with their booking for another certificate that they need. It then has no suggestion, and the last break that it would have alone.
+- A booking is over exactly when its paperwork days are. One that's too late names the first hitch that starts after them.
 - The chasing list has a line for each renewal whose last break starts in the time that's chosen, for each with no break left, and for each certificate with no date. It has no others, and whatever it leaves off has a whole break to come (src/chasing.stet).
-- A renewal that the last decision alone would put on the list has a line, whatever has been declared since.
+- A renewal that the last decision would put on the list if planned alone has a line, whatever has been declared or booked since.
 - Those with no break left come first, by their hitches. The rest go by their last breaks, and then by when the course has to start. But a dated certificate with no break left comes last while its hitch is beyond the time that's chosen.
 - To verify has every waiting date for a certificate that a worker needs, and no others, in the order of the days on which those workers next go out (src/overview.stet).
-- Each search for a hitch or a break comes to an end.
+- Each search for a hitch, a break or a course comes to an end.
 
 These hold whenever the request is accepted:
 - Declaring saves the date that was sent. It keeps the last decision, stays verified only if the date is the same, and clears a booking exactly when the course has begun, and the date is new and covers the hitch after it.
@@ -66,22 +71,23 @@ These keep each worker's papers private:
 ## What's only tested
 - That a valid request is accepted, and the other refusals, such as for courses or one-off changes that overlap, and a certificate's name that's taken.
 - That a changed rotation has to be called new or a correction, and that those which it overtakes are deleted.
-- Adding and removing one-off changes, editing certificates, leaving the crew, accounts and roles.
+- Adding and removing one-off changes, editing certificates and when their courses run, leaving the crew, accounts and roles.
+- The order in which a worker's certificates take their turns.
 - Which lines are marked as held, and that those refuse a reminder.
 - The timeline's hitches, the order of a worker's own papers, the names on each list, and that no line comes twice.
 - That every other route keeps users apart, and that a worker is refused by those for coordinators.
 - What happens with lost replies, restarts and people acting at once.
 - Reminders and other mail, including whom they go to, and everything that the page shows.
-- A crew of 400 with 12 certificates each, on the built server.
+- That the chasing list for a crew of 400 with 12 certificates each comes within a second, on the built server.
 
-Plans, the hitches after a run of rotations, and whether courses fit in one break, are also compared with slow, plain models.
+A certificate's plan, a worker's whole plan, and the hitches after a run of rotations, are also compared with slow, plain models.
 
 ## The code
-- share/ has the calendar and the planning, as pure functions. Start at share/schedule.stet and share/renewal.stet.
+- share/ has the calendar and the planning, as pure functions. share/schedule.stet says where a worker is, and share/timetable.stet when a course runs. share/renewal.stet plans one certificate alone, and share/itinerary.stet has them take turns.
 - src/ is the server. src/state.stet has what's saved and its rules, and src/access.stet says who may see what.
 - site/ is the page, which starts in site/src/app.stet.
 
-The page uses Stet's look, data tables, dialogs, menus, toasts and tooltips. It leaves out the tabs, since its rows of buttons only narrow one list or chart, and MultiSelect, since a worker's few extra certificates read better as checkboxes. There's no part for charts, so the timeline is drawn by hand.
+The page uses Stet's look, data tables, dialogs, menus, toasts and tooltips. It leaves out the tabs, since its rows of buttons only narrow one list or chart, and MultiSelect, since the weekdays and a worker's few extra certificates read better as checkboxes. There's no part for charts, so the timeline is drawn by hand.
 
 ## Putting it online
 Stet's pages are experimental, and `stet doc KNOWN.pages` lists their known bugs.

@@ -47,6 +47,7 @@ pub fn advise(schedule: Schedule, today: Day, needs: [Need]) -> List<Advice> {
   advised
 }
 
+// Those with a date go first, then those with published days, and then the longer course.
 fn Need.turn(self) -> (Bool, Bool, Int) {
   (@expiry is none, not @timetable.has_published(), -@timetable.course_days)
 }

@@ -105,7 +105,7 @@ spec fn leaves_off_only_what_can_wait(crew: [Papers], chases: [Chase]) -> Bool {
 }
 
 // Nobody types their way off the list. This starts from what `list` claims, and takes the `plan`
-// that the last decision alone comes to, whatever has been declared since.
+// that the last decision comes to when planned alone, whatever has been declared or booked since.
 pub proof fn decisions_stay_listed(
   db: State,
   today: Day,
