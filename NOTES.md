@@ -1,26 +1,30 @@
 # Notes
 
 ## Open questions
-- Should published days stop counting once they've all passed? For now they count until a coordinator removes them, so that certificate keeps its early turn, and its suggestions say that their dates aren't published yet.
-- Should a booking that's too late, or on days offshore, keep other suggestions off its days? For now every booking does, so such a certificate takes up both its booking and its suggestion until the booking is removed.
+- Should Undo bring back a verification? The ticket has it put a certificate back "as it was", but changing a date back must never restore its verification, and the ticket doesn't lift that rule. So for now a verified date comes back waiting: it's on To verify, and its worker isn't ready until it's verified again. The card says so beside Undo.
 
 ## Rules that must always hold
 
 ### Who may see and do what
 - **A visitor** can only sign in, join or reset a password.
 - **Someone who has joined** sees nothing of the crew until a coordinator enters their rotation.
-- **A worker** sees their own rotation and papers, declares their own expiry dates, and notes their own course bookings.
+- **A worker** sees their own rotation and papers, declares their own expiry dates, undoes a slip in one, and notes their own course bookings.
 - **A coordinator** lists the certificates, enters rotations, sees every worker's papers, verifies dates or sends them back, and sends reminders.
 - **An admin** is a coordinator who also gives out roles.
 
 ### Declarations
 - A worker sees only their own declarations.
 - Nobody declares a date for someone else, not even a coordinator.
-- Changing a date removes its verification, and changing it back doesn't restore that.
-- Only a coordinator verifies a date or sends it back. They do it in their own name, and never for their own papers.
+- Changing a date removes its verification, and changing it back doesn't restore that, even by Undo.
+- Only a coordinator verifies a date or sends it back. They do it in their own name, and never for their own papers. Undo can only put their send-back on the date that had it before the slip.
 - While a date stays the same, nobody can make it unreviewed again, except its worker after it was sent back.
 - The last decision on a worker's certificate is replaced only by a coordinator's next one.
 - A coordinator never verifies a date other than the one that they were shown.
+
+### Undo
+- Undo leads only to the date that it named, or to no date if it said so.
+- Undo changes no other certificate's date or booking, and never clears a booking.
+- Only the worker who saved a date can undo it.
 
 ### Planning
 - A certificate covers a hitch only if it's valid through the hitch's last day.
@@ -49,10 +53,10 @@
 - There's one crew, and every coordinator looks after every worker.
 - A coordinator who goes offshore may edit their own rotation, and which certificates they need. So they can make themselves ready, though they can't verify their own dates.
 - A crew-change day is offshore. A hitch of two weeks is 14 days, including its first and its last.
-- A course is a run of calendar days, weekends and holidays included. It starts on the weekdays that are ticked for it, of which there's at least one.
-- A certificate can have up to 100 published first days. Through the last of them, its course starts only on those, whatever the weekday. After that the weekdays apply, and a suggestion says that its date isn't published yet. They're saved in order, each once, and may lie in the past.
+- A course is a run of calendar days, weekends and holidays included, and travel left out. It starts on the weekdays that are ticked for it, of which there's at least one.
+- A certificate can have up to 100 published first days. Through the last of them, its course starts only on those, whatever the weekday. After that the weekdays apply, and a suggestion says that its date isn't published yet. They're saved in order, each once, and may lie in the past. They count until they're removed, even once they've all passed.
 - From 0 to 30 paperwork days follow a course. They may be spent offshore or on another course.
-- A certificate begins with every weekday, nothing published and no paperwork days, as do those that were saved before it had these. The list of certificates shows all three.
+- A certificate begins with every weekday, nothing published and no paperwork days, as do those that were saved before it had these. The list of certificates shows all three, and says "Monday to Friday" if just those five are ticked.
 - A rotation is a cycle of one to four hitches. Each hitch and each break lasts from 1 to 26 weeks, and a course from 1 to 90 days. Dates lie in the years 2000 to 2099.
 - The days before a worker's first rotation are shore leave. So for someone who is offshore now, the coordinator enters the day that they went out.
 - A coordinator who changes a saved rotation's first day or weeks has to say whether it's a new rotation or a correction. Changing only the position, installation or certificates asks nothing.
@@ -67,6 +71,10 @@
 - While a date waits, the chasing list goes by the last decision on that certificate. After a verification it uses the earlier of the two dates, and after a send-back it uses no date. With no decision, it uses the waiting date.
 - A line that's held by a decision shows it and the waiting date, with Verify and Send back in place of Remind. Its booking is judged by that line's hitch. A line whose waiting date is no later than the verified one isn't held.
 - Saving a verified date unchanged keeps its verification.
+- Saving a first or a different date offers Undo on the worker's own card, until a coordinator decides on that date. It says where it leads, and outlasts signing out and a restart. Saving the same date again leaves the offer as it is. Dates that were saved before there was Undo have none.
+- Undo takes back only the latest change, and can't itself be undone. It puts the certificate back as it was, apart from a verification. So a date that had been sent back is sent back again, with its reason.
+- Undo brings back a booking that the save cleared, unless the worker now has another for that certificate. It does so though the course has begun, is over, or now overlaps a hitch or another course, and the card then says which.
+- An Undo from a page that's out of date changes nothing, even if the same dates have been saved again since. The card then shows what's saved.
 - A worker's next hitch is the first that starts today or later.
 - A certificate with no date covers nothing, so it's on the chasing list from the start, however short a time that looks ahead.
 - The chasing list goes by the first day of each last break, counting one that's under way from today. Ties go to the course that has to start sooner.
@@ -77,6 +85,7 @@
 - Days offshore that touch make one hitch, even across a changeover.
 - A booking is refused if it starts in the past, or overlaps a day offshore or another of the worker's courses. It goes when they declare a new date after the course has begun, if that date covers the hitch after the course. It doesn't change their readiness, and needn't start on a day when the listed course does.
 - A booking isn't over until its paperwork days are. If it has any, and can be attended, it shows the day by which the certificate is expected. One that's too late says which hitch it is in time for.
+- Every booking for a certificate that the worker needs keeps other suggestions off its days, even if it's too late or offshore.
 - A certificate that's booked in time gets no suggestion and no warning. It keeps the last break, and the place on the chasing list, that it would have if planned alone.
 - A reminder is an email that follows the worker's own papers, so its course can differ from the chasing list's while another of their dates is held. If the course is booked in time, it gives the booking. One can be sent each day for each certificate, or another if the date has since changed or been sent back. One is refused for a line that's held.
 - A worker's certificates take turns to choose a course. Those with a date go first, then within that those with published days, then the longer course, then by name. Those left with none in time then take the first that fits, in the same order.
