@@ -4,7 +4,7 @@ import ../share/days { date, span }
 import ./account { joined, signed_in }
 import ./bookings { book_for }
 import ./crew { Posting, post, posting }
-import ./helpers { hired, required, verify }
+import ./helpers { amend, hired, required, verify }
 import ./main { play }
 import ./reminders
 import ./people
@@ -190,6 +190,39 @@ test "a coordinator says when a course runs, and the list shows it after a resta
     tab.reload()
     expect tab.texts(css(".starts :is(span, summary, small), .paperwork"))
       == ["Mondays, Wednesdays", "2 published days", "3 Mar 2027, 22 Apr 2027", "30 days"]
+  })
+}
+
+test "the list says Monday to Friday for just those five days" with test_tabs {
+  play(() => {
+    admin = signed_in("admin")
+    h2s = required(admin, "H2S", 3)
+    tab = admin.open_tab("/certificates")
+    cases: List<(List<Weekday>, Text)> = [
+      ([:friday, :monday, :tuesday, :wednesday, :thursday], "Monday to Friday"),
+      ([:monday, :tuesday, :wednesday, :thursday], "Mondays, Tuesdays, Wednesdays, Thursdays"),
+      (
+        [:monday, :tuesday, :wednesday, :thursday, :sunday],
+        "Mondays, Tuesdays, Wednesdays, Thursdays, Sundays",
+      ),
+      (
+        [:monday, :tuesday, :wednesday, :thursday, :friday, :saturday],
+        "Mondays, Tuesdays, Wednesdays, Thursdays, Fridays, Saturdays",
+      ),
+    ]
+    for (weekdays, shown) in cases {
+      amend(admin, h2s, (edit it) => { it.weekdays = weekdays })
+      tab.reload()
+      expect tab.texts(css(".starts span")) == [shown]
+    }
+  })
+}
+
+test "the form asks for a course's own days" with test_tabs {
+  play(() => {
+    tab = signed_in("admin").open_tab("/certificates")
+    tab.click("Add a certificate")
+    expect tab.texts(css(".hint"))[0] == "The course's own days, in a row."
   })
 }
 

@@ -49,7 +49,7 @@ view CertificateFields(edit draft: Draft<Certificate>, on.cancel) {
   <Field label="Name" value={edit @draft.name} required autofocus/>
   <Field
     label="Course length in days"
-    hint="Days in a row, including any that are needed for travel."
+    hint="The course's own days, in a row."
     inputmode="numeric"
     value={edit @draft.course_days}
     required

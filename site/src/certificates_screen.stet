@@ -81,6 +81,8 @@ view Starts(certificate: Certificate) {
     <span>
       if Weekday.all.all(it => certificate.weekdays.has(it)) {
         "Any day"
+      } else if certificate.weekdays == [:monday, :tuesday, :wednesday, :thursday, :friday] {
+        "Monday to Friday"
       } else {
         {certificate.weekdays.map(it => "{it.label}s").join(", ")}
       }
