@@ -3,10 +3,12 @@ import calls { Seen }
 import test_tabs { css, role }
 import server/scenarios { TestClient, checkpoint, kill, last_as_reply, start, wait }
 import ../share/days { date, span }
+import ../share/schedule { change }
 import ./account { signed_in }
 import ./bookings { book_for }
 import ./helpers { Hand, amend, courses_in, held, hired, required, suggested, verify }
 import ./main { play }
+import ./changes
 import ./chasing
 import ./reminders
 
@@ -282,5 +284,35 @@ test "a course that only the others keep out isn't said to fit no break" with te
     expect cards(anil)[..2] == ["None left in time", "Other courses leave it no room in any break."]
     expect lines(admin)[..2] == ["None left", "Other courses leave it no room in any break"]
     expect reminder(admin, anil, diving).contains("Other courses leave it no room in any break, so")
+  })
+}
+
+test "published days count until they're removed, even once they've all passed" {
+  play(() => {
+    admin = signed_in("admin")
+    anil = hired(admin, "anil")
+    h2s = held(admin, anil, "H2S", 3, "2027-04-15")
+    _ = held(admin, anil, "Well Control", 5, "2027-04-15")
+    amend(admin, h2s, (edit it) => { it.published = [date("2027-02-15")] })
+    expect suggested(anil) == ["Well Control 30 Mar – 3 Apr 2027", "H2S 4–6 Apr 2027"]
+    expect anil.paper(h2s).suggestion?.is_unpublished == true
+    amend(admin, h2s, (edit it) => { it.published = [] })
+    expect suggested(anil) == ["H2S 30 Mar – 1 Apr 2027", "Well Control 2–6 Apr 2027"]
+    expect anil.paper(h2s).suggestion?.is_unpublished == false
+  })
+}
+
+test "a booking that's too late or offshore still keeps other suggestions off its days" {
+  play(() => {
+    admin = signed_in("admin")
+    anil = hired(admin, "anil")
+    h2s = held(admin, anil, "H2S", 3, "2027-03-15")
+    _ = held(admin, anil, "Medical", 1, "2027-04-15")
+    book_for(anil, h2s, "2027-04-04")
+    expect anil.paper(h2s).booked?.outlook is some(:too_late)
+    expect suggested(anil) == ["H2S 7–9 Mar 2027", "Medical 3 Apr 2027"]
+    admin.send(Server.changes.add(anil.id, change(:offshore, "2027-04-06", "2027-04-06")))
+    expect anil.paper(h2s).booked?.outlook is some(:clashes)
+    expect suggested(anil) == ["H2S 7–9 Mar 2027", "Medical 3 Apr 2027"]
   })
 }
