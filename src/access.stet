@@ -64,5 +64,7 @@ pub fn holder(db: State, user: User, certificate_id: Str) -> Worker {
   saved
 }
 
+pub fn may_undo(user: User, worker_id: Str) -> Bool { user.id == worker_id }
+
 // A coordinator who also goes offshore needs a colleague to check their papers.
 pub fn may_review(coordinator_id: Str, worker_id: Str) -> Bool { coordinator_id != worker_id }

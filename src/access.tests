@@ -10,7 +10,7 @@ import ./certificates { Certificate }
 import ./changes
 import ./crew { Posting, post, posting }
 import ./declarations
-import ./helpers { Hand, hired, required, send_back, verify }
+import ./helpers { Hand, hired, required, send_back }
 import ./main { play }
 import ./papers
 import ./people { invited }
@@ -133,11 +133,14 @@ fn set_up_users(name: Str) -> Customer {
   (hand, ticket_id) = (Hand { client, id: own.worker_id }, own.posting.extra_certificates[0])
   book_for(hand, ticket_id, "2027-03-02")
   hand.declare(ticket_id, "2028-01-01")
-  verify(admin, hand, ticket_id)
+  declared = Seen.of(hand.declared(ticket_id))
+  hand.declare(ticket_id, "2082-01-01")
 
   // These only work once, so they come last, and the others try them first.
+  hand.undo(ticket_id)
   post(admin, hand.id, Posting { ..own.posting, position: "Job of {name}" })
   admin.send(Server.changes.add(hand.id, change(:ashore, "2027-04-07", "2027-04-20")))
+  admin.send(Server.declarations.verify(declared))
   Customer {
     people: [hand.client],
     staff: [copy admin, copy clerk],  // They may see every user's data.

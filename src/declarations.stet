@@ -1,11 +1,12 @@
-// Workers declare their expiry dates, and coordinators verify them or send them back.
+// Workers declare their expiry dates and undo their slips, and coordinators verify the dates or
+// send them back.
 import calls { Edit, Seen }
 import server/backend { Now, Staff, Tx, User }
 import server/private_rows { Private }
 import ../share/days { PlanDate }
 import ./access
 import ./bookings
-import ./state { Declaration, Reason, Review, State, Verdict }
+import ./state { Declaration, Reason, Review, State, Undo, Verdict }
 
 pub type Status = waiting | verified | sent_back
 
@@ -19,6 +20,11 @@ pub data Declared {
   status: Status,
   earlier: Decided?,  // the last decision, if this date is waiting
 }
+
+// The Undo that a worker's card offers. It leads to no date if `back_to` is none.
+pub data Offer { change_id: Text, back_to: PlanDate? }
+
+pub fn offer(saved: Undo) -> Offer { Offer { change_id: saved.change_id, back_to: saved.back_to } }
 
 pub fn find(db: State, user: User, worker_id: Str, certificate_id: Str) -> Declaration? {
   access.row(db.declarations, user, worker_id, certificate_id)
@@ -41,6 +47,7 @@ pub fn shown(worker_id: Str, certificate_id: Str, saved: Declaration) -> Declare
 export mutation declare(
   user: User,
   edit db: State,
+  edit tx: Tx,
   now: Now,
   certificate_id: Text,
   change: Edit<PlanDate?>,
@@ -95,6 +102,7 @@ export mutation declare(
   worker = access.holder(db, user, certificate_id)
   saved = find(db, user, user.id, certificate_id)
   expires_on = change.over(saved?.expires_on) else fail calls.invalid("Enter the expiry date.")
+  var way_back = saved?.undo
   if saved?.expires_on != expires_on {
     bookings.clear_if_renewed(
       edit db,
@@ -104,15 +112,30 @@ export mutation declare(
       days.today(now),
       expires_on.day_number(),
     )
+    way_back = Undo { change_id: tx.new_id(), back_to: saved?.expires_on }
   }
 
   stays_verified = saved is some(it) and it.expires_on == expires_on and it.is_verified()
   if not stays_verified {
-    waiting = Declaration { expires_on, earlier: saved?.last_decision() }
+    waiting = Declaration { expires_on, earlier: saved?.last_decision(), undo: way_back }
     db.declarations.put((user.id, certificate_id), Private(user.id, waiting))
   }
 
   expires_on
+}
+
+// A verified date comes back waiting, since changing a date back never restores its verification.
+export mutation undo(user: User, edit db: State, certificate_id: Text, seen: Seen<Offer>) {
+  _ = access.holder(db, user, certificate_id)
+  saved = find(db, user, user.id, certificate_id)
+  way_back = saved?.undo else fail calls.not_found("That change can no longer be undone.")
+  seen.check_unchanged(offer(way_back))
+  if way_back.back_to is some(expires_on) {
+    restored = Declaration { expires_on, earlier: saved?.earlier, undo: none }
+    db.declarations.put((user.id, certificate_id), Private(user.id, restored))
+  } else {
+    db.declarations.remove((user.id, certificate_id))
+  }
 }
 
 export mutation verify(staff: Staff, edit db: State, edit tx: Tx, seen: Seen<Declared>) {
@@ -154,6 +177,6 @@ fn decide(edit db: State, tx: Tx, user: User, seen: Seen<Declared>, verdict: Ver
     else fail calls.not_found("That declaration is no longer there.")
   seen.check_unchanged(shown(worker_id, certificate_id, saved))
   review = Review { coordinator_id: tx.user_id, at: tx.now, verdict }
-  reviewed = Declaration { expires_on: saved.expires_on, review, earlier: none }
+  reviewed = Declaration { expires_on: saved.expires_on, review, earlier: none, undo: none }
   db.declarations.put((worker_id, certificate_id), Private(worker_id, reviewed))
 }

@@ -5,7 +5,7 @@ import ../share/days { date }
 import ../share/wording
 import ./certificates { Certificate }
 import ./crew { post, posting }
-import ./declarations { Declared }
+import ./declarations { Declared, Offer }
 import ./papers { Paper, Papers }
 import ./people { invited }
 
@@ -73,6 +73,14 @@ pub fn Hand.declared(self, certificate_id: Str) -> Declared {
 pub fn Hand.declare(self, certificate_id: Str, expires_on: Str) {
   change = Edit.of(@paper(certificate_id).declared?.expires_on, some(date(expires_on)))
   _ = @client.send(Server.declarations.declare(certificate_id, change))
+}
+
+pub fn Hand.offer(self, certificate_id: Str) -> Seen<Offer> {
+  Seen.of(@paper(certificate_id).undo else panic("it can be undone"))
+}
+
+pub fn Hand.undo(self, certificate_id: Str) {
+  @client.send(Server.declarations.undo(certificate_id, @offer(certificate_id)))
 }
 
 pub fn verify(coordinator: TestClient, hand: Hand, certificate_id: Str) {

@@ -13,7 +13,7 @@ import ./account
 import ./bookings { Booked }
 import ./certificates { Listed }
 import ./crew { Posting }
-import ./declarations { Declared }
+import ./declarations { Declared, Offer }
 import ./readiness { Readiness }
 import ./reminders
 import ./state { Certificate, Declaration, Reminder, Review, State, Worker }
@@ -32,6 +32,7 @@ pub data Paper {
   certificate: Summary,
   declared: Declared?,
   checked: Checked?,
+  undo: Offer?,             // only on the reader's own papers
   expiry: Day?,             // the date that the plan goes by
   covers_next_hitch: Bool,  // as it's declared
   plan: Plan,
@@ -191,6 +192,7 @@ pub type Saved {
   certificate: Certificate,
   declaration: Declaration?,
   checked: Checked?,
+  undo: Offer?,
   course: Span?,
   reminder: Reminder?,
 }
@@ -208,6 +210,11 @@ fn fetch(db: State, user: User, worker_id: Str, listed: Listed) -> Saved {
     certificate: db.certificates.get(listed.id) else panic("it's listed"),
     declaration,
     checked: declaration?.review.map(review => checked(db, review)),
+    undo: if access.may_undo(user, worker_id) {
+      declaration?.undo.map(it => declarations.offer(it))
+    } else {
+      none
+    },
     course: bookings.course(db, user, worker_id, listed.id),
     reminder: access.row(db.reminders, user, worker_id, listed.id),
   }
@@ -329,6 +336,7 @@ fn planned_alone(
     certificate: Summary { name, course_days, paperwork_days, advice },
     declared,
     checked: saved.checked,
+    undo: saved.undo,
     expiry,
     covers_next_hitch: renewal.covers(readiness.expiry(declared), next_hitch),
     plan,

@@ -1,7 +1,7 @@
 // Proves that nothing which a worker is sent depends on another worker's rows. Nothing calls this.
 // It covers each export that reads or saves papers and doesn't take `Staff`, so add any new one.
 import calls { CallError, Edit, Seen }
-import server/backend { Now, User }
+import server/backend { Now, Tx, User }
 import server/private_rows { Private }
 import ../share/days { PlanDate, Span }
 import ./account
@@ -104,6 +104,7 @@ pub fn mine_tells_nothing(db: State, secret: Secret, user: User, now: Now) -> Pr
 
 pub fn declare_tells_nothing(
   edit db: State,
+  edit tx: Tx,
   secret: Secret,
   user: User,
   now: Now,
@@ -113,11 +114,13 @@ pub fn declare_tells_nothing(
   claim result
 
   if not is_outsider(user, secret) { return proof_only(true) }
-  var other = with_secret(db, secret)
-  here = outcome(() => declarations.declare(user, edit db, now, certificate_id, change))
+  var other = with_secret(db, secret), other_tx = copy tx
+  here = outcome(() => declarations.declare(user, edit db, edit tx, now, certificate_id, change))
 
   // allow(lost-edit): it's only compared
-  there = outcome(() => declarations.declare(user, edit other, now, certificate_id, change))
+  there = outcome(
+    () => declarations.declare(user, edit other, edit other_tx, now, certificate_id, change)
+  )
   proof_only(identical(here, there) and have_same_rows(db, other, user.id))
 }
 

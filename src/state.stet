@@ -69,11 +69,20 @@ pub data Review { coordinator_id: Text, at: Moment, verdict: Verdict }
 // A review, with the date that it was about.
 pub data Decision { expires_on: PlanDate, review: Review }
 
+// What a certificate was before its worker's latest change.
+pub data Undo {
+  change_id: Text,  // which tells it from another change between the same dates
+  back_to: PlanDate?,
+}
+
 pub data Declaration {
   expires_on: PlanDate,  // the last day on which the certificate is valid
   review: Review? = none,
   earlier: Decision? = none,  // the last decision, while this date waits for its own
+  undo: Undo? = none,
 }
+  // A decision ends the offer, and an Undo never deletes one along with its row.
+  where undo is none or (review is none and (undo?.back_to is not none or earlier is none))
 
 pub fn Declaration.last_decision(self) -> Decision? {
   if @review is some(review) { Decision { expires_on: @expires_on, review } } else { @earlier }

@@ -1,0 +1,109 @@
+// Undoing a slip in a date. Anil is offshore 10 to 23 March, 7 to 20 April and so on.
+import server/scenarios { TestClient }
+import ../share/days { date }
+import ./account { signed_in }
+import ./certificates { Certificate }
+import ./chasing { Horizon }
+import ./crew { Posting, post, posting }
+import ./helpers { Hand, courses_in, held, hired, required, send_back, verify }
+import ./main { play }
+import ./declarations
+import ./overview
+import ./papers
+
+with scenarios
+
+fn begin() -> (TestClient, Hand, Text) {
+  admin = signed_in("admin")
+  (copy admin, hired(admin, "anil"), required(admin, "H2S", 3))
+}
+
+fn chased(admin: TestClient, horizon: Horizon) -> List<Text> {
+  courses_in(admin.send(Server.chasing.list(horizon)).chases.map(it => it.paper))
+}
+
+fn to_verify(admin: TestClient) -> List<Text> {
+  admin.send(Server.overview.to_verify()).map(it => "{it.declared.expires_on}")
+}
+
+test "Undo takes back only the latest change, and only once" {
+  play(() => {
+    (_, anil, h2s) = begin()
+    for day in [15, 16, 17] { anil.declare(h2s, "2027-04-{day}") }
+    offer = anil.offer(h2s)
+    anil.declare(h2s, "2027-04-17")
+    expect anil.paper(h2s).undo == offer.value and offer.value.back_to == date("2027-04-16")
+    anil.client.send(Server.declarations.undo(h2s, offer))
+    expect anil.client.send(Server.declarations.undo(h2s, offer)) fails e and e.kind is :not_found
+    expect anil.declared(h2s).expires_on == date("2027-04-16") and anil.paper(h2s).undo is none
+  })
+}
+
+test "an old Undo doesn't take back a later change between the same dates" {
+  play(() => {
+    (_, anil, h2s) = begin()
+    if each(true, false) { anil.declare(h2s, "2027-04-15") }
+    anil.declare(h2s, "2027-05-15")
+    undoing = Server.declarations.undo(h2s, anil.offer(h2s))
+    anil.client.send(undoing)
+    anil.declare(h2s, "2027-05-15")
+    expect anil.client.send(undoing) fails e and e.code == "changed_elsewhere"
+    expect anil.declared(h2s).expires_on == date("2027-05-15")
+  })
+}
+
+test "a decision ends the offer, and saving the same date doesn't renew it" {
+  play(() => {
+    (admin, anil, h2s) = begin()
+    anil.declare(h2s, "2072-04-15")
+    offer = anil.offer(h2s)
+    if each(true, false) { verify(admin, anil, h2s) } else { send_back(admin, anil, h2s, "No") }
+    anil.declare(h2s, "2072-04-15")
+    expect anil.paper(h2s).undo is none
+    expect anil.client.send(Server.declarations.undo(h2s, offer)) fails e and e.kind is :not_found
+  })
+}
+
+test "a verified date comes back waiting, and is chased as it was" {
+  play(() => {
+    admin = signed_in("admin")
+    anil = hired(admin, "anil")
+    h2s = held(admin, anil, "H2S", 3, "2027-04-15")
+    anil.declare(h2s, "2027-03-15")
+    expect chased(admin, :quarter) == ["H2S 7–9 Mar 2027"]
+    anil.undo(h2s)
+    expect chased(admin, :quarter) == ["H2S 4–6 Apr 2027"] and to_verify(admin) == ["2027-04-15"]
+    expect anil.papers().readiness is :unverified
+    expect anil.declared(h2s).earlier?.verdict is some(:verified)
+  })
+}
+
+test "only the worker who saved a date is offered its Undo, or can use it" {
+  play(() => {
+    (admin, anil, h2s) = begin()
+    bo = hired(admin, "bo")
+    for hand in [copy anil, copy bo] { hand.declare(h2s, "2027-04-15") }
+    undoing = Server.declarations.undo(h2s, anil.offer(h2s))
+    expect bo.client.send(undoing) fails e and e.code == "changed_elsewhere"
+    expect admin.send(undoing) fails e and e.kind is :forbidden
+    expect to_verify(admin) == ["2027-04-15", "2027-04-15"]
+    expect admin.send(Server.papers.of_worker(anil.id)).papers[0].undo is none
+  })
+}
+
+test "an offer waits while its certificate isn't needed" {
+  play(() => {
+    (admin, anil, _) = begin()
+    extra = Certificate { name: "Crane", course_days: 3, is_for_everyone: false }
+    (crane, rigger) = (admin.send(Server.certificates.add(extra)), posting("2027-03-10", [(2, 2)]))
+    operator = Posting { ..rigger, extra_certificates: [copy crane] }
+    post(admin, anil.id, operator)
+    anil.declare(crane, "2027-04-15")
+    undoing = Server.declarations.undo(crane, anil.offer(crane))
+    post(admin, anil.id, rigger)
+    expect anil.client.send(undoing) fails e and e.kind is :not_found
+    post(admin, anil.id, operator)
+    anil.client.send(undoing)
+    expect anil.paper(crane).declared is none
+  })
+}
