@@ -145,7 +145,8 @@ export mutation cancel(user: User, edit db: State, certificate_id: Text, seen: S
 }
 
 // A new expiry date is taken to come from a course that has begun, unless it doesn't even cover the
-// hitch that follows. Then it's most likely the old certificate's, entered late.
+// hitch that follows. Then it's most likely the old certificate's, entered late. Returns the
+// booking if it went.
 pub fn clear_if_renewed(
   edit db: State,
   user: User,
@@ -153,9 +154,17 @@ pub fn clear_if_renewed(
   schedule: Schedule,
   today: Day,
   expiry: Day,
-) {
-  booked = course(db, user, user.id, certificate_id) else return
-  if booked.first <= today and renewal.covers(expiry, schedule.hitch_from(booked.first)) {
-    db.bookings.remove((user.id, certificate_id))
+) -> Booking? {
+  booking = try access.row(db.bookings, user, user.id, certificate_id)
+  first = booking.starts_on.day_number()
+  if first > today or not renewal.covers(expiry, schedule.hitch_from(first)) { return none }
+  db.bookings.remove((user.id, certificate_id))
+  booking
+}
+
+// This skips the checks of `book`, since the course has begun. A booking made since then stays.
+pub fn bring_back(edit db: State, user: User, certificate_id: Str, cleared: Booking) {
+  if not db.bookings.has((user.id, certificate_id)) {
+    db.bookings.put((user.id, certificate_id), Private(user.id, cleared))
   }
 }

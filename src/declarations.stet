@@ -104,7 +104,7 @@ export mutation declare(
   expires_on = change.over(saved?.expires_on) else fail calls.invalid("Enter the expiry date.")
   var way_back = saved?.undo
   if saved?.expires_on != expires_on {
-    bookings.clear_if_renewed(
+    cleared = bookings.clear_if_renewed(
       edit db,
       user,
       certificate_id,
@@ -112,7 +112,7 @@ export mutation declare(
       days.today(now),
       expires_on.day_number(),
     )
-    way_back = Undo { change_id: tx.new_id(), back_to: saved?.expires_on }
+    way_back = Undo { change_id: tx.new_id(), back_to: saved?.expires_on, cleared }
   }
 
   stays_verified = saved is some(it) and it.expires_on == expires_on and it.is_verified()
@@ -130,6 +130,7 @@ export mutation undo(user: User, edit db: State, certificate_id: Text, seen: See
   saved = find(db, user, user.id, certificate_id)
   way_back = saved?.undo else fail calls.not_found("That change can no longer be undone.")
   seen.check_unchanged(offer(way_back))
+  if way_back.cleared is some(booking) { bookings.bring_back(edit db, user, certificate_id, booking) }
   if way_back.back_to is some(expires_on) {
     restored = Declaration { expires_on, earlier: saved?.earlier, undo: none }
     db.declarations.put((user.id, certificate_id), Private(user.id, restored))

@@ -73,6 +73,7 @@ pub data Decision { expires_on: PlanDate, review: Review }
 pub data Undo {
   change_id: Text,  // which tells it from another change between the same dates
   back_to: PlanDate?,
+  cleared: Booking?,  // by that change
 }
 
 pub data Declaration {

@@ -1,7 +1,8 @@
 // Undoing a slip in a date. Anil is offshore 10 to 23 March, 7 to 20 April and so on.
-import server/scenarios { TestClient }
-import ../share/days { date }
+import server/scenarios { TestClient, kill, start, wait }
+import ../share/days { date, span }
 import ./account { signed_in }
+import ./bookings { book_for }
 import ./certificates { Certificate }
 import ./chasing { Horizon }
 import ./crew { Posting, post, posting }
@@ -105,5 +106,77 @@ test "an offer waits while its certificate isn't needed" {
     post(admin, anil.id, operator)
     anil.client.send(undoing)
     expect anil.paper(crane).declared is none
+  })
+}
+
+// ## Bookings
+
+// He's booked for 1 to 3 March, and on the 2nd his slip clears that.
+fn slip_on_course(anil: Hand, h2s: Str) {
+  anil.declare(h2s, "2027-04-15")
+  book_for(anil, h2s, "2027-03-01")
+  wait(24h)
+  anil.declare(h2s, "2072-04-15")
+  expect anil.paper(h2s).booked is none
+}
+
+test "a booking that the slip cleared comes back, though its course has begun" {
+  play(() => {
+    (_, anil, h2s) = begin()
+    slip_on_course(anil, h2s)
+    if each(false, true) {
+      anil.declare(h2s, "2072-04-15")
+      kill()
+      start([])
+    }
+
+    anil.undo(h2s)
+    expect anil.declared(h2s).expires_on == date("2027-04-15")
+    expect anil.paper(h2s).booked?.course == span("2027-03-01", "2027-03-03")
+    expect anil.paper(h2s).booked?.outlook is some(:in_time)
+  })
+}
+
+test "a booking that's made after the slip is the only one" {
+  play(() => {
+    (_, anil, h2s) = begin()
+    slip_on_course(anil, h2s)
+    book_for(anil, h2s, "2027-03-24")
+    anil.undo(h2s)
+    expect anil.declared(h2s).expires_on == date("2027-04-15")
+    expect anil.paper(h2s).booked?.course == span("2027-03-24", "2027-03-26")
+  })
+}
+
+test "a booking that an earlier change cleared stays gone" {
+  play(() => {
+    (_, anil, h2s) = begin()
+    slip_on_course(anil, h2s)
+    anil.declare(h2s, "2031-04-15")
+    anil.undo(h2s)
+    expect anil.declared(h2s).expires_on == date("2072-04-15") and anil.paper(h2s).booked is none
+  })
+}
+
+test "Undo doesn't clear a booking, even where saving the same date would" {
+  play(() => {
+    (_, anil, h2s) = begin()
+    if each(true, false) { anil.declare(h2s, "2031-04-15") }
+    anil.declare(h2s, "2027-03-15")
+    book_for(anil, h2s, "2027-03-01")
+    anil.undo(h2s)
+    expect anil.paper(h2s).booked?.course == span("2027-03-01", "2027-03-03")
+  })
+}
+
+test "a booking that comes back on another course's days isn't in time, and that course stays" {
+  play(() => {
+    (admin, anil, h2s) = begin()
+    medical = required(admin, "Medical", 1)
+    slip_on_course(anil, h2s)
+    book_for(anil, medical, "2027-03-03")
+    anil.undo(h2s)
+    expect anil.paper(h2s).booked?.outlook is some(:double_booked)
+    expect anil.paper(medical).booked?.course == span("2027-03-03", "2027-03-03")
   })
 }
