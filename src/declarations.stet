@@ -112,7 +112,7 @@ export mutation declare(
       days.today(now),
       expires_on.day_number(),
     )
-    way_back = Undo { change_id: tx.new_id(), back_to: saved?.expires_on, cleared }
+    way_back = Undo { change_id: tx.new_id(), back_to: saved?.expires_on, was_sent_back: saved?.is_sent_back() == true, cleared }
   }
 
   stays_verified = saved is some(it) and it.expires_on == expires_on and it.is_verified()
@@ -132,7 +132,11 @@ export mutation undo(user: User, edit db: State, certificate_id: Text, seen: See
   seen.check_unchanged(offer(way_back))
   if way_back.cleared is some(booking) { bookings.bring_back(edit db, user, certificate_id, booking) }
   if way_back.back_to is some(expires_on) {
-    restored = Declaration { expires_on, earlier: saved?.earlier, undo: none }
+    restored = if way_back.was_sent_back {
+      Declaration { expires_on, review: saved?.earlier?.review, undo: none }
+    } else {
+      Declaration { expires_on, earlier: saved?.earlier, undo: none }
+    }
     db.declarations.put((user.id, certificate_id), Private(user.id, restored))
   } else {
     db.declarations.remove((user.id, certificate_id))

@@ -73,6 +73,7 @@ pub data Decision { expires_on: PlanDate, review: Review }
 pub data Undo {
   change_id: Text,  // which tells it from another change between the same dates
   back_to: PlanDate?,
+  was_sent_back: Bool,
   cleared: Booking?,  // by that change
 }
 
@@ -82,14 +83,26 @@ pub data Declaration {
   earlier: Decision? = none,  // the last decision, while this date waits for its own
   undo: Undo? = none,
 }
-  // A decision ends the offer, and an Undo never deletes one along with its row.
-  where undo is none or (review is none and (undo?.back_to is not none or earlier is none))
+  // A decision ends the offer of an Undo.
+  where undo is none or (review is none and keeps_decision(undo, earlier))
+
+// An Undo to no date has no decision to lose, and one to a date that was sent back has that very
+// send-back to restore.
+fn keeps_decision(undo: Undo?, last: Decision?) -> Bool {
+  if undo?.was_sent_back == true {
+    last?.expires_on == undo?.back_to and last?.review.verdict is some(:sent_back(_))
+  } else {
+    undo?.back_to is not none or last is none
+  }
+}
 
 pub fn Declaration.last_decision(self) -> Decision? {
   if @review is some(review) { Decision { expires_on: @expires_on, review } } else { @earlier }
 }
 
 pub fn Declaration.is_verified(self) -> Bool { @review?.verdict is some(:verified) }
+
+pub fn Declaration.is_sent_back(self) -> Bool { @review?.verdict is some(:sent_back(_)) }
 
 pub data Booking { starts_on: PlanDate }
 
@@ -168,15 +181,19 @@ pub State is saved_state.Stored {
 
     starts_unverified = declarations.all_changes(before.declarations, (_, was, now) => {
       declared = inside(now) else return true
-      declared.review is none or inside(was)?.expires_on == declared.expires_on
+      declared.review is none
+        or inside(was)?.expires_on == declared.expires_on
+        or restores_send_back(inside(was), declared)
     })
 
     kept_unverified = tx.keeps_rule("changing a date removes its verification", starts_unverified)
     proved require kept_unverified
 
     fair_reviews = declarations.all_changes(before.declarations, (key, was, now) => {
-      review = inside(now)?.review else return true
+      declared = inside(now) else return true
+      review = declared.review else return true
       inside(was)?.review == review
+        or (key.0 == tx.user_id and restores_send_back(inside(was), declared))
         or (is_coordinator and review.coordinator_id == tx.user_id and key.0 != tx.user_id)
     })
 
@@ -258,6 +275,13 @@ pub State is saved_state.Stored {
     kept_tidy = checks.keeps_rule("a certificate's rows are removed with it", nothing_left)
     proved require kept_tidy
   }
+}
+
+// Whether an Undo puts a coordinator's last send-back on the date that had it before the slip.
+fn restores_send_back(was: Declaration?, now: Declaration) -> Bool {
+  was?.undo?.was_sent_back == true
+    and now.is_sent_back()
+    and now.last_decision() == was?.last_decision()
 }
 
 fn State.has_rows_about(self, certificate_id: Str) -> Bool {

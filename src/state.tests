@@ -105,6 +105,49 @@ test "only a coordinator's next decision replaces the last" {
   expect not is_allowed(worker_id, db => db.declarations.remove((worker_id, "bosiet")))
 }
 
+// The sample, after this worker has changed the date that was decided on.
+fn after_slip(worker_id: Str) -> State {
+  var saved = sample()
+  was = inside(saved.declarations.get((worker_id, "bosiet"))) else panic("it's in the sample")
+  undo = Undo {
+    change_id: "slip",
+    back_to: was.expires_on,
+    was_sent_back: was.is_sent_back(),
+    cleared: none,
+  }
+
+  slip = Declaration { expires_on: date("2072-06-01"), earlier: was.last_decision(), undo }
+  saved.declarations.put((worker_id, "bosiet"), Private(worker_id, slip))
+  saved
+}
+
+test "an Undo restores no verification" {
+  before = after_slip("ann")
+  expect is_allowed_from(before, "ann", db => declare(edit db, "ann", "2027-06-01", none))
+  expect not is_allowed_from(
+    before,
+    "ann",
+    db => declare(edit db, "ann", "2027-06-01", verified_by("cy")),
+  )
+}
+
+test "only its worker's Undo restores a send-back, unchanged and on the same date" {
+  (before, no) = (after_slip("ed"), Review { ..verified_by("cy"), verdict: :sent_back("No") })
+  expect is_allowed_from(before, "ed", db => declare(edit db, "ed", "2027-06-01", no))
+  expect not is_allowed_from(
+    before,
+    each("bo", "cora"),
+    db => declare(edit db, "ed", "2027-06-01", no),
+  )
+  expect not is_allowed_from(before, "ed", db => declare(edit db, "ed", "2027-06-02", no))
+  forged = each(verified_by("cy"), Review { ..no, verdict: :sent_back("Fine") })
+  expect not is_allowed_from(before, "ed", db => declare(edit db, "ed", "2027-06-01", forged))
+
+  var with_no_offer = sample()
+  declare(edit with_no_offer, "ed", "2072-06-01", none)
+  expect not is_allowed_from(with_no_offer, "ed", db => declare(edit db, "ed", "2027-06-01", no))
+}
+
 test "a private row belongs to the worker it's about" {
   anns = Private("ann", Declaration { expires_on: date("2028-01-01") })
   expect not is_allowed("bo", db => db.declarations.put(("bo", "bosiet"), anns))

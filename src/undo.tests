@@ -79,6 +79,23 @@ test "a verified date comes back waiting, and is chased as it was" {
   })
 }
 
+test "a date that was sent back is so again, unless it had been saved again since" {
+  play(() => {
+    (admin, anil, h2s) = begin()
+    anil.declare(h2s, "2031-04-15")
+    send_back(admin, anil, h2s, "The card says 2027")
+    is_saved_again = each(false, true)
+    if is_saved_again { anil.declare(h2s, "2031-04-15") }
+    (own, line) = (anil.paper(h2s), admin.send(Server.chasing.list(:month)))
+    anil.declare(h2s, "2072-04-15")
+    anil.undo(h2s)
+    expect anil.paper(h2s) == own and admin.send(Server.chasing.list(:month)) == line
+    expect own.checked?.reason
+      == if is_saved_again { none } else { some(Text("The card says 2027")) }
+    expect to_verify(admin).size == if is_saved_again { 1 } else { 0 }
+  })
+}
+
 test "only the worker who saved a date is offered its Undo, or can use it" {
   play(() => {
     (admin, anil, h2s) = begin()
