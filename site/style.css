@@ -68,6 +68,7 @@ form.posting { max-width: none }
 .facts > div { display: grid; gap: 0.15rem; align-content: start }
 .facts dt, .facts dd { margin: 0; font-size: 0.9rem; font-weight: 400; color: var(--muted-foreground) }
 .facts .figure { font-size: 1.1rem; font-weight: 600; color: var(--foreground) }
+.facts .undo { margin-top: 0.35rem }
 .date-form { display: flex; flex-flow: row wrap; gap: 0.5rem; align-items: start; color: var(--foreground) }
 
 @media (max-width: 40rem) {

@@ -1,4 +1,5 @@
 // Undoing a slip in a date. Anil is offshore 10 to 23 March, 7 to 20 April and so on.
+import test_tabs { BrowserTab, css }
 import server/scenarios { TestClient, kill, start, wait }
 import ../share/days { date, span }
 import ./account { signed_in }
@@ -6,7 +7,7 @@ import ./bookings { book_for }
 import ./certificates { Certificate }
 import ./chasing { Horizon }
 import ./crew { Posting, post, posting }
-import ./helpers { Hand, courses_in, held, hired, required, send_back, verify }
+import ./helpers { Hand, courses_in, held, hired, required, send_back, suggested, verify }
 import ./main { play }
 import ./declarations
 import ./overview
@@ -195,5 +196,134 @@ test "a booking that comes back on another course's days isn't in time, and that
     anil.undo(h2s)
     expect anil.paper(h2s).booked?.outlook is some(:double_booked)
     expect anil.paper(medical).booked?.course == span("2027-03-03", "2027-03-03")
+  })
+}
+
+// ## On the card
+
+fn save(tab: BrowserTab, name: Str, expires_on: Str) {
+  if tab.is_visible("Change the date of {name}") { tab.click("Change the date of {name}") }
+  tab.type("Expiry date of {name}", expires_on)
+  tab.click("Save the date of {name}")
+}
+
+// The dates on the cards, each followed by any Undo.
+fn dates(tab: BrowserTab) -> List<Text> { tab.texts(css(".expiry :is(.figure, .undo)")) }
+
+test "a slip in the year is undone after a restart, on the card and on the lists" with test_tabs {
+  play(() => {
+    (admin, anil, _) = begin()
+    tab = anil.client.open_tab("/")
+    save(tab, "H2S", "2027-04-15")
+    save(tab, "H2S", "2072-04-15")
+    expect dates(tab) == ["15 Apr 2072", "Undo: back to 15 Apr 2027"]
+    expect chased(admin, :quarter).is_empty()
+    tab.click("Sign out")
+    kill()
+    start([])
+
+    later = signed_in("anil").open_tab("/", browser: "later")
+    later.click("Undo: back to 15 Apr 2027, for H2S")
+    expect dates(later) == ["15 Apr 2027"]
+    expect later.is_visible("Take the 3-day course on 4–6 Apr 2027.")
+    expect admin.open_tab("/chasing").texts(css(".due > *"))
+      == ["24 Mar – 6 Apr 2027", "Course 4–6 Apr 2027"]
+    expect to_verify(admin) == ["2027-04-15"]
+  })
+}
+
+test "a first date is taken off, and the card asks for one again" with test_tabs {
+  play(() => {
+    (admin, anil, _) = begin()
+    tab = anil.client.open_tab("/")
+    save(tab, "H2S", "2029-06-01")
+    if each(false, true) { tab.click("Change the date of H2S") }
+    tab.click("Undo: back to no date, for H2S")
+    expect tab.texts(css(".paper .badge")) == ["No date yet"] and dates(tab).is_empty()
+    expect tab.value("Expiry date of H2S") == ""
+    expect to_verify(admin).is_empty() and chased(admin, :month) == ["H2S 7–9 Mar 2027"]
+    save(tab, "H2S", "2027-04-15")
+    expect dates(tab) == ["15 Apr 2027", "Undo: back to no date"]
+  })
+}
+
+test "an Undo that reaches the server twice goes back just one change" with test_tabs {
+  play(() => {
+    (_, anil, _) = begin()
+    tab = anil.client.open_tab("/")
+    for day in [15, 16, 17, 17] { save(tab, "H2S", "2027-04-{day}") }
+    tab.set_network(each(:lost_reply(1), :repeat(5s)))
+    tab.click("Undo: back to 16 Apr 2027, for H2S")
+    wait(1m)
+    expect dates(tab) == ["16 Apr 2027"]
+  })
+}
+
+test "an Undo that another phone has overtaken changes nothing, and the card catches up"
+    with test_tabs {
+  play(() => {
+    (_, anil, h2s) = begin()
+    tab = anil.client.open_tab("/")
+    save(tab, "H2S", "2027-04-15")
+    save(tab, "H2S", "2027-05-15")
+    tab.set_network(:offline)
+    save(anil.client.open_tab("/", browser: "phone"), "H2S", "2027-06-15")
+    tab.click("Undo: back to 15 Apr 2027, for H2S")
+    tab.set_network(:ok)
+    wait(5s)
+    expect anil.declared(h2s).expires_on == date("2027-06-15")
+    expect dates(tab) == ["15 Jun 2027", "Undo: back to 15 May 2027"]
+    tab.click("Undo: back to 15 May 2027, for H2S")
+    expect dates(tab) == ["15 May 2027"]
+  })
+}
+
+test "a coordinator has no Undo, and their send-back ends the worker's" with test_tabs {
+  play(() => {
+    (admin, anil, h2s) = begin()
+    tab = anil.client.open_tab("/")
+    save(tab, "H2S", "2027-04-15")
+    save(tab, "H2S", "2072-04-15")
+    expect dates(admin.open_tab("/crew/{anil.id}")) == ["15 Apr 2072"]
+    tab.set_network(:offline)
+    send_back(admin, anil, h2s, "Wrong year")
+    tab.click("Undo: back to 15 Apr 2027, for H2S")
+    tab.set_network(:ok)
+    wait(5s)
+    expect tab.is_visible("That change can no longer be undone.")
+    expect dates(tab) == ["15 Apr 2072"] and tab.texts(css(".paper .badge")) == ["Sent back"]
+    save(tab, "H2S", "2072-04-15")
+    expect dates(tab) == ["15 Apr 2072"] and tab.texts(css(".paper .badge")) == ["Not verified"]
+  })
+}
+
+test "undoing one date puts both courses back, and leaves the other's offer" with test_tabs {
+  play(() => {
+    admin = signed_in("admin")
+    anil = hired(admin, "anil")
+    _ = (required(admin, "Rigging", 10), required(admin, "Well Control", 5))
+    tab = anil.client.open_tab("/")
+    for name in ["Rigging", "Well Control"] { save(tab, name, "2027-04-15") }
+    both: List<Text> = ["Well Control 5–9 Mar 2027", "Rigging 28 Mar – 6 Apr 2027"]
+    expect suggested(anil) == both
+    save(tab, "Rigging", "2031-04-15")
+    expect suggested(anil)[0] == "Well Control 2–6 Apr 2027"
+    tab.click("Undo: back to 15 Apr 2027, for Rigging")
+    expect suggested(anil) == both and chased(admin, :quarter) == both
+    expect dates(tab) == ["15 Apr 2027", "Undo: back to no date", "15 Apr 2027"]
+    expect tab.is_visible("Undo: back to no date, for Well Control")
+  })
+}
+
+test "the card says if the date that it leads to will have to be verified again" with test_tabs {
+  play(() => {
+    admin = signed_in("admin")
+    anil = hired(admin, "anil")
+    _ = held(admin, anil, "H2S", 3, "2027-04-15")
+    tab = anil.client.open_tab("/")
+    save(tab, "H2S", "2072-04-15")
+    expect tab.is_visible("That date will have to be verified again.")
+    save(tab, "H2S", "2031-04-15")
+    expect not tab.is_visible("That date will have to be verified again.")
   })
 }

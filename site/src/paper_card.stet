@@ -1,8 +1,10 @@
 // One certificate of one worker: its date, the hitch that it lets down, and when to renew it.
+import calls
 import editing { Draft }
+import icons { Icon }
 import ../../share/days { Day }
 import ../../share/wording
-import ../../src/declarations { Status }
+import ../../src/declarations { Offer, Status }
 import ../../src/papers { Paper, Papers }
 import ./booking { BookButton, BookedCourse, CancelBooking, is_booked_in_time, progress }
 import ./review_buttons { LastDecision, ReviewButtons }
@@ -136,6 +138,31 @@ view Expiry(paper: Paper, today: Day, is_own: Bool) {
     }
   } else {
     <dd class="figure">"Not declared"</dd>
+  }
+  if paper.undo is some(offer) {
+    <UndoButton paper={paper} offer={offer} on.undo={@is_editing = false}/>
+  }
+}
+
+view UndoButton(paper: Paper, offer: Offer, on.undo) {
+  live label = "Undo: back to {offer.back_to.map(it => wording.date(it)) else "no date"}"
+  live decision = calls.deciding_on(offer)
+
+  <dd class="undo">
+    <button
+      class="small"
+      aria-label="{@label}, for {paper.certificate.name}"
+      on.click={
+        await Server.declarations.undo(paper.certificate_id, @decision.seen)
+        await on.undo()
+      }
+    >
+      <Icon name={icons.undo_2}/>
+      {@label}
+    </button>
+  </dd>
+  if paper.declared?.earlier is some(decided) and decided.verdict is :verified and decided.expires_on == offer.back_to {
+    <dd>"That date will have to be verified again."</dd>
   }
 }
 
