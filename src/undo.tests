@@ -1,7 +1,9 @@
 // Undoing a slip in a date. Anil is offshore 10 to 23 March, 7 to 20 April and so on.
+import calls { Seen }
+import tasks
 import test_tabs { BrowserTab, css }
 import server/scenarios { TestClient, kill, start, wait }
-import ../share/days { date, span }
+import ../share/days { PlanDate, Span, date, span }
 import ./account { signed_in }
 import ./bookings { book_for }
 import ./certificates { Certificate }
@@ -9,7 +11,7 @@ import ./chasing { Horizon }
 import ./crew { Posting, post, posting }
 import ./helpers { Hand, courses_in, held, hired, required, send_back, suggested, verify }
 import ./main { play }
-import ./declarations
+import ./declarations { Offer, Status }
 import ./overview
 import ./papers
 
@@ -196,6 +198,124 @@ test "a booking that comes back on another course's days isn't in time, and that
     anil.undo(h2s)
     expect anil.paper(h2s).booked?.outlook is some(:double_booked)
     expect anil.paper(medical).booked?.course == span("2027-03-03", "2027-03-03")
+  })
+}
+
+// ## At the same time
+
+test "of an Undo and a verification of the slip that come at once, just one is saved" {
+  play(() => {
+    (admin, anil, h2s) = begin()
+    slip_on_course(anil, h2s)
+    (offer, slip) = (anil.offer(h2s), Seen.of(anil.declared(h2s)))
+    simulate(only: [], () => {
+      _ = tasks.map_index(3, i => if i == 0 {
+        admin.post_call(Server.declarations.verify(slip))
+      } else {
+        anil.client.post_call(Server.declarations.undo(h2s, offer))
+      })
+    })
+
+    undone = Card {
+      expires_on: date("2027-04-15"),
+      status: :waiting,
+      course: span("2027-03-01", "2027-03-03"),
+    }
+
+    verified = Card { expires_on: date("2072-04-15"), status: :verified, course: none }
+    expect [undone, verified].has(card(anil, h2s)) and anil.paper(h2s).undo is none
+  })
+}
+
+test "an Undo outlasts a crash whole, and is made once if it's sent again" {
+  play(() => {
+    (_, anil, h2s) = begin()
+    slip_on_course(anil, h2s)
+    undoing = Server.declarations.undo(h2s, anil.offer(h2s))
+    same_call = anil.client.with_header("idempotency-key", "first")
+    _ = simulate(() => same_call.post_call(undoing))
+    same_call.send(undoing)
+    kill()
+    start([])
+    expect card(anil, h2s) == Card {
+      expires_on: date("2027-04-15"),
+      status: :waiting,
+      course: span("2027-03-01", "2027-03-03"),
+    }
+  })
+}
+
+// ## Against a plain model
+
+data Card { expires_on: PlanDate?, status: Status?, course: Span? }
+
+fn card(hand: Hand, certificate_id: Str) -> Card {
+  paper = hand.paper(certificate_id)
+  Card {
+    expires_on: paper.declared?.expires_on,
+    status: paper.declared?.status,
+    course: paper.booked?.course,
+  }
+}
+
+type Year = Int where 2027 <= it <= 2029
+type Move = save(Year) | undo | old_undo | verify | send_back | book | cancel
+
+// The model keeps a picture of each card from before its latest change, with just the course that
+// the change cleared.
+test "Undo leads to the card as it was, whatever else is done" (moves: [(Bool, Move); 16]) {
+  set_time_limit(2m)
+  play(() => {
+    (admin, anil, h2s) = begin()
+    medical = required(admin, "Medical", 1)
+    var pictures = Map<Text, Card>(), offers = List<Offer>()
+    for (is_h2s, move) in moves {
+      (id, other) = if is_h2s { (copy h2s, copy medical) } else { (copy medical, copy h2s) }
+      (before, beside, offer) = (card(anil, id), card(anil, other), anil.paper(id).undo)
+      match move {
+        :save(year) => {
+          anil.declare(id, "{year}-04-15")
+          if before.expires_on != date("{year}-04-15") {
+            is_cleared = card(anil, id).course is none
+            pictures[id] = Card { ..before, course: if is_cleared { before.course } else { none } }
+            offers.push(anil.offer(id).value)
+          }
+        }
+        :undo => {
+          was = pictures.swap_remove(id) else continue
+          anil.undo(id)
+          expect card(anil, id) == Card {
+            expires_on: was.expires_on,
+            status: if was.status is some(:verified) { some(Status.waiting) } else { was.status },
+            course: if before.course is none { was.course } else { before.course },
+          }
+        }
+        :old_undo => {
+          for stale in offers {
+            if stale == offer { continue }
+            expect anil.client.send(Server.declarations.undo(id, Seen.of(stale))) fails _
+          }
+
+          expect card(anil, id) == before
+        }
+        :verify | :send_back => {
+          if before.status is none { continue }
+          if move is :verify { verify(admin, anil, id) } else { send_back(admin, anil, id, "No") }
+          _ = pictures.swap_remove(id)
+        }
+
+        // One that starts today has begun, so the next new date clears it. Some are refused.
+        :book => _ = anil.client.post_call(Server.bookings.book(id, date("2027-03-01")))
+        :cancel =>
+          anil.client.send(Server.bookings.cancel(id, Seen.of(before.course else continue)))
+      }
+
+      expect card(anil, other) == beside
+      for it in anil.papers().papers {
+        picture = pictures.get(it.certificate_id)
+        expect (it.undo is none) == (picture is none) and it.undo?.back_to == picture?.expires_on
+      }
+    }
   })
 }
 
