@@ -95,6 +95,20 @@ export mutation declare(
     }
   }
 
+  // A first or a different date offers the way back, and the same date leaves the offer as it is.
+  claim if succeeds {
+    offered = db.declaration(user.id, certificate_id)?.undo
+    if was?.expires_on == result {
+      offered == was?.undo
+    } else {
+      is_cleared = db.booking(user.id, certificate_id) is none
+      offered is some(it)
+        and it.back_to == was?.expires_on
+        and it.was_sent_back == (was?.review?.verdict is some(:sent_back(_)))
+        and it.cleared == if is_cleared { (old db).booking(user.id, certificate_id) } else { none }
+    }
+  }
+
   // Their other papers are left alone.
   claim db.declarations.differs_only_at((old db).declarations, (user.id, certificate_id))
   claim db.bookings.differs_only_at((old db).bookings, (user.id, certificate_id))
@@ -112,7 +126,12 @@ export mutation declare(
       days.today(now),
       expires_on.day_number(),
     )
-    way_back = Undo { change_id: tx.new_id(), back_to: saved?.expires_on, was_sent_back: saved?.is_sent_back() == true, cleared }
+    way_back = Undo {
+      change_id: tx.new_id(),
+      back_to: saved?.expires_on,
+      was_sent_back: saved?.is_sent_back() == true,
+      cleared,
+    }
   }
 
   stays_verified = saved is some(it) and it.expires_on == expires_on and it.is_verified()
@@ -126,21 +145,84 @@ export mutation declare(
 
 // A verified date comes back waiting, since changing a date back never restores its verification.
 export mutation undo(user: User, edit db: State, certificate_id: Text, seen: Seen<Offer>) {
+  spec was = (old db).declaration(user.id, certificate_id)
+  spec booked = (old db).booking(user.id, certificate_id)
+
+  // It takes back only the change that was shown, and leads to the date that was named.
+  claim if succeeds {
+    was?.undo?.change_id == seen.value.change_id
+      and db.declaration(user.id, certificate_id)?.expires_on == seen.value.back_to
+  }
+
+  // It can't itself be undone, and gives nobody a verification or a way out of a decision.
+  claim if succeeds {
+    after = db.declaration(user.id, certificate_id)
+    after?.undo is none
+      and after?.review?.verdict is not some(:verified)
+      and after?.last_decision() == was?.last_decision()
+      and (after?.review is not none) == (was?.undo?.was_sent_back == true)
+  }
+
+  // It never clears a booking. With none there, the one that the change cleared comes back.
+  claim if succeeds {
+    db.booking(user.id, certificate_id) == if booked is none { was?.undo?.cleared } else { booked }
+  }
+
+  // Every other certificate and every other worker is left alone.
+  claim db.declarations.differs_only_at((old db).declarations, (user.id, certificate_id))
+  claim db.bookings.differs_only_at((old db).bookings, (user.id, certificate_id))
+
   _ = access.holder(db, user, certificate_id)
   saved = find(db, user, user.id, certificate_id)
   way_back = saved?.undo else fail calls.not_found("That change can no longer be undone.")
   seen.check_unchanged(offer(way_back))
-  if way_back.cleared is some(booking) { bookings.bring_back(edit db, user, certificate_id, booking) }
+  if way_back.cleared is some(booking) {
+    bookings.bring_back(edit db, user, certificate_id, booking)
+  }
+
   if way_back.back_to is some(expires_on) {
     restored = if way_back.was_sent_back {
       Declaration { expires_on, review: saved?.earlier?.review, undo: none }
     } else {
       Declaration { expires_on, earlier: saved?.earlier, undo: none }
     }
+
     db.declarations.put((user.id, certificate_id), Private(user.id, restored))
   } else {
     db.declarations.remove((user.id, certificate_id))
   }
+}
+
+// Proves that a slip can always be undone straight away, and then has cost its worker nothing but
+// a verification. Nothing calls this.
+pub fn undo_takes_back(
+  edit db: State,
+  edit tx: Tx,
+  user: User,
+  now: Now,
+  certificate_id: Text,
+  change: Edit<PlanDate?>,
+) -> ProofOnly<Bool> fails nothing {
+  spec was = (old db).declaration(user.id, certificate_id)
+  claim result
+  claim {
+    after = db.declaration(user.id, certificate_id)
+    after?.expires_on == was?.expires_on
+      and (after?.review?.verdict is some(:sent_back(_)))
+        == (was?.review?.verdict is some(:sent_back(_)))
+      and after?.last_decision() == was?.last_decision()
+      and db.booking(user.id, certificate_id) == (old db).booking(user.id, certificate_id)
+  }
+
+  before = find(db, user, user.id, certificate_id)?.expires_on
+  if (change.over(before) catch _ { before }) == before { return proof_only(true) }
+  _ = declare(user, edit db, edit tx, now, certificate_id, change) catch _ {
+    return proof_only(true)
+  }
+
+  way_back = find(db, user, user.id, certificate_id)?.undo else return proof_only(false)
+  undo(user, edit db, certificate_id, Seen.of(offer(way_back))) catch _ { return proof_only(false) }
+  proof_only(true)
 }
 
 export mutation verify(staff: Staff, edit db: State, edit tx: Tx, seen: Seen<Declared>) {
@@ -162,13 +244,15 @@ export mutation send_back(
   decide(edit db, tx, User.of_staff(staff), seen, :sent_back(reason))
 }
 
-// Says that the verdict went on the very date that the coordinator was shown, and on no other.
+// Says that the verdict went on the very date that the coordinator was shown, and on no other. That
+// date can then no longer be undone.
 spec fn is_decided(before: State, after: State, seen: Declared, verdict: Verdict) -> Bool {
   Declared { worker_id, certificate_id, expires_on, .. } = seen
   before.declaration(worker_id, certificate_id)?.expires_on == expires_on
     and after.declaration(worker_id, certificate_id) is some(saved)
     and saved.expires_on == expires_on
     and saved.review?.verdict == verdict
+    and saved.undo is none
     and after.declarations.differs_only_at(before.declarations, (worker_id, certificate_id))
 }
 

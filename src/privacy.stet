@@ -6,7 +6,7 @@ import server/private_rows { Private }
 import ../share/days { PlanDate, Span }
 import ./account
 import ./bookings
-import ./declarations
+import ./declarations { Offer }
 import ./papers
 import ./roles { Role }
 import ./state { Booking, Declaration, Reminder, State, Worker }
@@ -121,6 +121,24 @@ pub fn declare_tells_nothing(
   there = outcome(
     () => declarations.declare(user, edit other, edit other_tx, now, certificate_id, change)
   )
+  proof_only(identical(here, there) and have_same_rows(db, other, user.id))
+}
+
+pub fn undo_tells_nothing(
+  edit db: State,
+  secret: Secret,
+  user: User,
+  certificate_id: Text,
+  seen: Seen<Offer>,
+) -> ProofOnly<Bool> fails nothing {
+  claim result
+
+  if not is_outsider(user, secret) { return proof_only(true) }
+  var other = with_secret(db, secret)
+  here = outcome(() => declarations.undo(user, edit db, certificate_id, seen))
+
+  // allow(lost-edit): it's only compared
+  there = outcome(() => declarations.undo(user, edit other, certificate_id, seen))
   proof_only(identical(here, there) and have_same_rows(db, other, user.id))
 }
 

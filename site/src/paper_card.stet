@@ -161,7 +161,9 @@ view UndoButton(paper: Paper, offer: Offer, on.undo) {
       {@label}
     </button>
   </dd>
-  if paper.declared?.earlier is some(decided) and decided.verdict is :verified and decided.expires_on == offer.back_to {
+  if paper.declared?.earlier is some(decided)
+      and decided.verdict is :verified
+      and decided.expires_on == offer.back_to {
     <dd>"That date will have to be verified again."</dd>
   }
 }
