@@ -95,6 +95,17 @@ def check(chases, crew, certificates):
     assert order == sorted(order) and order[-1] > 0
 
 
+def undo_slips():
+    """The admin slips on each of their dates, and takes that back."""
+    for paper in call("papers/mine")["papers"]:
+        slip = {"was": "2099-12-31", "now": "2000-01-01"}
+        call("declarations/declare", certificate_id=paper["certificate_id"], change=slip)
+    for paper in call("papers/mine")["papers"]:
+        call("declarations/undo", certificate_id=paper["certificate_id"], seen=paper["undo"])
+    dates = [paper["declared"]["expires_on"] for paper in call("papers/mine")["papers"]]
+    assert dates == ["2099-12-31"] * len(COURSES), dates
+
+
 def main():
     wait_for_server()
     call("account/sign_in", email="admin@example.com", password="a-long-password")
@@ -104,6 +115,7 @@ def main():
         certificates[added] = certificate(number)
         # The furthest date makes the longest search.
         call("declarations/declare", certificate_id=added, change={"was": None, "now": "2099-12-31"})
+    undo_slips()
 
     # The best of three, since other scripts run beside this one.
     seconds = []
