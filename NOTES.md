@@ -74,6 +74,7 @@
 - Saving a first or a different date offers Undo on the worker's own card, until a coordinator decides on that date. It says where it leads, and outlasts signing out and a restart. Saving the same date again leaves the offer as it is. Dates that were saved before there was Undo have none.
 - Undo takes back only the latest change, and can't itself be undone. It puts the certificate back as it was, apart from a verification. So a date that had been sent back is sent back again, with its reason.
 - Undo brings back a booking that the save cleared, unless the worker now has another for that certificate. It does so though the course has begun, is over, or now overlaps a hitch or another course, and the card then says which.
+- After an Undo, a chasing line shows its earlier reminder again, unless another was sent about the slip.
 - An Undo from a page that's out of date changes nothing, even if the same dates have been saved again since. The card then shows what's saved.
 - A worker's next hitch is the first that starts today or later.
 - A certificate with no date covers nothing, so it's on the chasing list from the start, however short a time that looks ahead.

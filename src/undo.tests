@@ -14,6 +14,7 @@ import ./main { play }
 import ./declarations { Offer, Status }
 import ./overview
 import ./papers
+import ./reminders
 
 with scenarios
 
@@ -96,6 +97,20 @@ test "a date that was sent back is so again, unless it had been saved again sinc
     expect own.checked?.reason
       == if is_saved_again { none } else { some(Text("The card says 2027")) }
     expect to_verify(admin).size == if is_saved_again { 1 } else { 0 }
+  })
+}
+
+test "a line shows its reminder again, unless another was sent about the slip" {
+  play(() => {
+    (admin, anil, h2s) = begin()
+    anil.declare(h2s, "2027-04-15")
+    admin.send(Server.reminders.send(anil.id, h2s))
+    anil.declare(h2s, "2027-03-15")
+    is_reminded_again = each(false, true)
+    if is_reminded_again { admin.send(Server.reminders.send(anil.id, h2s)) }
+    anil.undo(h2s)
+    line = admin.send(Server.chasing.list(:quarter)).chases[0]
+    expect (line.paper.reminded_on is none) == is_reminded_again
   })
 }
 
