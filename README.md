@@ -3,7 +3,7 @@
 A readiness form for offshore crews in Trinidad. It checks each certificate against whole hitches, and finds the last shore leave in which to renew it.
 
 - **A coordinator** lists the certificates and when their courses run, enters each worker's rotations, season by season, and any one-off changes to them, and verifies their dates. The chasing list says whom to remind first, and keeps them until a later date has been checked.
-- **A worker** declares their expiry dates and notes the courses that they've booked. For each certificate they see the first hitch that it won't cover, and a course that renews it in time. Their courses are planned together, so that they can take them all.
+- **A worker** declares their expiry dates, can undo a slip in one, and notes the courses that they've booked. For each certificate they see the first hitch that it won't cover, and a course that renews it in time. Their courses are planned together, so that they can take them all.
 
 NOTES.md has the rules.
 
@@ -24,7 +24,7 @@ Anyone can create an account, but has no papers until a coordinator enters their
 These hold for every change that the server can save, and are also checked as it's saved (src/state.stet):
 - Nobody declares a date or notes a course for someone else. Nor can anyone else delete one, unless its certificate is removed.
 - A date that's new or changed is saved unverified.
-- Only a coordinator verifies a date or sends it back, in their own name, and never their own date.
+- Only a coordinator verifies a date or sends it back, in their own name, and never their own date. A worker's Undo can only put the last send-back, unchanged, on the date that it was about.
 - While a date stays the same, nobody makes it unreviewed again, except its worker after it was sent back.
 - The last decision on a worker's certificate stays until a coordinator makes another, or the certificate is removed.
 - Only a coordinator changes a rotation, the list of certificates, the record of reminders or someone else's name.
@@ -51,28 +51,33 @@ These hold for a worker's papers and the chasing list as the server works them o
 
 These hold whenever the request is accepted:
 - Declaring saves the date that was sent. It keeps the last decision, stays verified only if the date is the same, and clears a booking exactly when the course has begun, and the date is new and covers the hitch after it.
+- A first or a different date saves an offer to go back to the one before, and the same date leaves the offer as it is. A decision ends it.
+- Undo takes back only the change that was shown, and leads to the date that it named, or to no date. It keeps the last decision, verifies nothing, and leaves no offer.
+- Undo never clears a booking, and brings back the one that the change cleared unless there's another.
+- A slip that's undone straight away leaves the date, any send-back, the last decision and the booking as they were, and that Undo is never refused.
 - Verifying or sending back is done to the date that the coordinator was shown, and to no other.
 - A course that's noted is all ashore, and doesn't start in the past.
-- Declaring, or noting or removing a course, leaves the dates and bookings for other certificates alone.
+- Declaring, undoing, or noting or removing a course leaves the dates and bookings for other certificates and other workers alone.
 - Saving a rotation saves the one that was sent, with just the listed certificates that were ticked, and keeps the one-off changes. From its first day on, no other rotation counts.
 - A new rotation changes no day before its first. A correction leaves those days as they'd be with the latest rotation withdrawn.
 - Withdrawing removes the rotation that was shown as the latest, and keeps the other rotations and the one-off changes.
 
 These keep each worker's papers private:
-- Another worker's rotation, dates, bookings and reminders make no difference to what a worker is sent, even as a refusal, when they load their account or papers, declare a date, or note or remove a course (src/privacy.stet).
+- Another worker's rotation, dates, bookings and reminders make no difference to what a worker is sent, even as a refusal, when they load their account or papers, declare a date or undo it, or note or remove a course (src/privacy.stet).
 - A saved declaration, booking or reminder opens only for its worker or a coordinator (src/access.stet), and the compiler checks that no query or mutation opens one any other way.
 
 ### Where the proofs stop
 - They end at what an export returns. They trust Stet's libraries to store the rows, to say who is calling, and to keep workers out of an export that takes `Staff`. They take the ranks in src/roles.stet as given.
 - They say nothing of a call that panics, or of how long one takes.
 - The rules about changes don't cover rows that an upgrade converts, or that another release saved. A start checks those for their owners and their certificates.
-- The privacy proof covers the five exports that it names, so a new one has to be added to it.
+- The privacy proof covers the six exports that it names, so a new one has to be added to it.
 
 ## What's only tested
 - That a valid request is accepted, and the other refusals, such as for courses or one-off changes that overlap, and a certificate's name that's taken.
 - That a changed rotation has to be called new or a correction, and that those which it overtakes are deleted.
 - Adding and removing one-off changes, editing certificates and when their courses run, leaving the crew, accounts and roles.
 - The order in which a worker's certificates take their turns.
+- That a worker's papers show the Undo that's saved, that nobody else is sent it, and that no two changes have the same id.
 - Which lines are marked as held, and that those refuse a reminder.
 - The timeline's hitches, the order of a worker's own papers, the names on each list, and that no line comes twice.
 - That every other route keeps users apart, and that a worker is refused by those for coordinators.
@@ -80,7 +85,7 @@ These keep each worker's papers private:
 - Reminders and other mail, including whom they go to, and everything that the page shows.
 - That the chasing list for a crew of 400 with 12 certificates each comes within a second, on the built server.
 
-A certificate's plan, a worker's whole plan, and the hitches after a run of rotations, are also compared with slow, plain models.
+A certificate's plan, a worker's whole plan, the hitches after a run of rotations, and Undo after a run of changes, are also compared with slow, plain models.
 
 ## The code
 - share/ has the calendar and the planning, as pure functions. share/schedule.stet says where a worker is, and share/timetable.stet when a course runs. share/renewal.stet plans one certificate alone, and share/itinerary.stet has them take turns.
