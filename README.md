@@ -2,7 +2,7 @@
 
 A readiness form for offshore crews in Trinidad. It checks each certificate against whole hitches, and finds the last shore leave in which to renew it.
 
-- **A coordinator** lists the certificates and when their courses run, enters each worker's rotations, season by season, and any one-off changes to them, and verifies their dates. The chasing list says whom to remind first, and keeps them until a later date has been checked.
+- **A coordinator** lists the certificates and when their courses run, enters each worker's rotations, season by season, and any one-off changes to them, and verifies their dates. The chasing list says whom to remind first. A renewal that's due by a verified date, or whose date was sent back, stays on it until a later date is verified.
 - **A worker** declares their expiry dates, can undo a slip in one, and notes the courses that they've booked. For each certificate they see the first hitch that it won't cover, and a course that renews it in time. Their courses are planned together, so that they can take them all.
 
 NOTES.md has the rules.
@@ -21,69 +21,82 @@ Anyone can create an account, but has no papers until a coordinator enters their
     stet test --scripts     # runs the tests, which also need Chromium and Python 3
 
 ## What's proved
+A *decision* is a coordinator verifying a date or sending it back, and a date *waits* until it has one. A certificate's *hitch* is the first that it won't fully cover. *Paperwork days* run from the end of a course until the certificate comes.
+
+### Who can change what
 These hold for every change that the server can save, and are also checked as it's saved (src/state.stet):
 - Nobody declares a date or notes a course for someone else. Nor can anyone else delete one, unless its certificate is removed.
 - A date that's new or changed is saved unverified.
-- Only a coordinator verifies a date or sends it back, in their own name, and never their own date. A worker's Undo can only put the last send-back, unchanged, on the date that it was about.
-- While a date stays the same, nobody makes it unreviewed again, except its worker after it was sent back.
+- Only a coordinator verifies a date or sends it back, in their own name, and never their own date. The one exception is Undo, which can put the last send-back, unchanged, back on the date that it was about.
+- While a date stays the same, it never goes back to waiting, unless it was sent back and its worker saves it again.
 - The last decision on a worker's certificate stays until a coordinator makes another, or the certificate is removed.
 - Only a coordinator changes a rotation, the list of certificates, the record of reminders or someone else's name.
 - Each date, booking and reminder belongs to the worker that it's about, and none outlasts its certificate.
 
-These hold for a worker's papers and the chasing list as the server works them out, from the saved rotations, one-off changes, certificates, dates and bookings, on today's date in Trinidad (src/papers_spec.stet, share/itinerary_spec.stet, share/renewal.stet):
+### A worker's papers
+These hold for what the server works out from the saved data, on today's date in Trinidad (src/papers_spec.stet, share/itinerary_spec.stet, share/renewal.stet):
 - A worker's papers are those for the certificates that they need, and go by their own dates. A date that was sent back counts as none.
-- While a date waits, the chasing list goes by the earlier of it and the last decision's verified date, or by no date if that decision was a send-back.
 - A certificate covers a hitch exactly when it's valid through the last day.
 - The hitch that's shown is the first, from today on, that the certificate won't fully cover.
-- A worker can take all the courses that they're suggested. Each starts on a day when that course does, never in the past, and shares no day with another, with their booking for another certificate that they need, or with a hitch.
-- A suggested course has a last break exactly when its paperwork days end before the hitch. That break is what's left of the whole break that holds it.
-- No later course that's in time would fit around the worker's other bookings and suggestions. With none in time, the one that's shown is the first that fits around them, and there's none only if none ever would. Which certificate gives way to which is only tested.
-- Other courses are named as the cause exactly when, alone, the certificate would have had a later break, a course in time where it has none, or a course where it has none at all.
-- A suggestion is marked as unpublished exactly when it starts after the last of its certificate's published days.
 - A worker is ready exactly when they need some certificates, and each is verified and lasts through their next hitch. The crew list has every worker, and says the same.
-- A booking is in time exactly when it's all ashore, isn't over, has its paperwork days end before the hitch, and shares no day with their booking for another certificate that they need. It then has no suggestion, and the last break that it would have alone.
-- A booking is over exactly when its paperwork days are. One that's too late names the first hitch that starts after them.
-- The chasing list has a line for each renewal whose last break starts in the time that's chosen, for each with no break left, and for each certificate with no date. It has no others, and whatever it leaves off has a whole break to come (src/chasing.stet).
-- A renewal that the last decision would put on the list if planned alone has a line, whatever has been declared or booked since.
-- Those with no break left come first, by their hitches. The rest go by their last breaks, and then by when the course has to start. But a dated certificate with no break left comes last while its hitch is beyond the time that's chosen.
-- To verify has every waiting date for a certificate that a worker needs, and no others, in the order of the days on which those workers next go out (src/overview.stet).
+- A worker can take all the courses that they're suggested. Each starts on one of that course's start days, and never in the past. None overlaps a hitch, another suggestion, or their booking for another certificate that they need.
+- A suggestion is the latest course that's in time and fits around the worker's other bookings and suggestions. If none is in time, it's the first that fits around them. It's missing only if none ever would, or a course is booked in time.
+- A suggested course is in time, and has a last break, exactly when its paperwork days end before the hitch. That break is what's left of the whole shore leave that holds it.
+- Other courses are named as the cause exactly when they've cost the certificate something: a later break, a course in time, or any course at all.
+- A suggestion is marked as unpublished exactly when it starts after the last of its certificate's published days.
+- A booking is in time exactly when it's all ashore, isn't over, has its paperwork days end before the hitch, and overlaps no booking for another certificate that they need. The certificate then keeps the last break that it would have without their other courses.
+- A booking is over exactly when its paperwork days are. One that's called too late names the first hitch that starts after them.
 - Each search for a hitch, a break or a course comes to an end.
 
+### The coordinator's lists
+The chasing list is planned by the same rules, but not always from the same dates (src/chasing.stet, src/overview.stet):
+- While a date waits, the chasing list goes by the last decision. After a verification it uses the earlier of the two dates, and after a send-back it uses no date.
+- If there has been no decision yet, it uses the waiting date, so a slip in that date can take a line off.
+- The list has a line for each renewal whose last break starts in the time that it looks ahead, for each with no break left, and for each certificate with no date. It has no others, and whatever it leaves off has a whole break to come.
+- If the last decision would put a renewal on the list, leaving the worker's other courses aside, nothing that the worker declares or books takes it off.
+- Renewals with no break left come first, by their hitches. The rest go by their last breaks, and then by when the course has to start. But one with a date and no break left comes last while its hitch is further off than the list looks.
+- To verify has every waiting date for a certificate that a worker needs, and no others. Those who go out soonest come first.
+
+### What each action does
 These hold whenever the request is accepted:
-- Declaring saves the date that was sent. It keeps the last decision, stays verified only if the date is the same, and clears a booking exactly when the course has begun, and the date is new and covers the hitch after it.
-- A first or a different date saves an offer to go back to the one before, and the same date leaves the offer as it is. A decision ends it.
-- Undo takes back only the change that was shown, and leads to the date that it named, or to no date. It keeps the last decision, verifies nothing, and leaves no offer.
+- Declaring saves the date that was sent, and keeps the last decision. It stays verified only if the date is the same.
+- Declaring clears a booking exactly when the course has begun, and the date is new and covers the hitch after the course.
+- A first or a different date saves an offer to go back to what was there, and the same date leaves the offer as it is. A decision ends it.
+- Undo takes back only the change that was shown, and leads to the date that it named, or to no date. It keeps the last decision, and can't itself be undone.
+- Undo never brings back a verification. A date that was verified comes back waiting.
 - Undo never clears a booking, and brings back the one that the change cleared unless there's another.
-- A slip that's undone straight away leaves the date, any send-back, the last decision and the booking as they were, and that Undo is never refused.
+- An Undo straight after a slip is never refused, and leaves the date, any send-back and the booking as they were before it.
+- Declaring and undoing leave every other date and booking alone. Noting or removing a course leaves every other booking alone.
 - Verifying or sending back is done to the date that the coordinator was shown, and to no other.
 - A course that's noted is all ashore, and doesn't start in the past.
-- Declaring, undoing, or noting or removing a course leaves the dates and bookings for other certificates and other workers alone.
-- Saving a rotation saves the one that was sent, with just the listed certificates that were ticked, and keeps the one-off changes. From its first day on, no other rotation counts.
+- Saving a rotation saves the one that was sent, with just the certificates that were ticked and are still listed. It keeps the one-off changes. From its first day on, no other rotation counts.
 - A new rotation changes no day before its first. A correction leaves those days as they'd be with the latest rotation withdrawn.
-- Withdrawing removes the rotation that was shown as the latest, and keeps the other rotations and the one-off changes.
+- Withdrawing a rotation removes the one that was shown as the latest, and keeps the others and the one-off changes.
 
-These keep each worker's papers private:
-- Another worker's rotation, dates, bookings and reminders make no difference to what a worker is sent, even as a refusal, when they load their account or papers, declare a date or undo it, or note or remove a course (src/privacy.stet).
-- A saved declaration, booking or reminder opens only for its worker or a coordinator (src/access.stet), and the compiler checks that no query or mutation opens one any other way.
+### Privacy
+- What a worker is sent, even as a refusal, never depends on another worker's rotation, dates, bookings or reminders. That's proved for six requests: loading their account, loading their papers, declaring a date, undoing one, noting a course and removing one (src/privacy.stet).
+- A saved date, booking or reminder can be read only by its worker or a coordinator (src/access.stet), and the compiler checks that no request reads one any other way.
 
 ### Where the proofs stop
-- They end at what an export returns. They trust Stet's libraries to store the rows, to say who is calling, and to keep workers out of an export that takes `Staff`. They take the ranks in src/roles.stet as given.
-- They say nothing of a call that panics, or of how long one takes.
-- The rules about changes don't cover rows that an upgrade converts, or that another release saved. A start checks those for their owners and their certificates.
-- The privacy proof covers the six exports that it names, so a new one has to be added to it.
+- They end at the server's reply. They trust Stet's libraries to store the data, to say who is calling, and to keep workers out of the requests that are for coordinators. They take the ranks in src/roles.stet as given.
+- They say nothing of a request that crashes, or of how long one takes.
+- The rules on who can change what don't cover data that an upgrade converts, or that another release saved. When the server starts, it checks just that each such row has the right owner and a listed certificate.
+- The privacy proof covers just those six requests, so a new one has to be added to it.
 
 ## What's only tested
 - That a valid request is accepted, and the other refusals, such as for courses or one-off changes that overlap, and a certificate's name that's taken.
 - That a changed rotation has to be called new or a correction, and that those which it overtakes are deleted.
 - Adding and removing one-off changes, editing certificates and when their courses run, leaving the crew, accounts and roles.
-- The order in which a worker's certificates take their turns.
+- The order in which a worker's certificates take their turns, and so which gives way to which.
+- Which reason is given for a booking that's neither in time nor over: too late, offshore, or overlapping another course.
+- That noting or removing a course leaves the worker's own dates alone.
 - That a worker's papers show the Undo that's saved, that nobody else is sent it, and that no two changes have the same id.
 - Which lines are marked as held, and that those refuse a reminder.
 - The timeline's hitches, the order of a worker's own papers, the names on each list, and that no line comes twice.
 - That every other route keeps users apart, and that a worker is refused by those for coordinators.
 - What happens with lost replies, restarts and people acting at once.
 - Reminders and other mail, including whom they go to, and everything that the page shows.
-- That the chasing list for a crew of 400 with 12 certificates each comes within a second, on the built server.
+- That the chasing list for a crew of 400 with 12 certificates each comes within a second, on the built server. Only one of that crew has declared dates.
 
 A certificate's plan, a worker's whole plan, the hitches after a run of rotations, and Undo after a run of changes, are also compared with slow, plain models.
 
