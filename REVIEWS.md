@@ -33,3 +33,34 @@ Each of these follows the rules as they're written, and could hurt someone. Each
 - **Odd input:** names that differ in case or spaces, a year typed as 0027, an address for a worker who doesn't exist, and a server with no mail settings.
 - **Size:** 400 workers with 12 dates each, over the next four years and then all in 2099. Each of the coordinator's three lists came within 0.1 s.
 - **Not tried:** a real mail relay, other browsers, and data from an older release.
+
+## 9 January 2027, second review, at 7a955c7
+One small bug, in the page's layout on a phone. I found no lost data, wrong plan or leak. The code hasn't changed since the review above, so its bugs and questions still stand.
+
+### Bug
+**A long link in "Where to renew it" pushes part of the card off a phone's screen.**
+- Input: H2S's "Where to renew it" is `https://forms.example.com/d/e/1FAIpQLSdXk3v9QmT7bN2cR8wY5zL0aH4uJ6eP1sG3fK9xV7nB2mC8qA/viewform`, which is well within the 300 characters allowed. Anil saves 15 Apr 2027, and opens his papers in Chromium at a phone's width of 390 px.
+- Right: the whole card is on the screen, as it is with a short link. Workers use phones, and the hitch that a certificate won't cover is one of the two answers that they come for.
+- Seen: the page is 700 px wide. "Not verified" and all of "First hitch that it won't cover" lie outside the card, off the right edge, and what's left looks like a whole card. The booking dialog opens partly off the screen. In a coordinator's view of his papers, Verify and Send back are off it too. The same link in a reason for sending a date back does that to "Sent back". Panning sideways reaches them, and a desktop is fine.
+
+### For the owner to decide
+Each of these follows the rules as they're written, and could hurt someone. Unless it says otherwise, each starts on 1 March 2027, with Anil offshore 10–23 March, 7–20 April and so on.
+
+1. **A course that's been taken is planned again, and can cost another its place.** BOSIET takes 4 days and Medical 3, and both are verified to 15 March. Anil books BOSIET for 1–4 March, and Medical is given 7–9 March. On 5 March, before he has entered his new date, he's told to take BOSIET on 6–9 March. Medical says "None left in time", and offers 24–26 March, though 5–9 March is free. Entering the date mends his card, but the chasing list says "None left" for Medical until that date is verified. Should a finished course still take a turn?
+2. **A reminder that the mail relay refuses is shown as sent.** With the relay answering "550 no such user", the line says "Reminded today", and another try that day is refused as a repeat. Only the server's log says that it wasn't sent. The same goes for an address such as josé@example.com, if the relay only takes ASCII. Should the line say so?
+3. **Entering the old card's date during a course clears the booking.** Anil has no date for H2S, and books 1–3 March. On 2 March he enters the date on the card that he still holds, 15 April. That covers his next hitch, so the booking goes without a word. He's told to take the course on 4–6 April, and is chased for it. Noting 1–3 March again is refused, and Undo brings it back only by taking his date off.
+4. **A worker who can't get in is chased like any other.** Anil is invited on 1 March, while offshore until the 9th, and his link has expired when he's back. "Forgot your password?" sends him nothing. His reminder asks for a date and says "See your papers", and neither the chasing list nor Crew shows that he never joined. Only People says "Invited". Should his line say so, or the reminder invite him again?
+5. **"Withdraw invitation" deletes a rotation without asking.** One click takes an invited worker off the crew, with the rotation that was entered for them. Disable and "Take off the crew" both ask first.
+6. **Renewing before the booked day leaves a false warning.** Anil books 7–9 March, gets an earlier place, and on 5 March has 4 March 2029 verified. On 15 March his card says "Course over, new date needed" under that verified date.
+7. **Two workers with one name look the same on To verify.** Both rows say just "Anil" and "H2S", with no position or installation. So a coordinator holding one Anil's card can send back the other's date.
+
+### What I tried
+- **Older releases:** data saved by 9becc26, 1a51622, 128ae8f and cc66aef, each killed and then started with this one. Dates, decisions, bookings, reminders and one-off changes were all kept, and Undo worked on them. Forms left open across the upgrade still saved. Going back was refused, and harmed nothing.
+- **Mail,** through a small SMTP relay of my own: a full mailbox, a refused address and a hung connection held up nobody else's reminder, and the hung ones came once after a kill. Accents and a line with just a dot arrived whole.
+- **Accounts:** joining with an invited address, inviting someone twice or who has joined or is disabled, a coordinator re-inviting an admin, two workers sharing a phone, and a session that ends under an open dialog.
+- **The rotation's preview:** 40 random new rotations and corrections, typed in Chromium in four time zones. It matched the server's hitches each time.
+- **A page that changes while it's in use:** a row that moves under the pointer or off the page under its dialog, Enter held on Verify, double taps on a dialog above a Verify, a correction while next season is added, and a relief trip added during a booking. None saved anything that wasn't shown.
+- **Outages,** simulated: a save whose replies are lost for a minute, and a page that's offline overnight. Both say so.
+- **The data folder:** a second server is refused it. With its journal cut in half, the server starts from what's left, and logs that.
+- **Size, on the page:** 401 workers, each with 12 certificates and 30 one-off changes. The chasing list's 4,812 lines loaded, were searched and took a reminder in under a second each.
+- **Not tried:** a relay with TLS or a login, other browsers, a real phone, and the release, Docker and backup steps.
