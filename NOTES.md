@@ -1,7 +1,7 @@
 # Notes
 
 ## Open questions
-- Should Undo bring back a verification? The ticket has it put a certificate back "as it was", but changing a date back must never restore its verification, and the ticket doesn't lift that rule. So for now a verified date comes back waiting: it's on To verify, and its worker isn't ready until it's verified again. The card says so beside Undo.
+None.
 
 ## Rules that must always hold
 
@@ -25,6 +25,7 @@
 - Undo leads only to the date that it named, or to no date if it said so.
 - Undo changes no other certificate's date or booking, and never clears a booking.
 - Only the worker who saved a date can undo it.
+- Undo never brings back a verification.
 
 ### Planning
 - A certificate covers a hitch only if it's valid through the hitch's last day.
@@ -72,7 +73,7 @@
 - A line that's held by a decision shows it and the waiting date, with Verify and Send back in place of Remind. Its booking is judged by that line's hitch. A line whose waiting date is no later than the verified one isn't held.
 - Saving a verified date unchanged keeps its verification.
 - Saving a first or a different date offers Undo on the worker's own card, until a coordinator decides on that date. It says where it leads, and outlasts signing out and a restart. Saving the same date again leaves the offer as it is. Dates that were saved before there was Undo have none.
-- Undo takes back only the latest change, and can't itself be undone. It puts the certificate back as it was, apart from a verification. So a date that had been sent back is sent back again, with its reason.
+- Undo takes back only the latest change, and can't itself be undone. It puts the certificate back as it was, apart from a verification. So a verified date comes back waiting, as the card says beside Undo, and one that had been sent back is sent back again, with its reason.
 - Undo brings back a booking that the save cleared, unless the worker now has another for that certificate. It does so though the course has begun, is over, or now overlaps a hitch or another course, and the card then says which.
 - After an Undo, a chasing line shows its earlier reminder again, unless another was sent about the slip.
 - An Undo from a page that's out of date changes nothing, even if the same dates have been saved again since. The card then shows what's saved.
