@@ -316,3 +316,69 @@ test "a booking that's too late or offshore still keeps other suggestions off it
     expect suggested(anil) == ["H2S 7–9 Mar 2027", "Medical 3 Apr 2027"]
   })
 }
+
+// ## A course that's over
+
+// Anil's BOSIET course was on 1 to 4 March, and it's now the 5th. Returns that certificate's id.
+fn finish_bosiet(admin: TestClient, anil: Hand) -> Text {
+  bosiet = held(admin, anil, "BOSIET", 4, "2027-03-15")
+  _ = held(admin, anil, "Medical", 3, "2027-03-15")
+  book_for(anil, bosiet, "2027-03-01")
+  wait(96h)
+  bosiet
+}
+
+test "a certificate whose course is over chooses last, until its booking goes" with test_tabs {
+  play(() => {
+    admin = signed_in("admin")
+    anil = hired(admin, "anil")
+    bosiet = finish_bosiet(admin, anil)
+    expect cards(anil) == [
+      "None left in time",
+      "The first 4-day course that fits is 24–27 Mar 2027, after that hitch.",
+      "Other courses leave it none in time.",
+      "5–9 Mar 2027",
+      "Take the 3-day course on 7–9 Mar 2027.",
+    ]
+    expect read(admin, "/chasing?within=month", ".due > *") == [
+      "None left",
+      "First that fits: 24–27 Mar 2027",
+      "Other courses leave it none in time",
+      "5–9 Mar 2027",
+      "Course 7–9 Mar 2027",
+    ]
+    expect anil.papers().readiness is :not_ready
+
+    cancel(anil, bosiet)
+    unbooked: List<Text> = ["Medical 24–26 Mar 2027", "BOSIET 6–9 Mar 2027"]
+    expect suggested(anil) == unbooked and chased(admin) == unbooked
+  })
+}
+
+test "a held line chooses last on the chasing list" with test_tabs {
+  play(() => {
+    admin = signed_in("admin")
+    anil = hired(admin, "anil")
+    anil.declare(finish_bosiet(admin, anil), "2031-03-04")
+    expect suggested(anil)[0] == "Medical 7–9 Mar 2027"
+    expect chased(admin) == ["BOSIET 24–27 Mar 2027", "Medical 7–9 Mar 2027"]
+
+    tab = admin.open_tab("/chasing")
+    expect tab.texts(css(".due strong")) == ["None left", "5–9 Mar 2027"]
+    expect tab.texts(css(".follow-up button")) == ["Verify", "Send back", "Remind"]
+    tab.click("Verify anil's BOSIET")
+    expect tab.texts(css(".held > span, .due small")) == ["Medical", "Course 7–9 Mar 2027"]
+  })
+}
+
+test "a certificate whose course is over also waits for those with none in time" {
+  play(() => {
+    admin = signed_in("admin")
+    anil = hired(admin, "anil")
+    book_for(anil, held(admin, anil, "H2S", 3, "2027-03-15"), "2027-03-05")
+    _ = held(admin, anil, "Medical", 3, "2027-03-15")
+    wait(168h)
+    both: List<Text> = ["H2S 27–29 Mar 2027", "Medical 24–26 Mar 2027"]
+    expect suggested(anil) == both and chased(admin) == both
+  })
+}
