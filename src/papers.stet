@@ -278,7 +278,8 @@ fn planned_together(schedule: Schedule, today: Day, saved: [Saved], alone: [Pape
 
   spec courses = advice.map(it => it.suggestion?.course)
   prove every id: Text, start: Int, size: Int {
-    is_clear(papers, id, start, size) == itinerary.is_clear(needs, courses, id, start, size)
+    is_clear(papers, id, start, size, heeds_last: true)
+      == itinerary.is_clear(needs, courses, id, start, size)
   }
 
   papers

@@ -112,7 +112,7 @@ spec fn follows_rows(
 }
 
 // Says that each suggestion keeps clear of the worker's other courses, and that no better one
-// would.
+// would. Unless it chooses last itself, it never gives way to the suggestion of one that does.
 spec fn are_one_plan(db: State, schedule: Schedule, today: Day, papers: [Paper]) -> Bool {
   every it in papers {
     db.certificates.row(it.certificate_id) is some(certificate)
@@ -128,23 +128,39 @@ spec fn fits_in(
   shown: Paper,
 ) -> Bool {
   (id, chosen) = (shown.certificate_id, shown.suggestion?.course)
-  (if chosen is some(course) { is_clear(papers, id, course.first, timetable.course_days) })
+  (if chosen is some(course) {
+    is_clear(papers, id, course.first, timetable.course_days, heeds_last: true)
+  })
     and every start: Int {
       if shown.booked?.outlook is not some(:in_time)
           and start >= today
           and renewal.is_open(schedule, timetable, start)
-          and is_clear(papers, id, start, timetable.course_days) {
+          and is_clear(papers, id, start, timetable.course_days, heeds_last: chooses_last(shown)) {
         itinerary.is_no_worse(timetable, shown.plan.hitch, chosen, start)
       }
     }
 }
 
-// Says that no other certificate has a booking or a suggestion on any of these days.
-spec fn is_clear(papers: [Paper], certificate_id: Str, start: Int, size: Int) -> Bool {
+// Says that its booking is over, or that it's held, and so isn't planned from the declared date.
+spec fn chooses_last(shown: Paper) -> Bool {
+  shown.booked?.outlook is some(:over) or shown.expiry != readiness.expiry(shown.declared)
+}
+
+// Says that no other certificate has a booking or a suggestion on any of these days. Without
+// `heeds_last`, the suggestions of those that choose last don't count.
+spec fn is_clear(
+  papers: [Paper],
+  certificate_id: Str,
+  start: Int,
+  size: Int,
+  heeds_last: Bool,
+) -> Bool {
   every other in papers {
     other.certificate_id == certificate_id
       or (itinerary.misses(other.booked?.course, start, size)
-        and itinerary.misses(other.suggestion?.course, start, size))
+        and if heeds_last or not chooses_last(other) {
+          itinerary.misses(other.suggestion?.course, start, size)
+        })
   }
 }
 
@@ -297,8 +313,8 @@ proof fn order_keeps_plan(
   require is_permutation(sorted, papers) and are_one_plan(db, schedule, today, papers)
   claim are_one_plan(db, schedule, today, sorted)
 
-  prove every id: Text, start: Int, size: Int {
-    is_clear(sorted, id, start, size) == is_clear(papers, id, start, size)
+  prove every id: Text, start: Int, size: Int, heeds_last: Bool {
+    is_clear(sorted, id, start, size, heeds_last) == is_clear(papers, id, start, size, heeds_last)
   }
 }
 
