@@ -33,6 +33,7 @@ None.
 - A worker can take all the courses that they're suggested. Each starts on a day when that course does, and shares no day with another, with their booking for another certificate that they need, or with a hitch.
 - No course is called in time unless its paperwork days end before the hitch.
 - A certificate's suggestion is its latest course that's in time and fits around the worker's others. Its last break is what's left of the whole break that holds that course.
+- A certificate that chooses last never moves or takes away a suggestion for one that doesn't. Its booking still keeps them off its days, since the worker has to be able to take them all.
 - Entering a new rotation changes no day before its first.
 - A suggested course never overlaps a day offshore under the rotation in force that day, and never starts in the past.
 - If no course is left in time, the one that's shown is the first that fits around the rest. Nobody is told that no course fits any break while one does, however far ahead.
@@ -90,6 +91,6 @@ None.
 - Every booking for a certificate that the worker needs keeps other suggestions off its days, even if it's too late or offshore.
 - A certificate that's booked in time gets no suggestion and no warning. It keeps the last break, and the place on the chasing list, that it would have if planned alone.
 - A reminder is an email that follows the worker's own papers, so its course can differ from the chasing list's while another of their dates is held. If the course is booked in time, it gives the booking. One can be sent each day for each certificate, or another if the date has since changed or been sent back. One is refused for a line that's held.
-- A worker's certificates take turns to choose a course. Those with a date go first, then within that those with published days, then the longer course, then by name. Those left with none in time then take the first that fits, in the same order.
+- A worker's certificates take turns to choose a course. Those with a date go first, then within that those with published days, then the longer course, then by name. Those left with none in time then take the first that fits, in the same order. Only then do those that choose last take their turns, in the same way.
 - The chasing list plans a worker's courses from the dates that it goes by, held ones included.
 - Cards, chasing lines and reminders give a course's first and last days. The card and the line say if other courses pushed it into an earlier break, or left it none in time or none at all.

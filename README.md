@@ -9,6 +9,10 @@ NOTES.md has the rules.
 
 **Taking turns can miss an arrangement that would fit.** A worker's certificates choose their courses one at a time, and none gives its days back. So one may be pushed into an earlier break, or left with none in time, where moving another would have made room. Its card and its line then say that other courses are the cause. Booking one of those on other days plans the rest around it.
 
+**A finished course chooses last.** The app can't know whether the worker passed, so:
+- A certificate whose booking is over chooses its course only after every other has one, in time or not. So does a held line on the chasing list, which goes by the last decision while a new date waits. Among themselves they take turns as the others do.
+- Its line stays on the list, and the booking makes nobody ready.
+
 ## Starting it
 
     ADMIN_EMAIL=you@example.com ADMIN_PASSWORD=a-long-password stet run --watch
@@ -41,6 +45,7 @@ These hold for what the server works out from the saved data, on today's date in
 - A worker is ready exactly when they need some certificates, and each is verified and lasts through their next hitch. The crew list has every worker, and says the same.
 - A worker can take all the courses that they're suggested. Each starts on one of that course's start days, and never in the past. None overlaps a hitch, another suggestion, or their booking for another certificate that they need.
 - A suggestion is the latest course that's in time and fits around the worker's other bookings and suggestions. If none is in time, it's the first that fits around them. It's missing only if none ever would, or a course is booked in time.
+- A certificate that doesn't choose last never gives way to a course that's suggested for one that does: its own would still be the best with those left out.
 - A suggested course is in time, and has a last break, exactly when its paperwork days end before the hitch. That break is what's left of the whole shore leave that holds it.
 - Other courses are named as the cause exactly when they've cost the certificate something: a later break, a course in time, or any course at all.
 - A suggestion is marked as unpublished exactly when it starts after the last of its certificate's published days.

@@ -15,6 +15,7 @@ pub data Need {
   fits_alone: Bool,  // in some break, however late
   booking: Span?,
   is_booked_in_time: Bool,
+  chooses_last: Bool,  // since it may well need no course
 }
 
 // It's unpublished if it comes after the last of the certificate's published days.
@@ -58,14 +59,45 @@ fn take_turns(schedule: Schedule, today: Day, needs: [Need]) -> List<Span?> {
   proved require every need in needs { is_need(schedule, today, need) }
   claim is_one_plan(schedule, today, needs, result)
 
+  var courses: List<Span?> = List.filled(needs.size, none)
+  take_both_rounds(schedule, today, needs, edit courses, are_last: false)
+  take_both_rounds(schedule, today, needs, edit courses, are_last: true)
+  courses
+}
+
+// Gives their turns either to the needs that choose last, or to the others.
+fn take_both_rounds(
+  schedule: Schedule,
+  today: Day,
+  needs: [Need],
+  edit courses: List<Span?>,
+  are_last: Bool,
+) {
+  proved require every need in needs { is_need(schedule, today, need) }
+  proved require can_take_all(schedule, today, needs, courses)
+  proved require every i in 0..needs.size {
+    if needs[i].chooses_last or not are_last { courses[i] is none }
+  }
+
+  claim can_take_all(schedule, today, needs, courses)
+  claim every i in 0..needs.size {
+    if needs[i].chooses_last == are_last {
+      has_best(schedule, today, needs, courses, i)
+    } else {
+      courses[i] == (old courses)[i]
+    }
+  }
+
   turns = List
     .filled_by(needs.size, i => i)
-    .filter(i => needs[i].fits_alone and not needs[i].is_booked_in_time)
+    .filter(
+      i => needs[i].chooses_last == are_last
+        and needs[i].fits_alone
+        and not needs[i].is_booked_in_time
+    )
     .sorted_by(i => needs[i].turn())
-  var courses: List<Span?> = List.filled(needs.size, none)
   take_round(schedule, today, needs, turns, :latest_in_time, edit courses)
   take_round(schedule, today, needs, turns, :first_that_fits, edit courses)
-  courses
 }
 
 // Gives a turn to each need that has no course yet.
@@ -80,6 +112,9 @@ fn take_round(
   proved require every need in needs { is_need(schedule, today, need) }
   proved require every i in turns { 0 <= i < needs.size and not needs[i].is_booked_in_time }
   proved require can_take_all(schedule, today, needs, courses)
+  proved require (every i in turns { needs[i].chooses_last })
+    or ((every i in turns { not needs[i].chooses_last }) and last_are_waiting(needs, courses))
+  claim every j in 0..needs.size { turns.has(j) or courses[j] == (old courses)[j] }
   claim can_take_all(schedule, today, needs, courses) and extends(old courses, courses)
   claim every i in turns {
     if (old courses)[i] is none { has_chosen(schedule, today, needs, courses, round, i) }
@@ -88,6 +123,7 @@ fn take_round(
   spec at_first = courses
   for done, i in turns {
     invariant can_take_all(schedule, today, needs, courses) and extends(at_first, courses)
+    invariant every j in 0..needs.size { turns.has(j) or courses[j] == at_first[j] }
     invariant every j in 0..needs.size {
       if at_first[j] is none and (courses[j] is not none or any k in 0..done { turns[k] == j }) {
         has_chosen(schedule, today, needs, courses, round, j)
@@ -129,7 +165,7 @@ fn choose(schedule: Schedule, today: Day, need: Need, round: Round, taken: [Span
 fn taken(needs: [Need], courses: [Span?], id: Str) -> List<Span> {
   proved require courses.size == needs.size
   claim every start: Int, size: Int {
-    misses_all(result, start, size) == is_clear(needs, courses, id, start, size)
+    misses_all(result, start, size) == is_clear(needs, courses, id, start, size, heeds_last: true)
   }
 
   var spans = List<Span>()

@@ -17,6 +17,7 @@ data Entered {
   published_in: Offsets?,
   expires_in: Offset?,
   booked_in: Offset?,
+  chooses_last: Bool,
 }
 
 const today = day("2027-03-01")
@@ -67,8 +68,10 @@ fn advise_by_hand(schedule: Schedule, entered: [Entered], needs: [Need]) -> List
   }
 
   var advice = needs.map(it => Advice { plan: it.alone, suggestion: none, crowding: none })
-  for is_first_round in [true, false] {
-    for i in order.filter(it => advice[it].suggestion is none) {
+  for (is_last, is_first_round) in [(false, true), (false, false), (true, true), (true, false)] {
+    for i in order.filter(
+      it => entered[it].chooses_last == is_last and advice[it].suggestion is none
+    ) {
       (hitch, all) = (needs[i].alone.hitch, entered[i].courses(schedule))
       in_time = all.filter(it => it.last + entered[i].paperwork_days < hitch.first)
       free = (if is_first_round { in_time.reversed() } else { copy all }).first_where(
@@ -118,8 +121,23 @@ test "a worker's plan matches one made by hand" (
     alone = renewal.plan(schedule, today, expiry, runs)
     fits_alone = renewal.earliest_course(schedule, today, runs) is not none
     is_booked_in_time = booking is some(course) and course.last < alone.hitch.first
-    Need { id: "{i}", timetable: runs, expiry, alone, fits_alone, booking, is_booked_in_time }
+    Need {
+      id: "{i}",
+      timetable: runs,
+      expiry,
+      alone,
+      fits_alone,
+      booking,
+      is_booked_in_time,
+      chooses_last: it.chooses_last,
+    }
   })
 
-  expect advise(schedule, today, needs) == advise_by_hand(schedule, entered, needs)
+  advised = advise(schedule, today, needs)
+  expect advised == advise_by_hand(schedule, entered, needs)
+
+  // The others get just what they would if those that choose last wanted no course.
+  spared =
+    needs.map(it => Need { ..it, is_booked_in_time: it.is_booked_in_time or it.chooses_last })
+  for i, it in advise(schedule, today, spared) { expect needs[i].chooses_last or it == advised[i] }
 }

@@ -59,13 +59,16 @@ spec fn explains(
 }
 
 // Says that the worker can take all the courses, and that none of them could be bettered without
-// moving another.
+// moving another. One that doesn't choose last couldn't be bettered by moving those that do.
 pub spec fn is_one_plan(schedule: Schedule, today: Int, needs: [Need], courses: [Span?]) -> Bool {
-  can_take_all(schedule, today, needs, courses) and every i in 0..needs.size {
-    every start: Int {
-      if not needs[i].is_booked_in_time and is_free(schedule, today, needs, courses, i, start) {
-        is_no_worse(needs[i].timetable, needs[i].alone.hitch, courses[i], start)
-      }
+  can_take_all(schedule, today, needs, courses)
+    and every i in 0..needs.size { has_best(schedule, today, needs, courses, i) }
+}
+
+spec fn has_best(schedule: Schedule, today: Int, needs: [Need], courses: [Span?], i: Int) -> Bool {
+  every start: Int {
+    if not needs[i].is_booked_in_time and is_free(schedule, today, needs, courses, i, start) {
+      is_no_worse(needs[i].timetable, needs[i].alone.hitch, courses[i], start)
     }
   }
 }
@@ -86,12 +89,20 @@ spec fn can_take_all(schedule: Schedule, today: Int, needs: [Need], courses: [Sp
     if courses[i] is some(course) {
       not needs[i].is_booked_in_time
         and can_take(schedule, today, needs[i].timetable, course)
-        and is_clear(needs, courses, needs[i].id, course.first, needs[i].timetable.course_days)
+        and is_clear(
+          needs,
+          courses,
+          needs[i].id,
+          course.first,
+          needs[i].timetable.course_days,
+          heeds_last: true,
+        )
     }
   }
 }
 
-// Says that this need's course could start on that day, with all the others where they are.
+// Says that this need's course could start on that day, with all that it gives way to where
+// they are.
 spec fn is_free(
   schedule: Schedule,
   today: Int,
@@ -102,13 +113,30 @@ spec fn is_free(
 ) -> Bool {
   start >= today
     and is_open(schedule, needs[i].timetable, start)
-    and is_clear(needs, courses, needs[i].id, start, needs[i].timetable.course_days)
+    and is_clear(
+      needs,
+      courses,
+      needs[i].id,
+      start,
+      needs[i].timetable.course_days,
+      heeds_last: needs[i].chooses_last,
+    )
 }
 
-// Says that no other certificate has a booking or a course on any of these days.
-pub spec fn is_clear(needs: [Need], courses: [Span?], id: Str, start: Int, size: Int) -> Bool {
+// Says that no other certificate has a booking or a course on any of these days. Without
+// `heeds_last`, the courses of those that choose last don't count.
+pub spec fn is_clear(
+  needs: [Need],
+  courses: [Span?],
+  id: Str,
+  start: Int,
+  size: Int,
+  heeds_last: Bool,
+) -> Bool {
   every j in 0..needs.size {
-    needs[j].id == id or (misses(needs[j].booking, start, size) and misses(courses[j], start, size))
+    needs[j].id == id
+      or (misses(needs[j].booking, start, size)
+        and if heeds_last or not needs[j].chooses_last { misses(courses[j], start, size) })
   }
 }
 
@@ -125,6 +153,12 @@ spec fn last_day(taken: [Span]) -> Int {
   claim result >= 0 and every span in taken { span.last <= result }
 
   taken.sum(span => max(0, span.last))
+}
+
+spec fn last_are_waiting(needs: [Need], courses: [Span?]) -> Bool {
+  every i in 0..needs.size {
+    if needs[i].chooses_last { courses[i] is none }
+  }
 }
 
 // Says that no course that was chosen has changed.

@@ -277,15 +277,17 @@ fn planned_together(schedule: Schedule, today: Day, saved: [Saved], alone: [Pape
   })
 
   spec courses = advice.map(it => it.suggestion?.course)
-  prove every id: Text, start: Int, size: Int {
-    is_clear(papers, id, start, size, heeds_last: true)
-      == itinerary.is_clear(needs, courses, id, start, size)
+  prove every id: Text, start: Int, size: Int, heeds_last: Bool {
+    is_clear(papers, id, start, size, heeds_last)
+      == itinerary.is_clear(needs, courses, id, start, size, heeds_last)
   }
 
   papers
 }
 
 fn need(schedule: Schedule, today: Day, alone: Paper, timetable: Timetable) -> Need {
+  // Only a held line on the chasing list goes by a date other than the one that's declared.
+  is_held = alone.expiry != readiness.expiry(alone.declared)
   Need {
     id: alone.certificate_id,
     timetable,
@@ -295,6 +297,7 @@ fn need(schedule: Schedule, today: Day, alone: Paper, timetable: Timetable) -> N
       or renewal.earliest_course(schedule, today, timetable) is not none,
     booking: alone.booked?.course,
     is_booked_in_time: alone.booked?.outlook is some(:in_time),
+    chooses_last: alone.booked?.outlook is some(:over) or is_held,
   }
 }
 

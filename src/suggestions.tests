@@ -255,21 +255,36 @@ test "courses that tie take their turns by name, whatever its case" {
   })
 }
 
-test "a held date keeps its days on the chasing list, but not in a reminder" {
+test "a held date gives up its days on the chasing list, but not those that it has booked" {
   play(() => {
     admin = signed_in("admin")
     anil = hired(admin, "anil")
     rigging = held(admin, anil, "Rigging", 10, "2027-04-15")
     well_control = held(admin, anil, "Well Control", 5, "2027-04-15")
-    both: List<Text> = ["Well Control 5–9 Mar 2027", "Rigging 28 Mar – 6 Apr 2027"]
-    expect suggested(anil) == both
+    expect suggested(anil) == ["Well Control 5–9 Mar 2027", "Rigging 28 Mar – 6 Apr 2027"]
 
     anil.declare(rigging, "2031-04-15")
     expect anil.paper(well_control).suggestion?.course == span("2027-04-02", "2027-04-06")
     expect reminder(admin, anil, well_control).contains("Take the 5-day course on 2–6 Apr 2027.")
-    expect chased(admin) == both
+    expect chased(admin) == ["Rigging 21–30 Apr 2027", "Well Control 2–6 Apr 2027"]
+
+    book_for(anil, rigging, "2027-03-28")
+    expect chased(admin) == ["Well Control 5–9 Mar 2027"]
+    cancel(anil, rigging)
     verify(admin, anil, rigging)
     expect chased(admin) == ["Well Control 2–6 Apr 2027"]
+  })
+}
+
+test "a held date keeps its turn on the worker's own papers, and so in a reminder" {
+  play(() => {
+    admin = signed_in("admin")
+    anil = hired(admin, "anil")
+    anil.declare(held(admin, anil, "Rigging", 10, "2027-04-15"), "2027-04-16")
+    well_control = held(admin, anil, "Well Control", 5, "2027-04-15")
+    expect chased(admin) == ["Rigging 21–30 Apr 2027", "Well Control 2–6 Apr 2027"]
+    expect suggested(anil) == ["Well Control 5–9 Mar 2027", "Rigging 28 Mar – 6 Apr 2027"]
+    expect reminder(admin, anil, well_control).contains("Take the 5-day course on 5–9 Mar 2027.")
   })
 }
 
