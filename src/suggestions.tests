@@ -397,3 +397,38 @@ test "a certificate whose course is over also waits for those with none in time"
     expect suggested(anil) == both and chased(admin) == both
   })
 }
+
+test "a reminder after a finished course asks for the new date first" {
+  play(() => {
+    admin = signed_in("admin")
+    anil = hired(admin, "anil")
+    h2s = held(admin, anil, "H2S", 3, "2027-03-15")
+    book_for(anil, h2s, "2027-03-05")
+    wait(168h)
+    expect reminder(admin, anil, h2s).lines().filter(it => not it.is_blank())[1..5] == [
+      "Your course of 5–7 Mar 2027 is over. Please enter your new expiry date.",
+      "If you didn't pass:",
+      "Its expiry date is 15 Mar 2027, so it doesn't cover your hitch of 10–23 Mar 2027.",
+      "No course is left in time, so please get in touch. The first 3-day course that fits is 24–26 Mar 2027.",
+    ]
+  })
+}
+
+test "the card of a finished course asks for the new date first" with test_tabs {
+  play(() => {
+    admin = signed_in("admin")
+    anil = hired(admin, "anil")
+    _ = finish_bosiet(admin, anil)
+    parts = "[aria-label=BOSIET] :is(.alert, .renewal dt, .renewal .figure)"
+    expect read(anil.client, "/", parts) == [
+      "Your course of 1–4 Mar 2027 is over. Please enter your new expiry date.",
+      "If you didn't pass",
+      "Last break to renew",
+      "None left in time",
+    ]
+    expect read(admin, "/crew/{anil.id}", parts)[..2] == [
+      "Their course of 1–4 Mar 2027 is over, and they have to enter the new expiry date.",
+      "If they didn't pass",
+    ]
+  })
+}
