@@ -432,3 +432,35 @@ test "the card of a finished course asks for the new date first" with test_tabs 
     ]
   })
 }
+
+type FewDays = Int where 0 <= it <= 8
+
+table Expiry | date: Str {
+  passed     | "2027-02-15"
+  soon       | "2027-03-15"
+  later      | "2027-04-15"
+}
+
+test "other advice comes second exactly while a booking is over" (
+  expiry: Expiry?,
+  paperwork_days: FewDays,
+  days_later: FewDays,
+) with test_tabs {
+  set_time_limit(2m)
+  play(() => {
+    admin = signed_in("admin")
+    (anil, h2s) = (hired(admin, "anil"), required(admin, "H2S", 1))
+    amend(admin, h2s, (edit it) => { it.paperwork_days = paperwork_days })
+    if expiry is some(it) { anil.declare(h2s, it.date) }
+    book_for(anil, h2s, "2027-03-01")
+    wait(24h * days_later)
+    for text in [reminder(admin, anil, h2s), read(anil.client, "/", ".paper").join("")] {
+      (first, rest) = text.cut_text("If you didn't pass")
+      expect (rest is not none) == (days_later > paperwork_days)
+      expect first.contains("enter your new expiry date") == (rest is not none)
+      if rest is not none {
+        expect ["break", "1-day course", "in time"].all(it => not first.contains(it))
+      }
+    }
+  })
+}
