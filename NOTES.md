@@ -88,6 +88,7 @@ None.
 - Days offshore that touch make one hitch, even across a changeover.
 - A booking is refused if it starts in the past, or overlaps a day offshore or another of the worker's courses. It goes when they declare a new date after the course has begun, if that date covers the hitch after the course. It doesn't change their readiness, and needn't start on a day when the listed course does.
 - A booking isn't over until its paperwork days are. If it has any, and can be attended, it shows the day by which the certificate is expected. One that's too late says which hitch it is in time for.
+- A coordinator's view of a card whose booking is over says "If they didn't pass".
 - Every booking for a certificate that the worker needs keeps other suggestions off its days, even if it's too late or offshore.
 - A certificate that's booked in time gets no suggestion and no warning. It keeps the last break, and the place on the chasing list, that it would have if planned alone.
 - A reminder is an email that follows the worker's own papers, so its course can differ from the chasing list's while another of their dates is held. If the course is booked in time, it gives the booking. One can be sent each day for each certificate, or another if the date has since changed or been sent back. One is refused for a line that's held.

@@ -11,6 +11,7 @@ NOTES.md has the rules.
 
 **A finished course chooses last.** The app can't know whether the worker passed, so:
 - A certificate whose booking is over chooses its course only after every other has one, in time or not. So does a held line on the chasing list, which goes by the last decision while a new date waits. Among themselves they take turns as the others do.
+- While its booking is over, its card and its reminder ask for the new date first. What they say of a last break or another course comes under "If you didn't pass".
 - Its line stays on the list, and the booking makes nobody ready.
 
 ## Starting it

@@ -43,3 +43,7 @@ pub table crowding(cost: Crowding) -> Str {
   :none_in_time  => "Other courses leave it none in time"
   :none_at_all   => "Other courses leave it no room in any break"
 }
+
+pub fn ask_for_new_date(course: Span) -> Text {
+  "Your course of {span(course)} is over. Please enter your new expiry date."
+}

@@ -6,6 +6,7 @@ import server/backend { Tx }
 import server/jobs
 import server/mail
 import ../share/wording
+import ./bookings { Booked }
 import ./mail_settings { Mailer }
 import ./papers { Paper, Papers }
 import ./state { database }
@@ -24,9 +25,15 @@ Letters is jobs.Queue {
 pub fn queue(edit tx: Tx, worker: Papers, paper: Paper, sender: Str) {
   name = paper.certificate.name
   text = "{sender} is reminding you about your {name}. As of {wording.day(worker.today)}:\n\n"
-    + "{problem(paper)}\n\n{remedy(paper)}"
+    + "{finished_course(paper)}{problem(paper)}\n\n{remedy(paper)}"
   letter = Letter { worker_id: worker.worker_id, text }
   Letters {}.add(edit tx, worker.worker_id, letter)
+}
+
+// The app can't know whether they passed, so the rest of the mail is in case they didn't.
+fn finished_course(paper: Paper) -> Text {
+  some(Booked { course, outlook: :over, .. }) = paper.booked else return ""
+  "{wording.ask_for_new_date(course)}\n\nIf you didn't pass:\n\n"
 }
 
 fn problem(paper: Paper) -> Text {

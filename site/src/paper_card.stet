@@ -32,6 +32,15 @@ pub view PaperCard(paper: Paper, worker: Papers) {
         </div>
       }
     </header>
+    if paper.booked is some(booked) and booked.outlook is :over {
+      <p class="alert warning">
+        if worker.is_own {
+          {wording.ask_for_new_date(booked.course)}
+        } else {
+          "Their course of {wording.span(booked.course)} is over, and they have to enter the new expiry date."
+        }
+      </p>
+    }
     <dl class="facts">
       <div class="expiry">
         <dt>"Valid through"</dt>
@@ -43,6 +52,9 @@ pub view PaperCard(paper: Paper, worker: Papers) {
         <dd>{shortfall(paper)}</dd>
       </div>
       <div class="renewal">
+        if paper.booked?.outlook is some(:over) {
+          <dt><strong>if worker.is_own { "If you didn't pass" } else { "If they didn't pass" }</strong></dt>
+        }
         <dt>"Last break to renew"</dt>
         <LastBreak paper={paper} today={worker.today}/>
       </div>
