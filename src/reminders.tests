@@ -1,7 +1,7 @@
 import calls { Seen }
 import tasks
 import test_tabs { css }
-import server/scenarios { checkpoint, last_as_reply, set_peer, wait }
+import server/scenarios { TestClient, checkpoint, kill, last_as_reply, set_peer, start, wait }
 import ./account { signed_in }
 import ./crew { post, posting }
 import ./helpers { hired, required, verify }
@@ -180,5 +180,55 @@ test "a reminder waits for the mail relay, unless its worker is disabled meanwhi
     wait(1h)
     expect since.outgoing_calls("MAIL ann@example.com").size == 1
     expect since.outgoing_calls("MAIL bo@example.com").is_empty()
+  })
+}
+
+// ## Reminders that fail
+
+fn follow_ups(admin: TestClient) -> List<Text> {
+  tab = admin.open_tab("/chasing")
+  texts = tab.texts(css(".follow-up > *"))
+  tab.close()
+  texts
+}
+
+test "a reminder that the relay refuses says so, and can be sent again that day" with test_tabs {
+  play(() => {
+    admin = signed_in("admin")
+    (anil, h2s) = (hired(admin, "anil"), required(admin, "H2S", 3))
+    set_peer("smtp", :status(550))
+    tab = admin.open_tab("/chasing")
+    tab.click("Remind anil about H2S")
+    wait(10s)
+    expect tab.texts(css(".follow-up > *")) == ["Remind", "Reminder not sent, 1 Mar 2027"]
+    kill()
+    start([])
+    tab.reload()
+    expect tab.texts(css(".follow-up > *")) == ["Remind", "Reminder not sent, 1 Mar 2027"]
+
+    set_peer("smtp", :ok)
+    since = checkpoint()
+    tab.click("Remind anil about H2S")
+    wait(1h)
+    expect since.outgoing_calls("MAIL anil@example.com").size == 1
+    expect tab.texts(css(".follow-up > *")) == ["Reminded today"]
+    expect admin.send(Server.reminders.send(anil.id, h2s)) fails e
+      and e.message == "anil has already been reminded of that today."
+  })
+}
+
+test "a reminder that's still being tried counts as sent" with test_tabs {
+  play(() => {
+    admin = signed_in("admin")
+    (anil, h2s, since) = (hired(admin, "anil"), required(admin, "H2S", 3), checkpoint())
+    set_peer("smtp", :down)
+    admin.send(Server.reminders.send(anil.id, h2s))
+    for minute in 0..15 {
+      if minute == 4 { set_peer("smtp", :ok) }
+      expect follow_ups(admin) == ["Reminded today"]
+      wait(1m)
+    }
+
+    expect since.outgoing_calls("MAIL anil@example.com").size == 1
   })
 }
