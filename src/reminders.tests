@@ -1,7 +1,9 @@
 import calls { Seen }
 import tasks
 import test_tabs { css }
-import server/scenarios { TestClient, checkpoint, kill, last_as_reply, set_peer, start, wait }
+import server/scenarios {
+  PeerResponse, TestClient, checkpoint, kill, last_as_reply, set_peer, start, wait,
+}
 import ./account { signed_in }
 import ./crew { post, posting }
 import ./helpers { hired, required, verify }
@@ -230,5 +232,105 @@ test "a reminder that's still being tried counts as sent" with test_tabs {
     }
 
     expect since.outgoing_calls("MAIL anil@example.com").size == 1
+  })
+}
+
+type Relay = working | refusing | deferring | down | hung | dropping
+
+table response(relay: Relay) -> PeerResponse {
+  :working   => :ok
+  :refusing  => :status(550)
+  :deferring => :status(451)
+  :down      => :down
+  :hung      => :stall
+  :dropping  => :drop
+}
+
+test "a reminder that's given up says so, unless a newer one has taken its place" with test_tabs {
+  set_time_limit(2m)
+  play(() => {
+    admin = signed_in("admin")
+    (anil, h2s) = (hired(admin, "anil"), required(admin, "H2S", 3))
+    set_peer("smtp", response(each(:deferring, :down, :hung, :dropping)))
+    admin.send(Server.reminders.send(anil.id, h2s))
+    admin.send(Server.reminders.send(anil.id, required(admin, "Medical", 1)))
+    wait(48h)
+    admin.send(Server.reminders.send(anil.id, h2s))
+    wait(48h)
+    expect follow_ups(admin)
+      == ["Remind", "Reminder not sent, 1 Mar 2027", "Remind", "Reminded 3 Mar 2027"]
+    wait(48h)
+    expect follow_ups(admin).has("Reminder not sent, 3 Mar 2027")
+  })
+}
+
+test "a reminder that's dropped while its worker is disabled says so on their return"
+    with test_tabs {
+  play(() => {
+    admin = signed_in("admin")
+    (anil, h2s) = (hired(admin, "anil"), required(admin, "H2S", 3))
+    set_peer("smtp", :down)
+    admin.send(Server.reminders.send(anil.id, h2s))
+    admin.send(Server.people.set_disabled(anil.id, true))
+    wait(1m)
+    admin.send(Server.people.set_disabled(anil.id, false))
+    post(admin, anil.id, posting("2027-03-10", [(2, 2)]))
+    expect follow_ups(admin) == ["Remind", "Reminder not sent, 1 Mar 2027"]
+  })
+}
+
+type Event = remind | set_relay(Relay) | two_days | restart | new_date
+type Fate = being_tried | taken | failed
+
+test "a line says what became of its latest reminder" (at_first: Relay, events: [Event; 8])
+    with test_tabs {
+  set_time_limit(2m)
+  play(() => {
+    admin = signed_in("admin")
+    (anil, h2s) = (hired(admin, "anil"), required(admin, "H2S", 1))
+    var relay = at_first, today = 1, sent_on = 0
+    var fate: Fate? = none
+    opening: List<Event> = [:set_relay(at_first), :remind]
+    for i, event in opening + events[..] {
+      match event {
+        :remind => {
+          is_repeat = sent_on == today and fate is some(:being_tried | :taken)
+          reply = admin.post_call(Server.reminders.send(anil.id, h2s))
+          expect reply.contains("already been reminded") == is_repeat
+          if not is_repeat { (sent_on, fate) = (today, some(:being_tried)) }
+        }
+        :set_relay(it) => {
+          relay = it
+          set_peer("smtp", response(it), optional: true)
+        }
+        :two_days => {
+          wait(48h)
+          today += 2
+        }
+        :restart => {
+          kill()
+          start([])
+        }
+        :new_date => {
+          anil.declare(h2s, "2027-04-{10 + i}")
+          fate = none
+        }
+      }
+
+      wait(30m)  // long enough for another try
+      if fate is some(:being_tried) {
+        if relay is :working { fate = some(:taken) }
+        if relay is :refusing or today - sent_on > 3 { fate = some(:failed) }
+      }
+
+      expected: List<Text> = match fate {
+        none => ["Remind"]
+        some(:failed) => ["Remind", "Reminder not sent, {sent_on} Mar 2027"]
+        some(_) if sent_on == today => ["Reminded today"]
+        some(_) => ["Remind", "Reminded {sent_on} Mar 2027"]
+      }
+
+      expect follow_ups(admin) == expected
+    }
   })
 }
