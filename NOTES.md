@@ -46,6 +46,10 @@ None.
 - Only a worker notes or removes their own course, and no other worker can see it.
 - A booking is never shown as in time if it overlaps a day offshore or another of the worker's courses, or its paperwork days end too late, even after a rotation or a certificate changes.
 
+### Reminders
+- A reminder that's known to have failed is never shown as sent.
+- An older reminder's failure never marks a newer one.
+
 ### The crew
 - Only a coordinator changes a rotation or the list of certificates, or sends a reminder.
 - No date, booking or reminder is kept for a certificate that isn't on the list.
@@ -92,6 +96,7 @@ None.
 - Every booking for a certificate that the worker needs keeps other suggestions off its days, even if it's too late or offshore.
 - A certificate that's booked in time gets no suggestion and no warning. It keeps the last break, and the place on the chasing list, that it would have if planned alone.
 - A reminder is an email that follows the worker's own papers, so its course can differ from the chasing list's while another of their dates is held. If the course is booked in time, it gives the booking. One can be sent each day for each certificate, or another if the date has since changed or been sent back. One is refused for a line that's held.
+- A reminder counts as sent while it's still being tried. It has failed once the relay refuses it for good, it has been tried for three days, or a try finds its worker disabled or their address invalid. Its line then says "Reminder not sent", with the day on which Remind was pressed, and offers Remind even that day. That outlasts a restart, and goes when the reminder would have.
 - A worker's certificates take turns to choose a course. Those with a date go first, then within that those with published days, then the longer course, then by name. Those left with none in time then take the first that fits, in the same order. Only then do those that choose last take their turns, in the same way.
 - The chasing list plans a worker's courses from the dates that it goes by, held ones included.
 - Cards, chasing lines and reminders give a course's first and last days. The card and the line say if other courses pushed it into an earlier break, or left it none in time or none at all.

@@ -14,6 +14,8 @@ NOTES.md has the rules.
 - While its booking is over, its card and its reminder ask for the new date first. What they say of a last break or another course comes under "If you didn't pass".
 - Its line stays on the list, and the booking makes nobody ready.
 
+**A reminder that fails says "Reminder not sent",** once the mail relay has refused it for good or the app has given up on it. Mail that bounces after the relay has taken it isn't noticed, so its line still says that the worker was reminded.
+
 ## Starting it
 
     ADMIN_EMAIL=you@example.com ADMIN_PASSWORD=a-long-password stet run --watch
@@ -35,7 +37,7 @@ These hold for every change that the server can save, and are also checked as it
 - Only a coordinator verifies a date or sends it back, in their own name, and never their own date. The one exception is Undo, which can put the last send-back, unchanged, back on the date that it was about.
 - While a date stays the same, it never goes back to waiting, unless it was sent back and its worker saves it again.
 - The last decision on a worker's certificate stays until a coordinator makes another, or the certificate is removed.
-- Only a coordinator changes a rotation, the list of certificates, the record of reminders or someone else's name.
+- Only a coordinator changes a rotation, the list of certificates, the record of reminders or someone else's name. The one exception is that the server itself can mark a reminder as failed.
 - Each date, booking and reminder belongs to the worker that it's about, and none outlasts its certificate.
 
 ### A worker's papers
@@ -52,6 +54,7 @@ These hold for what the server works out from the saved data, on today's date in
 - A suggestion is marked as unpublished exactly when it starts after the last of its certificate's published days.
 - A booking is in time exactly when it's all ashore, isn't over, has its paperwork days end before the hitch, and overlaps no booking for another certificate that they need. The certificate then keeps the last break that it would have without their other courses.
 - A booking is over exactly when its paperwork days are. One that's called too late names the first hitch that starts after them.
+- A reminder that's marked as failed is never shown as sent, and no other is shown as not sent. Marking it is only tested.
 - Each search for a hitch, a break or a course comes to an end.
 
 ### The coordinator's lists
@@ -81,7 +84,7 @@ These hold whenever the request is accepted:
 
 ### Privacy
 - What a worker is sent, even as a refusal, never depends on another worker's rotation, dates, bookings or reminders. That's proved for six requests: loading their account, loading their papers, declaring a date, undoing one, noting a course and removing one (src/privacy.stet).
-- A saved date, booking or reminder can be read only by its worker or a coordinator (src/access.stet), and the compiler checks that no request reads one any other way.
+- A saved date, booking or reminder can be read only by its worker or a coordinator (src/access.stet), and the compiler checks that nothing else reads one, apart from the rules above and the code that marks a reminder as failed.
 
 ### Where the proofs stop
 - They end at the server's reply. They trust Stet's libraries to store the data, to say who is calling, and to keep workers out of the requests that are for coordinators. They take the ranks in src/roles.stet as given.

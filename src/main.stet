@@ -15,11 +15,12 @@ import server/saved_state
 import ./access
 import ./people
 import ./privacy  // so that its claims are proved
+import ./reminders
 import ./routes
 import ./state { database }
 
-// Only these can look inside a private row. The rules do so to judge a change, and show nothing.
-claim never uses private_rows.read_as except [access.open, state.State.rules]
+// Only these can look inside a private row, and only the first returns anything.
+claim never uses private_rows.read_as except [access.open, reminders.mark_failed, state.State.rules]
 
 fn main() {
   system.private_file_modes()  // so that this machine's other users can't read what it saves

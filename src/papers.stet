@@ -40,6 +40,7 @@ pub data Paper {
   crowding: Crowding?,
   booked: Booked?,
   reminded_on: Day?,
+  not_sent_on: Day?,  // in place of that, if the reminder failed
 }
 
 pub data Papers {
@@ -335,6 +336,7 @@ fn planned_alone(
   plan = renewal.plan(schedule, today, expiry, timetable)
   booked =
     saved.course.map(it => bookings.judge(schedule, today, timetable, it, plan.hitch, others))
+  reminder = reminders.current(saved.reminder, expiry, saved.declaration?.review)
   Paper {
     certificate_id: saved.id,
     certificate: Summary { name, course_days, paperwork_days, advice },
@@ -347,7 +349,8 @@ fn planned_alone(
     suggestion: none,
     crowding: none,
     booked,
-    reminded_on: reminders.last_sent(saved.reminder, expiry, saved.declaration?.review),
+    reminded_on: if reminder is some(it) and not it.has_failed { days.today(it.at) } else { none },
+    not_sent_on: if reminder is some(it) and it.has_failed { days.today(it.at) } else { none },
   }
 }
 

@@ -85,6 +85,7 @@ spec fn follows_rows(
   certificate = db.certificates.row(shown.certificate_id) else return false
   saved = db.declaration(worker_id, shown.certificate_id)
   is_sent_back = saved?.review?.verdict is some(:sent_back(_))
+  has_failed = db.reminder(worker_id, shown.certificate_id)?.has_failed
   shown.certificate.name == certificate.name
     and shown.certificate.course_days == certificate.course_days
     and shown.certificate.paperwork_days == certificate.paperwork_days
@@ -98,6 +99,8 @@ spec fn follows_rows(
     and shown.declared?.earlier?.verdict == saved?.earlier?.review.verdict
     and shown.expiry
       == (if basis is :declared { declared_expiry(saved) } else { held_expiry(saved) })
+    and (if shown.reminded_on is not none { has_failed == false })
+    and (if shown.not_sent_on is not none { has_failed == true })
     and match (db.booking(worker_id, shown.certificate_id), shown.booked) {
       (none, none) => true
       (some(booking), some(booked)) => booked.course.first == booking.starts_on.day_number()

@@ -12,10 +12,10 @@ import ./state { Reminder, Review, State }
 
 // A reminder about an earlier expiry date is left out, since that renewal is done with. So is one
 // from before the date was sent back, since the worker has something new to mend.
-pub fn last_sent(saved: Reminder?, expiry: Day?, review: Review?) -> Day? {
+pub fn current(saved: Reminder?, expiry: Day?, review: Review?) -> Reminder? {
   reminder = try saved
   if review is some(it) and it.verdict is :sent_back(_) and reminder.at < it.at { return none }
-  if reminder.expiry == expiry { days.today(reminder.at) } else { none }
+  if reminder.expiry == expiry { reminder } else { none }
 }
 
 // Checking the mail settings needs a port, so Chaser's `save` is the transaction.
@@ -42,8 +42,21 @@ Chaser is backend.Change {
       fail calls.invalid("{worker.name} has already been reminded of that today.")
     }
 
-    reminder = Reminder { at: tx.now, expiry: paper.expiry }
+    reminder = Reminder { at: tx.now, expiry: paper.expiry, id: tx.new_id() }
     db.reminders.put((@worker_id, @certificate_id), Private(@worker_id, reminder))
-    reminder_mail.queue(edit tx, worker, paper, account.name_of(db, staff.id))
+    reminder_mail.queue(edit tx, reminder.id, worker, paper, account.name_of(db, staff.id))
+  }
+}
+
+// Marks the reminder that a mail was for, unless a newer one has taken its place. One that has no
+// id is known by when it was queued.
+pub fn mark_failed(edit db: State, worker_id: Str, id: Str, queued_at: Moment) {
+  for key in db.reminders.all().under(worker_id).keys() {
+    stored = db.reminders.get(key) else panic("it's their key")
+    reminder = stored.read(private_rows.read_as(worker_id)) else panic("they own their rows")
+    if reminder.id == id and (id != "" or reminder.at == queued_at) {
+      db.reminders.put(key, Private(worker_id, Reminder { ..reminder, has_failed: true }))
+      return
+    }
   }
 }

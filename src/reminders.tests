@@ -4,10 +4,12 @@ import test_tabs { css }
 import server/scenarios {
   PeerResponse, TestClient, checkpoint, kill, last_as_reply, set_peer, start, wait,
 }
+import ../share/days { day }
 import ./account { signed_in }
 import ./crew { post, posting }
 import ./helpers { hired, required, verify }
 import ./main { play }
+import ./papers { Paper }
 import ./people { invited }
 import ./declarations
 
@@ -282,8 +284,7 @@ test "a reminder that's dropped while its worker is disabled says so on their re
 type Event = remind | set_relay(Relay) | two_days | restart | new_date
 type Fate = being_tried | taken | failed
 
-test "a line says what became of its latest reminder" (at_first: Relay, events: [Event; 8])
-    with test_tabs {
+test "a line says what became of its latest reminder" (at_first: Relay, events: [Event; 8]) {
   set_time_limit(2m)
   play(() => {
     admin = signed_in("admin")
@@ -304,7 +305,7 @@ test "a line says what became of its latest reminder" (at_first: Relay, events: 
           set_peer("smtp", response(it), optional: true)
         }
         :two_days => {
-          wait(48h)
+          wait(48h, jumps: 10)
           today += 2
         }
         :restart => {
@@ -317,20 +318,16 @@ test "a line says what became of its latest reminder" (at_first: Relay, events: 
         }
       }
 
-      wait(30m)  // long enough for another try
+      wait(30m, jumps: 10)  // long enough for another try
       if fate is some(:being_tried) {
         if relay is :working { fate = some(:taken) }
         if relay is :refusing or today - sent_on > 3 { fate = some(:failed) }
       }
 
-      expected: List<Text> = match fate {
-        none => ["Remind"]
-        some(:failed) => ["Remind", "Reminder not sent, {sent_on} Mar 2027"]
-        some(_) if sent_on == today => ["Reminded today"]
-        some(_) => ["Remind", "Reminded {sent_on} Mar 2027"]
-      }
-
-      expect follow_ups(admin) == expected
+      Paper { reminded_on, not_sent_on, .. } = anil.paper(h2s)
+      date = some(day("2027-02-28") + sent_on)
+      expect reminded_on == if fate is some(:being_tried | :taken) { date } else { none }
+      expect not_sent_on == if fate is some(:failed) { date } else { none }
     }
   })
 }

@@ -106,8 +106,12 @@ pub fn Declaration.is_sent_back(self) -> Bool { @review?.verdict is some(:sent_b
 
 pub data Booking { starts_on: PlanDate }
 
-// `expiry` is the date that the worker was reminded of, if they had one.
-pub data Reminder { at: Moment, expiry: Day? }
+pub data Reminder {
+  at: Moment,
+  expiry: Day?,              // the date that the worker was reminded of, if they had one
+  id: Text = "",             // which is empty if it was saved before reminders had one
+  has_failed: Bool = false,  // for good, and not just so far
+}
 
 // A worker's id and a certificate's. The worker owns each private row that has this key.
 pub type PaperKey = (Text, Text)
@@ -235,9 +239,15 @@ pub State is saved_state.Stored {
     kept_bookings = tx.keeps_rule("only a worker notes their own courses", own_bookings)
     proved require kept_bookings
 
-    same_reminders = reminders.all_changes(before.reminders, (_, _, _) => false)
+    // The mail's queue makes its changes in nobody's name.
+    only_failures = reminders.all_changes(before.reminders, (_, was, now) => {
+      tx.user_id == ""
+        and inside(was) is some(it)
+        and inside(now) == Reminder { ..it, has_failed: true }
+    })
+
     kept_reminders =
-      tx.keeps_rule("only a coordinator sends a reminder", is_coordinator or same_reminders)
+      tx.keeps_rule("only a coordinator sends a reminder", is_coordinator or only_failures)
     proved require kept_reminders
   }
 
@@ -292,13 +302,17 @@ fn State.has_rows_about(self, certificate_id: Str) -> Bool {
 
 fn is_owned<T>(key: PaperKey, row: Private<T>?) -> Bool { row is none or row?.owner == key.0 }
 
-// What claims mean by a worker's saved date, and by their booking.
+// What claims mean by a worker's saved date, booking and reminder.
 pub spec fn State.declaration(self, worker_id: Str, certificate_id: Str) -> Declaration? {
   inside(@declarations.row((worker_id, certificate_id)))
 }
 
 pub spec fn State.booking(self, worker_id: Str, certificate_id: Str) -> Booking? {
   inside(@bookings.row((worker_id, certificate_id)))
+}
+
+pub spec fn State.reminder(self, worker_id: Str, certificate_id: Str) -> Reminder? {
+  inside(@reminders.row((worker_id, certificate_id)))
 }
 
 // This reads any worker's row, so it's only for the rules and the claims.

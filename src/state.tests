@@ -167,6 +167,25 @@ test "only a coordinator sends a reminder" {
   expect not is_allowed("cora", db => db.reminders.put(("bo", "bosiet"), anns))
 }
 
+fn remind(edit db: State, reminder: Reminder) {
+  db.reminders.put(("ann", "bosiet"), Private("ann", reminder))
+}
+
+test "the mail's queue can mark a reminder as failed, and do nothing else to one" {
+  sent = Reminder { at: Moment.epoch(), expiry: none, id: "first" }
+  failed = Reminder { ..sent, has_failed: true }
+  expect not is_allowed("", db => remind(edit db, failed))
+
+  var before = sample()
+  remind(edit before, sent)
+  expect is_allowed_from(before, "", db => remind(edit db, failed))
+  expect not is_allowed_from(before, "ann", db => remind(edit db, failed))
+  expect not is_allowed_from(before, "", db => remind(edit db, Reminder { ..failed, id: "other" }))
+  expect not is_allowed_from(before, "", db => db.reminders.remove(("ann", "bosiet")))
+  remind(edit before, failed)
+  expect not is_allowed_from(before, "", db => remind(edit db, sent))
+}
+
 test "a date can go along with its certificate" {
   expect is_allowed("cora", db => remove_bosiet(edit db))
 }

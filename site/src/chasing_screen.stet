@@ -171,6 +171,9 @@ view FollowUp(chase: Chase, today: Day) {
         "Remind"
       </button>
       if @paper.reminded_on is some(day) { <small>"Reminded {wording.day(day)}"</small> }
+      if @paper.not_sent_on is some(day) {
+        <small class="danger">"Reminder not sent, {wording.day(day)}"</small>
+      }
     }
   </div>
 }
