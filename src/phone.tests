@@ -1,0 +1,60 @@
+// What's on the screen of a phone, as Chromium lays it out.
+import test_tabs { BrowserTab, css }
+import server/scenarios { TestClient }
+import ./account { signed_in }
+import ./helpers { Hand, hired, required }
+import ./main { play }
+
+with scenarios, test_tabs
+
+const width = 390
+const height = 800
+
+fn on_phone(client: TestClient, address: Str) -> BrowserTab {
+  tab = client.open_tab(address)
+  tab.resize(width, height)
+  tab
+}
+
+// ## After a Save or an Undo
+
+const names: List<Text> = ["H2S", "BOSIET", "Rigging", "Medical", "Crane", "Diving"]
+
+// Anil's dates for those are the 15th of April, of May and so on.
+fn with_six_dates(admin: TestClient) -> Hand {
+  anil = hired(admin, "anil")
+  for i, name in names { anil.declare(required(admin, name, 3), "2027-0{4 + i}-15") }
+  anil
+}
+
+// The card's name, its date and its Undo, leaving out whatever is off the screen or under the bar.
+fn in_sight(tab: BrowserTab, name: Str) -> List<Text> {
+  parts = css("[aria-label={name}] :is(h3, .expiry .figure, .expiry input, .undo button)")
+  (bar, texts) = (tab.bounding_box(css(".shell > header")), tab.texts(parts))
+  var seen = List<Text>()
+  for i, box in tab.bounding_boxes(parts) {
+    if box.y >= max(0.0, bar.y + bar.height) and box.y + box.height <= F64(height) {
+      seen.push(texts[i])
+    }
+  }
+
+  seen
+}
+
+fn save(tab: BrowserTab, name: Str, expires_on: Str) {
+  if tab.is_visible("Change the date of {name}") { tab.click("Change the date of {name}") }
+  tab.type("Expiry date of {name}", expires_on)
+  tab.click("Save the date of {name}")
+}
+
+test "a slip in the year stays in sight with its Undo, and so does the date that comes back" {
+  play(() => {
+    tab = on_phone(with_six_dates(signed_in("admin")).client, "/")
+    save(tab, "H2S", "2072-04-15")
+    expect in_sight(tab, "H2S") == ["H2S", "15 Apr 2072", "Undo: back to 15 Apr 2027"]
+    expect tab.texts(css(".paper h3")) == names[1..] + names[..1]
+    tab.click("Undo: back to 15 Apr 2027, for H2S")
+    expect in_sight(tab, "H2S") == ["H2S", "15 Apr 2027"]
+    expect tab.texts(css(".paper h3")) == names
+  })
+}
