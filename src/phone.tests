@@ -58,3 +58,23 @@ test "a slip in the year stays in sight with its Undo, and so does the date that
     expect tab.texts(css(".paper h3")) == names
   })
 }
+
+test "wherever a Save or an Undo sends a card, it stays in sight" {
+  play(() => {
+    admin = signed_in("admin")
+    (anil, _) = (with_six_dates(admin), required(admin, "Undated", 3))
+    (name, was) = each(
+      ("H2S", "15 Apr 2027"),
+      ("Medical", "15 Jul 2027"),
+      ("Diving", "15 Sep 2027"),
+      ("Undated", ""),
+    )
+    year = each(2007, 2027, 2072)
+    undo = "Undo: back to {if was.is_empty() { "no date" } else { was }}"
+    tab = on_phone(anil.client, "/")
+    save(tab, name, "{year}-07-16")
+    expect in_sight(tab, name) == [name, "16 Jul {year}", undo]
+    tab.click("{undo}, for {name}")
+    expect in_sight(tab, name) == [name, was]
+  })
+}
