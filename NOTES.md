@@ -76,6 +76,7 @@ None.
 - A worker's own papers go by what they declared, though a waiting date never makes them ready.
 - While a date waits, the chasing list goes by the last decision on that certificate. After a verification it uses the earlier of the two dates, and after a send-back it uses no date. With no decision, it uses the waiting date.
 - A line that's held by a decision shows it and the waiting date, with Verify and Send back in place of Remind. Its booking is judged by that line's hitch. A line whose waiting date is no later than the verified one isn't held.
+- A worker's cards go with the most pressing first, so a new date can move one. After their Save or Undo, the page scrolls as far as it takes to show that card's name, date and any Undo.
 - Saving a verified date unchanged keeps its verification.
 - Saving a first or a different date offers Undo on the worker's own card, until a coordinator decides on that date. It says where it leads, and outlasts signing out and a restart. Saving the same date again leaves the offer as it is. Dates that were saved before there was Undo have none.
 - Undo takes back only the latest change, and can't itself be undone. It puts the certificate back as it was, apart from a verification. So a verified date comes back waiting, as the card says beside Undo, and one that had been sent back is sent back again, with its reason.

@@ -57,6 +57,7 @@ form.posting { max-width: none }
 .next-hitch strong { font-size: 1.3rem }
 
 .paper { display: grid; gap: 0.75rem }
+.paper, .paper h3 { scroll-margin-block: calc(var(--look-bars) + 0.5rem) }
 .paper > *, .reasons > * { margin: 0 }
 .paper:not(.tone-neutral) { border-inline-start: 4px solid var(--tone) }
 .paper:not(.tone-neutral) .renewal .figure { color: var(--tone) }

@@ -2,7 +2,7 @@
 import test_tabs { BrowserTab, css }
 import server/scenarios { TestClient }
 import ./account { signed_in }
-import ./helpers { Hand, hired, required }
+import ./helpers { Hand, amend, hired, required }
 import ./main { play }
 
 with scenarios, test_tabs
@@ -28,12 +28,12 @@ fn with_six_dates(admin: TestClient) -> Hand {
 }
 
 // The card's name, its date and its Undo, leaving out whatever is off the screen or under the bar.
-fn in_sight(tab: BrowserTab, name: Str) -> List<Text> {
+fn in_sight(tab: BrowserTab, name: Str, bottom: Int = height) -> List<Text> {
   parts = css("[aria-label={name}] :is(h3, .expiry .figure, .expiry input, .undo button)")
   (bar, texts) = (tab.bounding_box(css(".shell > header")), tab.texts(parts))
   var seen = List<Text>()
   for i, box in tab.bounding_boxes(parts) {
-    if box.y >= max(0.0, bar.y + bar.height) and box.y + box.height <= F64(height) {
+    if box.y >= max(0.0, bar.y + bar.height) and box.y + box.height <= F64(bottom) {
       seen.push(texts[i])
     }
   }
@@ -76,5 +76,21 @@ test "wherever a Save or an Undo sends a card, it stays in sight" {
     expect in_sight(tab, name) == [name, "16 Jul {year}", undo]
     tab.click("{undo}, for {name}")
     expect in_sight(tab, name) == [name, was]
+  })
+}
+
+test "a card that's taller than the screen shows its top" {
+  play(() => {
+    admin = signed_in("admin")
+    anil = with_six_dates(admin)
+    amend(admin, anil.papers().papers[0].certificate_id, (edit it) => {
+      it.advice = "WORDY ".repeat(50)
+    })
+
+    tab = anil.client.open_tab("/")
+    tab.resize(width, 400)
+    save(tab, "H2S", "2072-04-15")
+    tab.click("Undo: back to 15 Apr 2027, for H2S")
+    expect in_sight(tab, "H2S", bottom: 400) == ["H2S", "15 Apr 2027"]
   })
 }

@@ -20,10 +20,20 @@ pub fn urgency(paper: Paper, today: Day) -> Literal {
 
 pub view PaperCard(paper: Paper, worker: Papers) {
   live name = paper.certificate.name
+  live id: HtmlName = "paper-{paper.certificate_id}"
 
-  <article class="card paper tone-{urgency(paper, worker.today)}" aria-label={@name}>
+  // The cards go by their plans, so a new date can send this one anywhere on the page.
+  action follow_card() {
+    restart if running
+
+    await next_draw()
+    Window.scroll_into_view(@id)
+    Window.scroll_into_view("{@id}-name")  // in case the card is taller than the screen
+  }
+
+  <article id={@id} class="card paper tone-{urgency(paper, worker.today)}" aria-label={@name}>
     <header class="row">
-      <h3>{@name}</h3>
+      <h3 id="{@id}-name">{@name}</h3>
       <StatusBadge status={paper.declared?.status}/>
       if worker.may_review and paper.declared is some(declared) {
         if declared.earlier is some(decided) { <LastDecision decided={decided}/> }
@@ -44,7 +54,7 @@ pub view PaperCard(paper: Paper, worker: Papers) {
     <dl class="facts">
       <div class="expiry">
         <dt>"Valid through"</dt>
-        <Expiry paper={paper} today={worker.today} is_own={worker.is_own}/>
+        <Expiry paper={paper} today={worker.today} is_own={worker.is_own} on.saved={follow_card()}/>
       </div>
       <div class="uncovered">
         <dt>"First hitch that it won't cover"</dt>
@@ -126,11 +136,16 @@ view LastBreak(paper: Paper, today: Day) {
   if paper.crowding is some(crowding) { <dd>"{wording.crowding(crowding)}."</dd> }
 }
 
-view Expiry(paper: Paper, today: Day, is_own: Bool) {
+view Expiry(paper: Paper, today: Day, is_own: Bool, on.saved) {
   var is_editing = false
 
+  fn finish() {
+    @is_editing = false
+    on.saved()
+  }
+
   if is_own and (@is_editing or paper.declared is none) {
-    <dd><ExpiryForm paper={paper} on.close={@is_editing = false}/></dd>
+    <dd><ExpiryForm paper={paper} on.saved={finish()} on.cancel={@is_editing = false}/></dd>
   } else if paper.declared is some(declared) {
     <dd class="row">
       <span class="figure">{wording.date(declared.expires_on)}</span>
@@ -152,7 +167,7 @@ view Expiry(paper: Paper, today: Day, is_own: Bool) {
     <dd class="figure">"Not declared"</dd>
   }
   if paper.undo is some(offer) {
-    <UndoButton paper={paper} offer={offer} on.undo={@is_editing = false}/>
+    <UndoButton paper={paper} offer={offer} on.undo={finish()}/>
   }
 }
 
@@ -180,7 +195,7 @@ view UndoButton(paper: Paper, offer: Offer, on.undo) {
   }
 }
 
-view ExpiryForm(paper: Paper, on.close) {
+view ExpiryForm(paper: Paper, on.saved, on.cancel) {
   live name = paper.certificate.name
   var draft = Draft.of(paper.declared?.expires_on)
 
@@ -190,7 +205,7 @@ view ExpiryForm(paper: Paper, on.close) {
     key={paper.certificate_id}
     on.submit={
       await Server.declarations.declare(paper.certificate_id, form)
-      on.close()
+      on.saved()
     }
   >
     <div>
@@ -204,7 +219,7 @@ view ExpiryForm(paper: Paper, on.close) {
     </div>
     <button class="primary" aria-label="Save the date of {@name}">"Save"</button>
     if paper.declared is not none {
-      <button type="button" class="ghost" on.click={on.close()}>"Cancel"</button>
+      <button type="button" class="ghost" on.click={on.cancel()}>"Cancel"</button>
     }
     if paper.declared?.status is some(:verified) {
       <small class="muted">"A new date will have to be verified again."</small>
