@@ -54,6 +54,9 @@ None.
 - Only a coordinator changes a rotation or the list of certificates, or sends a reminder.
 - No date, booking or reminder is kept for a certificate that isn't on the list.
 
+### The page
+- One double click or double tap removes at most one row, in any list. Separate clicks, and keys however quick, each remove one.
+
 ## Other rules that a user would notice
 - Today is the date in Trinidad, wherever the server or the reader is.
 - There's one crew, and every coordinator looks after every worker.

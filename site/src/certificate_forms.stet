@@ -4,7 +4,7 @@ import icons { Icon }
 import widgets/dialog
 import ../../share/timetable { Weekday, max_published }
 import ../../src/certificates { Certificate, Listed }
-import ./layout { Field }
+import ./layout { Field, RemoveRowButton }
 
 pub view NewCertificate(on.close) {
   var draft = Draft<Certificate>.blank()
@@ -102,14 +102,13 @@ view StartDays(edit draft: Draft<Certificate>) {
           value={edit @draft.published[i]}
           required
         />
-        <button
-          type="button"
+        <RemoveRowButton
           class="ghost icon"
           aria-label="Remove published day {i + 1}"
-          on.click={_ = @draft.published.remove(i)}
+          on.remove={_ = @draft.published.remove(i)}
         >
           <Icon name={icons.x}/>
-        </button>
+        </RemoveRowButton>
       </div>
     }
     if @draft.published.size < max_published {

@@ -8,7 +8,7 @@ import ../../share/schedule { Rotation, Turn, max_turns }
 import ../../share/wording
 import ../../src/certificates
 import ../../src/crew { Hand }
-import ./layout { Field, Shell }
+import ./layout { Field, RemoveRowButton, Shell }
 import ./rotation_preview { Preview }
 
 const usual_turn = Turn { weeks_offshore: 2, weeks_ashore: 2 }
@@ -106,9 +106,9 @@ view RotationFields(edit draft: Draft<Rotation>, is_first: Bool) {
       </button>
     }
     if @draft.turns.size > 1 {
-      <button type="button" class="small ghost" on.click={_ = @draft.turns.pop()}>
+      <RemoveRowButton class="small ghost" on.remove={_ = @draft.turns.pop()}>
         "Remove the last"
-      </button>
+      </RemoveRowButton>
     }
   </div>
 }
