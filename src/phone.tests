@@ -2,7 +2,7 @@
 import test_tabs { BrowserTab, css }
 import server/scenarios { TestClient }
 import ./account { signed_in }
-import ./helpers { Hand, amend, hired, required }
+import ./helpers { Hand, amend, hired, required, send_back }
 import ./main { play }
 
 with scenarios, test_tabs
@@ -92,5 +92,40 @@ test "a card that's taller than the screen shows its top" {
     save(tab, "H2S", "2072-04-15")
     tab.click("Undo: back to 15 Apr 2027, for H2S")
     expect in_sight(tab, "H2S", bottom: 400) == ["H2S", "15 Apr 2027"]
+  })
+}
+
+// ## Long words
+
+const link =
+  "https://forms.example.com/d/e/1FAIpQLSdXk3v9QmT7bN2cR8wY5zL0aH4uJ6eP1sG3fK9xV7nB2mC8qA/viewform"
+
+// Checks that nothing lies beyond either side of the screen, or is cut off by what it's in.
+fn check_fits(tab: BrowserTab) {
+  expect not tab.overflows_horizontally(css("html, .card, dialog, button, tbody tr"))
+  boxes = tab.bounding_boxes(css("button, .button, .card, dialog, :is(.card, dialog, tbody) *"))
+  expect boxes.filter(it => it.x < 0.0 or it.x + it.width > F64(width)) == []
+}
+
+test "a long link, reason or name leaves all of the card on the screen" {
+  play(() => {
+    admin = signed_in("admin")
+    anil = hired(admin, "anil")
+    place = each("advice", "reason", "name")
+    name = if place == "name" { "W".repeat(80) } else { "H2S" }
+    id = required(admin, name, 3)
+    anil.declare(id, "2027-04-15")
+    if place == "advice" {
+      amend(admin, id, (edit it) => { it.advice = link })
+    }
+
+    if place == "reason" { send_back(admin, anil, id, link) }
+
+    tab = on_phone(anil.client, "/")
+    expect tab.has_text(css(".paper"), if place == "name" { name } else { link })
+    check_fits(tab)
+    tab.click("I've booked a course for {name}")
+    check_fits(tab)
+    check_fits(on_phone(admin, "/crew/{anil.id}"))
   })
 }
