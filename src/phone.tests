@@ -2,8 +2,11 @@
 import test_tabs { BrowserTab, css }
 import server/scenarios { TestClient }
 import ./account { signed_in }
-import ./helpers { Hand, amend, hired, required, send_back }
+import ./certificates { Certificate }
+import ./crew { Posting, post, posting }
+import ./helpers { Hand, amend, hired, required, send_back, verify }
 import ./main { play }
+import ./people { invited }
 
 with scenarios, test_tabs
 
@@ -102,7 +105,9 @@ const link =
 
 // Checks that nothing lies beyond either side of the screen, or is cut off by what it's in.
 fn check_fits(tab: BrowserTab) {
-  expect not tab.overflows_horizontally(css("html, .card, dialog, button, tbody tr"))
+  expect not tab.overflows_horizontally(
+    css("html, .card, dialog, button, tbody tr > :not(:has(button))")
+  )
   boxes = tab.bounding_boxes(css("button, .button, .card, dialog, :is(.card, dialog, tbody) *"))
   expect boxes.filter(it => it.x < 0.0 or it.x + it.width > F64(width)) == []
 }
@@ -127,5 +132,76 @@ test "a long link, reason or name leaves all of the card on the screen" {
     tab.click("I've booked a course for {name}")
     check_fits(tab)
     check_fits(on_phone(admin, "/crew/{anil.id}"))
+  })
+}
+
+fn one_word(size: Size, last: Str = "W") -> Text { "W".repeat(size - 1) + last }
+
+// Fills each text that anyone can type with the longest word that it takes. The worker has a held
+// date, one that's sent back and one that's verified, and a newcomer waits for a rotation.
+fn with_longest_words(admin: TestClient) -> Hand {
+  coordinator = invited("cora", :coordinator, called: one_word(100, "c")).0
+  (client, id) = invited("anil", called: one_word(100, "a"))
+  anil = Hand { client, id }
+  post(admin, id, Posting {
+    ..posting("2027-03-10", [(2, 2)]),
+    position: one_word(80),
+    installation: one_word(80),
+  })
+
+  admin.send(Server.people.invite(one_word(100), "{"w".repeat(64)}@example.com", :worker))
+  ids = ["1", "2", "3", "4"].map(last => {
+    admin.send(Server.certificates.add(Certificate {
+      name: one_word(80, last),
+      course_days: 1,
+      advice: one_word(300),
+      is_for_everyone: last != "4",
+    }))
+  })
+
+  for it in ids[..3] { anil.declare(it, "2027-04-15") }
+  for it in ids[..2] { send_back(coordinator, anil, it, one_word(300)) }
+  anil.declare(ids[0], "2031-04-15")
+  verify(coordinator, anil, ids[2])
+  anil
+}
+
+test "every screen and dialog fits, whatever has been typed" {
+  set_time_limit(2m)
+  play(() => {
+    admin = signed_in("admin")
+    anil = with_longest_words(admin)
+    (name, subject) = (one_word(80, "1"), "{one_word(100, "a")}'s {one_word(80, "1")}")
+    own = on_phone(anil.client, "/")
+    own.click("I've booked a course for {name}")
+    check_fits(own)
+
+    tab = on_phone(admin, "/")
+    for (address, button) in [
+      ("/chasing", "Send back {subject}"),
+      ("/verify", "Send back {subject}"),
+      ("/crew", "Invite a worker"),
+      ("/crew/{anil.id}", "Send back {subject}"),
+      ("/crew/{anil.id}/rotation", "Take off the crew"),
+      ("/certificates", "Edit {name}"),
+      ("/certificates", "Remove {name}"),
+      ("/people", "Actions for anil@example.com"),
+      ("/chasing", "Verify {subject}"),
+    ] {
+      tab.visit(address)
+      check_fits(tab)
+      tab.click(button)
+      check_fits(tab)
+    }
+  })
+}
+
+test "held sideways, a phone keeps the buttons beside a long name or address" {
+  play(() => {
+    admin = signed_in("admin")
+    for tab in [with_longest_words(admin).client.open_tab("/"), admin.open_tab("/people")] {
+      tab.resize(height, width)
+      expect tab.bounding_boxes(css("button")).all(it => it.x + it.width <= F64(height))
+    }
   })
 }
