@@ -56,6 +56,7 @@ None.
 
 ### The page
 - One double click or double tap removes at most one row, in any list. Separate clicks, and keys however quick, each remove one.
+- Nothing that anyone types pushes part of a card, a dialog or a button off a phone's screen. A long link wraps, and stays whole.
 
 ## Other rules that a user would notice
 - Today is the date in Trinidad, wherever the server or the reader is.

@@ -96,7 +96,7 @@ These hold whenever the request is accepted:
 - That a valid request is accepted, and the other refusals, such as for courses or one-off changes that overlap, and a certificate's name that's taken.
 - That a changed rotation has to be called new or a correction, and that those which it overtakes are deleted.
 - Adding and removing one-off changes, editing certificates and when their courses run, leaving the crew, accounts and roles.
-- The order in which a worker's certificates take their turns, and so which gives way to which.
+- The order in which a worker's certificates take their turns, and so which gives way to which, apart from those that choose last.
 - Which reason is given for a booking that's neither in time nor over: too late, offshore, or overlapping another course.
 - That noting or removing a course leaves the worker's own dates alone.
 - That a worker's papers show the Undo that's saved, that nobody else is sent it, and that no two changes have the same id.
@@ -104,10 +104,11 @@ These hold whenever the request is accepted:
 - The timeline's hitches, the order of a worker's own papers, the names on each list, and that no line comes twice.
 - That every other route keeps users apart, and that a worker is refused by those for coordinators.
 - What happens with lost replies, restarts and people acting at once.
-- Reminders and other mail, including whom they go to, and everything that the page shows.
+- Reminders and other mail, including whom they go to and noticing that one has failed, and everything that the page shows.
+- That a double click or tap removes one row, that a saved card stays in sight, and that long words fit a phone's screen. Those are tested in Chromium alone.
 - That the chasing list for a crew of 400 with 12 certificates each comes within a second, on the built server. Only one of that crew has declared dates.
 
-A certificate's plan, a worker's whole plan, the hitches after a run of rotations, and Undo after a run of changes, are also compared with slow, plain models.
+A certificate's plan, a worker's whole plan, the hitches after a run of rotations, Undo after a run of changes, and a reminder through a run of mail faults, are also compared with slow, plain models.
 
 ## The code
 - share/ has the calendar and the planning, as pure functions. share/schedule.stet says where a worker is, and share/timetable.stet when a course runs. share/renewal.stet plans one certificate alone, and share/itinerary.stet has them take turns.

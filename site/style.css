@@ -3,6 +3,10 @@
 /* The blue of deep water. Amber and red are kept for what needs attention. */
 @palette { color: #0b5c8a; gray: cool }
 
+/* A link or a name may be longer than the screen is wide. The bar has just one line. */
+body { overflow-wrap: anywhere }
+.shell > header { overflow-wrap: normal }
+
 .error-page { max-width: 40rem; margin: 2rem auto; padding-inline: 1rem }
 .short-form { max-width: 32rem }
 
@@ -15,6 +19,7 @@
 fieldset[name=code] { display: contents }
 
 .account-link { display: flex; align-items: center; gap: 0.5rem; color: inherit; text-decoration: none }
+.account-link .wide-only { max-width: 12rem; overflow: hidden; text-overflow: ellipsis; white-space: nowrap }
 .hint { display: block; margin-top: 0.3rem; color: var(--muted-foreground) }
 .two-lines { display: grid; line-height: 1.35 }
 .two-lines small:not(.danger, .warning, .success) { color: var(--muted-foreground); font-weight: 400 }

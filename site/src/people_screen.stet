@@ -30,7 +30,7 @@ view PeopleScreen() at "/people" in Shell {
   live me = await Server.account.me()
   live columns = [
     data_table.column("name", "Name", cell_class: "wrap"),
-    data_table.column("email", "Email"),
+    data_table.column("email", "Email", cell_class: "wrap"),
     data_table.column("role", "Role", filter: true),
     data_table.column("status", "Account", filter: true),
     data_table.actions_column("Actions"),
