@@ -63,7 +63,11 @@ pub view PaperCard(paper: Paper, worker: Papers) {
       </div>
       <div class="renewal">
         if paper.booked?.outlook is some(:over) {
-          <dt><strong>if worker.is_own { "If you didn't pass" } else { "If they didn't pass" }</strong></dt>
+          <dt>
+            <strong>
+              if worker.is_own { "If you didn't pass" } else { "If they didn't pass" }
+            </strong>
+          </dt>
         }
         <dt>"Last break to renew"</dt>
         <LastBreak paper={paper} today={worker.today}/>
