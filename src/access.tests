@@ -5,12 +5,11 @@ import server/two_worlds
 import ../share/days { date }
 import ../share/schedule { change }
 import ./account { joined, signed_in }
-import ./bookings { book_for }
 import ./certificates { Certificate }
 import ./changes
-import ./crew { Posting, post, posting }
+import ./crew { Posting }
 import ./declarations
-import ./helpers { Hand, hired, required, send_back }
+import ./helpers { Hand, hired, post, posting, required, send_back }
 import ./main { play }
 import ./papers
 import ./people { invited }
@@ -48,12 +47,12 @@ test "no other worker can tell what was declared, verified or booked" with scena
     admin = signed_in("admin")
     (ann, bo, bosiet) = (hired(admin, "ann"), hired(admin, "bo"), required(admin, "BOSIET", 3))
     _ = worlds.secretly(owner: ann.client, outsiders: [bo.client, anonymous()], () => {
-      book_for(ann, bosiet, "2027-03-02")
+      ann.book(bosiet, "2027-03-02")
       ann.declare(bosiet, "2028-01-01")
       admin.post_call(Server.declarations.verify(Seen.of(ann.declared(bosiet))))
     })
 
-    book_for(bo, bosiet, "2027-03-02")
+    bo.book(bosiet, "2027-03-02")
     bo.declare(bosiet, "2028-01-01")
     try_coordinators_calls([bo.client, anonymous()], ann.id)
   })
@@ -75,7 +74,7 @@ test "no other worker can tell that a waiting date was sent back, or why" with s
       )
     })
 
-    book_for(bo, h2s, "2027-03-02")
+    bo.book(h2s, "2027-03-02")
     bo.declare(h2s, "2028-01-01")
     try_coordinators_calls([bo.client, anonymous()], ann.id)
   })
@@ -131,7 +130,7 @@ fn set_up_users(name: Str) -> Customer {
   client = signed_in(name)
   own = client.send(Server.papers.mine()) else panic("`play_with_crew` hired them")
   (hand, ticket_id) = (Hand { client, id: own.worker_id }, own.posting.extra_certificates[0])
-  book_for(hand, ticket_id, "2027-03-02")
+  hand.book(ticket_id, "2027-03-02")
   hand.declare(ticket_id, "2028-01-01")
   declared = Seen.of(hand.declared(ticket_id))
   hand.declare(ticket_id, "2082-01-01")

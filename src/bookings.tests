@@ -5,16 +5,12 @@ import ../share/days { date, span }
 import ../share/schedule { change }
 import ./account { joined, signed_in }
 import ./certificates { Certificate }
-import ./crew { Posting, post, posting }
-import ./helpers { Hand, amend, hired, required }
+import ./crew { Posting }
+import ./helpers { Hand, amend, hired, post, posting, required }
 import ./main { play }
 import ./changes
 
 with scenarios
-
-pub fn book_for(hand: Hand, certificate_id: Str, starts_on: Str) {
-  hand.client.send(Server.bookings.book(certificate_id, date(starts_on)))
-}
 
 test "a worker notes a course, and the chasing list follows it" with test_tabs {
   play(() => {
@@ -48,15 +44,15 @@ test "a booking is refused in the past, on another course's days, twice, or off 
     admin = signed_in("admin")
     (ann, bosiet, medical) =
       (hired(admin, "ann"), required(admin, "BOSIET", 3), required(admin, "Medical", 1))
-    expect book_for(ann, bosiet, "2027-02-28") fails e and e.message == "That day has passed."
-    book_for(ann, bosiet, "2027-03-01")
-    expect book_for(ann, bosiet, "2027-03-05") fails e and e.message.contains("already noted")
-    expect book_for(ann, medical, "2027-03-03") fails e
+    expect ann.book(bosiet, "2027-02-28") fails e and e.message == "That day has passed."
+    ann.book(bosiet, "2027-03-01")
+    expect ann.book(bosiet, "2027-03-05") fails e and e.message.contains("already noted")
+    expect ann.book(medical, "2027-03-03") fails e
       and e.message == "You have another course on 1–3 Mar 2027."
-    expect book_for(Hand { client: joined("mal"), id: "" }, medical, "2027-03-04") fails e
+    expect Hand { client: joined("mal"), id: "" }.book(medical, "2027-03-04") fails e
       and e.kind is :forbidden
 
-    book_for(ann, medical, "2027-03-24")
+    ann.book(medical, "2027-03-24")
     expect ann.paper(medical).booked?.outlook is some(:too_late)
     out_of_date = Seen.of(span("2027-03-04", "2027-03-04"))
     expect ann.client.send(Server.bookings.cancel(medical, out_of_date)) fails e
@@ -69,10 +65,10 @@ test "a course can't run into a later one, but can end the day before" {
     admin = signed_in("admin")
     (ann, bosiet, medical) =
       (hired(admin, "ann"), required(admin, "BOSIET", 3), required(admin, "Medical", 1))
-    book_for(ann, medical, "2027-03-05")
-    expect book_for(ann, bosiet, each("2027-03-03", "2027-03-04")) fails e
+    ann.book(medical, "2027-03-05")
+    expect ann.book(bosiet, each("2027-03-03", "2027-03-04")) fails e
       and e.message == "You have another course on 5 Mar 2027."
-    book_for(ann, bosiet, "2027-03-02")
+    ann.book(bosiet, "2027-03-02")
   })
 }
 
@@ -81,8 +77,8 @@ test "courses that overlap once one is lengthened aren't in time" with test_tabs
     admin = signed_in("admin")
     (ann, bosiet, medical) =
       (hired(admin, "ann"), required(admin, "BOSIET", 3), required(admin, "Medical", 1))
-    book_for(ann, bosiet, "2027-03-02")
-    book_for(ann, medical, "2027-03-05")
+    ann.book(bosiet, "2027-03-02")
+    ann.book(medical, "2027-03-05")
     amend(admin, bosiet, (edit it) => { it.course_days = 4 })
     tab = ann.client.open_tab("/")
     expect tab.texts(css(".status")) == List.filled(2, Text("Overlaps another course"))
@@ -100,9 +96,9 @@ test "a course isn't in time if its days were taken while it wasn't needed" {
     rigger = posting("2027-03-10", [(2, 2)])
     operator = Posting { ..rigger, extra_certificates: [copy crane] }
     post(admin, ann.id, operator)
-    book_for(ann, crane, "2027-03-02")
+    ann.book(crane, "2027-03-02")
     post(admin, ann.id, rigger)
-    book_for(ann, medical, "2027-03-02")
+    ann.book(medical, "2027-03-02")
     expect ann.paper(medical).booked?.outlook is some(:in_time)
     post(admin, ann.id, operator)
     expect not ann.papers().papers.any(it => it.booked?.outlook is some(:in_time))
@@ -127,7 +123,7 @@ test "a booking lasts until a new date is declared after the course has begun" {
   play(() => {
     admin = signed_in("admin")
     (ann, bosiet) = (hired(admin, "ann"), required(admin, "BOSIET", 3))
-    book_for(ann, bosiet, "2027-03-02")
+    ann.book(bosiet, "2027-03-02")
     ann.declare(bosiet, "2027-03-15")
     wait(72h)
     expect ann.paper(bosiet).booked?.outlook is some(:in_time)
@@ -143,7 +139,7 @@ test "a new date clears a booking on the course's first day, and not on the day 
   play(() => {
     admin = signed_in("admin")
     (ann, bosiet) = (hired(admin, "ann"), required(admin, "BOSIET", 3))
-    book_for(ann, bosiet, "2027-03-02")
+    ann.book(bosiet, "2027-03-02")
     ann.declare(bosiet, "2027-03-15")
     expect ann.paper(bosiet).booked is not none
     wait(24h)
@@ -158,7 +154,7 @@ test "entering the date that's running out doesn't cost a worker the course that
 
     // She's offshore from 4 to 17 March.
     (ann, bosiet) = (hired(admin, "ann", "2027-03-04"), required(admin, "BOSIET", 3))
-    book_for(ann, bosiet, "2027-03-01")
+    ann.book(bosiet, "2027-03-01")
     wait(24h)
     ann.declare(bosiet, each("2027-02-20", "2027-03-16"))
     expect ann.paper(bosiet).booked?.outlook is some(:in_time)
@@ -171,7 +167,7 @@ test "someone on the last course that fits isn't told that they're too late" wit
   play(() => {
     admin = signed_in("admin")
     (ann, bosiet) = (hired(admin, "ann", "2027-03-04"), required(admin, "BOSIET", 3))
-    book_for(ann, bosiet, "2027-03-01")
+    ann.book(bosiet, "2027-03-01")
     wait(24h)
     expect ann.client.open_tab("/").texts(css(".renewal dd")) == ["On the course now"]
     office = admin.open_tab("/chasing")

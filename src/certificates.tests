@@ -2,9 +2,8 @@ import test_tabs { css }
 import server/scenarios { kill, start, stored_rows }
 import ../share/days { date, span }
 import ./account { joined, signed_in }
-import ./bookings { book_for }
-import ./crew { Posting, post, posting }
-import ./helpers { amend, hired, required, verify }
+import ./crew { Posting }
+import ./helpers { amend, hired, post, posting, required, verify }
 import ./main { play }
 import ./reminders
 import ./people
@@ -91,7 +90,7 @@ test "a certificate for chosen workers is theirs alone, until it's removed" with
     id = admin.send(Server.certificates.add(crane))
     post(admin, ann.id, Posting { ..posting("2027-03-10", [(2, 2)]), extra_certificates: [id] })
     ann.declare(id, "2027-04-19")
-    book_for(ann, id, "2027-03-02")
+    ann.book(id, "2027-03-02")
     expect ann.papers().papers.size == 1 and bo.papers().papers.is_empty()
 
     tab = admin.open_tab("/certificates")
@@ -112,7 +111,7 @@ test "removing a certificate deletes its dates, bookings and reminders, and no o
     for hand in [copy ann, copy leaver] {
       for (id, starts_on) in [(copy bosiet, "2027-03-02"), (copy medical, "2027-03-08")] {
         hand.declare(id, "2027-04-19")
-        book_for(hand, id, starts_on)
+        hand.book(id, starts_on)
         admin.send(Server.reminders.send(hand.id, id))
       }
     }

@@ -4,8 +4,7 @@ import server/scenarios { wait }
 import ../share/days { span }
 import ../share/schedule { change }
 import ./account { signed_in }
-import ./crew { post, posting }
-import ./helpers { hired, required }
+import ./helpers { hired, post, posting, required }
 import ./main { play }
 
 with scenarios

@@ -3,11 +3,10 @@ import server/scenarios { TestClient, becomes_true, kill, start, wait }
 import ../share/days
 import ../share/wording
 import ./account { signed_in }
-import ./bookings { book_for }
-import ./crew { post, posting }
-import ./helpers { Hand, amend, held, hired, required, send_back, verify }
+import ./helpers { Hand, amend, hired, post, posting, required, send_back, verified_to, verify }
 import ./main { play }
 import ./people { invited }
+import ./bookings
 
 with scenarios
 
@@ -221,7 +220,7 @@ test "a held line judges a booking by the hitch that's really at risk" with test
     anil.declare(h2s, "2031-04-15")
     (starts_on, outlook, in_time) =
       each(("2027-04-04", "Booked in time", "1"), ("2027-04-21", "Booked, but too late", "0"))
-    book_for(anil, h2s, starts_on)
+    anil.book(h2s, starts_on)
     tab = admin.open_tab("/chasing")
     expect tab.texts(css(".follow-up :is(.status, button)")) == [outlook, "Verify", "Send back"]
     expect tab.texts(css(".stats dd"))[3] == in_time
@@ -294,7 +293,7 @@ test "a renewal that's due alone stays listed, whatever else is declared or book
     admin = signed_in("admin")
     anil = hired(admin, "anil")
     (h2s, rigging) =
-      (held(admin, anil, "H2S", 3, "2027-04-15"), required(admin, "Rigging", rigging_days))
+      (verified_to(admin, anil, "H2S", 3, "2027-04-15"), required(admin, "Rigging", rigging_days))
     amend(admin, h2s, (edit it) => { (it.weekdays, it.paperwork_days) = ([:monday], 6) })
     for move in moves {
       match move {

@@ -5,10 +5,9 @@ import ../share/days
 import ../share/schedule { change, rotation }
 import ../share/wording
 import ./account { signed_in }
-import ./bookings { book_for }
 import ./certificates { Certificate }
 import ./changes
-import ./helpers { hired, required, verify }
+import ./helpers { hired, post, posting, required, verify }
 import ./main { play }
 import ./people { invited }
 import ./overview
@@ -17,16 +16,6 @@ import ./papers
 import ./chasing
 
 with scenarios
-
-// Each pair is the weeks offshore and then ashore.
-pub fn posting(starts_on: Str, weeks: [(Int, Int)]) -> Posting {
-  Posting { position: "Rigger", installation: "Cassia B", rotation: rotation(starts_on, weeks) }
-}
-
-pub fn post(coordinator: TestClient, id: Str, posting: Posting, revision: Revision? = none) {
-  was = coordinator.send(Server.crew.one(id)).posting
-  _ = coordinator.send(Server.crew.save(id, Edit.of(was, some(posting)), revision))
-}
 
 test "a coordinator enters an uneven rotation, and sees its hitches first" with test_tabs {
   play(() => {
@@ -135,7 +124,7 @@ test "a worker who leaves isn't chased, and finds their papers as they were if t
     (ann, bosiet) = (hired(admin, "ann"), required(admin, "BOSIET", 3))
     ann.declare(bosiet, "2027-04-19")
     verify(admin, ann, bosiet)
-    book_for(ann, bosiet, "2027-03-02")
+    ann.book(bosiet, "2027-03-02")
     admin.send(Server.reminders.send(ann.id, bosiet))
     before = admin.send(Server.papers.of_worker(ann.id))
     is_disabled = each(true, false)
@@ -191,7 +180,7 @@ test "next season's rotation leaves this season's hitches, and the course before
       == ["10–23 Mar 2027", "7–20 Apr 2027", "5 May – 8 Jun 2027", "30 Jun – 20 Jul 2027"]
     expect anil.papers().readiness is :ready
     expect advice(anil, h2s) == ["7–20 Apr 2027", "24 Mar – 6 Apr 2027", "4–6 Apr 2027"]
-    expect book_for(anil, h2s, "2027-05-16") fails e
+    expect anil.book(h2s, "2027-05-16") fails e
       and e.message == "You're offshore for some or all of 16–18 May 2027."
   })
 }

@@ -3,8 +3,7 @@ import server/scenarios { kill, start }
 import ../share/days { date }
 import ./account { joined, signed_in }
 import ./certificates { Certificate }
-import ./crew { post, posting }
-import ./helpers { Hand, hired, required, verify }
+import ./helpers { Hand, hired, post, posting, required, verify }
 import ./main { play }
 import ./people { invited }
 

@@ -4,7 +4,7 @@ import server/scenarios { TestClient, wait }
 import ../share/days { date }
 import ../share/schedule { change }
 import ./account { signed_in }
-import ./helpers { amend, held, hired, required, suggested }
+import ./helpers { amend, hired, required, suggested, verified_to }
 import ./main { play }
 import ./people { invited }
 import ./certificates
@@ -50,7 +50,7 @@ test "a double click removes one published day" {
   play(() => {
     admin = signed_in("admin")
     anil = hired(admin, "anil")
-    tab = edit_rigging(admin, held(admin, anil, "Rigging", 3, "2027-03-15"))
+    tab = edit_rigging(admin, verified_to(admin, anil, "Rigging", 3, "2027-03-15"))
     click_twice(tab, "Remove published day 1", each(80ms, 200ms))
     tab.click("Save")
     expect published(admin) == ["2027-03-05", "2027-04-02", "2027-04-30"]

@@ -2,14 +2,19 @@
 import calls { Edit, Seen }
 import server/scenarios { TestClient }
 import ../share/days { date }
+import ../share/revision { Revision }
+import ../share/schedule { rotation }
 import ../share/wording
+import ./bookings
 import ./certificates { Certificate }
-import ./crew { post, posting }
+import ./crew { Posting }
 import ./declarations { Declared, Offer }
 import ./papers { Paper, Papers }
 import ./people { invited }
 
 pub data Hand { client: TestClient, id: Text }
+
+// ## The crew and its certificates
 
 // By default they're offshore 10 to 23 March, 7 to 20 April, 5 to 18 May and so on.
 pub fn hired(
@@ -21,6 +26,16 @@ pub fn hired(
   (client, id) = invited(name)
   post(coordinator, id, posting(starts_on, weeks))
   Hand { client, id }
+}
+
+// Each pair is the weeks offshore and then ashore.
+pub fn posting(starts_on: Str, weeks: [(Int, Int)]) -> Posting {
+  Posting { position: "Rigger", installation: "Cassia B", rotation: rotation(starts_on, weeks) }
+}
+
+pub fn post(coordinator: TestClient, id: Str, posting: Posting, revision: Revision? = none) {
+  was = coordinator.send(Server.crew.one(id)).posting
+  _ = coordinator.send(Server.crew.save(id, Edit.of(was, some(posting)), revision))
 }
 
 pub fn required(coordinator: TestClient, name: Str, course_days: Int) -> Text {
@@ -36,7 +51,7 @@ pub fn amend(coordinator: TestClient, certificate_id: Str, change: fn(edit Certi
 }
 
 // Lists a certificate, for which the worker then has this date verified.
-pub fn held(
+pub fn verified_to(
   coordinator: TestClient,
   hand: Hand,
   name: Str,
@@ -48,6 +63,8 @@ pub fn held(
   verify(coordinator, hand, id)
   id
 }
+
+// ## A worker's papers
 
 pub fn Hand.papers(self) -> Papers {
   @client.send(Server.papers.mine()) else panic("they're on the crew")
@@ -82,6 +99,17 @@ pub fn Hand.offer(self, certificate_id: Str) -> Seen<Offer> {
 pub fn Hand.undo(self, certificate_id: Str) {
   @client.send(Server.declarations.undo(certificate_id, @offer(certificate_id)))
 }
+
+pub fn Hand.book(self, certificate_id: Str, starts_on: Str) {
+  @client.send(Server.bookings.book(certificate_id, date(starts_on)))
+}
+
+pub fn Hand.cancel(self, certificate_id: Str) {
+  booked = @paper(certificate_id).booked else panic("they've booked it")
+  @client.send(Server.bookings.cancel(certificate_id, Seen.of(booked.course)))
+}
+
+// ## What a coordinator does
 
 pub fn verify(coordinator: TestClient, hand: Hand, certificate_id: Str) {
   coordinator.send(Server.declarations.verify(Seen.of(hand.declared(certificate_id))))

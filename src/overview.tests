@@ -2,10 +2,8 @@ import calls { Seen }
 import test_tabs { css }
 import server/scenarios { TestClient, becomes_true, kill, start }
 import ./account { joined, signed_in }
-import ./bookings { book_for }
-import ./crew { post, posting }
 import ./declarations
-import ./helpers { Hand, hired, required, send_back, verify }
+import ./helpers { Hand, hired, post, posting, required, send_back, verify }
 import ./main { play }
 import ./people { invited }
 
@@ -47,7 +45,7 @@ test "a date waits to be verified even if its course is booked" with test_tabs {
     admin = signed_in("admin")
     (anil, h2s) = (hired(admin, "anil"), required(admin, "H2S", 3))
     anil.declare(h2s, "2027-04-15")
-    book_for(anil, h2s, "2027-04-04")
+    anil.book(h2s, "2027-04-04")
     expect admin.open_tab("/verify").texts(css("tbody :is(.name, strong)"))
       == ["anil", "15 Apr 2027"]
   })

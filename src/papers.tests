@@ -1,12 +1,9 @@
-import calls { Seen }
 import test_tabs { css, role }
 import server/scenarios { becomes_true, wait }
 import ../share/days { span }
 import ../share/wording
 import ./account { joined, signed_in }
-import ./bookings { book_for }
-import ./crew { post, posting }
-import ./helpers { held, hired, required, send_back, suggested, verify }
+import ./helpers { hired, post, posting, required, send_back, suggested, verified_to, verify }
 import ./main { play }
 
 with scenarios
@@ -57,7 +54,7 @@ test "a date that's sent back counts as none until it's saved again" {
     (ann, bosiet) = (hired(admin, "ann"), required(admin, "BOSIET", 3))
     ann.declare(bosiet, "2030-01-01")
     verify(admin, ann, bosiet)
-    admin.send(Server.declarations.send_back(Seen.of(ann.declared(bosiet)), "Wrong year"))
+    send_back(admin, ann, bosiet, "Wrong year")
     expect ann.papers().readiness is :not_ready
     expect ann.paper(bosiet).plan.hitch == span("2027-03-10", "2027-03-23")
     ann.declare(bosiet, "2030-01-01")
@@ -124,7 +121,7 @@ test "a coordinator sees the last decision beside Verify on a worker's papers" w
   play(() => {
     admin = signed_in("admin")
     anil = hired(admin, "anil")
-    rigging = held(admin, anil, "Rigging", 10, "2027-04-15")
+    rigging = verified_to(admin, anil, "Rigging", 10, "2027-04-15")
     anil.declare(rigging, "2031-04-15")
     (tab, beside) = (admin.open_tab("/crew/{anil.id}"), css(".paper header :is(.decided, button)"))
     expect tab.texts(beside) == ["15 Apr 2027 was verified", "Verify", "Send back"]
@@ -282,7 +279,7 @@ test "nothing about a worker's papers is told only to a mouse" with test_tabs {
     admin = signed_in("admin")
     (ann, bosiet) = (hired(admin, "ann"), required(admin, "BOSIET", 3))
     ann.declare(bosiet, "2027-04-19")
-    book_for(ann, bosiet, "2027-03-02")
+    ann.book(bosiet, "2027-03-02")
 
     // The cards write out what these bars stand for.
     repeated = ".last-break, .missed, .cover"
@@ -304,8 +301,8 @@ test "courses share a break while they fit, and a booking elsewhere makes room" 
       == ["H2S 9 Mar 2027", "BOSIET 24–26 Mar 2027", "Crane 27 Mar – 6 Apr 2027"]
 
     // The first of these is in an earlier break, and the second still takes days from this one.
-    book_for(ann, h2s, "2027-03-02")
-    book_for(ann, crane, "2027-03-24")
+    ann.book(h2s, "2027-03-02")
+    ann.book(crane, "2027-03-24")
     expect suggested(ann) == ["BOSIET 4–6 Apr 2027"]
     expect ann.client.open_tab("/")
       .is_visible("Next to renew: BOSIET, by the break of 24 Mar – 6 Apr 2027")
@@ -318,12 +315,12 @@ test "a course fits a break only in the days that bookings leave free" {
     ann = hired(admin, "ann")
     (bosiet, crane) = (required(admin, "BOSIET", 3), required(admin, "Crane", 5))
     for id in [copy bosiet, copy crane] { ann.declare(id, "2027-03-15") }
-    book_for(ann, bosiet, "2027-03-04")
+    ann.book(bosiet, "2027-03-04")
     expect suggested(ann) == ["Crane 24–28 Mar 2027"]
 
     // Only the last day of this one is left.
-    ann.client.send(Server.bookings.cancel(bosiet, Seen.of(span("2027-03-04", "2027-03-06"))))
-    book_for(ann, crane, "2027-03-01")
+    ann.cancel(bosiet)
+    ann.book(crane, "2027-03-01")
     wait(96h)
     expect suggested(ann) == ["BOSIET 7–9 Mar 2027"]
   })
@@ -335,7 +332,7 @@ test "a course that's too late for its own hitch still takes days from a break" 
     (ann, crane) = (hired(admin, "ann", "2027-02-24"), required(admin, "Crane", 12))
     ann.declare(crane, "2027-03-05")
     ann.declare(required(admin, "BOSIET", 3), "2027-03-30")
-    book_for(ann, crane, "2027-03-10")
+    ann.book(crane, "2027-03-10")
     expect suggested(ann) == ["Crane 10–21 Mar 2027", "BOSIET 7–9 Apr 2027"]
   })
 }

@@ -3,8 +3,8 @@ import test_tabs { BrowserTab, css }
 import server/scenarios { TestClient }
 import ./account { signed_in }
 import ./certificates { Certificate }
-import ./crew { Posting, post, posting }
-import ./helpers { Hand, amend, hired, required, send_back, verify }
+import ./crew { Posting }
+import ./helpers { Hand, amend, hired, post, posting, required, send_back, verify }
 import ./main { play }
 import ./people { invited }
 

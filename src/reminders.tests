@@ -6,12 +6,10 @@ import server/scenarios {
 }
 import ../share/days { day }
 import ./account { signed_in }
-import ./crew { post, posting }
-import ./helpers { hired, required, verify }
+import ./helpers { hired, post, posting, required, send_back, verify }
 import ./main { play }
 import ./papers { Paper }
 import ./people { invited }
-import ./declarations
 
 with scenarios
 
@@ -72,7 +70,7 @@ test "a reminder goes to one worker about one certificate, once a day even if it
     (ann, bo) = (hired(admin, "ann"), hired(admin, "bo"))
     (bosiet, medical) = (required(admin, "BOSIET", 3), required(admin, "Medical", 1))
     bo.declare(medical, "2028-01-01")
-    admin.send(Server.declarations.send_back(Seen.of(bo.declared(medical)), "Wrong year"))
+    send_back(admin, bo, medical, "Wrong year")
     since = checkpoint()
     admin.send(Server.reminders.send(bo.id, medical))
     expect admin.send(Server.reminders.send(bo.id, medical)) fails e
@@ -93,7 +91,7 @@ test "asking for a date doesn't count as a reminder once that date is sent back"
     (ann, bosiet) = (hired(admin, "ann"), required(admin, "BOSIET", 3))
     admin.send(Server.reminders.send(ann.id, bosiet))
     ann.declare(bosiet, "2030-03-15")
-    admin.send(Server.declarations.send_back(Seen.of(ann.declared(bosiet)), "Wrong year"))
+    send_back(admin, ann, bosiet, "Wrong year")
     expect ann.paper(bosiet).reminded_on is none
     admin.send(Server.reminders.send(ann.id, bosiet))
   })
@@ -159,8 +157,8 @@ test "a worker is shown as reminded only of what they have to do now" (steps: [S
           to_do = "renew by {shown.expires_on}"
           (accepted, is_held) = ("{shown.expires_on}", false)
         }
-        :send_back => if declared is some(shown) {
-          admin.send(Server.declarations.send_back(Seen.of(shown), "Mistake {i}"))
+        :send_back => if declared is not none {
+          send_back(admin, ann, bosiet, "Mistake {i}")
           to_do = "mend mistake {i}"
           (accepted, is_held) = ("", false)
         }

@@ -5,8 +5,7 @@ import server/scenarios { TestClient, checkpoint, kill, last_as_reply, start, wa
 import ../share/days { date, span }
 import ../share/schedule { change }
 import ./account { signed_in }
-import ./bookings { book_for }
-import ./helpers { Hand, amend, courses_in, held, hired, required, suggested, verify }
+import ./helpers { Hand, amend, courses_in, hired, required, suggested, verified_to, verify }
 import ./main { play }
 import ./changes
 import ./chasing
@@ -21,11 +20,6 @@ fn cards(hand: Hand) -> List<Text> { read(hand.client, "/", ".renewal dd") }
 fn lines(admin: TestClient) -> List<Text> { read(admin, "/chasing", ".due > *") }
 
 fn booking(hand: Hand) -> List<Text> { read(hand.client, "/", ".card-footer > :is(span, small)") }
-
-fn cancel(hand: Hand, certificate_id: Str) {
-  booked = hand.paper(certificate_id).booked else panic("they've booked it")
-  hand.client.send(Server.bookings.cancel(certificate_id, Seen.of(booked.course)))
-}
 
 fn read(client: TestClient, address: Str, selector: Str) -> List<Text> {
   tab = client.open_tab(address)
@@ -45,7 +39,7 @@ test "a course starts on its weekday, and leaves time for the paperwork" with te
   play(() => {
     admin = signed_in("admin")
     anil = hired(admin, "anil")
-    h2s = held(admin, anil, "H2S", 3, "2027-04-15")
+    h2s = verified_to(admin, anil, "H2S", 3, "2027-04-15")
     amend(admin, h2s, (edit it) => { it.weekdays = [:monday] })
     expect cards(anil) == ["24 Mar – 6 Apr 2027", "Take the 3-day course on 29–31 Mar 2027."]
     amend(admin, h2s, (edit it) => { it.paperwork_days = 6 })
@@ -65,7 +59,7 @@ test "published days come first, and a later course is said not to be published"
   play(() => {
     admin = signed_in("admin")
     anil = hired(admin, "anil")
-    h2s = held(admin, anil, "H2S", 3, "2027-04-15")
+    h2s = verified_to(admin, anil, "H2S", 3, "2027-04-15")
     amend(admin, h2s, (edit it) => {
       it.weekdays = [:monday]
       it.published = [date("2027-03-03"), date("2027-03-22"), date("2027-04-22")]
@@ -89,7 +83,7 @@ test "a worker whose breaks all miss the course is told so, and is chased" with 
   play(() => {
     admin = signed_in("admin")
     keston = hired(admin, "keston", "2027-03-03", [(3, 1)])
-    well_control = held(admin, keston, "Well Control", 5, "2027-04-30")
+    well_control = verified_to(admin, keston, "Well Control", 5, "2027-04-30")
     amend(admin, well_control, (edit it) => { it.weekdays = [:monday] })
     expect cards(keston) == ["None left in time", "No course fits any break."]
     expect read(admin, "/chasing?within=month", ".due > *")
@@ -103,7 +97,7 @@ test "a course whose paperwork comes too late isn't said to be after the hitch" 
   play(() => {
     admin = signed_in("admin")
     anil = hired(admin, "anil")
-    h2s = held(admin, anil, "H2S", 3, "2027-03-15")
+    h2s = verified_to(admin, anil, "H2S", 3, "2027-03-15")
     amend(admin, h2s, (edit it) => { it.paperwork_days = 10 })
     expect cards(anil) == [
       "None left in time",
@@ -121,12 +115,12 @@ test "a booking is in time only if its paperwork days are, and lasts through the
   play(() => {
     admin = signed_in("admin")
     anil = hired(admin, "anil")
-    h2s = held(admin, anil, "H2S", 3, "2027-03-15")
+    h2s = verified_to(admin, anil, "H2S", 3, "2027-03-15")
     amend(admin, h2s, (edit it) => { (it.weekdays, it.paperwork_days) = ([:monday], 5) })
     expect cards(anil) == ["1–9 Mar 2027", "Take the 3-day course on 1–3 Mar 2027."]
 
     wait(24h)
-    book_for(anil, h2s, "2027-03-03")
+    anil.book(h2s, "2027-03-03")
     expect cards(anil) == [
       "None left in time",
       "The first 3-day course that fits is 29–31 Mar 2027, after that hitch.",
@@ -141,8 +135,8 @@ test "a booking is in time only if its paperwork days are, and lasts through the
     expect booking(anil) == too_late
     expect read(admin, "/chasing", ".follow-up > :is(span, small)") == too_late
 
-    cancel(anil, h2s)
-    book_for(anil, h2s, "2027-03-02")
+    anil.cancel(h2s)
+    anil.book(h2s, "2027-03-02")
     expect cards(anil) == ["On the course now"]
     expect reminder(admin, anil, h2s).contains("you've booked for 2–4 Mar 2027 is in time.")
 
@@ -158,9 +152,9 @@ test "a course that's booked with another provider isn't said to have begun" wit
   play(() => {
     admin = signed_in("admin")
     anil = hired(admin, "anil")
-    h2s = held(admin, anil, "H2S", 3, "2027-03-15")
+    h2s = verified_to(admin, anil, "H2S", 3, "2027-03-15")
     amend(admin, h2s, (edit it) => { it.published = [date("2027-03-15")] })
-    book_for(anil, h2s, "2027-03-02")
+    anil.book(h2s, "2027-03-02")
     expect cards(anil) == ["Course booked"] and lines(admin) == ["Course booked"]
     expect booking(anil) == ["Booked in time", "2–4 Mar 2027"]
     wait(72h)
@@ -178,9 +172,12 @@ test "certificates take turns for one break, and a booking moves the others" wit
   play(() => {
     admin = signed_in("admin")
     anil = hired(admin, "anil")
-    _ = (held(admin, anil, "Rigging", 10, "2027-04-15"), held(admin, anil, "H2S", 3, "2027-04-15"))
-    first_aid = held(admin, anil, "First Aid", 2, "2027-04-15")
-    medical = held(admin, anil, "Medical", 1, "2027-04-15")
+    _ = (
+      verified_to(admin, anil, "Rigging", 10, "2027-04-15"),
+      verified_to(admin, anil, "H2S", 3, "2027-04-15"),
+    )
+    first_aid = verified_to(admin, anil, "First Aid", 2, "2027-04-15")
+    medical = verified_to(admin, anil, "Medical", 1, "2027-04-15")
     unbooked: List<Text> = [
       "First Aid 8–9 Mar 2027",
       "Medical 24 Mar 2027",
@@ -205,7 +202,7 @@ test "certificates take turns for one break, and a booking moves the others" wit
     expect anil.client.open_tab("/").count(role(:img, "Last break 1–9 Mar 2027")) == 1
     expect reminder(admin, anil, first_aid).contains("Take the 2-day course on 8–9 Mar 2027.")
 
-    book_for(anil, medical, "2027-04-01")
+    anil.book(medical, "2027-04-01")
     expect booking(anil) == ["Booked in time", "1 Apr 2027"]
     expect cards(anil) == [
       "None left in time",
@@ -221,7 +218,7 @@ test "certificates take turns for one break, and a booking moves the others" wit
     expect lines(admin)[..3]
       == ["None left", "First that fits: 21–30 Apr 2027", "Other courses leave it none in time"]
 
-    cancel(anil, medical)
+    anil.cancel(medical)
     expect suggested(anil) == unbooked and chased(admin) == unbooked
   })
 }
@@ -230,13 +227,13 @@ test "a date goes first, then published days, and then the longer course" {
   play(() => {
     admin = signed_in("admin")
     anil = hired(admin, "anil")
-    amend(admin, held(admin, anil, "H2S", 3, "2027-04-15"), (edit it) => {
+    amend(admin, verified_to(admin, anil, "H2S", 3, "2027-04-15"), (edit it) => {
       it.weekdays = [:monday]
       it.published = [date("2027-04-02"), date("2027-05-20")]
     })
 
-    _ = held(admin, anil, "Well Control", 5, "2027-04-15")
-    _ = (held(admin, anil, "Medical", 1, "2027-03-15"), required(admin, "First Aid", 2))
+    _ = verified_to(admin, anil, "Well Control", 5, "2027-04-15")
+    _ = (verified_to(admin, anil, "Medical", 1, "2027-03-15"), required(admin, "First Aid", 2))
     expect suggested(anil) == [
       "First Aid 7–8 Mar 2027",
       "Medical 9 Mar 2027",
@@ -259,8 +256,8 @@ test "a held date gives up its days on the chasing list, but not those that it h
   play(() => {
     admin = signed_in("admin")
     anil = hired(admin, "anil")
-    rigging = held(admin, anil, "Rigging", 10, "2027-04-15")
-    well_control = held(admin, anil, "Well Control", 5, "2027-04-15")
+    rigging = verified_to(admin, anil, "Rigging", 10, "2027-04-15")
+    well_control = verified_to(admin, anil, "Well Control", 5, "2027-04-15")
     expect suggested(anil) == ["Well Control 5–9 Mar 2027", "Rigging 28 Mar – 6 Apr 2027"]
 
     anil.declare(rigging, "2031-04-15")
@@ -268,9 +265,9 @@ test "a held date gives up its days on the chasing list, but not those that it h
     expect reminder(admin, anil, well_control).contains("Take the 5-day course on 2–6 Apr 2027.")
     expect chased(admin) == ["Rigging 21–30 Apr 2027", "Well Control 2–6 Apr 2027"]
 
-    book_for(anil, rigging, "2027-03-28")
+    anil.book(rigging, "2027-03-28")
     expect chased(admin) == ["Well Control 5–9 Mar 2027"]
-    cancel(anil, rigging)
+    anil.cancel(rigging)
     verify(admin, anil, rigging)
     expect chased(admin) == ["Well Control 2–6 Apr 2027"]
   })
@@ -280,8 +277,8 @@ test "a held date keeps its turn on the worker's own papers, and so in a reminde
   play(() => {
     admin = signed_in("admin")
     anil = hired(admin, "anil")
-    anil.declare(held(admin, anil, "Rigging", 10, "2027-04-15"), "2027-04-16")
-    well_control = held(admin, anil, "Well Control", 5, "2027-04-15")
+    anil.declare(verified_to(admin, anil, "Rigging", 10, "2027-04-15"), "2027-04-16")
+    well_control = verified_to(admin, anil, "Well Control", 5, "2027-04-15")
     expect chased(admin) == ["Rigging 21–30 Apr 2027", "Well Control 2–6 Apr 2027"]
     expect suggested(anil) == ["Well Control 5–9 Mar 2027", "Rigging 28 Mar – 6 Apr 2027"]
     expect reminder(admin, anil, well_control).contains("Take the 5-day course on 5–9 Mar 2027.")
@@ -294,8 +291,8 @@ test "a course that only the others keep out isn't said to fit no break" with te
 
     // Only this first break has more than seven days.
     anil = hired(admin, "anil", "2027-03-10", [(3, 1)])
-    _ = held(admin, anil, "Crane", 9, "2027-04-15")
-    diving = held(admin, anil, "Diving", 8, "2027-04-15")
+    _ = verified_to(admin, anil, "Crane", 9, "2027-04-15")
+    diving = verified_to(admin, anil, "Diving", 8, "2027-04-15")
     expect cards(anil)[..2] == ["None left in time", "Other courses leave it no room in any break."]
     expect lines(admin)[..2] == ["None left", "Other courses leave it no room in any break"]
     expect reminder(admin, anil, diving).contains("Other courses leave it no room in any break, so")
@@ -306,8 +303,8 @@ test "published days count until they're removed, even once they've all passed" 
   play(() => {
     admin = signed_in("admin")
     anil = hired(admin, "anil")
-    h2s = held(admin, anil, "H2S", 3, "2027-04-15")
-    _ = held(admin, anil, "Well Control", 5, "2027-04-15")
+    h2s = verified_to(admin, anil, "H2S", 3, "2027-04-15")
+    _ = verified_to(admin, anil, "Well Control", 5, "2027-04-15")
     amend(admin, h2s, (edit it) => { it.published = [date("2027-02-15")] })
     expect suggested(anil) == ["Well Control 30 Mar – 3 Apr 2027", "H2S 4–6 Apr 2027"]
     expect anil.paper(h2s).suggestion?.is_unpublished == true
@@ -321,9 +318,9 @@ test "a booking that's too late or offshore still keeps other suggestions off it
   play(() => {
     admin = signed_in("admin")
     anil = hired(admin, "anil")
-    h2s = held(admin, anil, "H2S", 3, "2027-03-15")
-    _ = held(admin, anil, "Medical", 1, "2027-04-15")
-    book_for(anil, h2s, "2027-04-04")
+    h2s = verified_to(admin, anil, "H2S", 3, "2027-03-15")
+    _ = verified_to(admin, anil, "Medical", 1, "2027-04-15")
+    anil.book(h2s, "2027-04-04")
     expect anil.paper(h2s).booked?.outlook is some(:too_late)
     expect suggested(anil) == ["H2S 7–9 Mar 2027", "Medical 3 Apr 2027"]
     admin.send(Server.changes.add(anil.id, change(:offshore, "2027-04-06", "2027-04-06")))
@@ -336,9 +333,9 @@ test "a booking that's too late or offshore still keeps other suggestions off it
 
 // Anil's BOSIET course was on 1 to 4 March, and it's now the 5th. Returns that certificate's id.
 fn finish_bosiet(admin: TestClient, anil: Hand) -> Text {
-  bosiet = held(admin, anil, "BOSIET", 4, "2027-03-15")
-  _ = held(admin, anil, "Medical", 3, "2027-03-15")
-  book_for(anil, bosiet, "2027-03-01")
+  bosiet = verified_to(admin, anil, "BOSIET", 4, "2027-03-15")
+  _ = verified_to(admin, anil, "Medical", 3, "2027-03-15")
+  anil.book(bosiet, "2027-03-01")
   wait(96h)
   bosiet
 }
@@ -364,7 +361,7 @@ test "a certificate whose course is over chooses last, until its booking goes" w
     ]
     expect anil.papers().readiness is :not_ready
 
-    cancel(anil, bosiet)
+    anil.cancel(bosiet)
     unbooked: List<Text> = ["Medical 24–26 Mar 2027", "BOSIET 6–9 Mar 2027"]
     expect suggested(anil) == unbooked and chased(admin) == unbooked
   })
@@ -390,8 +387,8 @@ test "a certificate whose course is over also waits for those with none in time"
   play(() => {
     admin = signed_in("admin")
     anil = hired(admin, "anil")
-    book_for(anil, held(admin, anil, "H2S", 3, "2027-03-15"), "2027-03-05")
-    _ = held(admin, anil, "Medical", 3, "2027-03-15")
+    anil.book(verified_to(admin, anil, "H2S", 3, "2027-03-15"), "2027-03-05")
+    _ = verified_to(admin, anil, "Medical", 3, "2027-03-15")
     wait(168h)
     both: List<Text> = ["H2S 27–29 Mar 2027", "Medical 24–26 Mar 2027"]
     expect suggested(anil) == both and chased(admin) == both
@@ -402,8 +399,8 @@ test "a reminder after a finished course asks for the new date first" {
   play(() => {
     admin = signed_in("admin")
     anil = hired(admin, "anil")
-    h2s = held(admin, anil, "H2S", 3, "2027-03-15")
-    book_for(anil, h2s, "2027-03-05")
+    h2s = verified_to(admin, anil, "H2S", 3, "2027-03-15")
+    anil.book(h2s, "2027-03-05")
     wait(168h)
     expect reminder(admin, anil, h2s).lines().filter(it => not it.is_blank())[1..5] == [
       "Your course of 5–7 Mar 2027 is over. Please enter your new expiry date.",
@@ -452,7 +449,7 @@ test "other advice comes second exactly while a booking is over" (
     (anil, h2s) = (hired(admin, "anil"), required(admin, "H2S", 1))
     amend(admin, h2s, (edit it) => { it.paperwork_days = paperwork_days })
     if expiry is some(it) { anil.declare(h2s, it.date) }
-    book_for(anil, h2s, "2027-03-01")
+    anil.book(h2s, "2027-03-01")
     wait(24h * days_later)
     for text in [reminder(admin, anil, h2s), read(anil.client, "/", ".paper").join("")] {
       (first, rest) = text.cut_text("If you didn't pass")

@@ -5,16 +5,18 @@ import test_tabs { BrowserTab, css }
 import server/scenarios { TestClient, kill, start, wait }
 import ../share/days { PlanDate, Span, date, span }
 import ./account { signed_in }
-import ./bookings { book_for }
 import ./certificates { Certificate }
 import ./chasing { Horizon }
-import ./crew { Posting, post, posting }
-import ./helpers { Hand, courses_in, held, hired, required, send_back, suggested, verify }
+import ./crew { Posting }
+import ./helpers {
+  Hand, courses_in, hired, post, posting, required, send_back, suggested, verified_to, verify,
+}
 import ./main { play }
 import ./declarations { Offer, Status }
 import ./overview
 import ./papers
 import ./reminders
+import ./bookings
 
 with scenarios
 
@@ -73,7 +75,7 @@ test "a verified date comes back waiting, and is chased as it was" {
   play(() => {
     admin = signed_in("admin")
     anil = hired(admin, "anil")
-    h2s = held(admin, anil, "H2S", 3, "2027-04-15")
+    h2s = verified_to(admin, anil, "H2S", 3, "2027-04-15")
     anil.declare(h2s, "2027-03-15")
     expect chased(admin, :quarter) == ["H2S 7–9 Mar 2027"]
     anil.undo(h2s)
@@ -149,7 +151,7 @@ test "an offer waits while its certificate isn't needed" {
 // He's booked for 1 to 3 March, and on the 2nd his slip clears that.
 fn slip_on_course(anil: Hand, h2s: Str) {
   anil.declare(h2s, "2027-04-15")
-  book_for(anil, h2s, "2027-03-01")
+  anil.book(h2s, "2027-03-01")
   wait(24h)
   anil.declare(h2s, "2072-04-15")
   expect anil.paper(h2s).booked is none
@@ -176,7 +178,7 @@ test "a booking that's made after the slip is the only one" {
   play(() => {
     (_, anil, h2s) = begin()
     slip_on_course(anil, h2s)
-    book_for(anil, h2s, "2027-03-24")
+    anil.book(h2s, "2027-03-24")
     anil.undo(h2s)
     expect anil.declared(h2s).expires_on == date("2027-04-15")
     expect anil.paper(h2s).booked?.course == span("2027-03-24", "2027-03-26")
@@ -198,7 +200,7 @@ test "Undo doesn't clear a booking, even where saving the same date would" {
     (_, anil, h2s) = begin()
     if each(true, false) { anil.declare(h2s, "2031-04-15") }
     anil.declare(h2s, "2027-03-15")
-    book_for(anil, h2s, "2027-03-01")
+    anil.book(h2s, "2027-03-01")
     anil.undo(h2s)
     expect anil.paper(h2s).booked?.course == span("2027-03-01", "2027-03-03")
   })
@@ -209,7 +211,7 @@ test "a booking that comes back on another course's days isn't in time, and that
     (admin, anil, h2s) = begin()
     medical = required(admin, "Medical", 1)
     slip_on_course(anil, h2s)
-    book_for(anil, medical, "2027-03-03")
+    anil.book(medical, "2027-03-03")
     anil.undo(h2s)
     expect anil.paper(h2s).booked?.outlook is some(:double_booked)
     expect anil.paper(medical).booked?.course == span("2027-03-03", "2027-03-03")
@@ -454,7 +456,7 @@ test "the card says if the date that it leads to will have to be verified again"
   play(() => {
     admin = signed_in("admin")
     anil = hired(admin, "anil")
-    _ = held(admin, anil, "H2S", 3, "2027-04-15")
+    _ = verified_to(admin, anil, "H2S", 3, "2027-04-15")
     tab = anil.client.open_tab("/")
     save(tab, "H2S", "2072-04-15")
     expect tab.is_visible("That date will have to be verified again.")
