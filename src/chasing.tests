@@ -43,7 +43,7 @@ test "the list is in the order of last breaks, after those who have none" with t
       "Course 11–13 Apr 2027",
       "Course 4–6 Apr 2027",
     ]
-    expect tab.texts(css(".held small")) == [
+    expect tab.texts(css(".certificate small")) == [
       "Expired 28 Feb 2027",
       "No date yet",
       "Expires 5 May 2027, not verified",
@@ -105,14 +105,14 @@ test "a renewal stays listed once its last break has passed, below those that ar
     ann = hired(admin, "ann", "2027-03-21")
     ann.declare(required(admin, "Diving", 20), "2027-09-01")
     ann.declare(required(admin, "Medical", 1), "2027-04-20")
-    expect chased(admin, :quarter) == ["Diving", "Medical"]
+    expect chased_names(admin, :quarter) == ["Diving", "Medical"]
     wait(24h)
-    expect chased(admin, :quarter) == ["Medical", "Diving"]
-    expect chased(admin, :year) == ["Diving", "Medical"]
+    expect chased_names(admin, :quarter) == ["Medical", "Diving"]
+    expect chased_names(admin, :year) == ["Diving", "Medical"]
   })
 }
 
-fn chased(admin: TestClient, horizon: Horizon) -> List<Text> {
+fn chased_names(admin: TestClient, horizon: Horizon) -> List<Text> {
   admin.send(Server.chasing.list(horizon)).chases.map(it => Text(it.paper.certificate.name))
 }
 
@@ -181,7 +181,8 @@ test "a held line shows the waiting date, and offers a decision in place of Remi
     verify(admin, anil, h2s)
     anil.declare(h2s, "2031-04-15")
     tab = admin.open_tab("/chasing?within=month")
-    expect tab.texts(css(".held small")) == ["15 Apr 2027 was verified", "15 Apr 2031 is waiting"]
+    expect tab.texts(css(".certificate small"))
+      == ["15 Apr 2027 was verified", "15 Apr 2031 is waiting"]
     expect tab.texts(css(".due strong, .at-risk span")) == ["24 Mar – 6 Apr 2027", "7–20 Apr 2027"]
     expect tab.texts(css(".follow-up button")) == ["Verify", "Send back"]
     expect tab.texts(css(".stats dd"))[0] == "0 of 1"
@@ -191,7 +192,7 @@ test "a held line shows the waiting date, and offers a decision in place of Remi
       anil.declare(h2s, expires_on)
       expect becomes_true(
         10s,
-        () => tab.texts(css(".held small")) == ["Expires {shown}, not verified"],
+        () => tab.texts(css(".certificate small")) == ["Expires {shown}, not verified"],
       )
       expect tab.texts(css(".follow-up button")) == ["Remind"]
     }
@@ -201,10 +202,10 @@ test "a held line shows the waiting date, and offers a decision in place of Remi
     tab.click("Send back anil's H2S")
     tab.type("What's wrong with it?", "The card says 2027")
     tab.click("Send it back")
-    expect tab.texts(css(".held small, .follow-up button")) == ["Date sent back", "Remind"]
+    expect tab.texts(css(".certificate small, .follow-up button")) == ["Date sent back", "Remind"]
     anil.declare(h2s, "2031-04-15")
     tab.reload()
-    expect tab.texts(css(".held small"))
+    expect tab.texts(css(".certificate small"))
       == ["15 Apr 2031 was sent back: The card says 2027", "15 Apr 2031 is waiting"]
     tab.click("Verify anil's H2S")
     expect tab.is_visible("Nobody to chase")
@@ -311,7 +312,7 @@ test "a renewal that's due alone stays listed, whatever else is declared or book
         }
       }
 
-      expect chased(admin, :month).has("H2S")
+      expect chased_names(admin, :month).has("H2S")
     }
   })
 }

@@ -1,16 +1,19 @@
 // What the scenes share. They start on Monday 1 March 2027.
 import calls { Edit, Seen }
-import server/scenarios { TestClient }
+import test_tabs { BrowserTab, css }
+import server/scenarios { TestClient, checkpoint, last_as_reply, wait }
 import ../share/days { date }
 import ../share/revision { Revision }
 import ../share/schedule { rotation }
 import ../share/wording
 import ./bookings
 import ./certificates { Certificate }
+import ./chasing { Horizon }
 import ./crew { Posting }
 import ./declarations { Declared, Offer }
 import ./papers { Paper, Papers }
 import ./people { invited }
+import ./reminders
 
 pub data Hand { client: TestClient, id: Text }
 
@@ -77,7 +80,7 @@ pub fn Hand.paper(self, certificate_id: Str) -> Paper {
 // The courses on their own papers, with the most pressing first.
 pub fn suggested(hand: Hand) -> List<Text> { courses_in(hand.papers().papers) }
 
-pub fn courses_in(papers: [Paper]) -> List<Text> {
+fn courses_in(papers: [Paper]) -> List<Text> {
   papers.filter_map(paper => {
     paper.suggestion.map(it => "{paper.certificate.name} {wording.span(it.course)}")
   })
@@ -117,4 +120,34 @@ pub fn verify(coordinator: TestClient, hand: Hand, certificate_id: Str) {
 
 pub fn send_back(coordinator: TestClient, hand: Hand, certificate_id: Str, reason: Str) {
   coordinator.send(Server.declarations.send_back(Seen.of(hand.declared(certificate_id)), reason))
+}
+
+// The courses on the chasing list, in its order.
+pub fn chased_courses(coordinator: TestClient, horizon: Horizon) -> List<Text> {
+  courses_in(coordinator.send(Server.chasing.list(horizon)).chases.map(it => it.paper))
+}
+
+// Sends a reminder, and returns the text of the mail that the worker gets.
+pub fn mailed_reminder(coordinator: TestClient, hand: Hand, certificate_id: Str) -> Text {
+  person = coordinator.send(Server.people.list()).first_where(it => it.id == hand.id)
+  since = checkpoint()
+  coordinator.send(Server.reminders.send(hand.id, certificate_id))
+  wait(1m)
+  last_as_reply(since.outgoing_calls("MAIL {person?.email else panic("they're listed")}")).body
+}
+
+// ## On the page
+
+// Opens a screen just to read the texts that match a CSS selector.
+pub fn read_page(client: TestClient, address: Str, selector: Str) -> List<Text> {
+  tab = client.open_tab(address)
+  texts = tab.texts(css(selector))
+  tab.close()
+  texts
+}
+
+pub fn save_on_card(tab: BrowserTab, name: Str, expires_on: Str) {
+  if tab.is_visible("Change the date of {name}") { tab.click("Change the date of {name}") }
+  tab.type("Expiry date of {name}", expires_on)
+  tab.click("Save the date of {name}")
 }

@@ -3,7 +3,7 @@ import test_tabs { css }
 import server/scenarios { TestClient, becomes_true, kill, start }
 import ./account { joined, signed_in }
 import ./declarations
-import ./helpers { Hand, hired, post, posting, required, send_back, verify }
+import ./helpers { Hand, hired, post, posting, read_page, required, send_back, verify }
 import ./main { play }
 import ./people { invited }
 
@@ -84,12 +84,7 @@ test "a waiting date is shown with the last decision, and what that was about" w
   })
 }
 
-fn last_decisions(coordinator: TestClient) -> List<Text> {
-  tab = coordinator.open_tab("/verify")
-  shown = tab.texts(css("tbody .decided"))
-  tab.close()
-  shown
-}
+fn last_decisions(admin: TestClient) -> List<Text> { read_page(admin, "/verify", "tbody .decided") }
 
 test "a date isn't verified by someone who hasn't seen that it was sent back meanwhile" {
   play(() => {

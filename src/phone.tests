@@ -4,7 +4,7 @@ import server/scenarios { TestClient }
 import ./account { signed_in }
 import ./certificates { Certificate }
 import ./crew { Posting }
-import ./helpers { Hand, amend, hired, post, posting, required, send_back, verify }
+import ./helpers { Hand, amend, hired, post, posting, required, save_on_card, send_back, verify }
 import ./main { play }
 import ./people { invited }
 
@@ -44,16 +44,10 @@ fn in_sight(tab: BrowserTab, name: Str, bottom: Int = height) -> List<Text> {
   seen
 }
 
-fn save(tab: BrowserTab, name: Str, expires_on: Str) {
-  if tab.is_visible("Change the date of {name}") { tab.click("Change the date of {name}") }
-  tab.type("Expiry date of {name}", expires_on)
-  tab.click("Save the date of {name}")
-}
-
 test "a slip in the year stays in sight with its Undo, and so does the date that comes back" {
   play(() => {
     tab = on_phone(with_six_dates(signed_in("admin")).client, "/")
-    save(tab, "H2S", "2072-04-15")
+    save_on_card(tab, "H2S", "2072-04-15")
     expect in_sight(tab, "H2S") == ["H2S", "15 Apr 2072", "Undo: back to 15 Apr 2027"]
     expect tab.texts(css(".paper h3")) == names[1..] + names[..1]
     tab.click("Undo: back to 15 Apr 2027, for H2S")
@@ -75,7 +69,7 @@ test "wherever a Save or an Undo sends a card, it stays in sight" {
     year = each(2007, 2027, 2072)
     undo = "Undo: back to {if was.is_empty() { "no date" } else { was }}"
     tab = on_phone(anil.client, "/")
-    save(tab, name, "{year}-07-16")
+    save_on_card(tab, name, "{year}-07-16")
     expect in_sight(tab, name) == [name, "16 Jul {year}", undo]
     tab.click("{undo}, for {name}")
     expect in_sight(tab, name) == [name, was]
@@ -92,7 +86,7 @@ test "a card that's taller than the screen shows its top" {
 
     tab = anil.client.open_tab("/")
     tab.resize(width, 400)
-    save(tab, "H2S", "2072-04-15")
+    save_on_card(tab, "H2S", "2072-04-15")
     tab.click("Undo: back to 15 Apr 2027, for H2S")
     expect in_sight(tab, "H2S", bottom: 400) == ["H2S", "15 Apr 2027"]
   })

@@ -6,7 +6,7 @@ import server/scenarios {
 }
 import ../share/days { day }
 import ./account { signed_in }
-import ./helpers { hired, post, posting, required, send_back, verify }
+import ./helpers { hired, mailed_reminder, post, posting, read_page, required, send_back, verify }
 import ./main { play }
 import ./papers { Paper }
 import ./people { invited }
@@ -72,15 +72,15 @@ test "a reminder goes to one worker about one certificate, once a day even if it
     bo.declare(medical, "2028-01-01")
     send_back(admin, bo, medical, "Wrong year")
     since = checkpoint()
-    admin.send(Server.reminders.send(bo.id, medical))
+    text = mailed_reminder(admin, bo, medical)
     expect admin.send(Server.reminders.send(bo.id, medical)) fails e
       and e.message == "bo has already been reminded of that today."
 
     wait(1m)
-    mails = since.outgoing_calls("MAIL bo@example.com")
-    expect mails.size == 1 and since.outgoing_calls("MAIL ann@example.com").is_empty()
-    expect last_as_reply(mails).body.contains("reminding you about your Medical")
-    expect last_as_reply(mails).body.contains("We need its expiry date from you.")
+    expect since.outgoing_calls("MAIL bo@example.com").size == 1
+    expect since.outgoing_calls("MAIL ann@example.com").is_empty()
+    expect text.contains("reminding you about your Medical")
+    expect text.contains("We need its expiry date from you.")
     expect bo.paper(bosiet).reminded_on is none and ann.paper(medical).reminded_on is none
   })
 }
@@ -118,10 +118,7 @@ test "a reminder goes by the rotation that's in force on each day" {
     (ann, bosiet) = (hired(admin, "ann"), required(admin, "BOSIET", 3))
     ann.declare(bosiet, "2027-05-31")
     post(admin, ann.id, posting("2027-05-19", [(3, 3)]), revision: :new_rotation)
-    since = checkpoint()
-    admin.send(Server.reminders.send(ann.id, bosiet))
-    wait(1m)
-    text = last_as_reply(since.outgoing_calls("MAIL ann@example.com")).body
+    text = mailed_reminder(admin, ann, bosiet)
     expect text.contains("hitch of 5 May – 8 Jun 2027.") and text.contains("on 2–4 May 2027.")
   })
 }
@@ -187,12 +184,7 @@ test "a reminder waits for the mail relay, unless its worker is disabled meanwhi
 
 // ## Reminders that fail
 
-fn follow_ups(admin: TestClient) -> List<Text> {
-  tab = admin.open_tab("/chasing")
-  texts = tab.texts(css(".follow-up > *"))
-  tab.close()
-  texts
-}
+fn follow_ups(admin: TestClient) -> List<Text> { read_page(admin, "/chasing", ".follow-up > *") }
 
 test "a reminder that the relay refuses says so, and can be sent again that day" with test_tabs {
   play(() => {

@@ -5,34 +5,23 @@ import server/scenarios { TestClient, checkpoint, kill, last_as_reply, start, wa
 import ../share/days { date, span }
 import ../share/schedule { change }
 import ./account { signed_in }
-import ./helpers { Hand, amend, courses_in, hired, required, suggested, verified_to, verify }
+import ./helpers {
+  Hand, amend, chased_courses, hired, mailed_reminder, read_page, required, suggested, verified_to,
+  verify,
+}
 import ./main { play }
 import ./changes
-import ./chasing
-import ./reminders
 
 with scenarios
 
 // What the cards say under "Last break to renew".
-fn cards(hand: Hand) -> List<Text> { read(hand.client, "/", ".renewal dd") }
+fn cards(hand: Hand) -> List<Text> { read_page(hand.client, "/", ".renewal dd") }
 
 // What the 90-day chasing list says under "Last break".
-fn lines(admin: TestClient) -> List<Text> { read(admin, "/chasing", ".due > *") }
+fn lines(admin: TestClient) -> List<Text> { read_page(admin, "/chasing", ".due > *") }
 
-fn booking(hand: Hand) -> List<Text> { read(hand.client, "/", ".card-footer > :is(span, small)") }
-
-fn read(client: TestClient, address: Str, selector: Str) -> List<Text> {
-  tab = client.open_tab(address)
-  texts = tab.texts(css(selector))
-  tab.close()
-  texts
-}
-
-fn reminder(admin: TestClient, hand: Hand, certificate_id: Str) -> Text {
-  since = checkpoint()
-  admin.send(Server.reminders.send(hand.id, certificate_id))
-  wait(1m)
-  last_as_reply(since.outgoing_calls("MAIL anil@example.com")).body
+fn booking(hand: Hand) -> List<Text> {
+  read_page(hand.client, "/", ".card-footer > :is(span, small)")
 }
 
 test "a course starts on its weekday, and leaves time for the paperwork" with test_tabs {
@@ -73,9 +62,10 @@ test "published days come first, and a later course is said not to be published"
       "Take the 3-day course on 26–28 Apr 2027.",
       "This date isn't published yet.",
     ]
-    expect read(admin, "/chasing", ".due small")
+    expect read_page(admin, "/chasing", ".due small")
       == ["Course 26–28 Apr 2027", "This date isn't published yet"]
-    expect reminder(admin, anil, h2s).contains("on 26–28 Apr 2027. This date isn't published yet.")
+    expect mailed_reminder(admin, anil, h2s)
+      .contains("on 26–28 Apr 2027. This date isn't published yet.")
   })
 }
 
@@ -86,7 +76,7 @@ test "a worker whose breaks all miss the course is told so, and is chased" with 
     well_control = verified_to(admin, keston, "Well Control", 5, "2027-04-30")
     amend(admin, well_control, (edit it) => { it.weekdays = [:monday] })
     expect cards(keston) == ["None left in time", "No course fits any break."]
-    expect read(admin, "/chasing?within=month", ".due > *")
+    expect read_page(admin, "/chasing?within=month", ".due > *")
       == ["None left", "No course fits any break"]
     amend(admin, well_control, (edit it) => { it.weekdays = [:monday, :wednesday] })
     expect cards(keston) == ["21–27 Apr 2027", "Take the 5-day course on 21–25 Apr 2027."]
@@ -103,7 +93,7 @@ test "a course whose paperwork comes too late isn't said to be after the hitch" 
       "None left in time",
       "The first 3-day course that fits is 1–3 Mar 2027, but its paperwork days end too late.",
     ]
-    expect reminder(admin, anil, h2s).contains(
+    expect mailed_reminder(admin, anil, h2s).contains(
       "No course is left in time, so please get in touch. The first 3-day course that fits is 1–3 Mar 2027."
     )
   })
@@ -125,7 +115,7 @@ test "a booking is in time only if its paperwork days are, and lasts through the
       "None left in time",
       "The first 3-day course that fits is 29–31 Mar 2027, after that hitch.",
     ]
-    expect read(anil.client, "/", ".uncovered .figure") == ["10–23 Mar 2027"]
+    expect read_page(anil.client, "/", ".uncovered .figure") == ["10–23 Mar 2027"]
     too_late: List<Text> = [
       "Booked, but too late",
       "3–5 Mar 2027",
@@ -133,12 +123,12 @@ test "a booking is in time only if its paperwork days are, and lasts through the
       "In time for the hitch of 7–20 Apr 2027",
     ]
     expect booking(anil) == too_late
-    expect read(admin, "/chasing", ".follow-up > :is(span, small)") == too_late
+    expect read_page(admin, "/chasing", ".follow-up > :is(span, small)") == too_late
 
     anil.cancel(h2s)
     anil.book(h2s, "2027-03-02")
     expect cards(anil) == ["On the course now"]
-    expect reminder(admin, anil, h2s).contains("you've booked for 2–4 Mar 2027 is in time.")
+    expect mailed_reminder(admin, anil, h2s).contains("you've booked for 2–4 Mar 2027 is in time.")
 
     wait(168h)
     expect booking(anil) == ["Booked in time", "2–4 Mar 2027", "Certificate expected by 9 Mar 2027"]
@@ -164,10 +154,6 @@ test "a course that's booked with another provider isn't said to have begun" wit
 
 // ## One plan for each worker
 
-fn chased(admin: TestClient) -> List<Text> {
-  courses_in(admin.send(Server.chasing.list(:quarter)).chases.map(it => it.paper))
-}
-
 test "certificates take turns for one break, and a booking moves the others" with test_tabs {
   play(() => {
     admin = signed_in("admin")
@@ -184,7 +170,7 @@ test "certificates take turns for one break, and a booking moves the others" wit
       "H2S 25–27 Mar 2027",
       "Rigging 28 Mar – 6 Apr 2027",
     ]
-    expect suggested(anil) == unbooked and chased(admin) == unbooked
+    expect suggested(anil) == unbooked and chased_courses(admin, :quarter) == unbooked
     expect cards(anil)[..5] == [
       "1–9 Mar 2027",
       "Take the 2-day course on 8–9 Mar 2027.",
@@ -192,7 +178,7 @@ test "certificates take turns for one break, and a booking moves the others" wit
       "24 Mar – 6 Apr 2027",
       "Take the 1-day course on 24 Mar 2027.",
     ]
-    expect read(admin, "/chasing", ".due small") == [
+    expect read_page(admin, "/chasing", ".due small") == [
       "Course 8–9 Mar 2027",
       "Other courses pushed it into an earlier break",
       "Course 24 Mar 2027",
@@ -200,7 +186,8 @@ test "certificates take turns for one break, and a booking moves the others" wit
       "Course 28 Mar – 6 Apr 2027",
     ]
     expect anil.client.open_tab("/").count(role(:img, "Last break 1–9 Mar 2027")) == 1
-    expect reminder(admin, anil, first_aid).contains("Take the 2-day course on 8–9 Mar 2027.")
+    expect mailed_reminder(admin, anil, first_aid)
+      .contains("Take the 2-day course on 8–9 Mar 2027.")
 
     anil.book(medical, "2027-04-01")
     expect booking(anil) == ["Booked in time", "1 Apr 2027"]
@@ -214,12 +201,13 @@ test "certificates take turns for one break, and a booking moves the others" wit
       "Take the 3-day course on 4–6 Apr 2027.",
       "24 Mar – 6 Apr 2027",
     ]
-    expect read(admin, "/chasing", ".held > span") == ["Rigging", "First Aid", "H2S", "Medical"]
+    expect read_page(admin, "/chasing", ".certificate > span")
+      == ["Rigging", "First Aid", "H2S", "Medical"]
     expect lines(admin)[..3]
       == ["None left", "First that fits: 21–30 Apr 2027", "Other courses leave it none in time"]
 
     anil.cancel(medical)
-    expect suggested(anil) == unbooked and chased(admin) == unbooked
+    expect suggested(anil) == unbooked and chased_courses(admin, :quarter) == unbooked
   })
 }
 
@@ -262,14 +250,16 @@ test "a held date gives up its days on the chasing list, but not those that it h
 
     anil.declare(rigging, "2031-04-15")
     expect anil.paper(well_control).suggestion?.course == span("2027-04-02", "2027-04-06")
-    expect reminder(admin, anil, well_control).contains("Take the 5-day course on 2–6 Apr 2027.")
-    expect chased(admin) == ["Rigging 21–30 Apr 2027", "Well Control 2–6 Apr 2027"]
+    expect mailed_reminder(admin, anil, well_control)
+      .contains("Take the 5-day course on 2–6 Apr 2027.")
+    expect chased_courses(admin, :quarter)
+      == ["Rigging 21–30 Apr 2027", "Well Control 2–6 Apr 2027"]
 
     anil.book(rigging, "2027-03-28")
-    expect chased(admin) == ["Well Control 5–9 Mar 2027"]
+    expect chased_courses(admin, :quarter) == ["Well Control 5–9 Mar 2027"]
     anil.cancel(rigging)
     verify(admin, anil, rigging)
-    expect chased(admin) == ["Well Control 2–6 Apr 2027"]
+    expect chased_courses(admin, :quarter) == ["Well Control 2–6 Apr 2027"]
   })
 }
 
@@ -279,9 +269,11 @@ test "a held date keeps its turn on the worker's own papers, and so in a reminde
     anil = hired(admin, "anil")
     anil.declare(verified_to(admin, anil, "Rigging", 10, "2027-04-15"), "2027-04-16")
     well_control = verified_to(admin, anil, "Well Control", 5, "2027-04-15")
-    expect chased(admin) == ["Rigging 21–30 Apr 2027", "Well Control 2–6 Apr 2027"]
+    expect chased_courses(admin, :quarter)
+      == ["Rigging 21–30 Apr 2027", "Well Control 2–6 Apr 2027"]
     expect suggested(anil) == ["Well Control 5–9 Mar 2027", "Rigging 28 Mar – 6 Apr 2027"]
-    expect reminder(admin, anil, well_control).contains("Take the 5-day course on 5–9 Mar 2027.")
+    expect mailed_reminder(admin, anil, well_control)
+      .contains("Take the 5-day course on 5–9 Mar 2027.")
   })
 }
 
@@ -295,7 +287,8 @@ test "a course that only the others keep out isn't said to fit no break" with te
     diving = verified_to(admin, anil, "Diving", 8, "2027-04-15")
     expect cards(anil)[..2] == ["None left in time", "Other courses leave it no room in any break."]
     expect lines(admin)[..2] == ["None left", "Other courses leave it no room in any break"]
-    expect reminder(admin, anil, diving).contains("Other courses leave it no room in any break, so")
+    expect mailed_reminder(admin, anil, diving)
+      .contains("Other courses leave it no room in any break, so")
   })
 }
 
@@ -352,7 +345,7 @@ test "a certificate whose course is over chooses last, until its booking goes" w
       "5–9 Mar 2027",
       "Take the 3-day course on 7–9 Mar 2027.",
     ]
-    expect read(admin, "/chasing?within=month", ".due > *") == [
+    expect read_page(admin, "/chasing?within=month", ".due > *") == [
       "None left",
       "First that fits: 24–27 Mar 2027",
       "Other courses leave it none in time",
@@ -363,7 +356,7 @@ test "a certificate whose course is over chooses last, until its booking goes" w
 
     anil.cancel(bosiet)
     unbooked: List<Text> = ["Medical 24–26 Mar 2027", "BOSIET 6–9 Mar 2027"]
-    expect suggested(anil) == unbooked and chased(admin) == unbooked
+    expect suggested(anil) == unbooked and chased_courses(admin, :quarter) == unbooked
   })
 }
 
@@ -373,13 +366,13 @@ test "a held line chooses last on the chasing list" with test_tabs {
     anil = hired(admin, "anil")
     anil.declare(finish_bosiet(admin, anil), "2031-03-04")
     expect suggested(anil)[0] == "Medical 7–9 Mar 2027"
-    expect chased(admin) == ["BOSIET 24–27 Mar 2027", "Medical 7–9 Mar 2027"]
+    expect chased_courses(admin, :quarter) == ["BOSIET 24–27 Mar 2027", "Medical 7–9 Mar 2027"]
 
     tab = admin.open_tab("/chasing")
     expect tab.texts(css(".due strong")) == ["None left", "5–9 Mar 2027"]
     expect tab.texts(css(".follow-up button")) == ["Verify", "Send back", "Remind"]
     tab.click("Verify anil's BOSIET")
-    expect tab.texts(css(".held > span, .due small")) == ["Medical", "Course 7–9 Mar 2027"]
+    expect tab.texts(css(".certificate > span, .due small")) == ["Medical", "Course 7–9 Mar 2027"]
   })
 }
 
@@ -391,7 +384,7 @@ test "a certificate whose course is over also waits for those with none in time"
     _ = verified_to(admin, anil, "Medical", 3, "2027-03-15")
     wait(168h)
     both: List<Text> = ["H2S 27–29 Mar 2027", "Medical 24–26 Mar 2027"]
-    expect suggested(anil) == both and chased(admin) == both
+    expect suggested(anil) == both and chased_courses(admin, :quarter) == both
   })
 }
 
@@ -402,7 +395,7 @@ test "a reminder after a finished course asks for the new date first" {
     h2s = verified_to(admin, anil, "H2S", 3, "2027-03-15")
     anil.book(h2s, "2027-03-05")
     wait(168h)
-    expect reminder(admin, anil, h2s).lines().filter(it => not it.is_blank())[1..5] == [
+    expect mailed_reminder(admin, anil, h2s).lines().filter(it => not it.is_blank())[1..5] == [
       "Your course of 5–7 Mar 2027 is over. Please enter your new expiry date.",
       "If you didn't pass:",
       "Its expiry date is 15 Mar 2027, so it doesn't cover your hitch of 10–23 Mar 2027.",
@@ -417,13 +410,13 @@ test "the card of a finished course asks for the new date first" with test_tabs 
     anil = hired(admin, "anil")
     _ = finish_bosiet(admin, anil)
     parts = "[aria-label=BOSIET] :is(.alert, .renewal dt, .renewal .figure)"
-    expect read(anil.client, "/", parts) == [
+    expect read_page(anil.client, "/", parts) == [
       "Your course of 1–4 Mar 2027 is over. Please enter your new expiry date.",
       "If you didn't pass",
       "Last break to renew",
       "None left in time",
     ]
-    expect read(admin, "/crew/{anil.id}", parts)[..2] == [
+    expect read_page(admin, "/crew/{anil.id}", parts)[..2] == [
       "Their course of 1–4 Mar 2027 is over, and they have to enter the new expiry date.",
       "If they didn't pass",
     ]
@@ -451,7 +444,10 @@ test "other advice comes second exactly while a booking is over" (
     if expiry is some(it) { anil.declare(h2s, it.date) }
     anil.book(h2s, "2027-03-01")
     wait(24h * days_later)
-    for text in [reminder(admin, anil, h2s), read(anil.client, "/", ".paper").join("")] {
+    for text in [
+      mailed_reminder(admin, anil, h2s),
+      read_page(anil.client, "/", ".paper").join(""),
+    ] {
       (first, rest) = text.cut_text("If you didn't pass")
       expect (rest is not none) == (days_later > paperwork_days)
       expect first.contains("enter your new expiry date") == (rest is not none)

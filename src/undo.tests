@@ -9,7 +9,8 @@ import ./certificates { Certificate }
 import ./chasing { Horizon }
 import ./crew { Posting }
 import ./helpers {
-  Hand, courses_in, hired, post, posting, required, send_back, suggested, verified_to, verify,
+  Hand, chased_courses, hired, post, posting, required, save_on_card, send_back, suggested,
+  verified_to, verify,
 }
 import ./main { play }
 import ./declarations { Offer, Status }
@@ -23,10 +24,6 @@ with scenarios
 fn begin() -> (TestClient, Hand, Text) {
   admin = signed_in("admin")
   (copy admin, hired(admin, "anil"), required(admin, "H2S", 3))
-}
-
-fn chased(admin: TestClient, horizon: Horizon) -> List<Text> {
-  courses_in(admin.send(Server.chasing.list(horizon)).chases.map(it => it.paper))
 }
 
 fn to_verify(admin: TestClient) -> List<Text> {
@@ -77,9 +74,10 @@ test "a verified date comes back waiting, and is chased as it was" {
     anil = hired(admin, "anil")
     h2s = verified_to(admin, anil, "H2S", 3, "2027-04-15")
     anil.declare(h2s, "2027-03-15")
-    expect chased(admin, :quarter) == ["H2S 7–9 Mar 2027"]
+    expect chased_courses(admin, :quarter) == ["H2S 7–9 Mar 2027"]
     anil.undo(h2s)
-    expect chased(admin, :quarter) == ["H2S 4–6 Apr 2027"] and to_verify(admin) == ["2027-04-15"]
+    expect chased_courses(admin, :quarter) == ["H2S 4–6 Apr 2027"]
+      and to_verify(admin) == ["2027-04-15"]
     expect anil.papers().readiness is :unverified
     expect anil.declared(h2s).earlier?.verdict is some(:verified)
   })
@@ -338,12 +336,6 @@ test "Undo leads to the card as it was, whatever else is done" (moves: [(Bool, M
 
 // ## On the card
 
-fn save(tab: BrowserTab, name: Str, expires_on: Str) {
-  if tab.is_visible("Change the date of {name}") { tab.click("Change the date of {name}") }
-  tab.type("Expiry date of {name}", expires_on)
-  tab.click("Save the date of {name}")
-}
-
 // The dates on the cards, each followed by any Undo.
 fn dates(tab: BrowserTab) -> List<Text> { tab.texts(css(".expiry :is(.figure, .undo)")) }
 
@@ -351,10 +343,10 @@ test "a slip in the year is undone after a restart, on the card and on the lists
   play(() => {
     (admin, anil, _) = begin()
     tab = anil.client.open_tab("/")
-    save(tab, "H2S", "2027-04-15")
-    save(tab, "H2S", "2072-04-15")
+    save_on_card(tab, "H2S", "2027-04-15")
+    save_on_card(tab, "H2S", "2072-04-15")
     expect dates(tab) == ["15 Apr 2072", "Undo: back to 15 Apr 2027"]
-    expect chased(admin, :quarter).is_empty()
+    expect chased_courses(admin, :quarter).is_empty()
     tab.click("Sign out")
     kill()
     start([])
@@ -373,13 +365,13 @@ test "a first date is taken off, and the card asks for one again" with test_tabs
   play(() => {
     (admin, anil, _) = begin()
     tab = anil.client.open_tab("/")
-    save(tab, "H2S", "2029-06-01")
+    save_on_card(tab, "H2S", "2029-06-01")
     if each(false, true) { tab.click("Change the date of H2S") }
     tab.click("Undo: back to no date, for H2S")
     expect tab.texts(css(".paper .badge")) == ["No date yet"] and dates(tab).is_empty()
     expect tab.value("Expiry date of H2S") == ""
-    expect to_verify(admin).is_empty() and chased(admin, :month) == ["H2S 7–9 Mar 2027"]
-    save(tab, "H2S", "2027-04-15")
+    expect to_verify(admin).is_empty() and chased_courses(admin, :month) == ["H2S 7–9 Mar 2027"]
+    save_on_card(tab, "H2S", "2027-04-15")
     expect dates(tab) == ["15 Apr 2027", "Undo: back to no date"]
   })
 }
@@ -388,7 +380,7 @@ test "an Undo that reaches the server twice goes back just one change" with test
   play(() => {
     (_, anil, _) = begin()
     tab = anil.client.open_tab("/")
-    for day in [15, 16, 17, 17] { save(tab, "H2S", "2027-04-{day}") }
+    for day in [15, 16, 17, 17] { save_on_card(tab, "H2S", "2027-04-{day}") }
     tab.set_network(each(:lost_reply(1), :repeat(5s)))
     tab.click("Undo: back to 16 Apr 2027, for H2S")
     wait(1m)
@@ -401,10 +393,10 @@ test "an Undo that another phone has overtaken changes nothing, and the card cat
   play(() => {
     (_, anil, h2s) = begin()
     tab = anil.client.open_tab("/")
-    save(tab, "H2S", "2027-04-15")
-    save(tab, "H2S", "2027-05-15")
+    save_on_card(tab, "H2S", "2027-04-15")
+    save_on_card(tab, "H2S", "2027-05-15")
     tab.set_network(:offline)
-    save(anil.client.open_tab("/", browser: "phone"), "H2S", "2027-06-15")
+    save_on_card(anil.client.open_tab("/", browser: "phone"), "H2S", "2027-06-15")
     tab.click("Undo: back to 15 Apr 2027, for H2S")
     tab.set_network(:ok)
     wait(5s)
@@ -419,8 +411,8 @@ test "a coordinator has no Undo, and their send-back ends the worker's" with tes
   play(() => {
     (admin, anil, h2s) = begin()
     tab = anil.client.open_tab("/")
-    save(tab, "H2S", "2027-04-15")
-    save(tab, "H2S", "2072-04-15")
+    save_on_card(tab, "H2S", "2027-04-15")
+    save_on_card(tab, "H2S", "2072-04-15")
     expect dates(admin.open_tab("/crew/{anil.id}")) == ["15 Apr 2072"]
     tab.set_network(:offline)
     send_back(admin, anil, h2s, "Wrong year")
@@ -429,7 +421,7 @@ test "a coordinator has no Undo, and their send-back ends the worker's" with tes
     wait(5s)
     expect tab.is_visible("That change can no longer be undone.")
     expect dates(tab) == ["15 Apr 2072"] and tab.texts(css(".paper .badge")) == ["Sent back"]
-    save(tab, "H2S", "2072-04-15")
+    save_on_card(tab, "H2S", "2072-04-15")
     expect dates(tab) == ["15 Apr 2072"] and tab.texts(css(".paper .badge")) == ["Not verified"]
   })
 }
@@ -440,13 +432,13 @@ test "undoing one date puts both courses back, and leaves the other's offer" wit
     anil = hired(admin, "anil")
     _ = (required(admin, "Rigging", 10), required(admin, "Well Control", 5))
     tab = anil.client.open_tab("/")
-    for name in ["Rigging", "Well Control"] { save(tab, name, "2027-04-15") }
+    for name in ["Rigging", "Well Control"] { save_on_card(tab, name, "2027-04-15") }
     both: List<Text> = ["Well Control 5–9 Mar 2027", "Rigging 28 Mar – 6 Apr 2027"]
     expect suggested(anil) == both
-    save(tab, "Rigging", "2031-04-15")
+    save_on_card(tab, "Rigging", "2031-04-15")
     expect suggested(anil)[0] == "Well Control 2–6 Apr 2027"
     tab.click("Undo: back to 15 Apr 2027, for Rigging")
-    expect suggested(anil) == both and chased(admin, :quarter) == both
+    expect suggested(anil) == both and chased_courses(admin, :quarter) == both
     expect dates(tab) == ["15 Apr 2027", "Undo: back to no date", "15 Apr 2027"]
     expect tab.is_visible("Undo: back to no date, for Well Control")
   })
@@ -458,9 +450,9 @@ test "the card says if the date that it leads to will have to be verified again"
     anil = hired(admin, "anil")
     _ = verified_to(admin, anil, "H2S", 3, "2027-04-15")
     tab = anil.client.open_tab("/")
-    save(tab, "H2S", "2072-04-15")
+    save_on_card(tab, "H2S", "2072-04-15")
     expect tab.is_visible("That date will have to be verified again.")
-    save(tab, "H2S", "2031-04-15")
+    save_on_card(tab, "H2S", "2031-04-15")
     expect not tab.is_visible("That date will have to be verified again.")
   })
 }

@@ -127,7 +127,7 @@ view Cell(chase: Chase, field: Str, today: Day) {
       <a class="name" href="/crew/{chase.worker_id}">{chase.worker}</a>
       <small>{chase.installation}</small>
     </div>
-    "certificate" => <div class="two-lines held">
+    "certificate" => <div class="two-lines certificate">
       <span>{@paper.certificate.name}</span>
       if chase.is_held and @paper.declared is some(declared) and declared.earlier is some(decided) {
         <LastDecision decided={decided}/>
