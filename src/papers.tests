@@ -3,7 +3,7 @@ import server/scenarios { becomes_true, wait }
 import ../share/days { span }
 import ../share/wording
 import ./account { joined, signed_in }
-import ./helpers { hired, post, posting, required, send_back, suggested, verified_to, verify }
+import ./helpers { hired, post, posting, required, send_back, verified_to, verify }
 import ./main { play }
 
 with scenarios
@@ -287,53 +287,6 @@ test "nothing about a worker's papers is told only to a mouse" with test_tabs {
       expect tab.count(css("main :is([data-tip], [title]):not(button, [tabindex='0'], {repeated})"))
         == 0
     }
-  })
-}
-
-test "courses share a break while they fit, and a booking elsewhere makes room" with test_tabs {
-  play(() => {
-    admin = signed_in("admin")
-    ann = hired(admin, "ann")
-    (crane, bosiet, h2s) =
-      (required(admin, "Crane", 11), required(admin, "BOSIET", 3), required(admin, "H2S", 1))
-    for id in [copy crane, copy bosiet, copy h2s] { ann.declare(id, "2027-04-10") }
-    expect suggested(ann)
-      == ["H2S 9 Mar 2027", "BOSIET 24–26 Mar 2027", "Crane 27 Mar – 6 Apr 2027"]
-
-    // The first of these is in an earlier break, and the second still takes days from this one.
-    ann.book(h2s, "2027-03-02")
-    ann.book(crane, "2027-03-24")
-    expect suggested(ann) == ["BOSIET 4–6 Apr 2027"]
-    expect ann.client.open_tab("/")
-      .is_visible("Next to renew: BOSIET, by the break of 24 Mar – 6 Apr 2027")
-  })
-}
-
-test "a course fits a break only in the days that bookings leave free" {
-  play(() => {
-    admin = signed_in("admin")
-    ann = hired(admin, "ann")
-    (bosiet, crane) = (required(admin, "BOSIET", 3), required(admin, "Crane", 5))
-    for id in [copy bosiet, copy crane] { ann.declare(id, "2027-03-15") }
-    ann.book(bosiet, "2027-03-04")
-    expect suggested(ann) == ["Crane 24–28 Mar 2027"]
-
-    // Only the last day of this one is left.
-    ann.cancel(bosiet)
-    ann.book(crane, "2027-03-01")
-    wait(96h)
-    expect suggested(ann) == ["BOSIET 7–9 Mar 2027"]
-  })
-}
-
-test "a course that's too late for its own hitch still takes days from a break" {
-  play(() => {
-    admin = signed_in("admin")
-    (ann, crane) = (hired(admin, "ann", "2027-02-24"), required(admin, "Crane", 12))
-    ann.declare(crane, "2027-03-05")
-    ann.declare(required(admin, "BOSIET", 3), "2027-03-30")
-    ann.book(crane, "2027-03-10")
-    expect suggested(ann) == ["Crane 10–21 Mar 2027", "BOSIET 7–9 Apr 2027"]
   })
 }
 

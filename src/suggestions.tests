@@ -322,6 +322,53 @@ test "a booking that's too late or offshore still keeps other suggestions off it
   })
 }
 
+test "courses share a break while they fit, and a booking elsewhere makes room" with test_tabs {
+  play(() => {
+    admin = signed_in("admin")
+    anil = hired(admin, "anil")
+    (crane, bosiet, h2s) =
+      (required(admin, "Crane", 11), required(admin, "BOSIET", 3), required(admin, "H2S", 1))
+    for id in [copy crane, copy bosiet, copy h2s] { anil.declare(id, "2027-04-10") }
+    expect suggested(anil)
+      == ["H2S 9 Mar 2027", "BOSIET 24–26 Mar 2027", "Crane 27 Mar – 6 Apr 2027"]
+
+    // The first of these is in an earlier break, and the second still takes days from this one.
+    anil.book(h2s, "2027-03-02")
+    anil.book(crane, "2027-03-24")
+    expect suggested(anil) == ["BOSIET 4–6 Apr 2027"]
+    expect anil.client.open_tab("/")
+      .is_visible("Next to renew: BOSIET, by the break of 24 Mar – 6 Apr 2027")
+  })
+}
+
+test "a course fits a break only in the days that bookings leave free" {
+  play(() => {
+    admin = signed_in("admin")
+    anil = hired(admin, "anil")
+    (bosiet, crane) = (required(admin, "BOSIET", 3), required(admin, "Crane", 5))
+    for id in [copy bosiet, copy crane] { anil.declare(id, "2027-03-15") }
+    anil.book(bosiet, "2027-03-04")
+    expect suggested(anil) == ["Crane 24–28 Mar 2027"]
+
+    // Only the last day of this one is left.
+    anil.cancel(bosiet)
+    anil.book(crane, "2027-03-01")
+    wait(96h)
+    expect suggested(anil) == ["BOSIET 7–9 Mar 2027"]
+  })
+}
+
+test "a course that's too late for its own hitch still takes days from a break" {
+  play(() => {
+    admin = signed_in("admin")
+    (anil, crane) = (hired(admin, "anil", "2027-02-24"), required(admin, "Crane", 12))
+    anil.declare(crane, "2027-03-05")
+    anil.declare(required(admin, "BOSIET", 3), "2027-03-30")
+    anil.book(crane, "2027-03-10")
+    expect suggested(anil) == ["Crane 10–21 Mar 2027", "BOSIET 7–9 Apr 2027"]
+  })
+}
+
 // ## A course that's over
 
 // Anil's BOSIET course was on 1 to 4 March, and it's now the 5th. Returns that certificate's id.
