@@ -6,7 +6,7 @@ import ../share/schedule { change }
 import ./account { joined, signed_in }
 import ./certificates { Certificate }
 import ./crew { Posting }
-import ./helpers { Hand, amend, hired, post, posting, required }
+import ./helpers { Hand, amend, hired, post, posting, required, verified_to }
 import ./main { play }
 import ./changes
 
@@ -36,6 +36,29 @@ test "a worker notes a course, and the chasing list follows it" with test_tabs {
       and office.is_visible("Remind")
     own.click("Remove the booking for BOSIET")
     expect own.is_visible("I've booked a course")
+  })
+}
+
+test "the booking dialog gives the paperwork days, and the last break if there's one"
+    with test_tabs {
+  play(() => {
+    admin = signed_in("admin")
+    anil = hired(admin, "anil")
+    (paperwork_days, expires_on, last_break) = each(
+      (
+        5,
+        "2027-04-15",
+        "Your last break for it is 24 Mar – 6 Apr 2027, and an earlier one will do too. ",
+      ),
+      (10, "2027-03-15", ""),
+    )
+    h2s = verified_to(admin, anil, "H2S", 3, expires_on)
+    amend(admin, h2s, (edit it) => { it.paperwork_days = paperwork_days })
+    tab = anil.client.open_tab("/")
+    tab.click("I've booked a course for H2S")
+    expected: Text = "It takes 3 days. Leave {paperwork_days} days after it for the paperwork. "
+      + "{last_break}This tells your coordinator, and doesn't reserve a place."
+    expect tab.texts(css("dialog p")) == [expected]
   })
 }
 

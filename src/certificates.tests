@@ -103,6 +103,18 @@ test "a certificate for chosen workers is theirs alone, until it's removed" with
   })
 }
 
+test "a certificate that a worker no longer needs takes no reminder and no booking" {
+  play(() => {
+    admin = signed_in("admin")
+    (anil, h2s) = (hired(admin, "anil"), required(admin, "H2S", 3))
+    amend(admin, h2s, (edit it) => { it.is_for_everyone = false })
+    expect admin.send(Server.reminders.send(anil.id, h2s)) fails e
+      and e.message == "They no longer need that certificate."
+    expect anil.book(h2s, "2027-03-02") fails e
+      and e.message == "That certificate is no longer on your list."
+  })
+}
+
 test "removing a certificate deletes its dates, bookings and reminders, and no other's" {
   play(() => {
     admin = signed_in("admin")

@@ -3,7 +3,7 @@ import server/scenarios { becomes_true, wait }
 import ../share/days { span }
 import ../share/wording
 import ./account { joined, signed_in }
-import ./helpers { hired, post, posting, required, send_back, verified_to, verify }
+import ./helpers { hired, post, posting, read_page, required, send_back, verified_to, verify }
 import ./main { play }
 
 with scenarios
@@ -133,6 +133,31 @@ test "a coordinator sees the last decision beside Verify on a worker's papers" w
       == ["15 Apr 2031 was sent back: The card says 2027", "Verify", "Send back"]
     tab.click("Verify anil's Rigging")
     expect tab.texts(beside) == ["Send back"]
+  })
+}
+
+test "nobody is ready with no certificates listed, and no date or one sent back covers nothing"
+    with test_tabs {
+  play(() => {
+    admin = signed_in("admin")
+    anil = hired(admin, "anil")
+    expect read_page(anil.client, "/", ".reasons > *") == ["No certificates are required yet"]
+    expect read_page(admin, "/crew", "tbody .badge") == ["None required"]
+    expect read_page(admin, "/chasing", ".stats dd")[0] == "0 of 1"
+
+    h2s = required(admin, "H2S", 3)
+    expect read_page(admin, "/crew/{anil.id}", ".expiry dd, .uncovered dd, .paper button")
+      == ["Not declared", "10–23 Mar 2027", "Without a date, it covers nothing."]
+
+    anil.declare(h2s, "2031-04-15")
+    send_back(admin, anil, h2s, "Wrong year")
+    expect read_page(anil.client, "/", ".reasons p, .uncovered dd, .renewal dd") == [
+      "Sent back: H2S",
+      "10–23 Mar 2027",
+      "A date that's sent back covers nothing.",
+      "1–9 Mar 2027",
+      "Take the 3-day course on 7–9 Mar 2027.",
+    ]
   })
 }
 

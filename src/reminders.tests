@@ -6,7 +6,9 @@ import server/scenarios {
 }
 import ../share/days { day }
 import ./account { signed_in }
-import ./helpers { hired, mailed_reminder, post, posting, read_page, required, send_back, verify }
+import ./helpers {
+  hired, mailed_reminder, post, posting, read_page, required, send_back, verified_to, verify,
+}
 import ./main { play }
 import ./papers { Paper }
 import ./people { invited }
@@ -123,6 +125,20 @@ test "a reminder goes by the rotation that's in force on each day" {
   })
 }
 
+test "a reminder says who sent it and when, and that no course fits any break" {
+  play(() => {
+    admin = signed_in("admin")
+    anil = hired(admin, "anil")
+    diving = verified_to(admin, anil, "Diving", 15, "2027-04-15")
+    expect mailed_reminder(admin, anil, diving).lines().filter(it => not it.is_blank()) == [
+      "Admin is reminding you about your Diving. As of 1 Mar 2027:",
+      "Its expiry date is 15 Apr 2027, so it doesn't cover your hitch of 7–20 Apr 2027.",
+      "No course fits any break, so please get in touch.",
+      "See your papers at https://app.example",
+    ]
+  })
+}
+
 type Step = remind | declare(is_later: Bool) | verify | send_back
 
 test "a worker is shown as reminded only of what they have to do now" (steps: [Step; 12]) {
@@ -208,6 +224,24 @@ test "a reminder that the relay refuses says so, and can be sent again that day"
     expect tab.texts(css(".follow-up > *")) == ["Reminded today"]
     expect admin.send(Server.reminders.send(anil.id, h2s)) fails e
       and e.message == "anil has already been reminded of that today."
+  })
+}
+
+test "a failure is hidden while a course is booked in time, and goes with a send-back"
+    with test_tabs {
+  play(() => {
+    admin = signed_in("admin")
+    anil = hired(admin, "anil")
+    h2s = verified_to(admin, anil, "H2S", 3, "2027-04-15")
+    set_peer("smtp", :status(550))
+    admin.send(Server.reminders.send(anil.id, h2s))
+    wait(10s)
+    anil.book(h2s, "2027-04-04")
+    expect follow_ups(admin) == ["Booked in time", "4–6 Apr 2027"]
+    anil.cancel(h2s)
+    expect follow_ups(admin) == ["Remind", "Reminder not sent, 1 Mar 2027"]
+    send_back(admin, anil, h2s, "Wrong year")
+    expect follow_ups(admin) == ["Remind"]
   })
 }
 

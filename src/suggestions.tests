@@ -435,6 +435,34 @@ test "a certificate whose course is over also waits for those with none in time"
   })
 }
 
+test "two finished courses choose last, and take turns between themselves" with test_tabs {
+  play(() => {
+    admin = signed_in("admin")
+    anil = hired(admin, "anil")
+    anil.book(verified_to(admin, anil, "BOSIET", 4, "2027-04-15"), "2027-03-01")
+    anil.book(verified_to(admin, anil, "H2S", 2, "2027-04-15"), "2027-03-05")
+    _ = verified_to(admin, anil, "Medical", 1, "2027-04-15")
+    wait(144h)
+    expect read_page(anil.client, "/", ".reasons h2, .paper h3, .renewal dd:not(.figure)") == [
+      "Ready for the next hitch",
+      "H2S",
+      "Take the 2-day course on 31 Mar – 1 Apr 2027.",
+      "BOSIET",
+      "Take the 4-day course on 2–5 Apr 2027.",
+      "Medical",
+      "Take the 1-day course on 6 Apr 2027.",
+    ]
+    expect read_page(admin, "/chasing", ".certificate > span, .due small") == [
+      "H2S",
+      "Course 31 Mar – 1 Apr 2027",
+      "BOSIET",
+      "Course 2–5 Apr 2027",
+      "Medical",
+      "Course 6 Apr 2027",
+    ]
+  })
+}
+
 test "a reminder after a finished course asks for the new date first" {
   play(() => {
     admin = signed_in("admin")

@@ -9,8 +9,8 @@ import ./certificates { Certificate }
 import ./chasing { Horizon }
 import ./crew { Posting }
 import ./helpers {
-  Hand, chased_courses, hired, post, posting, required, save_on_card, send_back, suggested,
-  verified_to, verify,
+  Hand, chased_courses, hired, post, posting, read_page, required, save_on_card, send_back,
+  suggested, verified_to, verify,
 }
 import ./main { play }
 import ./declarations { Offer, Status }
@@ -454,5 +454,42 @@ test "the card says if the date that it leads to will have to be verified again"
     expect tab.is_visible("That date will have to be verified again.")
     save_on_card(tab, "H2S", "2031-04-15")
     expect not tab.is_visible("That date will have to be verified again.")
+  })
+}
+
+test "a finished course that comes back asks for its new date again, and chooses last"
+    with test_tabs {
+  play(() => {
+    admin = signed_in("admin")
+    anil = hired(admin, "anil")
+    anil.book(verified_to(admin, anil, "BOSIET", 4, "2027-03-15"), "2027-03-01")
+    _ = verified_to(admin, anil, "Medical", 3, "2027-03-15")
+    wait(96h)
+    tab = anil.client.open_tab("/")
+    save_on_card(tab, "BOSIET", "2031-03-04")
+    expect tab.is_visible("I've booked a course for BOSIET")
+    tab.click("Undo: back to 15 Mar 2027, for BOSIET")
+    expect tab.texts(css("[aria-label=BOSIET] :is(.badge, .alert, .expiry .figure)")) == [
+      "Not verified",
+      "Your course of 1–4 Mar 2027 is over. Please enter your new expiry date.",
+      "15 Mar 2027",
+    ]
+    expect tab.texts(css("[aria-label=Medical] .renewal dd"))
+      == ["5–9 Mar 2027", "Take the 3-day course on 7–9 Mar 2027."]
+    expect read_page(admin, "/chasing", ":is(.certificate, .due, .follow-up) > *") == [
+      "BOSIET",
+      "Expires 15 Mar 2027, not verified",
+      "None left",
+      "First that fits: 24–27 Mar 2027",
+      "Other courses leave it none in time",
+      "Course over, new date needed",
+      "1–4 Mar 2027",
+      "Remind",
+      "Medical",
+      "Expires 15 Mar 2027",
+      "5–9 Mar 2027",
+      "Course 7–9 Mar 2027",
+      "Remind",
+    ]
   })
 }
