@@ -15,7 +15,6 @@ import ./certificates { Listed }
 import ./crew { Posting }
 import ./declarations { Declared, Offer }
 import ./readiness { Readiness }
-import ./reminders
 import ./state { Certificate, Declaration, Reminder, Review, State, Worker }
 
 // Who verified a date or sent it back. Only one that was sent back has a reason.
@@ -336,7 +335,7 @@ fn planned_alone(
   plan = renewal.plan(schedule, today, expiry, timetable)
   booked =
     saved.course.map(it => bookings.judge(schedule, today, timetable, it, plan.hitch, others))
-  reminder = reminders.current(saved.reminder, expiry, saved.declaration?.review)
+  reminder = current_reminder(saved.reminder, expiry, saved.declaration?.review)
   Paper {
     certificate_id: saved.id,
     certificate: Summary { name, course_days, paperwork_days, advice },
@@ -352,6 +351,14 @@ fn planned_alone(
     reminded_on: if reminder is some(it) and not it.has_failed { days.today(it.at) } else { none },
     not_sent_on: if reminder is some(it) and it.has_failed { days.today(it.at) } else { none },
   }
+}
+
+// A reminder about an earlier expiry date is left out, since that renewal is done with. So is one
+// from before the date was sent back, since the worker has something new to mend.
+fn current_reminder(saved: Reminder?, expiry: Day?, review: Review?) -> Reminder? {
+  reminder = try saved
+  if review is some(it) and it.verdict is :sent_back(_) and reminder.at < it.at { return none }
+  if reminder.expiry == expiry { reminder } else { none }
 }
 
 fn checked(db: State, review: Review) -> Checked {

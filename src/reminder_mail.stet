@@ -1,37 +1,29 @@
-// The email that carries a reminder.
+// The email that carries a reminder: its words, and one try at sending it.
 import error
 import json { Json }
-import logging
 import smtp
-import server/backend { Tx }
 import server/jobs
 import server/mail
-import server/rules
-import server/store
 import ../share/wording
 import ./bookings { Booked }
 import ./mail_settings { Mailer }
 import ./papers { Paper, Papers }
-import ./reminders
-import ./state { State, database }
+import ./state { database }
 
-data Letter { worker_id: Text, text: Text, reminder_id: Text = "" }
-Letter is Json { is_saved = true }
-
-data Letters {}
-
-Letters is jobs.Queue {
-  name = "reminders"
-  Value = Letter
+pub data Letter {
+  worker_id: Text,
+  text: Text,
+  reminder_id: Text = "",  // empty only in older data (src/reminders_older.stet)
 }
 
+pub Letter is Json { is_saved = true }
+
 // The dates are in the mail itself, since a worker who is offshore may not get to open the link.
-pub fn queue(edit tx: Tx, reminder_id: Str, worker: Papers, paper: Paper, sender: Str) {
+pub fn write(reminder_id: Str, worker: Papers, paper: Paper, sender: Str) -> Letter {
   name = paper.certificate.name
   text = "{sender} is reminding you about your {name}. As of {wording.day(worker.today)}:\n\n"
     + "{finished_course(paper)}{problem(paper)}\n\n{remedy(paper)}"
-  letter = Letter { worker_id: worker.worker_id, text, reminder_id }
-  Letters {}.add(edit tx, worker.worker_id, letter)
+  Letter { worker_id: worker.worker_id, text, reminder_id }
 }
 
 // The app can't know whether they passed, so the rest of the mail is in case they didn't.
@@ -76,48 +68,7 @@ fn remedy(paper: Paper) -> Text {
   }
 }
 
-// Sends reminders until the server stops. `account_mail.send_links` logs any bad settings.
-pub fn send_all() {
-  (mailer, site_url) = (mail_settings.mailer(), mail_settings.site_url()) catch _ { return }
-  mark_given_up() catch e {
-    logging.warn("reminders that were given up couldn't be marked: {e}")
-  }
-
-  Letters {}.run(database, :one_peer, job => deliver(mailer, site_url, job), save)
-}
-
-// The queue keeps any letter that it gave up without telling `save`, as earlier releases had it do.
-fn mark_given_up() {
-  stuck = store.read_state(database.jobs(), all => all.stuck(Letters {}, most: Int.max_value()))
-  for job in stuck.filter(it => it.is_given_up) {
-    database.change(
-      rules.no_caller(),
-      (db, tx) => save(edit db, edit tx, job.value, :failed(job.added_at)),
-    )
-  }
-}
-
-type Outcome = sent | failed(queued_at: Moment)
-
-// If this fails, it's called again later. So it only does while there's another try to come.
-fn deliver(mailer: Mailer, site_url: Href, job: jobs.Job<Letter>) -> Outcome {
-  verdict = send(mailer, site_url, job)
-  jobs.require_sent(verdict) catch e {
-    if verdict is not :give_up(_, _) and not job.is_last_try { fail e }
-    logging.warn("a reminder wasn't sent: {e}")
-    return :failed(job.added_at)
-  }
-
-  :sent
-}
-
-fn save(edit db: State, edit _tx: Tx, letter: Letter, outcome: Outcome) {
-  if outcome is :failed(queued_at) {
-    reminders.mark_failed(edit db, letter.worker_id, letter.reminder_id, queued_at)
-  }
-}
-
-fn send(mailer: Mailer, site_url: Href, job: jobs.Job<Letter>) -> error.Verdict<Text> {
+pub fn try_once(mailer: Mailer, site_url: Href, job: jobs.Job<Letter>) -> error.Verdict<Text> {
   member = database.members().get(job.value.worker_id)
     else return :give_up(error.other("the invitation was withdrawn"), none)
   if member.disabled {

@@ -1,21 +1,30 @@
-// A coordinator's reminder to a worker, which goes by email and is noted on the chasing list.
+// A coordinator's reminder to a worker, from Remind to "Reminder not sent". In this file's order:
+// 1. `send` notes the reminder, and queues its letter in the same change.
+// 2. `deliver` tries that letter until it has gone, or has failed for good.
+// 3. `mark_failed` then marks the reminder, which src/papers.stet shows as not sent.
+part reminders_older
+
 import calls
+import logging
 import server/backend { After, Staff, Tx, User }
+import server/jobs
 import server/private_rows { Private }
-import ../share/days { Day }
+import server/rules
+import server/store
+import ../share/days
 import ./account
 import ./account_mail
+import ./mail_settings { Mailer }
 import ./papers
 import ./readiness
-import ./reminder_mail
-import ./state { Reminder, Review, State }
+import ./reminder_mail { Letter }
+import ./state { Reminder, State, database }
 
-// A reminder about an earlier expiry date is left out, since that renewal is done with. So is one
-// from before the date was sent back, since the worker has something new to mend.
-pub fn current(saved: Reminder?, expiry: Day?, review: Review?) -> Reminder? {
-  reminder = try saved
-  if review is some(it) and it.verdict is :sent_back(_) and reminder.at < it.at { return none }
-  if reminder.expiry == expiry { reminder } else { none }
+data Letters {}
+
+Letters is jobs.Queue {
+  name = "reminders"
+  Value = Letter
 }
 
 // Checking the mail settings needs a port, so Chaser's `save` is the transaction.
@@ -44,17 +53,45 @@ Chaser is backend.Change {
 
     reminder = Reminder { at: tx.now, expiry: paper.expiry, id: tx.new_id() }
     db.reminders.put((@worker_id, @certificate_id), Private(@worker_id, reminder))
-    reminder_mail.queue(edit tx, reminder.id, worker, paper, account.name_of(db, staff.id))
+    letter = reminder_mail.write(reminder.id, worker, paper, account.name_of(db, staff.id))
+    Letters {}.add(edit tx, @worker_id, letter)
   }
 }
 
-// Marks the reminder that a mail was for, unless a newer one has taken its place. One that has no
-// id is known by when it was queued.
-pub fn mark_failed(edit db: State, worker_id: Str, id: Str, queued_at: Moment) {
+// Runs until the server stops. `account_mail.send_links` logs any bad settings.
+pub fn deliver_all() {
+  (mailer, site_url) = (mail_settings.mailer(), mail_settings.site_url()) catch _ { return }
+  mark_older_failures() catch e {
+    logging.warn("reminders that were given up couldn't be marked: {e}")
+  }
+
+  Letters {}.run(database, :one_peer, job => deliver(mailer, site_url, job), record_outcome)
+}
+
+type Outcome = sent | failed(Identity)
+
+// If this fails, it's called again later. So it only does while there's another try to come.
+fn deliver(mailer: Mailer, site_url: Href, job: jobs.Job<Letter>) -> Outcome {
+  verdict = reminder_mail.try_once(mailer, site_url, job)
+  jobs.require_sent(verdict) catch e {
+    if verdict is not :give_up(_, _) and not job.is_last_try { fail e }
+    logging.warn("a reminder wasn't sent: {e}")
+    return :failed(Identity(job.value.reminder_id, job.added_at))
+  }
+
+  :sent
+}
+
+fn record_outcome(edit db: State, edit _tx: Tx, letter: Letter, outcome: Outcome) {
+  if outcome is :failed(wanted) { mark_failed(edit db, letter.worker_id, wanted) }
+}
+
+// Marks the reminder that a letter was for, unless a newer one has taken its place.
+pub fn mark_failed(edit db: State, worker_id: Str, wanted: Identity) {
   for key in db.reminders.all().under(worker_id).keys() {
     stored = db.reminders.get(key) else panic("it's their key")
     reminder = stored.read(private_rows.read_as(worker_id)) else panic("they own their rows")
-    if reminder.id == id and (id != "" or reminder.at == queued_at) {
+    if Identity(reminder.id, reminder.at) == wanted {
       db.reminders.put(key, Private(worker_id, Reminder { ..reminder, has_failed: true }))
       return
     }

@@ -1,8 +1,10 @@
 import calls { Seen }
+import error
 import tasks
 import test_tabs { css }
+import server/saved_state
 import server/scenarios {
-  PeerResponse, TestClient, checkpoint, kill, last_as_reply, set_peer, start, wait,
+  PeerResponse, TestClient, checkpoint, kill, last_as_reply, main_host, set_peer, start, wait,
 }
 import ../share/days { day }
 import ./account { signed_in }
@@ -354,4 +356,42 @@ test "a line says what became of its latest reminder" (at_first: Relay, events: 
       expect not_sent_on == if fate is some(:failed) { date } else { none }
     }
   })
+}
+
+// ## Older data
+
+test "a reminder that an earlier release gave up is marked when the server starts" {
+  play(() => {
+    admin = signed_in("admin")
+    (anil, h2s) = (hired(admin, "anil"), required(admin, "H2S", 3))
+    set_peer("smtp", :down)
+    admin.send(Server.reminders.send(anil.id, h2s))
+    wait(1s)
+    kill()
+    main_host().run_function(() => {
+      with saved_state.Store = database.open(state.store_options) {
+        tasks.limit_waits(1m, () => {
+          Letters {}.run_calls(database, :one_peer, _ => fail jobs.give_up(error.other("refused")))
+        })
+      }
+    })
+
+    start([])
+    wait(1s)
+    expect anil.paper(h2s).not_sent_on == day("2027-03-01") and anil.paper(h2s).reminded_on is none
+  })
+}
+
+test "a letter with no id marks just the reminder with none that was saved at its time" {
+  (earlier, later) = (Moment.epoch(), Moment.epoch() + 1ms)
+  var db = State {}
+  for (certificate_id, id, at) in [("a", "newer", later), ("b", "", earlier), ("c", "", later)] {
+    db.reminders.put(("anil", certificate_id), Private("anil", Reminder { at, expiry: none, id }))
+  }
+
+  var expected = copy db
+  failed = Reminder { at: later, expiry: none, has_failed: true }
+  expected.reminders.put(("anil", "c"), Private("anil", failed))
+  mark_failed(edit db, "anil", Identity("", later))
+  expect db.reminders.all().values() == expected.reminders.all().values()
 }

@@ -12,7 +12,6 @@ import ./declarations
 import ./overview
 import ./papers
 import ./people
-import ./reminder_mail
 import ./reminders
 import ./reset
 import ./state { database }
@@ -41,7 +40,7 @@ pub fn add(edit router: backend.Router) {
   backend.add_sign_out(edit router, database)
   router.background(() => account_mail.send_codes(database))
   router.background(() => account_mail.send_links(database))
-  router.background(() => reminder_mail.send_all())
+  router.background(() => reminders.deliver_all())
 }
 
 // Says who sent each request.

@@ -109,7 +109,7 @@ pub data Booking { starts_on: PlanDate }
 pub data Reminder {
   at: Moment,
   expiry: Day?,              // the date that the worker was reminded of, if they had one
-  id: Text = "",             // which is empty if it was saved before reminders had one
+  id: Text = "",             // empty only in older data (src/reminders_older.stet)
   has_failed: Bool = false,  // for good, and not just so far
 }
 
