@@ -1,8 +1,10 @@
 // What the server saves, and the rules that it follows. Rows are held in memory, and each change is
 // synced to a log on disk before the reply is sent.
+part state_rules
+
 import server/members
 import server/private_rows { Private }
-import server/saved_state
+import server/saved_state { Checks, Tx }
 import server/store
 import ../share/days { Day, PlanDate }
 import ../share/schedule { Change, Rotation, Schedule, is_rostered }
@@ -149,158 +151,79 @@ pub State is saved_state.Stored {
   staff_role = Role.coordinator.rank()  // The lowest rank for an export that takes `Staff`.
 
   // This runs after every change, whichever mutation, job or sign-up made it. If a rule is broken,
-  // nothing is saved.
-  fn rules(before: State, after: State, edit tx: saved_state.Tx) {
+  // nothing is saved. What each one tests is in src/state_rules.stet.
+  fn rules(before: State, after: State, edit tx: Tx) {
     State { names, certificates, workers, declarations, bookings, reminders } = after
-    is_coordinator = tx.role >= Role.coordinator.rank()
 
-    only_own_name = names.all_changes(before.names, (member_id, _, _) => member_id == tx.user_id)
-    kept_names = tx.keeps_rule(
-      "only a coordinator can set someone else's name",
-      only_own_name or is_coordinator,
-    )
+    may_name = is_coordinator(tx) or are_names_own(before.names, names, tx)
+    kept_names = tx.keeps_rule("only a coordinator can set someone else's name", may_name)
     proved require kept_names
 
-    same_certificates = certificates.all_changes(before.certificates, (_, _, _) => false)
-    kept_certificates = tx.keeps_rule(
-      "only a coordinator changes the list of certificates",
-      is_coordinator or same_certificates,
-    )
-    proved require kept_certificates
+    may_list = is_coordinator(tx) or is_unchanged(before.certificates, certificates)
+    kept_list = tx.keeps_rule("only a coordinator changes the list of certificates", may_list)
+    proved require kept_list
 
-    same_workers = workers.all_changes(before.workers, (_, _, _) => false)
-    kept_workers =
-      tx.keeps_rule("only a coordinator changes a rotation", is_coordinator or same_workers)
+    may_post = is_coordinator(tx) or is_unchanged(before.workers, workers)
+    kept_workers = tx.keeps_rule("only a coordinator changes a rotation", may_post)
     proved require kept_workers
 
-    // Here and for bookings, the last case lets a row go when its certificate does.
-    own_dates = declarations.all_changes(before.declarations, (key, was, now) => {
-      key.0 == tx.user_id
-        or inside(now)?.expires_on == inside(was)?.expires_on
-        or (now is none and not certificates.has(key.1))
-    })
-
+    own_dates = are_dates_own(before.declarations, declarations, certificates, tx)
     kept_own_dates = tx.keeps_rule("nobody declares a date for someone else", own_dates)
     proved require kept_own_dates
 
-    starts_unverified = declarations.all_changes(before.declarations, (_, was, now) => {
-      declared = inside(now) else return true
-      declared.review is none
-        or inside(was)?.expires_on == declared.expires_on
-        or restores_send_back(inside(was), declared)
-    })
+    start_unreviewed = are_new_dates_unreviewed(before.declarations, declarations)
+    kept_unreviewed = tx.keeps_rule("changing a date removes its verification", start_unreviewed)
+    proved require kept_unreviewed
 
-    kept_unverified = tx.keeps_rule("changing a date removes its verification", starts_unverified)
-    proved require kept_unverified
-
-    fair_reviews = declarations.all_changes(before.declarations, (key, was, now) => {
-      declared = inside(now) else return true
-      review = declared.review else return true
-      inside(was)?.review == review
-        or (key.0 == tx.user_id and restores_send_back(inside(was), declared))
-        or (is_coordinator and review.coordinator_id == tx.user_id and key.0 != tx.user_id)
-    })
+    kept_fair_reviews = tx.keeps_rule(
+      "only a coordinator reviews a date, in their own name, and never their own date",
+      are_reviews_fair(before.declarations, declarations, tx),
+    )
+    proved require kept_fair_reviews
 
     kept_reviews = tx.keeps_rule(
-      "only a coordinator reviews a date, in their own name, and never their own date",
-      fair_reviews,
+      "a date keeps its review, unless its worker saves it again after it was sent back",
+      are_reviews_kept(before.declarations, declarations, tx),
     )
     proved require kept_reviews
 
-    // The rules above cover a date that changes, and a review that's given or replaced.
-    reviews_stay = declarations.all_changes(before.declarations, (key, was, now) => {
-      (some(earlier), some(declared)) = (inside(was), inside(now)) else return true
-      is_stripped = earlier.review is not none
-        and declared.review is none
-        and declared.expires_on == earlier.expires_on
-      not is_stripped or (key.0 == tx.user_id and earlier.review?.verdict is some(:sent_back(_)))
-    })
-
-    kept_reviews_stay = tx.keeps_rule(
-      "a date keeps its review, unless its worker saves it again after it was sent back",
-      reviews_stay,
+    kept_decisions = tx.keeps_rule(
+      "only a coordinator's next decision replaces the last",
+      are_decisions_kept(before.declarations, declarations, certificates, tx),
     )
-    proved require kept_reviews_stay
-
-    decisions_stay = declarations.all_changes(before.declarations, (key, was, now) => {
-      inside(now)?.last_decision() == inside(was)?.last_decision()
-        or (is_coordinator and inside(now)?.review is not none)
-        or (now is none and not certificates.has(key.1))
-    })
-
-    kept_decisions =
-      tx.keeps_rule("only a coordinator's next decision replaces the last", decisions_stay)
     proved require kept_decisions
 
-    own_bookings = bookings.all_changes(before.bookings, (key, _, now) => {
-      key.0 == tx.user_id or (now is none and not certificates.has(key.1))
-    })
-
+    own_bookings = are_bookings_own(before.bookings, bookings, certificates, tx)
     kept_bookings = tx.keeps_rule("only a worker notes their own courses", own_bookings)
     proved require kept_bookings
 
-    // The mail's queue makes its changes in nobody's name.
-    only_failures = reminders.all_changes(before.reminders, (_, was, now) => {
-      tx.user_id == ""
-        and inside(was) is some(it)
-        and inside(now) == Reminder { ..it, has_failed: true }
-    })
-
-    kept_reminders =
-      tx.keeps_rule("only a coordinator sends a reminder", is_coordinator or only_failures)
+    may_remind = is_coordinator(tx) or are_marked_by_queue(before.reminders, reminders, tx)
+    kept_reminders = tx.keeps_rule("only a coordinator sends a reminder", may_remind)
     proved require kept_reminders
   }
 
-  fn invariants(before: State, after: State, edit checks: saved_state.Checks) {
-    right_owners = after.declarations.all_changes(
-      before.declarations,
-      (key, _, now) => is_owned(key, now),
-    )
-      and after.bookings.all_changes(before.bookings, (key, _, now) => is_owned(key, now))
-      and after.reminders.all_changes(before.reminders, (key, _, now) => is_owned(key, now))
+  fn invariants(before: State, after: State, edit checks: Checks) {
+    State { certificates, declarations, bookings, reminders, .. } = after
+
+    right_owners = are_owned(before.declarations, declarations)
+      and are_owned(before.bookings, bookings)
+      and are_owned(before.reminders, reminders)
     kept_owners = checks.keeps_rule("a private row belongs to the worker it's about", right_owners)
     proved require kept_owners
 
     // No row is about a certificate that isn't listed. That takes two rules, since adding a row
     // could break it, and so could removing a certificate.
-    are_listed = after.declarations.all_changes(
-      before.declarations,
-      (key, was, _) => was is not none or after.certificates.has(key.1),
-    )
-      and after.bookings.all_changes(
-        before.bookings,
-        (key, was, _) => was is not none or after.certificates.has(key.1),
-      )
-      and after.reminders.all_changes(
-        before.reminders,
-        (key, was, _) => was is not none or after.certificates.has(key.1),
-      )
-    kept_listed = checks.keeps_rule("a new private row is about a listed certificate", are_listed)
+    all_listed = are_listed(before.declarations, declarations, certificates)
+      and are_listed(before.bookings, bookings, certificates)
+      and are_listed(before.reminders, reminders, certificates)
+    kept_listed = checks.keeps_rule("a new private row is about a listed certificate", all_listed)
     proved require kept_listed
 
-    nothing_left = after.certificates.all_changes(before.certificates, (id, _, now) => {
-      now is not none or not after.has_rows_about(id)
-    })
-
+    nothing_left = are_removed_whole(before.certificates, after)
     kept_tidy = checks.keeps_rule("a certificate's rows are removed with it", nothing_left)
     proved require kept_tidy
   }
 }
-
-// Whether an Undo puts a coordinator's last send-back on the date that had it before the slip.
-fn restores_send_back(was: Declaration?, now: Declaration) -> Bool {
-  was?.undo?.was_sent_back == true
-    and now.is_sent_back()
-    and now.last_decision() == was?.last_decision()
-}
-
-fn State.has_rows_about(self, certificate_id: Str) -> Bool {
-  @declarations.all().keys().any(key => key.1 == certificate_id)
-    or @bookings.all().keys().any(key => key.1 == certificate_id)
-    or @reminders.all().keys().any(key => key.1 == certificate_id)
-}
-
-fn is_owned<T>(key: PaperKey, row: Private<T>?) -> Bool { row is none or row?.owner == key.0 }
 
 // What claims mean by a worker's saved date, booking and reminder.
 pub spec fn State.declaration(self, worker_id: Str, certificate_id: Str) -> Declaration? {
