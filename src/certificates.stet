@@ -7,6 +7,9 @@ import ../share/timetable { PaperworkDays, PublishedDays, Weekday, Weekdays, eve
 import ./access
 import ./state { Certificates, CourseDays, Label, PaperKey, Remark, State, Worker }
 
+// What a coordinator sees and sets. It has the same fields as the saved `state.Certificate` today,
+// but Stet keeps a saved row out of calls, so that a field that's added to one later isn't sent to
+// a browser, or set by one, unasked. `shown` and `stored` list what does go each way.
 pub data Certificate {
   name: Label,
   course_days: CourseDays,
@@ -31,6 +34,20 @@ fn shown(saved: state.Certificate) -> Certificate {
   } = saved
 
   Certificate { name, course_days, is_for_everyone, advice, weekdays, published, paperwork_days }
+}
+
+fn stored(certificate: Certificate) -> state.Certificate {
+  Certificate { name, course_days, is_for_everyone, advice, weekdays, published, paperwork_days } =
+    certificate
+  state.Certificate {
+    name,
+    course_days,
+    is_for_everyone,
+    advice,
+    weekdays,
+    published,
+    paperwork_days,
+  }
 }
 
 pub spec fn is_listed(certificates: Certificates, listed: Listed) -> Bool {
@@ -112,18 +129,8 @@ fn tidied(certificate: Certificate) -> Certificate {
 }
 
 fn save(edit db: State, id: Str, certificate: Certificate) {
-  Certificate { name, course_days, is_for_everyone, advice, weekdays, published, paperwork_days } =
-    certificate
-  check_name_is_free(db, id, name)
-  db.certificates.put(id, state.Certificate {
-    name,
-    course_days,
-    is_for_everyone,
-    advice,
-    weekdays,
-    published,
-    paperwork_days,
-  })
+  check_name_is_free(db, id, certificate.name)
+  db.certificates.put(id, stored(certificate))
 }
 
 fn check_name_is_free(db: State, id: Str, name: Str) {
