@@ -1,6 +1,7 @@
 // A user's own account.
 import ../../src/account
-import ./layout { Field, Shell }
+import ./layout { Shell }
+import ./form_parts
 
 view AccountScreen() at "/account" in Shell {
   var is_changed = false
@@ -16,14 +17,14 @@ view AccountScreen() at "/account" in Shell {
       @is_changed = true
     }
   >
-    <Field
+    <form_parts.Field
       label="Current password"
       name="old_password"
       type="password"
       required
       autocomplete="current-password"
     />
-    <Field
+    <form_parts.Field
       label="New password"
       name="new_password"
       type="password"

@@ -6,7 +6,8 @@ import ../../share/days { Day, Span }
 import ../../share/wording
 import ../../src/bookings { Booked, Outlook }
 import ../../src/papers { Paper }
-import ./layout { Field }
+import ./layout
+import ./form_parts
 
 pub fn is_booked_in_time(paper: Paper) -> Bool { paper.booked?.outlook is some(:in_time) }
 
@@ -81,7 +82,13 @@ pub view BookButton(paper: Paper) {
           @is_open = false
         }
       >
-        <Field label="First day of the course" name="starts_on" type="date" required autofocus/>
+        <form_parts.Field
+          label="First day of the course"
+          name="starts_on"
+          type="date"
+          required
+          autofocus
+        />
         <footer>
           <button class="primary">"Save booking"</button>
           <button type="button" on.click={@is_open = false}>"Cancel"</button>

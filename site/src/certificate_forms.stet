@@ -4,7 +4,8 @@ import icons { Icon }
 import widgets/dialog
 import ../../share/timetable { Weekday, max_published }
 import ../../src/certificates { Certificate, Listed }
-import ./layout { Field, RemoveRowButton }
+import ./layout
+import ./form_parts
 
 pub view NewCertificate(on.close) {
   var draft = Draft<Certificate>.blank()
@@ -46,8 +47,8 @@ pub view CertificateEditor(listed: Listed, on.close) {
 }
 
 view CertificateFields(edit draft: Draft<Certificate>, on.cancel) {
-  <Field label="Name" value={edit @draft.name} required autofocus/>
-  <Field
+  <form_parts.Field label="Name" value={edit @draft.name} required autofocus/>
+  <form_parts.Field
     label="Course length in days"
     hint="The course's own days, in a row."
     inputmode="numeric"
@@ -55,14 +56,14 @@ view CertificateFields(edit draft: Draft<Certificate>, on.cancel) {
     required
   />
   <StartDays draft={edit @draft}/>
-  <Field
+  <form_parts.Field
     label="Paperwork days"
     hint="Days after the course until the certificate comes. They may be spent offshore."
     inputmode="numeric"
     value={edit @draft.paperwork_days}
     required
   />
-  <Field
+  <form_parts.Field
     label="Where to renew it"
     hint="Optional. Workers see this beside their renewal dates."
     value={edit @draft.advice}
@@ -102,13 +103,13 @@ view StartDays(edit draft: Draft<Certificate>) {
           value={edit @draft.published[i]}
           required
         />
-        <RemoveRowButton
+        <form_parts.RemoveRowButton
           class="ghost icon"
           aria-label="Remove published day {i + 1}"
           on.remove={_ = @draft.published.remove(i)}
         >
           <Icon name={icons.x}/>
-        </RemoveRowButton>
+        </form_parts.RemoveRowButton>
       </div>
     }
     if @draft.published.size < max_published {

@@ -8,7 +8,8 @@ import ../../share/timetable { Weekday }
 import ../../share/wording
 import ../../src/certificates { Certificate, Listed }
 import ./certificate_forms { CertificateEditor, NewCertificate }
-import ./layout { Empty, Shell }
+import ./layout { Shell }
+import ./empty
 
 view CertificatesScreen() at "/certificates" in Shell {
   live listed = await Server.certificates.list()
@@ -26,9 +27,9 @@ view CertificatesScreen() at "/certificates" in Shell {
     </button>
   </header>
   if @listed.is_empty() {
-    <Empty title="No certificates yet">
+    <empty.Empty title="No certificates yet">
       "Start with the ones that everyone needs, such as T-BOSIET and the offshore medical."
-    </Empty>
+    </empty.Empty>
   } else {
     <CertificateTable listed={@listed}/>
   }

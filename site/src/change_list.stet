@@ -5,7 +5,8 @@ import ../../share/schedule { Change }
 import ../../share/wording
 import ../../src/changes
 import ../../src/papers { Papers }
-import ./layout { Field }
+import ./layout
+import ./form_parts
 
 pub view ChangeList(papers: Papers, may_edit: Bool) {
   var is_adding = false
@@ -76,8 +77,8 @@ view NewChange(worker_id: Text, on.close) {
         </select>
       </label>
       <div class="pair">
-        <Field label="First day" name="first" type="date" required/>
-        <Field label="Last day" name="last" type="date" required/>
+        <form_parts.Field label="First day" name="first" type="date" required/>
+        <form_parts.Field label="Last day" name="last" type="date" required/>
       </div>
       <footer>
         <button class="primary">"Add it"</button>

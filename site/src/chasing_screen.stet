@@ -9,9 +9,10 @@ import ../../src/chasing { Chase, ChasingList, Horizon }
 import ../../src/papers { Paper }
 import ../../src/reminders
 import ./booking { BookedCourse, is_booked_in_time, progress }
-import ./layout { Empty, Shell }
+import ./layout { Shell }
 import ./paper_card { urgency }
 import ./review_buttons { LastDecision, ReviewCell }
+import ./empty
 
 table label(horizon: Horizon) -> Str {
   :month     => "30 days"
@@ -38,16 +39,16 @@ view ChasingScreen(edit within: Horizon = :quarter) at "/chasing" in Shell {
     </div>
   </header>
   if @list.crew_size == 0 {
-    <Empty title="Two steps to set up">
+    <empty.Empty title="Two steps to set up">
       <a href="/certificates">"List the certificates"</a>
       " that the crew needs, and "
       <a href="/crew">"enter each worker's rotation"</a>
       ". Workers then declare their own dates."
-    </Empty>
+    </empty.Empty>
   } else {
     <Totals list={@list}/>
     if @list.chases.is_empty() {
-      <Empty title="Nobody to chase">"No last break starts in that time."</Empty>
+      <empty.Empty title="Nobody to chase">"No last break starts in that time."</empty.Empty>
     } else {
       <ChasingTable chases={@list.chases} today={@list.today}/>
     }

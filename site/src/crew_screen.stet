@@ -8,9 +8,10 @@ import ../../src/overview { Member }
 import ../../src/people { Person }
 import ../../src/readiness { Readiness }
 import ./invite { InviteButton }
-import ./layout { Empty, Shell }
+import ./layout { Shell }
 import ./timeline { HitchLane }
 import ./verdict
+import ./empty
 
 view CrewScreen() at "/crew" in Shell {
   live crew = await Server.overview.crew()
@@ -28,9 +29,9 @@ view CrewScreen() at "/crew" in Shell {
   </header>
   if not @newcomers.is_empty() { <Newcomers people={@newcomers}/> }
   if @crew.members.is_empty() {
-    <Empty title="Nobody is on the crew list yet">
+    <empty.Empty title="Nobody is on the crew list yet">
       "Invite a worker, or have them create an account here. Then enter their rotation."
-    </Empty>
+    </empty.Empty>
   } else {
     <CrewTable members={@crew.members} today={@crew.today}/>
   }

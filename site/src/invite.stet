@@ -4,7 +4,8 @@ import widgets/dialog
 import widgets/toasts
 import ../../src/people
 import ../../src/roles { Role }
-import ./layout { Field }
+import ./layout
+import ./form_parts
 
 pub view InviteButton(label: Str, offers_roles: Bool) {
   var is_open = false
@@ -20,8 +21,14 @@ pub view InviteButton(label: Str, offers_roles: Bool) {
           @is_open = false
         }
       >
-        <Field label="Their name" name="name" required autofocus autocomplete="off"/>
-        <Field label="Their email" name="email" type="email" required autocomplete="off"/>
+        <form_parts.Field label="Their name" name="name" required autofocus autocomplete="off"/>
+        <form_parts.Field
+          label="Their email"
+          name="email"
+          type="email"
+          required
+          autocomplete="off"
+        />
         if offers_roles {
           <label>
             "Their role"

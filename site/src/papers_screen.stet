@@ -5,10 +5,11 @@ import ../../share/wording
 import ../../src/account
 import ../../src/papers { Papers }
 import ./change_list { ChangeList }
-import ./layout { Empty, Shell }
+import ./layout { Shell }
 import ./paper_card { PaperCard }
 import ./timeline { Timeline }
 import ./verdict { Verdict }
+import ./empty
 
 view MyPapers() at "/" in Shell {
   live mine = await Server.papers.mine()
@@ -29,9 +30,9 @@ view MyPapers() at "/" in Shell {
     if not papers.changes.is_empty() { <ChangeList papers={papers} may_edit={false}/> }
   } else if not @me.is_coordinator {
     <h1>"My papers"</h1>
-    <Empty title="You aren't on the crew list yet">
+    <empty.Empty title="You aren't on the crew list yet">
       "Your papers will be here once your coordinator has entered your rotation."
-    </Empty>
+    </empty.Empty>
   }
 }
 

@@ -8,8 +8,9 @@ import ../../share/schedule { Rotation, Turn, max_turns }
 import ../../share/wording
 import ../../src/certificates
 import ../../src/crew { Hand }
-import ./layout { Field, RemoveRowButton, Shell }
+import ./layout { Shell }
 import ./rotation_preview { Preview }
+import ./form_parts
 
 const usual_turn = Turn { weeks_offshore: 2, weeks_ashore: 2 }
 
@@ -40,8 +41,13 @@ view PostingScreen(id: Text) at "/crew/{id}/rotation" in Shell {
   >
     <div class="stack">
       <div class="pair">
-        <Field label="Position" placeholder="Crane operator" value={edit @draft.position} required/>
-        <Field label="Installation" value={edit @draft.installation} required/>
+        <form_parts.Field
+          label="Position"
+          placeholder="Crane operator"
+          value={edit @draft.position}
+          required
+        />
+        <form_parts.Field label="Installation" value={edit @draft.installation} required/>
       </div>
       <RotationFields draft={edit @draft.rotation} is_first={@hand.posting is none}/>
       if @hand.posting is some(saved) and @entered != saved.rotation {
@@ -69,7 +75,7 @@ view PostingScreen(id: Text) at "/crew/{id}/rotation" in Shell {
 }
 
 view RotationFields(edit draft: Draft<Rotation>, is_first: Bool) {
-  <Field
+  <form_parts.Field
     label="First day offshore"
     hint={
       if is_first {
@@ -85,13 +91,13 @@ view RotationFields(edit draft: Draft<Rotation>, is_first: Bool) {
   for i, _ in @draft.turns key i {
     which = if i == 0 { "" } else { ", hitch {i + 1}" }
     <div class="pair">
-      <Field
+      <form_parts.Field
         label="Weeks offshore{which}"
         inputmode="numeric"
         value={edit @draft.turns[i].weeks_offshore}
         required
       />
-      <Field
+      <form_parts.Field
         label="Weeks ashore{which}"
         inputmode="numeric"
         value={edit @draft.turns[i].weeks_ashore}
@@ -106,9 +112,9 @@ view RotationFields(edit draft: Draft<Rotation>, is_first: Bool) {
       </button>
     }
     if @draft.turns.size > 1 {
-      <RemoveRowButton class="small ghost" on.remove={_ = @draft.turns.pop()}>
+      <form_parts.RemoveRowButton class="small ghost" on.remove={_ = @draft.turns.pop()}>
         "Remove the last"
-      </RemoveRowButton>
+      </form_parts.RemoveRowButton>
     }
   </div>
 }

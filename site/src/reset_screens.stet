@@ -1,7 +1,8 @@
 // A form that asks for a link by email, and the form that a reset link or an invitation opens.
 import router
 import ../../src/reset
-import ./layout { Field, Narrow }
+import ./layout { Narrow }
+import ./form_parts
 
 view ForgotPassword() at "/forgot-password" in Narrow {
   var is_sent = false
@@ -16,7 +17,14 @@ view ForgotPassword() at "/forgot-password" in Narrow {
       @is_sent = true
     }
   >
-    <Field label="Email" name="email" type="email" required autocomplete="email" autofocus/>
+    <form_parts.Field
+      label="Email"
+      name="email"
+      type="email"
+      required
+      autocomplete="email"
+      autofocus
+    />
     <button class="primary">"Send a link"</button>
     <p role="status">
       if @is_sent {
@@ -46,7 +54,13 @@ view ChoosePassword() at "/reset" in Narrow {
         router.replace("/reset")
       }
     >
-      <Field label="Password" name="password" type="password" required autocomplete="new-password"/>
+      <form_parts.Field
+        label="Password"
+        name="password"
+        type="password"
+        required
+        autocomplete="new-password"
+      />
       <button class="primary">"Set password"</button>
       <a href="/forgot-password">"Get a new link"</a>
     </form>

@@ -6,7 +6,8 @@ import widgets/dialog
 import widgets/toasts
 import ../../share/wording
 import ../../src/declarations { Decided, Declared }
-import ./layout { Field }
+import ./layout
+import ./form_parts
 
 pub view LastDecision(decided: Decided) {
   live date = wording.date(decided.expires_on)
@@ -63,7 +64,13 @@ pub view ReviewButtons(declared: Declared, subject: Str) {
           @is_sending_back = false
         }
       >
-        <Field label="What's wrong with it?" name="reason" required autofocus autocomplete="off"/>
+        <form_parts.Field
+          label="What's wrong with it?"
+          name="reason"
+          required
+          autofocus
+          autocomplete="off"
+        />
         <footer>
           <button class="primary">"Send it back"</button>
           <button type="button" on.click={@is_sending_back = false}>"Cancel"</button>

@@ -2,7 +2,8 @@
 import calls
 import ../../share/joining { anyone_may_join }
 import ../../src/account
-import ./layout { Field }
+import ./layout
+import ./form_parts
 
 pub view SignInForm() {
   var is_joining = false
@@ -15,8 +16,8 @@ pub view SignInForm() {
       <JoinForm/>
     } else {
       <form on.submit={await Server.account.sign_in(form)}>
-        <Field label="Email" name="email" type="email" required autocomplete="username"/>
-        <Field
+        <form_parts.Field label="Email" name="email" type="email" required autocomplete="username"/>
+        <form_parts.Field
           label="Password"
           name="password"
           type="password"
@@ -55,7 +56,7 @@ view JoinForm() {
   }
 
   <form on.submit={join(form)}>
-    <Field
+    <form_parts.Field
       label="Email"
       name="email"
       type="email"
@@ -64,12 +65,18 @@ view JoinForm() {
       autocomplete="username"
       autofocus
     />
-    <Field label="Name" name="name" required autocomplete="name"/>
-    <Field label="Password" name="password" type="password" required autocomplete="new-password"/>
+    <form_parts.Field label="Name" name="name" required autocomplete="name"/>
+    <form_parts.Field
+      label="Password"
+      name="password"
+      type="password"
+      required
+      autocomplete="new-password"
+    />
     <fieldset name="code">
       if @needs_code {
         <p role="status">"We've emailed you a code."</p>
-        <Field label="Code" name="code" required autocomplete="one-time-code" autofocus/>
+        <form_parts.Field label="Code" name="code" required autocomplete="one-time-code" autofocus/>
       }
     </fieldset>
     <button class="primary">"Join"</button>

@@ -5,8 +5,9 @@ import extra/data_table
 import ../../share/days
 import ../../share/wording
 import ../../src/overview { Waiting }
-import ./layout { Empty, Shell }
+import ./layout { Shell }
 import ./review_buttons { LastDecision, ReviewCell }
+import ./empty
 
 view VerifyScreen() at "/verify" in Shell {
   live waiting = await Server.overview.to_verify()
@@ -17,7 +18,9 @@ view VerifyScreen() at "/verify" in Shell {
     <p>"Check each date against the certificate itself. Those who go out soonest come first."</p>
   </hgroup>
   if @waiting.is_empty() {
-    <Empty title="Nothing to verify">"Dates appear here as workers declare or change them."</Empty>
+    <empty.Empty title="Nothing to verify">
+      "Dates appear here as workers declare or change them."
+    </empty.Empty>
   } else {
     <WaitingTable waiting={@waiting}/>
   }
