@@ -16,6 +16,9 @@ pub type Turns = List<Turn> where 1 <= it.size <= max_turns, "A rotation has fro
 // one.
 pub data Rotation { starts_on: PlanDate, turns: Turns }
 
+// A worker's latest rotation is kept apart from the earlier ones, since it's the one that's edited.
+pub fn all_rotations(earlier: [Rotation], latest: Rotation) -> List<Rotation> { earlier + [latest] }
+
 pub type Place = offshore | ashore
 
 // Days on which a worker departs from their rotation, such as a relief trip or a vacation.

@@ -7,7 +7,7 @@ import server/private_rows { Private }
 import server/saved_state { Checks, Tx }
 import server/store
 import ../share/days { Day, PlanDate }
-import ../share/schedule { Change, Rotation, Schedule, is_rostered }
+import ../share/schedule { Change, Rotation, Schedule, all_rotations, is_rostered }
 import ../share/timetable { PaperworkDays, PublishedDays, Timetable, Weekdays, every_weekday }
 import ./roles { Role }
 
@@ -51,7 +51,7 @@ pub data Worker {
   earlier_rotations: List<Rotation> = [],  // in the order of their first days
 }
 
-pub fn Worker.rotations(self) -> List<Rotation> { @earlier_rotations + [@rotation] }
+pub fn Worker.rotations(self) -> List<Rotation> { all_rotations(@earlier_rotations, @rotation) }
 
 // Whether what the coordinator entered puts them offshore on this day.
 pub spec fn Worker.is_rostered(self, day: Int) -> Bool {

@@ -1,6 +1,7 @@
 // A worker's papers, as they see them and as a coordinator does.
 import icons { Icon }
 import router
+import ../../share/schedule { all_rotations }
 import ../../share/wording
 import ../../src/account
 import ../../src/papers { Papers }
@@ -50,7 +51,7 @@ view WorkerPapers(id: Text) at "/crew/{id}" in Shell {
 
 view Job(papers: Papers) {
   live posting = papers.posting
-  live rotations = @posting.earlier_rotations + [@posting.rotation]
+  live rotations = all_rotations(@posting.earlier_rotations, @posting.rotation)
   live started = @rotations.count(it => it.starts_on.day_number() <= papers.today)
 
   <p>"{@posting.position} · {@posting.installation}"</p>

@@ -1,7 +1,7 @@
 // Shows what the rotation form's numbers come to, so that a slip is seen before it's saved.
 import ../../share/days { Span }
 import ../../share/revision { Revision }
-import ../../share/schedule { Change, Rotation, Schedule }
+import ../../share/schedule { Change, Rotation, Schedule, all_rotations }
 import ../../share/wording
 import ../../src/crew { Hand }
 
@@ -12,7 +12,7 @@ pub view Preview(hand: Hand, entered: Rotation?, revision: Revision?) {
   <aside class="stack">
     <h2>"The coming hitches"</h2>
     if entered is some(rotation) {
-      saved = if hand.posting is some(it) { it.earlier_rotations + [it.rotation] } else { [] }
+      saved = hand.posting.map(it => all_rotations(it.earlier_rotations, it.rotation)) else []
       if saved.is_empty() or saved.last() == rotation {
         <Outcome
           saved={saved}
