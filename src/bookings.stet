@@ -2,6 +2,7 @@
 import calls { Seen }
 import server/backend { Now, User }
 import server/private_rows { Private }
+import ../share/booked { Booked, Outlook }
 import ../share/days { Day, PlanDate, Span, starting }
 import ../share/renewal
 import ../share/schedule { Schedule }
@@ -10,16 +11,6 @@ import ../share/wording
 import ./access
 import ./certificates
 import ./state { Booking, State }
-
-// A booking is judged afresh each time it's shown, since the rotation or the course may change.
-pub type Outlook = in_time | too_late | clashes | double_booked | over
-
-pub data Booked {
-  course: Span,
-  expected_by: Day,  // the last of its paperwork days, or else its own last day
-  outlook: Outlook,
-  in_time_for: Span?,  // a later hitch, if it's too late
-}
 
 pub fn course(db: State, user: User, worker_id: Str, certificate_id: Str) -> Span? {
   booking = try access.row(db.bookings, user, worker_id, certificate_id)

@@ -3,6 +3,7 @@ part papers_spec
 
 import unicode
 import server/backend { Now, Staff, User }
+import ../share/booked { Booked, is_booked_in_time }
 import ../share/days { Day, Span, starting }
 import ../share/itinerary { Crowding, Need, Suggestion }
 import ../share/renewal { Plan }
@@ -10,7 +11,7 @@ import ../share/schedule { Change, Schedule }
 import ../share/timetable { Timetable, is_start_day }
 import ./access
 import ./account
-import ./bookings { Booked }
+import ./bookings
 import ./certificates { Listed }
 import ./crew { Posting }
 import ./declarations { Declared, Offer }
@@ -296,7 +297,7 @@ fn need(schedule: Schedule, today: Day, alone: Paper, timetable: Timetable) -> N
     fits_alone: alone.plan.renewal is not none
       or renewal.earliest_course(schedule, today, timetable) is not none,
     booking: alone.booked?.course,
-    is_booked_in_time: alone.booked?.outlook is some(:in_time),
+    is_booked_in_time: is_booked_in_time(alone.booked),
     chooses_last: alone.booked?.outlook is some(:over) or is_held,
   }
 }

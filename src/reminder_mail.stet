@@ -4,8 +4,9 @@ import json { Json }
 import smtp
 import server/jobs
 import server/mail
+import ../share/booked { Booked }
+import ../share/remedy { Remedy }
 import ../share/wording
-import ./bookings { Booked }
 import ./mail_settings { Mailer }
 import ./papers { Paper, Papers }
 import ./state { database }
@@ -22,7 +23,7 @@ pub Letter is Json { is_saved = true }
 pub fn write(reminder_id: Str, worker: Papers, paper: Paper, sender: Str) -> Letter {
   name = paper.certificate.name
   text = "{sender} is reminding you about your {name}. As of {wording.day(worker.today)}:\n\n"
-    + "{finished_course(paper)}{problem(paper)}\n\n{remedy(paper)}"
+    + "{finished_course(paper)}{problem(paper)}\n\n{what_to_do(paper)}"
   Letter { worker_id: worker.worker_id, text, reminder_id }
 }
 
@@ -41,30 +42,31 @@ fn problem(paper: Paper) -> Text {
   }
 }
 
-fn remedy(paper: Paper) -> Text {
-  if paper.booked is some(booked) and booked.outlook is :in_time {
-    return "The course that you've booked for {wording.span(booked.course)} is in time."
-  }
-
-  suggestion = paper.suggestion else {
-    reason = if paper.crowding is some(it) {
-      wording.crowding(it)
-    } else {
-      "No course fits any break"
-    }
-
-    return "{reason}, so please get in touch."
-  }
-
-  course = "{paper.certificate.course_days}-day course"
-  dates = wording.span(suggestion.course)
-  caveat = if suggestion.is_unpublished { " This date isn't published yet." } else { "" }
-  if paper.plan.renewal is some(renewal) {
-    "Your last break to renew it is {wording.span(renewal.leave)}. "
-      + "Take the {course} on {dates}.{caveat}"
+fn what_to_do(paper: Paper) -> Text {
+  kind = "{paper.certificate.course_days}-day course"
+  caveat = if paper.suggestion?.is_unpublished == true {
+    " This date isn't published yet."
   } else {
-    "No course is left in time, so please get in touch. "
-      + "The first {course} that fits is {dates}.{caveat}"
+    ""
+  }
+
+  match Remedy(paper.plan, paper.suggestion, paper.booked) {
+    :booked_in_time(course, _) =>
+      "The course that you've booked for {wording.span(course)} is in time."
+    :in_last_break(course, last_break) =>
+      "Your last break to renew it is {wording.span(last_break)}. "
+        + "Take the {kind} on {wording.span(course)}.{caveat}"
+    :too_late(course) => "No course is left in time, so please get in touch. "
+      + "The first {kind} that fits is {wording.span(course)}.{caveat}"
+    :no_course => {
+      reason = if paper.crowding is some(it) {
+        wording.crowding(it)
+      } else {
+        "No course fits any break"
+      }
+
+      "{reason}, so please get in touch."
+    }
   }
 }
 

@@ -138,6 +138,20 @@ test "a booking is in time only if its paperwork days are, and lasts through the
   })
 }
 
+test "a booking in time leaves the last break on the page, and takes its place in the mail"
+    with test_tabs {
+  play(() => {
+    admin = signed_in("admin")
+    anil = hired(admin, "anil")
+    h2s = verified_to(admin, anil, "H2S", 3, "2027-04-15")
+    anil.book(h2s, "2027-03-02")
+    expect cards(anil) == ["24 Mar – 6 Apr 2027"] and lines(admin) == ["24 Mar – 6 Apr 2027"]
+    text = mailed_reminder(admin, anil, h2s)
+    expect text.contains("The course that you've booked for 2–4 Mar 2027 is in time.")
+    expect not text.contains("last break")
+  })
+}
+
 test "a course that's booked with another provider isn't said to have begun" with test_tabs {
   play(() => {
     admin = signed_in("admin")

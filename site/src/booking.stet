@@ -2,14 +2,13 @@
 import calls
 import icons { Icon }
 import widgets/dialog
+import ../../share/booked { Booked, Outlook }
 import ../../share/days { Day, Span }
 import ../../share/wording
-import ../../src/bookings { Booked, Outlook }
+import ../../src/bookings
 import ../../src/papers { Paper }
 import ./layout
 import ./form_parts
-
-pub fn is_booked_in_time(paper: Paper) -> Bool { paper.booked?.outlook is some(:in_time) }
 
 table describe(outlook: Outlook) -> Str {
   :in_time       => "Booked in time"

@@ -3,12 +3,14 @@ import fields
 import icons { Icon }
 import time
 import extra/data_table
+import ../../share/booked { is_booked_in_time }
 import ../../share/days { Day }
+import ../../share/remedy { Remedy }
 import ../../share/wording
 import ../../src/chasing { Chase, ChasingList, Horizon }
 import ../../src/papers { Paper }
 import ../../src/reminders
-import ./booking { BookedCourse, is_booked_in_time, progress }
+import ./booking { BookedCourse, progress }
 import ./layout { Shell }
 import ./paper_card { urgency }
 import ./review_buttons { LastDecision, ReviewCell }
@@ -57,7 +59,7 @@ view ChasingScreen(edit within: Horizon = :quarter) at "/chasing" in Shell {
 
 view Totals(list: ChasingList) {
   live leaves = list.chases
-    .filter(chase => not is_booked_in_time(chase.paper))
+    .filter(chase => not is_booked_in_time(chase.paper.booked))
     .map(chase => chase.paper.plan.renewal?.leave)
   live too_late = @leaves.count(leave => leave is none)
   live under_way = @leaves.count(leave => leave?.first == list.today)
@@ -137,7 +139,7 @@ view Cell(chase: Chase, field: Str, today: Day) {
         <small>{standing(@paper, today)}</small>
       }
     </div>
-    "place" => <LastBreak paper={@paper} today={today}/>
+    "place" => <LastBreakCell paper={@paper} today={today}/>
     "hitch" => <div class="two-lines at-risk">
       <span>{wording.span(@paper.plan.hitch)}</span>
       <small>{wording.from_today(today, @paper.plan.hitch.first)}</small>
@@ -159,7 +161,7 @@ view FollowUp(chase: Chase, today: Day) {
       />
       return
     }
-    if is_booked_in_time(@paper) { return }
+    if is_booked_in_time(@paper.booked) { return }
     if @paper.reminded_on == today {
       <span class="muted">"Reminded today"</span>
     } else {
@@ -179,21 +181,22 @@ view FollowUp(chase: Chase, today: Day) {
   </div>
 }
 
-view LastBreak(paper: Paper, today: Day) {
+view LastBreakCell(paper: Paper, today: Day) {
   <div class="two-lines due tone-{urgency(paper, today)}">
-    if paper.plan.renewal is some(renewal) {
-      <strong>{wording.span(renewal.leave)}</strong>
-      if paper.suggestion is some(suggestion) {
-        <small>"Course {wording.span(suggestion.course)}"</small>
+    match Remedy(paper.plan, paper.suggestion, paper.booked) {
+      :booked_in_time(_, some(last_break)) => <strong>{wording.span(last_break)}</strong>
+      :booked_in_time(course, none) => <strong>{progress(course, today)}</strong>
+      :in_last_break(course, last_break) => {
+        <strong>{wording.span(last_break)}</strong>
+        <small>"Course {wording.span(course)}"</small>
       }
-    } else if paper.booked is some(booked) and booked.outlook is :in_time {
-      <strong>{progress(booked.course, today)}</strong>
-    } else {
-      <strong>"None left"</strong>
-      if paper.suggestion?.course is some(late) {
-        <small>"First that fits: {wording.span(late)}"</small>
-      } else if paper.crowding is none {
-        <small>"No course fits any break"</small>
+      :too_late(course) => {
+        <strong>"None left"</strong>
+        <small>"First that fits: {wording.span(course)}"</small>
+      }
+      :no_course => {
+        <strong>"None left"</strong>
+        if paper.crowding is none { <small>"No course fits any break"</small> }
       }
     }
     if paper.suggestion?.is_unpublished == true { <small>"This date isn't published yet"</small> }

@@ -2,18 +2,20 @@
 import calls
 import editing { Draft }
 import icons { Icon }
+import ../../share/booked { is_booked_in_time }
 import ../../share/days { Day }
+import ../../share/remedy { Remedy }
 import ../../share/wording
 import ../../src/declarations { Offer, Status }
 import ../../src/papers { Paper, Papers }
-import ./booking { BookButton, BookedCourse, CancelBooking, is_booked_in_time, progress }
+import ./booking { BookButton, BookedCourse, CancelBooking, progress }
 import ./review_buttons { LastDecision, ReviewButtons }
 
 // A last break is pressing once it's this close, since courses fill up.
 const notice_days = 60
 
 pub fn urgency(paper: Paper, today: Day) -> Literal {
-  if is_booked_in_time(paper) { return "neutral" }
+  if is_booked_in_time(paper.booked) { return "neutral" }
   renewal = paper.plan.renewal else return "danger"
   if renewal.leave.first - today <= notice_days { "warning" } else { "neutral" }
 }
@@ -112,28 +114,29 @@ fn shortfall(paper: Paper) -> Text {
 }
 
 view LastBreak(paper: Paper, today: Day) {
-  live course = "{paper.certificate.course_days}-day course"
+  live kind = "{paper.certificate.course_days}-day course"
 
-  if paper.plan.renewal is some(renewal) {
-    <dd class="figure">{wording.span(renewal.leave)}</dd>
-    if paper.suggestion is some(suggestion) {
-      <dd>"Take the {@course} on {wording.span(suggestion.course)}."</dd>
+  match Remedy(paper.plan, paper.suggestion, paper.booked) {
+    :booked_in_time(_, some(last_break)) => <dd class="figure">{wording.span(last_break)}</dd>
+    :booked_in_time(course, none) => <dd class="figure">{progress(course, today)}</dd>
+    :in_last_break(course, last_break) => {
+      <dd class="figure">{wording.span(last_break)}</dd>
+      <dd>"Take the {@kind} on {wording.span(course)}."</dd>
     }
-  } else if paper.booked is some(booked) and booked.outlook is :in_time {
-    <dd class="figure">{progress(booked.course, today)}</dd>
-  } else {
-    <dd class="figure">"None left in time"</dd>
-    if paper.suggestion?.course is some(late) {
+    :too_late(course) => {
+      <dd class="figure">"None left in time"</dd>
       <dd>
-        "The first {@course} that fits is {wording.span(late)}, "
-        if late.first > paper.plan.hitch.last {
+        "The first {@kind} that fits is {wording.span(course)}, "
+        if course.first > paper.plan.hitch.last {
           "after that hitch."
         } else {
           "but its paperwork days end too late."
         }
       </dd>
-    } else if paper.crowding is none {
-      <dd>"No course fits any break."</dd>
+    }
+    :no_course => {
+      <dd class="figure">"None left in time"</dd>
+      if paper.crowding is none { <dd>"No course fits any break."</dd> }
     }
   }
   if paper.suggestion?.is_unpublished == true { <dd>"This date isn't published yet."</dd> }

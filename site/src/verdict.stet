@@ -1,9 +1,9 @@
 // The answer that a worker came for: are my papers in order for the next hitch?
 import icons { Icon }
+import ../../share/booked { is_booked_in_time }
 import ../../share/wording
 import ../../src/papers { Paper, Papers }
 import ../../src/readiness { Readiness }
-import ./booking { is_booked_in_time }
 
 pub table tone(readiness: Readiness) -> Literal {
   :ready            => "success"
@@ -51,7 +51,7 @@ pub view Verdict(papers: Papers) {
 
 // Being ready for one hitch mustn't hide a renewal that's needed for the one after.
 view NextRenewal(papers: List<Paper>) {
-  unbooked = papers.filter(it => not is_booked_in_time(it))
+  unbooked = papers.filter(it => not is_booked_in_time(it.booked))
   stranded = unbooked.filter(it => it.plan.renewal is none)
 
   <Reason label="No break left in time to renew" papers={stranded}/>
