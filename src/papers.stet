@@ -5,7 +5,7 @@ import unicode
 import server/backend { Now, Staff, User }
 import ../share/booked { Booked, is_booked_in_time }
 import ../share/days { Day, Span, starting }
-import ../share/itinerary { Crowding, Need, Suggestion }
+import ../share/itinerary { Advice, Crowding, Need, Suggestion }
 import ../share/renewal { Plan }
 import ../share/schedule { Change, Schedule }
 import ../share/timetable { Timetable, is_start_day }
@@ -106,9 +106,9 @@ fn assess(
   proved require db.workers.row(worker_id) == worker
   claim result.worker_id == worker_id and are_true(db, today, basis, result)
 
-  schedule = worker.schedule()
-  next_hitch = schedule.next_hitch(today)
-  papers = needed_papers(db, user, worker_id, worker, schedule, today, basis, next_hitch)
+  planner = Planner(worker.schedule(), today, basis)
+  Planner { schedule, next_hitch, .. } = planner
+  papers = needed_papers(db, user, worker_id, worker, planner)
   proof judged_by_rows(db, worker_id, worker, schedule, today, basis, papers, next_hitch)
   Papers {
     worker_id,
@@ -131,67 +131,29 @@ fn needed_papers(
   user: User,
   worker_id: Str,
   worker: Worker,
-  schedule: Schedule,
-  today: Day,
-  basis: Basis,
-  next_hitch: Span,
+  planner: Planner,
 ) -> List<Paper> {
   proved require access.may_see(user, worker_id)
   proved require db.workers.row(worker_id) == worker
-  claim are_needed(db, worker, result) and are_one_plan(db, schedule, today, result)
-  claim every it in result { is_true(db, worker_id, schedule, today, basis, it) }
-  claim every it in result {
-    it.covers_next_hitch == renewal.is_valid_on(
-      declared_expiry(db.declaration(worker_id, it.certificate_id)),
-      next_hitch.last,
-    )
-  }
+  claim are_planned_from_rows(db, worker_id, worker, planner, result)
 
   saved = fetch_all(db, user, worker_id, worker)
-  alone = papers_from(worker_id, saved, schedule, today, basis, next_hitch)
-  spec needed = certificates.needed_by(db.certificates, worker)
-  prove every id: Text {
-    if is_needed(db, worker, id) {
-      any listed in needed { listed.id == id }
-    }
-  }
+  alone = planner.plan_alone(saved)
+  together = planner.plan_together(saved, alone)
+  sorted = together.sorted_by(it => it.plan.order())
 
-  prove every i in 0..needed.size { saved[i].id == needed[i].id }
-  prove every i in 0..needed.size { alone[i].certificate_id == needed[i].id }
-  prove every it in saved { is_needed(db, worker, it.id) }
-  prove every it in saved { is_fetched(db, worker_id, it) }
-  prove every i in 0..needed.size {
-    follows_rows(db, worker_id, schedule, today, basis, alone[i])
-  } by {
-    if saved[i].course is some(course) {
-      finds_other_courses(db, worker_id, worker, saved, saved[i].id, course)
-    }
-  }
-
-  prove every it in alone {
-    it.covers_next_hitch == renewal.is_valid_on(
-      declared_expiry(db.declaration(worker_id, it.certificate_id)),
-      next_hitch.last,
-    )
-  }
-
-  papers = planned_together(schedule, today, saved, alone)
-  prove every i in 0..needed.size { papers[i].certificate_id == needed[i].id }
-  prove are_needed(db, worker, papers)
-  prove every it in papers { is_true(db, worker_id, schedule, today, basis, it) }
-  prove are_one_plan(db, schedule, today, papers)
-  sorted = most_pressing_first(papers)
-  proof order_keeps_plan(db, schedule, today, papers, sorted)
+  proof planning_follows_rows(db, worker_id, worker, planner, saved, sorted)
   sorted
 }
 
-fn most_pressing_first(papers: [Paper]) -> List<Paper> { papers.sorted_by(it => it.plan.order()) }
+// ## Fetching the rows
 
 // All that's saved about one worker and one certificate.
 pub type Saved {
   id: Text,
   certificate: Certificate,
-  declaration: Declaration?,
+  declared: Declared?,
+  review: Review?,
   checked: Checked?,
   undo: Offer?,
   course: Span?,
@@ -201,6 +163,9 @@ pub type Saved {
 // Rows are fetched first, and the planning gets no `db`. That's how src/privacy.stet can prove that
 // it doesn't depend on anyone else's.
 pub fn fetch_all(db: State, user: User, worker_id: Str, worker: Worker) -> List<Saved> {
+  proved require access.may_see(user, worker_id)
+  claim are_fetched(db, worker_id, worker, result)
+
   certificates.needed_by(db.certificates, worker).map(listed => fetch(db, user, worker_id, listed))
 }
 
@@ -209,7 +174,8 @@ fn fetch(db: State, user: User, worker_id: Str, listed: Listed) -> Saved {
   Saved {
     id: listed.id,
     certificate: db.certificates.get(listed.id) else panic("it's listed"),
-    declaration,
+    declared: declaration.map(it => declarations.shown(worker_id, listed.id, it)),
+    review: declaration?.review,
     checked: declaration?.review.map(review => checked(db, review)),
     undo: if access.may_undo(user, worker_id) {
       declaration?.undo.map(it => declarations.offer(it))
@@ -221,85 +187,59 @@ fn fetch(db: State, user: User, worker_id: Str, listed: Listed) -> Saved {
   }
 }
 
-fn papers_from(
-  worker_id: Str,
-  saved: [Saved],
-  schedule: Schedule,
-  today: Day,
-  basis: Basis,
-  next_hitch: Span,
-) -> List<Paper> {
-  saved.map(
-    it => planned_alone(
-      worker_id,
-      it,
-      other_courses(saved, it.id),
-      schedule,
-      today,
-      basis,
-      next_hitch,
-    )
-  )
+fn checked(db: State, review: Review) -> Checked {
+  Checked {
+    by: account.name_of(db, review.coordinator_id),
+    on: days.today(review.at),
+    reason: if review.verdict is :sent_back(reason) { reason } else { "" },
+  }
 }
 
-// Takes the paper that each certificate would have `alone`, and gives it its turn.
-fn planned_together(schedule: Schedule, today: Day, saved: [Saved], alone: [Paper]) -> List<Paper> {
-  proved require alone.size == saved.size and every i in 0..saved.size {
-    renewal.is_plan(
-      schedule,
-      today,
-      alone[i].expiry,
-      saved[i].certificate.timetable(),
-      alone[i].plan,
-    )
-  }
+// ## Planning each certificate alone
 
-  claim result.size == saved.size and every i in 0..saved.size {
-    Paper { plan, suggestion, crowding, .. } = result[i]
-    identical(result[i], Paper { ..alone[i], plan, suggestion, crowding })
-      and plan.hitch == alone[i].plan.hitch
-      and is_advised(schedule, today, saved[i].certificate.timetable(), result[i])
-  }
+// What all of a worker's certificates are planned against.
+type Planner { schedule: Schedule, today: Day, basis: Basis, next_hitch: Span }
 
-  claim every i in 0..saved.size {
-    fits_in(schedule, today, saved[i].certificate.timetable(), result, result[i])
-  }
-
-  needs = List.filled_by(
-    saved.size,
-    i => need(schedule, today, alone[i], saved[i].certificate.timetable()),
-  )
-  advice = itinerary.advise(schedule, today, needs)
-  papers = List.filled_by(saved.size, i => Paper {
-    ..alone[i],
-    plan: advice[i].plan,
-    suggestion: advice[i].suggestion,
-    crowding: advice[i].crowding,
-  })
-
-  spec courses = advice.map(it => it.suggestion?.course)
-  prove every id: Text, start: Int, size: Int, heeds_last: Bool {
-    is_clear(papers, id, start, size, heeds_last)
-      == itinerary.is_clear(needs, courses, id, start, size, heeds_last)
-  }
-
-  papers
+fn Planner.new(take schedule: Schedule, today: Day, basis: Basis) -> Planner {
+  next_hitch = schedule.next_hitch(today)
+  Planner { schedule, today, basis, next_hitch }
 }
 
-fn need(schedule: Schedule, today: Day, alone: Paper, timetable: Timetable) -> Need {
-  // Only a held line on the chasing list goes by a date other than the one that's declared.
-  is_held = alone.expiry != readiness.expiry(alone.declared)
-  Need {
-    id: alone.certificate_id,
+// A certificate before it takes its turn: the course that it needs, and how its booking stands.
+type Alone { need: Need, booked: Booked? }
+
+fn Planner.plan_alone(self, saved: [Saved]) -> List<Alone> {
+  claim are_alone(self, saved, result)
+
+  saved.map(it => @plan_one(it, other_courses(saved, it.id)))
+}
+
+fn Planner.plan_one(self, saved: Saved, others: [Span]) -> Alone {
+  timetable = saved.certificate.timetable()
+  is_held = @basis is :last_decision and readiness.is_held(saved.declared)
+  expiry = if is_held {
+    readiness.chased_expiry(saved.declared)
+  } else {
+    readiness.expiry(saved.declared)
+  }
+
+  plan = renewal.plan(@schedule, @today, expiry, timetable)
+  booked =
+    saved.course.map(it => bookings.judge(@schedule, @today, timetable, it, plan.hitch, others))
+  fits_alone =
+    plan.renewal is not none or renewal.earliest_course(@schedule, @today, timetable) is not none
+  need = Need {
+    id: saved.id,
     timetable,
-    expiry: alone.expiry,
-    alone: alone.plan,
-    fits_alone: alone.plan.renewal is not none
-      or renewal.earliest_course(schedule, today, timetable) is not none,
-    booking: alone.booked?.course,
-    is_booked_in_time: is_booked_in_time(alone.booked),
-    chooses_last: alone.booked?.outlook is some(:over) or is_held,
+    expiry,
+    alone: plan,
+    fits_alone,
+    booking: saved.course,
+    is_booked_in_time: is_booked_in_time(booked),
+    chooses_last: booked?.outlook is some(:over) or is_held,
   }
+
+  Alone { need, booked }
 }
 
 fn other_courses(saved: [Saved], certificate_id: Str) -> List<Span> {
@@ -316,39 +256,44 @@ fn other_courses(saved: [Saved], certificate_id: Str) -> List<Span> {
   saved.filter_map(it => if it.id == certificate_id { none } else { it.course })
 }
 
-fn planned_alone(
-  worker_id: Str,
-  saved: Saved,
-  others: [Span],
-  schedule: Schedule,
-  today: Day,
-  basis: Basis,
-  next_hitch: Span,
-) -> Paper {
-  timetable = saved.certificate.timetable()
-  declared = saved.declaration.map(it => declarations.shown(worker_id, saved.id, it))
-  expiry = match basis {
-    :declared => readiness.expiry(declared)
-    :last_decision => readiness.chased_expiry(declared)
+// ## Planning them together
+
+// The certificates take turns to choose their courses, and only then does each have a paper.
+fn Planner.plan_together(self, saved: [Saved], alone: [Alone]) -> List<Paper> {
+  proved require are_alone(self, saved, alone)
+  claim result.size == saved.size and every i in 0..saved.size {
+    fits_in(@schedule, @today, saved[i].certificate.timetable(), result, result[i])
   }
 
-  Certificate { name, course_days, paperwork_days, advice, .. } = saved.certificate
-  plan = renewal.plan(schedule, today, expiry, timetable)
-  booked =
-    saved.course.map(it => bookings.judge(schedule, today, timetable, it, plan.hitch, others))
-  reminder = current_reminder(saved.reminder, expiry, saved.declaration?.review)
+  needs = alone.map(it => it.need)
+  advice = itinerary.advise(@schedule, @today, needs)
+  papers = List.filled_by(saved.size, i => @paper(saved[i], alone[i], advice[i]))
+
+  proof turns_make_one_plan(
+    @schedule,
+    @today,
+    needs,
+    advice.map(it => it.suggestion?.course),
+    papers,
+  )
+  papers
+}
+
+fn Planner.paper(self, saved: Saved, alone: Alone, advice: Advice) -> Paper {
+  Certificate { name, course_days, paperwork_days, advice: where_to_renew, .. } = saved.certificate
+  reminder = current_reminder(saved.reminder, alone.need.expiry, saved.review)
   Paper {
     certificate_id: saved.id,
-    certificate: Summary { name, course_days, paperwork_days, advice },
-    declared,
+    certificate: Summary { name, course_days, paperwork_days, advice: where_to_renew },
+    declared: saved.declared,
     checked: saved.checked,
     undo: saved.undo,
-    expiry,
-    covers_next_hitch: renewal.covers(readiness.expiry(declared), next_hitch),
-    plan,
-    suggestion: none,
-    crowding: none,
-    booked,
+    expiry: alone.need.expiry,
+    covers_next_hitch: renewal.covers(readiness.expiry(saved.declared), @next_hitch),
+    plan: advice.plan,
+    suggestion: advice.suggestion,
+    crowding: advice.crowding,
+    booked: alone.booked,
     reminded_on: if reminder is some(it) and not it.has_failed { days.today(it.at) } else { none },
     not_sent_on: if reminder is some(it) and it.has_failed { days.today(it.at) } else { none },
   }
@@ -360,12 +305,4 @@ fn current_reminder(saved: Reminder?, expiry: Day?, review: Review?) -> Reminder
   reminder = try saved
   if review is some(it) and it.verdict is :sent_back(_) and reminder.at < it.at { return none }
   if reminder.expiry == expiry { reminder } else { none }
-}
-
-fn checked(db: State, review: Review) -> Checked {
-  Checked {
-    by: account.name_of(db, review.coordinator_id),
-    on: days.today(review.at),
-    reason: if review.verdict is :sent_back(reason) { reason } else { "" },
-  }
 }

@@ -18,15 +18,18 @@ pub spec fn are_true(db: State, today: Day, basis: Basis, shown: Papers) -> Bool
     and schedule.is_next_hitch(today, shown.next_hitch)
     and (shown.readiness is :ready) == is_ready(db, shown.worker_id, worker, shown.next_hitch)
     and (shown.readiness is :not_ready) == shown.papers.any(it => not it.covers_next_hitch)
-    and (every it in shown.papers {
-      it.covers_next_hitch == renewal.is_valid_on(
-        declared_expiry(db.declaration(shown.worker_id, it.certificate_id)),
-        shown.next_hitch.last,
-      )
-    })
+    and say_if_covered(db, shown.worker_id, shown.next_hitch, shown.papers)
     and are_needed(db, worker, shown.papers)
     and are_one_plan(db, schedule, today, shown.papers)
     and every it in shown.papers { is_true(db, shown.worker_id, schedule, today, basis, it) }
+}
+
+// Says that each paper covers the next hitch exactly if its declared date lasts through it.
+spec fn say_if_covered(db: State, worker_id: Str, next_hitch: Span, papers: [Paper]) -> Bool {
+  every it in papers {
+    expiry = declared_expiry(db.declaration(worker_id, it.certificate_id))
+    it.covers_next_hitch == renewal.is_valid_on(expiry, next_hitch.last)
+  }
 }
 
 pub spec fn is_needed(db: State, worker: Worker, certificate_id: Str) -> Bool {
@@ -73,7 +76,7 @@ spec fn is_advised(schedule: Schedule, today: Day, timetable: Timetable, shown: 
   itinerary.is_advised(schedule, today, expiry, timetable, is_booked, plan, suggestion, crowding)
 }
 
-// The part of a paper that taking turns doesn't change.
+// The part of a paper that doesn't depend on taking turns.
 spec fn follows_rows(
   db: State,
   worker_id: Str,
@@ -101,17 +104,31 @@ spec fn follows_rows(
       == (if basis is :declared { declared_expiry(saved) } else { held_expiry(saved) })
     and (if shown.reminded_on is not none { has_failed == false })
     and (if shown.not_sent_on is not none { has_failed == true })
-    and match (db.booking(worker_id, shown.certificate_id), shown.booked) {
-      (none, none) => true
-      (some(booking), some(booked)) => booked.course.first == booking.starts_on.day_number()
-        and booked.course.last == booked.course.first + certificate.course_days - 1
-        and bookings.is_dated(schedule, today, certificate.paperwork_days, booked)
-        and (booked.outlook is :in_time)
-          == (bookings.is_in_time(
-            schedule, today, booked.course, certificate.paperwork_days, shown.plan.hitch,
-          ) and not is_double_booked(db, worker_id, shown.certificate_id, booked.course))
-      else => false
-    }
+    and follows_booking(
+      db, worker_id, shown.certificate_id, schedule, today, shown.plan.hitch, shown.booked,
+    )
+}
+
+spec fn follows_booking(
+  db: State,
+  worker_id: Str,
+  id: Str,
+  schedule: Schedule,
+  today: Day,
+  hitch: Span,
+  shown: Booked?,
+) -> Bool {
+  certificate = db.certificates.row(id) else return false
+  match (db.booking(worker_id, id), shown) {
+    (none, none) => true
+    (some(booking), some(booked)) => booked.course.first == booking.starts_on.day_number()
+      and booked.course.last == booked.course.first + certificate.course_days - 1
+      and bookings.is_dated(schedule, today, certificate.paperwork_days, booked)
+      and (booked.outlook is :in_time)
+        == (bookings.is_in_time(schedule, today, booked.course, certificate.paperwork_days, hitch)
+          and not is_double_booked(db, worker_id, id, booked.course))
+    else => false
+  }
 }
 
 // Says that each suggestion keeps clear of the worker's other courses, and that no better one
@@ -286,6 +303,8 @@ spec fn is_suggested(shown: Paper, day: Int) -> Bool {
   shown.suggestion is some(it) and it.course.first <= day <= it.course.last
 }
 
+// ## From the rows to the papers
+
 proof fn judged_by_rows(
   db: State,
   worker_id: Str,
@@ -321,10 +340,124 @@ proof fn order_keeps_plan(
   }
 }
 
-// Says that the course and the booking that were fetched are those that are saved.
+spec fn are_planned_from_rows(
+  db: State,
+  worker_id: Str,
+  worker: Worker,
+  planner: Planner,
+  papers: [Paper],
+) -> Bool {
+  Planner { schedule, today, basis, next_hitch } = planner
+  are_needed(db, worker, papers)
+    and are_one_plan(db, schedule, today, papers)
+    and say_if_covered(db, worker_id, next_hitch, papers)
+    and every it in papers { is_true(db, worker_id, schedule, today, basis, it) }
+}
+
+// Says that each need is its own certificate's, and agrees with its date and its booking.
+spec fn are_alone(planner: Planner, saved: [Saved], alone: [Alone]) -> Bool {
+  alone.size == saved.size and every i in 0..saved.size {
+    Alone { need, booked } = alone[i]
+    itinerary.is_need(planner.schedule, planner.today, need)
+      and need.id == saved[i].id
+      and identical(need.timetable, saved[i].certificate.timetable())
+      and need.booking == booked?.course
+      and need.is_booked_in_time == (booked?.outlook is some(:in_time))
+      and need.chooses_last
+        == (booked?.outlook is some(:over) or need.expiry != readiness.expiry(saved[i].declared))
+  }
+}
+
+// What the itinerary claims of the needs is then true of their papers.
+proof fn turns_make_one_plan(
+  schedule: Schedule,
+  today: Day,
+  needs: [Need],
+  courses: [Span?],
+  papers: [Paper],
+) {
+  require itinerary.is_one_plan(schedule, today, needs, courses)
+  require papers.size == needs.size and every i in 0..needs.size {
+    papers[i].certificate_id == needs[i].id
+      and papers[i].plan.hitch == needs[i].alone.hitch
+      and papers[i].suggestion?.course == courses[i]
+      and papers[i].booked?.course == needs[i].booking
+      and (papers[i].booked?.outlook is some(:in_time)) == needs[i].is_booked_in_time
+      and chooses_last(papers[i]) == needs[i].chooses_last
+  }
+
+  claim every i in 0..needs.size {
+    fits_in(schedule, today, needs[i].timetable, papers, papers[i])
+  }
+
+  prove every id: Text, start: Int, size: Int, heeds_last: Bool {
+    is_clear(papers, id, start, size, heeds_last)
+      == itinerary.is_clear(needs, courses, id, start, size, heeds_last)
+  }
+}
+
+// Whatever order the papers are then put in.
+proof fn planning_follows_rows(
+  db: State,
+  worker_id: Str,
+  worker: Worker,
+  planner: Planner,
+  saved: [Saved],
+  sorted: [Paper],
+) {
+  alone = planner.plan_alone(saved)
+  papers = planner.plan_together(saved, alone)
+
+  require db.workers.row(worker_id) == worker and are_fetched(db, worker_id, worker, saved)
+  require is_permutation(sorted, papers)
+
+  claim are_planned_from_rows(db, worker_id, worker, planner, sorted)
+
+  Planner { schedule, today, basis, next_hitch } = planner
+  prove every i in 0..saved.size { papers[i].certificate_id == saved[i].id }
+  prove every i in 0..saved.size {
+    Alone { need, booked } = alone[i]
+    follows_booking(db, worker_id, saved[i].id, schedule, today, need.alone.hitch, booked)
+  } by {
+    if saved[i].course is some(course) {
+      finds_other_courses(db, worker_id, worker, saved, saved[i].id, course)
+    }
+  }
+
+  prove every i in 0..saved.size {
+    papers[i].booked == alone[i].booked and papers[i].plan.hitch == alone[i].need.alone.hitch
+  }
+
+  prove every i in 0..saved.size {
+    follows_rows(db, worker_id, schedule, today, basis, papers[i])
+  }
+
+  prove say_if_covered(db, worker_id, next_hitch, papers)
+  prove are_needed(db, worker, papers)
+  prove every it in papers { is_true(db, worker_id, schedule, today, basis, it) }
+  prove are_one_plan(db, schedule, today, papers)
+  order_keeps_plan(db, schedule, today, papers, sorted)
+}
+
+// Says that there's an item for each certificate that the worker needs, and for no other.
+spec fn are_fetched(db: State, worker_id: Str, worker: Worker, saved: [Saved]) -> Bool {
+  (every it in saved {
+    is_needed(db, worker, it.id) and is_fetched(db, worker_id, it)
+  })
+    and every id: Text {
+      if is_needed(db, worker, id) {
+        any it in saved { it.id == id }
+      }
+    }
+}
+
+// Says that the certificate, date, reminder and booking that were fetched are the saved ones.
 spec fn is_fetched(db: State, worker_id: Str, saved: Saved) -> Bool {
   certificate = db.certificates.row(saved.id) else return false
+  declaration = db.declaration(worker_id, saved.id)
   identical(saved.certificate, certificate)
+    and saved.declared == declaration.map(it => declarations.shown(worker_id, saved.id, it))
+    and saved.reminder == db.reminder(worker_id, saved.id)
     and match (db.booking(worker_id, saved.id), saved.course) {
       (none, none) => true
       (some(booking), some(course)) => course.first == booking.starts_on.day_number()
@@ -342,17 +475,7 @@ proof fn finds_other_courses(
   certificate_id: Str,
   course: Span,
 ) {
-  require db.workers.row(worker_id) == worker
-  require every id: Text {
-    if is_needed(db, worker, id) {
-      any it in saved { it.id == id }
-    }
-  }
-
-  require every it in saved {
-    is_needed(db, worker, it.id) and is_fetched(db, worker_id, it)
-  }
-
+  require db.workers.row(worker_id) == worker and are_fetched(db, worker_id, worker, saved)
   claim is_double_booked(db, worker_id, certificate_id, course)
     == any other in other_courses(saved, certificate_id) {
       other.first <= course.last and course.first <= other.last
