@@ -43,9 +43,7 @@ pub fn advise(schedule: Schedule, today: Day, needs: [Need]) -> List<Advice> {
   claim is_one_plan(schedule, today, needs, result.map(it => it.suggestion?.course))
 
   courses = take_turns(schedule, today, needs)
-  advised = List.filled_by(needs.size, i => advice(schedule, today, needs[i], courses[i]))
-  prove advised.map(it => it.suggestion?.course) == courses
-  advised
+  List.filled_by(needs.size, i => advice(schedule, today, needs[i], courses[i]))
 }
 
 // Those with a date go first, then those with published days, and then the longer course.
@@ -197,10 +195,6 @@ fn latest_around(schedule: Schedule, timetable: Timetable, window: Span, taken: 
   var last = window.last
   loop {
     invariant last <= window.last
-    invariant every start in last + 1..=window.last {
-      not (is_open(schedule, timetable, start) and misses_all(taken, start, timetable.course_days))
-    }
-
     decreases last - window.first
 
     course = try renewal.latest_course(schedule, timetable, Span { first: window.first, last })
@@ -227,7 +221,6 @@ fn earliest_around(schedule: Schedule, today: Day, timetable: Timetable, taken: 
 
   var first = today
   loop {
-    invariant first >= today
     invariant every start in today..first {
       not (is_open(schedule, timetable, start) and misses_all(taken, start, timetable.course_days))
     }

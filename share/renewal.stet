@@ -145,7 +145,6 @@ pub fn latest_course(schedule: Schedule, timetable: Timetable, window: Span) -> 
 
   var last = window.last
   while last >= window.first {
-    invariant last <= window.last
     invariant every start in last + 1..=window.last { not is_open(schedule, timetable, start) }
 
     course = timetable.course(try timetable.last_start(Span { first: window.first, last }))
@@ -227,11 +226,5 @@ pub proof fn sooner_is_no_later(
   require is_plan(schedule, today, later, timetable, late)
   claim if early.renewal is some(first) {
     late.renewal is some(second) and first.leave.first <= second.leave.first
-  }
-
-  prove early.hitch.first <= late.hitch.first
-
-  if early.renewal is some(first) {
-    prove late.renewal is some(second) and first.course.first <= second.course.first
   }
 }

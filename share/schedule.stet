@@ -111,10 +111,6 @@ fn cycle_of(turns: Turns) -> List<Place> {
 
     // The turns so far are laid out in full, so adding the next can't change their weeks.
     invariant every i in 0..done { weeks_in(turns[..i]) + turns[i].weeks_offshore <= cycle.size }
-    invariant every week in 0..cycle.size {
-      (cycle[week] is :offshore)
-        == any i in 0..done { 0 <= week - weeks_in(turns[..i]) < turns[i].weeks_offshore }
-    }
 
     cycle.grow_by(turn.weeks_offshore, :offshore)
     cycle.grow_by(turn.weeks_ashore, :ashore)
@@ -212,7 +208,6 @@ pub fn Schedule.hitch_from(self, from: Day) -> Span {
   // Each loop names a day that stops it, so it doesn't just end by overflowing.
   var inside = from
   while not @is_offshore(inside) {
-    invariant inside <= @later_crew_change(from)
     decreases @later_crew_change(from) - inside
 
     inside += 1

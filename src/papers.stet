@@ -269,13 +269,7 @@ fn Planner.plan_together(self, saved: [Saved], alone: [Alone]) -> List<Paper> {
   advice = itinerary.advise(@schedule, @today, needs)
   papers = List.filled_by(saved.size, i => @paper(saved[i], alone[i], advice[i]))
 
-  proof turns_make_one_plan(
-    @schedule,
-    @today,
-    needs,
-    advice.map(it => it.suggestion?.course),
-    papers,
-  )
+  proof turns_make_one_plan(@schedule, @today, needs, advice, papers)
   papers
 }
 

@@ -373,14 +373,14 @@ proof fn turns_make_one_plan(
   schedule: Schedule,
   today: Day,
   needs: [Need],
-  courses: [Span?],
+  advice: [Advice],
   papers: [Paper],
 ) {
-  require itinerary.is_one_plan(schedule, today, needs, courses)
+  require itinerary.is_one_plan(schedule, today, needs, advice.map(it => it.suggestion?.course))
   require papers.size == needs.size and every i in 0..needs.size {
     papers[i].certificate_id == needs[i].id
       and papers[i].plan.hitch == needs[i].alone.hitch
-      and papers[i].suggestion?.course == courses[i]
+      and papers[i].suggestion == advice[i].suggestion
       and papers[i].booked?.course == needs[i].booking
       and (papers[i].booked?.outlook is some(:in_time)) == needs[i].is_booked_in_time
       and chooses_last(papers[i]) == needs[i].chooses_last
@@ -389,14 +389,9 @@ proof fn turns_make_one_plan(
   claim every i in 0..needs.size {
     fits_in(schedule, today, needs[i].timetable, papers, papers[i])
   }
-
-  prove every id: Text, start: Int, size: Int, heeds_last: Bool {
-    is_clear(papers, id, start, size, heeds_last)
-      == itinerary.is_clear(needs, courses, id, start, size, heeds_last)
-  }
 }
 
-// Whatever order the papers are then put in.
+// Planning the fetched rows gives papers that are true to the saved ones, in whatever order.
 proof fn planning_follows_rows(
   db: State,
   worker_id: Str,
