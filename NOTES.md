@@ -55,7 +55,7 @@ None.
 ### Certificates and their courses
 - A certificate is needed by everyone, or by the workers for whom a coordinator ticks it. No two have the same name. Editing one keeps its dates, verifications and bookings, even if it's renamed. Its form says so, and that a different certificate should be added separately.
 - A course is a run of 1 to 90 calendar days, weekends and holidays included, and travel left out. It starts on the weekdays that are ticked for it, of which there's at least one.
-- A certificate can have up to 100 published first days. Through the last of them, its course starts only on those, whatever the weekday. After that the weekdays apply, and a suggestion says that its date isn't published yet. They're saved in order, each once, and count until they're removed, even once they've all passed.
+- A certificate can have up to 100 published first days. Through the last of them, its course starts only on those, whatever the weekday. After that the weekdays apply, and a suggestion says that its date isn't published yet. They're saved in order, each once, and may lie in the past. They count until they're removed, even once they've all passed.
 - From 0 to 30 paperwork days follow a course. They may be spent offshore or on another course.
 - A new certificate has every weekday, nothing published and no paperwork days. The list of certificates shows all three, and says "Monday to Friday" if just those five are ticked.
 
@@ -65,7 +65,7 @@ None.
 - To verify puts those who go out soonest first. Beside a waiting date, it shows the last decision, the expiry that it was about, and any reason. So does a coordinator's view of a worker's papers.
 - A worker's cards go with the most pressing first, so a new date can move one. After their Save or Undo, the page scrolls as far as it takes to show that card's name, date and any Undo.
 - Saving a first or a different date offers Undo on the worker's own card, until a coordinator decides on that date. The offer says where it leads, and outlasts signing out, a restart and saving the same date again.
-- Undo can't itself be undone. A date that was verified comes back waiting, as the card says beside Undo, and one that had been sent back is sent back again, with its reason. Its chasing line shows its earlier reminder again, unless another was sent about the slip.
+- Undo puts the certificate back as it was, and can't itself be undone. But a date that was verified comes back waiting, as the card says beside Undo. One that had been sent back is sent back again, with its reason. Its chasing line shows its earlier reminder again, unless another was sent about the slip.
 - Undo brings back a booking that the save cleared, unless the worker now has another for that certificate. It does so though the course has begun, is over, or now overlaps a hitch or another course, and the card then says which.
 - An Undo from a page that's out of date changes nothing, even if the same dates have been saved again since. The card then shows what's saved.
 
